@@ -1,0 +1,98 @@
+// Backslash escapes, as web servers write them, and where an escaped field ends.
+
+const hex_digits: [u8] = "0123456789abcdef"
+
+// Letters, digits and the backslash make up escapes, and a dash is a missing value, so none of them
+// can mark the end of a field.
+pub type Separator = u8 where not (it.is_letter() or it.is_digit() or it == '\\' or it == '-')
+
+// The bytes that end a field unless they're escaped.
+pub data Stops {
+  separator: Separator,
+  at_blank: Bool = false,  // Spaces and tabs end it too.
+  at_query: Bool = false,  // So does a question mark.
+}
+
+// Servers always escape quotes and control characters, so a raw one is never part of a field.
+pub fn Stops.has(self, byte: u8) -> Bool {
+  if byte == @separator { return true }
+  match byte {
+    ' ' | '\t' => @at_blank
+    '?' => @at_query
+    '"' | 0..=0x1f | 0x7f => true
+    else => false
+  }
+}
+
+// Returns the size of the field that `text` begins with. A backslash protects the byte after it.
+pub fn field_size(text: [u8], stops: Stops) -> Size {
+  var at = 0
+  while at < text.size and not stops.has(text[at]) {
+    at += if text[at] == '\\' and at + 1 < text.size { 2 } else { 1 }
+  }
+
+  at
+}
+
+// Adds `value` to `out`, escaped as Apache does it, and with any other stop written in hex.
+pub fn add_escaped(edit out: List<u8>, value: [u8], stops: Stops) {
+  for byte in value {
+    if escape_letter(byte) is some(letter) {
+      out.extend(['\\', letter])
+    } else if byte >= 0x7f or stops.has(byte) {
+      out.extend(['\\', 'x', hex_digits[byte / 16], hex_digits[byte % 16]])
+    } else {
+      out.push(byte)
+    }
+  }
+}
+
+// Returns the value that an escaped field stands for. An unknown escape keeps its backslash.
+pub fn unescape(field: [u8]) -> List<u8> {
+  var value = List<u8>(), at = 0
+  while at < field.size {
+    (byte, size) = first_byte(field[at..])
+    value.push(byte)
+    at += size
+  }
+
+  value
+}
+
+// Returns the first byte of the value, and how many bytes of the field it took.
+fn first_byte(field: [u8]) -> (u8, Size) {
+  require field.size > 0
+
+  if field[0] != '\\' or field.size == 1 { return (field[0], 1) }
+  if escaped_by(field[1]) is some(byte) { return (byte, 2) }
+  if field[1] == 'x' and field.size >= 4 and hex_byte(field[2], field[3]) is some(byte) {
+    return (byte, 4)
+  }
+
+  ('\\', 1)
+}
+
+fn hex_byte(high: u8, low: u8) -> u8? { u8((try high.to_digit(16)) * 16 + (try low.to_digit(16))) }
+
+table escape_letter(byte: u8) -> u8? {
+  '"'  => '"'
+  '\\' => '\\'
+  '\n' => 'n'
+  '\r' => 'r'
+  '\t' => 't'
+  0x08 => 'b'
+  0x0b => 'v'
+  else => none
+}
+
+table escaped_by(letter: u8) -> u8? {
+  '"'  => '"'
+  '\\' => '\\'
+  ' '  => ' '
+  'n'  => '\n'
+  'r'  => '\r'
+  't'  => '\t'
+  'b'  => 0x08
+  'v'  => 0x0b
+  else => none
+}
