@@ -24,18 +24,54 @@ pub fn Stops.has(self, byte: u8) -> Bool {
   }
 }
 
+// True if every stop in `field` has a backslash before it, and no backslash is left over to protect
+// what follows the field.
+pub spec fn is_escaped(field: [u8], stops: Stops) -> Bool {
+  if field.size == 0 { return true }
+  if field[0] == '\\' { return field.size >= 2 and is_escaped(field[2..], stops) }
+  not stops.has(field[0]) and is_escaped(field[1..], stops)
+}
+
 // Returns the size of the field that `text` begins with. A backslash protects the byte after it.
 pub fn field_size(text: [u8], stops: Stops) -> Size {
+  claim result <= text.size
+
+  // An escaped field ends just where its writer ended it, whatever it holds and whatever follows.
+  claim every end in 0..=text.size {
+    if is_escaped(text[..end], stops) and (end == text.size or stops.has(text[end])) {
+      result == end
+    }
+  }
+
   var at = 0
   while at < text.size and not stops.has(text[at]) {
+    invariant 0 <= at <= text.size
+    invariant every end in 0..=text.size {
+      if is_escaped(text[..end], stops) and (end == text.size or stops.has(text[end])) {
+        at <= end and is_escaped(text[at..end], stops)
+      }
+    }
+
     at += if text[at] == '\\' and at + 1 < text.size { 2 } else { 1 }
   }
 
   at
 }
 
+spec fn escaped_byte(byte: u8, stops: Stops) -> [u8] {
+  if escape_letter(byte) is some(letter) { return ['\\', letter] }
+  if byte < 0x7f and not stops.has(byte) { return [byte] }
+  ['\\', 'x', hex_digits[byte / 16], hex_digits[byte % 16]]
+}
+
+pub spec fn escaped(value: [u8], stops: Stops) -> [u8] {
+  value.flat_map(byte => escaped_byte(byte, stops))
+}
+
 // Adds `value` to `out`, escaped as Apache does it, and with any other stop written in hex.
 pub fn add_escaped(edit out: List<u8>, value: [u8], stops: Stops) {
+  claim out == old out + escaped(value, stops)
+
   for byte in value {
     if escape_letter(byte) is some(letter) {
       out.extend(['\\', letter])
@@ -47,10 +83,47 @@ pub fn add_escaped(edit out: List<u8>, value: [u8], stops: Stops) {
   }
 }
 
+// Whatever a value holds, what's written for it is one escaped field, on one line.
+pub proof fn written_value_is_escaped(value: [u8], stops: Stops) {
+  claim is_escaped(escaped(value, stops), stops)
+  claim not escaped(value, stops).has('\n')
+
+  if value.size > 0 {
+    written_value_is_escaped(value[1..], stops)
+    spec head = escaped_byte(value[0], stops)
+    spec tail = escaped(value[1..], stops)
+    prove escaped(value, stops) == head + tail
+    prove is_escaped(head + tail, stops) by { unfold is_escaped(head + tail, stops) 4 }
+  }
+}
+
+pub spec fn unescaped(field: [u8]) -> [u8] {
+  if field.size == 0 { return [] }
+  (byte, size) = first_byte(field[..min(field.size, 4)])
+  [byte] + unescaped(field[size..])
+}
+
+// Escaping loses nothing.
+pub proof fn written_value_reads_back(value: [u8], stops: Stops) {
+  claim unescaped(escaped(value, stops)) == value
+
+  if value.size > 0 {
+    written_value_reads_back(value[1..], stops)
+    spec head = escaped_byte(value[0], stops)
+    spec tail = escaped(value[1..], stops)
+    prove escaped(value, stops) == head + tail
+    prove unescaped(head + tail) == [value[0]] + unescaped(tail)
+  }
+}
+
 // Returns the value that an escaped field stands for. An unknown escape keeps its backslash.
 pub fn unescape(field: [u8]) -> List<u8> {
+  claim result == unescaped(field)
+
   var value = List<u8>(), at = 0
   while at < field.size {
+    invariant 0 <= at <= field.size and value + unescaped(field[at..]) == unescaped(field)
+
     (byte, size) = first_byte(field[at..])
     value.push(byte)
     at += size
