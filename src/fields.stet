@@ -1,0 +1,88 @@
+// What each of Apache's placeholders stands for.
+import ./stamps
+
+// What a value has to be, for a line to fit.
+pub type Shape =
+  | word    // escaped text with no blank in it
+  | text    // any escaped text
+  | query   // nothing, or escaped text that begins with a question mark
+  | number  // digits
+  | status  // three digits
+  | time(stamps.Format)
+
+// Placeholders with the same `key` are the same field, however they're spelled.
+pub data Field { key: Text, spelling: Text, shape: Shape }
+
+pub data BadPlaceholder { message: Text }
+
+const modifiers = ascii_set("!,<>0123456789")
+
+// Reads the placeholder that `text` begins with. The field's `spelling` is the part that it took.
+pub fn parse(text: Str) -> Field {
+  require text.starts_with("%")
+
+  after_modifiers = text.bytes.skip(1, modifiers)
+  var rest = text[after_modifiers..], argument = ""
+  if rest.strip_prefix("\{") is some(inside) {
+    (name, some(after)) = inside.cut('}') else fail bad(text, "has no closing brace")
+    argument = name
+    rest = after.trim_start_chars(ascii_set("<>"))
+  }
+
+  code = rest.first_bytes(if rest.starts_with("^") { 3 } else { 1 })
+  spelling = text[..text.size - rest.size + code.size]
+  if code == "t" { return time_field(spelling, argument) }
+  shape = shape_of(code, argument) else fail bad(spelling, "isn't a known placeholder")
+  is_original = spelling.cut('{').0.has('<') or spelling.ends_with("<{code}")
+  Field { key: (if is_original { "<" } else { "" }) + key_of(code, argument), spelling, shape }
+}
+
+fn bad(spelling: Str, problem: Str) -> BadPlaceholder {
+  BadPlaceholder { message: "{spelling} {problem}" }
+}
+
+fn shape_of(code: Str, argument: Str) -> Shape? {
+  match code {
+    "a" | "A" | "h" | "H" | "l" | "L" | "m" | "R" | "v" | "V" | "X" => :word
+    "P" => if argument == "hextid" { :word } else { :number }
+    "f" | "r" | "u" | "U" => :text
+    "c" | "C" | "e" | "i" | "n" | "o" | "x" | "^ti" | "^to" if not argument.is_empty() => :text
+    "q" => :query
+    "b" | "B" | "D" | "I" | "k" | "O" | "p" | "S" | "T" | "^FB" => :number
+    "s" => :status
+    else => none
+  }
+}
+
+fn key_of(code: Str, argument: Str) -> Text {
+  match (code, argument) {
+    ("B", _) => "b"
+    ("T", "us") => "D"
+    ("T", "s") | ("p", "canonical") | ("P", "pid") | (_, "") => code
+    ("i" | "o" | "^ti" | "^to", _) => "{code} {argument.lower_ascii()}"  // Headers ignore case.
+    else => "{code} {argument}"
+  }
+}
+
+fn time_field(spelling: Str, argument: Str) -> Field {
+  key = if argument.starts_with("end:") { "t end" } else { "t" }
+  format = argument.strip_prefix("end:") else argument.trim_prefix("begin:")
+  match format {
+    "" => Field { key, spelling, shape: :time(stamps.common_log_format) }
+    "sec" | "msec" | "usec" | "msec_frac" | "usec_frac" => Field {
+      key: "{key} {format}",
+      spelling,
+      shape: :number,
+    }
+    else => {
+      parsed = stamps.Format.parse(format) else fail bad(
+        spelling,
+        "needs one date and one time of day, made of %Y %m %b %d %F %H %M %S %T and %z",
+      )
+      Field { key, spelling, shape: :time(parsed) }
+    }
+  }
+}
+
+// A time with no format of its own is logged in square brackets.
+pub fn Field.is_bracketed(self) -> Bool { @shape is :time(_) and not @spelling[1..].has('%') }

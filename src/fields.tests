@@ -1,0 +1,31 @@
+fn is_same(first: Str, second: Str) -> Bool { parse(first).key == parse(second).key }
+
+test "a placeholder takes its modifiers and argument, and no more" {
+  expect parse("%>s %b").spelling == "%>s"
+  expect parse(`%!200,304{Referer}i"`).spelling == `%!200,304{Referer}i`
+  expect parse(`%{Expires}^to.`).spelling == `%{Expires}^to`
+  expect parse("%Dus") == Field { key: "D", spelling: "%D", shape: :number }
+}
+
+test "different spellings of a field are one field" {
+  expect is_same("%s", "%>s") and is_same("%b", "%B") and is_same("%D", `%{us}T`)
+  expect is_same(`%{User-Agent}i`, `%400{user-agent}i`)
+  expect is_same("%t", `%{%F %T}t`) and is_same("%t", `%{begin:%F %T}t`)
+}
+
+test "fields that mean different things are kept apart" {
+  expect not is_same("%<s", "%>s") and not is_same("%D", "%T") and not is_same("%T", `%{ms}T`)
+  expect not is_same(`%{Date}i`, `%{Date}o`) and not is_same(`%{id}C`, `%{ID}C`)
+  expect not is_same("%t", `%{end:%F %T}t`) and not is_same("%t", `%{sec}t`)
+}
+
+test "only a plain time has brackets" {
+  expect parse("%t").is_bracketed()
+  expect not parse(each(`%{%F %T}t`, `%{sec}t`, "%h")).is_bracketed()
+}
+
+test "a bad placeholder is named" {
+  expect parse("%Z %h") fails BadPlaceholder { message: "%Z isn't a known placeholder" }
+  expect parse(`%{Host`) fails BadPlaceholder { message: `%{Host has no closing brace` }
+  expect parse(each("%", "%i", "%é", "%^", `%{%Y}t`)) fails BadPlaceholder { .. }
+}
