@@ -1,0 +1,137 @@
+// Compiles a layout string into its literal text and its fields, and works out what ends each one.
+import ./escapes { Separator, Stops }
+import ./fields { Field }
+
+// A field in its place in a layout.
+pub data Slot {
+  field: Field,
+  stops: Stops,        // What ends it, if it's text.
+  can_be_empty: Bool,  // If not, an empty value is logged as two quotes.
+  is_attached: Bool,   // It's a query that comes straight after a path, as in %U%q.
+  after: Text,         // The literal text that follows it.
+}
+
+pub type Layout { pub readonly name: Text, pub readonly lead: Text, pub readonly slots: List<Slot> }
+
+pub data BadLayout { message: Text }
+
+// There's a literal before each field and one after the last, any of which may be empty.
+type Pieces { literals: List<Text> = [""], fields: List<Field> = [] }
+
+pub fn compile(name: Str, source: Str) -> Layout {
+  pieces = split(source)
+  if pieces.fields.is_empty() { fail BadLayout { message: "the layout has no placeholder" } }
+
+  var keys = Set<Text>(), slots = List<Slot>(), quotes = 0
+  for index, field in pieces.fields {
+    if keys.has(field.key) {
+      fail BadLayout { message: "{field.spelling} repeats a field that the layout already has" }
+    }
+
+    keys.add(field.key)
+    quotes += pieces.literals[index].count("\"")
+    slots.push(pieces.slot(index, is_quoted: quotes % 2 == 1))
+  }
+
+  Layout { name, lead: pieces.literals[0], slots }
+}
+
+// Returns the position of the slot that holds this field.
+pub fn Layout.find(self, field: Field) -> Int? {
+  @slots.find_where(slot => slot.field.key == field.key)
+}
+
+const special = ascii_set("%\\")
+
+table literal_escape(pair: Str) -> Str? {
+  "%%"   => "%"
+  "\\\"" => "\""
+  "\\\\" => "\\"
+  "\\t"  => "\t"
+  else   => none
+}
+
+fn split(source: Str) -> Pieces {
+  if source.has('\n') or source.has('\r') {
+    fail BadLayout { message: "a layout has to be on one line" }
+  }
+
+  var pieces = Pieces {}, rest = source
+  while rest.find_in(special) is some(at) {
+    pieces.add_literal(rest[..at])
+    rest = rest[at..]
+    if literal_escape(rest.first_bytes(2)) is some(literal) {
+      pieces.add_literal(literal)
+      rest = rest[2..]
+    } else if rest.starts_with("%") {
+      field = fields.parse(rest) catch e { fail BadLayout { message: e.message } }
+      rest = rest[field.spelling.size..]
+      pieces.add_field(field)
+    } else {
+      fail BadLayout { message: `a backslash has to begin \", \\ or \t` }
+    }
+  }
+
+  pieces.add_literal(rest)
+  pieces
+}
+
+fn Pieces.add_literal(edit self, text: Str) { @literals[@literals.size - 1].add(text) }
+
+fn Pieces.add_field(edit self, take field: Field) {
+  is_bracketed = field.is_bracketed()
+  if is_bracketed { @add_literal("[") }
+  @fields.push(field)
+  @literals.push(if is_bracketed { "]" } else { "" })
+}
+
+fn Pieces.is_attached(self, index: Int) -> Bool {
+  0 < index < @fields.size
+    and @literals[index].is_empty()
+    and @fields[index].shape is :query
+    and @fields[index - 1].shape is :word | :text
+}
+
+fn Pieces.slot(self, index: Int, is_quoted: Bool) -> Slot {
+  field = @fields[index]
+  separator = @separator(index) else fail BadLayout {
+    message: "nothing shows where {field.spelling} ends, so it needs a separator after it",
+  }
+
+  at_blank = field.shape is :word or separator == ' '
+  Slot {
+    field,
+    stops: Stops { separator, at_blank, at_query: @is_attached(index + 1) },
+    can_be_empty: is_quoted or not at_blank or field.shape is :query,
+    is_attached: @is_attached(index),
+    after: @literals[index + 1],
+  }
+}
+
+// Returns none if what follows the field could be taken for a part of it.
+fn Pieces.separator(self, index: Int) -> Separator? {
+  if @is_attached(index + 1) { return @separator(index + 1) }
+  next = @literals[index + 1].get(0) else {
+    return if index == @fields.size - 1 { @last_separator() } else { none }
+  }
+
+  match @fields[index].shape {
+    :word | :text => Separator.of(next)
+    :query => if next == '?' { none } else { Separator.of(next) }
+    // These end by themselves, so they may have a unit after them, as in %Dus.
+    :number | :status | :time(_) => if next.is_digit() { none } else { ' ' }
+  }
+}
+
+const usual_separators: List<Separator> = ['\t', ' ', '|', ';', ',']
+
+// A field at the end of the line stops at the kind of separator that came before it. Otherwise it
+// would swallow the extra fields of a longer layout.
+fn Pieces.last_separator(self) -> Separator {
+  before = @literals.last_where(literal => not literal.is_empty()) else return ' '
+  for separator in usual_separators {
+    if before.bytes.has(separator) { return separator }
+  }
+
+  ' '
+}
