@@ -1,0 +1,71 @@
+// Reads one line against one layout, from left to right, with no backtracking.
+import ./escapes
+import ./layouts { Layout, Slot }
+
+// What a line should have had at the place where it stopped fitting. Each number is a slot's.
+pub type Expected = lead | field(Size) | after(Size) | end
+
+// A line that fits has a value for each slot, still escaped as it was logged.
+pub type Reading = fits(List<[u8]>) | stuck(at: Size, expected: Expected)
+
+const digits = ascii_set("0123456789")
+
+pub fn read_line(layout: Layout, line: [u8]) -> Reading {
+  from line
+
+  if not line.starts_with(layout.lead) { return :stuck(0, :lead) }
+
+  var values = List<[u8]>(), at = layout.lead.size
+  values.reserve(layout.slots.size)
+  for index, slot in layout.slots {
+    (value, size) = read_value(slot, line[at..]) else return :stuck(at, :field(index))
+    values.push(value)
+    at += size
+    if not line[at..].starts_with(slot.after) { return :stuck(at, :after(index)) }
+    at += slot.after.size
+  }
+
+  if at == line.size { :fits(values) } else { :stuck(at, :end) }
+}
+
+// Returns the value that `text` begins with, and how many bytes it takes.
+fn read_value(slot: Slot, text: [u8]) -> ([u8], Size)? {
+  from text
+
+  size = match slot.field.shape {
+    :word | :text | :query => return read_text(slot, text)
+    :number => text.skip(0, digits)
+    :status => if text.skip(0, digits) == 3 { 3 } else { 0 }
+    :time(format) => format.read(text).map(found => found.1) else 0
+  }
+
+  if size > 0 { return (text[..size], size) }
+  if text.starts_with("-") { (text[..1], 1) } else { none }  // Any field may be missing.
+}
+
+fn read_text(slot: Slot, text: [u8]) -> ([u8], Size)? {
+  from text
+
+  if not slot.can_be_empty and text.starts_with(`""`) { return (text[..0], 2) }
+
+  value = text[..escapes.field_size(text, slot.stops)]
+  fits = if slot.field.shape is :query {
+    value.is_empty() or value[0] == '?' or value == "-"
+  } else {
+    slot.can_be_empty or not value.is_empty()
+  }
+
+  if fits { (value, value.size) } else { none }
+}
+
+// Says in a user's words what a line lacked.
+pub fn describe(layout: Layout, expected: Expected) -> Text {
+  match expected {
+    :lead => quote(layout.lead)
+    :field(index) => layout.slots[index].field.spelling.replace("\t", `\t`)
+    :after(index) => quote(layout.slots[index].after)
+    :end => "the end of the line"
+  }
+}
+
+fn quote(literal: Str) -> Text { "'{literal.replace("\t", `\t`)}'" }

@@ -1,0 +1,62 @@
+import ./layouts
+import ./samples { combined, combined_line, common, common_line }
+
+// Returns each value in angle brackets, or else where the line stopped fitting.
+fn outcome(source: Str, line: Str) -> Text {
+  layout = layouts.compile("x", source)
+  match read_line(layout, line) {
+    :fits(values) => values.map(value => "<{value.utf8_lossy()}>").join("")
+    :stuck(at, expected) => "{describe(layout, expected)} at {at}"
+  }
+}
+
+test "a line is split into its layout's fields" {
+  expect outcome(common, common_line)
+    == "<10.0.0.1><-><ann><10/Oct/2000:13:55:36 -0700><GET /a HTTP/1.0><200><2326>"
+  expect outcome(`%h\t%{User-Agent}i\t%Dus`, "h\ta b\t17us") == "<h><a b><17>"
+}
+
+test "quotes and spaces in an escaped field don't shift the fields after it" {
+  expect outcome(`"%r" %>s "%u"`, `"GET /\" 500 \"x\\" 200 "a b"`)
+    == `<GET /\" 500 \"x\\><200><a b>`
+  expect outcome(`%u %>s`, `a\x20b\ 500 200`) == `<a\x20b\ 500><200>`
+}
+
+test "a quote or a space that wasn't escaped stops the line from fitting" {
+  expect outcome(`"%r" %>s`, `"GET /"x" 200`) == `'" ' at 6`
+  expect outcome(`%u %>s`, `a b 200`) == "%>s at 2"
+}
+
+test "a layout doesn't fit the lines of a longer or a shorter one" {
+  expect outcome(common, combined_line) == "the end of the line at 70"
+  expect outcome(combined, common_line) == `' "' at 70`
+  expect outcome("%h %u", "h ann 200") == "the end of the line at 5"
+}
+
+test "a number, a status and a time have to look like one, or be missing" {
+  expect outcome("%>s %b %t", "- - [-]") == "<-><-><->"
+  expect outcome("%>s %b", each("20 1", "2000 1", "ok 1")) == "%>s at 0"
+  expect outcome("%b", "x") == "%b at 0"
+  expect outcome("%t", "[31/Feb/2000:13:55:36 -0700]") == "%t at 1"
+  expect outcome("at %t", "[-]") == "'at [' at 0"
+}
+
+test "an empty value needs quotes where a space ends it" {
+  expect outcome(`%u "%r" %b`, `"" "" 1`) == "<><><1>"
+  expect outcome(`%u %b`, ` 1`) == "%u at 0"
+  expect outcome(`%u|%b`, `|1`) == "<><1>"
+}
+
+test "a query may be attached to its path" {
+  expect outcome(`"%m %U%q %H"`, `"GET /a?b=?c HTTP/2"`) == "<GET></a><?b=?c><HTTP/2>"
+  expect outcome(`"%m %U%q %H"`, `"GET /a HTTP/2"`) == "<GET></a><><HTTP/2>"
+  expect outcome("%U %q", "/a b") == "%q at 3"
+}
+
+test "a damaged line doesn't make the reader panic" (position: u8, new_byte: u8?) {
+  var line = copy combined_line.bytes
+  at = Int(position) % line.size
+  if new_byte is some(byte) { line[at] = byte } else { line.truncate(at) }
+  reading = read_line(layouts.compile("x", combined), line)
+  if new_byte is none { expect reading is :stuck(_, _) }
+}
