@@ -1,0 +1,84 @@
+import ./escapes
+import ./layouts
+import ./reader
+import ./samples { combined, combined_line, common, common_line }
+
+fn translated(source: Str, target: Str, line: [u8]) -> Text {
+  old_layout = layouts.compile("old", source)
+  :fits(values) = reader.read_line(old_layout, line) else panic("the line should fit")
+  var out = List<u8>()
+  Translation(old_layout, layouts.compile("new", target)).write(values, edit out)
+  out.utf8_lossy()
+}
+
+test "a field that the old layout lacked is written as missing" {
+  expect translated(common, combined, common_line) == common_line + ` "-" "-"`
+  expect translated("%h", `%t %>s %b %q %h`, "h") == "[-] - - - h"
+}
+
+test "a missing query isn't attached to the path" {
+  expect translated("%U", "%U%q", "/a") == "/a"
+  expect translated("%U %q", "%U%q", "/a -") == "/a"
+}
+
+test "fields are matched by what they are, and not by their place" {
+  expect translated(`%B %s "%{referer}i" %h`, `%h|%>s|%b|%{Referer}i`, `5 200 "r" h`) == "h|200|5|r"
+  expect translated(combined, common, combined_line) == common_line
+  expect translated(combined, combined, combined_line) == combined_line
+}
+
+test "the time is written in the target's format" {
+  expect translated(`%{%F %T}t`, "%t", "2001-02-03 04:05:06") == "[03/Feb/2001:04:05:06 -0000]"
+}
+
+test "a value is escaped for its new place" {
+  expect translated(`"%u" %b`, `%u %b`, `"a \x22b\x22" 1`) == `a\x20\"b\" 1`
+  expect translated(`%u %b`, `"%u" %b`, `a\x20b 1`) == `"a b" 1`
+  expect translated(`"%u" %b`, `%u|%b`, `"a|b" 1`) == `a\x7cb|1`
+  expect translated(`"%u" %b`, `%u %b`, `"" 1`) == `"" 1`
+  expect translated(`"%U" %q`, `%U%q`, `"/a?b" ?c`) == `/a\x3fb?c`
+}
+
+table Target | source: Str {
+  spaces     | `%u %r %>s %{Referer}i`
+  tabs       | `%{Referer}i\t%u\t%>s\t%r`
+  bars       | `%r|%>s|%{Referer}i|%u`
+  brackets   | `[%u] r=%r, "%{Referer}i" %>s`
+  one_string | `"%u %r;%{Referer}i" %>s`
+}
+
+// Mostly bytes that could shift a field.
+fn awkward(picks: [u8]) -> List<u8> {
+  tricky = "\" \\\t|],;-x2?\n".bytes
+  picks.map(pick => if pick < 200 { tricky[Int(pick) % tricky.size] } else { pick })
+}
+
+// Escapes as nginx does, which the translator never does itself.
+fn in_hex(value: [u8]) -> Text {
+  value
+    .map(byte => if 0x20 <= byte < 0x7f and byte is not '"' | '\\' {
+      "{Char(byte)}"
+    } else {
+      "\\x{Int(byte).hex(2)}"
+    })
+    .join("")
+}
+
+test "every value survives in any target, whatever it holds" (
+  target: Target,
+  user: List<u8>,
+  request: List<u8>,
+  referer: List<u8>,
+) {
+  source = `"%u" "%r" "%{Referer}i" %>s`
+  wanted = [awkward(user), awkward(request), awkward(referer), copy "200".bytes]
+  line = "\"{in_hex(wanted[0])}\" \"{in_hex(wanted[1])}\" \"{in_hex(wanted[2])}\" 200"
+
+  layout = layouts.compile("new", target.source)
+  written = translated(source, target.source, line)
+  expect not written.has('\n')
+  :fits(values) = reader.read_line(layout, written) else panic("the output should fit its layout")
+  for index, slot in layouts.compile("old", source).slots {
+    expect escapes.unescape(values[try layout.find(slot.field)]) == wanted[index]
+  }
+}
