@@ -1,0 +1,41 @@
+import ./layouts { BadLayout }
+
+const two_layouts = `
+  # Until 2003
+  LogFormat "%h \"%r\"" old
+
+    logformat  "%h\t%b"   new
+
+  `
+
+test "directives are read as they stand in the server's configuration" {
+  declared = parse(two_layouts)
+  expect declared.map(layout => layout.name) == ["old", "new"]
+  expect declared.map(layout => layout.slots[0].after) == [" \"", "\t"]
+}
+
+test "a mistake is reported with its line" {
+  bad_line = each(`%h`, `LogFormat "%h"`, `LogFormat "%h a`, `LogFormat "%h" a b`, `Log "%h" a`)
+  expect parse("\n{bad_line}") fails BadLayout {
+    message: `line 2: expected LogFormat "LAYOUT" NAME`,
+  }
+
+  expect parse(`LogFormat "%Z" a`) fails BadLayout {
+    message: "line 1: %Z isn't a known placeholder",
+  }
+
+  expect parse(two_layouts + `LogFormat "%b" old`) fails BadLayout {
+    message: "line 5: there's already a layout named old",
+  }
+
+  expect parse(`LogFormat "%h" %h`) fails BadLayout { .. }
+  expect parse("# nothing") fails BadLayout { message: "no layout is declared" }
+}
+
+test "the target is the last layout, a named one or a string of its own" {
+  declared = parse(two_layouts)
+  expect choose_target(declared, none).name == "new"
+  expect choose_target(declared, "old").name == "old"
+  expect choose_target(declared, `"%r" %h %b`).slots.size == 3
+  expect choose_target(declared, "newer") fails BadLayout { message: "no layout is named newer" }
+}
