@@ -1,0 +1,65 @@
+import ./declarations
+
+const declared = declarations.parse(`
+  LogFormat "%h %b" size
+  LogFormat "%h %u" user
+  LogFormat "%h %u %b" both
+  `) catch _ {
+  panic("the layouts are valid")
+}
+
+fn rewriter_for(lines: [Text]) -> Rewriter {
+  var survey = Survey(declared)
+  for line in lines { survey.add(line) }
+  Rewriter(survey, declared[2])
+}
+
+fn rewritten(lines: [Text]) -> (Text, Text) {
+  var rewriter = rewriter_for(lines), outputs = Outputs {}
+  for line in lines { rewriter.add(line, edit outputs) }
+  (outputs.uniform.utf8_lossy(), outputs.rejects.utf8_lossy())
+}
+
+test "a line that fits two layouts is translated as its neighbors are" {
+  expect rewritten(["a 7", "b ann"]) == ("a 7 -\nb ann -\n", "")
+  expect rewritten(["a 7", "b 8"]) == ("a - 7\nb - 8\n", "")
+}
+
+test "a reject has its number, what was wrong and the line itself" {
+  expect rewritten(["a 7", "b ann x\r", ""])
+    == ("a - 7\n", "2\tboth expects %b at byte 7\tb ann x\r\n3\tsize expects %h at byte 1\t\n")
+}
+
+test "a byte-order mark and a carriage return aren't part of a field" {
+  expect rewritten(["\u{feff}a ann 7\r"]) == ("a ann 7\n", "")
+}
+
+test "a line that the survey didn't see isn't read in the wrong layout" {
+  var rewriter = rewriter_for(["a ann 7"]), outputs = Outputs {}
+  expect rewriter.add("a ann", edit outputs) fails LogChanged {}
+}
+
+table Ending | text: Str  | is_readable: Bool {
+  size       | " 7"       | true
+  user       | " ann"     | true
+  both       | " ann 7"   | true
+  windows    | " ann 7\r" | true
+  nothing    | ""         | false
+  too_many   | " a 7 7"   | false
+  quote      | " a\"b"    | false
+  zero_byte  | " a\u{0}"  | false
+}
+
+test "every line lands in one place, in order" (endings: List<Ending>) {
+  var lines = List<Text>(), hosts = List<Text>(), rejects = List<(Text, Text)>()
+  for index, ending in endings {
+    line = "host{index}{ending.text}"
+    lines.push(line)
+    if ending.is_readable { hosts.push("host{index}") } else { rejects.push(("{index + 1}", line)) }
+  }
+
+  (uniform, rejected) = rewritten(lines)
+  expect uniform.lines().map(line => "{line.cut(' ').0}") == hosts
+  expect rejected.lines().map(line => ("{line.cut('\t').0}", "{line.cut_last('\t').1 else ""}"))
+    == rejects
+}
