@@ -1,0 +1,91 @@
+// These tests run the real main on a simulated machine.
+import server/scenarios {
+  CommandResult, check_all_or_nothing, check_concurrent, read_file, run_command, write_file,
+}
+
+const layouts_file = `
+  LogFormat "%h %t %>s" short
+  LogFormat "%h %t \"%r\" %>s" long
+  `
+
+const log = `
+  a [01/Jan/2001:00:00:01 +0100] 200
+  oops
+  b [02/Feb/2002:00:00:02 +0100] "GET /\" 500" 404
+  `
+
+fn with_tool(scene: fn()) {
+  scenarios.run(main, autostart: false, files: [("layouts", layouts_file), ("log", log)], scene)
+}
+
+fn failure(message: Str) -> CommandResult {
+  CommandResult { exit_code: 2, stderr: "relayout: {message}\n" }
+}
+
+test "a log is rewritten in the last layout, and its rejects are set aside" with scenarios {
+  with_tool(() => {
+    expect run_command("layouts log out")
+      == CommandResult { exit_code: 1, stderr: "relayout: 3 lines: 2 translated, 1 rejected\n" }
+    expect read_file("out/uniform.log") == `
+      a [01/Jan/2001:00:00:01 +0100] "-" 200
+      b [02/Feb/2002:00:00:02 +0100] "GET /\" 500" 404
+
+      `
+    expect read_file("out/rejects.log") == "2\tshort expects ' [' at byte 5\toops\n"
+    expect read_file("log") == log
+  })
+}
+
+test "--to chooses another layout" with scenarios {
+  with_tool(() => {
+    expect run_command(`layouts log out --to '%{%F %T}t|%r'`).exit_code == 1
+    expect read_file("out/uniform.log")
+      == "2001-01-01 00:00:01|-\n2002-02-02 00:00:02|GET /\\\" 500\n"
+  })
+}
+
+test "an empty log is translated with no rejects" with scenarios {
+  with_tool(() => {
+    write_file("empty", "")
+    expect run_command("layouts empty out")
+      == CommandResult { stderr: "relayout: 0 lines: 0 translated, 0 rejected\n" }
+    expect read_file("out/uniform.log") == "" and read_file("out/rejects.log") == ""
+  })
+}
+
+test "nothing is written after a mistake" with scenarios {
+  with_tool(() => {
+    expect run_command("x log out") == failure("x: no such file or folder")
+    expect run_command("layouts x out") == failure("x: no such file or folder")
+    expect run_command("log layouts out")
+      == failure(`log: line 1: expected LogFormat "LAYOUT" NAME`)
+    expect run_command("layouts log out --to x") == failure("--to: no layout is named x")
+    expect run_command("layouts log").exit_code == 2
+    expect read_file("out/uniform.log") is none
+  })
+}
+
+test "nothing that exists is replaced" with scenarios {
+  with_tool(() => {
+    expect run_command("layouts log log") == failure("log: it already exists")
+    expect read_file("log") == log
+
+    _ = run_command("layouts log out")
+    first = read_file("out/uniform.log")
+    expect run_command("layouts log out --to short") == failure("out: it already exists")
+    expect read_file("out/uniform.log") == first
+  })
+}
+
+test "whatever fails, the folder is whole or isn't there" with scenarios {
+  with_tool(() => {
+    write_file("log", each(log, log.replace("oops\n", "")))
+    check_all_or_nothing("layouts log out")
+  })
+}
+
+test "two runs into one folder don't mix their results" with scenarios {
+  with_tool(() => {
+    check_concurrent("layouts log out", "layouts log out --to short", busy: ["busy"])
+  })
+}
