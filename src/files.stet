@@ -5,9 +5,7 @@ import io
 import system
 import ./declarations { Declared }
 import ./layouts { Layout }
-import ./passes { LogChanged, Outputs, Rewriter, Survey }
-
-pub data Totals { lines: Int = 0, rejected: Int = 0 }
+import ./passes { LogChanged, Outputs, Rewriter, Survey, Totals }
 
 // Anything larger waits in a temporary file.
 const max_spooled_in_memory = 1 << 24
@@ -16,14 +14,12 @@ const folder_options = system.TreeOptions { max_total_bytes: Size.largest(), mod
 
 pub fn translate(declared: Declared, target: Layout, log_path: Path, out: Path) -> Totals {
   log = io.open(log_path)
-  var totals = Totals {}
+  var totals = Totals { translated: 0, rejected: 0, changes: 0 }
   file_trees.save_tree_with(out, folder_options, (edit folder) => log.fail_if_changed(() => {
     var survey = Survey(declared)
     for_each_line(log, line => survey.add(line))
 
-    var rewriter = Rewriter(survey, target)
-    add_logs(edit folder, log, edit rewriter)
-    totals = Totals { lines: rewriter.line_count, rejected: rewriter.reject_count }
+    totals = add_results(edit folder, log, Rewriter(survey, target))
   }))
 
   totals
@@ -35,20 +31,28 @@ fn for_each_line<E>(log: io.File, handle: fn([u8]) fails E) {
   while reader.read_until('\n') is some(line) { handle(line) }
 }
 
-// The folder takes one file at a time, so the rejects wait until the uniform log is done.
-fn add_logs(edit folder: TreeWriter, log: io.File, edit rewriter: Rewriter) {
-  file_changes.spool_with(io.temp_folder(), max_spooled_in_memory, (edit rejects) => {
+// The folder takes one file at a time, so the other two wait until the uniform log is done.
+fn add_results(edit folder: TreeWriter, log: io.File, take rewriter: Rewriter) -> Totals {
+  with_spool((edit rejects) => with_spool((edit history) => {
     var outputs = Outputs {}
     folder.add_file("uniform.log", add => for_each_line(log, line => {
       rewriter.add(line, edit outputs) catch LogChanged(_) { fail log.error(:changed) }
       add(outputs.uniform)
       rejects.add(outputs.rejects)
-      outputs.uniform.clear()
-      outputs.rejects.clear()
+      history.add(outputs.history)
+      outputs.clear()
     }))
 
+    totals = rewriter.finish(edit outputs)
+    history.add(outputs.history)
     add_spooled(edit folder, "rejects.log", edit rejects)
-  })
+    add_spooled(edit folder, "history.txt", edit history)
+    totals
+  }))
+}
+
+fn with_spool<T: Owned, E>(work: fn(edit Spool) -> T fails E) -> T {
+  file_changes.spool_with(io.temp_folder(), max_spooled_in_memory, work)
 }
 
 fn add_spooled(edit folder: TreeWriter, name: Str, edit spool: Spool) {

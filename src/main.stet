@@ -44,9 +44,5 @@ fn main() -> u8 {
     })
   }
 
-  report(
-    if totals.rejected > 0 { some_rejected } else { 0 },
-    "{totals.lines.with_noun("line", "lines")}: {totals.lines - totals.rejected} translated, "
-      + "{totals.rejected} rejected",
-  )
+  report(if totals.rejected > 0 { some_rejected } else { 0 }, totals.summary())
 }

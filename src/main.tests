@@ -24,8 +24,11 @@ fn failure(message: Str) -> CommandResult {
 
 test "a log is rewritten in the last layout, and its rejects are set aside" with scenarios {
   with_tool(() => {
-    expect run_command("layouts log out")
-      == CommandResult { exit_code: 1, stderr: "relayout: 3 lines: 2 translated, 1 rejected\n" }
+    expect run_command("layouts log out") == CommandResult {
+      exit_code: 1,
+      stderr: "relayout: 2 lines translated, 1 rejected, 1 change of layout\n",
+    }
+
     expect read_file("out/uniform.log") == `
       a [01/Jan/2001:00:00:01 +0100] "-" 200
       b [02/Feb/2002:00:00:02 +0100] "GET /\" 500" 404
@@ -33,6 +36,40 @@ test "a log is rewritten in the last layout, and its rejects are set aside" with
       `
     expect read_file("out/rejects.log") == "2\tshort expects ' [' at byte 5\toops\n"
     expect read_file("log") == log
+  })
+}
+
+test "the history says where the layout changed, and how" with scenarios {
+  with_tool(() => {
+    write_file(
+      "log",
+      log + "\nc [-] \"\" 200\nd [03/Mar/2003:00:00:03 +0200] \"\" 200\ne [-] 200\n",
+    )
+    _ = run_command("layouts log out --to '%h %r'")
+    expect read_file("out/history.txt") == `
+      line 1: short
+        time: 2001-01-01 00:00:01 +0100 to 2001-01-01 00:00:01 +0100
+        lines translated: 1
+        written as missing: %r
+        left out of the output: %t %>s
+
+      lines 3-5: long
+        changed from: short
+        fields added: %r
+        time: 2002-02-02 00:00:02 +0100 to 2003-03-03 00:00:03 +0200
+        lines translated: 3
+        left out of the output: %t %>s
+
+      line 6: short
+        changed from: long
+        fields removed: %r
+        lines translated: 1
+        written as missing: %r
+        left out of the output: %t %>s
+
+      5 lines translated, 1 rejected, 2 changes of layout
+
+      `
   })
 }
 
@@ -48,7 +85,7 @@ test "an empty log is translated with no rejects" with scenarios {
   with_tool(() => {
     write_file("empty", "")
     expect run_command("layouts empty out")
-      == CommandResult { stderr: "relayout: 0 lines: 0 translated, 0 rejected\n" }
+      == CommandResult { stderr: "relayout: 0 lines translated, 0 rejected, 0 changes of layout\n" }
     expect read_file("out/uniform.log") == "" and read_file("out/rejects.log") == ""
   })
 }

@@ -2,7 +2,9 @@
 // pass settles the history, and only the second writes anything.
 import ./declarations { Declared }
 import ./evidence
+import ./history { Entry, History }
 import ./layouts { Layout }
+import ./reader
 import ./timeline { Era, Search }
 import ./translation { Translation }
 
@@ -21,12 +23,21 @@ pub type Rewriter {
   declared: Declared,
   translations: List<Translation>,
   eras: List<Era>,
-  pub readonly line_count: Int = 0,
-  pub readonly reject_count: Int = 0,
+  history: History,
+  line_count: Int = 0,
+  reject_count: Int = 0,
 }
 
+pub data Totals { translated: Int, rejected: Int, changes: Int }
+
 // What has been made and not yet saved.
-pub data Outputs { uniform: List<u8> = [], rejects: List<u8> = [] }
+pub data Outputs { uniform: List<u8> = [], rejects: List<u8> = [], history: Text = "" }
+
+pub fn Outputs.clear(edit self) {
+  @uniform.clear()
+  @rejects.clear()
+  @history.clear()
+}
 
 // The second pass was given a line that the first can't have seen.
 pub data LogChanged {}
@@ -36,6 +47,7 @@ pub fn Rewriter.new(survey: Survey, target: Layout) -> Rewriter {
     declared: survey.declared,
     translations: survey.declared.map(layout => Translation(layout, target)),
     eras: survey.search.eras(),
+    history: History(survey.declared, target),
   }
 }
 
@@ -43,7 +55,8 @@ pub fn Rewriter.new(survey: Survey, target: Layout) -> Rewriter {
 pub fn Rewriter.add(edit self, line: [u8], edit outputs: Outputs) {
   @line_count += 1
   readings = evidence.read_all(@declared, line)
-  if readings.all(reading => reading is :stuck(_, _)) {
+  fit_count = readings.count(reading => reading is :fits(_))
+  if fit_count == 0 {
     @reject_count += 1
     outputs.rejects.extend("{@line_count}\t{evidence.explain_reject(@declared, readings)}\t")
     outputs.rejects.extend(line)
@@ -55,4 +68,26 @@ pub fn Rewriter.add(edit self, line: [u8], edit outputs: Outputs) {
   :fits(values) = readings[layout] else fail LogChanged {}
   @translations[layout].write(values, edit outputs.uniform)
   outputs.uniform.push('\n')
+
+  time = reader.time_of(@declared[layout], values)
+  entry = Entry { line_number: @line_count, layout, time, fits_several: fit_count > 1 }
+  @history.add(entry, edit outputs.history)
+}
+
+// Ends the history, after the last line.
+pub fn Rewriter.finish(edit self, edit outputs: Outputs) -> Totals {
+  totals = Totals {
+    translated: @line_count - @reject_count,
+    rejected: @reject_count,
+    changes: @history.change_count,
+  }
+
+  @history.end_stretch(edit outputs.history)
+  outputs.history.add("{totals.summary()}\n")
+  totals
+}
+
+pub fn Totals.summary(self) -> Text {
+  "{@translated.with_noun("line", "lines")} translated, {@rejected} rejected, "
+    + @changes.with_noun("change of layout", "changes of layout")
 }

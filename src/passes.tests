@@ -14,15 +14,33 @@ fn rewriter_for(lines: [Text]) -> Rewriter {
   Rewriter(survey, declared[2])
 }
 
-fn rewritten(lines: [Text]) -> (Text, Text) {
+fn outputs_for(lines: [Text]) -> Outputs {
   var rewriter = rewriter_for(lines), outputs = Outputs {}
   for line in lines { rewriter.add(line, edit outputs) }
+  _ = rewriter.finish(edit outputs)
+  outputs
+}
+
+fn rewritten(lines: [Text]) -> (Text, Text) {
+  outputs = outputs_for(lines)
   (outputs.uniform.utf8_lossy(), outputs.rejects.utf8_lossy())
 }
 
 test "a line that fits two layouts is translated as its neighbors are" {
   expect rewritten(["a 7", "b ann"]) == ("a 7 -\nb ann -\n", "")
   expect rewritten(["a 7", "b 8"]) == ("a - 7\nb - 8\n", "")
+}
+
+test "the history counts the lines that fit several layouts" {
+  expect outputs_for(["a 7", "b ann", "c 8"]).history == `
+    lines 1-3: user
+      lines translated: 3
+      lines that also fit another layout: 2
+      written as missing: %b
+
+    3 lines translated, 0 rejected, 0 changes of layout
+
+    `
 }
 
 test "a reject has its number, what was wrong and the line itself" {

@@ -1,6 +1,7 @@
 // Reads one line against one layout, from left to right, with no backtracking.
 import ./escapes
 import ./layouts { Layout, Slot }
+import ./stamps { Stamp }
 
 // What a line should have had at the place where it stopped fitting. Each number is a slot's.
 pub type Expected = lead | field(Size) | after(Size) | end
@@ -56,6 +57,15 @@ fn read_text(slot: Slot, text: [u8]) -> ([u8], Size)? {
   }
 
   if fits { (value, value.size) } else { none }
+}
+
+// Returns the first time among a line's values.
+pub fn time_of(layout: Layout, values: [[u8]]) -> Stamp? {
+  for index, slot in layout.slots {
+    if slot.field.shape is :time(format) { return (try format.read(values[index])).0 }
+  }
+
+  none
 }
 
 // Says in a user's words what a line lacked.

@@ -23,7 +23,7 @@ type Part = year | month | month_name | day | hour | minute | second | zone | li
 pub type Format { parts: List<Part> }
 
 pub const common_log_format = Format.parse("%d/%b/%Y:%T %z") else panic("the format is valid")
-pub const readable_format = Format.parse("%F %T %z") else panic("the format is valid")
+const readable_format = Format.parse("%F %T %z") else panic("the format is valid")
 
 fn conversion(letter: u8) -> List<Part>? {
   match letter {
@@ -127,6 +127,13 @@ pub fn Format.write(self, stamp: Stamp, edit out: List<u8>) {
       :literal(byte) => out.push(byte)
     }
   }
+}
+
+// The form in which the history shows a time.
+pub fn readable(stamp: Stamp) -> Text {
+  var out = List<u8>()
+  readable_format.write(stamp, edit out)
+  out.utf8_lossy()
 }
 
 fn add_two_digits(edit out: List<u8>, number: Int) {
