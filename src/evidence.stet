@@ -14,8 +14,28 @@ pub fn read_all(declared: [Layout], line: [u8]) -> List<Reading> {
   declared.map(layout => reader.read_line(layout, content))
 }
 
-pub fn weigh(readings: [Reading]) -> List<Fit> {
-  readings.map(reading => if reading is :fits(_) { Fit.usual } else { Fit.no })
+// Says how the line fits each layout, compared with the layout that it fits best.
+pub fn weigh(declared: [Layout], readings: [Reading]) -> List<Fit> {
+  if readings.count(reading => reading is :fits(_)) <= 1 {
+    return readings.map(reading => if reading is :fits(_) { Fit.usual } else { Fit.no })
+  }
+
+  all_votes = List.filled_by(declared.size, index => votes(declared[index], readings[index]))
+  most = all_votes.filter_map(count => count).max()
+  all_votes.map(count => if count is none {
+    Fit.no
+  } else if count == most {
+    Fit.usual
+  } else {
+    Fit.odd
+  })
+}
+
+fn votes(layout: Layout, reading: Reading) -> Int? {
+  :fits(values) = reading else return none
+  var total = 0
+  for index, slot in layout.slots { total += slot.look.vote(values[index]) }
+  total
 }
 
 // Explains a line that fits no layout by the one that read the most of it.

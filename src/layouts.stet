@@ -1,10 +1,12 @@
 // Compiles a layout string into its literal text and its fields, and works out what ends each one.
 import ./escapes { Separator, Stops }
 import ./fields { Field }
+import ./looks { Look }
 
 // A field in its place in a layout.
 pub data Slot {
   field: Field,
+  look: Look,
   stops: Stops,        // What ends it, if it's text.
   can_be_empty: Bool,  // If not, an empty value is logged as two quotes.
   is_attached: Bool,   // It's a query that comes straight after a path, as in %U%q.
@@ -101,6 +103,7 @@ fn Pieces.slot(self, index: Int, is_quoted: Bool) -> Slot {
   at_blank = field.shape is :word or separator == ' '
   Slot {
     field,
+    look: looks.look_of(field.key),
     stops: Stops { separator, at_blank, at_query: @is_attached(index + 1) },
     can_be_empty: is_quoted or not at_blank or field.shape is :query,
     is_attached: @is_attached(index),

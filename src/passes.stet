@@ -16,7 +16,7 @@ pub fn Survey.new(declared: Declared) -> Survey {
 
 pub fn Survey.add(edit self, line: [u8]) {
   @line_count += 1
-  @search.add(@line_count, evidence.weigh(evidence.read_all(@declared, line)))
+  @search.add(@line_count, evidence.weigh(@declared, evidence.read_all(@declared, line)))
 }
 
 pub type Rewriter {

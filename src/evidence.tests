@@ -1,0 +1,36 @@
+import ./layouts
+import ./scores { Fit }
+
+fn fits(first: Str, second: Str, line: Str) -> List<Fit> {
+  declared = [layouts.compile("first", first), layouts.compile("second", second)]
+  weigh(declared, read_all(declared, line))
+}
+
+const referer_first = `"%{Referer}i" "%{User-Agent}i"`
+const agent_first = `"%{User-Agent}i" "%{Referer}i"`
+
+test "two fields that swapped places are told apart by their looks" {
+  expect fits(referer_first, agent_first, `"https://a.example/" "curl/8"`) == [:usual, :odd]
+  expect fits(referer_first, agent_first, `"Mozilla/5.0" "-"`) == [:odd, :usual]
+  expect fits("%v %h", "%h %v", each("a.example 10.0.0.1", "a.example ::1")) == [:usual, :odd]
+  expect fits("%m %U %H", "%H %m %U", "GET / HTTP/2") == [:usual, :odd]
+}
+
+test "a typical value speaks for its field against one that could hold anything" {
+  expect fits(`"%{Referer}i"`, `"%{Trace}i"`, `"http://a.example/"`) == [:usual, :odd]
+  expect fits(`"%{Referer}i"`, `"%{Trace}i"`, `"3f2a"`) == [:odd, :usual]
+  expect fits(`"%r"`, `"%{Trace}i"`, `"GET / HTTP/1.1"`) == [:usual, :odd]
+  expect fits(`"%{X-Forwarded-For}i"`, `"%{Trace}i"`, `"10.0.0.1, 10.0.0.2"`) == [:usual, :odd]
+}
+
+test "a number is an odd name for a server or a browser" {
+  expect fits(each(`%{Host}i`, `%{User-Agent}i`, "%h"), "%D", "1234") == [:odd, :usual]
+}
+
+test "a missing or empty value speaks for nothing" {
+  expect fits(referer_first, agent_first, `"-" ""`) == [:usual, :usual]
+}
+
+test "strange values don't count against the only layout that fits" {
+  expect fits(referer_first, "%h", `"junk" "1"`) == [:usual, :no]
+}
