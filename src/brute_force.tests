@@ -37,12 +37,13 @@ pub fn best_histories(log: [[Fit; 3]]) -> List<List<Int>> {
   histories.filter(history => cost(lines, history) == lowest)
 }
 
-// A change costs two odd lines, and a little more to break ties.
+// A change costs two odd lines or fifty loose ones, and a little more to break ties.
 fn cost(lines: [[Fit; 3]], history: [Int]) -> Int {
   var total = 0
   for index, layout in history {
-    if lines[index][layout] == :odd { total += 100 }
-    if index > 0 and history[index - 1] != layout { total += 201 }
+    if lines[index][layout] == :odd { total += 2500 }
+    if lines[index][layout] == :loose { total += 100 }
+    if index > 0 and history[index - 1] != layout { total += 5001 }
   }
 
   total

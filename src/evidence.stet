@@ -1,4 +1,5 @@
 // Tries a line against every declared layout.
+import ./fields { Shape }
 import ./layouts { Layout }
 import ./reader { Reading }
 import ./scores { Fit }
@@ -20,22 +21,38 @@ pub fn weigh(declared: [Layout], readings: [Reading]) -> List<Fit> {
     return readings.map(reading => if reading is :fits(_) { Fit.usual } else { Fit.no })
   }
 
-  all_votes = List.filled_by(declared.size, index => votes(declared[index], readings[index]))
-  most = all_votes.filter_map(count => count).max()
-  all_votes.map(count => if count is none {
-    Fit.no
-  } else if count == most {
-    Fit.usual
-  } else {
-    Fit.odd
-  })
+  merits = List.filled_by(declared.size, index => merit_of(declared[index], readings[index]))
+  best = merits.filter_map(merit => merit).max() else panic("several layouts fit")
+  merits.map(merit => compare(merit, best))
 }
 
-fn votes(layout: Layout, reading: Reading) -> Int? {
+// `votes` is how much the values look like their fields', and `strictness` is how much the layout
+// demanded of the line.
+data Merit { votes: Int, strictness: Int }
+
+Merit is Ordered
+
+fn merit_of(layout: Layout, reading: Reading) -> Merit? {
   :fits(values) = reading else return none
-  var total = 0
-  for index, slot in layout.slots { total += slot.look.vote(values[index]) }
-  total
+  var merit = Merit { votes: 0, strictness: layout.lead.size }
+  for index, slot in layout.slots {
+    merit.votes += slot.look.vote(values[index])
+    merit.strictness += slot.after.size
+    if values[index] != "-" { merit.strictness += strictness(slot.field.shape) }
+  }
+
+  merit
+}
+
+table strictness(shape: Shape) -> Int {
+  :word or :text or :query => 0
+  :number                  => 1
+  :status or :time(_)      => 2
+}
+
+fn compare(merit: Merit?, best: Merit) -> Fit {
+  found = merit else return :no
+  if found == best { :usual } else if found.votes == best.votes { :loose } else { :odd }
 }
 
 // Explains a line that fits no layout by the one that read the most of it.

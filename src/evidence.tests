@@ -34,3 +34,10 @@ test "a missing or empty value speaks for nothing" {
 test "strange values don't count against the only layout that fits" {
   expect fits(referer_first, "%h", `"junk" "1"`) == [:usual, :no]
 }
+
+test "a layout that demands less of a line fits it loosely" {
+  expect fits(`%{Trace}i`, "%D", "1234") == [:loose, :usual]
+  expect fits(`%{Trace}i`, `id=%{Id}n`, "id=a") == [:loose, :usual]
+  expect fits("%b", "%>s", "200") == [:loose, :usual]
+  expect fits(`%{Trace}i`, "%D", "-") == [:usual, :usual]
+}

@@ -1,11 +1,16 @@
 // Scores the histories that could explain a log. A history gives each line a layout that it fits,
 // and the best one has the lowest score.
 
-// How a line fits a layout. `odd` means that its values look more at home in another.
-pub type Fit = no | odd | usual
+// How a line fits a layout, and what it costs to read it in that one.
+pub table Fit | points: Int? {
+  no          | none
+  odd         | 25  // Its values look more at home in another layout.
+  loose       | 1   // It fits a stricter layout too, which may well be by chance.
+  usual       | 0
+}
 
-// An odd line costs one point, so it takes a few of them to call for a change of layout.
-const points_per_change = 2
+// It takes a few odd lines to call for a change of layout, or a long run of loose ones.
+const points_per_change = 50
 
 // Of two histories with the same points, the one with fewer changes is better.
 pub data Score { points: Int = 0, changes: Int = 0 }
@@ -47,11 +52,7 @@ pub fn Scores.add(edit self, fits: [Fit]) -> List<Route> {
   for layout, fit in fits {
     (route, score) = choose_route(@best[layout], changed)
     routes.push(route)
-    @best[layout] = match fit {
-      :no => none
-      :odd => Score { ..score, points: score.points + 1 }
-      :usual => score
-    }
+    @best[layout] = fit.points.map(points => Score { ..score, points: score.points + points })
   }
 
   routes

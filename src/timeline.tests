@@ -43,6 +43,13 @@ test "a few odd lines aren't a change, but many are" {
   expect settled("a Ab Ab Ab Ab Ab a") == "abbbbba"
 }
 
+test "only a long run of lines that fit a stricter layout is a change" {
+  strict_run: [Fit; 3] = [:loose, :usual, :no]
+  expect search(sketch("a") + List.filled(50, strict_run)).eras().size == 1
+  expect search(sketch("a") + List.filled(51, strict_run)).eras()
+    == [Era { layout: 0, first_line: 1 }, Era { layout: 1, first_line: 2 }]
+}
+
 test "no history is better than the one that's found" (log: SmallLog) {
   expect best_histories(log).has(settle(log))
 }
