@@ -14,7 +14,7 @@ const folder_options = system.TreeOptions { max_total_bytes: Size.largest(), mod
 
 pub fn translate(declared: Declared, target: Layout, log_path: Path, out: Path) -> Totals {
   log = io.open(log_path)
-  var totals = Totals { translated: 0, rejected: 0, changes: 0 }
+  var totals = Totals {}
   file_trees.save_tree_with(out, folder_options, (edit folder) => log.fail_if_changed(() => {
     var survey = Survey(declared)
     for_each_line(log, line => survey.add(line))

@@ -1,4 +1,5 @@
 // Writes the history of a log's layouts, one stretch of lines at a time.
+import ./guesses { Guess }
 import ./layouts { Layout }
 import ./stamps { Stamp }
 
@@ -68,6 +69,18 @@ pub fn History.end_stretch(edit self, edit out: Text) {
   add_fields(edit out, "left out of the output", layout, lacked_by: @target)
   out.add("\n")
   @previous_layout = stretch.layout
+}
+
+pub fn History.add_guesses(self, guesses: [Guess], edit out: Text) {
+  if guesses.is_empty() { return }
+
+  out.add("guesses, where another history explains the log just as well\n")
+  for guess in guesses {
+    out.add("  {line_range(guess.first_line, guess.last_line)}: ")
+    out.add("it has line {guess.last_line} in {@declared[guess.rival].name}\n")
+  }
+
+  out.add("\n")
 }
 
 fn line_range(first: Int, last: Int) -> Text {

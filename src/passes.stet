@@ -2,6 +2,7 @@
 // pass settles the history, and only the second writes anything.
 import ./declarations { Declared }
 import ./evidence
+import ./guesses { Finder }
 import ./history { Entry, History }
 import ./layouts { Layout }
 import ./reader
@@ -24,11 +25,12 @@ pub type Rewriter {
   translations: List<Translation>,
   eras: List<Era>,
   history: History,
+  finder: Finder,
   line_count: Int = 0,
   reject_count: Int = 0,
 }
 
-pub data Totals { translated: Int, rejected: Int, changes: Int }
+pub data Totals { translated: Int = 0, rejected: Int = 0, changes: Int = 0, guesses: Int = 0 }
 
 // What has been made and not yet saved.
 pub data Outputs { uniform: List<u8> = [], rejects: List<u8> = [], history: Text = "" }
@@ -48,6 +50,7 @@ pub fn Rewriter.new(survey: Survey, target: Layout) -> Rewriter {
     translations: survey.declared.map(layout => Translation(layout, target)),
     eras: survey.search.eras(),
     history: History(survey.declared, target),
+    finder: Finder(survey.declared.size),
   }
 }
 
@@ -72,17 +75,21 @@ pub fn Rewriter.add(edit self, line: [u8], edit outputs: Outputs) {
   time = reader.time_of(@declared[layout], values)
   entry = Entry { line_number: @line_count, layout, time, fits_several: fit_count > 1 }
   @history.add(entry, edit outputs.history)
+  @finder.add(@line_count, evidence.weigh(@declared, readings), layout)
 }
 
 // Ends the history, after the last line.
 pub fn Rewriter.finish(edit self, edit outputs: Outputs) -> Totals {
+  found = @finder.guesses()
   totals = Totals {
     translated: @line_count - @reject_count,
     rejected: @reject_count,
     changes: @history.change_count,
+    guesses: found.size,
   }
 
   @history.end_stretch(edit outputs.history)
+  @history.add_guesses(found, edit outputs.history)
   outputs.history.add("{totals.summary()}\n")
   totals
 }
@@ -90,4 +97,5 @@ pub fn Rewriter.finish(edit self, edit outputs: Outputs) -> Totals {
 pub fn Totals.summary(self) -> Text {
   "{@translated.with_noun("line", "lines")} translated, {@rejected} rejected, "
     + @changes.with_noun("change of layout", "changes of layout")
+    + if @guesses > 0 { ", {@guesses.with_noun("guess", "guesses")}" } else { "" }
 }

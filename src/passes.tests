@@ -43,6 +43,16 @@ test "the history counts the lines that fit several layouts" {
     `
 }
 
+test "the history owns up to a guess" {
+  expect outputs_for(["a ann 7", "b -", "c -"]).history.ends_with(`
+    guesses, where another history explains the log just as well
+      lines 2-3: it has line 3 in user
+
+    3 lines translated, 0 rejected, 1 change of layout, 1 guess
+
+    `)
+}
+
 test "a reject has its number, what was wrong and the line itself" {
   expect rewritten(["a 7", "b ann x\r", ""])
     == ("a - 7\n", "2\tboth expects %b at byte 7\tb ann x\r\n3\tsize expects %h at byte 1\t\n")
