@@ -12,8 +12,9 @@ const max_spooled_in_memory = 1 << 24
 
 const folder_options = system.TreeOptions { max_total_bytes: Size.largest(), mode: 0o666 }
 
-pub fn translate(declared: Declared, target: Layout, log_path: Path, out: Path) -> Totals {
-  log = io.open(log_path)
+// Reads standard input if there's no `log_path`.
+pub fn translate(declared: Declared, target: Layout, log_path: Path?, out: Path) -> Totals {
+  log = open_to_read_twice(log_path)
   var totals = Totals {}
   file_trees.save_tree_with(out, folder_options, (edit folder) => log.fail_if_changed(() => {
     var survey = Survey(declared)
@@ -23,6 +24,16 @@ pub fn translate(declared: Declared, target: Layout, log_path: Path, out: Path) 
   }))
 
   totals
+}
+
+// A pipe can only be read once, so it's copied to a temporary file.
+fn open_to_read_twice(path: Path?) -> io.File {
+  if path is some(named) and io.stat(named)?.kind == :file { return io.open(named) }
+
+  var input = io.reader_or_stdin(path)
+  temporary = file_changes.create_unnamed(io.temp_folder())
+  while input.next() is some(chunk) { temporary.add(chunk) }
+  temporary
 }
 
 // Unlike `each_line`, this keeps carriage returns, so that a reject is saved byte for byte.

@@ -10,7 +10,7 @@ import ./files
 // line for each layout that LOG may be in, and the results go in the new folder OUT.
 data Options {
   layouts: cli.File,
-  log: cli.File,
+  log: cli.FileOrDash,
   out: cli.File,
   to: Text?,  // the layout to write, as a name or a layout string (default: the last in LAYOUTS)
 }

@@ -81,6 +81,15 @@ test "--to chooses another layout" with scenarios {
   })
 }
 
+test "a dash reads the log from standard input" with scenarios {
+  with_tool(() => {
+    expect run_command("layouts - piped", input: log) == run_command("layouts log named")
+    for name in ["uniform.log", "rejects.log", "history.txt"] {
+      expect read_file("piped/{name}") == (try read_file("named/{name}"))
+    }
+  })
+}
+
 test "an empty log is translated with no rejects" with scenarios {
   with_tool(() => {
     write_file("empty", "")
