@@ -1,0 +1,73 @@
+#!/bin/sh
+# Runs the built program on years of log in five layouts, and on a few extreme logs. The expected
+# output is written by awk, from the same made-up requests. LINES_PER_ERA sets the size.
+set -eu
+era=${LINES_PER_ERA:-100000}
+
+cat > layouts <<'END'
+LogFormat "%h %l %u %t \"%r\" %>s %b" common
+LogFormat "%h %l %u %t \"%r\" %>s %b \"%{User-Agent}i\" \"%{Referer}i\"" swapped
+LogFormat "%h %l %u %t \"%r\" %>s %b \"%{Referer}i\" \"%{User-Agent}i\"" combined
+LogFormat "%{%FT%T%z}t\t%h\t%>s\t%r\t%{User-Agent}i" tabs
+LogFormat "%v:%p %h %l %u %t \"%r\" %>s %b \"%{Referer}i\" \"%{User-Agent}i\"" vhost
+END
+
+awk -v era="$era" 'BEGIN {
+  for (n = 0; n < 5 * era; n++) {
+    if (n % 1000 == 500) { print "torn " n > "log"; print (n + 1) "\ttorn " n > "rejects"; continue }
+    layout = int(n / era)
+    host = "10.0." n % 251 "." n % 241
+    clock = sprintf("%02d:%02d:%02d", n / 3600 % 24, n / 60 % 60, n % 60)
+    request = "GET /page/" n (n % 7 ? "" : "\\\" 500 \\\\") " HTTP/1.1"
+    is_anonymous = n % 10 >= 3 && n % 10 <= 6
+    referer = is_anonymous ? "-" : "https://example.org/" n
+    agent = is_anonymous ? "-" : "Mozilla/5.0 (X11; \\\"Linux\\\") Gecko/20100101 Firefox/115.0"
+    start = host " - - [05/Mar/" 2001 + layout ":" clock " +0100] \"" request "\" 200 "
+    tail = " \"" referer "\" \"" agent "\""
+
+    if (layout == 0) { line = start n; wanted = start n " \"-\" \"-\"" }
+    if (layout == 1) { line = start n " \"" agent "\" \"" referer "\""; wanted = start n tail }
+    if (layout == 2) { line = start n tail; wanted = line }
+    if (layout == 3) {
+      line = "2004-03-05T" clock "+0100\t" host "\t200\t" request "\t" agent
+      wanted = start "- \"-\" \"" agent "\""
+    }
+    if (layout == 4) { line = "example.org:443 " start n tail; wanted = start n tail }
+    print line > "log"
+    print wanted > "uniform"
+  }
+}'
+
+expect_exit() {
+  expected=$1
+  shift
+  code=0
+  "$PROGRAM" "$@" || code=$?
+  [ "$code" = "$expected" ] || { echo "$*: expected exit code $expected, but got $code"; exit 1; }
+}
+
+expect_exit 1 layouts log years --to combined
+cmp uniform years/uniform.log
+cut -f1,3- years/rejects.log | cmp rejects -
+first=1
+for name in common swapped combined tabs vhost; do
+  echo "lines $first-$((first + era - 1)): $name"
+  first=$((first + era))
+done > stretches
+grep '^line' years/history.txt | diff stretches -
+
+# What the program writes, it reads back unchanged.
+expect_exit 0 layouts years/uniform.log again --to combined
+cmp uniform again/uniform.log
+
+# The layout changes on every line, so the history is too long to wait in memory.
+printf '%s\n' 'LogFormat "%h" one' 'LogFormat "%h %b" two' > short_layouts
+awk 'BEGIN { for (n = 0; n < 150000; n++) print "a\nb 1" }' > mixed_log
+expect_exit 0 short_layouts mixed_log mixed
+[ "$(grep -c '^line' mixed/history.txt)" = 300000 ]
+
+# One line of 20 MB that's rejected, and one that isn't.
+head -c 20000000 /dev/zero | tr '\0' x > long_line
+{ cat long_line; echo ' x'; cat long_line; echo ' 1'; } > long_log
+expect_exit 1 short_layouts long_log long
+{ cut -f3- long/rejects.log; cat long/uniform.log; } | cmp long_log -
