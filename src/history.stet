@@ -54,15 +54,18 @@ pub fn History.end_stretch(edit self, edit out: Text) {
     out.add("  changed from: {previous.name}\n")
     add_fields(edit out, "fields added", layout, lacked_by: previous)
     add_fields(edit out, "fields removed", previous, lacked_by: layout)
+    if not layout.slots.filter_map(slot => previous.find(slot.field)).is_sorted() {
+      out.add("  fields reordered\n")
+    }
   }
 
   if stretch.times is some((first, last)) {
     out.add("  time: {stamps.readable(first)} to {stamps.readable(last)}\n")
   }
 
-  out.add("  lines translated: {stretch.line_count}\n")
+  out.add("  lines translated: {stretch.line_count.with_commas()}\n")
   if stretch.ambiguous_count > 0 {
-    out.add("  lines that also fit another layout: {stretch.ambiguous_count}\n")
+    out.add("  lines that also fit another layout: {stretch.ambiguous_count.with_commas()}\n")
   }
 
   add_fields(edit out, "written as missing", @target, lacked_by: layout)

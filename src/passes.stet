@@ -95,7 +95,7 @@ pub fn Rewriter.finish(edit self, edit outputs: Outputs) -> Totals {
 }
 
 pub fn Totals.summary(self) -> Text {
-  "{@translated.with_noun("line", "lines")} translated, {@rejected} rejected, "
+  "{@translated.with_noun("line", "lines")} translated, {@rejected.with_commas()} rejected, "
     + @changes.with_noun("change of layout", "changes of layout")
     + if @guesses > 0 { ", {@guesses.with_noun("guess", "guesses")}" } else { "" }
 }
