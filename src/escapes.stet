@@ -103,6 +103,13 @@ pub spec fn unescaped(field: [u8]) -> [u8] {
   [byte] + unescaped(field[size..])
 }
 
+pub proof fn plain_field_is_its_value(field: [u8]) {
+  require not field.has('\\')
+  claim unescaped(field) == field
+
+  if field.size > 0 { plain_field_is_its_value(field[1..]) }
+}
+
 // Escaping loses nothing.
 pub proof fn written_value_reads_back(value: [u8], stops: Stops) {
   claim unescaped(escaped(value, stops)) == value

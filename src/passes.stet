@@ -56,6 +56,23 @@ pub fn Rewriter.new(survey: Survey, target: Layout) -> Rewriter {
 
 // `line` is as it stands in the log, less its line feed.
 pub fn Rewriter.add(edit self, line: [u8], edit outputs: Outputs) {
+  spec is_readable = evidence.read_all(old @declared, line).any(reading => reading is :fits(_))
+
+  // A line that fits no layout goes to the rejects alone, byte for byte.
+  claim if not is_readable {
+    succeeds
+      and outputs.uniform == old outputs.uniform
+      and outputs.rejects.starts_with(old outputs.rejects)
+      and outputs.rejects[old outputs.rejects.size..].ends_with(line + ['\n'])
+  }
+
+  // Any other goes to the uniform log alone.
+  claim if is_readable and succeeds {
+    outputs.rejects == old outputs.rejects
+      and outputs.uniform.starts_with(old outputs.uniform)
+      and outputs.uniform[old outputs.uniform.size..].ends_with("\n")
+  }
+
   @line_count += 1
   readings = evidence.read_all(@declared, line)
   fit_count = readings.count(reading => reading is :fits(_))

@@ -6,14 +6,22 @@ const missing: [u8] = "-"
 
 // `sources` says where each of the target's fields is in the old layout, if it's there at all.
 pub type Translation { source: Layout, target: Layout, sources: List<Int?> }
+  claim @sources.size == @target.slots.size
+  claim every index in 0..@sources.size {
+    @sources[index]
+      == @source.slots.find_where(slot => slot.field.key == @target.slots[index].field.key)
+  }
 
 pub fn Translation.new(source: Layout, target: Layout) -> Translation {
+  claim identical(result.source, source) and identical(result.target, target)
+
   Translation { source, target, sources: target.slots.map(slot => source.find(slot.field)) }
 }
 
 // Adds the line to `out`, without a line ending. `values` are what the old layout read.
 pub fn Translation.write(self, values: [[u8]], edit out: List<u8>) {
   require values.size == @source.slots.size
+  claim out.starts_with(old out)
 
   out.extend(@target.lead)
   for index, slot in @target.slots {
@@ -23,6 +31,29 @@ pub fn Translation.write(self, values: [[u8]], edit out: List<u8>) {
 }
 
 fn Translation.write_field(self, index: Size, values: [[u8]], edit out: List<u8>) {
+  require index < @target.slots.size, values.size == @source.slots.size
+  spec wanted = @target.slots[index]
+  claim out.starts_with(old out)
+
+  // A field that the old layout lacked is written as missing.
+  claim if @source.slots.all(old_slot => old_slot.field.key != wanted.field.key) {
+    out == if wanted.is_attached { old out } else { old out + "-".bytes }
+  }
+
+  // One that it had gets that field's value, and no other's.
+  claim if @source.slots.find_where(old_slot => old_slot.field.key == wanted.field.key)
+      is some(at) {
+    spec value = values[at]
+    if value != "-".bytes and value.size > 0 {
+      match wanted.field.shape {
+        :word | :text | :query =>
+          out == old out + escapes.escaped(escapes.unescaped(value), wanted.stops)
+        :number | :status => out == old out + value
+        :time(_) => true
+      }
+    }
+  }
+
   slot = @target.slots[index]
   if @sources[index] is some(old_index) and values[old_index] != missing {
     write_value(@source.slots[old_index], values[old_index], slot, edit out)
@@ -50,6 +81,7 @@ fn write_text(value: [u8], slot: Slot, edit out: List<u8>) {
   } else if value.has('\\') {
     escapes.add_escaped(edit out, escapes.unescape(value), slot.stops)
   } else {
+    proof escapes.plain_field_is_its_value(value)
     escapes.add_escaped(edit out, value, slot.stops)
   }
 }
