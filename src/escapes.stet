@@ -45,7 +45,6 @@ pub fn field_size(text: [u8], stops: Stops) -> Size {
 
   var at = 0
   while at < text.size and not stops.has(text[at]) {
-    invariant 0 <= at <= text.size
     invariant every end in 0..=text.size {
       if is_escaped(text[..end], stops) and (end == text.size or stops.has(text[end])) {
         at <= end and is_escaped(text[at..end], stops)
