@@ -8,6 +8,9 @@
   converted, from one format to another.
 - **What if the neighbors can't settle a line?** It's translated anyway, and the history lists it
   as a guess. It isn't rejected.
+- **Should a field outside quotes be able to hold raw spaces?** Apache doesn't escape them, so an
+  unquoted `%u`, `%{X-Forwarded-For}i` or `%{User-Agent}i` may have some. Such a line is rejected,
+  since it can't be told from a line of a layout with more fields.
 
 ## Rules that must always hold
 1. Every line of my log lands in the output or in the rejects, exactly once, and in order.
@@ -18,3 +21,38 @@
 5. The history has no change that the lines don't call for, and never passes off a toss-up as
    certain.
 6. My own files are never changed, and I get the whole result or none of it.
+
+## Other rules
+Layouts
+- The layouts file may have blank lines and `#` comments. Their order needn't be that of the log.
+- A layout is refused if it has a field twice, or if nothing shows where a field ends, as in `%h%u`.
+  `%U%q` is allowed. For a value that has no placeholder, make up a name, as in `%{upstream}n`.
+- `%s` and `%>s` are one field, and so are `%b` and `%B`, and `%D` and `%{us}T`. Header names ignore
+  case, and status conditions such as `%!200` are ignored.
+- A time format has a whole date and time of day, from `%Y %m %b %d %F %H %M %S %T %z`.
+- A layout string that's given to `--to` is only written, and no line is read in it.
+
+Reading
+- A text field ends at the first unescaped quote, control character, or byte that begins the literal
+  after it. The last field of a line ends at the tab, space, `|`, `;` or `,` that came before it.
+- A host, a method and the like have no blanks. A number is digits, a status is three, and a time
+  has to exist. Any field may be `-`, which is missing.
+- A carriage return at a line's end and a byte-order mark at its start are dropped, except from a
+  reject. A blank line is a reject. The last line needs no line feed.
+- If the log changes while it's being read, the run fails. Copy a live log first, or pipe it in.
+
+Choosing a layout
+- The history with the fewest points wins, and then the one with the fewest changes. A change costs
+  50. A line costs 25 if its values look more typical in another layout that it fits, or else 1 if
+  it fits a stricter one, which has more literal text or numbers.
+- In a toss-up, the change is put as late as it can be, and the layout that's declared first wins.
+- A line that fits only some other layout is a stretch of its own, and not a reject.
+
+Writing
+- Text is escaped as Apache does it, so `\x22` becomes `\"` and bytes outside ASCII become `\xhh`. So
+  does a byte that would end the field, such as a space outside quotes. The backslash of an unknown
+  escape is kept as a part of the value.
+- An empty value that a space would end is written as `""` outside quotes, apart from a query.
+- A time keeps its clock and its zone. If the zone wasn't logged, it's written as `-0000`.
+- A field that the output layout doesn't have is left out, and the history says so.
+- A run that's killed leaves `.partial-tree-of-OUT` beside OUT, until the next run removes it.
