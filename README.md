@@ -37,15 +37,15 @@ Proved, for every input:
 - An escaped field ends just where its writer ended it, whatever quotes and spaces it holds and
   whatever follows it. Any value that the program escapes is such a field, has no line feed in it,
   and unescapes to the same bytes.
-- A field that the old layout lacked is written as `-`, or as nothing for the query in `%U%q`. A
-  number that it had is written unchanged, and a text that isn't empty is written with the same
-  value, escaped for its new place.
+- A field that the old layout lacked is written as `-`, or as nothing for the query in `%U%q`. If
+  it had the field and the value wasn't empty or `-`, a number is written unchanged, and a text is
+  written with the same value, escaped for its new place.
 - A line that fits no layout is added to the rejects byte for byte, and adds nothing to the output.
   Any other is added to the output and adds nothing to the rejects, unless the run fails.
 
 Only tested:
 - Compiling layouts, which placeholders are the same field, splitting a whole line into its fields
-  and joining it again, empty values, and times.
+  and joining it again, empty and `-` values, and times.
 - That each line of the file is handled once, in order, and becomes just one line.
 - That the history is the best one, and that its guesses are exactly the toss-ups. Both are compared
   with a model that tries every history of a short log.
