@@ -135,3 +135,67 @@ test "two runs into one folder don't mix their results" with scenarios {
     check_concurrent("layouts log out", "layouts log out --to short", busy: ["busy"])
   })
 }
+
+// `rest` is what follows the name of the user, in a line of any of these layouts.
+const common = `LogFormat "%h %l %u %t \"%r\" %>s %b" common`
+const balanced = `LogFormat "%{X-Forwarded-For}i %h %l %u %t \"%r\" %>s %b" balanced`
+const rest = ` [10/Oct/2020:13:55:36 -0700] "GET / HTTP/1.1" 200 512`
+
+fn log_of(starts: [Str], end: Str = rest) -> Text { starts.map(start => "{start}{end}\n").join("") }
+
+fn translate(formats: [Str], lines: Str) -> CommandResult {
+  write_file("layouts", formats.join("\n"))
+  write_file("log", lines)
+  run_command("layouts log out")
+}
+
+fn summary(exit_code: u8, message: Str) -> CommandResult {
+  CommandResult { exit_code, stderr: "relayout: {message}\n" }
+}
+
+test "a space in a user's name doesn't shift the fields" with scenarios {
+  with_tool(() => {
+    lines = log_of(["192.0.2.1 - ann", "192.0.2.2 - John Smith", "192.0.2.3 - -"])
+    expect translate([balanced, common], lines)
+      == summary(0, "3 lines translated, 0 rejected, 0 changes of layout")
+    expect read_file("out/uniform.log")
+      == log_of(["192.0.2.1 - ann", `192.0.2.2 - John\x20Smith`, "192.0.2.3 - -"])
+  })
+}
+
+test "a name has no lone dash or double space, so it can't swallow a field" with scenarios {
+  with_tool(() => {
+    lines = log_of([
+      "www.example.org 192.0.2.1 - ann",
+      "www.example.org 192.0.2.1 - -",
+      "192.0.2.1 - John  Smith",
+      "192.0.2.1 - John Smith",
+    ])
+    expect translate([common], lines)
+      == summary(1, "1 line translated, 3 rejected, 0 changes of layout")
+    expect read_file("out/uniform.log") == log_of([`192.0.2.1 - John\x20Smith`])
+  })
+}
+
+test "a long run of names with spaces isn't a change of layout" with scenarios {
+  with_tool(() => {
+    formats = [
+      `LogFormat "%{X-Forwarded-For}i %h %l %u %t" balanced`,
+      `LogFormat "%h %l %u %t" plain`,
+    ]
+    time = " [10/Oct/2020:13:55:36 -0700]"
+    first = log_of(["192.0.2.1 - ann"], time)
+    expect translate(formats, first + log_of(["192.0.2.2 - Jo Li"], time).repeat(60))
+      == summary(0, "61 lines translated, 0 rejected, 0 changes of layout")
+    expect read_file("out/uniform.log") == first + log_of([`192.0.2.2 - Jo\x20Li`], time).repeat(60)
+  })
+}
+
+test "a raw space in any other field is still a reject" with scenarios {
+  with_tool(() => {
+    lines = "192.0.2.1 curl/8.1 200\n192.0.2.2 Mozilla/5.0 (KHTML, like Gecko) 200\n"
+    expect translate([`LogFormat "%h %{User-Agent}i %>s" agent`], lines)
+      == summary(1, "1 line translated, 1 rejected, 0 changes of layout")
+    expect read_file("out/uniform.log") == "192.0.2.1 curl/8.1 200\n"
+  })
+}
