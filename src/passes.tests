@@ -1,4 +1,5 @@
 import ./declarations
+import ./layouts
 
 const declared = declarations.parse(`
   LogFormat "%h %b" size
@@ -90,4 +91,69 @@ test "every line lands in one place, in order" (endings: List<Ending>) {
   expect uniform.lines().map(line => "{line.cut(' ').0}") == hosts
   expect rejected.lines().map(line => ("{line.cut('\t').0}", "{line.cut_last('\t').1 else ""}"))
     == rejects
+}
+
+// A site that only ever logged in `used`. Its lines fit `rival` too, if a value is cut at a space.
+table Site | used: Str                | rival: Str {
+  common   | `%h %l %u %t %>s`        | `%{X-Forwarded-For}i %h %l %u %t %>s`
+  no_vhost | `%h %l %u %t %>s`        | `%v %{Host}i %h %l %u %t %>s`
+  original | `%h %<u [%{%F %T}t] %>s` | `%h %l %<u [%{%F %T}t] %>s`
+  own_time | `%h %u %{[%F %T]}t %>s`  | `%h %l %u %{[%F %T]}t %>s`
+}
+
+table Word  | logged: Str {
+  plain     | "Ann"
+  dashed    | "-Lee-"
+  comma     | "Smith,"
+  bracket   | "a[1]"
+  quote     | `O\"Neil`
+  backslash | `CORP\\`
+}
+
+type Words = List<Word> where 1 <= it.size <= 4
+
+// A run of lines from one visitor, which may be long enough to pay for a change of layout.
+data Visit { name: Words?, is_long: Bool }
+type Visits = List<Visit> where it.size <= 3
+
+// Logs a request as Apache does, which escapes no spaces.
+fn logged(source: Str, visit: Visit) -> Text {
+  values: List<(Text, Text)> = [
+    ("%h", "192.0.2.1"),
+    ("%l", "-"),
+    ("%u", visit.name.map(words => words.map(word => word.logged).join(" ")) else "-"),
+    ("%t", "[10/Oct/2020:13:55:36 -0700]"),
+    (`%{%F %T}t`, "2020-10-10 13:55:36"),
+    (`%{[%F %T]}t`, "[2020-10-10 13:55:36]"),
+    ("%>s", "200"),
+  ]
+
+  var line = source.replace("%<u", "%u")
+  for (placeholder, value) in values { line = line.replace(placeholder, value) }
+  line
+}
+
+test "every value that a site logged reaches its own field, with no change of layout" (
+  site: Site,
+  is_rival_first: Bool,
+  visits: Visits,
+) {
+  var site_layouts = [site.used, site.rival].map(source => layouts.compile(source, source))
+  if is_rival_first { site_layouts.reverse() }
+  target = `%h|%l|%>s|` + if site.used.contains("%<u") { "%<u" } else { "%u" }
+
+  var lines = List<Text>(), wanted = ""
+  for visit in [Visit { name: none, is_long: false }] + visits {
+    for _ in 0..(if visit.is_long { 120 } else { 1 }) {
+      lines.push(logged(site.used, visit))
+      wanted.add(logged(target, visit) + "\n")
+    }
+  }
+
+  var survey = Survey(site_layouts), outputs = Outputs {}
+  for line in lines { survey.add(line) }
+  var rewriter = Rewriter(survey, layouts.compile("target", target))
+  for line in lines { rewriter.add(line, edit outputs) }
+  expect outputs.uniform.utf8_lossy() == wanted
+  expect rewriter.finish(edit outputs) == Totals { translated: lines.size }
 }
