@@ -1,26 +1,20 @@
 # Notes
 
 ## Open questions about the spec
-- **Which notation are the layout strings in?** The spec doesn't say. They're Apache's
-  `LogFormat` strings. Another server's layout can be described in the same notation.
-- **Is a field "lacked" if it could be worked out from others?** It's taken to be. `%r` isn't
-  split into `%m %U%q %H` or joined from them, and `%D` isn't rounded to `%T`. Only the time is
-  converted, from one format to another.
-- **What if the neighbors can't settle a line?** It's translated anyway, and the history lists it
-  as a guess. It isn't rejected.
-- **Should a field outside quotes be able to hold raw spaces?** Apache doesn't escape them, so an
-  unquoted `%u`, `%{X-Forwarded-For}i` or `%{User-Agent}i` may have some. Such a line is rejected,
-  since it can't be told from a line of a layout with more fields.
+- **Does the `[` after a name count if it begins a time's own format,** as in `%u %{[%F %T]}t`? It's
+  taken to, if a blank or the line's end follows that time. Otherwise a missing time, which is a
+  bare `-`, could be read back as a part of the name.
 
 ## Rules that must always hold
 1. Every line of my log lands in the output or in the rejects, exactly once, and in order.
 2. Quotes and spaces inside an escaped field never shift the fields after it, either as the line
-   is read or as it's written.
+   is read or as it's written. Nor does a raw space in a user's name.
 3. A field that the old layout lacked is written as missing, and every other keeps its value.
 4. A line is only read in a layout that it fits, and is only rejected if it fits none.
 5. The history has no change that the lines don't call for, and never passes off a toss-up as
    certain.
 6. My own files are never changed, and I get the whole result or none of it.
+7. Whatever the program writes, it reads back in that layout with the same values.
 
 ## Other rules
 Layouts
@@ -29,12 +23,15 @@ Layouts
   `%U%q` is allowed. For a value that has no placeholder, make up a name, as in `%{upstream}n`.
 - `%s` and `%>s` are one field, and so are `%b` and `%B`, and `%D` and `%{us}T`. Header names ignore
   case, and status conditions such as `%!200` are ignored.
+- No field is worked out from others. `%r` isn't split into `%m %U%q %H` or joined from them, and
+  `%D` isn't rounded to `%T`. Only the time is converted, from one format to another.
 - A time format has a whole date and time of day, from `%Y %m %b %d %F %H %M %S %T %z`.
 - A layout string that's given to `--to` is only written, and no line is read in it.
 
 Reading
 - A text field ends at the first unescaped quote, control character, or byte that begins the literal
   after it. The last field of a line ends at the tab, space, `|`, `;` or `,` that came before it.
+- `%<u` and `%>u` may have raw spaces just as `%u` may.
 - A host, a method and the like have no blanks. A number is digits, a status is three, and a time
   has to exist. Any field may be `-`, which is missing.
 - A carriage return at a line's end and a byte-order mark at its start are dropped, except from a
@@ -44,7 +41,8 @@ Reading
 Choosing a layout
 - The history with the fewest points wins, and then the one with the fewest changes. A change costs
   50. A line costs 25 if its values look more typical in another layout that it fits, or else 1 if
-  it fits a stricter one, which has more literal text or numbers.
+  it fits a stricter one, which has more literal text or numbers. A raw space in a name counts as
+  literal text.
 - In a toss-up, the change is put as late as it can be, and the layout that's declared first wins.
 - A line that fits only some other layout is a stretch of its own, and not a reject.
 

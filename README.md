@@ -25,6 +25,15 @@ For example:
 It exits with 0 if every line was translated, 1 if some were rejected (as one in the demo is), and 2
 if it failed. It translates about 45 MB a second, in a few MB of memory for a typical log.
 
+## Raw spaces
+Apache doesn't escape spaces. Where a space would end a field, it's only read as a part of it here:
+- A `%u` that's followed by a space and `[` runs to the first such space. It may be several words,
+  with single spaces between them, if none is a lone `-`.
+
+Any other raw space ends the field, as in an unquoted `%{User-Agent}i`. Such a line is rejected,
+unless it fits another layout, and then it's read in that one. In the output, a space that would end
+its field is written as `\x20`, as in `John\x20Smith`.
+
 ## How a line's layout is chosen
 A line is only read in a layout that it fits from end to end. If it fits several, its neighbors
 decide, on either side and however far away: the program picks the history with the fewest changes.

@@ -3,6 +3,7 @@ import ./fields { Shape }
 import ./layouts { Layout }
 import ./reader { Reading }
 import ./scores { Fit }
+import ./spaces
 
 const byte_order_mark: [u8] = [0xef, 0xbb, 0xbf]
 
@@ -39,6 +40,9 @@ fn merit_of(layout: Layout, reading: Reading) -> Merit? {
     merit.votes += slot.look.vote(values[index])
     merit.strictness += slot.after.size
     if values[index] != "-" { merit.strictness += strictness(slot.field.shape) }
+
+    // A layout that ends the field at such a space has it as literal text, and is no stricter.
+    if slot.spacing is not :unspaced { merit.strictness += spaces.count(values[index], slot.stops) }
   }
 
   merit

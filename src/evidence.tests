@@ -41,3 +41,9 @@ test "a layout that demands less of a line fits it loosely" {
   expect fits("%b", "%>s", "200") == [:loose, :usual]
   expect fits(`%{Trace}i`, "%D", "-") == [:usual, :usual]
 }
+
+test "a raw space in a name counts as literal text does, and an escaped one doesn't" {
+  expect fits("%u %t", "%l %u %t", each("a b [-]", `a\ b c [-]`)) == [:usual, :usual]
+  expect fits("%u %t", "%v %l %u %t", "a b c [-]") == [:usual, :usual]
+  expect fits(`"%u" %t`, `"%l %u" %t`, `"a b" [-]`) == [:loose, :usual]
+}

@@ -2,12 +2,14 @@
 import ./escapes { Separator, Stops }
 import ./fields { Field }
 import ./looks { Look }
+import ./spaces { Spacing }
 
 // A field in its place in a layout.
 pub data Slot {
   field: Field,
   look: Look,
   stops: Stops,        // What ends it, if it's text.
+  spacing: Spacing,    // The spaces that don't end it after all.
   can_be_empty: Bool,  // If not, an empty value is logged as two quotes.
   is_attached: Bool,   // It's a query that comes straight after a path, as in %U%q.
   after: Text,         // The literal text that follows it.
@@ -105,10 +107,27 @@ fn Pieces.slot(self, index: Int, is_quoted: Bool) -> Slot {
     field,
     look: looks.look_of(field.key),
     stops: Stops { separator, at_blank, at_query: @is_attached(index + 1) },
+    spacing: @spacing(index),
     can_be_empty: is_quoted or not at_blank or field.shape is :query,
     is_attached: @is_attached(index),
     after: @literals[index + 1],
   }
+}
+
+fn Pieces.spacing(self, index: Int) -> Spacing {
+  match @fields[index].key {
+    "u" | "<u" if @is_before_bracket(index) => :name
+    else => :unspaced
+  }
+}
+
+// True if a space and a [ follow the field. The [ may begin a time's own format. That time is a
+// bare dash when it's missing, which has to stand alone so as not to be taken for a word of a name.
+fn Pieces.is_before_bracket(self, index: Int) -> Bool {
+  after = @literals[index + 1]
+  if after != " " { return after.starts_with(" [") }
+  some(:time(format)) = @fields.get(index + 1)?.shape else return false
+  format.starts_with('[') and @literals[index + 2].get(0) is none | some(' ' | '\t')
 }
 
 // Returns none if what follows the field could be taken for a part of it.

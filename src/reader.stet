@@ -1,6 +1,6 @@
 // Reads one line against one layout, from left to right, with no backtracking.
-import ./escapes
 import ./layouts { Layout, Slot }
+import ./spaces
 import ./stamps { Stamp }
 
 // What a line should have had at the place where it stopped fitting. Each number is a slot's.
@@ -49,7 +49,7 @@ fn read_text(slot: Slot, text: [u8]) -> ([u8], Size)? {
 
   if not slot.can_be_empty and text.starts_with(`""`) { return (text[..0], 2) }
 
-  value = text[..escapes.field_size(text, slot.stops)]
+  value = text[..spaces.value_size(text, slot.stops, slot.spacing)]
   fits = if slot.field.shape is :query {
     value.is_empty() or value[0] == '?' or value == "-"
   } else {

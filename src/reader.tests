@@ -27,6 +27,27 @@ test "a quote or a space that wasn't escaped stops the line from fitting" {
   expect outcome(`%u %>s`, `a b 200`) == "%>s at 2"
 }
 
+test "a user's name runs to the first space that has a bracket after it" {
+  expect outcome(each("%u %t", "%>u %t", "%u [%b]"), "Mary Ann Lee [-]") == "<Mary Ann Lee><->"
+  expect outcome("%u [%l] [%h]", "a b [c] [d]") == "<a b><c><d>"
+  expect outcome("%u %t", `[a b\ [c -- [-]`) == `<[a b\ [c --><->`
+  expect outcome("%u %t", "a b [c [-]") == "%t at 5"
+  expect outcome("%u %t", `"" [-]`) == "<><->"
+}
+
+test "words that don't make a name stop the line from fitting" {
+  start = each("- b", "a -", "a - b", "a  b", "a b ", "a\tb", `a "b"`)
+  expect outcome("%u %t", "{start} [-]") == "' [' at 1"
+  expect outcome(`"%u [%b]"`, `" a [1]"`) == "' [' at 1"
+  expect outcome("%l %t", "a b [-]") == "' [' at 1"
+  expect outcome("%u %b [%l]", "a b 1 [c]") == "%b at 2"
+}
+
+test "a missing time isn't taken for a part of the name before it" {
+  expect outcome(`%u %{[%F %T]}t [%l]`, "a - [b]") == "<a><-><b>"
+  expect outcome(`%u %{[%F %T]}t|%b [%l]`, "a -|1 [b]") == "<a><-><1><b>"
+}
+
 test "a layout doesn't fit the lines of a longer or a shorter one" {
   expect outcome(common, combined_line) == "the end of the line at 70"
   expect outcome(combined, common_line) == `' "' at 70`

@@ -61,6 +61,8 @@ pub fn Format.parse(text: [u8]) -> Format? {
   if is_whole { Format { parts } } else { none }
 }
 
+pub fn Format.starts_with(self, byte: u8) -> Bool { @parts.first() == :literal(byte) }
+
 table width(part: Part) -> Size {
   :literal(_)                                   => 1
   :month or :day or :hour or :minute or :second => 2
