@@ -199,3 +199,49 @@ test "a raw space in any other field is still a reject" with scenarios {
     expect read_file("out/uniform.log") == "192.0.2.1 curl/8.1 200\n"
   })
 }
+
+test "a space in a list of addresses doesn't shift the fields" with scenarios {
+  with_tool(() => {
+    formats = [
+      `LogFormat "%v %h %l %u %t \"%r\" %>s %b" vhost`,
+      `LogFormat "%{X-Forwarded-For}i %l %u %t \"%r\" %>s %b" proxy`,
+    ]
+    lines = log_of(["192.0.2.1 - -", "192.0.2.2, 10.0.0.1 - -", "192.0.2.3 - ann"])
+    expect translate(formats, lines)
+      == summary(0, "3 lines translated, 0 rejected, 0 changes of layout")
+    expect read_file("out/uniform.log")
+      == log_of(["192.0.2.1 - -", `192.0.2.2,\x2010.0.0.1 - -`, "192.0.2.3 - ann"])
+  })
+}
+
+test "a line may have spaces in both its list and its name" with scenarios {
+  with_tool(() => {
+    lines = log_of(["192.0.2.2, 2001:db8::1, unknown 10.0.0.1 - Mary Ann Lee"])
+    expect translate([balanced], lines)
+      == summary(0, "1 line translated, 0 rejected, 0 changes of layout")
+    expect read_file("out/uniform.log")
+      == log_of([`192.0.2.2,\x202001:db8::1,\x20unknown 10.0.0.1 - Mary\x20Ann\x20Lee`])
+  })
+}
+
+test "a real change of layout is found among lines with spaces" with scenarios {
+  with_tool(() => {
+    lines = log_of([
+      "192.0.2.1 - ann",
+      "192.0.2.2 - John Smith",
+      "192.0.2.3 - -",
+      "192.0.2.4 10.0.0.1 - -",
+      "192.0.2.5, 192.0.2.6 10.0.0.1 - John Smith",
+    ])
+    expect translate([common, balanced], lines)
+      == summary(0, "5 lines translated, 0 rejected, 1 change of layout")
+    expect (try read_file("out/history.txt")).contains("\nlines 4-5: balanced\n")
+    expect read_file("out/uniform.log") == log_of([
+      "- 192.0.2.1 - ann",
+      `- 192.0.2.2 - John\x20Smith`,
+      "- 192.0.2.3 - -",
+      "192.0.2.4 10.0.0.1 - -",
+      `192.0.2.5,\x20192.0.2.6 10.0.0.1 - John\x20Smith`,
+    ])
+  })
+}
