@@ -94,11 +94,15 @@ test "every line lands in one place, in order" (endings: List<Ending>) {
 }
 
 // A site that only ever logged in `used`. Its lines fit `rival` too, if a value is cut at a space.
-table Site | used: Str                | rival: Str {
-  common   | `%h %l %u %t %>s`        | `%{X-Forwarded-For}i %h %l %u %t %>s`
-  no_vhost | `%h %l %u %t %>s`        | `%v %{Host}i %h %l %u %t %>s`
-  original | `%h %<u [%{%F %T}t] %>s` | `%h %l %<u [%{%F %T}t] %>s`
-  own_time | `%h %u %{[%F %T]}t %>s`  | `%h %l %u %{[%F %T]}t %>s`
+table Site | used: Str                             | rival: Str {
+  common   | `%h %l %u %t %>s`                     | `%{X-Forwarded-For}i %h %l %u %t %>s`
+  no_vhost | `%h %l %u %t %>s`                     | `%v %{Host}i %h %l %u %t %>s`
+  original | `%h %<u [%{%F %T}t] %>s`              | `%h %l %<u [%{%F %T}t] %>s`
+  own_time | `%h %u %{[%F %T]}t %>s`               | `%h %l %u %{[%F %T]}t %>s`
+  proxy    | `%{X-Forwarded-For}i %l %u %t %>s`    | `%v %h %l %u %t %>s`
+  no_peer  | `%{X-Forwarded-For}i %l %u %t %>s`    | `%a %h %l %u %t %>s`
+  balanced | `%{X-Forwarded-For}i %h %l %u %t %>s` | `%h %l %u %t %>s`
+  appended | `%h %u %t %>s %{X-Forwarded-For}i`    | `%h %u %t %>s %{X-Real-IP}i %a`
 }
 
 table Word  | logged: Str {
@@ -110,10 +114,17 @@ table Word  | logged: Str {
   backslash | `CORP\\`
 }
 
+table Hop | logged: Str {
+  ipv4    | "192.0.2.7"
+  ipv6    | "2001:db8::1"
+  unknown | "unknown"
+}
+
 type Words = List<Word> where 1 <= it.size <= 4
+type Hops = List<Hop> where 2 <= it.size <= 3
 
 // A run of lines from one visitor, which may be long enough to pay for a change of layout.
-data Visit { name: Words?, is_long: Bool }
+data Visit { name: Words?, list: Hops?, is_long: Bool }
 type Visits = List<Visit> where it.size <= 3
 
 // Logs a request as Apache does, which escapes no spaces.
@@ -121,6 +132,10 @@ fn logged(source: Str, visit: Visit) -> Text {
   values: List<(Text, Text)> = [
     ("%h", "192.0.2.1"),
     ("%l", "-"),
+    (
+      `%{X-Forwarded-For}i`,
+      visit.list.map(hops => hops.map(hop => hop.logged).join(", ")) else "192.0.2.9",
+    ),
     ("%u", visit.name.map(words => words.map(word => word.logged).join(" ")) else "-"),
     ("%t", "[10/Oct/2020:13:55:36 -0700]"),
     (`%{%F %T}t`, "2020-10-10 13:55:36"),
@@ -140,10 +155,12 @@ test "every value that a site logged reaches its own field, with no change of la
 ) {
   var site_layouts = [site.used, site.rival].map(source => layouts.compile(source, source))
   if is_rival_first { site_layouts.reverse() }
-  target = `%h|%l|%>s|` + if site.used.contains("%<u") { "%<u" } else { "%u" }
+  target = ["%h", `%{X-Forwarded-For}i`, "%l", "%u", "%<u", "%>s"]
+    .filter(field => site.used.contains(field))
+    .join("|")
 
   var lines = List<Text>(), wanted = ""
-  for visit in [Visit { name: none, is_long: false }] + visits {
+  for visit in [Visit { name: none, list: none, is_long: false }] + visits {
     for _ in 0..(if visit.is_long { 120 } else { 1 }) {
       lines.push(logged(site.used, visit))
       wanted.add(logged(target, visit) + "\n")

@@ -82,3 +82,55 @@ test "every value survives in any target, whatever it holds" (
     expect escapes.unescape(values[try layout.find(slot.field)]) == wanted[index]
   }
 }
+
+table Placeholder | spelling: Str {
+  user            | "%u"
+  list            | `%{X-Forwarded-For}i`
+  host            | "%h"
+  query           | "%q"
+  time            | "%t"
+  own_time        | `%{[%F %T]}t`
+}
+
+table Literal | text: Str {
+  space       | " "
+  bracket     | " ["
+  comma       | ", "
+  bar         | "|"
+  quote       | `"`
+  tab         | "\t"
+  nothing     | ""
+}
+
+table Piece | text: Str {
+  letter    | "a"
+  comma     | ","
+  space     | " "
+  dash      | "-"
+  bracket   | "["
+  backslash | `\`
+}
+
+test "whatever is written reads back with the same values, in any layout" (
+  parts: List<(Placeholder, Literal)>,
+  user: List<Piece>,
+  list: List<Piece>,
+) {
+  source = `"%u" "%{X-Forwarded-For}i" "%h" "%q" %t`
+  texts = [user, list].map(pieces => in_hex(pieces.map(piece => piece.text).join("")))
+  ending = each(`"?a" [-]`, `"" [10/Oct/2020:13:55:36 -0000]`)
+  line = "\"{texts[0]}\" \"{texts[1]}\" \"h,\" {ending}"
+
+  // The layout takes each part that it can.
+  var target = ""
+  for (placeholder, literal) in parts {
+    longer = target + placeholder.spelling + literal.text
+    _ = layouts.compile("new", longer) catch _ { continue }
+    target = longer
+  }
+
+  if target.is_empty() { return }
+  fields = layouts.compile("new", target).slots.map(slot => slot.field.spelling).join("|")
+  expect translated(target, fields, translated(source, target, line))
+    == translated(source, fields, line)
+}
