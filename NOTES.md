@@ -4,11 +4,14 @@
 - **Does the `[` after a name count if it begins a time's own format,** as in `%u %{[%F %T]}t`? It's
   taken to, if a blank or the line's end follows that time. Otherwise a missing time, which is a
   bare `-`, could be read back as a part of the name.
+- **What about an unquoted X-Forwarded-For value that really ends in a comma?** The space after it
+  is read as a part of the list, so the line is a field short, and is rejected unless it fits some
+  layout that way. That goes for such a line in a uniform.log from before lists were read, too.
 
 ## Rules that must always hold
 1. Every line of my log lands in the output or in the rejects, exactly once, and in order.
 2. Quotes and spaces inside an escaped field never shift the fields after it, either as the line
-   is read or as it's written. Nor does a raw space in a user's name.
+   is read or as it's written. Nor does a raw space in a user's name or an X-Forwarded-For list.
 3. A field that the old layout lacked is written as missing, and every other keeps its value.
 4. A line is only read in a layout that it fits, and is only rejected if it fits none.
 5. The history has no change that the lines don't call for, and never passes off a toss-up as
@@ -41,8 +44,10 @@ Reading
 Choosing a layout
 - The history with the fewest points wins, and then the one with the fewest changes. A change costs
   50. A line costs 25 if its values look more typical in another layout that it fits, or else 1 if
-  it fits a stricter one, which has more literal text or numbers. A raw space in a name counts as
-  literal text.
+  it fits a stricter one, which has more literal text or numbers. A raw space in a name or a list
+  counts as literal text.
+- A list with raw spaces looks typical if any entry is an address, and never looks wrong. An address
+  field that ends at a comma and a space looks wrong.
 - In a toss-up, the change is put as late as it can be, and the layout that's declared first wins.
 - A line that fits only some other layout is a stretch of its own, and not a reject.
 
@@ -50,6 +55,8 @@ Writing
 - Text is escaped as Apache does it, so `\x22` becomes `\"` and bytes outside ASCII become `\xhh`. So
   does a byte that would end the field, such as a space outside quotes. The backslash of an unknown
   escape is kept as a part of the value.
+- A comma that ends an X-Forwarded-For list is written as `\x2c` if a space would end the list,
+  unless the line ends there.
 - An empty value that a space would end is written as `""` outside quotes, apart from a query.
 - A time keeps its clock and its zone. If the zone wasn't logged, it's written as `-0000`.
 - A field that the output layout doesn't have is left out, and the history says so.

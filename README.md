@@ -29,6 +29,7 @@ if it failed. It translates about 45 MB a second, in a few MB of memory for a ty
 Apache doesn't escape spaces. Where a space would end a field, it's only read as a part of it here:
 - A `%u` that's followed by a space and `[` runs to the first such space. It may be several words,
   with single spaces between them, if none is a lone `-`.
+- In an `%{X-Forwarded-For}i`, a space straight after a comma is a part of the value.
 
 Any other raw space ends the field, as in an unquoted `%{User-Agent}i`. Such a line is rejected,
 unless it fits another layout, and then it's read in that one. In the output, a space that would end

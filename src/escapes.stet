@@ -1,6 +1,7 @@
 // Backslash escapes, as web servers write them, and where an escaped field ends.
 
 const hex_digits: [u8] = "0123456789abcdef"
+const hidden_comma: [u8] = `\x2c`
 
 // Letters, digits and the backslash make up escapes, and a dash is a missing value, so none of them
 // can mark the end of a field.
@@ -11,6 +12,9 @@ pub data Stops {
   separator: Separator,
   at_blank: Bool = false,  // Spaces and tabs end it too.
   at_query: Bool = false,  // So does a question mark.
+
+  // A space after a comma wouldn't end it, so a comma that comes last is written in hex.
+  hides_last_comma: Bool = false,
 }
 
 // Servers always escape quotes and control characters, so a raw one is never part of a field.
@@ -64,6 +68,10 @@ spec fn escaped_byte(byte: u8, stops: Stops) -> [u8] {
 }
 
 pub spec fn escaped(value: [u8], stops: Stops) -> [u8] {
+  if stops.hides_last_comma and value.last() == ',' {
+    return value[..value.size - 1].flat_map(byte => escaped_byte(byte, stops)) + hidden_comma
+  }
+
   value.flat_map(byte => escaped_byte(byte, stops))
 }
 
@@ -71,7 +79,8 @@ pub spec fn escaped(value: [u8], stops: Stops) -> [u8] {
 pub fn add_escaped(edit out: List<u8>, value: [u8], stops: Stops) {
   claim out == old out + escaped(value, stops)
 
-  for byte in value {
+  hides_comma = stops.hides_last_comma and value.last() == ','
+  for byte in if hides_comma { value[..value.size - 1] } else { value } {
     if escape_letter(byte) is some(letter) {
       out.extend(['\\', letter])
     } else if byte >= 0x7f or stops.has(byte) {
@@ -80,6 +89,8 @@ pub fn add_escaped(edit out: List<u8>, value: [u8], stops: Stops) {
       out.push(byte)
     }
   }
+
+  if hides_comma { out.extend(hidden_comma) }
 }
 
 // Whatever a value holds, what's written for it is one escaped field, on one line.
@@ -87,7 +98,9 @@ pub proof fn written_value_is_escaped(value: [u8], stops: Stops) {
   claim is_escaped(escaped(value, stops), stops)
   claim not escaped(value, stops).has('\n')
 
-  if value.size > 0 {
+  if stops.hides_last_comma and value == ",".bytes {
+    prove is_escaped(hidden_comma, stops) by { unfold is_escaped(hidden_comma, stops) 4 }
+  } else if value.size > 0 {
     written_value_is_escaped(value[1..], stops)
     spec head = escaped_byte(value[0], stops)
     spec tail = escaped(value[1..], stops)
@@ -113,7 +126,9 @@ pub proof fn plain_field_is_its_value(field: [u8]) {
 pub proof fn written_value_reads_back(value: [u8], stops: Stops) {
   claim unescaped(escaped(value, stops)) == value
 
-  if value.size > 0 {
+  if stops.hides_last_comma and value == ",".bytes {
+    prove unescaped(hidden_comma) == ",".bytes
+  } else if value.size > 0 {
     written_value_reads_back(value[1..], stops)
     spec head = escaped_byte(value[0], stops)
     spec tail = escaped(value[1..], stops)

@@ -1,6 +1,7 @@
 // Tries a line against every declared layout.
 import ./fields { Shape }
-import ./layouts { Layout }
+import ./layouts { Layout, Slot }
+import ./looks
 import ./reader { Reading }
 import ./scores { Fit }
 import ./spaces
@@ -37,15 +38,23 @@ fn merit_of(layout: Layout, reading: Reading) -> Merit? {
   :fits(values) = reading else return none
   var merit = Merit { votes: 0, strictness: layout.lead.size }
   for index, slot in layout.slots {
-    merit.votes += slot.look.vote(values[index])
-    merit.strictness += slot.after.size
-    if values[index] != "-" { merit.strictness += strictness(slot.field.shape) }
+    value = values[index]
+    raw_spaces = if slot.spacing is :unspaced { 0 } else { spaces.count(value, slot.stops) }
+    merit.votes += vote(slot, value, has_raw_spaces: raw_spaces > 0)
 
-    // A layout that ends the field at such a space has it as literal text, and is no stricter.
-    if slot.spacing is not :unspaced { merit.strictness += spaces.count(values[index], slot.stops) }
+    // A layout that ends the field at a raw space has it as literal text, and is no stricter.
+    merit.strictness += slot.after.size + raw_spaces
+    if value != "-" { merit.strictness += strictness(slot.field.shape) }
   }
 
   merit
+}
+
+// A list mustn't look more typical cut at its spaces than it does whole.
+fn vote(slot: Slot, value: [u8], has_raw_spaces: Bool) -> Int {
+  if slot.spacing is :list and has_raw_spaces { return looks.vote_on_list(value) }
+  is_cut_list = slot.look is :address and value.ends_with(",") and slot.after.starts_with(" ")
+  if is_cut_list { -1 } else { slot.look.vote(value) }
 }
 
 table strictness(shape: Shape) -> Int {

@@ -47,3 +47,9 @@ test "a raw space in a name counts as literal text does, and an escaped one does
   expect fits("%u %t", "%v %l %u %t", "a b c [-]") == [:usual, :usual]
   expect fits(`"%u" %t`, `"%l %u" %t`, `"a b" [-]`) == [:loose, :usual]
 }
+
+test "a list is no less at home whole than it is cut at its spaces" {
+  line = each("10.0.0.1, 10.0.0.2", "unknown, 10.0.0.2", "unknown, unknown")
+  expect fits(`%{X-Forwarded-For}i`, "%v %h", line) == [:usual, :usual]
+  expect fits(`%{X-Forwarded-For}i`, "%a %h", line) == [:usual, :odd]
+}

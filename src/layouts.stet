@@ -103,20 +103,28 @@ fn Pieces.slot(self, index: Int, is_quoted: Bool) -> Slot {
   }
 
   at_blank = field.shape is :word or separator == ' '
+  spacing = @spacing(index, at_blank)
+  ends_line = index == @fields.size - 1 and @literals[index + 1].is_empty()
   Slot {
     field,
     look: looks.look_of(field.key),
-    stops: Stops { separator, at_blank, at_query: @is_attached(index + 1) },
-    spacing: @spacing(index),
+    stops: Stops {
+      separator,
+      at_blank,
+      at_query: @is_attached(index + 1),
+      hides_last_comma: spacing is :list and not ends_line,
+    },
+    spacing,
     can_be_empty: is_quoted or not at_blank or field.shape is :query,
     is_attached: @is_attached(index),
     after: @literals[index + 1],
   }
 }
 
-fn Pieces.spacing(self, index: Int) -> Spacing {
+fn Pieces.spacing(self, index: Int, at_blank: Bool) -> Spacing {
   match @fields[index].key {
     "u" | "<u" if @is_before_bracket(index) => :name
+    "i x-forwarded-for" | "<i x-forwarded-for" if at_blank => :list
     else => :unspaced
   }
 }

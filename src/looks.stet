@@ -51,6 +51,11 @@ pub fn Look.vote(self, value: [u8]) -> Int {
   }
 }
 
+// For a list with raw spaces. A proxy may give any entry as "unknown", so one address is enough.
+pub fn vote_on_list(list: [u8]) -> Int {
+  if list.split(',').any(entry => is_address(entry.trim())) { 1 } else { 0 }
+}
+
 fn for_or_against(is_typical: Bool) -> Int {
   if is_typical { 1 } else { -1 }
 }

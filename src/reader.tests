@@ -29,6 +29,7 @@ test "a quote or a space that wasn't escaped stops the line from fitting" {
 
 test "a user's name runs to the first space that has a bracket after it" {
   expect outcome(each("%u %t", "%>u %t", "%u [%b]"), "Mary Ann Lee [-]") == "<Mary Ann Lee><->"
+  expect outcome(`%u %{[%F %T]}t`, "a b [2020-10-10 13:55:36]") == "<a b><[2020-10-10 13:55:36]>"
   expect outcome("%u [%l] [%h]", "a b [c] [d]") == "<a b><c><d>"
   expect outcome("%u %t", `[a b\ [c -- [-]`) == `<[a b\ [c --><->`
   expect outcome("%u %t", "a b [c [-]") == "%t at 5"
@@ -46,6 +47,19 @@ test "words that don't make a name stop the line from fitting" {
 test "a missing time isn't taken for a part of the name before it" {
   expect outcome(`%u %{[%F %T]}t [%l]`, "a - [b]") == "<a><-><b>"
   expect outcome(`%u %{[%F %T]}t|%b [%l]`, "a -|1 [b]") == "<a><-><1><b>"
+}
+
+test "a list goes on past a space that's straight after a comma, and no other" {
+  source = each(`%{X-Forwarded-For}i %b`, `%<{x-forwarded-for}i %b`)
+  expect outcome(source, "a, b,c, , d 1") == "<a, b,c, , d><1>"
+  expect outcome(source, "a,  1") == "<a, ><1>"
+  expect outcome(source, `a\x2c 1`) == `<a\x2c><1>`
+  expect outcome(source, "a, 1") == "' ' at 4"
+  expect outcome(source, "a ,b 1") == "%b at 2"
+  expect outcome(source, "a,\tb 1") == "' ' at 2"
+  expect outcome(`%b %{X-Forwarded-For}i`, "1 a, b") == "<1><a, b>"
+  expect outcome(`%{X-Forwarded-For}i, %b`, "a, 1") == "<a><1>"
+  expect outcome(`%{X-Real-IP}i %b`, "a, 1") == "<a,><1>"
 }
 
 test "a layout doesn't fit the lines of a longer or a shorter one" {

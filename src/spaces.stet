@@ -5,6 +5,7 @@ import ./escapes { Stops, field_size }
 pub type Spacing =
   | unspaced
   | name  // those between its words, up to the first space that has a [ after it
+  | list  // those that come straight after a comma
 
 // Returns the size of the value that `text` begins with.
 pub fn value_size(text: [u8], stops: Stops, spacing: Spacing) -> Size {
@@ -13,6 +14,7 @@ pub fn value_size(text: [u8], stops: Stops, spacing: Spacing) -> Size {
   match spacing {
     :unspaced => field_size(text, stops)
     :name => name_size(text, stops)
+    :list => list_size(text, stops)
   }
 }
 
@@ -31,6 +33,15 @@ fn name_size(text: [u8], stops: Stops) -> Size {
 
 // A lone dash is a missing field, and so no part of a name.
 fn is_word(text: [u8]) -> Bool { not text.is_empty() and text != "-" }
+
+fn list_size(text: [u8], stops: Stops) -> Size {
+  var end = field_size(text, stops)
+  while text[..end].ends_with(",") and text.get(end) == ' ' {
+    end += 1 + field_size(text[end + 1..], stops)
+  }
+
+  end
+}
 
 // Counts the raw spaces that a value was read past.
 pub fn count(value: [u8], stops: Stops) -> Int {

@@ -39,6 +39,14 @@ test "a value is escaped for its new place" {
   expect translated(`"%U" %q`, `%U%q`, `"/a?b" ?c`) == `/a\x3fb?c`
 }
 
+test "a list's last comma is escaped where it would take the space after it" {
+  list = `%{X-Forwarded-For}i`
+  expect translated("\"{list}\" %b", "{list} %b", `"a, b,," 1`) == `a,\x20b,\x2c 1`
+  expect translated("\"{list}\" %b", "{list}%q %b", `"a," 1`) == `a\x2c 1`
+  expect translated("\"{list}\" %b", "%b {list}", `"a," 1`) == "1 a,"
+  expect translated("{list} %b", "\"{list}\" %b", `a, b\x2c 1`) == `"a, b," 1`
+}
+
 table Target | source: Str {
   spaces     | `%u %r %>s %{Referer}i`
   tabs       | `%{Referer}i\t%u\t%>s\t%r`
