@@ -35,6 +35,9 @@ Any other raw space ends the field, as in an unquoted `%{User-Agent}i`. Such a l
 unless it fits another layout, and then it's read in that one. In the output, a space that would end
 its field is written as `\x20`, as in `John\x20Smith`.
 
+A line with such a name or list may also fit a layout that has more fields. It's then settled like
+any other line, so it can be a guess, or be misread if its other values look wrong for their fields.
+
 ## How a line's layout is chosen
 A line is only read in a layout that it fits from end to end. If it fits several, its neighbors
 decide, on either side and however far away: the program picks the history with the fewest changes.
@@ -45,8 +48,11 @@ about are listed as guesses in `history.txt`. [NOTES.md](NOTES.md) has the detai
 ## What's proved, and what's tested
 Proved, for every input:
 - An escaped field ends just where its writer ended it, whatever quotes and spaces it holds and
-  whatever follows it. Any value that the program escapes is such a field, has no line feed in it,
-  and unescapes to the same bytes.
+  whatever follows it, unless it's a name or a list that may have raw spaces. Any value that the
+  program escapes is such a field, has no line feed in it, and unescapes to the same bytes.
+- A name, in one escaped field or in several words, ends at the space and `[` that follow it. A list
+  ends where its writer ended it, unless it ends in a comma. One that the program escapes to have
+  more after it never does.
 - A field that the old layout lacked is written as `-`, or as nothing for the query in `%U%q`. If
   it had the field and the value wasn't empty or `-`, a number is written unchanged, and a text is
   written with the same value, escaped for its new place.
@@ -56,6 +62,8 @@ Proved, for every input:
 Only tested:
 - Compiling layouts, which placeholders are the same field, splitting a whole line into its fields
   and joining it again, empty and `-` values, and times.
+- Which fields are such names and lists, what happens to words that don't make one, how their spaces
+  count in choosing a layout, and that a whole line reads back as it was written.
 - That each line of the file is handled once, in order, and becomes just one line.
 - That the history is the best one, and that its guesses are exactly the toss-ups. Both are compared
   with a model that tries every history of a short log.

@@ -1,5 +1,5 @@
 // Apache doesn't escape spaces. This reads them where they can be told from those between fields.
-import ./escapes { Stops, field_size }
+import ./escapes { Stops, escaped, field_size, is_escaped }
 
 // Which raw spaces belong to a value that a space would otherwise end.
 pub type Spacing =
@@ -7,9 +7,67 @@ pub type Spacing =
   | name  // those between its words, up to the first space that has a [ after it
   | list  // those that come straight after a comma
 
+// One or more escaped words with single spaces between them. None is a lone dash, and only the
+// first may begin with a [.
+spec fn is_name(text: [u8], stops: Stops) -> Bool {
+  if is_name_word(text, stops) { return true }
+  any at in 0..text.size {
+    is_name_word(text[..at], stops)
+      and text[at] == ' '
+      and text.get(at + 1) != '['
+      and is_name(text[at + 1..], stops)
+  }
+}
+
+spec fn is_name_word(text: [u8], stops: Stops) -> Bool {
+  is_escaped(text, stops) and text.size > 0 and text != "-".bytes
+}
+
+// Escaped text that may have a space after any comma, and doesn't end in a comma.
+spec fn is_list(text: [u8], stops: Stops) -> Bool {
+  if is_escaped(text, stops) { return text.last() != ',' }
+  any at in 1..text.size {
+    is_escaped(text[..at], stops)
+      and text[at - 1] == ','
+      and text[at] == ' '
+      and is_list(text[at + 1..], stops)
+  }
+}
+
+// True if `text` begins with a value of this size, and goes on with what should end it.
+spec fn is_whole(text: [u8], size: Int, stops: Stops, spacing: Spacing) -> Bool {
+  if not 0 <= size <= text.size { return false }
+  value = text[..size]
+  is_stopped = size == text.size or stops.has(text[size])
+  match spacing {
+    :unspaced => is_stopped and is_escaped(value, stops)
+    :name => is_stopped
+      and (is_escaped(value, stops) or is_name(value, stops))
+      and text[size..].starts_with(" [")
+    :list => is_stopped and stops.has(' ') and is_list(value, stops)
+  }
+}
+
+// Whatever a list holds, what's written for it is one that's read to its end and no further.
+pub proof fn written_list_is_a_list(value: [u8], stops: Stops) {
+  require stops.hides_last_comma
+  claim is_list(escaped(value, stops), stops)
+
+  escapes.written_value_is_escaped(value, stops)
+  if value.size > 0 {
+    spec last = value[value.size - 1]
+    prove value == value[..value.size - 1] + [last]
+  }
+}
+
 // Returns the size of the value that `text` begins with.
 pub fn value_size(text: [u8], stops: Stops, spacing: Spacing) -> Size {
   claim result <= text.size
+
+  // A value ends just where its writer ended it, however many words it has and whatever follows.
+  claim every size in 0..=text.size {
+    if is_whole(text, size, stops, spacing) { result == size }
+  }
 
   match spacing {
     :unspaced => field_size(text, stops)
@@ -23,6 +81,13 @@ fn name_size(text: [u8], stops: Stops) -> Size {
   first_size = field_size(text, stops)
   var start = 0, end = first_size
   while is_word(text[start..end]) and text.get(end) == ' ' {
+    invariant 0 <= start <= end <= text.size and end == start + field_size(text[start..], stops)
+    invariant every size in 0..=text.size {
+      if is_whole(text, size, stops, :name) {
+        start <= size and (is_name(text[start..size], stops) or start == 0 and end == size)
+      }
+    }
+
     if text.get(end + 1) == '[' { return end }
     start = end + 1
     end = start + field_size(text[start..], stops)
@@ -35,8 +100,16 @@ fn name_size(text: [u8], stops: Stops) -> Size {
 fn is_word(text: [u8]) -> Bool { not text.is_empty() and text != "-" }
 
 fn list_size(text: [u8], stops: Stops) -> Size {
+  spec var start = 0
   var end = field_size(text, stops)
   while text[..end].ends_with(",") and text.get(end) == ' ' {
+    invariant 0 <= start <= end <= text.size and end == start + field_size(text[start..], stops)
+    invariant start == 0 or text[start - 1] == ' '
+    invariant every size in 0..=text.size {
+      if is_whole(text, size, stops, :list) { start <= size and is_list(text[start..size], stops) }
+    }
+
+    spec start = end + 1
     end += 1 + field_size(text[end + 1..], stops)
   }
 
