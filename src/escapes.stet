@@ -99,13 +99,12 @@ pub proof fn written_value_is_escaped(value: [u8], stops: Stops) {
   claim not escaped(value, stops).has('\n')
 
   if stops.hides_last_comma and value == ",".bytes {
-    prove is_escaped(hidden_comma, stops) by { unfold is_escaped(hidden_comma, stops) 4 }
+    prove escaped(value, stops) == hidden_comma  // It's the one byte whose place matters.
   } else if value.size > 0 {
     written_value_is_escaped(value[1..], stops)
     spec head = escaped_byte(value[0], stops)
     spec tail = escaped(value[1..], stops)
     prove escaped(value, stops) == head + tail
-    prove is_escaped(head + tail, stops) by { unfold is_escaped(head + tail, stops) 4 }
   }
 }
 

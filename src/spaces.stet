@@ -54,10 +54,6 @@ pub proof fn written_list_is_a_list(value: [u8], stops: Stops) {
   claim is_list(escaped(value, stops), stops)
 
   escapes.written_value_is_escaped(value, stops)
-  if value.size > 0 {
-    spec last = value[value.size - 1]
-    prove value == value[..value.size - 1] + [last]
-  }
 }
 
 // Returns the size of the value that `text` begins with.
