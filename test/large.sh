@@ -71,3 +71,14 @@ head -c 20000000 /dev/zero | tr '\0' x > long_line
 { cat long_line; echo ' x'; cat long_line; echo ' 1'; } > long_log
 expect_exit 1 short_layouts long_log long
 { cut -f3- long/rejects.log; cat long/uniform.log; } | cmp long_log -
+
+# A list and a name of two million words each, and as many words that turn out not to be a name.
+printf '%s\n' 'LogFormat "%v %{X-Forwarded-For}i %u %t" vhost' \
+  'LogFormat "%{X-Forwarded-For}i %u %t" proxy' > spaced_layouts
+words() { awk -v word="$1" 'BEGIN { for (n = 0; n < 2000000; n++) printf "%s", word }'; }
+{ words '::1, '; printf '::1 '; words 'Jo '; echo 'Li [-]'; } > spaced_line
+{ echo '::1 - [-]'; cat spaced_line; words 'Jo '; echo; } > spaced_log
+expect_exit 1 spaced_layouts spaced_log spaced --to '%{X-Forwarded-For}i|%u|%t'
+{ echo '::1|-|[-]'; words '::1, '; printf '::1|'; words 'Jo '; echo 'Li|[-]'; } |
+  cmp - spaced/uniform.log
+[ "$(cut -f1 spaced/rejects.log)" = 3 ]
