@@ -51,8 +51,8 @@ Proved, for every input:
   whatever follows it, unless it's a name or a list that may have raw spaces. Any value that the
   program escapes is such a field, has no line feed in it, and unescapes to the same bytes.
 - A name, in one escaped field or in several words, ends at the space and `[` that follow it. A list
-  ends where its writer ended it, unless it ends in a comma. One that the program escapes to have
-  more after it never does.
+  ends where its writer ended it, unless it ends in a raw comma. Writing that comma as `\x2c` is
+  enough for any list to read back.
 - A field that the old layout lacked is written as `-`, or as nothing for the query in `%U%q`. If
   it had the field and the value wasn't empty or `-`, a number is written unchanged, and a text is
   written with the same value, escaped for its new place.
@@ -62,8 +62,8 @@ Proved, for every input:
 Only tested:
 - Compiling layouts, which placeholders are the same field, splitting a whole line into its fields
   and joining it again, empty and `-` values, and times.
-- Which fields are such names and lists, what happens to words that don't make one, how their spaces
-  count in choosing a layout, and that a whole line reads back as it was written.
+- Which fields are such names and lists, where that comma is escaped, what happens to words that
+  don't make a name, how raw spaces count in choosing a layout, and that a whole line reads back.
 - That each line of the file is handled once, in order, and becomes just one line.
 - That the history is the best one, and that its guesses are exactly the toss-ups. Both are compared
   with a model that tries every history of a short log.
