@@ -1,6 +1,9 @@
 # Notes
 
 ## Open questions about the spec
+- **Should a name's spaces outweigh how the other values look?** They don't, since such a line is to
+  be settled as usual. So a run of `unknown - John Smith [` lines, logged as
+  `%{X-Forwarded-For}i %l %u %t`, is read as `%v %h %l %u %t` if that's declared too, against rule 2.
 - **Does the `[` after a name count if it begins a time's own format,** as in `%u %{[%F %T]}t`? It's
   taken to, if a blank or the line's end follows that time. Otherwise a missing time, which is a
   bare `-`, could be read back as a part of the name.
