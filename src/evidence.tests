@@ -53,3 +53,13 @@ test "a list is no less at home whole than it is cut at its spaces" {
   expect fits(`%{X-Forwarded-For}i`, "%v %h", line) == [:usual, :usual]
   expect fits(`%{X-Forwarded-For}i`, "%a %h", line) == [:usual, :odd]
 }
+
+test "a list with no raw space has to begin with an address" {
+  expect fits(`%{X-Forwarded-For}i`, `%{Trace}i`, each("3f2a", "unknown,10.0.0.2"))
+    == [:odd, :usual]
+}
+
+test "an address that ends in a comma only looks wrong before a space" {
+  expect fits(`%a|%b`, `%{Trace}i|%b`, "10.0.0.1,|1") == [:usual, :odd]
+  expect fits(`%a %b`, `%{Trace}i %b`, "10.0.0.1, 1") == [:odd, :usual]
+}

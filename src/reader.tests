@@ -30,6 +30,8 @@ test "a quote or a space that wasn't escaped stops the line from fitting" {
 test "a user's name runs to the first space that has a bracket after it" {
   expect outcome(each("%u %t", "%>u %t", "%u [%b]"), "Mary Ann Lee [-]") == "<Mary Ann Lee><->"
   expect outcome(`%u %{[%F %T]}t`, "a b [2020-10-10 13:55:36]") == "<a b><[2020-10-10 13:55:36]>"
+  expect outcome(`%u %{[%F %T]}t\t%b`, "a b [2020-10-10 13:55:36]\t1")
+    == "<a b><[2020-10-10 13:55:36]><1>"
   expect outcome("%u [%l] [%h]", "a b [c] [d]") == "<a b><c><d>"
   expect outcome("%u %t", `[a b\ [c -- [-]`) == `<[a b\ [c --><->`
   expect outcome("%u %t", "a b [c [-]") == "%t at 5"
@@ -68,6 +70,16 @@ test "a layout doesn't fit the lines of a longer or a shorter one" {
   expect outcome("%h %u", "h ann 200") == "the end of the line at 5"
 }
 
+test "a word has no blank, whatever ends it" {
+  expect outcome("%h|%u", each("a b|c", "a\tb|c")) == "'|' at 1"
+  expect outcome("%u|%h", "a b|c") == "<a b><c>"
+}
+
+test "the last field doesn't take in the extra fields of a longer layout" {
+  separator = each("\t", " ", "|", ";", ",")
+  expect outcome("%h{separator}%u", "a{separator}b{separator}1") == "the end of the line at 3"
+}
+
 test "a number, a status and a time have to look like one, or be missing" {
   expect outcome("%>s %b %t", "- - [-]") == "<-><-><->"
   expect outcome("%>s %b", each("20 1", "2000 1", "ok 1")) == "%>s at 0"
@@ -80,6 +92,11 @@ test "an empty value needs quotes where a space ends it" {
   expect outcome(`%u "%r" %b`, `"" "" 1`) == "<><><1>"
   expect outcome(`%u %b`, ` 1`) == "%u at 0"
   expect outcome(`%u|%b`, `|1`) == "<><1>"
+}
+
+test "an empty query needs no quotes" {
+  expect outcome("%U %q %b", "/a  1") == "</a><><1>"
+  expect outcome("%U %q %b", `/a "" 1`) == "' ' at 3"
 }
 
 test "a query may be attached to its path" {

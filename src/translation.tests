@@ -36,6 +36,7 @@ test "a value is escaped for its new place" {
   expect translated(`%u %b`, `"%u" %b`, `a\x20b 1`) == `"a b" 1`
   expect translated(`"%u" %b`, `%u|%b`, `"a|b" 1`) == `a\x7cb|1`
   expect translated(`"%u" %b`, `%u %b`, `"" 1`) == `"" 1`
+  expect translated(`%U%q %b`, `%U %q %b`, `/a 1`) == `/a  1`
   expect translated(`"%U" %q`, `%U%q`, `"/a?b" ?c`) == `/a\x3fb?c`
 }
 
