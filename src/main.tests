@@ -2,6 +2,7 @@
 import server/scenarios {
   CommandResult, check_all_or_nothing, check_concurrent, read_file, run_command, write_file,
 }
+import sim
 
 const layouts_file = `
   LogFormat "%h %t %>s" short
@@ -133,6 +134,56 @@ test "whatever fails, the folder is whole or isn't there" with scenarios {
 test "two runs into one folder don't mix their results" with scenarios {
   with_tool(() => {
     check_concurrent("layouts log out", "layouts log out --to short", busy: ["busy"])
+  })
+}
+
+fn results_in(folder: Str) -> List<Text?> {
+  ["uniform.log", "rejects.log", "history.txt"].map(name => read_file("{folder}/{name}"))
+}
+
+test "a log that changes as it's read gives no result, and never a mixed one" with scenarios {
+  with_tool(() => {
+    changed_log = each(
+      log + "\nc [-] 200\n",       // It grows by a line that the first reading can't place.
+      log + "\nc [-] \"\" 200\n",  // It grows in its last layout.
+      log.replace("200", "500"),   // It keeps its size.
+      "",                          // It's rotated.
+    )
+    write_file("changed", changed_log)
+    _ = run_command("layouts log before")
+    _ = run_command("layouts changed after")
+
+    // Each run has the log changed under it one file operation later, until a run ends first.
+    var outcomes = List<Text>(), operation = 0
+    loop {
+      operation += 1
+      write_file("log", log)
+      (run, change) = sim.pause_at_file_operation(
+        operation,
+        1m,
+        () => run_command("layouts log out{operation}"),
+        _ => write_file("log", changed_log),
+      )
+      if change is none { break }
+
+      results = results_in("out{operation}")
+      outcomes.push(
+        if results == results_in("after") {
+          "the new log's"
+        } else if results == results_in("before") {
+          "the old log's"
+        } else {
+          // std's reader is the first to notice a file that shrinks under it, and calls that busy.
+          expect run == failure("log: it has changed since it was read")
+            or (changed_log.is_empty() and run == failure("log: it's busy"))
+          expect results == [none, none, none]
+          "none"
+        }
+      )
+    }
+
+    outcomes.dedup()
+    expect outcomes == ["the new log's", "none", "the old log's"]
   })
 }
 
