@@ -52,6 +52,7 @@ Choosing a layout
 - A list with raw spaces looks typical if any entry is an address, and never looks wrong. An address
   field that ends at a comma and a space looks wrong.
 - In a toss-up, the change is put as late as it can be, and the layout that's declared first wins.
+  That's settled from the last stretch back to the first, and for each one its layout comes first.
 - A line that fits only some other layout is a stretch of its own, and not a reject.
 
 Writing

@@ -1,4 +1,7 @@
-import ./brute_force { SmallLog, best_histories, readable_lines, sketch }
+import ./brute_force {
+  DrawnRuns, Run, SmallLog, best_histories, close_calls, lines_of, readable_lines, runs_from,
+  single_lines, sketch,
+}
 import ./scores { Fit }
 import ./timeline
 
@@ -25,9 +28,10 @@ test "a stretch that fits two layouts throughout is a guess" {
   expect guesses_in(sketch("a bc bc")) == [Guess { first_line: 2, last_line: 3, rival: 2 }]
 }
 
-fn check_against_every_history(log: [[Fit; 3]]) {
+fn check_against_every_history(runs: [Run]) {
+  log = lines_of(runs)
   guesses = guesses_in(log)
-  histories = best_histories(log)
+  histories = best_histories(runs)
   for index, number in readable_lines(log) {
     is_toss_up = histories.any(history => history[index] != histories[0][index])
     expect guesses.count(guess => guess.first_line <= number <= guess.last_line) == Int(is_toss_up)
@@ -38,13 +42,22 @@ fn check_against_every_history(log: [[Fit; 3]]) {
 }
 
 test "a line is a guess just when the best histories disagree about it" (log: SmallLog) {
-  check_against_every_history(log)
+  check_against_every_history(single_lines(log))
+}
+
+test "so is a line of a long log" (drawn: DrawnRuns) {
+  check_against_every_history(runs_from(drawn))
+}
+
+test "so is a loose line that only just pays for a change" {
+  for runs in close_calls() { check_against_every_history(runs) }
 }
 
 // Random logs seldom have long chains of ties, so this tries all those of five lines.
 test "every tie in a short log is found" {
   lines = sketch("a b c ab ac bc abc")
   for code in 0..7.pow(5) {
-    check_against_every_history(List.filled_by(5, place => lines[code / 7.pow(place) % 7]))
+    log = List.filled_by(5, place => lines[code / 7.pow(place) % 7])
+    check_against_every_history(single_lines(log))
   }
 }

@@ -1,4 +1,7 @@
-import ./brute_force { SmallLog, best_histories, readable_lines, sketch }
+import ./brute_force {
+  DrawnRuns, SmallLog, best_histories, close_calls, lines_of, preferred_history, readable_lines,
+  runs_from, single_lines, sketch,
+}
 import ./scores { Fit }
 
 fn search(log: [[Fit; 3]]) -> Search {
@@ -51,7 +54,24 @@ test "only a long run of lines that fit a stricter layout is a change" {
 }
 
 test "no history is better than the one that's found" (log: SmallLog) {
-  expect best_histories(log).has(settle(log))
+  expect best_histories(single_lines(log)).has(settle(log))
+}
+
+test "a long log gets the best history, and the preferred one of a tie" (drawn: DrawnRuns) {
+  runs = runs_from(drawn)
+  expect settle(lines_of(runs)) == preferred_history(runs)
+}
+
+test "so does one whose loose lines only just pay for a change" {
+  for runs in close_calls() { expect settle(lines_of(runs)) == preferred_history(runs) }
+}
+
+test "every tie in a short log goes to the preferred history" {
+  lines = sketch("a b c ab ac bc abc Ab aB")
+  for code in 0..9.pow(4) {
+    log = List.filled_by(4, place => lines[code / 9.pow(place) % 9])
+    expect settle(log) == preferred_history(single_lines(log))
+  }
 }
 
 test "a long stretch takes no more memory than a short one" {
