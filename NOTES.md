@@ -36,7 +36,9 @@ Layouts
 
 Reading
 - A text field ends at the first unescaped quote, control character, or byte that begins the literal
-  after it. The last field of a line ends at the tab, space, `|`, `;` or `,` that came before it.
+  after it. A tab only ends it where a space would, or if that literal begins with one.
+- The last field of a line ends at the first of tab, space, `|`, `;` and `,` that's in the literal
+  before it, or else at a space.
 - `%<u` and `%>u` may have raw spaces just as `%u` may.
 - A host, a method and the like have no blanks. A number is digits, a status is three, and a time
   has to exist. Any field may be `-`, which is missing.

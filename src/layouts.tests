@@ -1,3 +1,6 @@
+import random
+import ./slow_reader
+
 fn separators(source: Str) -> List<u8> {
   compile("x", source).slots.map(slot => u8(slot.stops.separator))
 }
@@ -45,4 +48,12 @@ test "a layout that couldn't be read reliably is refused" {
 test "no layout string makes the compiler panic" (picks: List<u8>) {
   tokens = [`%`, `{`, `}`, `\`, `"`, "h", "t", "q", "U", "i", "^", "<", " ", "é", "%F %T", "1"]
   _ = problem(picks.map(pick => tokens[Int(pick) % tokens.size]).join(""))
+}
+
+test "a layout is refused just when the notes say so" (seed: u64) {
+  var rng = random.new(seed)
+  for _ in 0..20 {
+    plan = slow_reader.draw_plan(edit rng)
+    expect (plan.source(), problem(plan.source()) == "") == (plan.source(), plan.is_allowed())
+  }
 }

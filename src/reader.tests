@@ -1,5 +1,7 @@
+import random
 import ./layouts
 import ./samples { combined, combined_line, common, common_line }
+import ./slow_reader
 
 // Returns each value in angle brackets, or else where the line stopped fitting.
 fn outcome(source: Str, line: Str) -> Text {
@@ -111,4 +113,30 @@ test "a damaged line doesn't make the reader panic" (position: u8, new_byte: u8?
   if new_byte is some(byte) { line[at] = byte } else { line.truncate(at) }
   reading = read_line(layouts.compile("x", combined), line)
   if new_byte is none { expect reading is :stuck(_, _) }
+}
+
+// Returns how many of the lines fitted.
+fn check_against_slow_reader(seed: u64, layout_count: Int) -> Int {
+  var rng = random.new(seed), fit_count = 0
+  for _ in 0..layout_count {
+    plan = slow_reader.draw_allowed_plan(edit rng)
+    layout = layouts.compile("x", plan.source())
+    for _ in 0..10 {
+      line = plan.draw_line(edit rng)
+      var found = List<List<List<u8>>>()
+      if read_line(layout, line) is :fits(values) { found.push(values.map(value => copy value)) }
+      expect (plan.source(), line, found) == (plan.source(), line, plan.readings(line))
+      fit_count += found.size
+    }
+  }
+
+  fit_count
+}
+
+test "a line fits just when some way to cut it does, and there's only one" (seed: u64) {
+  _ = check_against_slow_reader(seed, layout_count: 10)
+}
+
+test "the drawn lines have plenty that fit, and plenty that don't" {
+  expect 10_000 < check_against_slow_reader(1, layout_count: 3000) < 20_000
 }
