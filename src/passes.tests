@@ -1,5 +1,8 @@
+import random
 import ./declarations
+import ./escapes
 import ./layouts
+import ./slow_reader { Plan }
 
 const declared = declarations.parse(`
   LogFormat "%h %b" size
@@ -173,4 +176,51 @@ test "every value that a site logged reaches its own field, with no change of la
   for line in lines { rewriter.add(line, edit outputs) }
   expect outputs.uniform.utf8_lossy() == wanted
   expect rewriter.finish(edit outputs) == Totals { translated: lines.size }
+}
+
+// What a line in `source` should mean once it's in `target`, field by field.
+fn meaning(source: Plan, values: [List<u8>], target: Plan) -> List<List<u8>> {
+  var wanted = List<List<u8>>()
+  for index, part in target.parts {
+    found = source.parts.find_where(other => other.placeholder.key == part.placeholder.key)
+    value = found.map(at => values[at]) else "-".bytes
+    wanted.push(
+      if value == "-" {
+        if index > 0 and target.has_attached_query(index - 1) { [] } else { value }
+      } else if part.placeholder.key == "time" {
+        part.placeholder.sample.bytes
+      } else {
+        escapes.unescape(value)
+      }
+    )
+  }
+
+  wanted
+}
+
+test "a drawn log is rejected and rewritten as the slow reader says" (seed: u64) {
+  var rng = random.new(seed), plans = List<Plan>(), lines = List<Text>()
+  for _ in 0..3 { plans.push(slow_reader.draw_allowed_plan(edit rng)) }
+  for _ in 0..40 { lines.push(plans[rng.below(3)].draw_line(edit rng)) }
+  target = slow_reader.draw_allowed_plan(edit rng)
+
+  var survey = Survey(plans.map(plan => layouts.compile("old", plan.source())))
+  for line in lines { survey.add(line) }
+  var rewriter = Rewriter(survey, layouts.compile("new", target.source()))
+  for index, line in lines {
+    var outputs = Outputs {}
+    rewriter.add(line, edit outputs)
+    meanings =
+      plans.flat_map(plan => plan.readings(line).map(values => meaning(plan, values, target)))
+    if meanings.is_empty() {
+      expect outputs.uniform == []
+      (number, rest) = outputs.rejects.cut('\t')
+      expect number == "{index + 1}" and (try rest).cut('\t').1 == "{line}\n".bytes
+    } else {
+      expect outputs.rejects == []
+      [values] = target.readings(try outputs.uniform.strip_suffix("\n"))
+        else panic("the output should fit its layout")
+      expect meanings.has(values.map(value => escapes.unescape(value)))
+    }
+  }
 }

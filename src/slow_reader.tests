@@ -34,7 +34,7 @@ fn Plan.literal(self, index: Int) -> Text {
     + (if is_plain_time[1] { "[" } else { "" })
 }
 
-fn Plan.has_attached_query(self, index: Int) -> Bool {
+pub fn Plan.has_attached_query(self, index: Int) -> Bool {
   @parts[index].placeholder.kind is :word | :text
     and @literal(index + 1) == ""
     and @parts.get(index + 1)?.placeholder == :query
