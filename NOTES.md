@@ -27,6 +27,8 @@ Layouts
 - The layouts file may have blank lines and `#` comments. Their order needn't be that of the log.
 - A layout is refused if it has a field twice, or if nothing shows where a field ends, as in `%h%u`.
   `%U%q` is allowed. For a value that has no placeholder, make up a name, as in `%{upstream}n`.
+- It's also refused if its lines wouldn't read back: if it has a byte-order mark, or if a missing time
+  and the byte after it could begin a real time, as in `%{- %F %T}t %h`.
 - `%s` and `%>s` are one field, and so are `%b` and `%B`, and `%D` and `%{us}T`. Header names ignore
   case, and status conditions such as `%!200` are ignored.
 - No field is worked out from others. `%r` isn't split into `%m %U%q %H` or joined from them, and

@@ -60,6 +60,10 @@ fn split(source: Str) -> Pieces {
     fail BadLayout { message: "a layout has to be on one line" }
   }
 
+  if source.contains("\u{feff}") {
+    fail BadLayout { message: "a layout can't have a byte-order mark in it" }
+  }
+
   var pieces = Pieces {}, rest = source
   while rest.find_in(special) is some(at) {
     pieces.add_literal(rest[..at])
@@ -149,7 +153,12 @@ fn Pieces.separator(self, index: Int) -> Separator? {
     :word | :text => Separator.of(next)
     :query => if next == '?' { none } else { Separator.of(next) }
     // These end by themselves, so they may have a unit after them, as in %Dus.
-    :number | :status | :time(_) => if next.is_digit() { none } else { ' ' }
+    :number | :status => if next.is_digit() { none } else { ' ' }
+    :time(format) => if next.is_digit() or format.may_begin_with_dash_and(next) {
+      none
+    } else {
+      ' '
+    }
   }
 }
 

@@ -45,6 +45,17 @@ test "a layout that couldn't be read reliably is refused" {
   expect problem("%h %Z") == "%Z isn't a known placeholder"
 }
 
+test "a layout is refused if a missing time and what follows it could pass for a time" {
+  source =
+    each(`%{- %F %T}t %{end:%F %T}t`, `%{-%b %d %Y %T}tOct`, `%{-%z %F %T}t+%b`, `%{-%z %F %T}t-`)
+  expect problem(source).starts_with("nothing shows where")
+  expect problem(each(`%{-%F %T}t %b`, `%{- %F %T}t|%b`, `%b %{- %F %T}t`, `%{%z %F %T}t-%b`)) == ""
+}
+
+test "a layout can't have a byte-order mark, which would be dropped from its lines" {
+  expect problem(each("\u{feff}%h", "%q\u{feff}")) == "a layout can't have a byte-order mark in it"
+}
+
 test "no layout string makes the compiler panic" (picks: List<u8>) {
   tokens = [`%`, `{`, `}`, `\`, `"`, "h", "t", "q", "U", "i", "^", "<", " ", "é", "%F %T", "1"]
   _ = problem(picks.map(pick => tokens[Int(pick) % tokens.size]).join(""))

@@ -63,6 +63,17 @@ pub fn Format.parse(text: [u8]) -> Format? {
 
 pub fn Format.starts_with(self, byte: u8) -> Bool { @parts.first() == :literal(byte) }
 
+// True if a missing time, which is a dash, could pass for the start of a real one when `next`
+// follows it. `next` isn't a digit.
+pub fn Format.may_begin_with_dash_and(self, next: u8) -> Bool {
+  @starts_with('-') and match @parts[1] {
+    :literal(byte) => next == byte
+    :month_name => next is 'A'..='Z'
+    :zone => next is '+' | '-'
+    :year | :month | :day | :hour | :minute | :second => false
+  }
+}
+
 table width(part: Part) -> Size {
   :literal(_)                                   => 1
   :month or :day or :hour or :minute or :second => 2
