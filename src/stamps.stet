@@ -1,7 +1,11 @@
 // Timestamps, read and written in a layout's strftime format.
+part proofs/stamps
+
 import time
 
 type Second = Int where 0 <= it <= 60  // It may be a leap second.
+
+type Zone = [u8; 5] where it[0] is '+' | '-' and it[1..].all(byte => byte.is_digit())
 
 // A time as the server's clock showed it. It's never moved to another zone.
 pub data Stamp {
@@ -9,11 +13,11 @@ pub data Stamp {
   hour: time.Hour,
   minute: time.MinuteOrSecond,
   second: Second,
-  zone: [u8; 5],
+  zone: Zone,
 }
 
 // RFC 5322's way to say that a local time's zone isn't known.
-const unknown_zone: [u8; 5] = ['-', '0', '0', '0', '0']
+const unknown_zone: Zone = ['-', '0', '0', '0', '0']
 
 const month_names: [u8] = "JanFebMarAprMayJunJulAugSepOctNovDec"
 
@@ -21,6 +25,17 @@ type Part = year | month | month_name | day | hour | minute | second | zone | li
 
 // A format that has a whole date and a time of day, and perhaps a zone.
 pub type Format { parts: List<Part> }
+  claim has_each_part_once(@parts)
+
+spec fn has_each_part_once(parts: [Part]) -> Bool {
+  parts.count(part => part is :year) == 1
+    and parts.count(part => part is :month | :month_name) == 1
+    and parts.count(part => part is :day) == 1
+    and parts.count(part => part is :hour) == 1
+    and parts.count(part => part is :minute) == 1
+    and parts.count(part => part is :second) == 1
+    and parts.count(part => part is :zone) <= 1
+}
 
 pub const common_log_format = Format.parse("%d/%b/%Y:%T %z") else panic("the format is valid")
 const readable_format = Format.parse("%F %T %z") else panic("the format is valid")
@@ -82,29 +97,124 @@ table width(part: Part) -> Size {
   :zone                                         => 5
 }
 
+spec fn two_digits(number: Int) -> [u8] { [u8('0' + number / 10 % 10), u8('0' + number % 10)] }
+
+spec fn spelled_part(part: Part, stamp: Stamp) -> [u8] {
+  claim result.size == width(part)
+
+  match part {
+    :year => two_digits(stamp.date.year / 100) + two_digits(stamp.date.year % 100)
+    :month => two_digits(stamp.date.month)
+    :month_name => month_names[stamp.date.month * 3 - 3..stamp.date.month * 3]
+    :day => two_digits(stamp.date.day)
+    :hour => two_digits(stamp.hour)
+    :minute => two_digits(stamp.minute)
+    :second => two_digits(stamp.second)
+    :zone => stamp.zone[..]
+    :literal(byte) => [byte]
+  }
+}
+
+spec fn spelled_parts(parts: [Part], stamp: Stamp) -> [u8] {
+  parts.flat_map(part => spelled_part(part, stamp))
+}
+
+// A time as it's written in this format.
+pub spec fn Format.spelled(self, stamp: Stamp) -> [u8] { spelled_parts(@parts, stamp) }
+
+// What this format keeps of a time, which is all of it unless it has no zone.
+pub spec fn Format.kept(self, stamp: Stamp) -> Stamp {
+  if @parts.has(:zone) { stamp } else { Stamp { ..stamp, zone: unknown_zone } }
+}
+
 // Returns the time that `text` begins with, and how many bytes it takes.
 pub fn Format.read(self, text: [u8]) -> (Stamp, Size)? {
-  var year = 0, month = 0, day = 0, hour = 0, minute = 0, second = 0, zone = unknown_zone, at = 0
-  for part in @parts {
-    piece = try text.slice(at, at + width(part))
-    at += piece.size
-    match part {
-      :year => year = try piece.parse_digits(10)
-      :month => month = try piece.parse_digits(10)
-      :month_name => month = try month_number(piece)
-      :day => day = try piece.parse_digits(10)
-      :hour => hour = try piece.parse_digits_max(10, 23)
-      :minute => minute = try piece.parse_digits_max(10, 59)
-      :second => second = try piece.parse_digits_max(10, 60)
-      :zone => zone = try read_zone(piece)
-      :literal(byte) => if piece[0] != byte { return none }
+  // A written time reads back, whatever follows it.
+  claim every stamp: Stamp {
+    if text.starts_with(@spelled(stamp)) {
+      result is some((found, size)) and found == @kept(stamp) and size == @spelled(stamp).size
     }
   }
 
-  (Stamp { date: try time.Date.of(year, month, day), hour, minute, second, zone }, at)
+  // Nothing else is read as a time.
+  claim if result is some((stamp, size)) { size <= text.size and text[..size] == @spelled(stamp) }
+
+  var dial = Dial {}, at = 0
+  for index, part in @parts {
+    spec done = @parts[..index]
+
+    invariant at == done.sum(seen => width(seen)) and 0 <= at <= text.size
+    invariant done.has(:zone) or dial.zone == unknown_zone
+    invariant every stamp: Stamp {
+      dial.shows_all(done, stamp) == (text[..at] == spelled_parts(done, stamp))
+    }
+
+    proof part_has_its_place(@parts, index, text)
+    spec before = dial
+    piece = try text.slice(at, at + width(part))
+    dial = try dial.with_part(part, piece)
+    proof one_more_part(@parts, index, before, dial, text)
+    at += piece.size
+  }
+
+  prove every stamp: Stamp {
+    if text.starts_with(@spelled(stamp)) { dial.shows_all(@parts, stamp) }
+  } by {
+    size_is_fixed(@parts, stamp)
+  }
+
+  proof whole_dial(@parts, dial)
+  date = try time.Date.of(dial.year, dial.month, dial.day)
+  (Stamp { date, hour: dial.hour, minute: dial.minute, second: dial.second, zone: dial.zone }, at)
+}
+
+// The parts of a time that have been read so far.
+data Dial {
+  year: Int = 0,
+  month: Int = 0,
+  day: Int = 0,
+  hour: time.Hour = 0,
+  minute: time.MinuteOrSecond = 0,
+  second: Second = 0,
+  zone: Zone = unknown_zone,
+}
+
+// Returns none if `piece` can't be this part of a time.
+fn Dial.with_part(self, part: Part, piece: [u8]) -> Dial? {
+  require piece.size == width(part)
+  claim if result is some(dial) { dial.differs_only_in(part, self) }
+  claim every stamp: Stamp {
+    (result is some(dial) and dial.shows(part, stamp)) == (piece == spelled_part(part, stamp))
+  }
+
+  match part {
+    :year => Dial {
+      ..self,
+      year: (try read_two_digits(piece[..2])) * 100 + (try read_two_digits(piece[2..])),
+    }
+    :month => Dial { ..self, month: try read_two_digits(piece) }
+    :month_name => Dial { ..self, month: try month_number(piece) }
+    :day => Dial { ..self, day: try read_two_digits(piece) }
+    :hour => Dial { ..self, hour: try time.Hour.of(try read_two_digits(piece)) }
+    :minute => Dial { ..self, minute: try time.MinuteOrSecond.of(try read_two_digits(piece)) }
+    :second => Dial { ..self, second: try Second.of(try read_two_digits(piece)) }
+    :zone => Dial { ..self, zone: try read_zone(piece) }
+    :literal(byte) => if piece[0] == byte { self } else { none }
+  }
+}
+
+fn read_two_digits(text: [u8]) -> Int? {
+  require text.size == 2
+  claim if result is some(number) { 0 <= number <= 99 }
+  claim every number in 0..=99 { (result == number) == (text == two_digits(number)) }
+
+  Int(try text[0].to_digit(10)) * 10 + (try text[1].to_digit(10))
 }
 
 fn month_number(name: [u8]) -> Int? {
+  claim every month in 1..=12 { (result == month) == (name == month_name(month)) }
+
+  proof month_names_differ()
   for month in 1..=12 {
     if month_name(month) == name { return month }
   }
@@ -114,7 +224,7 @@ fn month_number(name: [u8]) -> Int? {
 
 fn month_name(month: time.Month) -> [u8] { month_names[month * 3 - 3..month * 3] }
 
-fn read_zone(text: [u8]) -> [u8; 5]? {
+fn read_zone(text: [u8]) -> Zone? {
   [sign, a, b, c, d] = text else return none
   if sign is '+' | '-' and text[1..].all(byte => byte.is_digit()) {
     [sign, a, b, c, d]
@@ -124,6 +234,8 @@ fn read_zone(text: [u8]) -> [u8; 5]? {
 }
 
 pub fn Format.write(self, stamp: Stamp, edit out: List<u8>) {
+  claim out == old out + @spelled(stamp)
+
   for part in @parts {
     match part {
       :year => {

@@ -14,6 +14,10 @@ test "a time is converted from one format to another, on the same clock" {
     == "31/Dec/2016:23:59:60"
 }
 
+test "a month may be a number" {
+  expect convert("03/02/2001 04:05:06", "%d/%m/%Y %T", "%m %d %Y %S %M %H") == "02 03 2001 06 05 04"
+}
+
 test "a zone that wasn't logged isn't made up" {
   expect convert("2024-02-29 00:00:01", "%F %T", "%F %T %z") == "2024-02-29 00:00:01 -0000"
 }
