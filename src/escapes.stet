@@ -36,6 +36,10 @@ pub spec fn is_escaped(field: [u8], stops: Stops) -> Bool {
   not stops.has(field[0]) and is_escaped(field[1..], stops)
 }
 
+pub spec fn is_one_line(text: [u8]) -> Bool {
+  every byte in text { byte != '\n' and byte != '\r' }
+}
+
 // Returns the size of the field that `text` begins with. A backslash protects the byte after it.
 pub fn field_size(text: [u8], stops: Stops) -> Size {
   claim result <= text.size

@@ -1,5 +1,7 @@
 // Compiles a layout string into its literal text and its fields, and works out what ends each one.
-import ./escapes { Separator, Stops }
+part proofs/layouts
+
+import ./escapes { Separator, Stops, is_one_line }
 import ./fields { Field }
 import ./looks { Look }
 import ./spaces { Spacing }
@@ -16,11 +18,60 @@ pub data Slot {
 }
 
 pub type Layout { pub readonly name: Text, pub readonly lead: Text, pub readonly slots: List<Slot> }
+  claim @slots.size > 0
+  claim every index in 0..@slots.size { @slots[index].ends_clearly(@slots.get(index + 1)) }
+  claim is_one_line(@lead) and every slot in @slots { is_one_line(slot.after) }
+  claim every index in 0..@slots.size {
+    every earlier in 0..index { @slots[earlier].field.key != @slots[index].field.key }
+  }
+
+// True if what follows this slot's value can't be taken for a part of it.
+pub spec fn Slot.ends_clearly(self, next: Slot?) -> Bool {
+  if @is_attached and @field.shape is not :query { return false }
+  match @field.shape {
+    :word | :text => @is_stopped_by_what_follows(next) and @has_clear_spacing(next)
+    :query => @is_stopped_by_what_follows(next)
+      and @has_clear_spacing(next)
+      and @can_be_empty
+      and not @stops.has('?')
+    :number | :status => if @after.get(0) is some(byte) {
+      not byte.is_digit()
+    } else {
+      next is none
+    }
+    :time(format) => if @after.get(0) is some(byte) {
+      not byte.is_digit() and not format.may_begin_with_dash_and(byte)
+    } else {
+      next is none
+    }
+  }
+}
+
+pub spec fn Slot.is_stopped_by_what_follows(self, next: Slot?) -> Bool {
+  if @after.get(0) is some(byte) { return @stops.has(byte) }
+  query = next else return true
+  query.is_attached and @stops.has('?') and (query.after.is_empty() or @stops.has(query.after[0]))
+}
+
+pub spec fn Slot.has_clear_spacing(self, next: Slot?) -> Bool {
+  match @spacing {
+    :unspaced => true
+    :list => @stops.has(' ') and (@stops.hides_last_comma or (@after.is_empty() and next is none))
+    :name => @after.starts_with(" [")
+      or (@after == " "
+        and next is some(time)
+        and time.field.shape is :time(format)
+        and format.starts_with('[')
+        and (time.after.is_empty() or @stops.has(time.after[0])))
+  }
+}
 
 pub data BadLayout { message: Text }
 
 // There's a literal before each field and one after the last, any of which may be empty.
 type Pieces { literals: List<Text> = [""], fields: List<Field> = [] }
+  claim @literals.size == @fields.size + 1
+  claim every literal in @literals { is_one_line(literal) }
 
 pub fn compile(name: Str, source: Str) -> Layout {
   pieces = split(source)
@@ -28,6 +79,15 @@ pub fn compile(name: Str, source: Str) -> Layout {
 
   var keys = Set<Text>(), slots = List<Slot>(), quotes = 0
   for index, field in pieces.fields {
+    invariant slots.size == index
+    invariant every at in 0..index {
+      pieces.describes(at, slots[at]) and keys.has(slots[at].field.key)
+    }
+
+    invariant every at in 0..index {
+      every earlier in 0..at { slots[earlier].field.key != slots[at].field.key }
+    }
+
     if keys.has(field.key) {
       fail BadLayout { message: "{field.spelling} repeats a field that the layout already has" }
     }
@@ -35,6 +95,10 @@ pub fn compile(name: Str, source: Str) -> Layout {
     keys.add(field.key)
     quotes += pieces.literals[index].count("\"")
     slots.push(pieces.slot(index, is_quoted: quotes % 2 == 1))
+  }
+
+  prove every at in 0..slots.size { slots[at].ends_clearly(slots.get(at + 1)) } by {
+    pieces.slot_ends_clearly(at, slots[at], slots.get(at + 1))
   }
 
   Layout { name, lead: pieces.literals[0], slots }
@@ -66,6 +130,8 @@ fn split(source: Str) -> Pieces {
 
   var pieces = Pieces {}, rest = source
   while rest.find_in(special) is some(at) {
+    invariant is_one_line(rest)
+
     pieces.add_literal(rest[..at])
     rest = rest[at..]
     if literal_escape(rest.first_bytes(2)) is some(literal) {
@@ -84,7 +150,11 @@ fn split(source: Str) -> Pieces {
   pieces
 }
 
-fn Pieces.add_literal(edit self, text: Str) { @literals[@literals.size - 1].add(text) }
+fn Pieces.add_literal(edit self, text: Str) {
+  proved require is_one_line(text)
+
+  @literals[@literals.size - 1].add(text)
+}
 
 fn Pieces.add_field(edit self, take field: Field) {
   is_bracketed = field.is_bracketed()
@@ -101,6 +171,8 @@ fn Pieces.is_attached(self, index: Int) -> Bool {
 }
 
 fn Pieces.slot(self, index: Int, is_quoted: Bool) -> Slot {
+  claim if succeeds { @describes(index, result) }
+
   field = @fields[index]
   separator = @separator(index) else fail BadLayout {
     message: "nothing shows where {field.spelling} ends, so it needs a separator after it",
@@ -144,6 +216,9 @@ fn Pieces.is_before_bracket(self, index: Int) -> Bool {
 
 // Returns none if what follows the field could be taken for a part of it.
 fn Pieces.separator(self, index: Int) -> Separator? {
+  require 0 <= index < @fields.size
+  claim if result is some(separator) { @is_separator(index, separator) }
+
   if @is_attached(index + 1) { return @separator(index + 1) }
   next = @literals[index + 1].get(0) else {
     return if index == @fields.size - 1 { @last_separator() } else { none }
