@@ -11,7 +11,34 @@ pub type Shape =
   | time(stamps.Format)
 
 // Placeholders with the same `key` are the same field, however they're spelled.
-pub data Field { key: Text, spelling: Text, shape: Shape }
+pub type Field { pub readonly key: Text, pub readonly spelling: Text, pub readonly shape: Shape }
+  // So a field has the same kind of value in every layout.
+  claim @shape.kind() == kind_of_key(@key)
+
+pub type Kind = text | query | number | status | time
+
+pub spec fn Shape.kind(self) -> Kind {
+  match self {
+    :word | :text => :text
+    :query => :query
+    :number => :number
+    :status => :status
+    :time(_) => :time
+  }
+}
+
+pub spec fn kind_of_key(key: [u8]) -> Kind {
+  name = if key.get(0) == '<' { key[1..] } else { key }
+  match name.get(0) else ' ' {
+    'q' => :query
+    's' => :status
+    't' => if name == "t".bytes or name == "t end".bytes { :time } else { :number }
+    'P' => if name == "P hextid".bytes { :text } else { :number }
+    '^' => if name.get(1) == 'F' { :number } else { :text }
+    'b' | 'D' | 'I' | 'k' | 'O' | 'p' | 'S' | 'T' => :number
+    else => :text
+  }
+}
 
 pub data BadPlaceholder { message: Text }
 

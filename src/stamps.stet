@@ -2,6 +2,7 @@
 part proofs/stamps
 
 import time
+import ./escapes { is_one_line }
 
 type Second = Int where 0 <= it <= 60  // It may be a leap second.
 
@@ -26,6 +27,7 @@ type Part = year | month | month_name | day | hour | minute | second | zone | li
 // A format that has a whole date and a time of day, and perhaps a zone.
 pub type Format { parts: List<Part> }
   claim has_each_part_once(@parts)
+  claim every part in @parts { part is not :literal('\n' | '\r') }
 
 spec fn has_each_part_once(parts: [Part]) -> Bool {
   parts.count(part => part is :year) == 1
@@ -56,13 +58,16 @@ fn conversion(letter: u8) -> List<Part>? {
   }
 }
 
-// Returns none for an unknown conversion, and if a part of the time is left out or is there twice.
+// Returns none for an unknown conversion or a line break, and if a part of the time is left out or
+// is there twice.
 pub fn Format.parse(text: [u8]) -> Format? {
   var parts = List<Part>(), at = 0
   while at < text.size {
     if text[at] == '%' {
       parts.append(try conversion(try text.get(at + 1)))
       at += 2
+    } else if text[at] is '\n' | '\r' {
+      return none
     } else {
       parts.push(:literal(text[at]))
       at += 1
@@ -125,6 +130,22 @@ pub spec fn Format.spelled(self, stamp: Stamp) -> [u8] { spelled_parts(@parts, s
 // What this format keeps of a time, which is all of it unless it has no zone.
 pub spec fn Format.kept(self, stamp: Stamp) -> Stamp {
   if @parts.has(:zone) { stamp } else { Stamp { ..stamp, zone: unknown_zone } }
+}
+
+// A time is on one line, and can be told from the dash of a missing one.
+pub proof fn Format.spelling_is_clear(self, stamp: Stamp) {
+  spec text = @spelled(stamp)
+  claim text.size >= 2 and is_one_line(text)
+  claim if @starts_with('[') { text[0] == '[' }
+  claim if text[0] == '-' { text[1].is_digit() or @may_begin_with_dash_and(text[1]) }
+
+  prove @parts.size >= 2
+  prove @parts == [@parts[0], @parts[1]] + @parts[2..]
+  prove text
+    == spelled_part(@parts[0], stamp)
+      + spelled_part(@parts[1], stamp)
+      + spelled_parts(@parts[2..], stamp)
+  parts_are_on_one_line(@parts, stamp)
 }
 
 // Returns the time that `text` begins with, and how many bytes it takes.

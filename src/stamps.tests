@@ -38,8 +38,9 @@ test "a time that doesn't exist isn't read" {
 }
 
 test "a format needs each part of the time once" {
-  expect Format.parse(each("", "%F", "%T %z", "%F %T %b", "%F %T %z%z", "%F %T %j", "%F %T%"))
-    is none
+  expect Format.parse(
+    each("", "%F", "%T %z", "%F %T %b", "%F %T %z%z", "%F %T %j", "%F %T%", "%F\n%T")
+  ) is none
 }
 
 test "a written time reads back the same" (day: time.DayNumber, clock: time.TimeOfDay) {

@@ -133,3 +133,15 @@ proof fn month_names_differ() {
     cases a
   }
 }
+
+proof fn parts_are_on_one_line(parts: [Part], stamp: Stamp) {
+  require every part in parts { part is not :literal('\n' | '\r') }
+  claim is_one_line(spelled_parts(parts, stamp))
+
+  if parts.size > 0 {
+    parts_are_on_one_line(parts[1..], stamp)
+    prove is_one_line(spelled_part(parts[0], stamp))
+    prove spelled_parts(parts, stamp)
+      == spelled_part(parts[0], stamp) + spelled_parts(parts[1..], stamp)
+  }
+}
