@@ -1,5 +1,8 @@
 // Reads one line against one layout, from left to right, with no backtracking.
+part proofs/reader
+
 import ./layouts { Layout, Slot }
+import ./lines { are_well_logged, has_shape, have_shapes, is_well_escaped, line_of, logged }
 import ./spaces
 import ./stamps { Stamp }
 
@@ -14,11 +17,38 @@ const digits = ascii_set("0123456789")
 pub fn read_line(layout: Layout, line: [u8]) -> Reading {
   from line
 
+  // A line that fits is its layout's literal text and these values, and nothing else.
+  claim if result is :fits(values) {
+    have_shapes(layout, values) and line == line_of(layout, values)
+  }
+
+  // No field is ever shifted: a well-logged line gives back just the values that were logged.
+  claim every wanted: [[u8]] {
+    if are_well_logged(layout, wanted) and line == line_of(layout, wanted) {
+      result is :fits(values) and values == wanted
+    }
+  }
+
+  proof line_begins_with_lead(layout)
   if not line.starts_with(layout.lead) { return :stuck(0, :lead) }
 
   var values = List<[u8]>(), at = layout.lead.size
   values.reserve(layout.slots.size)
   for index, slot in layout.slots {
+    invariant values.size == index
+      and 0 <= at <= line.size
+      and line[..at] == line_of(layout, values)
+    invariant every earlier in 0..index {
+      has_shape(values[earlier], layout.slots[earlier].field.shape)
+    }
+
+    invariant every wanted: [[u8]] {
+      if are_well_logged(layout, wanted) and line == line_of(layout, wanted) {
+        values == wanted[..index]
+      }
+    }
+
+    proof next_value_is_delimited(layout, line, index, at)
     (value, size) = read_value(slot, line[at..]) else return :stuck(at, :field(index))
     values.push(value)
     at += size
@@ -32,7 +62,16 @@ pub fn read_line(layout: Layout, line: [u8]) -> Reading {
 // Returns the value that `text` begins with, and how many bytes it takes.
 fn read_value(slot: Slot, text: [u8]) -> ([u8], Size)? {
   from text
+  proved require slot.can_be_empty or slot.field.shape is not :query
+  claim if result is some((value, size)) {
+    size <= text.size and text[..size] == logged(slot, value) and has_shape(value, slot.field.shape)
+  }
 
+  claim every wanted: [u8] {
+    if begins_with(slot, text, wanted) { result is some((value, _)) and value == wanted }
+  }
+
+  proof dash_is_no_time(slot, text)
   size = match slot.field.shape {
     :word | :text | :query => return read_text(slot, text)
     :number => text.skip(0, digits)

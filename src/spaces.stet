@@ -9,7 +9,7 @@ pub type Spacing =
 
 // One or more escaped words with single spaces between them. None is a lone dash, and only the
 // first may begin with a [.
-spec fn is_name(text: [u8], stops: Stops) -> Bool {
+pub spec fn is_name(text: [u8], stops: Stops) -> Bool {
   if is_name_word(text, stops) { return true }
   any at in 0..text.size {
     is_name_word(text[..at], stops)
@@ -24,7 +24,7 @@ spec fn is_name_word(text: [u8], stops: Stops) -> Bool {
 }
 
 // Escaped text that may have a space after any comma, and doesn't end in a comma.
-spec fn is_list(text: [u8], stops: Stops) -> Bool {
+pub spec fn is_list(text: [u8], stops: Stops) -> Bool {
   if is_escaped(text, stops) { return text.last() != ',' }
   any at in 1..text.size {
     is_escaped(text[..at], stops)
@@ -35,17 +35,24 @@ spec fn is_list(text: [u8], stops: Stops) -> Bool {
 }
 
 // True if `text` begins with a value of this size, and goes on with what should end it.
-spec fn is_whole(text: [u8], size: Int, stops: Stops, spacing: Spacing) -> Bool {
+pub spec fn is_whole(text: [u8], size: Int, stops: Stops, spacing: Spacing) -> Bool {
   if not 0 <= size <= text.size { return false }
   value = text[..size]
   is_stopped = size == text.size or stops.has(text[size])
   match spacing {
     :unspaced => is_stopped and is_escaped(value, stops)
     :name => is_stopped
-      and (is_escaped(value, stops) or is_name(value, stops))
-      and text[size..].starts_with(" [")
-    :list => is_stopped and stops.has(' ') and is_list(value, stops)
+      and ((is_escaped(value, stops) or is_name(value, stops)) and text[size..].starts_with(" [")
+        or is_escaped(value, stops) and begins_with_lone_dash(text[size..], stops))
+    :list => is_stopped
+      and stops.has(' ')
+      and (is_list(value, stops) or size == text.size and is_escaped(value, stops))
   }
+}
+
+// True if `text` begins with a space and a missing field.
+pub spec fn begins_with_lone_dash(text: [u8], stops: Stops) -> Bool {
+  text.starts_with(" -") and (text.size == 2 or stops.has(text[2]))
 }
 
 // Whatever a list holds, what's written for it is one that's read to its end and no further.
@@ -79,11 +86,16 @@ fn name_size(text: [u8], stops: Stops) -> Size {
   while is_word(text[start..end]) and text.get(end) == ' ' {
     invariant 0 <= start <= end <= text.size and end == start + field_size(text[start..], stops)
     invariant every size in 0..=text.size {
-      if is_whole(text, size, stops, :name) {
+      if is_whole(text, size, stops, :name) and text[size..].starts_with(" [") {
         start <= size and (is_name(text[start..size], stops) or start == 0 and end == size)
       }
     }
 
+    invariant if begins_with_lone_dash(text[first_size..], stops) {
+      start == 0 or text[start..end] == "-".bytes
+    }
+
+    prove if begins_with_lone_dash(text[end..], stops) { is_escaped(text[end + 1..][..1], stops) }
     if text.get(end + 1) == '[' { return end }
     start = end + 1
     end = start + field_size(text[start..], stops)
@@ -102,7 +114,10 @@ fn list_size(text: [u8], stops: Stops) -> Size {
     invariant 0 <= start <= end <= text.size and end == start + field_size(text[start..], stops)
     invariant start == 0 or text[start - 1] == ' '
     invariant every size in 0..=text.size {
-      if is_whole(text, size, stops, :list) { start <= size and is_list(text[start..size], stops) }
+      if is_whole(text, size, stops, :list) {
+        start <= size and is_list(text[start..size], stops)
+          or start == 0 and end == size == text.size
+      }
     }
 
     spec start = end + 1

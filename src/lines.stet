@@ -1,0 +1,56 @@
+// What a line in a layout is. The reader's and the writer's claims are both stated in these terms,
+// and none of this is built.
+import ./escapes { is_escaped }
+import ./fields { Shape }
+import ./layouts { Layout, Slot }
+import ./spaces { is_list, is_name }
+import ./stamps { Stamp }
+
+// A value as it stands in a line.
+pub spec fn logged(slot: Slot, value: [u8]) -> [u8] {
+  if value.size == 0 and not slot.can_be_empty { `""`.bytes } else { value }
+}
+
+// The line that has these values, as far as they go.
+pub spec fn line_of(layout: Layout, values: [[u8]]) -> [u8] {
+  if values.size == 0 or values.size > layout.slots.size { return layout.lead.bytes }
+  last = values.size - 1
+  slot = layout.slots[last]
+  line_of(layout, values[..last]) + logged(slot, values[last]) + slot.after.bytes
+}
+
+pub spec fn has_shape(value: [u8], shape: Shape) -> Bool {
+  value == "-".bytes or match shape {
+    :word | :text => true
+    :query => value.size == 0 or value[0] == '?'
+    :number => value.size > 0 and every byte in value { byte.is_digit() }
+    :status => value.size == 3 and every byte in value { byte.is_digit() }
+    :time(format) => any stamp: Stamp { value == format.spelled(stamp) }
+  }
+}
+
+pub spec fn have_shapes(layout: Layout, values: [[u8]]) -> Bool {
+  values.size == layout.slots.size
+    and every index in 0..values.size { has_shape(values[index], layout.slots[index].field.shape) }
+}
+
+// True if a server could have logged these values: each has its field's shape, and each text is
+// escaped, apart from the raw spaces of a name or a list.
+pub spec fn are_well_logged(layout: Layout, values: [[u8]]) -> Bool {
+  have_shapes(layout, values) and every index in 0..values.size {
+    is_well_escaped(layout.slots[index], values[index], values.get(index + 1))
+  }
+}
+
+pub spec fn is_well_escaped(slot: Slot, value: [u8], next: [u8]?) -> Bool {
+  if slot.field.shape is not :word | :text | :query { return true }
+  if slot.is_attached and value == "-".bytes { return false }  // It would be a part of the path.
+  is_one_piece = is_escaped(value, slot.stops)
+  match slot.spacing {
+    :unspaced => is_one_piece
+    // Its [ may be a time's own, which a missing time doesn't have.
+    :name =>
+      is_one_piece or (is_name(value, slot.stops) and (slot.after != " " or next != "-".bytes))
+    :list => is_list(value, slot.stops) or (is_one_piece and not slot.stops.hides_last_comma)
+  }
+}

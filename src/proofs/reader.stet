@@ -1,0 +1,146 @@
+// Why each value of a well-logged line is read to its end and no further.
+part of reader
+
+// True if `text` begins with this value, and goes on with what should end it.
+spec fn begins_with(slot: Slot, text: [u8], value: [u8]) -> Bool {
+  if not (text.starts_with(logged(slot, value)) and has_shape(value, slot.field.shape)) {
+    return false
+  }
+
+  next = text.get(value.size)
+  match slot.field.shape {
+    :word | :text | :query => (value.size == 0 and not slot.can_be_empty)
+      or (spaces.is_whole(text, value.size, slot.stops, slot.spacing) and value.first() != '"')
+    :number | :status => next is not some('0'..='9')
+    :time(format) =>
+      next is not some(byte) or not (byte.is_digit() or format.may_begin_with_dash_and(byte))
+  }
+}
+
+// The line from this field on.
+spec fn rest_of(layout: Layout, values: [[u8]], index: Int) -> [u8] {
+  decreases values.size - index
+
+  if not 0 <= index < min(values.size, layout.slots.size) { return [] }
+  slot = layout.slots[index]
+  logged(slot, values[index]) + slot.after.bytes + rest_of(layout, values, index + 1)
+}
+
+proof fn line_splits(layout: Layout, values: [[u8]], index: Int) {
+  require 0 <= index <= values.size, values.size == layout.slots.size
+  claim line_of(layout, values) == line_of(layout, values[..index]) + rest_of(layout, values, index)
+  decreases values.size - index
+
+  if index < values.size {
+    line_splits(layout, values, index + 1)
+    prove values[..index + 1][..index] == values[..index]
+  } else {
+    prove values[..index] == values
+  }
+}
+
+proof fn value_is_delimited(layout: Layout, values: [[u8]], index: Int) {
+  require are_well_logged(layout, values), 0 <= index < values.size
+  claim begins_with(layout.slots[index], rest_of(layout, values, index), values[index])
+
+  spec slot = layout.slots[index]
+  spec value = values[index]
+  spec text = rest_of(layout, values, index)
+  spec later = rest_of(layout, values, index + 1)
+  prove slot.ends_clearly(layout.slots.get(index + 1))
+  prove is_well_escaped(slot, value, values.get(index + 1))
+  prove text == logged(slot, value) + slot.after.bytes + later
+  if slot.field.shape is :word | :text | :query and (value.size > 0 or slot.can_be_empty) {
+    text_is_stopped(layout, values, index)
+    prove text[..value.size] == value and text[value.size..] == slot.after.bytes + later
+    prove value.size == text.size or slot.stops.has(text[value.size])
+    prove value.first() != '"'
+    if slot.spacing is :name { name_is_followed(layout, values, index) }
+    prove spaces.is_whole(text, value.size, slot.stops, slot.spacing) by { cases slot.spacing }
+  }
+}
+
+proof fn text_is_stopped(layout: Layout, values: [[u8]], index: Int) {
+  require are_well_logged(layout, values), 0 <= index < values.size
+
+  spec slot = layout.slots[index]
+
+  require slot.field.shape is :word | :text | :query
+
+  spec following = slot.after.bytes + rest_of(layout, values, index + 1)
+  claim following.size == 0 or slot.stops.has(following[0])
+
+  prove slot.ends_clearly(layout.slots.get(index + 1))
+  if slot.after.is_empty() and index + 1 < values.size {
+    spec query = layout.slots[index + 1]
+    prove query.ends_clearly(layout.slots.get(index + 2))
+    prove is_well_escaped(query, values[index + 1], values.get(index + 2))
+    prove following == values[index + 1] + query.after.bytes + rest_of(layout, values, index + 2)
+  }
+}
+
+proof fn name_is_followed(layout: Layout, values: [[u8]], index: Int) {
+  require are_well_logged(layout, values), 0 <= index < values.size
+
+  spec slot = layout.slots[index]
+
+  require slot.field.shape is :word | :text | :query, slot.spacing is :name
+
+  spec following = slot.after.bytes + rest_of(layout, values, index + 1)
+  claim following.starts_with(" [")
+    or (slot.after == " "
+      and values.get(index + 1) == "-".bytes
+      and spaces.begins_with_lone_dash(following, slot.stops))
+
+  prove slot.ends_clearly(layout.slots.get(index + 1))
+  if not slot.after.starts_with(" [") and layout.slots[index + 1].field.shape is :time(format) {
+    spec time = layout.slots[index + 1]
+    spec value = values[index + 1]
+    prove time.ends_clearly(layout.slots.get(index + 2))
+    prove every stamp: Stamp { format.spelled(stamp).get(0) == '[' } by {
+      format.spelling_is_clear(stamp)
+    }
+
+    prove value == "-".bytes or value.get(0) == '['
+    prove following == " ".bytes + value + time.after.bytes + rest_of(layout, values, index + 2)
+  }
+}
+
+proof fn dash_is_no_time(slot: Slot, text: [u8]) {
+  claim if slot.field.shape is :time(format) and begins_with(slot, text, "-") {
+    every stamp: Stamp { not text.starts_with(format.spelled(stamp)) }
+  }
+
+  if slot.field.shape is :time(format) and begins_with(slot, text, "-") {
+    prove every stamp: Stamp { not text.starts_with(format.spelled(stamp)) } by {
+      format.spelling_is_clear(stamp)
+    }
+  }
+}
+
+proof fn line_begins_with_lead(layout: Layout) {
+  claim every values: [[u8]] {
+    if are_well_logged(layout, values) { line_of(layout, values).starts_with(layout.lead) }
+  } by {
+    line_splits(layout, values, 0)
+  }
+}
+
+proof fn next_value_is_delimited(layout: Layout, line: [u8], index: Int, at: Int) {
+  require 0 <= index < layout.slots.size
+
+  spec slot = layout.slots[index]
+  claim every values: [[u8]] {
+    if are_well_logged(layout, values)
+        and line == line_of(layout, values)
+        and at == line_of(layout, values[..index]).size {
+      at + logged(slot, values[index]).size <= line.size
+        and begins_with(slot, line[at..], values[index])
+        and line[at + logged(slot, values[index]).size..].starts_with(slot.after)
+    }
+  } by {
+    line_splits(layout, values, index)
+    prove line[at..] == rest_of(layout, values, index)
+    value_is_delimited(layout, values, index)
+  }
+}
