@@ -100,7 +100,7 @@ pub fn add_escaped(edit out: List<u8>, value: [u8], stops: Stops) {
 // Whatever a value holds, what's written for it is one escaped field, on one line.
 pub proof fn written_value_is_escaped(value: [u8], stops: Stops) {
   claim is_escaped(escaped(value, stops), stops)
-  claim not escaped(value, stops).has('\n')
+  claim is_one_line(escaped(value, stops))
 
   if stops.hides_last_comma and value == ",".bytes {
     prove escaped(value, stops) == hidden_comma  // It's the one byte whose place matters.
@@ -110,6 +110,14 @@ pub proof fn written_value_is_escaped(value: [u8], stops: Stops) {
     spec tail = escaped(value[1..], stops)
     prove escaped(value, stops) == head + tail
   }
+}
+
+// A query that's escaped still begins with its question mark.
+pub proof fn question_mark_is_kept(value: [u8], stops: Stops) {
+  require value.get(0) == '?', not stops.has('?')
+  claim escaped(value, stops).get(0) == '?'
+
+  prove escaped(value, stops) == escaped_byte(value[0], stops) + escaped(value[1..], stops)
 }
 
 pub spec fn unescaped(field: [u8]) -> [u8] {

@@ -29,6 +29,10 @@ pub type Rewriter {
   line_count: Int = 0,
   reject_count: Int = 0,
 }
+  claim @translations.size == @declared.size
+  claim every index in 0..@declared.size {
+    identical(@translations[index].source, @declared[index])
+  }
 
 pub data Totals { translated: Int = 0, rejected: Int = 0, changes: Int = 0, guesses: Int = 0 }
 

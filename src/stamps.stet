@@ -132,6 +132,12 @@ pub spec fn Format.kept(self, stamp: Stamp) -> Stamp {
   if @parts.has(:zone) { stamp } else { Stamp { ..stamp, zone: unknown_zone } }
 }
 
+// The time that `text` begins with.
+pub spec fn Format.time_in(self, text: [u8]) -> Stamp? {
+  if text.size > 1 << 48 { return none }  // No line is that long.
+  @read(text).map(found => found.0)
+}
+
 // A time is on one line, and can be told from the dash of a missing one.
 pub proof fn Format.spelling_is_clear(self, stamp: Stamp) {
   spec text = @spelled(stamp)
@@ -150,6 +156,8 @@ pub proof fn Format.spelling_is_clear(self, stamp: Stamp) {
 
 // Returns the time that `text` begins with, and how many bytes it takes.
 pub fn Format.read(self, text: [u8]) -> (Stamp, Size)? {
+  claim never panics
+
   // A written time reads back, whatever follows it.
   claim every stamp: Stamp {
     if text.starts_with(@spelled(stamp)) {

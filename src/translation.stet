@@ -1,11 +1,21 @@
 // Rewrites a line's values from one layout into another.
-import ./escapes
+part proofs/translation
+
+import ./escapes { escaped, is_one_line, unescaped }
 import ./layouts { Layout, Slot }
+import ./lines { are_well_logged, has_shape, have_shapes, is_well_escaped, line_of, logged }
+import ./reader
+import ./spaces
+import ./stamps { Stamp }
 
 const missing: [u8] = "-"
 
 // `sources` says where each of the target's fields is in the old layout, if it's there at all.
-pub type Translation { source: Layout, target: Layout, sources: List<Int?> }
+pub type Translation {
+  pub readonly source: Layout,
+  pub readonly target: Layout,
+  sources: List<Int?>,
+}
   claim @sources.size == @target.slots.size
   claim every index in 0..@sources.size {
     @sources[index]
@@ -18,22 +28,101 @@ pub fn Translation.new(source: Layout, target: Layout) -> Translation {
   Translation { source, target, sources: target.slots.map(slot => source.find(slot.field)) }
 }
 
+// The values that a line has once it's in the target layout.
+pub spec fn rewritten(source: Layout, values: [[u8]], target: Layout) -> [[u8]] {
+  target.slots.map(slot => rewritten_value(source, values, slot))
+}
+
+pub spec fn rewritten_value(source: Layout, values: [[u8]], slot: Slot) -> [u8] {
+  if source.slots.find_where(old_slot => old_slot.field.key == slot.field.key) is some(at)
+      and values.get(at) is some(value)
+      and value != "-".bytes {
+    converted(source.slots[at], value, slot)
+  } else if slot.is_attached {
+    []
+  } else {
+    "-".bytes
+  }
+}
+
+pub spec fn converted(old_slot: Slot, value: [u8], slot: Slot) -> [u8] {
+  match slot.field.shape {
+    :word | :text | :query => escaped(unescaped(value), slot.stops)
+    :number | :status => value
+    :time(format) => {
+      :time(old_format) = old_slot.field.shape else return []
+      stamp = old_format.time_in(value) else return []
+      format.spelled(stamp)
+    }
+  }
+}
+
+// A field that both layouts have keeps its value, wherever it moves to and however it's spelled.
+pub proof fn field_keeps_its_value(
+  source: Layout,
+  values: [[u8]],
+  target: Layout,
+  from: Size,
+  to: Size,
+) {
+  require have_shapes(source, values), from < source.slots.size, to < target.slots.size
+
+  spec old_field = source.slots[from].field
+  spec new_field = target.slots[to].field
+  spec value = values[from]
+  spec new_value = rewritten(source, values, target)[to]
+
+  require old_field.key == new_field.key
+
+  claim if value == "-".bytes {
+    new_value == if target.slots[to].is_attached { [] } else { value }
+  } else {
+    match new_field.shape {
+      :word | :text | :query => unescaped(new_value) == unescaped(value)
+      :number | :status => new_value == value
+      :time(format) => old_field.shape is :time(old_format) and every stamp: Stamp {
+        if value == old_format.spelled(stamp) {
+          new_value == format.spelled(old_format.kept(stamp))
+        }
+      }
+    }
+  }
+
+  prove source.slots.find_where(slot => slot.field.key == new_field.key) == from
+  escapes.written_value_reads_back(unescaped(value), target.slots[to].stops)
+}
+
 // Adds the line to `out`, without a line ending. `values` are what the old layout read.
 pub fn Translation.write(self, values: [[u8]], edit out: List<u8>) {
   require values.size == @source.slots.size
-  claim out.starts_with(old out)
+  proved require have_shapes(@source, values)
+  spec new_values = rewritten(@source, values, @target)
+  claim out == old out + line_of(@target, new_values)
 
+  // What's written is one line, and it reads back with the same values.
+  claim is_one_line(out[old out.size..])
+  claim reader.read_line(@target, out[old out.size..]) is :fits(found) and found == new_values
+
+  proof rewritten_line_is_well_logged(@source, values, @target)
   out.extend(@target.lead)
   for index, slot in @target.slots {
+    invariant out == old out + line_of(@target, new_values[..index])
+
+    prove new_values[..index + 1][..index] == new_values[..index]
     @write_field(index, values, edit out)
     out.extend(slot.after)
   }
+
+  prove new_values[..@target.slots.size] == new_values
+  prove out[old out.size..] == line_of(@target, new_values)
+  proof values_are_shorter_than_line(@target, new_values)
 }
 
 fn Translation.write_field(self, index: Size, values: [[u8]], edit out: List<u8>) {
   require index < @target.slots.size, values.size == @source.slots.size
+  proved require have_shapes(@source, values)
   spec wanted = @target.slots[index]
-  claim out.starts_with(old out)
+  claim out == old out + logged(wanted, rewritten_value(@source, values, wanted))
 
   // A field that the old layout lacked is written as missing.
   claim if @source.slots.all(old_slot => old_slot.field.key != wanted.field.key) {
@@ -46,8 +135,7 @@ fn Translation.write_field(self, index: Size, values: [[u8]], edit out: List<u8>
     spec value = values[at]
     if value != "-".bytes and value.size > 0 {
       match wanted.field.shape {
-        :word | :text | :query =>
-          out == old out + escapes.escaped(escapes.unescaped(value), wanted.stops)
+        :word | :text | :query => out == old out + escaped(unescaped(value), wanted.stops)
         :number | :status => out == old out + value
         :time(_) => true
       }
@@ -63,12 +151,16 @@ fn Translation.write_field(self, index: Size, values: [[u8]], edit out: List<u8>
 }
 
 fn write_value(old_slot: Slot, value: [u8], slot: Slot, edit out: List<u8>) {
+  proved require has_shape(value, old_slot.field.shape), old_slot.field.key == slot.field.key
+  claim out == old out + logged(slot, converted(old_slot, value, slot))
+
   match slot.field.shape {
     :word | :text | :query => write_text(value, slot, edit out)
     :number | :status => out.extend(value)
     :time(format) => {
       :time(old_format) = old_slot.field.shape else panic("a time's key is only given to times")
       (stamp, _) = old_format.read(value) else panic("the old layout has read this time")
+      proof format.spelling_is_clear(stamp)
       format.write(stamp, edit out)
     }
   }
@@ -76,6 +168,9 @@ fn write_value(old_slot: Slot, value: [u8], slot: Slot, edit out: List<u8>) {
 
 // The value is escaped afresh, since what ends it here may not be what ended it there.
 fn write_text(value: [u8], slot: Slot, edit out: List<u8>) {
+  claim out == old out + logged(slot, escaped(unescaped(value), slot.stops))
+
+  proof escapes.written_value_reads_back(unescaped(value), slot.stops)
   if value.is_empty() and not slot.can_be_empty {
     out.extend(`""`)
   } else if value.has('\\') {

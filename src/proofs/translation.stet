@@ -1,0 +1,83 @@
+// Why a rewritten line is one that a server could have logged in the target layout.
+part of translation
+
+proof fn rewritten_line_is_well_logged(source: Layout, values: [[u8]], target: Layout) {
+  require have_shapes(source, values), every value in values { value.size <= 1 << 48 }
+
+  spec new_values = rewritten(source, values, target)
+  claim are_well_logged(target, new_values), is_one_line(line_of(target, new_values))
+
+  prove every index in 0..target.slots.size {
+    is_writable(target.slots[index], new_values[index])
+  } by {
+    rewritten_value_is_writable(source, values, target.slots[index], target.slots.get(index + 1))
+  }
+
+  line_is_one_line(target, new_values)
+}
+
+spec fn is_writable(slot: Slot, value: [u8]) -> Bool {
+  has_shape(value, slot.field.shape)
+    and is_one_line(value)
+    and every next: [u8]? { is_well_escaped(slot, value, next) }
+}
+
+proof fn rewritten_value_is_writable(source: Layout, values: [[u8]], slot: Slot, next: Slot?) {
+  require have_shapes(source, values),
+    every value in values { value.size <= 1 << 48 },
+    slot.ends_clearly(next)
+  claim is_writable(slot, rewritten_value(source, values, slot))
+
+  if source.slots.find_where(old_slot => old_slot.field.key == slot.field.key) is some(at)
+      and values[at] != "-".bytes {
+    spec old_slot = source.slots[at]
+    prove old_slot.field.shape.kind() == slot.field.shape.kind()
+    prove has_shape(values[at], old_slot.field.shape)
+    match slot.field.shape {
+      :word | :text | :query => text_is_writable(values[at], slot, next)
+      :number | :status => {}
+      :time(_) => time_is_writable(old_slot, values[at], slot)
+    }
+  }
+}
+
+proof fn text_is_writable(value: [u8], slot: Slot, next: Slot?) {
+  require slot.ends_clearly(next), slot.field.shape is :word | :text | :query
+  require slot.field.shape is not :query or value.size == 0 or value[0] == '?'
+  claim is_writable(slot, escaped(unescaped(value), slot.stops))
+
+  spec plain = unescaped(value)
+  escapes.written_value_is_escaped(plain, slot.stops)
+  if slot.stops.hides_last_comma { spaces.written_list_is_a_list(plain, slot.stops) }
+  if slot.field.shape is :query and value.size > 0 {
+    prove plain.size > 0 and plain[0] == '?'
+    escapes.question_mark_is_kept(plain, slot.stops)
+  }
+}
+
+proof fn time_is_writable(old_slot: Slot, value: [u8], slot: Slot) {
+  require has_shape(value, old_slot.field.shape), value != "-".bytes, value.size <= 1 << 48
+  require old_slot.field.shape is :time(_), slot.field.shape is :time(_)
+  claim is_writable(slot, converted(old_slot, value, slot))
+
+  if old_slot.field.shape is :time(old_format) and slot.field.shape is :time(format) {
+    prove old_format.time_in(value) is not none
+    if old_format.time_in(value) is some(stamp) { format.spelling_is_clear(stamp) }
+  }
+}
+
+proof fn line_is_one_line(layout: Layout, values: [[u8]]) {
+  require every value in values { is_one_line(value) }
+  claim is_one_line(line_of(layout, values))
+
+  if values.size > 0 { line_is_one_line(layout, values[..values.size - 1]) }
+}
+
+proof fn values_are_shorter_than_line(layout: Layout, values: [[u8]]) {
+  require values.size <= layout.slots.size
+  claim every value in values { value.size <= line_of(layout, values).size }
+
+  if values.size > 0 {
+    values_are_shorter_than_line(layout, values[..values.size - 1])
+  }
+}
