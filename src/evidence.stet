@@ -1,6 +1,8 @@
 // Tries a line against every declared layout.
+import ./escapes { is_one_line }
 import ./fields { Shape }
 import ./layouts { Layout, Slot }
+import ./lines { are_well_logged, line_of }
 import ./looks
 import ./reader { Reading }
 import ./scores { Fit }
@@ -11,6 +13,31 @@ const byte_order_mark: [u8] = [0xef, 0xbb, 0xbf]
 // `line` is as it stands in the log, less its line feed.
 pub fn read_all(declared: [Layout], line: [u8]) -> List<Reading> {
   from line
+  claim result.size == declared.size
+
+  // Nothing is dropped from a line that fits, but a byte-order mark and a carriage return.
+  claim every index in 0..declared.size {
+    if result[index] is :fits(values) {
+      spec content = line_of(declared[index], values)
+      line == content
+        or line == content + ['\r']
+        or line == byte_order_mark + content
+        or line == byte_order_mark + content + ['\r']
+    }
+  }
+
+  // Every layout is tried, so a line that was well logged in any of them isn't rejected.
+  claim every index in 0..declared.size {
+    every wanted: [[u8]] {
+      spec content = line_of(declared[index], wanted)
+      if are_well_logged(declared[index], wanted)
+          and is_one_line(content)
+          and not line.starts_with(byte_order_mark)
+          and (line == content or line == content + ['\r']) {
+        result[index] is :fits(values) and values == wanted
+      }
+    }
+  }
 
   unmarked = line.strip_prefix(byte_order_mark) else line
   content = unmarked.strip_suffix("\r") else unmarked

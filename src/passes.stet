@@ -1,6 +1,7 @@
 // The two passes over a log. A line's layout can depend on one that's far below it, so the first
 // pass settles the history, and only the second writes anything.
 import ./declarations { Declared }
+import ./escapes { is_one_line }
 import ./evidence
 import ./guesses { Finder }
 import ./history { Entry, History }
@@ -22,6 +23,7 @@ pub fn Survey.add(edit self, line: [u8]) {
 
 pub type Rewriter {
   declared: Declared,
+  target: ProofOnly<Layout>,
   translations: List<Translation>,
   eras: List<Era>,
   history: History,
@@ -30,6 +32,7 @@ pub type Rewriter {
   reject_count: Int = 0,
 }
   claim @translations.size == @declared.size
+  claim every each in @translations { identical(each.target, @target) }
   claim every index in 0..@declared.size {
     identical(@translations[index].source, @declared[index])
   }
@@ -49,8 +52,12 @@ pub fn Outputs.clear(edit self) {
 pub data LogChanged {}
 
 pub fn Rewriter.new(survey: Survey, target: Layout) -> Rewriter {
+  claim identical(result.declared, survey.declared), identical(result.target, target)
+  claim result.line_count == 0, result.reject_count == 0
+
   Rewriter {
     declared: survey.declared,
+    target: proof_only(target),
     translations: survey.declared.map(layout => Translation(layout, target)),
     eras: survey.search.eras(),
     history: History(survey.declared, target),
@@ -60,21 +67,40 @@ pub fn Rewriter.new(survey: Survey, target: Layout) -> Rewriter {
 
 // `line` is as it stands in the log, less its line feed.
 pub fn Rewriter.add(edit self, line: [u8], edit outputs: Outputs) {
-  spec is_readable = evidence.read_all(old @declared, line).any(reading => reading is :fits(_))
+  spec all_readings = evidence.read_all(old @declared, line)
+  spec is_readable = all_readings.any(reading => reading is :fits(_))
+  spec number = old @line_count + 1
+  claim @line_count == number, @reject_count == old @reject_count + if is_readable { 0 } else { 1 }
+  claim identical(@declared, old @declared), identical(@target, old @target), @eras == old @eras
 
-  // A line that fits no layout goes to the rejects alone, byte for byte.
+  // A line that fits no layout goes to the rejects alone, once and byte for byte.
   claim if not is_readable {
     succeeds
       and outputs.uniform == old outputs.uniform
-      and outputs.rejects.starts_with(old outputs.rejects)
-      and outputs.rejects[old outputs.rejects.size..].ends_with(line + ['\n'])
+      and outputs.rejects
+        == old outputs.rejects
+          + "{@line_count}\t{evidence.explain_reject(@declared, all_readings)}\t".bytes
+          + line
+          + ['\n']
   }
 
-  // Any other goes to the uniform log alone.
+  // Any other goes to the uniform log alone, as one line. It was read in the layout that the
+  // history gives it, and what's written reads back with its values.
   claim if is_readable and succeeds {
+    spec chosen = timeline.layout_at(@eras, @line_count)
+    spec added = outputs.uniform[old outputs.uniform.size..outputs.uniform.size - 1]
     outputs.rejects == old outputs.rejects
-      and outputs.uniform.starts_with(old outputs.uniform)
-      and outputs.uniform[old outputs.uniform.size..].ends_with("\n")
+      and outputs.uniform.size > old outputs.uniform.size
+      and outputs.uniform == old outputs.uniform + added + ['\n']
+      and is_one_line(added)
+      and all_readings[chosen] is :fits(values)
+      and reader.read_line(@target, added) is :fits(new_values)
+      and new_values == translation.rewritten(@declared[chosen], values, @target)
+  }
+
+  // It only fails if the history has the line in a layout that it doesn't fit, and adds nothing.
+  claim if fails {
+    all_readings[timeline.layout_at(@eras, @line_count)] is not :fits(_) and outputs == old outputs
   }
 
   @line_count += 1
