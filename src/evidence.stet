@@ -46,6 +46,12 @@ pub fn read_all(declared: [Layout], line: [u8]) -> List<Reading> {
 
 // Says how the line fits each layout, compared with the layout that it fits best.
 pub fn weigh(declared: [Layout], readings: [Reading]) -> List<Fit> {
+  require readings.size == declared.size
+  claim result.size == readings.size
+  claim every index in 0..readings.size {
+    (result[index] is :no) == (readings[index] is not :fits(_))
+  }
+
   if readings.count(reading => reading is :fits(_)) <= 1 {
     return readings.map(reading => if reading is :fits(_) { Fit.usual } else { Fit.no })
   }

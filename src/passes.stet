@@ -11,12 +11,28 @@ import ./timeline { Era, Search }
 import ./translation { Translation }
 
 pub type Survey { declared: Declared, search: Search, line_count: Int = 0 }
+  claim @line_count >= 0 and every number in @search.numbers { number <= @line_count }
 
 pub fn Survey.new(declared: Declared) -> Survey {
+  claim identical(result.declared, declared),
+    result.line_count == 0,
+    result.search.numbers.size == 0
+
   Survey { declared, search: Search(declared.size) }
 }
 
 pub fn Survey.add(edit self, line: [u8]) {
+  spec readings = evidence.read_all(old @declared, line)
+  claim @line_count == old @line_count + 1, identical(@declared, old @declared)
+
+  // The search is given every line that fits some layout, under its own number, and no other.
+  claim if readings.any(reading => reading is :fits(_)) {
+    @search.numbers == old @search.numbers + [@line_count]
+      and @search.scores.log == old @search.scores.log + [evidence.weigh(@declared, readings)]
+  } else {
+    identical(@search, old @search)
+  }
+
   @line_count += 1
   @search.add(@line_count, evidence.weigh(@declared, evidence.read_all(@declared, line)))
 }
@@ -53,7 +69,7 @@ pub data LogChanged {}
 
 pub fn Rewriter.new(survey: Survey, target: Layout) -> Rewriter {
   claim identical(result.declared, survey.declared), identical(result.target, target)
-  claim result.line_count == 0, result.reject_count == 0
+  claim result.line_count == 0, result.reject_count == 0, result.eras == survey.search.eras()
 
   Rewriter {
     declared: survey.declared,
