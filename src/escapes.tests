@@ -25,6 +25,8 @@ test "an escaped backslash doesn't protect the quote after it" {
 test "values are written as Apache writes them" {
   expect written("say \"hi\"\\\n", quoted) == `say \"hi\"\\\n`.bytes
   expect written("é", quoted) == `\xc3\xa9`.bytes
+  expect written([0, 0x08, 0x0b, '\r', '\t', 0x1f, '~', 0x7f], quoted)
+    == `\x00\b\v\r\t\x1f~\x7f`.bytes
   expect written("a b", bare) == `a\x20b`.bytes
   expect written("a|b c", Stops { separator: '|' }) == `a\x7cb c`.bytes
 }

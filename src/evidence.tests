@@ -23,8 +23,24 @@ test "a typical value speaks for its field against one that could hold anything"
   expect fits(`"%{X-Forwarded-For}i"`, `"%{Trace}i"`, `"10.0.0.1, 10.0.0.2"`) == [:usual, :odd]
 }
 
+test "each field that has a look knows a value of its own" {
+  (field, typical) = each(
+    ("%a", "::1"),
+    (`%{c}a`, "::1"),
+    ("%A", "::1"),
+    (`%{X-Real-IP}i`, "::1"),
+    (`%{c}h`, "::1"),
+    (`%{Origin}i`, "https://a.example"),
+    (`%{Location}o`, "http://a.example/"),
+    ("%U", "/"),
+    ("%U", "*"),
+    (`%{User-Agent}i`, "Mozilla/5.0"),
+  )
+  expect fits(field, `%{Trace}i`, typical) == [:usual, :odd]
+}
+
 test "a number is an odd name for a server or a browser" {
-  expect fits(each(`%{Host}i`, `%{User-Agent}i`, "%h"), "%D", "1234") == [:odd, :usual]
+  expect fits(each("%v", "%V", `%{Host}i`, `%{User-Agent}i`, "%h"), "%D", "1234") == [:odd, :usual]
 }
 
 test "a missing or empty value speaks for nothing" {
@@ -39,6 +55,7 @@ test "a layout that demands less of a line fits it loosely" {
   expect fits(`%{Trace}i`, "%D", "1234") == [:loose, :usual]
   expect fits(`%{Trace}i`, `id=%{Id}n`, "id=a") == [:loose, :usual]
   expect fits("%b", "%>s", "200") == [:loose, :usual]
+  expect fits("%b %D", "%>s %l", "200 1") == [:usual, :usual]
   expect fits(`%{Trace}i`, "%D", "-") == [:usual, :usual]
 }
 

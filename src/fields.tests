@@ -7,15 +7,33 @@ test "a placeholder takes its modifiers and argument, and no more" {
   expect parse("%Dus") == Field { key: "D", spelling: "%D", shape: :number }
 }
 
+fn all_have_shape(spellings: Str, shape: Shape) -> Bool {
+  spellings.words().list().all(spelling => parse(spelling).shape == shape)
+}
+
+test "each of Apache's placeholders has its shape" {
+  expect all_have_shape(`%a %{c}a %A %h %H %l %L %m %R %v %V %X %{hextid}P`, :word)
+  expect all_have_shape(
+    `%f %r %u %U %{a}c %{a}C %{a}e %{a}i %{a}n %{a}o %{a}x %{a}^ti %{a}^to`,
+    :text,
+  )
+  expect all_have_shape(`%b %B %D %I %k %O %p %P %{tid}P %S %T %^FB`, :number)
+  expect all_have_shape(`%{sec}t %{msec}t %{usec}t %{msec_frac}t %{end:usec_frac}t`, :number)
+}
+
 test "different spellings of a field are one field" {
   expect is_same("%s", "%>s") and is_same("%b", "%B") and is_same("%D", `%{us}T`)
   expect is_same(`%{User-Agent}i`, `%400{user-agent}i`)
+  expect is_same("%T", `%{s}T`) and is_same("%p", `%{canonical}p`) and is_same("%P", `%{pid}P`)
+  expect is_same(`%<{Host}i`, `%{Host}<i`)
+  for code in ["o", "^ti", "^to"] { expect is_same("%\{Date}{code}", "%\{date}{code}") }
   expect is_same("%t", `%{%F %T}t`) and is_same("%t", `%{begin:%F %T}t`)
 }
 
 test "fields that mean different things are kept apart" {
   expect not is_same("%<s", "%>s") and not is_same("%D", "%T") and not is_same("%T", `%{ms}T`)
   expect not is_same(`%{Date}i`, `%{Date}o`) and not is_same(`%{id}C`, `%{ID}C`)
+  expect not is_same(each(`%<{Host}i`, `%{Host}<i`), `%{Host}i`)
   expect not is_same("%t", `%{end:%F %T}t`) and not is_same("%t", `%{sec}t`)
 }
 

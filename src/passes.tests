@@ -62,6 +62,18 @@ test "a reject has its number, what was wrong and the line itself" {
     == ("a - 7\n", "2\tboth expects %b at byte 7\tb ann x\r\n3\tsize expects %h at byte 1\t\n")
 }
 
+test "what was wrong has no tab, so the line is always a reject's third column" {
+  (source, explanation) = each(
+    ("\t%b", `'\t' at byte 1`),
+    ("%b\t%h", `'\t' at byte 2`),
+    ("%\{%F\t%T}t", `%{%F\t%T}t at byte 1`),
+  )
+  layout = layouts.compile("tabs", source)
+  var rewriter = Rewriter(Survey([layout]), layout), outputs = Outputs {}
+  rewriter.add("1x", edit outputs)
+  expect outputs.rejects.utf8_lossy() == "1\ttabs expects {explanation}\t1x\n"
+}
+
 test "a byte-order mark and a carriage return aren't part of a field" {
   expect rewritten(["\u{feff}a ann 7\r"]) == ("a ann 7\n", "")
 }

@@ -14,6 +14,13 @@ test "a time is converted from one format to another, on the same clock" {
     == "31/Dec/2016:23:59:60"
 }
 
+test "each month has its English name" {
+  for index, name in "Jan Feb Mar Apr May Jun Jul Aug Sep Oct Nov Dec".words().list() {
+    expect convert("01/{name}/2001:00:00:00", "%d/%b/%Y:%T", "%F %T")
+      == "2001-{(index + 1).zero_pad(2)}-01 00:00:00"
+  }
+}
+
 test "a month may be a number" {
   expect convert("03/02/2001 04:05:06", "%d/%m/%Y %T", "%m %d %Y %S %M %H") == "02 03 2001 06 05 04"
 }
