@@ -91,6 +91,39 @@ test "a dash reads the log from standard input" with scenarios {
   })
 }
 
+table Piece | text: Str {
+  digit     | "7"
+  letter    | "x"
+  line_feed | "\n"
+  line_end  | "\r\n"
+  stray     | "\r"
+  mark      | "\u{feff}"
+}
+
+test "every line of the file lands in one place, whatever ends it" (pieces: List<Piece>)
+    with scenarios {
+  text = pieces.map(piece => piece.text).join("")
+  var lines = text.split('\n').list(), uniform = "", rejects = List<Text>()
+  if lines.last() == "" { _ = lines.pop() }
+  for index, line in lines {
+    content = line.trim_prefix("\u{feff}").trim_suffix("\r")
+    if not content.is_empty() and content.bytes.all(byte => byte == '7') {
+      uniform.add("{content}\n")
+    } else {
+      rejects.push("{index + 1} {line}")
+    }
+  }
+
+  with_tool(() => {
+    expect translate([`LogFormat "%b" size`], text).exit_code
+      == if rejects.is_empty() { 0 } else { 1 }
+    expect read_file("out/uniform.log") == uniform
+    saved = read_file("out/rejects.log") else panic("the folder should be whole")
+    rows = saved.split('\n').list()
+    expect rows.map(row => "{row.cut('\t').0} {row.cut_last('\t').1 else ""}") == rejects + [" "]
+  })
+}
+
 test "an empty log is translated with no rejects" with scenarios {
   with_tool(() => {
     write_file("empty", "")
