@@ -116,8 +116,6 @@ pub proof fn written_value_is_escaped(value: [u8], stops: Stops) {
 pub proof fn question_mark_is_kept(value: [u8], stops: Stops) {
   require value.get(0) == '?', not stops.has('?')
   claim escaped(value, stops).get(0) == '?'
-
-  prove escaped(value, stops) == escaped_byte(value[0], stops) + escaped(value[1..], stops)
 }
 
 pub spec fn unescaped(field: [u8]) -> [u8] {

@@ -84,10 +84,6 @@ pub fn compile(name: Str, source: Str) -> Layout {
       pieces.describes(at, slots[at]) and keys.has(slots[at].field.key)
     }
 
-    invariant every at in 0..index {
-      every earlier in 0..at { slots[earlier].field.key != slots[at].field.key }
-    }
-
     if keys.has(field.key) {
       fail BadLayout { message: "{field.spelling} repeats a field that the layout already has" }
     }
@@ -97,9 +93,7 @@ pub fn compile(name: Str, source: Str) -> Layout {
     slots.push(pieces.slot(index, is_quoted: quotes % 2 == 1))
   }
 
-  prove every at in 0..slots.size { slots[at].ends_clearly(slots.get(at + 1)) } by {
-    pieces.slot_ends_clearly(at, slots[at], slots.get(at + 1))
-  }
+  prove every at in 0..slots.size { slots[at].ends_clearly(slots.get(at + 1)) }
 
   Layout { name, lead: pieces.literals[0], slots }
 }
@@ -130,8 +124,6 @@ fn split(source: Str) -> Pieces {
 
   var pieces = Pieces {}, rest = source
   while rest.find_in(special) is some(at) {
-    invariant is_one_line(rest)
-
     pieces.add_literal(rest[..at])
     rest = rest[at..]
     if literal_escape(rest.first_bytes(2)) is some(literal) {

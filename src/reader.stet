@@ -38,9 +38,6 @@ pub fn read_line(layout: Layout, line: [u8]) -> Reading {
     invariant values.size == index
       and 0 <= at <= line.size
       and line[..at] == line_of(layout, values)
-    invariant every earlier in 0..index {
-      has_shape(values[earlier], layout.slots[earlier].field.shape)
-    }
 
     invariant every wanted: [[u8]] {
       if are_well_logged(layout, wanted) and line == line_of(layout, wanted) {

@@ -79,7 +79,6 @@ pub fn Scores.leader(self) -> (Size, Score) {
 
   var leader: (Size, Score)? = none
   for layout, entry in @best {
-    invariant if leader is some((at, least)) { at < @best.size and @best[at] == least }
     invariant every seen in @best[..layout] {
       if seen is some(score) {
         leader is some((_, least)) and least.cost().is_no_worse_than(score.cost())
@@ -107,13 +106,6 @@ pub fn Scores.add(edit self, fits: [Fit]) -> List<Route> {
   changed = Score { points: lowest.points + points_per_change, changes: lowest.changes + 1 }
   var routes = List<Route>()
   for layout, fit in fits {
-    invariant routes.size == layout and @best.size == before.size
-    invariant every done in 0..layout {
-      is_step(before[done], lowest, routes[done], fits[done], @best[done])
-    }
-
-    invariant every later in layout..before.size { @best[later] == before[later] }
-
     (route, score) = choose_route(@best[layout], changed)
     routes.push(route)
     @best[layout] = fit.points.map(points => Score { ..score, points: score.points + points })

@@ -76,19 +76,6 @@ pub fn Search.add(edit self, line_number: Int, fits: [Fit]) {
   spec earlier = self
   routes = @scores.add(fits)
   for layout, route in routes {
-    invariant @tips.size == earlier.tips.size
-    invariant every later in layout..@tips.size { identical(@tips[later], earlier.tips[later]) }
-    invariant every done in 0..layout {
-      is_held(@tips[done], @kept)
-        and reaches(
-          @tips[done].link.path,
-          done,
-          @scores.best[done],
-          @numbers + [line_number],
-          @scores.log,
-        )
-    }
-
     proof if route is :stay {
       staying_reaches(
         @tips[layout].link.path,
@@ -169,6 +156,5 @@ pub fn Search.eras(self) -> List<Era> {
 pub fn layout_at(eras: [Era], line_number: Int) -> Size {
   claim if are_in_order(eras) { result == layout_in(eras, line_number) }
 
-  proof layout_is_the_last_begun(eras, line_number)
   eras[eras.partition_point(era => era.first_line <= line_number) - 1].layout
 }

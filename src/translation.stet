@@ -108,13 +108,10 @@ pub fn Translation.write(self, values: [[u8]], edit out: List<u8>) {
   for index, slot in @target.slots {
     invariant out == old out + line_of(@target, new_values[..index])
 
-    prove new_values[..index + 1][..index] == new_values[..index]
     @write_field(index, values, edit out)
     out.extend(slot.after)
   }
 
-  prove new_values[..@target.slots.size] == new_values
-  prove out[old out.size..] == line_of(@target, new_values)
   proof values_are_shorter_than_line(@target, new_values)
 }
 
@@ -160,7 +157,6 @@ fn write_value(old_slot: Slot, value: [u8], slot: Slot, edit out: List<u8>) {
     :time(format) => {
       :time(old_format) = old_slot.field.shape else panic("a time's key is only given to times")
       (stamp, _) = old_format.read(value) else panic("the old layout has read this time")
-      proof format.spelling_is_clear(stamp)
       format.write(stamp, edit out)
     }
   }
@@ -170,7 +166,6 @@ fn write_value(old_slot: Slot, value: [u8], slot: Slot, edit out: List<u8>) {
 fn write_text(value: [u8], slot: Slot, edit out: List<u8>) {
   claim out == old out + logged(slot, escaped(unescaped(value), slot.stops))
 
-  proof escapes.written_value_reads_back(unescaped(value), slot.stops)
   if value.is_empty() and not slot.can_be_empty {
     out.extend(`""`)
   } else if value.has('\\') {

@@ -30,14 +30,3 @@ spec fn Pieces.is_separator(self, index: Int, separator: u8) -> Bool {
     :time(format) => not next.is_digit() and not format.may_begin_with_dash_and(next)
   }
 }
-
-proof fn Pieces.slot_ends_clearly(self, index: Int, slot: Slot, next: Slot?) {
-  require @describes(index, slot)
-  require if next is some(following) {
-    @describes(index + 1, following)
-  } else {
-    index == @fields.size - 1
-  }
-
-  claim slot.ends_clearly(next)
-}

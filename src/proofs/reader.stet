@@ -31,12 +31,7 @@ proof fn line_splits(layout: Layout, values: [[u8]], index: Int) {
   claim line_of(layout, values) == line_of(layout, values[..index]) + rest_of(layout, values, index)
   decreases values.size - index
 
-  if index < values.size {
-    line_splits(layout, values, index + 1)
-    prove values[..index + 1][..index] == values[..index]
-  } else {
-    prove values[..index] == values
-  }
+  if index < values.size { line_splits(layout, values, index + 1) }
 }
 
 proof fn value_is_delimited(layout: Layout, values: [[u8]], index: Int) {
@@ -45,37 +40,8 @@ proof fn value_is_delimited(layout: Layout, values: [[u8]], index: Int) {
 
   spec slot = layout.slots[index]
   spec value = values[index]
-  spec text = rest_of(layout, values, index)
-  spec later = rest_of(layout, values, index + 1)
-  prove slot.ends_clearly(layout.slots.get(index + 1))
-  prove is_well_escaped(slot, value, values.get(index + 1))
-  prove text == logged(slot, value) + slot.after.bytes + later
   if slot.field.shape is :word | :text | :query and (value.size > 0 or slot.can_be_empty) {
-    text_is_stopped(layout, values, index)
-    prove text[..value.size] == value and text[value.size..] == slot.after.bytes + later
-    prove value.size == text.size or slot.stops.has(text[value.size])
-    prove value.first() != '"'
     if slot.spacing is :name { name_is_followed(layout, values, index) }
-    prove spaces.is_whole(text, value.size, slot.stops, slot.spacing) by { cases slot.spacing }
-  }
-}
-
-proof fn text_is_stopped(layout: Layout, values: [[u8]], index: Int) {
-  require are_well_logged(layout, values), 0 <= index < values.size
-
-  spec slot = layout.slots[index]
-
-  require slot.field.shape is :word | :text | :query
-
-  spec following = slot.after.bytes + rest_of(layout, values, index + 1)
-  claim following.size == 0 or slot.stops.has(following[0])
-
-  prove slot.ends_clearly(layout.slots.get(index + 1))
-  if slot.after.is_empty() and index + 1 < values.size {
-    spec query = layout.slots[index + 1]
-    prove query.ends_clearly(layout.slots.get(index + 2))
-    prove is_well_escaped(query, values[index + 1], values.get(index + 2))
-    prove following == values[index + 1] + query.after.bytes + rest_of(layout, values, index + 2)
   }
 }
 
@@ -92,17 +58,10 @@ proof fn name_is_followed(layout: Layout, values: [[u8]], index: Int) {
       and values.get(index + 1) == "-".bytes
       and spaces.begins_with_lone_dash(following, slot.stops))
 
-  prove slot.ends_clearly(layout.slots.get(index + 1))
   if not slot.after.starts_with(" [") and layout.slots[index + 1].field.shape is :time(format) {
-    spec time = layout.slots[index + 1]
-    spec value = values[index + 1]
-    prove time.ends_clearly(layout.slots.get(index + 2))
     prove every stamp: Stamp { format.spelled(stamp).get(0) == '[' } by {
       format.spelling_is_clear(stamp)
     }
-
-    prove value == "-".bytes or value.get(0) == '['
-    prove following == " ".bytes + value + time.after.bytes + rest_of(layout, values, index + 2)
   }
 }
 
@@ -140,7 +99,6 @@ proof fn next_value_is_delimited(layout: Layout, line: [u8], index: Int, at: Int
     }
   } by {
     line_splits(layout, values, index)
-    prove line[at..] == rest_of(layout, values, index)
     value_is_delimited(layout, values, index)
   }
 }

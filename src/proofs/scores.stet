@@ -33,13 +33,5 @@ proof fn bounds_carry_on(
 
   claim every history: [Int] {
     if explains(history, log + [fits]) { is_bounded(history, log + [fits], after) }
-  } by {
-    spec start = history[..log.size]
-    spec layout = history[log.size]
-    prove (log + [fits])[..log.size] == log
-    prove explains(start, log)
-    prove is_bounded(start, log, before)
-    prove 0 <= layout < fits.size and fits[layout] is not :no
-    prove is_step(before[layout], lowest, routes[layout], fits[layout], after[layout])
   }
 }

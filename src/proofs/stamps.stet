@@ -60,11 +60,6 @@ proof fn part_has_its_place(parts: [Part], index: Int, text: [u8]) {
     }
   } by {
     size_is_fixed(parts[..index], stamp)
-    prove parts == parts[..index] + [parts[index]] + parts[index + 1..]
-    prove spelled_parts(parts, stamp)
-      == spelled_parts(parts[..index], stamp)
-        + spelled_part(parts[index], stamp)
-        + spelled_parts(parts[index + 1..], stamp)
   }
 }
 
@@ -73,8 +68,6 @@ proof fn counted_once(parts: [Part], index: Int, is_wanted: fn(Part) -> Bool) {
   claim if is_wanted(parts[index]) {
     every seen in parts[..index] { not is_wanted(seen) }
   }
-
-  prove parts.count(is_wanted) == parts[..index].count(is_wanted) + parts[index..].count(is_wanted)
 }
 
 proof fn part_is_new(parts: [Part], index: Int) {
@@ -88,11 +81,6 @@ proof fn part_is_new(parts: [Part], index: Int) {
 
   counted_once(parts, index, each => each is :year)
   counted_once(parts, index, each => each is :month | :month_name)
-  counted_once(parts, index, each => each is :day)
-  counted_once(parts, index, each => each is :hour)
-  counted_once(parts, index, each => each is :minute)
-  counted_once(parts, index, each => each is :second)
-  counted_once(parts, index, each => each is :zone)
 }
 
 proof fn one_more_part(parts: [Part], index: Int, before: Dial, dial: Dial, text: [u8]) {
@@ -115,22 +103,13 @@ proof fn one_more_part(parts: [Part], index: Int, before: Dial, dial: Dial, text
     dial.shows_all(parts[..index + 1], stamp)
       == (text[..end] == spelled_parts(parts[..index + 1], stamp))
   } by {
-    size_is_fixed(parts[..index], stamp)
-    prove spelled_parts(parts[..index + 1], stamp)
-      == spelled_parts(parts[..index], stamp) + spelled_part(part, stamp)
     part_is_new(parts, index)
-    prove every seen in parts[..index] { dial.shows(seen, stamp) == before.shows(seen, stamp) }
-    prove dial.shows_all(parts[..index + 1], stamp)
-      == (before.shows_all(parts[..index], stamp) and dial.shows(part, stamp))
-    prove text[..end] == text[..at] + text[at..end]
   }
 }
 
 proof fn month_names_differ() {
   claim every a in 1..=12 {
     every b in 1..=12 { a == b or month_name(a) != month_name(b) }
-  } by {
-    cases a
   }
 }
 
@@ -138,10 +117,5 @@ proof fn parts_are_on_one_line(parts: [Part], stamp: Stamp) {
   require every part in parts { part is not :literal('\n' | '\r') }
   claim is_one_line(spelled_parts(parts, stamp))
 
-  if parts.size > 0 {
-    parts_are_on_one_line(parts[1..], stamp)
-    prove is_one_line(spelled_part(parts[0], stamp))
-    prove spelled_parts(parts, stamp)
-      == spelled_part(parts[0], stamp) + spelled_parts(parts[1..], stamp)
-  }
+  if parts.size > 0 { parts_are_on_one_line(parts[1..], stamp) }
 }

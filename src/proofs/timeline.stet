@@ -44,11 +44,6 @@ proof fn staying_reaches(
   require reaches(path, layout, before, numbers, log),
     scores.is_step(before, lowest, :stay, fits[layout], after)
   claim reaches(path, layout, after, numbers + [number], log + [fits])
-
-  spec history = history_of(path, numbers)
-  prove history_of(path, numbers + [number]) == history + [Int(layout)]
-  prove history.size == 0 or history[history.size - 1] == layout
-  prove (history + [Int(layout)])[..history.size] == history and (log + [fits])[..log.size] == log
 }
 
 proof fn change_reaches(
@@ -71,23 +66,4 @@ proof fn change_reaches(
 
   spec longer = path + [Era { layout, first_line: number }]
   claim reaches(longer, layout, after, numbers + [number], log + [fits])
-
-  spec history = history_of(path, numbers)
-  prove longer[..path.size] == path
-  prove every earlier in numbers { layout_in(longer, earlier) == layout_in(path, earlier) }
-  prove history_of(longer, numbers + [number]) == history + [Int(layout)]
-  prove history[history.size - 1] == leader
-  prove (history + [Int(layout)])[..history.size] == history and (log + [fits])[..log.size] == log
-  prove are_in_order(longer)
-}
-
-proof fn layout_is_the_last_begun(eras: [Era], number: Int) {
-  claim every at in 0..eras.size {
-    if eras[at].first_line <= number
-        and every later in at + 1..eras.size { eras[later].first_line > number } {
-      layout_in(eras, number) == eras[at].layout
-    }
-  }
-
-  if eras.size > 0 { layout_is_the_last_begun(eras[..eras.size - 1], number) }
 }

@@ -31,8 +31,6 @@ proof fn rewritten_value_is_writable(source: Layout, values: [[u8]], slot: Slot,
   if source.slots.find_where(old_slot => old_slot.field.key == slot.field.key) is some(at)
       and values[at] != "-".bytes {
     spec old_slot = source.slots[at]
-    prove old_slot.field.shape.kind() == slot.field.shape.kind()
-    prove has_shape(values[at], old_slot.field.shape)
     match slot.field.shape {
       :word | :text | :query => text_is_writable(values[at], slot, next)
       :number | :status => {}
@@ -48,9 +46,7 @@ proof fn text_is_writable(value: [u8], slot: Slot, next: Slot?) {
 
   spec plain = unescaped(value)
   escapes.written_value_is_escaped(plain, slot.stops)
-  if slot.stops.hides_last_comma { spaces.written_list_is_a_list(plain, slot.stops) }
   if slot.field.shape is :query and value.size > 0 {
-    prove plain.size > 0 and plain[0] == '?'
     escapes.question_mark_is_kept(plain, slot.stops)
   }
 }
@@ -61,7 +57,6 @@ proof fn time_is_writable(old_slot: Slot, value: [u8], slot: Slot) {
   claim is_writable(slot, converted(old_slot, value, slot))
 
   if old_slot.field.shape is :time(old_format) and slot.field.shape is :time(format) {
-    prove old_format.time_in(value) is not none
     if old_format.time_in(value) is some(stamp) { format.spelling_is_clear(stamp) }
   }
 }
