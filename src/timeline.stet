@@ -71,38 +71,10 @@ pub fn Search.add(edit self, line_number: Int, fits: [Fit]) {
 
   if fits.all(fit => fit is :no) { return }
 
-  (leader, lowest) = @scores.leader()
-  before = @keep(leader)
+  before = @keep(@scores.leader().0)
   spec earlier = self
-  routes = @scores.add(fits)
-  for layout, route in routes {
-    proof if route is :stay {
-      staying_reaches(
-        @tips[layout].link.path,
-        layout,
-        earlier.scores.best[layout],
-        lowest,
-        @scores.best[layout],
-        @numbers,
-        earlier.scores.log,
-        line_number,
-        fits,
-      )
-    } else {
-      change_reaches(
-        @kept[before].path,
-        leader,
-        layout,
-        earlier.scores.best[layout],
-        lowest,
-        route,
-        @scores.best[layout],
-        @numbers,
-        earlier.scores.log,
-        line_number,
-        fits,
-      )
-    }
+  for layout, route in @scores.add(fits) {
+    proof earlier.path_goes_on(layout, route, @scores.best[layout], line_number, fits)
 
     // On a tie the later change wins, so a layout stays in force until the lines tell against it.
     if route is :change | :either {

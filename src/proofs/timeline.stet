@@ -29,6 +29,51 @@ spec fn reaches(path: [Era], layout: Int, best: Score?, numbers: [Int], log: [[F
     and cost_of(history, log) == score.cost()
 }
 
+// A layout's new score is reached by its own path, or else by the leader's and one more era.
+proof fn Search.path_goes_on(
+  self,
+  layout: Size,
+  route: Route,
+  after: Score?,
+  number: Int,
+  fits: [Fit],
+) {
+  require layout < fits.size, fits.size == @tips.size
+  require number >= 1, every earlier in @numbers { earlier < number }
+
+  spec leader = @scores.leader().0
+  spec lowest = @scores.leader().1
+  spec before = @scores.best[layout]
+
+  require scores.is_step(before, lowest, route, fits[layout], after)
+
+  spec path = if route is :stay {
+    @tips[layout].link.path
+  } else {
+    @tips[leader].link.path + [Era { layout, first_line: number }]
+  }
+
+  claim reaches(path, layout, after, @numbers + [number], @scores.log + [fits])
+
+  if route is :stay {
+    staying_reaches(path, layout, before, lowest, after, @numbers, @scores.log, number, fits)
+  } else {
+    change_reaches(
+      @tips[leader].link.path,
+      leader,
+      layout,
+      before,
+      lowest,
+      route,
+      after,
+      @numbers,
+      @scores.log,
+      number,
+      fits,
+    )
+  }
+}
+
 proof fn staying_reaches(
   path: [Era],
   layout: Size,
