@@ -27,8 +27,8 @@ Layouts
 - The layouts file may have blank lines and `#` comments. Their order needn't be that of the log.
 - A layout is refused if it has a field twice, or if nothing shows where a field ends, as in `%h%u`.
   `%U%q` is allowed. For a value that has no placeholder, make up a name, as in `%{upstream}n`.
-- It's also refused if its lines wouldn't read back: if it has a byte-order mark, or if a missing time
-  and the byte after it could begin a real time, as in `%{- %F %T}t %h`.
+- It's also refused if its lines wouldn't read back: if it has a byte-order mark, or if a missing
+  time and the byte after it could begin a real time, as in `%{- %F %T}t %h`.
 - `%s` and `%>s` are one field, and so are `%b` and `%B`, and `%D` and `%{us}T`. Header names ignore
   case, and status conditions such as `%!200` are ignored.
 - No field is worked out from others. `%r` isn't split into `%m %U%q %H` or joined from them, and
@@ -45,8 +45,9 @@ Reading
 - A host, a method and the like have no blanks. A number is digits, a status is three, and a time
   has to exist. Any field may be `-`, which is missing.
 - A carriage return at a line's end and a byte-order mark at its start are dropped, except from a
-  reject. A blank line is a reject. The last line needs no line feed.
+  reject. A blank line is a reject, unless a layout is just `%q`. The last line needs no line feed.
 - If the log changes while it's being read, the run fails. Copy a live log first, or pipe it in.
+  One that shrinks may be reported as busy.
 
 Choosing a layout
 - The history with the fewest points wins, and then the one with the fewest changes. A change costs
@@ -65,6 +66,8 @@ Writing
   escape is kept as a part of the value.
 - A comma that ends an X-Forwarded-For list is written as `\x2c` if a space would end the list,
   unless the line ends there.
+- A value that's just an escaped dash, `\x2d`, is written as `-`, and so can't be told from a
+  missing one, just as in Apache's own logs.
 - An empty value that a space would end is written as `""` outside quotes, apart from a query.
 - A time keeps its clock and its zone. If the zone wasn't logged, it's written as `-0000`.
 - A field that the output layout doesn't have is left out, and the history says so.

@@ -46,29 +46,40 @@ when the referers stop being URLs. If two histories are equally good, the lines 
 about are listed as guesses in `history.txt`. [NOTES.md](NOTES.md) has the details.
 
 ## What's proved, and what's tested
-Proved, for every input:
-- An escaped field ends just where its writer ended it, whatever quotes and spaces it holds and
-  whatever follows it, unless it's a name or a list that may have raw spaces. Any value that the
-  program escapes is such a field, has no line feed in it, and unescapes to the same bytes.
-- A name, in one escaped field or in several words, ends at the space and `[` that follow it. A list
-  ends where its writer ended it, unless it ends in a raw comma. Writing that comma as `\x2c` is
-  enough for any list to read back.
-- A field that the old layout lacked is written as `-`, or as nothing for the query in `%U%q`. If
-  it had the field and the value wasn't empty or `-`, a number is written unchanged, and a text is
-  written with the same value, escaped for its new place.
-- A line that fits no layout is added to the rejects byte for byte, and adds nothing to the output.
-  Any other is added to the output and adds nothing to the rejects, unless the run fails.
+Proved, for every layout that's accepted and every line. A proof says nothing of a run that panics.
+- **Each line goes to one place.** A line that fits no layout is added to the rejects once, byte for
+  byte, and adds nothing to the output. Any other adds exactly one line to the output and nothing to
+  the rejects, unless the run fails.
+- **Fields don't shift as they're read.** If each value has its field's shape and each text is
+  escaped, the line fits its layout and gives back just those values. That goes for a name or a list
+  with raw spaces too. It leaves out a list that ends in a raw comma, a name of several words whose
+  `[` belongs to a time that's missing, and a `-` for the query in `%U%q`.
+- **Nothing is dropped or made up.** A line that fits is its layout's literal text and the values
+  that were read, apart from a byte-order mark, a carriage return and the `""` of an empty value.
+  Each number, status and time that was read is one, or is `-`.
+- **Fields don't shift as they're written.** A written line has no line break in it, fits the output
+  layout, and gives back the values that were written.
+- **Values are kept.** A field that the old layout lacked, or that was `-`, is written as `-`, or as
+  nothing for the query in `%U%q`. Otherwise a number is unchanged, a text unescapes to the same
+  bytes, and a time has the same date and clock, and the same zone if both formats have one.
+- **The history is a best one.** It gives each line a layout that the line fits, and no other that
+  does so has fewer points, or as many with fewer changes. That's given which fits are odd or loose.
 
-Only tested:
-- Compiling layouts, which placeholders are the same field, splitting a whole line into its fields
-  and joining it again, empty and `-` values, and times.
-- Which fields are such names and lists, where that comma is escaped, what happens to words that
-  don't make a name, how raw spaces count in choosing a layout, and that a whole line reads back.
-- That each line of the file is handled once, in order, and becomes just one line.
-- That the history is the best one, and that its guesses are exactly the toss-ups. Both are compared
-  with a model that tries every history of a short log.
-- That the folder is whole or absent after a kill, a power cut or a disk failure, and that two runs
-  don't mix their results.
+The proofs begin with a compiled layout and a single line. These are only tested:
+- That a layout string is compiled as its author meant: its literal text, which placeholders are the
+  same field, which bytes end each field, and which fields are names and lists. Also just which
+  other lines fit, such as one whose words don't make a name. Drawn layouts and lines are compared
+  with a separate model, which tries every way to cut a line.
+- What each escape and each month's name stands for.
+- That the file is cut into lines, that both readings get each once and in order, and that what
+  they make is saved. Also that a written line doesn't begin with a byte-order mark, and that the
+  reason for a reject has no tab or line break.
+- Which fits are odd or loose, and the words and counts in `history.txt`.
+- Which of two equally good histories is chosen, and that the guesses are exactly the toss-ups. Both
+  are compared with a model that tries every history, for three layouts and a few runs of up to 101
+  lines each.
+- That the folder is whole or absent after a kill, a power cut or a disk failure, that two runs
+  don't mix their results, and that a log which changes during a run gives no mixed result.
 
-Checked as it runs: that the log didn't change between its two readings, and that no file is used
-but the three that are named and temporary ones.
+Checked as it runs: that the log's size and modification time didn't change while it was read, and
+that no file is used but the three that are named and temporary ones.
