@@ -54,61 +54,4 @@ proof fn Search.path_goes_on(
   }
 
   claim reaches(path, layout, after, @numbers + [number], @scores.log + [fits])
-
-  if route is :stay {
-    staying_reaches(path, layout, before, lowest, after, @numbers, @scores.log, number, fits)
-  } else {
-    change_reaches(
-      @tips[leader].link.path,
-      leader,
-      layout,
-      before,
-      lowest,
-      route,
-      after,
-      @numbers,
-      @scores.log,
-      number,
-      fits,
-    )
-  }
-}
-
-proof fn staying_reaches(
-  path: [Era],
-  layout: Size,
-  before: Score?,
-  lowest: Score,
-  after: Score?,
-  numbers: [Int],
-  log: [[Fit]],
-  number: Int,
-  fits: [Fit],
-) {
-  require layout < fits.size, latest(numbers) <= number
-  require reaches(path, layout, before, numbers, log),
-    scores.is_step(before, lowest, :stay, fits[layout], after)
-  claim reaches(path, layout, after, numbers + [number], log + [fits])
-}
-
-proof fn change_reaches(
-  path: [Era],
-  leader: Size,
-  layout: Size,
-  before: Score?,
-  lowest: Score,
-  route: Route,
-  after: Score?,
-  numbers: [Int],
-  log: [[Fit]],
-  number: Int,
-  fits: [Fit],
-) {
-  require layout < fits.size, leader != layout, route is not :stay
-  require numbers.size > 0, every earlier in numbers { earlier < number }
-  require reaches(path, leader, lowest, numbers, log),
-    scores.is_step(before, lowest, route, fits[layout], after)
-
-  spec longer = path + [Era { layout, first_line: number }]
-  claim reaches(longer, layout, after, numbers + [number], log + [fits])
 }
