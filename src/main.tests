@@ -329,3 +329,29 @@ test "a real change of layout is found among lines with spaces" with scenarios {
     ])
   })
 }
+
+test "a name isn't shifted because a proxy gave a port, or no address" with scenarios {
+  with_tool(() => {
+    formats = [
+      `LogFormat "%v %h %l %u %t \"%r\" %>s %b" vhost`,
+      `LogFormat "%{X-Forwarded-For}i %l %u %t \"%r\" %>s %b" proxy`,
+    ]
+    client = each("unknown", "192.0.2.2:4711")
+    other = log_of(["192.0.2.1 - -"])
+    expect translate(formats, other + log_of(["{client} - John Smith"]).repeat(5) + other)
+      == summary(0, "7 lines translated, 0 rejected, 0 changes of layout")
+    expect read_file("out/uniform.log")
+      == other + log_of(["{client} - John\\x20Smith"]).repeat(5) + other
+  })
+}
+
+test "visitors who come from an app keep their referer" with scenarios {
+  with_tool(() => {
+    formats = [`LogFormat "%h \"%{Host}i\"" host`, `LogFormat "%h \"%{Referer}i\"" referer`]
+    other = "::1 \"https://a.example/\"\n".repeat(9)
+    lines = other + "::2 \"android-app://com.google.android.gm/\"\n".repeat(5) + other
+    expect translate(formats, lines)
+      == summary(0, "23 lines translated, 0 rejected, 0 changes of layout")
+    expect read_file("out/uniform.log") == lines
+  })
+}
