@@ -54,6 +54,8 @@ Choosing a layout
   50. A line costs 25 if its values look more typical in another layout that it fits, or else 1 if
   it fits a stricter one, which has more literal text or numbers. A raw space in a name or a list
   counts as literal text.
+- A value that's unusual but belongs in its field counts neither for it nor against it, such as
+  `unknown` or `192.0.2.1:4711` from a proxy, or a referer of `android-app://…` or `/a`.
 - A list with raw spaces looks typical if any entry is an address, and never looks wrong. An address
   field that ends at a comma and a space looks wrong.
 - In a toss-up, the change is put as late as it can be, and the layout that's declared first wins.

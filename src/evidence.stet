@@ -86,7 +86,8 @@ fn merit_of(layout: Layout, reading: Reading) -> Merit? {
 // A list mustn't look more typical cut at its spaces than it does whole.
 fn vote(slot: Slot, value: [u8], has_raw_spaces: Bool) -> Int {
   if slot.spacing is :list and has_raw_spaces { return looks.vote_on_list(value) }
-  is_cut_list = slot.look is :address and value.ends_with(",") and slot.after.starts_with(" ")
+  is_cut_list =
+    slot.look is :address | :forwarded and value.ends_with(",") and slot.after.starts_with(" ")
   if is_cut_list { -1 } else { slot.look.vote(value) }
 }
 

@@ -71,9 +71,14 @@ test "a list is no less at home whole than it is cut at its spaces" {
   expect fits(`%{X-Forwarded-For}i`, "%a %h", line) == [:usual, :odd]
 }
 
-test "a list with no raw space has to begin with an address" {
-  expect fits(`%{X-Forwarded-For}i`, `%{Trace}i`, each("3f2a", "unknown,10.0.0.2"))
+test "a list with no raw space is judged by its first entry" {
+  expect fits(`%{X-Forwarded-For}i`, `%{Trace}i`, each("3f2a", "3f2a,10.0.0.2", "3f2a:80"))
     == [:odd, :usual]
+  expect fits(`%{X-Forwarded-For}i`, `%{Trace}i`, "unknown,10.0.0.2") == [:usual, :usual]
+}
+
+test "a server that's named by its address and port isn't taken for a proxy's client" {
+  expect fits("%v:%p", `%{X-Forwarded-For}i`, "127.0.1.1:80") == [:usual, :loose]
 }
 
 test "an address that ends in a comma only looks wrong before a space" {

@@ -4,6 +4,7 @@
 pub type Look =
   | anything
   | address
+  | forwarded
   | client
   | server
   | url
@@ -15,7 +16,8 @@ pub type Look =
 
 // `key` is a field's.
 pub table look_of(key: Str) -> Look {
-  "a" or "a c" or "A" or "i x-forwarded-for" or "i x-real-ip" => :address
+  "a" or "a c" or "A"                       => :address
+  "i x-forwarded-for" or "i x-real-ip"      => :forwarded
   "h" or "h c"                              => :client
   "v" or "V" or "i host"                    => :server
   "i referer" or "i origin" or "o location" => :url
@@ -30,23 +32,33 @@ pub table look_of(key: Str) -> Look {
 const digits = ascii_set("0123456789")
 const dotted_digits = ascii_set("0123456789.")
 const ipv6_bytes = ascii_set("0123456789abcdefABCDEF:.")
+const brackets = ascii_set("[]")
 const capitals = ascii_set_where(c => c is 'A'..='Z')
+const method_bytes = ascii_set_where(c => c is 'A'..='Z' | '-' | '_')
+const scheme_bytes = ascii_set_where(c => c.is_letter() or c.is_digit() or c is '+' | '-' | '.')
 
 // Returns 1 if the value speaks for its being in such a field, -1 if it speaks against, or else 0.
+// What's unusual but belongs there gets 0, which leaves the line to its neighbors.
 pub fn Look.vote(self, value: [u8]) -> Int {
   if value.is_empty() or value == "-" { return 0 }
 
   match self {
     :anything => 0
-    :address => for_or_against(is_address(value.cut(',').0))
+    :address => judge(is_address(value.cut(',').0))
+    :forwarded => judge(is_address(value.cut(',').0), is_possible: is_hop(value.cut(',').0))
     // A client may be logged by its name, and a server may be asked for by its address.
     :client => if is_address(value) { 1 } else if is_all(value, digits) { -1 } else { 0 }
     :server => if is_all(value, digits) { -1 } else { 0 }
-    :url => for_or_against(value.starts_with("http://") or value.starts_with("https://"))
-    :request => for_or_against(value.contains(" HTTP/"))
-    :method => for_or_against(is_all(value, capitals))
-    :protocol => for_or_against(value.starts_with("HTTP/"))
-    :path => for_or_against(value[0] is '/' | '*')
+    :url => judge(
+      value.starts_with("http://") or value.starts_with("https://"),
+      is_possible: is_url(value) or value[0] == '/' or value == "about:blank" or value == "null",
+    )
+    :request => judge(value.contains(" HTTP/"))
+    :method => judge(is_all(value, capitals), is_possible: is_all(value, method_bytes))
+    :protocol => judge(value.starts_with("HTTP/"))
+    // A proxy is asked for a whole URL, or for a host and a port.
+    :path =>
+      judge(value[0] is '/' | '*', is_possible: is_url(value) or strip_port(value) is not none)
     :agent => if value.starts_with("Mozilla/") { 1 } else if is_all(value, digits) { -1 } else { 0 }
   }
 }
@@ -56,13 +68,27 @@ pub fn vote_on_list(list: [u8]) -> Int {
   if list.split(',').any(entry => is_address(entry.trim())) { 1 } else { 0 }
 }
 
-fn for_or_against(is_typical: Bool) -> Int {
-  if is_typical { 1 } else { -1 }
+fn judge(is_typical: Bool, is_possible: Bool = false) -> Int {
+  if is_typical { 1 } else if is_possible { 0 } else { -1 }
 }
 
 fn is_all(value: [u8], set: AsciiSet) -> Bool { value.skip(0, set) == value.size }
 
 fn is_address(value: [u8]) -> Bool {
   if is_all(value, dotted_digits) { return value.count(byte => byte == '.') == 3 }
-  is_all(value, ipv6_bytes) and value.count(byte => byte == ':') >= 2
+  (address, _interface) = value.cut('%')
+  is_all(address, ipv6_bytes) and address.count(byte => byte == ':') >= 2
 }
+
+// A proxy may add its client's port, or say that it doesn't know the address.
+fn is_hop(entry: [u8]) -> Bool {
+  host = strip_port(entry) else entry
+  host == "unknown" or is_address(host.trim_chars(brackets))
+}
+
+fn strip_port(value: [u8]) -> [u8]? {
+  (host, some(port)) = value.cut_last(':') else return none
+  if not port.is_empty() and is_all(port, digits) { host } else { none }
+}
+
+fn is_url(value: [u8]) -> Bool { value[value.skip(0, scheme_bytes)..].starts_with("://") }
