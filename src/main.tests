@@ -355,3 +355,28 @@ test "visitors who come from an app keep their referer" with scenarios {
     expect read_file("out/uniform.log") == lines
   })
 }
+
+const whole_request = `LogFormat "%h \"%r\"" whole`
+const split_request = `LogFormat "%h \"%m %U %H\"" split`
+
+test "the requests from before a site stopped logging queries are kept" with scenarios {
+  with_tool(() => {
+    plain = "::1 \"GET /a HTTP/1.1\"\n"
+    earlier = (plain.repeat(3) + "::1 \"GET /a?b HTTP/1.1\"\n").repeat(10)
+    write_file("layouts", "{whole_request}\n{split_request}")
+    write_file("log", earlier + plain.repeat(60))
+    expect run_command("layouts log out --to whole")
+      == summary(0, "100 lines translated, 0 rejected, 1 change of layout")
+    expect read_file("out/uniform.log") == earlier + "::1 \"-\"\n".repeat(60)
+  })
+}
+
+test "a request that could be cut in three is settled by its neighbors" with scenarios {
+  with_tool(() => {
+    timeout = "::1 \"-\"\n"
+    lines = timeout + "::1 \"GET /a HTTP/1.1\"\n".repeat(9) + timeout
+    expect translate([split_request, whole_request], lines)
+      == summary(0, "11 lines translated, 0 rejected, 0 changes of layout")
+    expect read_file("out/uniform.log") == lines
+  })
+}
