@@ -1,4 +1,7 @@
+import ./evidence
 import ./fields
+import ./layouts
+import ./scores { Fit }
 
 // What the standards allow in a field, or well-known software puts there, in every combination.
 
@@ -57,4 +60,21 @@ test "no request speaks against its own field, and nor does a part of it" {
   protocol = each("HTTP/1.1", "HTTP/2")
   expect vote_of("%r", "{method} {target} {protocol}") >= 0
   expect vote_of("%m", method) >= 0 and vote_of("%U", target) >= 0 and vote_of("%H", protocol) >= 0
+}
+
+fn fits(sources: [Str], line: Str) -> List<Fit> {
+  declared = sources.map(source => layouts.compile(source, source))
+  evidence.weigh(declared, evidence.read_all(declared, line))
+}
+
+test "no request looks more at home cut into its parts than it does whole" {
+  method = each(any_method(), "get", "-")
+  target = each(any_target(), "junk", "-") + each("", "?", "?a=b:80")
+  line = "\"{method} {target} {each("HTTP/1.1", "SIP/2.0", "-")}\""
+  expect fits([`"%r"`, each(`"%m %U %H"`, `"%m %U%q %H"`)], line)[0] is :usual | :loose
+}
+
+test "a query speaks for any layout that logs it, against one that doesn't" {
+  line = "\"{any_method()} {each("/", "/a/b.c")}?{each("", "a=b")} HTTP/1.1\""
+  expect fits([each(`"%r"`, `"%m %U%q %H"`), `"%m %U %H"`], line) == [:usual, :odd]
 }
