@@ -37,7 +37,7 @@ const capitals = ascii_set_where(c => c is 'A'..='Z')
 const method_bytes = ascii_set_where(c => c is 'A'..='Z' | '-' | '_')
 const scheme_bytes = ascii_set_where(c => c.is_letter() or c.is_digit() or c is '+' | '-' | '.')
 
-// Returns 1 if the value speaks for its being in such a field, -1 if it speaks against, or else 0.
+// Returns more than 0 if the value speaks for its being in such a field, and -1 if it's against.
 // What's unusual but belongs there gets 0, which leaves the line to its neighbors.
 pub fn Look.vote(self, value: [u8]) -> Int {
   if value.is_empty() or value == "-" { return 0 }
@@ -53,14 +53,33 @@ pub fn Look.vote(self, value: [u8]) -> Int {
       value.starts_with("http://") or value.starts_with("https://"),
       is_possible: is_url(value) or value[0] == '/' or value == "about:blank" or value == "null",
     )
-    :request => judge(value.contains(" HTTP/"))
+    :request => vote_on_request(value)
     :method => judge(is_all(value, capitals), is_possible: is_all(value, method_bytes))
     :protocol => judge(value.starts_with("HTTP/"))
-    // A proxy is asked for a whole URL, or for a host and a port.
-    :path =>
-      judge(value[0] is '/' | '*', is_possible: is_url(value) or strip_port(value) is not none)
+    :path => vote_on_path(value)
     :agent => if value.starts_with("Mozilla/") { 1 } else if is_all(value, digits) { -1 } else { 0 }
   }
+}
+
+// A request mustn't look more typical cut into its three parts than it does whole.
+fn vote_on_request(request: [u8]) -> Int {
+  whole = judge(request.contains(" HTTP/"))
+  (method, some(rest)) = request.cut(' ') else return whole
+  (target, some(protocol)) = rest.cut(' ') else return whole
+  parts =
+    Look.method.vote(method) + Look.path.vote(target.cut('?').0) + Look.protocol.vote(protocol)
+  max(whole, parts)
+}
+
+// A path is logged without its query, so it only has a ? if that was sent as %3F. A proxy is asked
+// for a whole URL, or for a host and a port.
+fn vote_on_path(value: [u8]) -> Int {
+  (path, query) = value.cut('?')
+  is_local = path.first() is some('/' | '*')
+  judge(
+    is_local and query is none,
+    is_possible: is_local or is_url(path) or strip_port(path) is not none,
+  )
 }
 
 // For a list with raw spaces. A proxy may give any entry as "unknown", so one address is enough.
