@@ -380,3 +380,13 @@ test "a request that could be cut in three is settled by its neighbors" with sce
     expect read_file("out/uniform.log") == lines
   })
 }
+
+test "a time's format may have quotes in it" with scenarios {
+  with_tool(() => {
+    formats = [common, `LogFormat "\"%h\",\"%{%F\",\"%T}t\"" csv`]
+    row = `"192.0.2.1","2020-10-10","13:55:36"` + "\n"
+    expect translate(formats, log_of(["192.0.2.1 - -"]) + row)
+      == summary(0, "2 lines translated, 0 rejected, 1 change of layout")
+    expect read_file("out/uniform.log") == row + row
+  })
+}
