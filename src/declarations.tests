@@ -1,4 +1,5 @@
 import ./layouts { BadLayout }
+import ./reader
 
 const two_layouts = `
   # Until 2003
@@ -38,4 +39,26 @@ test "the target is the last layout, a named one or a string of its own" {
   expect choose_target(declared, "old").name == "old"
   expect choose_target(declared, `"%r" %h %b`).slots.size == 3
   expect choose_target(declared, "newer") fails BadLayout { message: "no layout is named newer" }
+}
+
+table Piece | text: Str {
+  quote     | `"`
+  backslash | `\`
+  space     | " "
+  comma     | ","
+}
+
+fn text_of(pieces: [Piece]) -> Text { pieces.map(piece => piece.text).join("") }
+
+test "a directive's quoting is undone wherever in the layout it is" (
+  in_literal: List<Piece>,
+  in_time: List<Piece>,
+  in_name: List<Piece>,
+) {
+  (literal, between, name) = (text_of(in_literal), text_of(in_time), "a{text_of(in_name)}")
+  source = "{literal}%\{%F{between}%T}t %\{{name}}n"
+  quoted = source.replace(`\`, `\\`).replace(`"`, `\"`)
+  declared = parse("LogFormat \"{quoted}\" x")
+  expect reader.read_line(declared[0], "{literal}2020-10-10{between}13:55:36 b") is :fits(_)
+  expect declared[0].slots[1].field.key == "n {name}"
 }
