@@ -34,6 +34,7 @@ Layouts
 - No field is worked out from others. `%r` isn't split into `%m %U%q %H` or joined from them, and
   `%D` isn't rounded to `%T`. Only the time is converted, from one format to another.
 - A time format has a whole date and time of day, from `%Y %m %b %d %F %H %M %S %T %z`.
+- Between braces, `\"` is a quote and `\\` a backslash, but `\t` isn't a tab, just as in Apache.
 - A layout string that's given to `--to` is only written, and no line is read in it.
 
 Reading

@@ -52,7 +52,7 @@ pub fn parse(text: Str) -> Field {
   var rest = text[after_modifiers..], argument = ""
   if rest.strip_prefix("\{") is some(inside) {
     (name, some(after)) = inside.cut('}') else fail bad(text, "has no closing brace")
-    argument = name
+    argument = unquote(name)
     rest = after.trim_start_chars(ascii_set("<>"))
   }
 
@@ -62,6 +62,11 @@ pub fn parse(text: Str) -> Field {
   shape = shape_of(code, argument) else fail bad(spelling, "isn't a known placeholder")
   is_original = spelling.cut('{').0.has('<') or spelling.ends_with("<{code}")
   Field { key: (if is_original { "<" } else { "" }) + key_of(code, argument), spelling, shape }
+}
+
+// Between braces, Apache reads \" and \\ as it does anywhere in a directive, but leaves \t alone.
+fn unquote(argument: Str) -> Text {
+  argument.split_text(`\\`).map(piece => piece.replace(`\"`, `"`)).join(`\`)
 }
 
 fn bad(spelling: Str, problem: Str) -> BadPlaceholder {

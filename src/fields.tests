@@ -37,6 +37,10 @@ test "fields that mean different things are kept apart" {
   expect not is_same("%t", `%{end:%F %T}t`) and not is_same("%t", `%{sec}t`)
 }
 
+test "a backslash and a t between braces aren't a tab" {
+  expect parse(each(`%{a\tb}n`, `%{a\\tb}n`)).key == `n a\tb`
+}
+
 test "only a plain time has brackets" {
   expect parse("%t").is_bracketed()
   expect not parse(each(`%{%F %T}t`, `%{sec}t`, "%h")).is_bracketed()
