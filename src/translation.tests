@@ -27,6 +27,11 @@ test "fields are matched by what they are, and not by their place" {
   expect translated(combined, combined, combined_line) == combined_line
 }
 
+test "a field keeps its value when a < only says what it meant anyway" {
+  line = `"GET /a HTTP/1.1" /a 1500000 1`
+  expect translated(`"%<r" %<U %<D %<T`, `"%r" %U %D %T`, line) == line
+}
+
 test "the time is written in the target's format" {
   expect translated(`%{%F %T}t`, "%t", "2001-02-03 04:05:06") == "[03/Feb/2001:04:05:06 -0000]"
 }
