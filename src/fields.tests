@@ -37,6 +37,31 @@ test "fields that mean different things are kept apart" {
   expect not is_same("%t", `%{end:%F %T}t`) and not is_same("%t", `%{sec}t`)
 }
 
+// What Apache logs for one request that it redirected internally. A plain %s is left out, since
+// NOTES.md makes it one field with %>s.
+table Redirected | code: Str | plain: Str      | original: Str   | last: Str {
+  request        | "r"       | "GET /a HTTP/2" | "GET /a HTTP/2" | "GET /a HTTP/2"
+  path           | "U"       | "/a"            | "/a"            | "/b"
+  micros         | "D"       | "2000000"       | "2000000"       | "2000000"
+  seconds        | "T"       | "2"             | "2"             | "2"
+  millis         | `{ms}T`   | "2000"          | "2000"          | "2000"
+  query          | "q"       | "?c"            | ""              | "?c"
+  file           | "f"       | "/www/b"        | "/www/a"        | "/www/b"
+  user           | "u"       | "-"             | "ann"           | "-"
+  note           | `{step}n` | "2"             | "1"             | "2"
+}
+
+fn Redirected.any_spelling(self) -> (Text, Text) {
+  each(("%{@code}", "{@plain}"), ("%<{@code}", "{@original}"), ("%>{@code}", "{@last}"))
+}
+
+test "with or without < and >, spellings are one field just when they log the same" {
+  field = each(Redirected.all)
+  (first, first_value) = field.any_spelling()
+  (second, second_value) = field.any_spelling()
+  expect is_same(first, second) == (first_value == second_value)
+}
+
 test "a backslash and a t between braces aren't a tab" {
   expect parse(each(`%{a\tb}n`, `%{a\\tb}n`)).key == `n a\tb`
 }
