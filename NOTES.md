@@ -31,6 +31,8 @@ Layouts
   time and the byte after it could begin a real time, as in `%{- %F %T}t %h`.
 - `%s` and `%>s` are one field, and so are `%b` and `%B`, and `%D` and `%{us}T`. Header names ignore
   case, and status conditions such as `%!200` are ignored.
+- `<` and `>` make no difference to `%r`, `%D` and `%T`. `%U` is `%<U`, and `%>U` is another field.
+  For the rest it's `<` that makes another field, apart from `%t`.
 - No field is worked out from others. `%r` isn't split into `%m %U%q %H` or joined from them, and
   `%D` isn't rounded to `%T`. Only the time is converted, from one format to another.
 - A time format has a whole date and time of day, from `%Y %m %b %d %F %H %M %S %T %z`.

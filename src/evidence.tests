@@ -34,6 +34,7 @@ test "each field that has a look knows a value of its own" {
     (`%{Location}o`, "http://a.example/"),
     ("%U", "/"),
     ("%U", "*"),
+    ("%>U", "/"),
     (`%{User-Agent}i`, "Mozilla/5.0"),
   )
   expect fits(field, `%{Trace}i`, typical) == [:usual, :odd]

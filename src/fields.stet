@@ -60,8 +60,17 @@ pub fn parse(text: Str) -> Field {
   spelling = text[..text.size - rest.size + code.size]
   if code == "t" { return time_field(spelling, argument) }
   shape = shape_of(code, argument) else fail bad(spelling, "isn't a known placeholder")
-  is_original = spelling.cut('{').0.has('<') or spelling.ends_with("<{code}")
-  Field { key: (if is_original { "<" } else { "" }) + key_of(code, argument), spelling, shape }
+  mark = telling_mark(code)
+  is_marked = spelling.cut('{').0.contains(mark) or spelling.ends_with("{mark}{code}")
+  Field { key: (if is_marked { mark } else { "" }) + key_of(code, argument), spelling, shape }
+}
+
+// After an internal redirect, < asks for the original request and > for the last. This is the one
+// that changes what's logged, if either does.
+table telling_mark(code: Str) -> Str {
+  "r" or "D" or "T" => ""
+  "U"               => ">"
+  else              => "<"
 }
 
 // Between braces, Apache reads \" and \\ as it does anywhere in a directive, but leaves \t alone.

@@ -24,7 +24,7 @@ pub table look_of(key: Str) -> Look {
   "r"                                       => :request
   "m"                                       => :method
   "H"                                       => :protocol
-  "U"                                       => :path
+  "U" or ">U"                               => :path
   "i user-agent"                            => :agent
   else                                      => :anything
 }
