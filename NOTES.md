@@ -2,14 +2,18 @@
 
 ## Open questions about the spec
 - **Should a name's spaces outweigh how the other values look?** They don't, since such a line is to
-  be settled as usual. So a run of `unknown - John Smith [` lines, logged as
-  `%{X-Forwarded-For}i %l %u %t`, is read as `%v %h %l %u %t` if that's declared too, against rule 2.
+  be settled as usual. So five lines with junk for an address, as in `hidden - John Smith [`, logged
+  as `%{X-Forwarded-For}i %l %u %t`, are read as `%v %h %l %u %t` if that's declared, against rule 2.
+- **Should a change that no line forces be listed as a guess?** Only a tie is. Five odd lines, or 101
+  that fit a stricter layout too, are a stretch of their own, though they fit their neighbors' layout.
 - **Does the `[` after a name count if it begins a time's own format,** as in `%u %{[%F %T]}t`? It's
   taken to, if a blank or the line's end follows that time. Otherwise a missing time, which is a
   bare `-`, could be read back as a part of the name.
 - **What about an unquoted X-Forwarded-For value that really ends in a comma?** The space after it
   is read as a part of the list, so the line is a field short, and is rejected unless it fits some
   layout that way. That goes for such a line in a uniform.log from before lists were read, too.
+- [REVIEWS.md](REVIEWS.md) has examples of these, and more to decide: torn lines, dropped zones,
+  times in seconds, and some lines of Apache's own that are rejected.
 
 ## Rules that must always hold
 1. Every line of my log lands in the output or in the rejects, exactly once, and in order.
@@ -34,7 +38,8 @@ Layouts
 - `<` and `>` make no difference to `%r`, `%D` and `%T`. `%U` is `%<U`, and `%>U` is another field.
   For the rest it's `<` that makes another field, apart from `%t`.
 - No field is worked out from others. `%r` isn't split into `%m %U%q %H` or joined from them, and
-  `%D` isn't rounded to `%T`. Only the time is converted, from one format to another.
+  `%D` isn't rounded to `%T`. Only the time is converted, from one format to another. `%{sec}t` and
+  its kin are just numbers, and an `end:` time is another field than `%t`.
 - A time format has a whole date and time of day, from `%Y %m %b %d %F %H %M %S %T %z`.
 - Between braces, `\"` is a quote and `\\` a backslash, but `\t` isn't a tab, just as in Apache.
 - A layout string that's given to `--to` is only written, and no line is read in it.
@@ -76,6 +81,7 @@ Writing
 - A value that's just an escaped dash, `\x2d`, is written as `-`, and so can't be told from a
   missing one, just as in Apache's own logs.
 - An empty value that a space would end is written as `""` outside quotes, apart from a query.
-- A time keeps its clock and its zone. If the zone wasn't logged, it's written as `-0000`.
+- A time keeps its clock and its zone. If the zone wasn't logged, it's written as `-0000`. If the
+  output's format has no `%z`, the zone is dropped, and the history doesn't say so.
 - A field that the output layout doesn't have is left out, and the history says so.
 - A run that's killed leaves `.partial-tree-of-OUT` beside OUT, until the next run removes it.
