@@ -42,18 +42,24 @@ any other line, so it can be a guess, or be misread if its other values look wro
 A line is only read in a layout that it fits from end to end. If it fits several, its neighbors
 decide, on either side and however far away: the program picks the history with the fewest changes.
 The values count too, so it notices two fields that swapped places once a few lines look wrong, as
-when the referers stop being URLs. If two histories are equally good, the lines that they disagree
-about are listed as guesses in `history.txt`. [NOTES.md](NOTES.md) has the details.
+when the referers stop being URLs. A long run of lines that also fit a stricter layout is taken for
+a change to that one. If two histories are equally good, the lines that they disagree about are
+listed as guesses in `history.txt`. [NOTES.md](NOTES.md) has the details.
 
 ## What's proved, and what's tested
 Proved, for every layout that's accepted and every line. A proof says nothing of a run that panics.
+
+Nothing proves that a line is read in the layout that the server really used. If it fits several
+and the wrong one is chosen, its values can land in other fields or be left out. So check that each
+change in `history.txt` is one that happened.
 - **Each line goes to one place.** A line that fits no layout is added to the rejects once, byte for
   byte, and adds nothing to the output. Any other adds exactly one line to the output and nothing to
   the rejects, unless the run fails.
-- **Fields don't shift as they're read.** If each value has its field's shape and each text is
-  escaped, the line fits its layout and gives back just those values. That goes for a name or a list
-  with raw spaces too. It leaves out a list that ends in a raw comma, a name of several words whose
-  `[` belongs to a time that's missing, and a `-` for the query in `%U%q`.
+- **Fields don't shift as they're read.** A line fits its layout and gives back just the values that
+  were logged, if its numbers and times are valid and any byte that would end a text is escaped.
+  Apache escapes quotes, but not a separator such as `|` or `:`. The raw spaces of a name or a list
+  are covered too. It leaves out a list that ends in a raw comma, a name of several words whose `[`
+  belongs to a time that's missing, and a `-` for the query in `%U%q`.
 - **Nothing is dropped or made up.** A line that fits is its layout's literal text and the values
   that were read, apart from a byte-order mark, a carriage return and the `""` of an empty value.
   Each number, status and time that was read is one, or is `-`.
@@ -63,7 +69,8 @@ Proved, for every layout that's accepted and every line. A proof says nothing of
   nothing for the query in `%U%q`. Otherwise a number is unchanged, a text unescapes to the same
   bytes, and a time has the same date and clock, and the same zone if both formats have one.
 - **The history is a best one.** It gives each line a layout that the line fits, and no other that
-  does so has fewer points, or as many with fewer changes. That's given which fits are odd or loose.
+  does so costs fewer points, or as many with fewer changes. A change costs points, and so does a
+  fit that's *odd* (the values look better in another layout) or *loose* (a stricter one fits too).
 
 The proofs begin with a compiled layout and a single line. These are only tested:
 - That a layout string is compiled as its author meant: its literal text, which placeholders are the
