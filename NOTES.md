@@ -66,8 +66,8 @@ Choosing a layout
   `unknown` or `192.0.2.1:4711` from a proxy, or a referer of `android-app://…` or `/a`.
 - A list with raw spaces looks typical if any entry is an address, and never looks wrong. An address
   field that ends at a comma and a space looks wrong.
-- A request looks as typical in `%r` as in `%m %U%q %H`, though that's stricter. A `%U` with a `?` in
-  it doesn't look typical, so a query speaks for a layout that logs it.
+- A request looks no less typical in `%r` than in `%m %U%q %H`, though that's stricter. A `%U` with
+  a `?` in it doesn't look typical, so a query speaks for a layout that logs it.
 - In a toss-up, the change is put as late as it can be, and the layout that's declared first wins.
   That's settled from the last stretch back to the first, and for each one its layout comes first.
 - A line that fits only some other layout is a stretch of its own, and not a reject.

@@ -26,6 +26,7 @@ Each was seen in the program as it is now. In the first four, the run exits with
    | `"%{Host}i"` | `"%{X-Forwarded-For}i"` | 5 that ask for the server by its address |
    | combined | the same, with its last two fields swapped | 5 with no referer and a URL for an agent |
    | `%{X-Forwarded-For}i %l %u %t` | `%v %h %l %u %t` | 5 of `hidden - John Smith [` |
+   | `"%m %U %H"` | `"%r"` | 5 whose path has a `?` that was sent as `%3F` |
    | `%{Host}i` | `%v:%p` | 101 of `a.example:8080` |
    | `"%r"` | `"%m %U%q %H"` | 101 ordinary requests, which are then written as `"-"` in `%r` |
 
