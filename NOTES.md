@@ -1,28 +1,19 @@
 # Notes
 
 ## Open questions about the spec
-- **Should a name's spaces outweigh how the other values look?** They don't, since such a line is to
-  be settled as usual. So five lines with junk for an address, as in `hidden - John Smith [`, logged
-  as `%{X-Forwarded-For}i %l %u %t`, are read as `%v %h %l %u %t` if that's declared, against rule 2.
-- **Should a change that no line forces be listed as a guess?** Only a tie is. Five odd lines, or 101
-  that fit a stricter layout too, are a stretch of their own, though they fit their neighbors' layout.
-- **Does the `[` after a name count if it begins a time's own format,** as in `%u %{[%F %T]}t`? It's
-  taken to, if a blank or the line's end follows that time. Otherwise a missing time, which is a
-  bare `-`, could be read back as a part of the name.
-- **What about an unquoted X-Forwarded-For value that really ends in a comma?** The space after it
-  is read as a part of the list, so the line is a field short, and is rejected unless it fits some
-  layout that way. That goes for such a line in a uniform.log from before lists were read, too.
-- [REVIEWS.md](REVIEWS.md) has examples of these, and more to decide: torn lines, dropped zones,
-  times in seconds, and some lines of Apache's own that are rejected.
+None.
 
 ## Rules that must always hold
 1. Every line of my log lands in the output or in the rejects, exactly once, and in order.
 2. Quotes and spaces inside an escaped field never shift the fields after it, either as the line
-   is read or as it's written. Nor does a raw space in a user's name or an X-Forwarded-For list.
+   is read or as it's written. Nor does a raw space in a user's name or an X-Forwarded-For list,
+   within README.md's limits: a name's spaces don't outweigh how the other values look, a time's own
+   `[` doesn't always end a name, and an unquoted list can't end in a comma or have `, ` after it.
 3. A field that the old layout lacked is written as missing, and every other keeps its value.
 4. A line is only read in a layout that it fits, and is only rejected if it fits none.
 5. The history has no change that the lines don't call for, and never passes off a toss-up as
-   certain.
+   certain. Within README.md's limits, a torn line that fits a shorter layout calls for a change, and
+   so do a few lines whose values look better in another layout, even if a name's spaces are cut.
 6. My own files are never changed, and I get the whole result or none of it.
 7. Whatever the program writes, it reads back in that layout with the same values.
 
@@ -37,9 +28,7 @@ Layouts
   case, and status conditions such as `%!200` are ignored.
 - `<` and `>` make no difference to `%r`, `%D` and `%T`. `%U` is `%<U`, and `%>U` is another field.
   For the rest it's `<` that makes another field, apart from `%t`.
-- No field is worked out from others. `%r` isn't split into `%m %U%q %H` or joined from them, and
-  `%D` isn't rounded to `%T`. Only the time is converted, from one format to another. `%{sec}t` and
-  its kin are just numbers, and an `end:` time is another field than `%t`.
+- `%{sec}t` and its kin are just numbers, and an `end:` time is another field than `%t`.
 - A time format has a whole date and time of day, from `%Y %m %b %d %F %H %M %S %T %z`.
 - Between braces, `\"` is a quote and `\\` a backslash, but `\t` isn't a tab, just as in Apache.
 - A layout string that's given to `--to` is only written, and no line is read in it.

@@ -46,6 +46,22 @@ when the referers stop being URLs. A long run of lines that also fit a stricter 
 a change to that one. If two histories are equally good, the lines that they disagree about are
 listed as guesses in `history.txt`. [NOTES.md](NOTES.md) has the details.
 
+## Limits
+- **A name's spaces don't outweigh how the other values look.** Five lines in a row that begin
+  `hidden - John Smith [`, logged as `%{X-Forwarded-For}i %l %u %t`, are read as `%v %h %l %u %t` if
+  that's declared.
+- **A `[` that begins a time's own format** only ends a name of several words if a blank or the line's
+  end follows that time. So it does in `%u %{[%F %T]}t %b`, but not in `%u %{[%F %T]}t|%b`.
+- **An unquoted list that ends in a comma takes the next field.** In `%{X-Forwarded-For}i %h %l %u %t`,
+  `1.1.1.1, 192.0.2.1 - John Smith [` gets the client `-` and the user `Smith`. A list whose own
+  separator is `, `, as in `%{X-Forwarded-For}i, %h %u %t`, ends at its first entry.
+- **A torn line that fits a shorter layout is translated,** and is a stretch of its own. A combined
+  line that's cut off at `200 51` is read as common, with 51 bytes for 512.
+- **An empty header outside quotes is rejected** where a space would end it, unless it's `""`.
+- **No field is worked out from another.** `%r` isn't split into `%m %U%q %H` or joined from them,
+  and nor does `%D` give `%T`, `%{sec}t` give `%t` or `%<s` give `%s`. A `-` in `%b` stays `-` in
+  `%B`. Only a time is converted, from one format to another.
+
 ## What's proved, and what's tested
 Proved, for every layout that's accepted and every line. A proof says nothing of a run that panics.
 
