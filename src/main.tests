@@ -390,3 +390,28 @@ test "a time's format may have quotes in it" with scenarios {
     expect read_file("out/uniform.log") == row + row
   })
 }
+
+const no_port = `LogFormat "%h %u %t %>s" plain`
+const with_port = `LogFormat "%h:%{remote}p %u %t %>s" port`
+const after_client = " - [10/Oct/2020:13:55:36 -0700] 200"
+
+test "an IPv6 address before a port isn't a change of layout" with scenarios {
+  with_tool(() => {
+    lines = log_of(["192.0.2.1:51234"], after_client).repeat(5)
+      + log_of(["2001:db8::7:51235"], after_client)
+      + log_of(["192.0.2.2:51236"], after_client).repeat(5)
+      + log_of(["::1:80", "::ffff:192.0.2.3:51237", "2001:db8:1:2:3:4:5:6:443"], after_client)
+    expect translate([no_port, with_port], lines)
+      == summary(0, "14 lines translated, 0 rejected, 0 changes of layout")
+    expect read_file("out/uniform.log") == lines
+  })
+}
+
+test "only a whole IPv6 address is read past its colons" with scenarios {
+  with_tool(() => {
+    clients = ["2001:db8::7:-", "2001:db8::7", "::1", "1:2:3:80", `2001\x3adb8\x3a\x3a7:80`]
+    expect translate([with_port], log_of(clients, after_client))
+      == summary(1, "2 lines translated, 3 rejected, 0 changes of layout")
+    expect read_file("out/uniform.log") == log_of(["2001:db8::7:-", "2001:db8::7:80"], after_client)
+  })
+}
