@@ -233,6 +233,10 @@ test "a drawn log is rejected and rewritten as the slow reader says" (seed: u64)
       [values] = target.readings(try outputs.uniform.strip_suffix("\n"))
         else panic("the output should fit its layout")
       expect meanings.has(values.map(value => escapes.unescape(value)))
+      for at, value in values {
+        plain = escapes.unescape(value)
+        if target.may_have_colons(at) and slow_reader.is_ipv6(plain) { expect value == plain }
+      }
     }
   }
 }

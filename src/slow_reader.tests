@@ -7,6 +7,8 @@ type Kind = word | text | query | number | status | time
 // Every sample of a time is the same moment.
 pub table Placeholder | spelling: Str         | key: Str | kind: Kind | sample: Str {
   host                | "%h"                  | "host"   | :word      | "::1"
+  peer                | `%<{c}a`              | "peer"   | :word      | "::ffff:192.0.2.7"
+  port                | `%{remote}p`          | "port"   | :number    | "80"
   user                | "%u"                  | "user"   | :text      | "Jo Li"
   list                | `%{X-Forwarded-For}i` | "list"   | :text      | "::1, ::2"
   path                | "%U"                  | "path"   | :text      | "/a"
@@ -102,7 +104,47 @@ fn is_name(value: [u8], spaces: [Int]) -> Bool {
   true
 }
 
+pub fn Plan.may_have_colons(self, index: Int) -> Bool {
+  if @parts[index].placeholder is not :host | :peer or @literal(index + 1) != ":" { return false }
+  if @parts.get(index + 1)?.placeholder != :port { return false }
+  next = @literal(index + 2).get(0) else return true
+  not (next == ':' or next == '.' or next.is_letter())
+}
+
+fn is_ipv4(text: [u8]) -> Bool {
+  numbers = text.split('.').list()
+  numbers.size == 4
+    and numbers.all(digits => digits.parse_digits(10) is some(n) and n < 256 and digits == "{n}")
+}
+
+// Counts the 16-bit groups that have single colons between them.
+fn group_count(text: [u8], may_end_in_ipv4: Bool) -> Int? {
+  if text.is_empty() { return 0 }
+  groups = text.split(':').list()
+  for index, group in groups {
+    if may_end_in_ipv4 and index == groups.size - 1 and is_ipv4(group) { return groups.size + 1 }
+    if group.size > 4 or group.parse_digits(16) is none { return none }
+  }
+
+  groups.size
+}
+
+// As RFC 4291 has it.
+pub fn is_ipv6(text: [u8]) -> Bool {
+  (before, some(after)) = text.cut_bytes("::") else return group_count(text, true) == 8
+  group_count(before, false) is some(a) and group_count(after, true) is some(b) and a + b < 8
+}
+
+fn address_at_start(text: [u8]) -> [u8]? {
+  end = text.find_where(byte => not "0123456789abcdefABCDEF:.".bytes.has(byte)) else text.size
+  address = text[..try text[..end].find_last(':')]
+  if is_ipv6(address) { address } else { none }
+}
+
 fn Plan.is_text(self, index: Int, value: [u8], rest: [u8]) -> Bool {
+  text = value + rest
+  if @may_have_colons(index) and address_at_start(text) is some(address) { return value == address }
+
   places = unprotected(value)
   if rest.size > 0 and not (places.has(value.size) and @ends_field(index, rest[0])) { return false }
 
@@ -174,6 +216,8 @@ const literals: List<Text> = [
   ",",
   ", ",
   ": ",
+  ":",
+  ".",
   "?",
   "-",
   "us",
@@ -203,6 +247,8 @@ const pieces: List<Text> = [
   "|",
   ";",
   ":",
+  ".",
+  "1:2:3:4:5:6:F",
   "?",
   "\u{1f}",
   "\u{7f}",
@@ -211,15 +257,27 @@ const pieces: List<Text> = [
 
 fn pick(edit rng: Rng, choices: [Text]) -> Text { choices[rng.below(choices.size)] }
 
+// Fields whose neighbors change how they're read, and which chance would seldom put together.
+const phrases: List<List<Part>> = [
+  [Part { placeholder: :host, after: ":" }, Part { placeholder: :port, after: "" }],
+  [Part { placeholder: :peer, after: ":" }, Part { placeholder: :port, after: "" }],
+]
+
 pub fn draw_plan(edit rng: Rng) -> Plan {
   var plan = Plan { lead: if rng.below(3) == 0 { pick(edit rng, literals) } else { "" }, parts: [] }
   size = 1 + rng.below(4)
   for index in 0..size {
     ends_line = index == size - 1 and rng.below(2) == 0
-    plan.parts.push(Part {
-      placeholder: Placeholder.all[rng.below(Placeholder.all.size)],
-      after: if ends_line { "" } else { pick(edit rng, literals) },
-    })
+    if rng.below(6) == 0 {
+      plan.parts.extend(phrases[rng.below(phrases.size)])
+    } else {
+      placeholder = Placeholder.all[rng.below(Placeholder.all.size)]
+      plan.parts.push(Part { placeholder, after: "" })
+    }
+
+    if not ends_line {
+      plan.parts[plan.parts.size - 1].after.add(pick(edit rng, literals))
+    }
   }
 
   plan
