@@ -9,6 +9,7 @@ None.
    is read or as it's written. Nor does a raw space in a user's name or an X-Forwarded-For list,
    within README.md's limits: a name's spaces don't outweigh how the other values look, a time's own
    `[` doesn't always end a name, and an unquoted list can't end in a comma or have `, ` after it.
+   Nor do the colons of an IPv6 address before a port.
 3. A field that the old layout lacked is written as missing, and every other keeps its value.
 4. A line is only read in a layout that it fits, and is only rejected if it fits none.
 5. The history has no change that the lines don't call for, and never passes off a toss-up as
@@ -39,6 +40,8 @@ Reading
 - The last field of a line ends at the first of tab, space, `|`, `;` and `,` that's in the literal
   before it, or else at a space.
 - `%<u` and `%>u` may have raw spaces just as `%u` may.
+- The port after an IPv6 address is a `%p` in any form, and not digits in the layout's own text. An
+  address with an interface, as in `fe80::1%eth0`, isn't read past its colons.
 - A host, a method and the like have no blanks. A number is digits, a status is three, and a time
   has to exist. Any field may be `-`, which is missing.
 - A carriage return at a line's end and a byte-order mark at its start are dropped, except from a

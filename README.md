@@ -38,6 +38,12 @@ its field is written as `\x20`, as in `John\x20Smith`.
 A line with such a name or list may also fit a layout that has more fields. It's then settled like
 any other line, so it can be a guess, or be misread if its other values look wrong for their fields.
 
+## IPv6 addresses before a port
+Where `%h`, `%a` or `%A` is followed by `:` and a port, the run of hex digits, colons and dots is cut at
+its last colon, if that leaves a valid IPv6 address. So `2001:db8::7:51235` is read, and is written
+the same way. Any other value ends at its first raw colon, and its own are written as `\x3a`. That
+goes for an address too, if the layout has a colon, a dot or a letter after the port.
+
 ## How a line's layout is chosen
 A line is only read in a layout that it fits from end to end. If it fits several, its neighbors
 decide, on either side and however far away: the program picks the history with the fewest changes.

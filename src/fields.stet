@@ -127,3 +127,6 @@ fn time_field(spelling: Str, argument: Str) -> Field {
 
 // A time with no format of its own is logged in square brackets.
 pub fn Field.is_bracketed(self) -> Bool { @shape is :time(_) and not @spelling[1..].has('%') }
+
+// What names the placeholder, whatever its modifiers and its argument.
+pub fn Field.code(self) -> Str { @key.trim_start_chars(ascii_set("<>")).cut(' ').0 }

@@ -1,6 +1,7 @@
 // Compiles a layout string into its literal text and its fields, and works out what ends each one.
 part proofs/layouts
 
+import ./addresses { address_bytes }
 import ./escapes { Separator, Stops, is_one_line }
 import ./fields { Field }
 import ./looks { Look }
@@ -10,11 +11,12 @@ import ./spaces { Spacing }
 pub data Slot {
   field: Field,
   look: Look,
-  stops: Stops,        // What ends it, if it's text.
-  spacing: Spacing,    // The spaces that don't end it after all.
-  can_be_empty: Bool,  // If not, an empty value is logged as two quotes.
-  is_attached: Bool,   // It's a query that comes straight after a path, as in %U%q.
-  after: Text,         // The literal text that follows it.
+  stops: Stops,          // What ends it, if it's text.
+  spacing: Spacing,      // The spaces that don't end it after all.
+  can_be_empty: Bool,    // If not, an empty value is logged as two quotes.
+  is_attached: Bool,     // It's a query that comes straight after a path, as in %U%q.
+  is_before_port: Bool,  // It may be an IPv6 address with raw colons, as in %h:%p.
+  after: Text,           // The literal text that follows it.
 }
 
 pub type Layout { pub readonly name: Text, pub readonly lead: Text, pub readonly slots: List<Slot> }
@@ -28,6 +30,7 @@ pub type Layout { pub readonly name: Text, pub readonly lead: Text, pub readonly
 // True if what follows this slot's value can't be taken for a part of it.
 pub spec fn Slot.ends_clearly(self, next: Slot?) -> Bool {
   if @is_attached and @field.shape is not :query { return false }
+  if @is_before_port and not @has_clear_port(next) { return false }
   match @field.shape {
     :word | :text => @is_stopped_by_what_follows(next) and @has_clear_spacing(next)
     :query => @is_stopped_by_what_follows(next)
@@ -51,6 +54,14 @@ pub spec fn Slot.is_stopped_by_what_follows(self, next: Slot?) -> Bool {
   if @after.get(0) is some(byte) { return @stops.has(byte) }
   query = next else return true
   query.is_attached and @stops.has('?') and (query.after.is_empty() or @stops.has(query.after[0]))
+}
+
+pub spec fn Slot.has_clear_port(self, next: Slot?) -> Bool {
+  port = next else return false
+  @field.shape is :word
+    and @after == ":"
+    and port.field.shape is :number
+    and (port.after.is_empty() or not address_bytes.has(port.after[0]))
 }
 
 pub spec fn Slot.has_clear_spacing(self, next: Slot?) -> Bool {
@@ -185,6 +196,7 @@ fn Pieces.slot(self, index: Int, is_quoted: Bool) -> Slot {
     spacing,
     can_be_empty: is_quoted or not at_blank or field.shape is :query,
     is_attached: @is_attached(index),
+    is_before_port: @is_before_port(index),
     after: @literals[index + 1],
   }
 }
@@ -204,6 +216,14 @@ fn Pieces.is_before_bracket(self, index: Int) -> Bool {
   if after != " " { return after.starts_with(" [") }
   some(:time(format)) = @fields.get(index + 1)?.shape else return false
   format.starts_with('[') and @literals[index + 2].get(0) is none | some(' ' | '\t')
+}
+
+// True if a colon and a port follow an address, and what's after the port can't be a part of one.
+fn Pieces.is_before_port(self, index: Int) -> Bool {
+  if @literals[index + 1] != ":" or @fields[index].code() is not "h" | "a" | "A" { return false }
+  if @fields.get(index + 1)?.code() != "p" { return false }
+  next = @literals[index + 2].get(0) else return true
+  not (next is ':' | '.' or next.is_letter() or next.is_digit())
 }
 
 // Returns none if what follows the field could be taken for a part of it.

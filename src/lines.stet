@@ -1,5 +1,6 @@
 // What a line in a layout is. The reader's and the writer's claims are both stated in these terms,
 // and none of this is built.
+import ./addresses { is_ipv6 }
 import ./escapes { is_escaped }
 import ./fields { Shape }
 import ./layouts { Layout, Slot }
@@ -35,7 +36,7 @@ pub spec fn have_shapes(layout: Layout, values: [[u8]]) -> Bool {
 }
 
 // True if a server could have logged these values: each has its field's shape, and each text is
-// escaped, apart from the raw spaces of a name or a list.
+// escaped, apart from the raw spaces of a name or a list, and the colons of an address.
 pub spec fn are_well_logged(layout: Layout, values: [[u8]]) -> Bool {
   have_shapes(layout, values) and every index in 0..values.size {
     is_well_escaped(layout.slots[index], values[index], values.get(index + 1))
@@ -45,6 +46,7 @@ pub spec fn are_well_logged(layout: Layout, values: [[u8]]) -> Bool {
 pub spec fn is_well_escaped(slot: Slot, value: [u8], next: [u8]?) -> Bool {
   if slot.field.shape is not :word | :text | :query { return true }
   if slot.is_attached and value == "-".bytes { return false }  // It would be a part of the path.
+  if slot.is_before_port and is_ipv6(value) { return true }
   is_one_piece = is_escaped(value, slot.stops)
   match slot.spacing {
     :unspaced => is_one_piece

@@ -1,6 +1,7 @@
 // Reads one line against one layout, from left to right, with no backtracking.
 part proofs/reader
 
+import ./addresses
 import ./layouts { Layout, Slot }
 import ./lines { are_well_logged, has_shape, have_shapes, is_well_escaped, line_of, logged }
 import ./spaces
@@ -85,7 +86,13 @@ fn read_text(slot: Slot, text: [u8]) -> ([u8], Size)? {
 
   if not slot.can_be_empty and text.starts_with(`""`) { return (text[..0], 2) }
 
-  value = text[..spaces.value_size(text, slot.stops, slot.spacing)]
+  size = if slot.is_before_port {
+    addresses.value_size(text, slot.stops)
+  } else {
+    spaces.value_size(text, slot.stops, slot.spacing)
+  }
+
+  value = text[..size]
   fits = if slot.field.shape is :query {
     value.is_empty() or value[0] == '?' or value == "-"
   } else {

@@ -66,6 +66,24 @@ test "a list goes on past a space that's straight after a comma, and no other" {
   expect outcome(`%{X-Real-IP}i %b`, "a, 1") == "<a,><1>"
 }
 
+test "an IPv6 address runs to the colon before its port, in any form of either" {
+  source =
+    each("%h", "%a", "%A", "%<h", "%>a", `%{c}a`, `%!200{c}h`) + ":" + each("%p", `%<{local}p`)
+  address = each("::", "1::", "FE80::1:2", "::ffff:192.0.2.3", "1:2:3:4:5:6:7:8")
+  port = each("80", "-")
+  expect outcome(source, "{address}:{port}") == "<{address}><{port}>"
+}
+
+test "any other value ends at its first colon" {
+  value = each("1::2::3", "1::3:4:5:6:7:8:9:a", "1::12345", "1::1.2.3", "1::1%eth0")
+  expect outcome("%h:%p", "{value}:80") == "%p at 2"
+}
+
+test "so does an address that isn't in an address's field, or before a port that stands clear" {
+  expect outcome("%h:%b", "1::2:80") == "%b at 2"
+  expect outcome(each("%v:%p", "%h:%p:%b", "%h:%p.%b", "%h:%pus"), "1::2:80") == "%p at 2"
+}
+
 test "a layout doesn't fit the lines of a longer or a shorter one" {
   expect outcome(common, combined_line) == "the end of the line at 70"
   expect outcome(combined, common_line) == `' "' at 70`

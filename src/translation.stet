@@ -1,6 +1,7 @@
 // Rewrites a line's values from one layout into another.
 part proofs/translation
 
+import ./addresses { is_ipv6 }
 import ./escapes { escaped, is_one_line, unescaped }
 import ./layouts { Layout, Slot }
 import ./lines { are_well_logged, has_shape, have_shapes, is_well_escaped, line_of, logged }
@@ -47,7 +48,7 @@ pub spec fn rewritten_value(source: Layout, values: [[u8]], slot: Slot) -> [u8] 
 
 pub spec fn converted(old_slot: Slot, value: [u8], slot: Slot) -> [u8] {
   match slot.field.shape {
-    :word | :text | :query => escaped(unescaped(value), slot.stops)
+    :word | :text | :query => spelled(unescaped(value), slot)
     :number | :status => value
     :time(format) => {
       :time(old_format) = old_slot.field.shape else return []
@@ -55,6 +56,11 @@ pub spec fn converted(old_slot: Slot, value: [u8], slot: Slot) -> [u8] {
       format.spelled(stamp)
     }
   }
+}
+
+// A text is escaped, unless it's an IPv6 address before a port.
+pub spec fn spelled(text: [u8], slot: Slot) -> [u8] {
+  if slot.is_before_port and is_ipv6(text) { text } else { escaped(text, slot.stops) }
 }
 
 // A field that both layouts have keeps its value, wherever it moves to and however it's spelled.
@@ -132,7 +138,7 @@ fn Translation.write_field(self, index: Size, values: [[u8]], edit out: List<u8>
     spec value = values[at]
     if value != "-".bytes and value.size > 0 {
       match wanted.field.shape {
-        :word | :text | :query => out == old out + escaped(unescaped(value), wanted.stops)
+        :word | :text | :query => out == old out + spelled(unescaped(value), wanted)
         :number | :status => out == old out + value
         :time(_) => true
       }
@@ -164,14 +170,24 @@ fn write_value(old_slot: Slot, value: [u8], slot: Slot, edit out: List<u8>) {
 
 // The value is escaped afresh, since what ends it here may not be what ended it there.
 fn write_text(value: [u8], slot: Slot, edit out: List<u8>) {
-  claim out == old out + logged(slot, escaped(unescaped(value), slot.stops))
+  claim out == old out + logged(slot, spelled(unescaped(value), slot))
 
   if value.is_empty() and not slot.can_be_empty {
     out.extend(`""`)
   } else if value.has('\\') {
-    escapes.add_escaped(edit out, escapes.unescape(value), slot.stops)
+    add_text(escapes.unescape(value), slot, edit out)
   } else {
     proof escapes.plain_field_is_its_value(value)
-    escapes.add_escaped(edit out, value, slot.stops)
+    add_text(value, slot, edit out)
+  }
+}
+
+fn add_text(text: [u8], slot: Slot, edit out: List<u8>) {
+  claim out == old out + spelled(text, slot)
+
+  if slot.is_before_port and addresses.is_valid_ipv6(text) {
+    out.extend(text)
+  } else {
+    escapes.add_escaped(edit out, text, slot.stops)
   }
 }

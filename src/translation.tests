@@ -53,6 +53,14 @@ test "a list's last comma is escaped where it would take the space after it" {
   expect translated("{list} %b", "\"{list}\" %b", `a, b\x2c 1`) == `"a, b," 1`
 }
 
+test "a colon is only written plain in an IPv6 address before a port" {
+  expect translated("%h %p", "%h:%p", each("::1 80", `\x3a:1 80`)) == "::1:80"
+  expect translated("%h", "%h:%p", "::1") == "::1:-"
+  expect translated("%h %p", "%h:%p", "1:2 80") == `1\x3a2:80`
+  expect translated("%h %p", "%h:%p", "::1%lo 80") == `\x3a\x3a1%lo:80`
+  expect translated("%h %p", "%h:%p.", "::1 80") == `\x3a\x3a1:80.`
+}
+
 table Target | source: Str {
   spaces     | `%u %r %>s %{Referer}i`
   tabs       | `%{Referer}i\t%u\t%>s\t%r`

@@ -7,6 +7,7 @@ spec fn Pieces.describes(self, index: Int, slot: Slot) -> Bool {
   slot.field == @fields[index]
     and slot.after == @literals[index + 1]
     and slot.is_attached == @is_attached(index)
+    and slot.is_before_port == @is_before_port(index)
     and @is_separator(index, slot.stops.separator)
     and slot.stops.at_query == @is_attached(index + 1)
     and (slot.stops.separator != ' ' or slot.stops.at_blank)

@@ -10,11 +10,16 @@ spec fn begins_with(slot: Slot, text: [u8], value: [u8]) -> Bool {
   next = text.get(value.size)
   match slot.field.shape {
     :word | :text | :query => (value.size == 0 and not slot.can_be_empty)
-      or (spaces.is_whole(text, value.size, slot.stops, slot.spacing) and value.first() != '"')
+      or (is_whole(slot, text, value.size) and value.first() != '"')
     :number | :status => next is not some('0'..='9')
     :time(format) =>
       next is not some(byte) or not (byte.is_digit() or format.may_begin_with_dash_and(byte))
   }
+}
+
+spec fn is_whole(slot: Slot, text: [u8], size: Int) -> Bool {
+  if slot.is_before_port { return addresses.is_whole(text, size, slot.stops) }
+  spaces.is_whole(text, size, slot.stops, slot.spacing)
 }
 
 // The line from this field on.

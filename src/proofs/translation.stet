@@ -42,7 +42,7 @@ proof fn rewritten_value_is_writable(source: Layout, values: [[u8]], slot: Slot,
 proof fn text_is_writable(value: [u8], slot: Slot, next: Slot?) {
   require slot.ends_clearly(next), slot.field.shape is :word | :text | :query
   require slot.field.shape is not :query or value.size == 0 or value[0] == '?'
-  claim is_writable(slot, escaped(unescaped(value), slot.stops))
+  claim is_writable(slot, spelled(unescaped(value), slot))
 
   spec plain = unescaped(value)
   escapes.written_value_is_escaped(plain, slot.stops)
