@@ -415,3 +415,37 @@ test "only a whole IPv6 address is read past its colons" with scenarios {
     expect read_file("out/uniform.log") == log_of(["2001:db8::7:-", "2001:db8::7:80"], after_client)
   })
 }
+
+const timed_split = `LogFormat "%h %t \"%m %U%q %H\" %>s" split`
+const timed_whole = `LogFormat "%h %t \"%r\" %>s" whole`
+
+fn request_line(request: Str, status: Int = 200) -> Text {
+  "192.0.2.1 [10/Oct/2020:13:55:36 -0700] \"{request}\" {status}\n"
+}
+
+test "a path may have raw spaces, if it begins with a slash and a protocol follows" with scenarios {
+  with_tool(() => {
+    requests = [
+      "GET /my file.pdf HTTP/1.1",
+      "GET /a  b c?x=1 HTTP/1.1",
+      "GET /a?x=1 2 HTTP/1.1",
+      "GET a b HTTP/1.1",
+      "GET /a b c",
+    ]
+    expect translate([timed_split], requests.map(request => request_line(request)).join(""))
+      == summary(1, "2 lines translated, 3 rejected, 0 changes of layout")
+    expect read_file("out/uniform.log")
+      == request_line(`GET /my\x20file.pdf HTTP/1.1`)
+        + request_line(`GET /a\x20\x20b\x20c?x=1 HTTP/1.1`)
+  })
+}
+
+test "a request with a space in its path is settled by its neighbors" with scenarios {
+  with_tool(() => {
+    timeout = request_line("-", 408)
+    lines = timeout + request_line("GET /my file.pdf HTTP/1.1", 206).repeat(6) + timeout
+    expect translate([timed_split, timed_whole], lines)
+      == summary(0, "8 lines translated, 0 rejected, 0 changes of layout")
+    expect read_file("out/uniform.log") == lines
+  })
+}
