@@ -69,12 +69,14 @@ fn fits(sources: [Str], line: Str) -> List<Fit> {
 
 test "no request looks more at home cut into its parts than it does whole" {
   method = each(any_method(), "get", "-")
-  target = each(any_target(), "junk", "-") + each("", "?", "?a=b:80")
-  line = "\"{method} {target} {each("HTTP/1.1", "SIP/2.0", "-")}\""
+  target = each(any_target(), "junk", "-", "/a b", "/  HTTP/ ", `/a\ b c`)
+    + each("", "?", "?a=b:80", "?a b")
+  protocol = each("HTTP/1.1", `HTTP/1\ 1`, "SIP/2.0", "-")
+  line = "\"{method} {target} {protocol}\""
   expect fits([`"%r"`, each(`"%m %U %H"`, `"%m %U%q %H"`)], line)[0] is :usual | :loose
 }
 
 test "a query speaks for any layout that logs it, against one that doesn't" {
-  line = "\"{any_method()} {each("/", "/a/b.c")}?{each("", "a=b")} HTTP/1.1\""
+  line = "\"{any_method()} {each("/", "/a/b.c", "/a b")}?{each("", "a=b")} HTTP/1.1\""
   expect fits([each(`"%r"`, `"%m %U%q %H"`), `"%m %U %H"`], line) == [:usual, :odd]
 }

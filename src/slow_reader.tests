@@ -5,18 +5,19 @@ import random { Rng }
 type Kind = word | text | query | number | status | time
 
 // Every sample of a time is the same moment.
-pub table Placeholder | spelling: Str         | key: Str | kind: Kind | sample: Str {
-  host                | "%h"                  | "host"   | :word      | "::1"
-  peer                | `%<{c}a`              | "peer"   | :word      | "::ffff:192.0.2.7"
-  port                | `%{remote}p`          | "port"   | :number    | "80"
-  user                | "%u"                  | "user"   | :text      | "Jo Li"
-  list                | `%{X-Forwarded-For}i` | "list"   | :text      | "::1, ::2"
-  path                | "%U"                  | "path"   | :text      | "/a"
-  query               | "%q"                  | "query"  | :query     | "?b"
-  size                | "%b"                  | "size"   | :number    | "17"
-  status              | "%>s"                 | "status" | :status    | "200"
-  time                | "%t"                  | "time"   | :time      | "10/Oct/2020:13:55:36 -0000"
-  own_time            | `%{[%F %T]}t`         | "time"   | :time      | "[2020-10-10 13:55:36]"
+pub table Placeholder | spelling: Str         | key: Str   | kind: Kind | sample: Str {
+  host                | "%h"                  | "host"     | :word      | "::1"
+  peer                | `%<{c}a`              | "peer"     | :word      | "::ffff:192.0.2.7"
+  port                | `%{remote}p`          | "port"     | :number    | "80"
+  user                | "%u"                  | "user"     | :text      | "Jo Li"
+  list                | `%{X-Forwarded-For}i` | "list"     | :text      | "::1, ::2"
+  path                | "%U"                  | "path"     | :text      | "/a b"
+  query               | "%q"                  | "query"    | :query     | "?b"
+  protocol            | "%H"                  | "protocol" | :word      | "HTTP/2"
+  size                | "%b"                  | "size"     | :number    | "17"
+  status              | "%>s"                 | "status"   | :status    | "200"
+  time                | "%t"                  | "time"     | :time      | "10/Oct/2020:13:55:36 -0000"
+  own_time            | `%{[%F %T]}t`         | "time"     | :time      | "[2020-10-10 13:55:36]"
 }
 
 pub data Part { placeholder: Placeholder, after: Text }
@@ -141,6 +142,24 @@ fn address_at_start(text: [u8]) -> [u8]? {
   if is_ipv6(address) { address } else { none }
 }
 
+fn Plan.may_have_spaced_path(self, index: Int) -> Bool {
+  last = if @has_attached_query(index) { index + 1 } else { index }
+  @parts[index].placeholder == :path
+    and @literal(last + 1) == " "
+    and @parts.get(last + 1)?.placeholder == :protocol
+    and @literal(last + 2).starts_with(`"`)
+}
+
+// `text` is the line from the path on, and `end` is where the path would end.
+fn ends_spaced_path(text: [u8], end: Int) -> Bool {
+  places = unprotected(text).filter(at => at < text.size)
+  quote = places.first_where(at => text[at] == '"') else return false
+  space = places.last_where(at => at < quote and text[at] == ' ') else return false
+  text.starts_with("/")
+    and text[space + 1..].starts_with("HTTP/")
+    and (end == space or (end < space and text[end] == '?'))
+}
+
 fn Plan.is_text(self, index: Int, value: [u8], rest: [u8]) -> Bool {
   text = value + rest
   if @may_have_colons(index) and address_at_start(text) is some(address) { return value == address }
@@ -150,6 +169,7 @@ fn Plan.is_text(self, index: Int, value: [u8], rest: [u8]) -> Bool {
 
   enders = places.filter(at => at < value.size and @ends_field(index, value[at]))
   if enders.any(at => value[at] != ' ') { return false }
+  if @may_have_spaced_path(index) and ends_spaced_path(text, value.size) { return true }
   if @parts[index].placeholder == :list and @ends_field(index, ' ') {
     return enders.all(at => value[..at].ends_with(","))
       and not (value.ends_with(",") and rest.starts_with(" "))
@@ -249,6 +269,7 @@ const pieces: List<Text> = [
   ":",
   ".",
   "1:2:3:4:5:6:F",
+  " HTTP/",
   "?",
   "\u{1f}",
   "\u{7f}",
@@ -261,6 +282,12 @@ fn pick(edit rng: Rng, choices: [Text]) -> Text { choices[rng.below(choices.size
 const phrases: List<List<Part>> = [
   [Part { placeholder: :host, after: ":" }, Part { placeholder: :port, after: "" }],
   [Part { placeholder: :peer, after: ":" }, Part { placeholder: :port, after: "" }],
+  [Part { placeholder: :path, after: " " }, Part { placeholder: :protocol, after: `"` }],
+  [
+    Part { placeholder: :path, after: "" },
+    Part { placeholder: :query, after: " " },
+    Part { placeholder: :protocol, after: `"` },
+  ],
 ]
 
 pub fn draw_plan(edit rng: Rng) -> Plan {
@@ -302,7 +329,10 @@ pub fn Plan.draw_line(self, edit rng: Rng) -> Text {
   for index in 0..=@parts.size {
     line.add(if rng.below(20) == 0 { draw_pieces(edit rng) } else { @literal(index) })
     part = @parts.get(index) else break
-    sample = part.placeholder.sample
+
+    // A path mostly goes without its space where that would stop the line from fitting.
+    is_cut = part.placeholder == :path and not @may_have_spaced_path(index) and rng.below(4) > 0
+    sample = if is_cut { "/a" } else { part.placeholder.sample }
     line.add(match rng.below(8) {
       0 => draw_pieces(edit rng)
       1 => draw_pieces(edit rng) + sample
