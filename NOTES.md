@@ -9,7 +9,7 @@ None.
    is read or as it's written. Nor does a raw space in a user's name or an X-Forwarded-For list,
    within README.md's limits: a name's spaces don't outweigh how the other values look, a time's own
    `[` doesn't always end a name, and an unquoted list can't end in a comma or have `, ` after it.
-   Nor do the colons of an IPv6 address before a port.
+   Nor do the colons of an IPv6 address before a port, or the spaces of a path before `%H"`.
 3. A field that the old layout lacked is written as missing, and every other keeps its value.
 4. A line is only read in a layout that it fits, and is only rejected if it fits none.
 5. The history has no change that the lines don't call for, and never passes off a toss-up as
@@ -39,7 +39,7 @@ Reading
   after it. A tab only ends it where a space would, or if that literal begins with one.
 - The last field of a line ends at the first of tab, space, `|`, `;` and `,` that's in the literal
   before it, or else at a space.
-- `%<u` and `%>u` may have raw spaces just as `%u` may.
+- `%<u` and `%>u` may have raw spaces just as `%u` may, and `%<U` and `%>U` just as `%U` may.
 - The port after an IPv6 address is a `%p` in any form, and not digits in the layout's own text. An
   address with an interface, as in `fe80::1%eth0`, isn't read past its colons.
 - A host, a method and the like have no blanks. A number is digits, a status is three, and a time
@@ -52,14 +52,15 @@ Reading
 Choosing a layout
 - The history with the fewest points wins, and then the one with the fewest changes. A change costs
   50. A line costs 25 if its values look more typical in another layout that it fits, or else 1 if
-  it fits a stricter one, which has more literal text or numbers. A raw space in a name or a list
-  counts as literal text.
+  it fits a stricter one, which has more literal text or numbers. A raw space in a name, a list or a
+  path counts as literal text.
 - A value that's unusual but belongs in its field counts neither for it nor against it, such as
   `unknown` or `192.0.2.1:4711` from a proxy, or a referer of `android-app://…` or `/a`.
 - A list with raw spaces looks typical if any entry is an address, and never looks wrong. An address
   field that ends at a comma and a space looks wrong.
-- A request looks no less typical in `%r` than in `%m %U%q %H`, though that's stricter. A `%U` with
-  a `?` in it doesn't look typical, so a query speaks for a layout that logs it.
+- A request looks no less typical in `%r` than in `%m %U%q %H`, though that's stricter, even if
+  its path has spaces. A `%U` with a `?` in it doesn't look typical, so a query speaks for a layout
+  that logs it.
 - In a toss-up, the change is put as late as it can be, and the layout that's declared first wins.
   That's settled from the last stretch back to the first, and for each one its layout comes first.
 - A line that fits only some other layout is a stretch of its own, and not a reject.

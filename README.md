@@ -30,12 +30,14 @@ Apache doesn't escape spaces. Where a space would end a field, it's only read as
 - A `%u` that's followed by a space and `[` runs to the first such space. It may be several words,
   with single spaces between them, if none is a lone `-`.
 - In an `%{X-Forwarded-For}i`, a space straight after a comma is a part of the value.
+- In `%U %H"` or `%U%q %H"`, a path that begins with `/` runs to the last space before that quote, if
+  `HTTP/` follows that space. An attached query's `?` ends it sooner, and a query has no raw spaces.
 
 Any other raw space ends the field, as in an unquoted `%{User-Agent}i`. Such a line is rejected,
 unless it fits another layout, and then it's read in that one. In the output, a space that would end
 its field is written as `\x20`, as in `John\x20Smith`.
 
-A line with such a name or list may also fit a layout that has more fields. It's then settled like
+A line with such a name, list or path may also fit a layout with more fields. It's then settled like
 any other line, so it can be a guess, or be misread if its other values look wrong for their fields.
 
 ## IPv6 addresses before a port

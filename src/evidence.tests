@@ -66,6 +66,11 @@ test "a raw space in a name counts as literal text does, and an escaped one does
   expect fits(`"%u" %t`, `"%l %u" %t`, `"a b" [-]`) == [:loose, :usual]
 }
 
+test "a raw space in a path counts as literal text does" {
+  expect fits(`"%U %H"`, `"%U %l %H"`, `"/a b HTTP/2"`) == [:usual, :usual]
+  expect fits(`"%m %U%q %H"`, `"%r"`, `"GET /a b HTTP/2"`) == [:usual, :loose]
+}
+
 test "a list is no less at home whole than it is cut at its spaces" {
   line = each("10.0.0.1, 10.0.0.2", "unknown, 10.0.0.2", "unknown, unknown")
   expect fits(`%{X-Forwarded-For}i`, "%v %h", line) == [:usual, :usual]

@@ -22,6 +22,9 @@ pub data Slot {
 pub type Layout { pub readonly name: Text, pub readonly lead: Text, pub readonly slots: List<Slot> }
   claim @slots.size > 0
   claim every index in 0..@slots.size { @slots[index].ends_clearly(@slots.get(index + 1)) }
+  claim every index in 0..@slots.size {
+    if @slots[index].spacing is :path { has_clear_protocol(@slots, index) }
+  }
   claim is_one_line(@lead) and every slot in @slots { is_one_line(slot.after) }
   claim every index in 0..@slots.size {
     every earlier in 0..index { @slots[earlier].field.key != @slots[index].field.key }
@@ -66,7 +69,7 @@ pub spec fn Slot.has_clear_port(self, next: Slot?) -> Bool {
 
 pub spec fn Slot.has_clear_spacing(self, next: Slot?) -> Bool {
   match @spacing {
-    :unspaced => true
+    :unspaced | :path => true
     :list => @stops.has(' ') and (@stops.hides_last_comma or (@after.is_empty() and next is none))
     :name => @after.starts_with(" [")
       or (@after == " "
@@ -75,6 +78,20 @@ pub spec fn Slot.has_clear_spacing(self, next: Slot?) -> Bool {
         and format.starts_with('[')
         and (time.after.is_empty() or @stops.has(time.after[0])))
   }
+}
+
+// True if this path, or the query that's attached to it, is followed by a space, a word and a
+// quote.
+pub spec fn has_clear_protocol(slots: [Slot], index: Int) -> Bool {
+  path = slots.get(index) else return false
+  last = if path.stops.at_query { index + 1 } else { index }
+  protocol = slots.get(last + 1) else return false
+  slots[last].after == " "
+    and (last == index or path.after.is_empty() and slots[last].is_attached)
+    and protocol.field.shape is :word
+    and protocol.stops.at_blank
+    and protocol.spacing is :unspaced
+    and protocol.after.starts_with("\"")
 }
 
 pub data BadLayout { message: Text }
@@ -205,8 +222,17 @@ fn Pieces.spacing(self, index: Int, at_blank: Bool) -> Spacing {
   match @fields[index].key {
     "u" | "<u" if @is_before_bracket(index) => :name
     "i x-forwarded-for" | "<i x-forwarded-for" if at_blank => :list
-    else => :unspaced
+    else => if @is_path_before_protocol(index) { :path } else { :unspaced }
   }
+}
+
+// True for the %U in %U %H" and in %U%q %H".
+fn Pieces.is_path_before_protocol(self, index: Int) -> Bool {
+  next = if @is_attached(index + 1) { index + 2 } else { index + 1 }
+  @fields[index].code() == "U"
+    and @literals[next] == " "
+    and @fields.get(next)?.code() == "H"
+    and @literals[next + 1].starts_with("\"")
 }
 
 // True if a space and a [ follow the field. The [ may begin a time's own format. That time is a

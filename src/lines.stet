@@ -4,7 +4,7 @@ import ./addresses { is_ipv6 }
 import ./escapes { is_escaped }
 import ./fields { Shape }
 import ./layouts { Layout, Slot }
-import ./spaces { is_list, is_name }
+import ./spaces { is_list, is_name, is_path }
 import ./stamps { Stamp }
 
 // A value as it stands in a line.
@@ -36,14 +36,15 @@ pub spec fn have_shapes(layout: Layout, values: [[u8]]) -> Bool {
 }
 
 // True if a server could have logged these values: each has its field's shape, and each text is
-// escaped, apart from the raw spaces of a name or a list, and the colons of an address.
+// escaped, apart from the raw spaces of a name, a list or a path, and the colons of an address.
 pub spec fn are_well_logged(layout: Layout, values: [[u8]]) -> Bool {
   have_shapes(layout, values) and every index in 0..values.size {
-    is_well_escaped(layout.slots[index], values[index], values.get(index + 1))
+    is_well_escaped(layout.slots[index], values[index], values[index + 1..])
   }
 }
 
-pub spec fn is_well_escaped(slot: Slot, value: [u8], next: [u8]?) -> Bool {
+// `later` has the values that follow this one.
+pub spec fn is_well_escaped(slot: Slot, value: [u8], later: [[u8]]) -> Bool {
   if slot.field.shape is not :word | :text | :query { return true }
   if slot.is_attached and value == "-".bytes { return false }  // It would be a part of the path.
   if slot.is_before_port and is_ipv6(value) { return true }
@@ -51,8 +52,12 @@ pub spec fn is_well_escaped(slot: Slot, value: [u8], next: [u8]?) -> Bool {
   match slot.spacing {
     :unspaced => is_one_piece
     // Its [ may be a time's own, which a missing time doesn't have.
-    :name =>
-      is_one_piece or (is_name(value, slot.stops) and (slot.after != " " or next != "-".bytes))
+    :name => is_one_piece
+      or (is_name(value, slot.stops) and (slot.after != " " or later.get(0) != "-".bytes))
     :list => is_list(value, slot.stops) or (is_one_piece and not slot.stops.hides_last_comma)
+    :path => is_one_piece
+      or (is_path(value, slot.stops)
+        and later.get(if slot.stops.at_query { 1 } else { 0 }) is some(protocol)
+        and protocol.starts_with("HTTP/"))
   }
 }

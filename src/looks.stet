@@ -1,5 +1,6 @@
 // What some fields' values usually look like. A client can send anything, so a look never decides
 // whether a line fits. It only helps to choose among the layouts that do.
+import ./spaces
 
 pub type Look =
   | anything
@@ -65,7 +66,8 @@ pub fn Look.vote(self, value: [u8]) -> Int {
 fn vote_on_request(request: [u8]) -> Int {
   whole = judge(request.contains(" HTTP/"))
   (method, some(rest)) = request.cut(' ') else return whole
-  (target, some(protocol)) = rest.cut(' ') else return whole
+  space = spaces.space_before_protocol(rest) else rest.find(' ') else return whole
+  (target, protocol) = (rest[..space], rest[space + 1..])
   parts =
     Look.method.vote(method) + Look.path.vote(target.cut('?').0) + Look.protocol.vote(protocol)
   max(whole, parts)

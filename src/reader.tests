@@ -66,6 +66,21 @@ test "a list goes on past a space that's straight after a comma, and no other" {
   expect outcome(`%{X-Real-IP}i %b`, "a, 1") == "<a,><1>"
 }
 
+test "a path runs to the last space before the quote, or to its query" {
+  path = each("%U", "%<U", "%>U")
+  expect outcome("{path} %H\" %b", `/a  b HTTP/1 ?c  HTTP/2" 1`) == "</a  b HTTP/1 ?c ><HTTP/2><1>"
+  expect outcome("{path}%q %H\" %b", `/a \" b ?c HTTP/2" 1`) == `</a \" b ><?c><HTTP/2><1>`
+  expect outcome(`%U %H" "%r"`, `/a -" "/b HTTP/2"`) == "</a><-></b HTTP/2>"
+}
+
+test "any other space ends a path" {
+  expect outcome(`%U %H"`, each(`/a b c"`, `/a b -"`, `aa b HTTP/2"`, `/a b HTTP/2 "`))
+    == `'"' at 4`
+  expect outcome(`%U %H"`, "/a\tb HTTP/2\"") == "' ' at 2"
+  expect outcome("%U %H", "/a b HTTP/2") == "the end of the line at 4"
+  expect outcome(each(`%f %H"`, `%U %l"`), `/a b HTTP/2"`) == `'"' at 4`
+}
+
 test "an IPv6 address runs to the colon before its port, in any form of either" {
   source =
     each("%h", "%a", "%A", "%<h", "%>a", `%{c}a`, `%!200{c}h`) + ":" + each("%p", `%<{local}p`)

@@ -6,6 +6,11 @@ pub type Spacing =
   | unspaced
   | name  // those between its words, up to the first space that has a [ after it
   | list  // those that come straight after a comma
+  | path  // those before a request's last, if it begins with a slash and HTTP/ follows that space
+
+// What ends a request that's in quotes, and what ends one of its words.
+pub const request_stops = Stops { separator: '\t' }
+pub const word_stops = Stops { separator: ' ', at_blank: true }
 
 // One or more escaped words with single spaces between them. None is a lone dash, and only the
 // first may begin with a [.
@@ -34,6 +39,20 @@ pub spec fn is_list(text: [u8], stops: Stops) -> Bool {
   }
 }
 
+// A slash, and then escaped text that may have spaces anywhere.
+pub spec fn is_path(text: [u8], stops: Stops) -> Bool {
+  text.get(0) == '/' and is_escaped(text, Stops { ..request_stops, at_query: stops.at_query })
+}
+
+// True if `text` begins with escaped text, and then has this space, one more word and a quote.
+pub spec fn is_last_space(text: [u8], space: Int) -> Bool {
+  text.get(space) == ' '
+    and is_escaped(text[..space], request_stops)
+    and any quote in space + 1..text.size {
+      text[quote] == '"' and is_escaped(text[space + 1..quote], word_stops)
+    }
+}
+
 // True if `text` begins with a value of this size, and goes on with what should end it.
 pub spec fn is_whole(text: [u8], size: Int, stops: Stops, spacing: Spacing) -> Bool {
   if not 0 <= size <= text.size { return false }
@@ -47,6 +66,12 @@ pub spec fn is_whole(text: [u8], size: Int, stops: Stops, spacing: Spacing) -> B
     :list => is_stopped
       and stops.has(' ')
       and (is_list(value, stops) or size == text.size and is_escaped(value, stops))
+    :path => is_stopped and any space in size..text.size {
+      is_last_space(text, space)
+        and (space == size or stops.at_query and text[size] == '?')
+        and (is_escaped(value, stops)
+          or is_path(value, stops) and text[space + 1..].starts_with("HTTP/"))
+    }
   }
 }
 
@@ -76,6 +101,7 @@ pub fn value_size(text: [u8], stops: Stops, spacing: Spacing) -> Size {
     :unspaced => field_size(text, stops)
     :name => name_size(text, stops)
     :list => list_size(text, stops)
+    :path => path_size(text, stops)
   }
 }
 
@@ -125,6 +151,34 @@ fn list_size(text: [u8], stops: Stops) -> Size {
   }
 
   end
+}
+
+fn path_size(text: [u8], stops: Stops) -> Size {
+  space = space_before_protocol(text) else return field_size(text, stops)
+  field_size(text[..space], Stops { ..request_stops, at_query: stops.at_query })
+}
+
+// `text` begins where a request's path would. Returns none unless that may have raw spaces.
+pub fn space_before_protocol(text: [u8]) -> Size? {
+  if not text.starts_with("/") { return none }
+  space = try last_space(text)
+  if text[space + 1..].starts_with("HTTP/") { space } else { none }
+}
+
+// Finds the last raw space before the end of a request.
+fn last_space(text: [u8]) -> Size? {
+  claim if result is some(space) { space < text.size }
+  claim every space in 0..text.size {
+    if is_last_space(text, space) { result == space }
+  }
+
+  var found: Size? = none, end = field_size(text, word_stops)
+  while text.get(end) == ' ' {
+    found = end
+    end += 1 + field_size(text[end + 1..], word_stops)
+  }
+
+  found
 }
 
 // Counts the raw spaces that a value was read past.

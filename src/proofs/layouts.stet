@@ -15,6 +15,7 @@ spec fn Pieces.describes(self, index: Int, slot: Slot) -> Bool {
     and match slot.spacing {
       :unspaced => true
       :name => @is_before_bracket(index)
+      :path => @is_path_before_protocol(index)
       :list => slot.stops.at_blank
         and (slot.stops.hides_last_comma or (index == @fields.size - 1 and slot.after.is_empty()))
     }

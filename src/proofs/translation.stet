@@ -19,7 +19,7 @@ proof fn rewritten_line_is_well_logged(source: Layout, values: [[u8]], target: L
 spec fn is_writable(slot: Slot, value: [u8]) -> Bool {
   has_shape(value, slot.field.shape)
     and is_one_line(value)
-    and every next: [u8]? { is_well_escaped(slot, value, next) }
+    and every later: [[u8]] { is_well_escaped(slot, value, later) }
 }
 
 proof fn rewritten_value_is_writable(source: Layout, values: [[u8]], slot: Slot, next: Slot?) {
