@@ -449,3 +449,15 @@ test "a request with a space in its path is settled by its neighbors" with scena
     expect read_file("out/uniform.log") == lines
   })
 }
+
+test "an empty user is read between tabs and inside quotes" with scenarios {
+  with_tool(() => {
+    formats = [`LogFormat "%h\t%u\t%t\t%>s" tabs`, `LogFormat "%h \"%u\" %t %>s" quoted`]
+    time = "[10/Oct/2020:13:55:36 -0700]"
+    lines = log_of(["192.0.2.1\t\"\"", "192.0.2.1\t"], "\t{time}\t401")
+      + log_of([`192.0.2.1 """"`, `192.0.2.1 ""`], " {time} 401")
+    expect translate(formats, lines)
+      == summary(0, "4 lines translated, 0 rejected, 1 change of layout")
+    expect read_file("out/uniform.log") == "192.0.2.1 \"\" {time} 401\n".repeat(4)
+  })
+}
