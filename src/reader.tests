@@ -173,3 +173,20 @@ test "a line fits just when some way to cut it does, and there's only one" (seed
 test "the drawn lines have plenty that fit, and plenty that don't" {
   expect 10_000 < check_against_slow_reader(1, layout_count: 3000) < 20_000
 }
+
+// Apache logs any other empty value as nothing.
+test "an empty user's quotes shift no field, whatever stands around it" {
+  joint = each("\t", "|", `"`, `""`, `" "`)
+  fields = ["%u", "%r", "%<u", "%f"]
+  values = [each("", "a"), each("", "b"), each("", "c"), each("", "d")]
+  var source = each("", `"`)
+  var line = copy source
+  for index, field in fields {
+    source.add(field + joint)
+    line.add(
+      (if values[index].is_empty() and field.ends_with("u") { `""` } else { values[index] }) + joint
+    )
+  }
+
+  expect outcome(source, line) == values.map(value => "<{value}>").join("")
+}

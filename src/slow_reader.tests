@@ -10,6 +10,7 @@ pub table Placeholder | spelling: Str         | key: Str   | kind: Kind | sample
   peer                | `%<{c}a`              | "peer"     | :word      | "::ffff:192.0.2.7"
   port                | `%{remote}p`          | "port"     | :number    | "80"
   user                | "%u"                  | "user"     | :text      | "Jo Li"
+  original_user       | "%<u"                 | "<user"    | :text      | "Al"
   list                | `%{X-Forwarded-For}i` | "list"     | :text      | "::1, ::2"
   path                | "%U"                  | "path"     | :text      | "/a b"
   query               | "%q"                  | "query"    | :query     | "?b"
@@ -85,8 +86,10 @@ fn unprotected(text: [u8]) -> List<Int> {
   })
 }
 
+fn Plan.is_user(self, index: Int) -> Bool { @parts[index].placeholder is :user | :original_user }
+
 fn Plan.may_have_name(self, index: Int) -> Bool {
-  if @parts[index].placeholder != :user { return false }
+  if not @is_user(index) { return false }
   if @literal(index + 1).starts_with(" [") { return true }
   @literal(index + 1) == " "
     and @parts.get(index + 1)?.placeholder == :own_time
@@ -202,8 +205,14 @@ fn Plan.value(self, index: Int, logged: [u8], rest: [u8]) -> List<u8>? {
   if is_valid { copy logged } else { none }
 }
 
-// Returns the values of every way in which the line fits.
-pub fn Plan.readings(self, line: [u8], index: Int = 0) -> List<List<List<u8>>> {
+// Returns the values of every way in which the line fits. What the program writes has to read back,
+// so a user's "" only counts where the line doesn't fit without it.
+pub fn Plan.readings(self, line: [u8]) -> List<List<List<u8>>> {
+  as_written = @cuts(line, 0, reads_quoted_user: false)
+  if as_written.is_empty() { @cuts(line, 0, reads_quoted_user: true) } else { as_written }
+}
+
+fn Plan.cuts(self, line: [u8], index: Int, reads_quoted_user: Bool) -> List<List<List<u8>>> {
   text = line.strip_prefix(@literal(index)) else return []
   if index == @parts.size {
     return if text.is_empty() { [[]] } else { [] }
@@ -212,8 +221,15 @@ pub fn Plan.readings(self, line: [u8], index: Int = 0) -> List<List<List<u8>>> {
   var found = List<List<List<u8>>>()
   for end in 0..=text.size {
     if not text[end..].starts_with(@literal(index + 1)) { continue }
-    value = @value(index, text[..end], text[end..]) else continue
-    for later in @readings(text[end..], index + 1) { found.push([value] + later) }
+    value: List<u8> = if reads_quoted_user and @is_user(index) and text[..end] == `""` {
+      []
+    } else {
+      @value(index, text[..end], text[end..]) else continue
+    }
+
+    for later in @cuts(text[end..], index + 1, reads_quoted_user) {
+      found.push_unique([value] + later)
+    }
   }
 
   found
@@ -228,6 +244,7 @@ const literals: List<Text> = [
   " [",
   "] ",
   `"`,
+  `""`,
   ` "`,
   `" `,
   "\t",
@@ -338,6 +355,7 @@ pub fn Plan.draw_line(self, edit rng: Rng) -> Text {
       1 => draw_pieces(edit rng) + sample
       2 => sample + draw_pieces(edit rng)
       3 => "-"
+      4 if part.placeholder.kind is :word | :text => pick(edit rng, ["", `""`])
       else => sample
     })
   }

@@ -120,6 +120,7 @@ table Literal | text: Str {
   comma       | ", "
   bar         | "|"
   quote       | `"`
+  two_quotes  | `""`
   tab         | "\t"
   nothing     | ""
 }
