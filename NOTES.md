@@ -42,6 +42,8 @@ Reading
 - `%<u` and `%>u` may have raw spaces just as `%u` may, and `%<U` and `%>U` just as `%U` may.
 - The port after an IPv6 address is a `%p` in any form, and not digits in the layout's own text. An
   address with an interface, as in `fe80::1%eth0`, isn't read past its colons.
+- An empty user may be `""` anywhere. If a line also fits with those quotes as something else, as it
+  can where more quotes follow the user, it's read that way, so that what's written reads back.
 - A host, a method and the like have no blanks. A number is digits, a status is three, and a time
   has to exist. Any field may be `-`, which is missing.
 - A carriage return at a line's end and a byte-order mark at its start are dropped, except from a

@@ -1,7 +1,7 @@
 // Tries a line against every declared layout.
 import ./escapes { is_one_line }
 import ./fields { Shape }
-import ./layouts { Layout, Slot }
+import ./layouts { Layout, Quoting, Slot }
 import ./lines { are_well_logged, line_of }
 import ./looks
 import ./reader { Reading }
@@ -18,18 +18,20 @@ pub fn read_all(declared: [Layout], line: [u8]) -> List<Reading> {
   // Nothing is dropped from a line that fits, but a byte-order mark and a carriage return.
   claim every index in 0..declared.size {
     if result[index] is :fits(values) {
-      spec content = line_of(declared[index], values)
-      line == content
-        or line == content + ['\r']
-        or line == byte_order_mark + content
-        or line == byte_order_mark + content + ['\r']
+      any quoting: Quoting {
+        spec content = line_of(declared[index], values, quoting)
+        line == content
+          or line == content + ['\r']
+          or line == byte_order_mark + content
+          or line == byte_order_mark + content + ['\r']
+      }
     }
   }
 
   // Every layout is tried, so a line that was well logged in any of them isn't rejected.
   claim every index in 0..declared.size {
     every wanted: [[u8]] {
-      spec content = line_of(declared[index], wanted)
+      spec content = line_of(declared[index], wanted, :neither)
       if are_well_logged(declared[index], wanted)
           and is_one_line(content)
           and not line.starts_with(byte_order_mark)

@@ -13,10 +13,24 @@ pub data Slot {
   look: Look,
   stops: Stops,          // What ends it, if it's text.
   spacing: Spacing,      // The spaces that don't end it after all.
-  can_be_empty: Bool,    // If not, an empty value is logged as two quotes.
+  can_be_empty: Bool,    // If not, an empty value is always two quotes.
   is_attached: Bool,     // It's a query that comes straight after a path, as in %U%q.
   is_before_port: Bool,  // It may be an IPv6 address with raw colons, as in %h:%p.
   after: Text,           // The literal text that follows it.
+}
+
+// Which of %u and %<u a line has as two quotes when they're empty, even where they could be
+// nothing. Apache does that for both, and this program for neither.
+pub type Quoting = neither | both | last_user | original_user
+
+// True if an empty value stands here as two quotes.
+pub fn Slot.quotes_empty_value(self, quoting: Quoting) -> Bool {
+  not @can_be_empty or match quoting {
+    :neither => false
+    :both => @field.key is "u" | "<u"
+    :last_user => @field.key == "u"
+    :original_user => @field.key == "<u"
+  }
 }
 
 pub type Layout { pub readonly name: Text, pub readonly lead: Text, pub readonly slots: List<Slot> }

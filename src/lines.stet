@@ -3,21 +3,21 @@
 import ./addresses { is_ipv6 }
 import ./escapes { is_escaped }
 import ./fields { Shape }
-import ./layouts { Layout, Slot }
+import ./layouts { Layout, Quoting, Slot }
 import ./spaces { is_list, is_name, is_path }
 import ./stamps { Stamp }
 
 // A value as it stands in a line.
-pub spec fn logged(slot: Slot, value: [u8]) -> [u8] {
-  if value.size == 0 and not slot.can_be_empty { `""`.bytes } else { value }
+pub spec fn logged(slot: Slot, value: [u8], quoting: Quoting) -> [u8] {
+  if value.size == 0 and slot.quotes_empty_value(quoting) { `""`.bytes } else { value }
 }
 
 // The line that has these values, as far as they go.
-pub spec fn line_of(layout: Layout, values: [[u8]]) -> [u8] {
+pub spec fn line_of(layout: Layout, values: [[u8]], quoting: Quoting) -> [u8] {
   if values.size == 0 or values.size > layout.slots.size { return layout.lead.bytes }
   last = values.size - 1
   slot = layout.slots[last]
-  line_of(layout, values[..last]) + logged(slot, values[last]) + slot.after.bytes
+  line_of(layout, values[..last], quoting) + logged(slot, values[last], quoting) + slot.after.bytes
 }
 
 pub spec fn has_shape(value: [u8], shape: Shape) -> Bool {

@@ -129,6 +129,11 @@ test "an empty value needs quotes where a space ends it" {
   expect outcome(`%u|%b`, `|1`) == "<><1>"
 }
 
+test "only a user has quotes for an empty value where it needs none" {
+  expect outcome(`%u|%<u|%b`, each(`""||1`, `|""|1`, `""|""|1`)) == "<><><1>"
+  expect outcome(`%u|%r|%b`, `""|""|1`) == "'|' at 3"
+}
+
 test "an empty query needs no quotes" {
   expect outcome("%U %q %b", "/a  1") == "</a><><1>"
   expect outcome("%U %q %b", `/a "" 1`) == "' ' at 3"

@@ -103,7 +103,7 @@ pub fn Translation.write(self, values: [[u8]], edit out: List<u8>) {
   require values.size == @source.slots.size
   proved require have_shapes(@source, values)
   spec new_values = rewritten(@source, values, @target)
-  claim out == old out + line_of(@target, new_values)
+  claim out == old out + line_of(@target, new_values, :neither)
 
   // What's written is one line, and it reads back with the same values.
   claim is_one_line(out[old out.size..])
@@ -112,7 +112,7 @@ pub fn Translation.write(self, values: [[u8]], edit out: List<u8>) {
   proof rewritten_line_is_well_logged(@source, values, @target)
   out.extend(@target.lead)
   for index, slot in @target.slots {
-    invariant out == old out + line_of(@target, new_values[..index])
+    invariant out == old out + line_of(@target, new_values[..index], :neither)
 
     @write_field(index, values, edit out)
     out.extend(slot.after)
@@ -125,7 +125,7 @@ fn Translation.write_field(self, index: Size, values: [[u8]], edit out: List<u8>
   require index < @target.slots.size, values.size == @source.slots.size
   proved require have_shapes(@source, values)
   spec wanted = @target.slots[index]
-  claim out == old out + logged(wanted, rewritten_value(@source, values, wanted))
+  claim out == old out + logged(wanted, rewritten_value(@source, values, wanted), :neither)
 
   // A field that the old layout lacked is written as missing.
   claim if @source.slots.all(old_slot => old_slot.field.key != wanted.field.key) {
@@ -155,7 +155,7 @@ fn Translation.write_field(self, index: Size, values: [[u8]], edit out: List<u8>
 
 fn write_value(old_slot: Slot, value: [u8], slot: Slot, edit out: List<u8>) {
   proved require has_shape(value, old_slot.field.shape), old_slot.field.key == slot.field.key
-  claim out == old out + logged(slot, converted(old_slot, value, slot))
+  claim out == old out + logged(slot, converted(old_slot, value, slot), :neither)
 
   match slot.field.shape {
     :word | :text | :query => write_text(value, slot, edit out)
@@ -170,7 +170,7 @@ fn write_value(old_slot: Slot, value: [u8], slot: Slot, edit out: List<u8>) {
 
 // The value is escaped afresh, since what ends it here may not be what ended it there.
 fn write_text(value: [u8], slot: Slot, edit out: List<u8>) {
-  claim out == old out + logged(slot, spelled(unescaped(value), slot))
+  claim out == old out + logged(slot, spelled(unescaped(value), slot), :neither)
 
   if value.is_empty() and not slot.can_be_empty {
     out.extend(`""`)

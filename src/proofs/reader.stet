@@ -2,14 +2,14 @@
 part of reader
 
 // True if `text` begins with this value, and goes on with what should end it.
-spec fn begins_with(slot: Slot, text: [u8], value: [u8]) -> Bool {
-  if not (text.starts_with(logged(slot, value)) and has_shape(value, slot.field.shape)) {
+spec fn begins_with(slot: Slot, text: [u8], value: [u8], quoting: Quoting) -> Bool {
+  if not (text.starts_with(logged(slot, value, quoting)) and has_shape(value, slot.field.shape)) {
     return false
   }
 
   next = text.get(value.size)
   match slot.field.shape {
-    :word | :text | :query => (value.size == 0 and not slot.can_be_empty)
+    :word | :text | :query => (value.size == 0 and slot.quotes_empty_value(quoting))
       or (is_whole(slot, text, value.size) and value.first() != '"')
     :number | :status => next is not some('0'..='9')
     :time(format) =>
@@ -23,41 +23,50 @@ spec fn is_whole(slot: Slot, text: [u8], size: Int) -> Bool {
 }
 
 // The line from this field on.
-spec fn rest_of(layout: Layout, values: [[u8]], index: Int) -> [u8] {
+spec fn rest_of(layout: Layout, values: [[u8]], index: Int, quoting: Quoting) -> [u8] {
   decreases values.size - index
 
   if not 0 <= index < min(values.size, layout.slots.size) { return [] }
   slot = layout.slots[index]
-  logged(slot, values[index]) + slot.after.bytes + rest_of(layout, values, index + 1)
+  logged(slot, values[index], quoting)
+    + slot.after.bytes
+    + rest_of(layout, values, index + 1, quoting)
 }
 
-proof fn line_splits(layout: Layout, values: [[u8]], index: Int) {
+proof fn line_splits(layout: Layout, values: [[u8]], index: Int, quoting: Quoting) {
   require 0 <= index <= values.size, values.size == layout.slots.size
-  claim line_of(layout, values) == line_of(layout, values[..index]) + rest_of(layout, values, index)
+  claim line_of(layout, values, quoting)
+    == line_of(layout, values[..index], quoting) + rest_of(layout, values, index, quoting)
   decreases values.size - index
 
-  if index < values.size { line_splits(layout, values, index + 1) }
+  if index < values.size { line_splits(layout, values, index + 1, quoting) }
 }
 
-proof fn value_is_delimited(layout: Layout, values: [[u8]], index: Int) {
+proof fn value_is_delimited(layout: Layout, values: [[u8]], index: Int, quoting: Quoting) {
   require are_well_logged(layout, values), 0 <= index < values.size
-  claim begins_with(layout.slots[index], rest_of(layout, values, index), values[index])
+  claim begins_with(
+    layout.slots[index],
+    rest_of(layout, values, index, quoting),
+    values[index],
+    quoting,
+  )
 
   spec slot = layout.slots[index]
   spec value = values[index]
-  if slot.field.shape is :word | :text | :query and (value.size > 0 or slot.can_be_empty) {
-    if slot.spacing is :name { name_is_followed(layout, values, index) }
+  if slot.field.shape is :word | :text | :query
+      and (value.size > 0 or not slot.quotes_empty_value(quoting)) {
+    if slot.spacing is :name { name_is_followed(layout, values, index, quoting) }
   }
 }
 
-proof fn name_is_followed(layout: Layout, values: [[u8]], index: Int) {
+proof fn name_is_followed(layout: Layout, values: [[u8]], index: Int, quoting: Quoting) {
   require are_well_logged(layout, values), 0 <= index < values.size
 
   spec slot = layout.slots[index]
 
   require slot.field.shape is :word | :text | :query, slot.spacing is :name
 
-  spec following = slot.after.bytes + rest_of(layout, values, index + 1)
+  spec following = slot.after.bytes + rest_of(layout, values, index + 1, quoting)
   claim following.starts_with(" [")
     or (slot.after == " "
       and values.get(index + 1) == "-".bytes
@@ -70,40 +79,46 @@ proof fn name_is_followed(layout: Layout, values: [[u8]], index: Int) {
   }
 }
 
-proof fn dash_is_no_time(slot: Slot, text: [u8]) {
-  claim if slot.field.shape is :time(format) and begins_with(slot, text, "-") {
+proof fn dash_is_no_time(slot: Slot, text: [u8], quoting: Quoting) {
+  claim if slot.field.shape is :time(format) and begins_with(slot, text, "-", quoting) {
     every stamp: Stamp { not text.starts_with(format.spelled(stamp)) }
   }
 
-  if slot.field.shape is :time(format) and begins_with(slot, text, "-") {
+  if slot.field.shape is :time(format) and begins_with(slot, text, "-", quoting) {
     prove every stamp: Stamp { not text.starts_with(format.spelled(stamp)) } by {
       format.spelling_is_clear(stamp)
     }
   }
 }
 
-proof fn line_begins_with_lead(layout: Layout) {
+proof fn line_begins_with_lead(layout: Layout, quoting: Quoting) {
   claim every values: [[u8]] {
-    if are_well_logged(layout, values) { line_of(layout, values).starts_with(layout.lead) }
+    if are_well_logged(layout, values) { line_of(layout, values, quoting).starts_with(layout.lead) }
   } by {
-    line_splits(layout, values, 0)
+    line_splits(layout, values, 0, quoting)
   }
 }
 
-proof fn next_value_is_delimited(layout: Layout, line: [u8], index: Int, at: Int) {
+proof fn next_value_is_delimited(
+  layout: Layout,
+  line: [u8],
+  index: Int,
+  at: Int,
+  quoting: Quoting,
+) {
   require 0 <= index < layout.slots.size
 
   spec slot = layout.slots[index]
   claim every values: [[u8]] {
     if are_well_logged(layout, values)
-        and line == line_of(layout, values)
-        and at == line_of(layout, values[..index]).size {
-      at + logged(slot, values[index]).size <= line.size
-        and begins_with(slot, line[at..], values[index])
-        and line[at + logged(slot, values[index]).size..].starts_with(slot.after)
+        and line == line_of(layout, values, quoting)
+        and at == line_of(layout, values[..index], quoting).size {
+      at + logged(slot, values[index], quoting).size <= line.size
+        and begins_with(slot, line[at..], values[index], quoting)
+        and line[at + logged(slot, values[index], quoting).size..].starts_with(slot.after)
     }
   } by {
-    line_splits(layout, values, index)
-    value_is_delimited(layout, values, index)
+    line_splits(layout, values, index, quoting)
+    value_is_delimited(layout, values, index, quoting)
   }
 }

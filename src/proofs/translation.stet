@@ -5,7 +5,7 @@ proof fn rewritten_line_is_well_logged(source: Layout, values: [[u8]], target: L
   require have_shapes(source, values), every value in values { value.size <= 1 << 48 }
 
   spec new_values = rewritten(source, values, target)
-  claim are_well_logged(target, new_values), is_one_line(line_of(target, new_values))
+  claim are_well_logged(target, new_values), is_one_line(line_of(target, new_values, :neither))
 
   prove every index in 0..target.slots.size {
     is_writable(target.slots[index], new_values[index])
@@ -63,14 +63,14 @@ proof fn time_is_writable(old_slot: Slot, value: [u8], slot: Slot) {
 
 proof fn line_is_one_line(layout: Layout, values: [[u8]]) {
   require every value in values { is_one_line(value) }
-  claim is_one_line(line_of(layout, values))
+  claim is_one_line(line_of(layout, values, :neither))
 
   if values.size > 0 { line_is_one_line(layout, values[..values.size - 1]) }
 }
 
 proof fn values_are_shorter_than_line(layout: Layout, values: [[u8]]) {
   require values.size <= layout.slots.size
-  claim every value in values { value.size <= line_of(layout, values).size }
+  claim every value in values { value.size <= line_of(layout, values, :neither).size }
 
   if values.size > 0 {
     values_are_shorter_than_line(layout, values[..values.size - 1])
