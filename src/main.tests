@@ -461,3 +461,42 @@ test "an empty user is read between tabs and inside quotes" with scenarios {
     expect read_file("out/uniform.log") == "192.0.2.1 \"\" {time} 401\n".repeat(4)
   })
 }
+
+fn changes_in_history() -> List<Text> {
+  history = read_file("out/history.txt") else panic("the folder should be whole")
+  history.split_text("\n\n").filter_map(entry => {
+    lines = entry.lines()
+    if lines.get(1)?.starts_with("  changed from:") == true { lines[..3].join("\n") } else { none }
+  })
+}
+
+test "a change that no line forces is marked" with scenarios {
+  with_tool(() => {
+    formats = [
+      `LogFormat "%h %t \"%{X-Forwarded-For}i\"" proxy`,
+      `LogFormat "%h %t \"%{Host}i\"" host`,
+    ]
+    start = "192.0.2.1 [10/Oct/2020:13:55:36 -0700]"
+    by_name = "{start} \"a.example\"\n".repeat(6)
+    expect translate(formats, by_name + "{start} \"203.0.113.9\"\n".repeat(5) + by_name)
+      == summary(0, "17 lines translated, 0 rejected, 2 changes of layout, 2 unforced")
+    expect changes_in_history() == [
+      "lines 7-11: proxy\n  changed from: host\n  unforced: lines 7-11 would also fit host",
+      "lines 12-17: host\n  changed from: proxy\n  unforced: lines 7-11 would also fit host",
+    ]
+  })
+}
+
+test "a change that a line on each side forces isn't marked" with scenarios {
+  with_tool(() => {
+    lines = "192.0.2.1 [10/Oct/2020:13:55:36 -0700]\n"
+      + log_of(["192.0.2.1"], after_client)
+      + log_of(["192.0.2.1:51234"], after_client).repeat(4)
+    expect translate([`LogFormat "%h %t" short`, no_port, with_port], lines)
+      == summary(0, "6 lines translated, 0 rejected, 2 changes of layout, 1 unforced")
+    expect changes_in_history() == [
+      "line 2: plain\n  changed from: short\n  fields added: %u %>s",
+      "lines 3-6: port\n  changed from: plain\n  unforced: lines 3-6 would also fit plain",
+    ]
+  })
+}
