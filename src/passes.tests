@@ -240,3 +240,74 @@ test "a drawn log is rejected and rewritten as the slow reader says" (seed: u64)
     }
   }
 }
+
+const overlapping = declarations.parse(`
+  LogFormat "%{X-Forwarded-For}i %u" proxy
+  LogFormat "%{Host}i %u" host
+  LogFormat "%{Host}i %b" size
+  LogFormat "%h %u %b" long
+  `) catch _ {
+  panic("the layouts are valid")
+}
+
+table Request    | line: Str       | fits: Str {
+  by_name        | "a.example ann" | "proxy host"
+  by_address     | "192.0.2.9 ann" | "proxy host"
+  numbered       | "a.example 7"   | "proxy host size"
+  list           | "a, b ann"      | "proxy"
+  numbered_list  | "a, b 7"        | "proxy long"
+  comma          | "a, ann"        | "host"
+  numbered_comma | "a, 7"          | "host size"
+  three_fields   | "a ann 7"       | "long"
+  torn           | "a"             | ""
+}
+
+type Repeats = Int where 1 <= it <= 6
+type Runs = List<(Request, Repeats)> where it.size <= 8
+
+// An entry of a history, with the numbers of its translated lines.
+data Listed { range: Text, layout: Text, numbers: List<Int> }
+
+fn listed(heading: Str, log: [Request]) -> Listed {
+  (range, some(layout)) = heading.cut_text(": ") else panic("a heading has a range and a name")
+  ends = range.split_in(ascii_set(" -")).filter_map(word => word.to_int())
+  numbers = List
+    .filled_by(log.size, index => index + 1)
+    .filter(number => ends[0] <= number <= ends[ends.size - 1] and log[number - 1] != :torn)
+  Listed { range, layout, numbers }
+}
+
+// What the ticket asks for after the change from `earlier` to `later`.
+fn wanted_mark(earlier: Listed, later: Listed, log: [Request]) -> Text? {
+  (side, other) = try [(later, earlier), (earlier, later)]
+    .filter(
+      ((side, other)) => side.numbers.all(number => log[number - 1].fits.contains(other.layout))
+    )
+    .min_by(((side, _)) => side.numbers.size)
+  "  unforced: {side.range} would also fit {other.layout}"
+}
+
+test "every unforced change is marked and counted, and no other" (runs: Runs) {
+  log = runs.flat_map(((request, repeats)) => List.filled(repeats, request))
+  var survey = Survey(overlapping), outputs = Outputs {}
+  for request in log { survey.add(request.line) }
+  var rewriter = Rewriter(survey, overlapping[0])
+  for request in log { rewriter.add(request.line, edit outputs) }
+  summary = rewriter.finish(edit outputs).summary()
+
+  var wanted = List<Text>(), stretches = List<Listed>(), count = 0
+  for line in outputs.history.lines() {
+    if line.starts_with("line") { stretches.push(listed(line, log)) }
+    if not line.starts_with("  unforced") { wanted.push(line) }
+    if line.starts_with("  changed from:")
+        and wanted_mark(stretches[stretches.size - 2], stretches[stretches.size - 1], log)
+          is some(mark) {
+      wanted.push(mark)
+      count += 1
+    }
+  }
+
+  expect outputs.history == wanted.join("\n") + "\n"
+  expect summary.contains(" of layout, {count} unforced") == (count > 0)
+  expect summary.count("unforced") == min(count, 1)
+}
