@@ -54,6 +54,11 @@ when the referers stop being URLs. A long run of lines that also fit a stricter 
 a change to that one. If two histories are equally good, the lines that they disagree about are
 listed as guesses in `history.txt`. [NOTES.md](NOTES.md) has the details.
 
+A change is *unforced* if every translated line of the stretch on one side of it also fits the layout
+on the other side, so it may never have happened. The summary counts these, and `history.txt` marks
+each with a line like `unforced: lines 7-11 would also fit host`. If both stretches qualify, it names
+the one with fewer translated lines, or else the later.
+
 ## Limits
 - **A name's spaces don't outweigh how the other values look.** Five lines in a row that begin
   `hidden - John Smith [`, logged as `%{X-Forwarded-For}i %l %u %t`, are read as `%v %h %l %u %t` if

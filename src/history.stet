@@ -1,26 +1,73 @@
 // Writes the history of a log's layouts, one stretch of lines at a time.
 import ./guesses { Guess }
 import ./layouts { Layout }
+import ./scores { Fit }
 import ./stamps { Stamp }
 
-// The translated lines between two changes of layout. There may be rejects among them.
+// The translated lines between two changes of layout. There may be rejects among them. `log` has
+// how each one fits each layout.
 type Stretch {
   layout: Size,
   first_line: Int,
-  last_line: Int,
+  last_line: Int = 0,
   line_count: Int = 0,
   ambiguous_count: Int = 0,
   times: (Stamp, Stamp)? = none,
+  all_fit: List<Bool>,  // For each layout, whether every line fits it.
+  log: ProofOnly<List<List<Fit>>> = proof_only([]),
+}
+  claim @line_count == @log.size
+  claim every layout in 0..@all_fit.size { @all_fit[layout] == every_line_fits(@log, layout) }
+
+spec fn every_line_fits(log: [[Fit]], layout: Int) -> Bool {
+  every fits in log { (fits.get(layout) else :no) is not :no }
 }
 
-pub data Entry { line_number: Int, layout: Size, time: Stamp?, fits_several: Bool }
+pub data Entry { line_number: Int, layout: Size, time: Stamp?, fits: [Fit] }
+
+fn Stretch.add(edit self, entry: Entry) {
+  require entry.fits.size == @all_fit.size
+  claim @log == old @log + [entry.fits]
+
+  @last_line = entry.line_number
+  @line_count += 1
+  if entry.fits.count(fit => fit is not :no) > 1 { @ambiguous_count += 1 }
+  if entry.time is some(time) { @times = (@times.map(times => times.0) else time, time) }
+  for layout, fit in entry.fits {
+    if fit is :no { @all_fit[layout] = false }
+  }
+
+  @log = proof_only(@log + [entry.fits])
+}
+
+type Side = earlier | later
+
+// Returns the side of a change whose lines would all fit the layout on the other, if there is one.
+fn unforced_side(earlier: Stretch, later: Stretch) -> Side? {
+  spec earlier_could_move = every_line_fits(earlier.log, later.layout)
+  spec later_could_move = every_line_fits(later.log, earlier.layout)
+  claim (result is none) == (not earlier_could_move and not later_could_move)
+  claim if result is some(:later) { later_could_move }
+  claim if result is some(:earlier) { earlier_could_move }
+  claim if earlier_could_move and later_could_move {
+    (result is some(:earlier)) == (earlier.log.size < later.log.size)
+  }
+
+  match (earlier.all_fit[later.layout], later.all_fit[earlier.layout]) {
+    (true, true) => if earlier.line_count < later.line_count { :earlier } else { :later }
+    (true, false) => :earlier
+    (false, true) => :later
+    (false, false) => none
+  }
+}
 
 pub type History {
   declared: List<Layout>,
   target: Layout,
-  previous_layout: Size? = none,
+  previous: Stretch? = none,
   current: Stretch? = none,
   pub readonly change_count: Int = 0,
+  pub readonly unforced_count: Int = 0,
 }
 
 pub fn History.new(declared: [Layout], target: Layout) -> History { History { declared, target } }
@@ -32,15 +79,13 @@ pub fn History.add(edit self, entry: Entry, edit out: Text) {
     @change_count += 1
   }
 
-  var stretch = @current
-    else Stretch { layout: entry.layout, first_line: entry.line_number, last_line: 0 }
-  stretch.last_line = entry.line_number
-  stretch.line_count += 1
-  if entry.fits_several { stretch.ambiguous_count += 1 }
-  if entry.time is some(time) {
-    stretch.times = (stretch.times.map(times => times.0) else time, time)
+  var stretch = @current.take() else Stretch {
+    layout: entry.layout,
+    first_line: entry.line_number,
+    all_fit: List.filled(@declared.size, true),
   }
 
+  stretch.add(entry)
   @current = stretch
 }
 
@@ -49,9 +94,17 @@ pub fn History.end_stretch(edit self, edit out: Text) {
   stretch = @current.take() else return
   layout = @declared[stretch.layout]
   out.add("{line_range(stretch.first_line, stretch.last_line)}: {layout.name}\n")
-  if @previous_layout is some(index) {
-    previous = @declared[index]
+  if @previous is some(earlier) {
+    previous = @declared[earlier.layout]
     out.add("  changed from: {previous.name}\n")
+    if unforced_side(earlier, stretch) is some(side) {
+      @unforced_count += 1
+      match side {
+        :earlier => add_unforced(edit out, earlier, would_fit: layout)
+        :later => add_unforced(edit out, stretch, would_fit: previous)
+      }
+    }
+
     add_fields(edit out, "fields added", layout, lacked_by: previous)
     add_fields(edit out, "fields removed", previous, lacked_by: layout)
     if not layout.slots.filter_map(slot => previous.find(slot.field)).is_sorted() {
@@ -71,7 +124,7 @@ pub fn History.end_stretch(edit self, edit out: Text) {
   add_fields(edit out, "written as missing", @target, lacked_by: layout)
   add_fields(edit out, "left out of the output", layout, lacked_by: @target)
   out.add("\n")
-  @previous_layout = stretch.layout
+  @previous = stretch
 }
 
 pub fn History.add_guesses(self, guesses: [Guess], edit out: Text) {
@@ -88,6 +141,11 @@ pub fn History.add_guesses(self, guesses: [Guess], edit out: Text) {
 
 fn line_range(first: Int, last: Int) -> Text {
   if first == last { "line {first}" } else { "lines {first}-{last}" }
+}
+
+fn add_unforced(edit out: Text, stretch: Stretch, would_fit: Layout) {
+  lines = line_range(stretch.first_line, stretch.last_line)
+  out.add("  unforced: {lines} would also fit {would_fit.name}\n")
 }
 
 fn add_fields(edit out: Text, label: Str, layout: Layout, lacked_by: Layout) {

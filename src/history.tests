@@ -3,8 +3,8 @@ import ./layouts
 fn change_between(first: Str, second: Str) -> Text {
   declared = [layouts.compile("first", first), layouts.compile("second", second)]
   var history = History(declared, declared[1]), out = ""
-  history.add(Entry { line_number: 1, layout: 0, time: none, fits_several: false }, edit out)
-  history.add(Entry { line_number: 2, layout: 1, time: none, fits_several: false }, edit out)
+  history.add(Entry { line_number: 1, layout: 0, time: none, fits: [:usual, :no] }, edit out)
+  history.add(Entry { line_number: 2, layout: 1, time: none, fits: [:no, :usual] }, edit out)
   out.clear()
   history.end_stretch(edit out)
   out

@@ -366,7 +366,7 @@ test "the requests from before a site stopped logging queries are kept" with sce
     write_file("layouts", "{whole_request}\n{split_request}")
     write_file("log", earlier + plain.repeat(60))
     expect run_command("layouts log out --to whole")
-      == summary(0, "100 lines translated, 0 rejected, 1 change of layout")
+      == summary(0, "100 lines translated, 0 rejected, 1 change of layout, 1 unforced")
     expect read_file("out/uniform.log") == earlier + "::1 \"-\"\n".repeat(60)
   })
 }

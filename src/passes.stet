@@ -53,7 +53,13 @@ pub type Rewriter {
     identical(@translations[index].source, @declared[index])
   }
 
-pub data Totals { translated: Int = 0, rejected: Int = 0, changes: Int = 0, guesses: Int = 0 }
+pub data Totals {
+  translated: Int = 0,
+  rejected: Int = 0,
+  changes: Int = 0,
+  unforced: Int = 0,
+  guesses: Int = 0,
+}
 
 // What has been made and not yet saved.
 pub data Outputs { uniform: List<u8> = [], rejects: List<u8> = [], history: Text = "" }
@@ -121,8 +127,7 @@ pub fn Rewriter.add(edit self, line: [u8], edit outputs: Outputs) {
 
   @line_count += 1
   readings = evidence.read_all(@declared, line)
-  fit_count = readings.count(reading => reading is :fits(_))
-  if fit_count == 0 {
+  if not readings.any(reading => reading is :fits(_)) {
     @reject_count += 1
     outputs.rejects.extend("{@line_count}\t{evidence.explain_reject(@declared, readings)}\t")
     outputs.rejects.extend(line)
@@ -136,22 +141,23 @@ pub fn Rewriter.add(edit self, line: [u8], edit outputs: Outputs) {
   outputs.uniform.push('\n')
 
   time = reader.time_of(@declared[layout], values)
-  entry = Entry { line_number: @line_count, layout, time, fits_several: fit_count > 1 }
-  @history.add(entry, edit outputs.history)
-  @finder.add(@line_count, evidence.weigh(@declared, readings), layout)
+  fits = evidence.weigh(@declared, readings)
+  @history.add(Entry { line_number: @line_count, layout, time, fits }, edit outputs.history)
+  @finder.add(@line_count, fits, layout)
 }
 
 // Ends the history, after the last line.
 pub fn Rewriter.finish(edit self, edit outputs: Outputs) -> Totals {
+  @history.end_stretch(edit outputs.history)
   found = @finder.guesses()
   totals = Totals {
     translated: @line_count - @reject_count,
     rejected: @reject_count,
     changes: @history.change_count,
+    unforced: @history.unforced_count,
     guesses: found.size,
   }
 
-  @history.end_stretch(edit outputs.history)
   @history.add_guesses(found, edit outputs.history)
   outputs.history.add("{totals.summary()}\n")
   totals
@@ -160,5 +166,6 @@ pub fn Rewriter.finish(edit self, edit outputs: Outputs) -> Totals {
 pub fn Totals.summary(self) -> Text {
   "{@translated.with_noun("line", "lines")} translated, {@rejected.with_commas()} rejected, "
     + @changes.with_noun("change of layout", "changes of layout")
+    + (if @unforced > 0 { ", {@unforced.with_commas()} unforced" } else { "" })
     + if @guesses > 0 { ", {@guesses.with_noun("guess", "guesses")}" } else { "" }
 }

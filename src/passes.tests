@@ -57,6 +57,11 @@ test "the history owns up to a guess" {
     `)
 }
 
+test "the summary counts unforced changes before guesses" {
+  expect Totals { translated: 9, changes: 2, unforced: 1, guesses: 3 }.summary()
+    == "9 lines translated, 0 rejected, 2 changes of layout, 1 unforced, 3 guesses"
+}
+
 test "a reject has its number, what was wrong and the line itself" {
   expect rewritten(["a 7", "b ann x\r", ""])
     == ("a - 7\n", "2\tboth expects %b at byte 7\tb ann x\r\n3\tsize expects %h at byte 1\t\n")
