@@ -500,3 +500,28 @@ test "a change that a line on each side forces isn't marked" with scenarios {
     ]
   })
 }
+
+test "the history says when a zone is left out of the output" with scenarios {
+  with_tool(() => {
+    write_file("layouts", `LogFormat "%h %{%F %T}t" local` + "\n" + `LogFormat "%h %t" short`)
+    write_file("log", "192.0.2.1 2020-10-09 08:00:00\n192.0.2.1 [10/Oct/2020:13:55:36 -0700]\n")
+    expect run_command(`layouts log out --to '%h %{%FT%TZ}t'`)
+      == summary(0, "2 lines translated, 0 rejected, 1 change of layout")
+    expect read_file("out/uniform.log")
+      == "192.0.2.1 2020-10-09T08:00:00Z\n192.0.2.1 2020-10-10T13:55:36Z\n"
+    expect read_file("out/history.txt") == `
+      line 1: local
+        time: 2020-10-09 08:00:00 -0000 to 2020-10-09 08:00:00 -0000
+        lines translated: 1
+
+      line 2: short
+        changed from: local
+        time: 2020-10-10 13:55:36 -0700 to 2020-10-10 13:55:36 -0700
+        lines translated: 1
+        zone left out of the output
+
+      2 lines translated, 0 rejected, 1 change of layout
+
+      `
+  })
+}
