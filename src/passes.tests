@@ -316,3 +316,45 @@ test "every unforced change is marked and counted, and no other" (runs: Runs) {
   expect summary.contains(" of layout, {count} unforced") == (count > 0)
   expect summary.count("unforced") == min(count, 1)
 }
+
+// The zone is the only part of these lines that has a plus sign.
+table TimeForm | format: Str | logged: Str {
+  plain        | ""          | "[10/Oct/2020:13:55:36 +0530]"
+  zoned        | "%FT%T%z"   | "2020-10-10T13:55:36+0530"
+  local        | "%F %T"     | "2020-10-10 13:55:36"
+  literal_z    | "%FT%Tz"    | "2020-10-10T13:55:36z"
+  seconds      | "sec"       | "1602318336"
+}
+
+// A layout's start time and its end time, either of which it may lack.
+fn any_times() -> List<TimeForm?> {
+  List.filled_by(2, _ => TimeForm.all.get(each(0..=TimeForm.all.size)))
+}
+
+fn timed_layout(times: [TimeForm?]) -> Layout {
+  var source = "%h"
+  for index, prefix in ["begin:", "end:"] {
+    if times[index] is some(form) { source.add("|%\{{prefix}{form.format}}t") }
+  }
+
+  layouts.compile("x", source)
+}
+
+test "no time loses its zone unless the entry's last line says so, once" {
+  (old_times, new_times) = (any_times(), any_times())
+  line = "a" + old_times.filter_map(form => form).map(form => "|{form.logged}").join("")
+  var rewriter = Rewriter(Survey([timed_layout(old_times)]), timed_layout(new_times))
+  var outputs = Outputs {}
+  rewriter.add(line, edit outputs)
+  expect rewriter.finish(edit outputs).translated == 1
+
+  written = outputs.uniform.split('|').list()
+  loses_zone = [0, 1].any(index => {
+    (some(old_form), some(_)) = (old_times[index], new_times[index]) else return false
+    time = written[new_times[..=index].count(form => form is not none)]
+    old_form.logged.has('+') and time.has(':') and not time.has('+')
+  })
+
+  expect outputs.history.contains("\n  zone left out of the output\n\n") == loses_zone
+  expect outputs.history.count("zone") == if loses_zone { 1 } else { 0 }
+}
