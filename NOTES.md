@@ -78,6 +78,7 @@ Writing
   missing one, just as in Apache's own logs.
 - An empty value that a space would end is written as `""` outside quotes, apart from a query.
 - A time keeps its clock and its zone. If the zone wasn't logged, it's written as `-0000`. If the
-  output's format has no `%z`, the zone is dropped, and the history doesn't say so.
+  output's format has no `%z`, the zone is dropped, and the stretch's entry in the history ends with
+  `zone left out of the output`. That goes by the layouts, even if every time there is missing.
 - A field that the output layout doesn't have is left out, and the history says so.
 - A run that's killed leaves `.partial-tree-of-OUT` beside OUT, until the next run removes it.

@@ -123,6 +123,7 @@ pub fn History.end_stretch(edit self, edit out: Text) {
 
   add_fields(edit out, "written as missing", @target, lacked_by: layout)
   add_fields(edit out, "left out of the output", layout, lacked_by: @target)
+  if loses_zone(layout, @target) { out.add("  zone left out of the output\n") }
   out.add("\n")
   @previous = stretch
 }
@@ -152,4 +153,15 @@ fn add_fields(edit out: Text, label: Str, layout: Layout, lacked_by: Layout) {
   spellings =
     layout.slots.filter(slot => lacked_by.find(slot.field) is none).map(slot => slot.field.spelling)
   if not spellings.is_empty() { out.add("  {label}: {spellings.join(" ")}\n") }
+}
+
+// True if both layouts have some time, and only the source has its zone.
+fn loses_zone(source: Layout, target: Layout) -> Bool {
+  source.slots.any(
+    slot => slot.field.shape is :time(format)
+      and format.has_zone()
+      and target.find(slot.field) is some(at)
+      and target.slots[at].field.shape is :time(new_format)
+      and not new_format.has_zone()
+  )
 }

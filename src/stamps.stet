@@ -81,6 +81,8 @@ pub fn Format.parse(text: [u8]) -> Format? {
   if is_whole { Format { parts } } else { none }
 }
 
+pub fn Format.has_zone(self) -> Bool { @parts.has(:zone) }
+
 pub fn Format.starts_with(self, byte: u8) -> Bool { @parts.first() == :literal(byte) }
 
 // True if a missing time, which is a dash, could pass for the start of a real one when `next`
