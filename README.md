@@ -86,9 +86,11 @@ change in `history.txt` is one that happened.
   the rejects, unless the run fails.
 - **Fields don't shift as they're read.** A line fits its layout and gives back just the values that
   were logged, if its numbers and times are valid and any byte that would end a text is escaped.
-  Apache escapes quotes, but not a separator such as `|` or `:`. The raw spaces of a name or a list
-  are covered too. It leaves out a list that ends in a raw comma, a name of several words whose `[`
-  belongs to a time that's missing, and a `-` for the query in `%U%q`.
+  Apache escapes quotes, but not a separator such as `|` or `:`. The raw spaces of a name, a list or
+  a path are covered too, and so are the colons of an IPv6 address before a port. It leaves out a
+  list that ends in a raw comma, a name of several words whose `[` belongs to a time that's missing,
+  and a `-` for the query in `%U%q`. A line with `""` for an empty user between tabs or inside quotes
+  fits too, and gives back its values unless it's also, byte for byte, a line with other values.
 - **Nothing is dropped or made up.** A line that fits is its layout's literal text and the values
   that were read, apart from a byte-order mark, a carriage return and the `""` of an empty value.
   Each number, status and time that was read is one, or is `-`.
@@ -100,17 +102,22 @@ change in `history.txt` is one that happened.
 - **The history is a best one.** It gives each line a layout that the line fits, and no other that
   does so costs fewer points, or as many with fewer changes. A change costs points, and so does a
   fit that's *odd* (the values look better in another layout) or *loose* (a stricter one fits too).
+- **Unforced changes are told from forced ones.** Given how each line of two stretches fits, the
+  change between them is found unforced just when one's lines all fit the other's layout, and the
+  right one is named. Handing it the lines, and writing the mark and the count, are only tested.
 
 The proofs begin with a compiled layout and a single line. These are only tested:
 - That a layout string is compiled as its author meant: its literal text, which placeholders are the
-  same field, which bytes end each field, and which fields are names and lists. Also just which
-  other lines fit, such as one whose words don't make a name. Drawn layouts and lines are compared
-  with a separate model, which tries every way to cut a line.
+  same field, which bytes end each field, and which fields are names, lists, paths with spaces and
+  addresses before a port. Also just which other lines fit, such as one whose words don't make a
+  name. Drawn layouts and lines are compared with a separate model, which tries every way to cut a
+  line.
+- That Apache's line with an empty user isn't also a line with other values.
 - What each escape and each month's name stands for.
 - That the file is cut into lines, that both readings get each once and in order, and that what
   they make is saved. Also that a written line doesn't begin with a byte-order mark, and that the
   reason for a reject has no tab or line break.
-- Which fits are odd or loose, and the words and counts in `history.txt`.
+- Which fits are odd or loose, and the words and counts in `history.txt`, such as a zone left out.
 - Which of two equally good histories is chosen, and that the guesses are exactly the toss-ups. Both
   are compared with a model that tries every history, for three layouts and a few runs of up to 101
   lines each.

@@ -36,6 +36,27 @@ pub spec fn is_escaped(field: [u8], stops: Stops) -> Bool {
   not stops.has(field[0]) and is_escaped(field[1..], stops)
 }
 
+pub proof fn fewer_stops(field: [u8], stops: Stops, fewer: Stops) {
+  require every byte: u8 {
+    if fewer.has(byte) { stops.has(byte) }
+  }
+
+  claim if is_escaped(field, stops) { is_escaped(field, fewer) }
+
+  if field.size > 0 and is_escaped(field, stops) {
+    fewer_stops(field[if field[0] == '\\' { 2 } else { 1 }..], stops, fewer)
+  }
+}
+
+pub proof fn escaped_fields_join(first: [u8], second: [u8], stops: Stops) {
+  require is_escaped(first, stops), is_escaped(second, stops)
+  claim is_escaped(first + second, stops)
+
+  if first.size > 0 {
+    escaped_fields_join(first[if first[0] == '\\' { 2 } else { 1 }..], second, stops)
+  }
+}
+
 pub spec fn is_one_line(text: [u8]) -> Bool {
   every byte in text { byte != '\n' and byte != '\r' }
 }

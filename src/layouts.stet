@@ -76,6 +76,7 @@ pub spec fn Slot.is_stopped_by_what_follows(self, next: Slot?) -> Bool {
 pub spec fn Slot.has_clear_port(self, next: Slot?) -> Bool {
   port = next else return false
   @field.shape is :word
+    and @spacing is :unspaced
     and @after == ":"
     and port.field.shape is :number
     and (port.after.is_empty() or not address_bytes.has(port.after[0]))
@@ -101,10 +102,17 @@ pub spec fn has_clear_protocol(slots: [Slot], index: Int) -> Bool {
   last = if path.stops.at_query { index + 1 } else { index }
   protocol = slots.get(last + 1) else return false
   slots[last].after == " "
-    and (last == index or path.after.is_empty() and slots[last].is_attached)
+    and path.stops.separator == ' '
+    and path.stops.at_blank
+    and (last == index
+      or path.after.is_empty()
+        and slots[last].is_attached
+        and slots[last].stops.at_blank
+        and slots[last].spacing is :unspaced)
     and protocol.field.shape is :word
     and protocol.stops.at_blank
     and protocol.spacing is :unspaced
+    and not protocol.is_before_port
     and protocol.after.starts_with("\"")
 }
 
@@ -136,6 +144,11 @@ pub fn compile(name: Str, source: Str) -> Layout {
   }
 
   prove every at in 0..slots.size { slots[at].ends_clearly(slots.get(at + 1)) }
+  prove every at in 0..slots.size {
+    if slots[at].spacing is :path { has_clear_protocol(slots, at) }
+  } by {
+    pieces.protocol_is_clear(slots, at)
+  }
 
   Layout { name, lead: pieces.literals[0], slots }
 }
@@ -233,6 +246,7 @@ fn Pieces.slot(self, index: Int, is_quoted: Bool) -> Slot {
 }
 
 fn Pieces.spacing(self, index: Int, at_blank: Bool) -> Spacing {
+  if @fields[index].shape is not :text { return :unspaced }
   match @fields[index].key {
     "u" | "<u" if @is_before_bracket(index) => :name
     "i x-forwarded-for" | "<i x-forwarded-for" if at_blank => :list
@@ -243,9 +257,11 @@ fn Pieces.spacing(self, index: Int, at_blank: Bool) -> Spacing {
 // True for the %U in %U %H" and in %U%q %H".
 fn Pieces.is_path_before_protocol(self, index: Int) -> Bool {
   next = if @is_attached(index + 1) { index + 2 } else { index + 1 }
+  protocol = @fields.get(next) else return false
   @fields[index].code() == "U"
     and @literals[next] == " "
-    and @fields.get(next)?.code() == "H"
+    and protocol.shape is :word
+    and protocol.code() == "H"
     and @literals[next + 1].starts_with("\"")
 }
 
@@ -260,8 +276,13 @@ fn Pieces.is_before_bracket(self, index: Int) -> Bool {
 
 // True if a colon and a port follow an address, and what's after the port can't be a part of one.
 fn Pieces.is_before_port(self, index: Int) -> Bool {
-  if @literals[index + 1] != ":" or @fields[index].code() is not "h" | "a" | "A" { return false }
-  if @fields.get(index + 1)?.code() != "p" { return false }
+  address = @fields[index]
+  port = @fields.get(index + 1) else return false
+  if @literals[index + 1] != ":" or address.shape is not :word or port.shape is not :number {
+    return false
+  }
+
+  if address.code() is not "h" | "a" | "A" or port.code() != "p" { return false }
   next = @literals[index + 2].get(0) else return true
   not (next is ':' | '.' or next.is_letter() or next.is_digit())
 }

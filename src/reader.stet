@@ -2,6 +2,7 @@
 part proofs/reader
 
 import ./addresses
+import ./escapes
 import ./layouts { Layout, Quoting, Slot }
 import ./lines { are_well_logged, has_shape, have_shapes, is_well_escaped, line_of, logged }
 import ./spaces
@@ -45,6 +46,7 @@ pub fn read_line(layout: Layout, line: [u8]) -> Reading {
     }
   }
 
+  proof line_shows_its_quoting(layout, line)
   var reading = read_quoted(layout, line, :neither)
   if reading is :fits(_) or not may_have_quoted_user(layout, line) { return reading }
   for quoting in [Quoting.both, :last_user, :original_user] {

@@ -12,6 +12,9 @@ pub type Spacing =
 pub const request_stops = Stops { separator: '\t' }
 pub const word_stops = Stops { separator: ' ', at_blank: true }
 
+// What ends a path that may have spaces.
+pub fn with_spaces(stops: Stops) -> Stops { Stops { ..request_stops, at_query: stops.at_query } }
+
 // One or more escaped words with single spaces between them. None is a lone dash, and only the
 // first may begin with a [.
 pub spec fn is_name(text: [u8], stops: Stops) -> Bool {
@@ -41,16 +44,18 @@ pub spec fn is_list(text: [u8], stops: Stops) -> Bool {
 
 // A slash, and then escaped text that may have spaces anywhere.
 pub spec fn is_path(text: [u8], stops: Stops) -> Bool {
-  text.get(0) == '/' and is_escaped(text, Stops { ..request_stops, at_query: stops.at_query })
+  text.get(0) == '/' and is_escaped(text, with_spaces(stops))
 }
 
 // True if `text` begins with escaped text, and then has this space, one more word and a quote.
 pub spec fn is_last_space(text: [u8], space: Int) -> Bool {
   text.get(space) == ' '
     and is_escaped(text[..space], request_stops)
-    and any quote in space + 1..text.size {
-      text[quote] == '"' and is_escaped(text[space + 1..quote], word_stops)
-    }
+    and is_last_word(text[space + 1..])
+}
+
+pub spec fn is_last_word(text: [u8]) -> Bool {
+  any quote in 0..text.size { text[quote] == '"' and is_escaped(text[..quote], word_stops) }
 }
 
 // True if `text` begins with a value of this size, and goes on with what should end it.
@@ -66,12 +71,15 @@ pub spec fn is_whole(text: [u8], size: Int, stops: Stops, spacing: Spacing) -> B
     :list => is_stopped
       and stops.has(' ')
       and (is_list(value, stops) or size == text.size and is_escaped(value, stops))
-    :path => is_stopped and any space in size..text.size {
-      is_last_space(text, space)
-        and (space == size or stops.at_query and text[size] == '?')
-        and (is_escaped(value, stops)
-          or is_path(value, stops) and text[space + 1..].starts_with("HTTP/"))
-    }
+    :path => is_stopped
+      and stops.separator == ' '
+      and stops.at_blank
+      and any space in size..text.size {
+        is_last_space(text, space)
+          and (space == size or stops.at_query and text[size] == '?')
+          and (is_escaped(value, stops)
+            or is_path(value, stops) and text[space + 1..].starts_with("HTTP/"))
+      }
   }
 }
 
@@ -86,6 +94,23 @@ pub proof fn written_list_is_a_list(value: [u8], stops: Stops) {
   claim is_list(escaped(value, stops), stops)
 
   escapes.written_value_is_escaped(value, stops)
+}
+
+// `rest` is the line from the protocol on.
+pub proof fn request_has_whole_path(path: [u8], query: [u8], rest: [u8], stops: Stops) {
+  require stops.separator == ' ', stops.at_blank, is_last_word(rest)
+  require is_escaped(path, stops) or is_path(path, stops) and rest.starts_with("HTTP/")
+  require is_escaped(query, request_stops), query.size == 0 or stops.at_query and query[0] == '?'
+
+  spec text = path + query + " ".bytes + rest
+  claim is_whole(text, path.size, stops, :path)
+
+  escapes.fewer_stops(path, stops, request_stops)
+  escapes.fewer_stops(path, with_spaces(stops), request_stops)
+  escapes.escaped_fields_join(path, query, request_stops)
+  spec space = path.size + query.size
+  prove text[..space] == path + query and text[space + 1..] == rest and text[..path.size] == path
+  prove is_last_space(text, space)
 }
 
 // Returns the size of the value that `text` begins with.
@@ -154,8 +179,21 @@ fn list_size(text: [u8], stops: Stops) -> Size {
 }
 
 fn path_size(text: [u8], stops: Stops) -> Size {
+  claim result <= text.size
+  claim every size in 0..=text.size {
+    if is_whole(text, size, stops, :path) { result == size }
+  }
+
+  prove every size in 0..=text.size {
+    if stops.at_blank and is_escaped(text[..size], stops) {
+      is_escaped(text[..size], with_spaces(stops))
+    }
+  } by {
+    if stops.at_blank { escapes.fewer_stops(text[..size], stops, with_spaces(stops)) }
+  }
+
   space = space_before_protocol(text) else return field_size(text, stops)
-  field_size(text[..space], Stops { ..request_stops, at_query: stops.at_query })
+  field_size(text[..space], with_spaces(stops))
 }
 
 // `text` begins where a request's path would. Returns none unless that may have raw spaces.
@@ -172,10 +210,20 @@ fn last_space(text: [u8]) -> Size? {
     if is_last_space(text, space) { result == space }
   }
 
-  var found: Size? = none, end = field_size(text, word_stops)
-  while text.get(end) == ' ' {
-    found = end
-    end += 1 + field_size(text[end + 1..], word_stops)
+  var found: Size? = none, at = 0
+  while at < text.size and not request_stops.has(text[at]) {
+    invariant every space in 0..text.size {
+      if is_last_space(text, space) {
+        if at <= space {
+          is_escaped(text[at..space], request_stops)
+        } else {
+          found == space and is_last_word(text[at..])
+        }
+      }
+    }
+
+    if text[at] == ' ' { found = at }
+    at += if text[at] == '\\' and at + 1 < text.size { 2 } else { 1 }
   }
 
   found

@@ -95,7 +95,7 @@ pub proof fn field_keeps_its_value(
   }
 
   prove source.slots.find_where(slot => slot.field.key == new_field.key) == from
-  escapes.written_value_reads_back(unescaped(value), target.slots[to].stops)
+  spelled_text_reads_back(unescaped(value), target.slots[to])
 }
 
 // Adds the line to `out`, without a line ending. `values` are what the old layout read.

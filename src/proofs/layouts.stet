@@ -12,6 +12,8 @@ spec fn Pieces.describes(self, index: Int, slot: Slot) -> Bool {
     and slot.stops.at_query == @is_attached(index + 1)
     and (slot.stops.separator != ' ' or slot.stops.at_blank)
     and (slot.field.shape is not :query or slot.can_be_empty)
+    and (slot.field.shape is not :word or slot.stops.at_blank)
+    and (slot.field.shape is :text or slot.spacing is :unspaced)
     and match slot.spacing {
       :unspaced => true
       :name => @is_before_bracket(index)
@@ -30,5 +32,19 @@ spec fn Pieces.is_separator(self, index: Int, separator: u8) -> Bool {
     :query => separator == next and next != '?'
     :number | :status => not next.is_digit()
     :time(format) => not next.is_digit() and not format.may_begin_with_dash_and(next)
+  }
+}
+
+proof fn Pieces.protocol_is_clear(self, slots: [Slot], index: Int) {
+  require slots.size == @fields.size, 0 <= index < slots.size
+  require every at in 0..slots.size { @describes(at, slots[at]) }
+  claim if slots[index].spacing is :path { has_clear_protocol(slots, index) }
+
+  if slots[index].spacing is :path {
+    spec next = if @is_attached(index + 1) { index + 2 } else { index + 1 }
+    prove @describes(index, slots[index])
+    prove next < slots.size
+    prove @describes(next - 1, slots[next - 1])
+    prove @describes(next, slots[next])
   }
 }

@@ -56,7 +56,91 @@ proof fn value_is_delimited(layout: Layout, values: [[u8]], index: Int, quoting:
   if slot.field.shape is :word | :text | :query
       and (value.size > 0 or not slot.quotes_empty_value(quoting)) {
     if slot.spacing is :name { name_is_followed(layout, values, index, quoting) }
+    if slot.spacing is :path { path_is_whole(layout, values, index, quoting) }
+    if slot.is_before_port { address_is_whole(layout, values, index, quoting) }
   }
+}
+
+proof fn address_is_whole(layout: Layout, values: [[u8]], index: Int, quoting: Quoting) {
+  require are_well_logged(layout, values), 0 <= index < values.size
+
+  spec slot = layout.slots[index]
+  spec value = values[index]
+
+  require slot.is_before_port, logged(slot, value, quoting) == value
+
+  spec text = rest_of(layout, values, index, quoting)
+  claim addresses.is_whole(text, value.size, slot.stops)
+
+  prove slot.has_clear_port(layout.slots.get(index + 1))
+  spec port = values[index + 1]
+  spec port_slot = layout.slots[index + 1]
+  spec later = port_slot.after.bytes + rest_of(layout, values, index + 2, quoting)
+  prove port_slot.ends_clearly(layout.slots.get(index + 2))
+  prove has_shape(port, :number)
+  prove text == value + ":".bytes + port + later
+  prove later.size == 0 or not addresses.address_bytes.has(later[0])
+  spec end = value.size + 1 + if port == "-".bytes { 0 } else { port.size }
+  prove every at in value.size + 1..end { text[at].is_digit() }
+  prove end == text.size or not addresses.address_bytes.has(text[end])
+  prove is_well_escaped(slot, value, values[index + 1..])
+  prove text[..value.size] == value
+}
+
+proof fn path_is_whole(layout: Layout, values: [[u8]], index: Int, quoting: Quoting) {
+  require are_well_logged(layout, values), 0 <= index < values.size
+
+  spec slot = layout.slots[index]
+  spec path = values[index]
+
+  require slot.field.shape is :word | :text | :query, slot.spacing is :path
+  require not slot.is_before_port, logged(slot, path, quoting) == path
+
+  spec text = rest_of(layout, values, index, quoting)
+  claim spaces.is_whole(text, path.size, slot.stops, :path)
+
+  prove layouts.has_clear_protocol(layout.slots, index)
+  spec next = if slot.stops.at_query { index + 2 } else { index + 1 }
+  spec query = if slot.stops.at_query { values[index + 1] } else { [] }
+  spec rest = rest_of(layout, values, next, quoting)
+  if slot.stops.at_query { query_is_escaped(layout, values, index + 1) }
+  prove text == path + query + " ".bytes + rest
+  prove is_well_escaped(slot, path, values[index + 1..])
+  protocol_is_last_word(layout, values, next, quoting)
+  spaces.request_has_whole_path(path, query, rest, slot.stops)
+}
+
+proof fn query_is_escaped(layout: Layout, values: [[u8]], index: Int) {
+  require are_well_logged(layout, values), 0 <= index < values.size
+
+  spec slot = layout.slots[index]
+  spec query = values[index]
+
+  require slot.is_attached, slot.spacing is :unspaced, slot.stops.at_blank
+
+  claim escapes.is_escaped(query, spaces.request_stops), query.size == 0 or query[0] == '?'
+  claim slot.field.shape is :query and slot.can_be_empty
+
+  prove slot.ends_clearly(layout.slots.get(index + 1))
+  prove is_well_escaped(slot, query, values[index + 1..])
+  escapes.fewer_stops(query, slot.stops, spaces.request_stops)
+}
+
+proof fn protocol_is_last_word(layout: Layout, values: [[u8]], index: Int, quoting: Quoting) {
+  require are_well_logged(layout, values), 0 <= index < values.size
+
+  spec slot = layout.slots[index]
+  spec protocol = values[index]
+
+  require slot.field.shape is :word, slot.spacing is :unspaced, not slot.is_before_port
+  require slot.stops.at_blank, slot.after.starts_with("\"")
+
+  spec text = rest_of(layout, values, index, quoting)
+  claim spaces.is_last_word(text), text.starts_with(protocol)
+
+  prove is_well_escaped(slot, protocol, values[index + 1..])
+  escapes.fewer_stops(protocol, slot.stops, spaces.word_stops)
+  prove text[..protocol.size] == protocol and text[protocol.size] == '"'
 }
 
 proof fn name_is_followed(layout: Layout, values: [[u8]], index: Int, quoting: Quoting) {
@@ -120,5 +204,30 @@ proof fn next_value_is_delimited(
   } by {
     line_splits(layout, values, index, quoting)
     value_is_delimited(layout, values, index, quoting)
+  }
+}
+
+// A line that can't have quotes for an empty user is the same however it's quoted.
+proof fn quoting_changes_nothing(layout: Layout, values: [[u8]], quoting: Quoting) {
+  spec line = line_of(layout, values, quoting)
+  claim line == line_of(layout, values, :neither)
+    or (line.contains(`""`.bytes)
+      and any slot in layout.slots { slot.can_be_empty and slot.quotes_empty_value(:both) })
+
+  if 0 < values.size <= layout.slots.size {
+    quoting_changes_nothing(layout, values[..values.size - 1], quoting)
+  }
+}
+
+proof fn line_shows_its_quoting(layout: Layout, line: [u8]) {
+  claim every quoting: Quoting {
+    every values: [[u8]] {
+      if line == line_of(layout, values, quoting) and line != line_of(layout, values, :neither) {
+        line.contains(`""`.bytes)
+          and any slot in layout.slots { slot.can_be_empty and slot.quotes_empty_value(:both) }
+      }
+    }
+  } by {
+    quoting_changes_nothing(layout, values, quoting)
   }
 }

@@ -19,7 +19,7 @@ proof fn rewritten_line_is_well_logged(source: Layout, values: [[u8]], target: L
 spec fn is_writable(slot: Slot, value: [u8]) -> Bool {
   has_shape(value, slot.field.shape)
     and is_one_line(value)
-    and every later: [[u8]] { is_well_escaped(slot, value, later) }
+    and is_well_escaped(slot, value, ["-".bytes])  // It needs nothing of the values after it.
 }
 
 proof fn rewritten_value_is_writable(source: Layout, values: [[u8]], slot: Slot, next: Slot?) {
@@ -75,4 +75,11 @@ proof fn values_are_shorter_than_line(layout: Layout, values: [[u8]]) {
   if values.size > 0 {
     values_are_shorter_than_line(layout, values[..values.size - 1])
   }
+}
+
+proof fn spelled_text_reads_back(text: [u8], slot: Slot) {
+  claim unescaped(spelled(text, slot)) == text
+
+  escapes.written_value_reads_back(text, slot.stops)
+  if is_ipv6(text) { escapes.plain_field_is_its_value(text) }
 }
