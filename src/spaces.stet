@@ -106,11 +106,7 @@ pub proof fn request_has_whole_path(path: [u8], query: [u8], rest: [u8], stops: 
   claim is_whole(text, path.size, stops, :path)
 
   escapes.fewer_stops(path, stops, request_stops)
-  escapes.fewer_stops(path, with_spaces(stops), request_stops)
   escapes.escaped_fields_join(path, query, request_stops)
-  spec space = path.size + query.size
-  prove text[..space] == path + query and text[space + 1..] == rest and text[..path.size] == path
-  prove is_last_space(text, space)
 }
 
 // Returns the size of the value that `text` begins with.

@@ -94,7 +94,6 @@ pub proof fn field_keeps_its_value(
     }
   }
 
-  prove source.slots.find_where(slot => slot.field.key == new_field.key) == from
   spelled_text_reads_back(unescaped(value), target.slots[to])
 }
 

@@ -39,12 +39,4 @@ proof fn Pieces.protocol_is_clear(self, slots: [Slot], index: Int) {
   require slots.size == @fields.size, 0 <= index < slots.size
   require every at in 0..slots.size { @describes(at, slots[at]) }
   claim if slots[index].spacing is :path { has_clear_protocol(slots, index) }
-
-  if slots[index].spacing is :path {
-    spec next = if @is_attached(index + 1) { index + 2 } else { index + 1 }
-    prove @describes(index, slots[index])
-    prove next < slots.size
-    prove @describes(next - 1, slots[next - 1])
-    prove @describes(next, slots[next])
-  }
 }

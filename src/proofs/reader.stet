@@ -76,15 +76,9 @@ proof fn address_is_whole(layout: Layout, values: [[u8]], index: Int, quoting: Q
   spec port = values[index + 1]
   spec port_slot = layout.slots[index + 1]
   spec later = port_slot.after.bytes + rest_of(layout, values, index + 2, quoting)
-  prove port_slot.ends_clearly(layout.slots.get(index + 2))
-  prove has_shape(port, :number)
   prove text == value + ":".bytes + port + later
-  prove later.size == 0 or not addresses.address_bytes.has(later[0])
   spec end = value.size + 1 + if port == "-".bytes { 0 } else { port.size }
-  prove every at in value.size + 1..end { text[at].is_digit() }
   prove end == text.size or not addresses.address_bytes.has(text[end])
-  prove is_well_escaped(slot, value, values[index + 1..])
-  prove text[..value.size] == value
 }
 
 proof fn path_is_whole(layout: Layout, values: [[u8]], index: Int, quoting: Quoting) {
@@ -104,8 +98,6 @@ proof fn path_is_whole(layout: Layout, values: [[u8]], index: Int, quoting: Quot
   spec query = if slot.stops.at_query { values[index + 1] } else { [] }
   spec rest = rest_of(layout, values, next, quoting)
   if slot.stops.at_query { query_is_escaped(layout, values, index + 1) }
-  prove text == path + query + " ".bytes + rest
-  prove is_well_escaped(slot, path, values[index + 1..])
   protocol_is_last_word(layout, values, next, quoting)
   spaces.request_has_whole_path(path, query, rest, slot.stops)
 }
@@ -121,8 +113,6 @@ proof fn query_is_escaped(layout: Layout, values: [[u8]], index: Int) {
   claim escapes.is_escaped(query, spaces.request_stops), query.size == 0 or query[0] == '?'
   claim slot.field.shape is :query and slot.can_be_empty
 
-  prove slot.ends_clearly(layout.slots.get(index + 1))
-  prove is_well_escaped(slot, query, values[index + 1..])
   escapes.fewer_stops(query, slot.stops, spaces.request_stops)
 }
 
@@ -138,9 +128,7 @@ proof fn protocol_is_last_word(layout: Layout, values: [[u8]], index: Int, quoti
   spec text = rest_of(layout, values, index, quoting)
   claim spaces.is_last_word(text), text.starts_with(protocol)
 
-  prove is_well_escaped(slot, protocol, values[index + 1..])
   escapes.fewer_stops(protocol, slot.stops, spaces.word_stops)
-  prove text[..protocol.size] == protocol and text[protocol.size] == '"'
 }
 
 proof fn name_is_followed(layout: Layout, values: [[u8]], index: Int, quoting: Quoting) {
