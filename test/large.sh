@@ -56,6 +56,10 @@ for name in common swapped combined tabs vhost; do
 done > stretches
 grep '^line' years/history.txt | diff stretches -
 
+# Only swapped and combined fit each other's lines.
+echo "  unforced: lines $((2 * era + 1))-$((3 * era)) would also fit swapped" > marks
+grep '^  unforced' years/history.txt | diff marks -
+
 # What the program writes, it reads back unchanged.
 expect_exit 0 layouts years/uniform.log again --to combined
 cmp uniform again/uniform.log
@@ -82,3 +86,12 @@ expect_exit 1 spaced_layouts spaced_log spaced --to '%{X-Forwarded-For}i|%u|%t'
 { echo '::1|-|[-]'; words '::1, '; printf '::1|'; words 'Jo '; echo 'Li|[-]'; } |
   cmp - spaced/uniform.log
 [ "$(cut -f1 spaced/rejects.log)" = 3 ]
+
+# A path of two million words, four million bytes that turn out not to be an address, and a long
+# line that has to be read again for its empty user.
+printf '%s\n' 'LogFormat "%h:%p \"%u\" \"%m %U%q %H\"" split' > request_layouts
+request() { printf '::1:80 "%s" "GET /' "$1"; words "$2"; echo '?q HTTP/1.1"'; }
+{ request '""' 'a '; words '1:'; echo '80 "-" "GET / HTTP/1.1"'; } > request_log
+expect_exit 1 request_layouts request_log requests
+request '' 'a\\x20' | cmp - requests/uniform.log
+[ "$(cut -f1 requests/rejects.log)" = 2 ]
