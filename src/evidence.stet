@@ -30,13 +30,15 @@ pub fn read_all(declared: [Layout], line: [u8]) -> List<Reading> {
 
   // Every layout is tried, so a line that was well logged in any of them isn't rejected.
   claim every index in 0..declared.size {
-    every wanted: [[u8]] {
-      spec content = line_of(declared[index], wanted, :neither)
-      if are_well_logged(declared[index], wanted)
-          and is_one_line(content)
-          and not line.starts_with(byte_order_mark)
-          and (line == content or line == content + ['\r']) {
-        result[index] is :fits(values) and values == wanted
+    every quoting: Quoting {
+      every wanted: [[u8]] {
+        spec content = line_of(declared[index], wanted, quoting)
+        if are_well_logged(declared[index], wanted)
+            and is_one_line(content)
+            and not line.starts_with(byte_order_mark)
+            and (line == content or line == content + ['\r']) {
+          result[index] is :fits(values) and (quoting is not :neither or values == wanted)
+        }
       }
     }
   }
