@@ -1,7 +1,9 @@
 # Notes
 
 ## Open questions about the spec
-None.
+- With `--derive`, "`%{sec}t` comes before `%t`" never decides anything, since no field can be worked
+  out from both. Was `%{sec}t` meant to supply the zone of a `%t` that was logged without one? It
+  doesn't, because a logged field is never replaced.
 
 ## Rules that must always hold
 1. Every line of my log lands in the output or in the rejects, exactly once, and in order.
@@ -10,7 +12,8 @@ None.
    within README.md's limits: a name's spaces don't outweigh how the other values look, a time's own
    `[` doesn't always end a name, and an unquoted list can't end in a comma or have `, ` after it.
    Nor do the colons of an IPv6 address before a port, or the spaces of a path before `%H"`.
-3. A field that the old layout lacked is written as missing, and every other keeps its value.
+3. A field that the old layout lacked is written as missing, unless `--derive` works it out, and
+   every other keeps its value.
 4. A line is only read in a layout that it fits, and is only rejected if it fits none.
 5. The history has no change that the lines don't call for, and never passes off a toss-up as
    certain. Within README.md's limits, a torn line that fits a shorter layout calls for a change, and
@@ -18,6 +21,9 @@ None.
    Every unforced change is marked, and no other.
 6. My own files are never changed, and I get the whole result or none of it.
 7. Whatever the program writes, it reads back in that layout with the same values.
+8. A worked-out value agrees with its own line: a time is the same instant, rounded down, and a
+   joined request splits back into the same four values.
+9. `--derive` changes no logged value, no reject and no choice of layout.
 
 ## Other rules
 Layouts
@@ -82,3 +88,13 @@ Writing
   `zone left out of the output`. That goes by the layouts, even if every time there is missing.
 - A field that the output layout doesn't have is left out, and the history says so.
 - A run that's killed leaves `.partial-tree-of-OUT` beside OUT, until the next run removes it.
+
+Working out fields
+- Only the fields that the rules name take part, however they're spelled. `%<m`, `%<q`, `%<H`, `%>U`,
+  `%{c}a`, `%{c}h` and `%{msec_frac}t` are other fields, which give nothing and aren't worked out.
+- The layout decides which source is used. If that's `-`, a coarser one isn't tried. A source that's
+  an escaped dash, `\x2d`, is missing too.
+- A zone is hours and minutes, whatever its digits, so `+0090` is an hour and a half ahead.
+- A query that can't be worked out is written as nothing in `%U%q`, and is counted as missing.
+- A source that the output doesn't have is still listed as `left out of the output`, and the
+  history's `time:` line only gives logged times.
