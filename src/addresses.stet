@@ -16,6 +16,9 @@ pub fn is_valid_ipv6(text: [u8]) -> Bool {
   text.has(':') and text.skip(0, address_bytes) == text.size and addr.parse(text) is not none
 }
 
+// True for an IPv6 address, or four dotted numbers from 0 to 255 with no leading zeros.
+pub fn is_valid(text: [u8]) -> Bool { addr.parse(text) is not none }
+
 // True if `text` begins with a value of this size, and goes on with a colon and a port. The port
 // has no digits if it's missing.
 pub spec fn is_whole(text: [u8], size: Int, stops: Stops) -> Bool {

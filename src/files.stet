@@ -13,14 +13,20 @@ const max_spooled_in_memory = 1 << 24
 const folder_options = system.TreeOptions { max_total_bytes: Size.largest(), mode: 0o666 }
 
 // Reads standard input if there's no `log_path`.
-pub fn translate(declared: Declared, target: Layout, log_path: Path?, out: Path) -> Totals {
+pub fn translate(
+  declared: Declared,
+  target: Layout,
+  derives: Bool,
+  log_path: Path?,
+  out: Path,
+) -> Totals {
   log = open_to_read_twice(log_path)
   var totals = Totals {}
   file_trees.save_tree_with(out, folder_options, (edit folder) => log.fail_if_changed(() => {
     var survey = Survey(declared)
     for_each_line(log, line => survey.add(line))
 
-    totals = add_results(edit folder, log, Rewriter(survey, target))
+    totals = add_results(edit folder, log, Rewriter(survey, target, derives))
   }))
 
   totals

@@ -1,4 +1,4 @@
-// relayout LAYOUTS LOG OUT [--to LAYOUT]
+// relayout LAYOUTS LOG OUT [--to LAYOUT] [--derive]
 import cli
 import error
 import io
@@ -12,11 +12,12 @@ data Options {
   layouts: cli.File,
   log: cli.FileOrDash,
   out: cli.File,
-  to: Text?,  // the layout to write, as a name or a layout string (default: the last in LAYOUTS)
+  to: Text?,     // the layout to write, as a name or a layout string (default: the last in LAYOUTS)
+  derive: Bool,  // work out the fields that a line's layout lacks from those that it has
 }
 
 Options is cli.Cli {
-  layouts as "LAYOUTS", log as "LOG", out as "OUT", to as "--to LAYOUT"
+  layouts as "LAYOUTS", log as "LOG", out as "OUT", to as "--to LAYOUT", derive as "--derive"
 }
 
 const some_rejected: u8 = 1
@@ -37,7 +38,8 @@ fn main() -> u8 {
     return report(failed, "--to: {e.message}")
   }
 
-  totals = files.translate(declared, target, options.log.path(), options.out.path()) catch e {
+  (log, out) = (options.log.path(), options.out.path())
+  totals = files.translate(declared, target, options.derive, log, out) catch e {
     return report(failed, match e {
       io.Error(problem) => problem.unquoted()
       error.Error(problem) => "{options.out.text()}: {problem}"

@@ -525,3 +525,19 @@ test "the history says when a zone is left out of the output" with scenarios {
       `
   })
 }
+
+fn derive(formats: [Str], lines: Str, to: Str) -> CommandResult {
+  write_file("layouts", formats.join("\n"))
+  write_file("log", lines)
+  run_command("layouts log out --to '{to}' --derive")
+}
+
+test "--derive works out a field that the line's layout lacks" with scenarios {
+  with_tool(() => {
+    expect derive([`LogFormat "%h" client`], "192.0.2.1\na.example\n::1\n", to: "%a %h") == summary(
+      0,
+      "3 lines translated, 0 rejected, 0 changes of layout, 2 values worked out, 1 could not be",
+    )
+    expect read_file("out/uniform.log") == "192.0.2.1 192.0.2.1\n- a.example\n::1 ::1\n"
+  })
+}

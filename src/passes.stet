@@ -1,6 +1,7 @@
 // The two passes over a log. A line's layout can depend on one that's far below it, so the first
 // pass settles the history, and only the second writes anything.
 import ./declarations { Declared }
+import ./derivation { Tally }
 import ./escapes { is_one_line }
 import ./evidence
 import ./guesses { Finder }
@@ -40,12 +41,14 @@ pub fn Survey.add(edit self, line: [u8]) {
 pub type Rewriter {
   declared: Declared,
   target: ProofOnly<Layout>,
+  derives: Bool,
   translations: List<Translation>,
   eras: List<Era>,
   history: History,
   finder: Finder,
   line_count: Int = 0,
   reject_count: Int = 0,
+  tally: Tally = Tally {},
 }
   claim @translations.size == @declared.size
   claim every each in @translations { identical(each.target, @target) }
@@ -59,6 +62,7 @@ pub data Totals {
   changes: Int = 0,
   unforced: Int = 0,
   guesses: Int = 0,
+  derived: Tally? = none,  // This is none without --derive.
 }
 
 // What has been made and not yet saved.
@@ -73,14 +77,15 @@ pub fn Outputs.clear(edit self) {
 // The second pass was given a line that the first can't have seen.
 pub data LogChanged {}
 
-pub fn Rewriter.new(survey: Survey, target: Layout) -> Rewriter {
+pub fn Rewriter.new(survey: Survey, target: Layout, derives: Bool = false) -> Rewriter {
   claim identical(result.declared, survey.declared), identical(result.target, target)
   claim result.line_count == 0, result.reject_count == 0, result.eras == survey.search.eras()
 
   Rewriter {
     declared: survey.declared,
     target: proof_only(target),
-    translations: survey.declared.map(layout => Translation(layout, target)),
+    derives,
+    translations: survey.declared.map(layout => Translation(layout, target, derives)),
     eras: survey.search.eras(),
     history: History(survey.declared, target),
     finder: Finder(survey.declared.size),
@@ -137,8 +142,9 @@ pub fn Rewriter.add(edit self, line: [u8], edit outputs: Outputs) {
 
   layout = timeline.layout_at(@eras, @line_count)
   :fits(values) = readings[layout] else fail LogChanged {}
-  @translations[layout].write(values, edit outputs.uniform)
+  tally = @translations[layout].write(values, edit outputs.uniform)
   outputs.uniform.push('\n')
+  @tally.add(tally)
 
   time = reader.time_of(@declared[layout], values)
   fits = evidence.weigh(@declared, readings)
@@ -156,6 +162,7 @@ pub fn Rewriter.finish(edit self, edit outputs: Outputs) -> Totals {
     changes: @history.change_count,
     unforced: @history.unforced_count,
     guesses: found.size,
+    derived: if @derives { @tally } else { none },
   }
 
   @history.add_guesses(found, edit outputs.history)
@@ -167,5 +174,11 @@ pub fn Totals.summary(self) -> Text {
   "{@translated.with_noun("line", "lines")} translated, {@rejected.with_commas()} rejected, "
     + @changes.with_noun("change of layout", "changes of layout")
     + (if @unforced > 0 { ", {@unforced.with_commas()} unforced" } else { "" })
-    + if @guesses > 0 { ", {@guesses.with_noun("guess", "guesses")}" } else { "" }
+    + (if @guesses > 0 { ", {@guesses.with_noun("guess", "guesses")}" } else { "" })
+    + (@derived.map(tally => tally_summary(tally)) else "")
+}
+
+fn tally_summary(tally: Tally) -> Text {
+  ", {tally.worked_out.with_noun("value", "values")} worked out"
+    + if tally.missing > 0 { ", {tally.missing.with_commas()} could not be" } else { "" }
 }

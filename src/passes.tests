@@ -62,6 +62,16 @@ test "the summary counts unforced changes before guesses" {
     == "9 lines translated, 0 rejected, 2 changes of layout, 1 unforced, 3 guesses"
 }
 
+test "the summary ends with the values that were worked out, and then any that couldn't be" {
+  (tally, ending) = each(
+    (Tally {}, "0 values worked out"),
+    (Tally { worked_out: 1 }, "1 value worked out"),
+    (Tally { worked_out: 1200, missing: 3400 }, "1,200 values worked out, 3,400 could not be"),
+  )
+  expect Totals { translated: 9, guesses: 1, derived: tally }.summary()
+    == "9 lines translated, 0 rejected, 0 changes of layout, 1 guess, {ending}"
+}
+
 test "a reject has its number, what was wrong and the line itself" {
   expect rewritten(["a 7", "b ann x\r", ""])
     == ("a - 7\n", "2\tboth expects %b at byte 7\tb ann x\r\n3\tsize expects %h at byte 1\t\n")

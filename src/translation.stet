@@ -2,6 +2,7 @@
 part proofs/translation
 
 import ./addresses { is_ipv6 }
+import ./derivation { Rule, Tally }
 import ./escapes { escaped, is_one_line, unescaped }
 import ./layouts { Layout, Slot }
 import ./lines { are_well_logged, has_shape, have_shapes, is_well_escaped, line_of, logged }
@@ -11,11 +12,13 @@ import ./stamps { Stamp }
 
 const missing: [u8] = "-"
 
-// `sources` says where each of the target's fields is in the old layout, if it's there at all.
+// `sources` says where each of the target's fields is in the old layout, if it's there at all, and
+// `rules` says how to work out those that aren't.
 pub type Translation {
   pub readonly source: Layout,
   pub readonly target: Layout,
   sources: List<Int?>,
+  rules: List<Rule?>,
 }
   claim @sources.size == @target.slots.size
   claim every index in 0..@sources.size {
@@ -23,10 +26,19 @@ pub type Translation {
       == @source.slots.find_where(slot => slot.field.key == @target.slots[index].field.key)
   }
 
-pub fn Translation.new(source: Layout, target: Layout) -> Translation {
+pub fn Translation.new(source: Layout, target: Layout, derives: Bool = false) -> Translation {
   claim identical(result.source, source) and identical(result.target, target)
 
-  Translation { source, target, sources: target.slots.map(slot => source.find(slot.field)) }
+  Translation {
+    source,
+    target,
+    sources: target.slots.map(slot => source.find(slot.field)),
+    rules: target.slots.map(slot => if derives {
+      derivation.rule_for(source, slot.field)
+    } else {
+      none
+    }),
+  }
 }
 
 // The values that a line has once it's in the target layout.
@@ -98,7 +110,7 @@ pub proof fn field_keeps_its_value(
 }
 
 // Adds the line to `out`, without a line ending. `values` are what the old layout read.
-pub fn Translation.write(self, values: [[u8]], edit out: List<u8>) {
+pub fn Translation.write(self, values: [[u8]], edit out: List<u8>) -> Tally {
   require values.size == @source.slots.size
   proved require have_shapes(@source, values)
   spec new_values = rewritten(@source, values, @target)
@@ -109,18 +121,26 @@ pub fn Translation.write(self, values: [[u8]], edit out: List<u8>) {
   claim reader.read_line(@target, out[old out.size..]) is :fits(found) and found == new_values
 
   proof rewritten_line_is_well_logged(@source, values, @target)
+  var tally = Tally {}
   out.extend(@target.lead)
   for index, slot in @target.slots {
     invariant out == old out + line_of(@target, new_values[..index], :neither)
 
-    @write_field(index, values, edit out)
+    @write_field(index, values, edit out, edit tally)
     out.extend(slot.after)
   }
 
   proof values_are_shorter_than_line(@target, new_values)
+  tally
 }
 
-fn Translation.write_field(self, index: Size, values: [[u8]], edit out: List<u8>) {
+fn Translation.write_field(
+  self,
+  index: Size,
+  values: [[u8]],
+  edit out: List<u8>,
+  edit tally: Tally,
+) {
   require index < @target.slots.size, values.size == @source.slots.size
   proved require have_shapes(@source, values)
   spec wanted = @target.slots[index]
@@ -147,9 +167,29 @@ fn Translation.write_field(self, index: Size, values: [[u8]], edit out: List<u8>
   slot = @target.slots[index]
   if @sources[index] is some(old_index) and values[old_index] != missing {
     write_value(@source.slots[old_index], values[old_index], slot, edit out)
-  } else if not slot.is_attached {  // An attached dash would become a part of the path.
-    out.extend(missing)
+  } else if @rules[index] is some(rule) {
+    write_worked_out(rule.apply(values), slot, edit out, edit tally)
+  } else {
+    write_missing(slot, edit out)
   }
+}
+
+fn write_worked_out(found: [u8]?, slot: Slot, edit out: List<u8>, edit tally: Tally) {
+  value = found else {
+    tally.missing += 1
+    return write_missing(slot, edit out)
+  }
+
+  tally.worked_out += 1
+  match slot.field.shape {
+    :word | :text | :query => add_text(value, slot, edit out)
+    :number | :status | :time(_) => out.extend(value)
+  }
+}
+
+fn write_missing(slot: Slot, edit out: List<u8>) {
+  // An attached dash would become a part of the path.
+  if not slot.is_attached { out.extend(missing) }
 }
 
 fn write_value(old_slot: Slot, value: [u8], slot: Slot, edit out: List<u8>) {
@@ -171,9 +211,7 @@ fn write_value(old_slot: Slot, value: [u8], slot: Slot, edit out: List<u8>) {
 fn write_text(value: [u8], slot: Slot, edit out: List<u8>) {
   claim out == old out + logged(slot, spelled(unescaped(value), slot), :neither)
 
-  if value.is_empty() and not slot.can_be_empty {
-    out.extend(`""`)
-  } else if value.has('\\') {
+  if value.has('\\') {
     add_text(escapes.unescape(value), slot, edit out)
   } else {
     proof escapes.plain_field_is_its_value(value)
@@ -182,9 +220,11 @@ fn write_text(value: [u8], slot: Slot, edit out: List<u8>) {
 }
 
 fn add_text(text: [u8], slot: Slot, edit out: List<u8>) {
-  claim out == old out + spelled(text, slot)
+  claim out == old out + logged(slot, spelled(text, slot), :neither)
 
-  if slot.is_before_port and addresses.is_valid_ipv6(text) {
+  if text.is_empty() and not slot.can_be_empty {
+    out.extend(`""`)
+  } else if slot.is_before_port and addresses.is_valid_ipv6(text) {
     out.extend(text)
   } else {
     escapes.add_escaped(edit out, text, slot.stops)

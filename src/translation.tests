@@ -3,11 +3,11 @@ import ./layouts
 import ./reader
 import ./samples { combined, combined_line, common, common_line }
 
-fn translated(source: Str, target: Str, line: [u8]) -> Text {
+fn translated(source: Str, target: Str, line: [u8], derives: Bool = false) -> Text {
   old_layout = layouts.compile("old", source)
   :fits(values) = reader.read_line(old_layout, line) else panic("the line should fit")
   var out = List<u8>()
-  Translation(old_layout, layouts.compile("new", target)).write(values, edit out)
+  _ = Translation(old_layout, layouts.compile("new", target), derives).write(values, edit out)
   out.utf8_lossy()
 }
 
@@ -59,6 +59,12 @@ test "a colon is only written plain in an IPv6 address before a port" {
   expect translated("%h %p", "%h:%p", "1:2 80") == `1\x3a2:80`
   expect translated("%h %p", "%h:%p", "::1%lo 80") == `\x3a\x3a1%lo:80`
   expect translated("%h %p", "%h:%p.", "::1 80") == `\x3a\x3a1:80.`
+}
+
+test "a value that's worked out is written like any other" {
+  expect translated("%a", "%h:%p", "::1", derives: true) == "::1:-"
+  expect translated("%a", "%h|%a", "a|b", derives: true) == `a\x7cb|a\x7cb`
+  expect translated("%a", `%h "%a"`, `""`, derives: true) == `"" ""`
 }
 
 table Target | source: Str {
