@@ -1,4 +1,6 @@
 // Writes the history of a log's layouts, one stretch of lines at a time.
+import ./derivation
+import ./fields { Field }
 import ./guesses { Guess }
 import ./layouts { Layout }
 import ./scores { Fit }
@@ -12,6 +14,7 @@ type Stretch {
   last_line: Int = 0,
   line_count: Int = 0,
   ambiguous_count: Int = 0,
+  not_worked_out: Int = 0,
   times: (Stamp, Stamp)? = none,
   all_fit: List<Bool>,  // For each layout, whether every line fits it.
   log: ProofOnly<List<List<Fit>>> = proof_only([]),
@@ -23,7 +26,13 @@ spec fn every_line_fits(log: [[Fit]], layout: Int) -> Bool {
   every fits in log { (fits.get(layout) else :no) is not :no }
 }
 
-pub data Entry { line_number: Int, layout: Size, time: Stamp?, fits: [Fit] }
+pub data Entry {
+  line_number: Int,
+  layout: Size,
+  time: Stamp?,
+  fits: [Fit],
+  not_worked_out: Int = 0,
+}
 
 fn Stretch.add(edit self, entry: Entry) {
   require entry.fits.size == @all_fit.size
@@ -31,6 +40,7 @@ fn Stretch.add(edit self, entry: Entry) {
 
   @last_line = entry.line_number
   @line_count += 1
+  @not_worked_out += entry.not_worked_out
   if entry.fits.count(fit => fit is not :no) > 1 { @ambiguous_count += 1 }
   if entry.time is some(time) { @times = (@times.map(times => times.0) else time, time) }
   for layout, fit in entry.fits {
@@ -64,13 +74,16 @@ fn unforced_side(earlier: Stretch, later: Stretch) -> Side? {
 pub type History {
   declared: List<Layout>,
   target: Layout,
+  derives: Bool,
   previous: Stretch? = none,
   current: Stretch? = none,
   pub readonly change_count: Int = 0,
   pub readonly unforced_count: Int = 0,
 }
 
-pub fn History.new(declared: [Layout], target: Layout) -> History { History { declared, target } }
+pub fn History.new(declared: [Layout], target: Layout, derives: Bool = false) -> History {
+  History { declared, target, derives }
+}
 
 // Notes a translated line. If it begins a stretch, the one before is described in `out`.
 pub fn History.add(edit self, entry: Entry, edit out: Text) {
@@ -105,8 +118,8 @@ pub fn History.end_stretch(edit self, edit out: Text) {
       }
     }
 
-    add_fields(edit out, "fields added", layout, lacked_by: previous)
-    add_fields(edit out, "fields removed", previous, lacked_by: layout)
+    add_fields(edit out, "fields added", fields_of(layout, lacked_by: previous))
+    add_fields(edit out, "fields removed", fields_of(previous, lacked_by: layout))
     if not layout.slots.filter_map(slot => previous.find(slot.field)).is_sorted() {
       out.add("  fields reordered\n")
     }
@@ -121,11 +134,21 @@ pub fn History.end_stretch(edit self, edit out: Text) {
     out.add("  lines that also fit another layout: {stretch.ambiguous_count.with_commas()}\n")
   }
 
-  add_fields(edit out, "written as missing", @target, lacked_by: layout)
-  add_fields(edit out, "left out of the output", layout, lacked_by: @target)
+  lacked = fields_of(@target, lacked_by: layout)
+  add_fields(edit out, "worked out", lacked.filter(field => @works_out(layout, field)))
+  if stretch.not_worked_out > 0 {
+    out.add("  could not be worked out: {stretch.not_worked_out.with_commas()}\n")
+  }
+
+  add_fields(edit out, "written as missing", lacked.filter(field => not @works_out(layout, field)))
+  add_fields(edit out, "left out of the output", fields_of(layout, lacked_by: @target))
   if loses_zone(layout, @target) { out.add("  zone left out of the output\n") }
   out.add("\n")
   @previous = stretch
+}
+
+fn History.works_out(self, layout: Layout, field: Field) -> Bool {
+  @derives and derivation.rule_for(layout, field) is not none
 }
 
 pub fn History.add_guesses(self, guesses: [Guess], edit out: Text) {
@@ -149,9 +172,12 @@ fn add_unforced(edit out: Text, stretch: Stretch, would_fit: Layout) {
   out.add("  unforced: {lines} would also fit {would_fit.name}\n")
 }
 
-fn add_fields(edit out: Text, label: Str, layout: Layout, lacked_by: Layout) {
-  spellings =
-    layout.slots.filter(slot => lacked_by.find(slot.field) is none).map(slot => slot.field.spelling)
+fn fields_of(layout: Layout, lacked_by: Layout) -> List<Field> {
+  layout.slots.filter(slot => lacked_by.find(slot.field) is none).map(slot => slot.field)
+}
+
+fn add_fields(edit out: Text, label: Str, listed: [Field]) {
+  spellings = listed.map(field => field.spelling)
   if not spellings.is_empty() { out.add("  {label}: {spellings.join(" ")}\n") }
 }
 

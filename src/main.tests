@@ -541,3 +541,35 @@ test "--derive works out a field that the line's layout lacks" with scenarios {
     expect read_file("out/uniform.log") == "192.0.2.1 192.0.2.1\n- a.example\n::1 ::1\n"
   })
 }
+
+test "the history says what each stretch worked out, and how many values it couldn't"
+    with scenarios {
+  with_tool(() => {
+    formats = [`LogFormat "%h %>s" client`, `LogFormat "%a|%b" address`, `LogFormat "%b" size`]
+    _ = derive(formats, "a.example 200\n".repeat(1000) + "::1 200\n::1|5\n5\n", to: "%b %h %a")
+    expect read_file("out/history.txt") == `
+      lines 1-1001: client
+        lines translated: 1,001
+        worked out: %a
+        could not be worked out: 1,000
+        written as missing: %b
+        left out of the output: %>s
+
+      line 1002: address
+        changed from: client
+        fields added: %a %b
+        fields removed: %h %>s
+        lines translated: 1
+        worked out: %h
+
+      line 1003: size
+        changed from: address
+        fields removed: %a
+        lines translated: 1
+        written as missing: %h %a
+
+      1,003 lines translated, 0 rejected, 2 changes of layout, 2 values worked out, 1,000 could not be
+
+      `
+  })
+}

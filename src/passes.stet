@@ -87,7 +87,7 @@ pub fn Rewriter.new(survey: Survey, target: Layout, derives: Bool = false) -> Re
     derives,
     translations: survey.declared.map(layout => Translation(layout, target, derives)),
     eras: survey.search.eras(),
-    history: History(survey.declared, target),
+    history: History(survey.declared, target, derives),
     finder: Finder(survey.declared.size),
   }
 }
@@ -148,7 +148,8 @@ pub fn Rewriter.add(edit self, line: [u8], edit outputs: Outputs) {
 
   time = reader.time_of(@declared[layout], values)
   fits = evidence.weigh(@declared, readings)
-  @history.add(Entry { line_number: @line_count, layout, time, fits }, edit outputs.history)
+  entry = Entry { line_number: @line_count, layout, time, fits, not_worked_out: tally.missing }
+  @history.add(entry, edit outputs.history)
   @finder.add(@line_count, fits, layout)
 }
 
