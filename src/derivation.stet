@@ -3,11 +3,22 @@ import ./addresses
 import ./escapes
 import ./fields { Field }
 import ./layouts { Layout }
+import ./units { Ratio }
 
 // How to work out one field. Each `at` is a source's place in the old layout.
 pub type Rule =
   | client(at: Size)   // %h from %a
   | address(at: Size)  // %a from %h
+  | coarser(Count)     // a duration or a time from one in a finer unit
+
+// A logged number, and what to divide it by.
+pub data Count { at: Size, ratio: Ratio }
+
+// The keys of the times at which a request began and ended. Neither gives the other.
+table Event | sec: Str    | msec: Str    | usec: Str {
+  begin     | "t sec"     | "t msec"     | "t usec"
+  end       | "t end sec" | "t end msec" | "t end usec"
+}
 
 // How many values were worked out, and how many that had a rule came out missing.
 pub data Tally { worked_out: Int = 0, missing: Int = 0 }
@@ -24,8 +35,25 @@ pub fn rule_for(layout: Layout, field: Field) -> Rule? {
   match field.key {
     "h" => :client(try place(layout, "a"))
     "a" => :address(try place(layout, "h"))
-    else => none
+    "T ms" => :coarser(try count(layout, "D", :thousand))
+    "T" => :coarser(try finest(layout, micros: "D", millis: "T ms"))
+    else => time_rule(layout, field, :begin) else time_rule(layout, field, :end)
   }
+}
+
+fn time_rule(layout: Layout, field: Field, event: Event) -> Rule? {
+  if field.key == event.msec { return :coarser(try count(layout, event.usec, :thousand)) }
+  if field.key != event.sec { return none }
+  :coarser(try finest(layout, micros: event.usec, millis: event.msec))
+}
+
+// Finds the finer source for a number of seconds.
+fn finest(layout: Layout, micros: Str, millis: Str) -> Count? {
+  count(layout, micros, :million) else count(layout, millis, :thousand)
+}
+
+fn count(layout: Layout, key: Str, ratio: Ratio) -> Count? {
+  Count { at: try place(layout, key), ratio }
 }
 
 fn place(layout: Layout, key: Str) -> Size? {
@@ -40,7 +68,12 @@ pub fn Rule.apply(self, values: [[u8]]) -> List<u8>? {
       host = try text_of(values[at])
       if addresses.is_valid(host) { host } else { none }
     }
+    :coarser(source) => source.divide(values)
   }
+}
+
+fn Count.divide(self, values: [[u8]]) -> List<u8>? {
+  if values[@at] == "-" { none } else { units.divide(values[@at], @ratio) }
 }
 
 fn text_of(value: [u8]) -> List<u8>? {

@@ -37,3 +37,39 @@ test "a peer or a server isn't the client" {
   expect outcome(each(`%{c}a`, "%A", `%{X-Forwarded-For}i`), "::1", "%h") == "no rule"
   expect outcome("%h", "::1", each(`%{c}a`, `%{c}h`, "%A")) == "no rule"
 }
+
+// A quantity's placeholders, from the finest unit to the coarsest.
+const ladders: List<List<Text>> = [
+  ["%D", `%{ms}T`, "%T"],
+  [`%<{us}T`, `%>{ms}T`, `%{s}T`],
+  [`%{usec}t`, `%{begin:msec}t`, `%{sec}t`],
+  [`%{end:usec}t`, `%{end:msec}t`, `%{end:sec}t`],
+]
+
+fn any_ladder() -> List<Text> { ladders[each(0..ladders.size)] }
+
+test "a finer unit gives a coarser one, rounded down" {
+  units = any_ladder()
+  expect outcome(units[0], "01999999", units[1]) == "1999"
+  expect outcome(units[0], "01999999", units[2]) == "1"
+  expect outcome(units[1], "01999999", units[2]) == "1999"
+}
+
+test "a coarser unit never gives a finer one" {
+  units = any_ladder()
+  expect outcome("{units[1]} {units[2]}", "1000 1", units[0]) == "no rule"
+  expect outcome(units[2], "1", units[1]) == "no rule"
+}
+
+test "only the finest source is used, even if it's missing" {
+  units = any_ladder()
+  expect outcome("{units[1]} {units[0]}", "5000 7000000", units[2]) == "7"
+  expect outcome("{units[1]} {units[0]}", "5000 -", units[2]) == "missing"
+}
+
+test "a number gives nothing of another kind" {
+  expect outcome(`%{usec}t`, "1", each(`%{end:sec}t`, "%T", `%{msec_frac}t`)) == "no rule"
+  expect outcome(`%{end:usec}t %D`, "1 1", `%{sec}t`) == "no rule"
+  expect outcome(`%{sec}t %{msec_frac}t`, "1 001", `%{msec}t`) == "no rule"
+  expect outcome("%O", "792", "%b") == "no rule"
+}
