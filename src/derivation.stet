@@ -2,22 +2,26 @@
 import ./addresses
 import ./escapes
 import ./fields { Field }
+import ./instants
 import ./layouts { Layout }
+import ./stamps { Format }
 import ./units { Ratio }
 
 // How to work out one field. Each `at` is a source's place in the old layout.
 pub type Rule =
-  | client(at: Size)   // %h from %a
-  | address(at: Size)  // %a from %h
-  | coarser(Count)     // a duration or a time from one in a finer unit
+  | client(at: Size)           // %h from %a
+  | address(at: Size)          // %a from %h
+  | coarser(Count)             // a duration or a time from one in a finer unit
+  | clock(Count, Format)       // %t, in the new layout's format, from a number
+  | seconds(at: Size, Format)  // %{sec}t from %t, which is in this format
 
 // A logged number, and what to divide it by.
 pub data Count { at: Size, ratio: Ratio }
 
 // The keys of the times at which a request began and ended. Neither gives the other.
-table Event | sec: Str    | msec: Str    | usec: Str {
-  begin     | "t sec"     | "t msec"     | "t usec"
-  end       | "t end sec" | "t end msec" | "t end usec"
+table Event | time: Str | sec: Str    | msec: Str    | usec: Str {
+  begin     | "t"       | "t sec"     | "t msec"     | "t usec"
+  end       | "t end"   | "t end sec" | "t end msec" | "t end usec"
 }
 
 // How many values were worked out, and how many that had a rule came out missing.
@@ -43,8 +47,20 @@ pub fn rule_for(layout: Layout, field: Field) -> Rule? {
 
 fn time_rule(layout: Layout, field: Field, event: Event) -> Rule? {
   if field.key == event.msec { return :coarser(try count(layout, event.usec, :thousand)) }
+
+  finer = finest(layout, micros: event.usec, millis: event.msec)
+  if field.key == event.time and field.shape is :time(format) {
+    return :clock(try (finer else count(layout, event.sec, :one)), format)
+  }
+
   if field.key != event.sec { return none }
-  :coarser(try finest(layout, micros: event.usec, millis: event.msec))
+  if finer is some(source) { return :coarser(source) }
+  at = try place(layout, event.time)
+  if layout.slots[at].field.shape is :time(format) and format.has_zone() {
+    :seconds(at, format)
+  } else {
+    none
+  }
 }
 
 // Finds the finer source for a number of seconds.
@@ -69,6 +85,15 @@ pub fn Rule.apply(self, values: [[u8]]) -> List<u8>? {
       if addresses.is_valid(host) { host } else { none }
     }
     :coarser(source) => source.divide(values)
+    :clock(source, format) => {
+      var written = List<u8>()
+      format.write(try instants.stamp_at(try source.divide(values)), edit written)
+      written
+    }
+    :seconds(at, format) => {
+      (stamp, _) = try format.read(values[at])  // A dash isn't a time.
+      "{try instants.seconds_at(stamp)}".into_bytes()
+    }
   }
 }
 

@@ -73,3 +73,30 @@ test "a number gives nothing of another kind" {
   expect outcome(`%{sec}t %{msec_frac}t`, "1 001", `%{msec}t`) == "no rule"
   expect outcome("%O", "792", "%b") == "no rule"
 }
+
+test "any count since 1970 gives a time, in any format" {
+  (prefix, other) = each(("begin:", "end:"), ("end:", "begin:"))
+  (unit, digits) =
+    each(("sec", "1602363336"), ("msec", "1602363336999"), ("usec", "1602363336999999"))
+  source = "%\{{prefix}{unit}}t"
+  expect outcome(source, digits, "%\{{prefix}}t") == "10/Oct/2020:20:55:36 +0000"
+  expect outcome(source, digits, "%\{{prefix}%FT%TZ}t") == "2020-10-10T20:55:36Z"
+  expect outcome(source, each("-", digits + "000"), "%\{{prefix}}t") == "missing"
+  expect outcome(source, digits, "%\{{other}}t") == "no rule"
+}
+
+test "a time with a zone gives whole seconds, and nothing finer" {
+  time = "[10/Oct/2020:13:55:36 -0700]"
+  expect outcome("%t", time, `%{sec}t`) == "1602363336"
+  expect outcome(`%{end:%F %T%z}t`, "2020-10-10 13:55:36-0700", `%{end:sec}t`) == "1602363336"
+  expect outcome("%t", "[-]", `%{sec}t`) == "missing"
+  expect outcome("%t", time, each(`%{msec}t`, `%{usec}t`, `%{end:sec}t`)) == "no rule"
+  expect outcome(`%{%F %T}t`, "2020-10-10 13:55:36", `%{sec}t`) == "no rule"
+}
+
+test "a time comes from the finest source, and seconds from a number before a time" {
+  expect outcome(`%{sec}t %{msec}t`, "5 7000", `%{%F %T}t`) == "1970-01-01 00:00:07"
+  expect outcome(`%{sec}t %{usec}t`, "5 -", "%t") == "missing"
+  expect outcome(`%t %{msec}t`, "[10/Oct/2020:13:55:36 -0700] 7000", `%{sec}t`) == "7"
+  expect outcome(`%t %{msec}t`, "[10/Oct/2020:13:55:36 -0700] -", `%{sec}t`) == "missing"
+}

@@ -135,14 +135,20 @@ pub fn History.end_stretch(edit self, edit out: Text) {
   }
 
   lacked = fields_of(@target, lacked_by: layout)
-  add_fields(edit out, "worked out", lacked.filter(field => @works_out(layout, field)))
+  worked_out = lacked.filter(field => @works_out(layout, field))
+  add_fields(edit out, "worked out", worked_out)
   if stretch.not_worked_out > 0 {
     out.add("  could not be worked out: {stretch.not_worked_out.with_commas()}\n")
   }
 
   add_fields(edit out, "written as missing", lacked.filter(field => not @works_out(layout, field)))
   add_fields(edit out, "left out of the output", fields_of(layout, lacked_by: @target))
-  if loses_zone(layout, @target) { out.add("  zone left out of the output\n") }
+
+  // A time that's worked out is in UTC, so it always has a zone to lose.
+  if loses_zone(layout, @target) or worked_out.any(field => lacks_zone(field)) {
+    out.add("  zone left out of the output\n")
+  }
+
   out.add("\n")
   @previous = stretch
 }
@@ -187,7 +193,8 @@ fn loses_zone(source: Layout, target: Layout) -> Bool {
     slot => slot.field.shape is :time(format)
       and format.has_zone()
       and target.find(slot.field) is some(at)
-      and target.slots[at].field.shape is :time(new_format)
-      and not new_format.has_zone()
+      and lacks_zone(target.slots[at].field)
   )
 }
+
+fn lacks_zone(field: Field) -> Bool { field.shape is :time(format) and not format.has_zone() }

@@ -353,7 +353,8 @@ fn timed_layout(times: [TimeForm?]) -> Layout {
 test "no time loses its zone unless the entry's last line says so, once" {
   (old_times, new_times) = (any_times(), any_times())
   line = "a" + old_times.filter_map(form => form).map(form => "|{form.logged}").join("")
-  var rewriter = Rewriter(Survey([timed_layout(old_times)]), timed_layout(new_times))
+  derives = each(false, true)
+  var rewriter = Rewriter(Survey([timed_layout(old_times)]), timed_layout(new_times), derives)
   var outputs = Outputs {}
   rewriter.add(line, edit outputs)
   expect rewriter.finish(edit outputs).translated == 1
@@ -362,7 +363,8 @@ test "no time loses its zone unless the entry's last line says so, once" {
   loses_zone = [0, 1].any(index => {
     (some(old_form), some(_)) = (old_times[index], new_times[index]) else return false
     time = written[new_times[..=index].count(form => form is not none)]
-    old_form.logged.has('+') and time.has(':') and not time.has('+')
+    has_zone = old_form.logged.has('+') or old_form == :seconds  // Those count from 1970 in UTC.
+    has_zone and time.has(':') and not time.has('+')
   })
 
   expect outputs.history.contains("\n  zone left out of the output\n\n") == loses_zone

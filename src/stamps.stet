@@ -6,7 +6,7 @@ import ./escapes { is_one_line }
 
 type Second = Int where 0 <= it <= 60  // It may be a leap second.
 
-type Zone = [u8; 5] where it[0] is '+' | '-' and it[1..].all(byte => byte.is_digit())
+pub type Zone = [u8; 5] where it[0] is '+' | '-' and it[1..].all(byte => byte.is_digit())
 
 // A time as the server's clock showed it. It's never moved to another zone.
 pub data Stamp {
@@ -18,7 +18,7 @@ pub data Stamp {
 }
 
 // RFC 5322's way to say that a local time's zone isn't known.
-const unknown_zone: Zone = ['-', '0', '0', '0', '0']
+pub const unknown_zone: Zone = ['-', '0', '0', '0', '0']
 
 const month_names: [u8] = "JanFebMarAprMayJunJulAugSepOctNovDec"
 

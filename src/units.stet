@@ -3,6 +3,7 @@
 
 // How many of the finer unit make one of the coarser.
 pub table Ratio | zeros: Size {
+  one           | 0
   thousand      | 3
   million       | 6
 }
