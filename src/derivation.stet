@@ -4,11 +4,13 @@ import ./escapes
 import ./fields { Field }
 import ./instants
 import ./layouts { Layout }
+import ./requests { Part }
 import ./stamps { Format }
 import ./units { Ratio }
 
 // How to work out one field. Each `at` is a source's place in the old layout.
 pub type Rule =
+  | split(at: Size, Part)      // %m, %U, %q or %H from %r
   | client(at: Size)           // %h from %a
   | address(at: Size)          // %a from %h
   | coarser(Count)             // a duration or a time from one in a finer unit
@@ -37,6 +39,10 @@ pub fn rule_for(layout: Layout, field: Field) -> Rule? {
   if layout.find(field) is not none { return none }
 
   match field.key {
+    "m" => :split(try place(layout, "r"), :method)
+    "U" => :split(try place(layout, "r"), :path)
+    "q" => :split(try place(layout, "r"), :query)
+    "H" => :split(try place(layout, "r"), :protocol)
     "h" => :client(try place(layout, "a"))
     "a" => :address(try place(layout, "h"))
     "T ms" => :coarser(try count(layout, "D", :thousand))
@@ -79,6 +85,7 @@ fn place(layout: Layout, key: Str) -> Size? {
 // `values` are what the old layout read. The result isn't escaped, and is none if it's missing.
 pub fn Rule.apply(self, values: [[u8]]) -> List<u8>? {
   match self {
+    :split(at, part) => requests.split(try text_of(values[at]), part)
     :client(at) => text_of(values[at])
     :address(at) => {
       host = try text_of(values[at])

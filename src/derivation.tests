@@ -100,3 +100,14 @@ test "a time comes from the finest source, and seconds from a number before a ti
   expect outcome(`%t %{msec}t`, "[10/Oct/2020:13:55:36 -0700] 7000", `%{sec}t`) == "7"
   expect outcome(`%t %{msec}t`, "[10/Oct/2020:13:55:36 -0700] -", `%{sec}t`) == "missing"
 }
+
+test "a request is unescaped before it's split" {
+  (field, wanted) =
+    each(("%m", "GET"), ("%U", `/"A`), ("%<U", `/"A`), ("%q", `?\`), ("%H", "HTTP/2"))
+  expect outcome("%r", `GET\x20/\"\x2541\x3f\\\x20HTTP/2`, field) == wanted
+  expect outcome(`"%r"`, each(`"-"`, `"GET /a\x20b HTTP/2"`), field) == "missing"
+}
+
+test "a request says nothing of where it was redirected" {
+  expect outcome(`"%r"`, `"GET / HTTP/2"`, each("%>U", "%<q", "%f")) == "no rule"
+}

@@ -67,6 +67,13 @@ test "a value that's worked out is written like any other" {
   expect translated("%a", `%h "%a"`, `""`, derives: true) == `"" ""`
 }
 
+test "a decoded path can't shift the fields after it" {
+  line = `"GET /a%20%22%3f%0A%5C?b HTTP/2"`
+  expect translated(`"%r"`, `"%m %U%q %H"`, line, derives: true)
+    == `"GET /a\x20\"\x3f\n\\?b HTTP/2"`
+  expect translated(`"%r"`, "%U%q|%m", `"-"`, derives: true) == "-|-"
+}
+
 table Target | source: Str {
   spaces     | `%u %r %>s %{Referer}i`
   tabs       | `%{Referer}i\t%u\t%>s\t%r`
