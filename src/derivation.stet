@@ -8,13 +8,14 @@ import ./requests { Part }
 import ./stamps { Format }
 import ./units { Ratio }
 
-// How to work out one field. Each `at` is a source's place in the old layout.
+// How to work out one field. Each number is a source's place in the old layout.
 pub type Rule =
-  | split(at: Size, Part)      // %m, %U, %q or %H from %r
-  | client(at: Size)           // %h from %a
-  | address(at: Size)          // %a from %h
-  | coarser(Count)             // a duration or a time from one in a finer unit
-  | clock(Count, Format)       // %t, in the new layout's format, from a number
+  | split(at: Size, Part)  // %m, %U, %q or %H from %r
+  | join(method: Size, path: Size, query: Size, protocol: Size)  // %r from all four
+  | client(at: Size)  // %h from %a
+  | address(at: Size)  // %a from %h
+  | coarser(Count)  // a duration or a time from one in a finer unit
+  | clock(Count, Format)  // %t, in the new layout's format, from a number
   | seconds(at: Size, Format)  // %{sec}t from %t, which is in this format
 
 // A logged number, and what to divide it by.
@@ -43,6 +44,12 @@ pub fn rule_for(layout: Layout, field: Field) -> Rule? {
     "U" => :split(try place(layout, "r"), :path)
     "q" => :split(try place(layout, "r"), :query)
     "H" => :split(try place(layout, "r"), :protocol)
+    "r" => :join(
+      try place(layout, "m"),
+      try place(layout, "U"),
+      try place(layout, "q"),
+      try place(layout, "H"),
+    )
     "h" => :client(try place(layout, "a"))
     "a" => :address(try place(layout, "h"))
     "T ms" => :coarser(try count(layout, "D", :thousand))
@@ -86,6 +93,12 @@ fn place(layout: Layout, key: Str) -> Size? {
 pub fn Rule.apply(self, values: [[u8]]) -> List<u8>? {
   match self {
     :split(at, part) => requests.split(try text_of(values[at]), part)
+    :join(method, path, query, protocol) => requests.join(
+      try text_of(values[method]),
+      try text_of(values[path]),
+      try text_of(values[query]),
+      try text_of(values[protocol]),
+    )
     :client(at) => text_of(values[at])
     :address(at) => {
       host = try text_of(values[at])

@@ -111,3 +111,19 @@ test "a request is unescaped before it's split" {
 test "a request says nothing of where it was redirected" {
   expect outcome(`"%r"`, `"GET / HTTP/2"`, each("%>U", "%<q", "%f")) == "no rule"
 }
+
+test "a request is joined from its four parts, in any order, once they're unescaped" {
+  expect outcome("%H|%q|%U|%m", `HTTP/2|?\"%20|/a b\xc3|G\x45T`, "%r")
+    == `GET /a%20b%C3?"%20 HTTP/2`
+  expect outcome("%m %U%q %H", "GET / HTTP/2", "%r") == "GET / HTTP/2"
+}
+
+test "a request needs all four parts" {
+  at = each(0..4)
+  var placeholders: List<Text> = ["%m", "%U", "%q", "%H"]
+  var parts: List<Text> = ["GET", "/", "?a", "HTTP/2"]
+  parts[at] = "-"
+  expect outcome(placeholders.join(" "), parts.join(" "), "%r") == "missing"
+  placeholders[at] = "%u"
+  expect outcome(placeholders.join(" "), parts.join(" "), "%r") == "no rule"
+}

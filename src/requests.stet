@@ -1,4 +1,9 @@
-// Splits a request into the four values that Apache logs for it. Nothing here is escaped.
+// Splits a request into the four values that Apache logs for it, and joins them again. Nothing
+// here is escaped.
+
+// What a joined request's path has unencoded.
+const plain_in_path =
+  ascii_set_where(c => c.is_letter() or c.is_digit() or "/-._~!$&'()*+,;=:@".has(c))
 
 pub type Part = method | path | query | protocol
 
@@ -25,4 +30,11 @@ pub fn split(request: [u8], part: Part) -> List<u8>? {
     :query => words.target[query_start..]
     :protocol => words.protocol
   }
+}
+
+// Returns none unless the result is proper.
+pub fn join(method: [u8], path: [u8], query: [u8], protocol: [u8]) -> List<u8>? {
+  target = concat([path.percent_encode(plain_in_path), query])
+  request = concat([method, " ", target, " ", protocol])
+  if words_of(request) is none { none } else { request }
 }

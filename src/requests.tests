@@ -39,3 +39,32 @@ test "a request that isn't proper gives nothing" {
     )
   ) == "-|-|-|-"
 }
+
+test "a joined path has each byte encoded, apart from the plain ones" {
+  byte = u8(each(0..256))
+  plain = "ABCDEFGHIJKLMNOPQRSTUVWXYZabcdefghijklmnopqrstuvwxyz0123456789/-._~!$&'()*+,;=:@"
+  wanted = if plain.bytes.has(byte) { "{Char(byte)}" } else { "%{Int(byte).hex(2).upper_ascii()}" }
+  expect (try join("GET", ['/', byte], "?%zz\"", "HTTP/2")) == "GET /{wanted}?%zz\" HTTP/2"
+}
+
+test "parts that make no proper request aren't joined" {
+  expect join(each("", "1", "G T", "GET /a"), "/", "", "HTTP/2") is none
+  expect join("GET", each("", "a", "*", "http://a.example/"), "?b", "HTTP/2") is none
+  expect join("GET", "/", "?a b", "HTTP/2") is none
+  expect join("GET", "/", "", each("", "INCLUDED", "HTTP/2 a")) is none
+  expect (try join("OPTIONS", "*", "", "HTTP/2")) == "OPTIONS * HTTP/2"
+}
+
+test "a joined request splits back into the same four values" (tail: List<u8>, query: List<u8>?) {
+  path = concat(["/%41", tail])
+  whole_query: List<u8> = query.map(text => concat(["?", text.replace(" ", "+")])) else []
+  request = try join("GET", path, whole_query, "HTTP/2")
+  for (part, wanted) in [
+    (Part.method, "GET".bytes),
+    (Part.path, path),
+    (Part.query, whole_query),
+    (:protocol, "HTTP/2"),
+  ] {
+    expect (try split(request, part)) == wanted
+  }
+}
