@@ -95,3 +95,34 @@ request() { printf '::1:80 "%s" "GET /' "$1"; words "$2"; echo '?q HTTP/1.1"'; }
 expect_exit 1 request_layouts request_log requests
 request '' 'a\\x20' | cmp - requests/uniform.log
 [ "$(cut -f1 requests/rejects.log)" = 2 ]
+
+# A long log has its clients, times and requests worked out, and they give the same log back.
+split='%{sec}t %a %m %U %q %H'
+printf '%s\n' "LogFormat \"$split\" split" 'LogFormat "%h %t \"%r\"" whole' > derived_layouts
+awk -v era="$era" 'BEGIN {
+  for (n = 0; n < era; n++) {
+    host = "10.0." n % 251 "." n % 241
+    clock = sprintf("%02d:%02d:%02d", n % 86400 / 3600, n / 60 % 60, n % 60)
+    query = n % 3 ? "?id=" n : ""
+    print 1602288000 + n % 86400, host, "GET", "/100%/" n, query, "HTTP/1.1" > "split_log"
+    request = "GET /100%25/" n query " HTTP/1.1"
+    print host " [10/Oct/2020:" clock " +0000] \"" request "\"" > "whole_log"
+  }
+}'
+expect_exit 0 derived_layouts split_log joined --derive
+cmp whole_log joined/uniform.log
+expect_exit 0 derived_layouts whole_log parted --to split --derive
+cmp split_log parted/uniform.log
+
+# The same for a path of six million bytes and a time with two million leading zeros.
+huge() { printf '1602288000 ::1 GET /'; words 'a%b'; echo ' ? HTTP/2'; }
+{ words 0; huge; } > huge_log
+expect_exit 0 derived_layouts huge_log huge_joined --derive
+expect_exit 0 derived_layouts huge_joined/uniform.log huge_parted --to split --derive
+huge | cmp - huge_parted/uniform.log
+
+# A duration of two million digits.
+echo 'LogFormat "%D" micros' > duration_layouts
+{ words 7; echo 999999; } > duration_log
+expect_exit 0 duration_layouts duration_log durations --to '%T' --derive
+{ words 7; echo; } | cmp - durations/uniform.log
