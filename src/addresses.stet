@@ -17,7 +17,11 @@ pub fn is_valid_ipv6(text: [u8]) -> Bool {
 }
 
 // True for an IPv6 address, or four dotted numbers from 0 to 255 with no leading zeros.
-pub fn is_valid(text: [u8]) -> Bool { addr.parse(text) is not none }
+pub fn is_valid(text: [u8]) -> Bool {
+  claim result == (addr.parse_spec(text) is not none)
+
+  addr.parse(text) is not none
+}
 
 // True if `text` begins with a value of this size, and goes on with a colon and a port. The port
 // has no digits if it's missing.

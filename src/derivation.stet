@@ -1,9 +1,11 @@
 // Works out a field that a layout lacks from the values that it did log.
+import addr
 import ./addresses
-import ./escapes
-import ./fields { Field }
+import ./escapes { is_one_line, unescaped }
+import ./fields { Field, Kind }
 import ./instants
 import ./layouts { Layout }
+import ./lines { has_shape, have_shapes }
 import ./requests { Part }
 import ./stamps { Format }
 import ./units { Ratio }
@@ -35,8 +37,112 @@ pub fn Tally.add(edit self, other: Tally) {
   @missing += other.missing
 }
 
+// True if the rule's sources in this layout, and the field that it gives, are of the right kinds.
+pub spec fn Rule.suits(self, layout: Layout, field: Field) -> Bool {
+  kind = field.shape.kind()
+  match self {
+    :split(at, part) => holds(layout, at, :text)
+      and if part is :query { kind is :query } else { kind is :text }
+    :join(method, path, query, protocol) => kind is :text
+      and holds(layout, method, :text)
+      and holds(layout, path, :text)
+      and holds(layout, query, :query)
+      and holds(layout, protocol, :text)
+    :client(at) | :address(at) => kind is :text and holds(layout, at, :text)
+    :coarser(source) => kind is :number and holds(layout, source.at, :number)
+    :clock(source, format) => field.shape == :time(format) and holds(layout, source.at, :number)
+    :seconds(at, format) =>
+      kind is :number and at < layout.slots.size and layout.slots[at].field.shape == :time(format)
+  }
+}
+
+spec fn holds(layout: Layout, at: Size, kind: Kind) -> Bool {
+  at < layout.slots.size and layout.slots[at].field.shape.kind() == kind
+}
+
+// What the rule gives for a line's values, before it's escaped.
+pub spec fn Rule.value(self, values: [[u8]]) -> [u8]? {
+  match self {
+    :split(at, part) => requests.part_of(try text_at(values, at), part)
+    :join(method, path, query, protocol) => requests.joined(
+      try text_at(values, method),
+      try text_at(values, path),
+      try text_at(values, query),
+      try text_at(values, protocol),
+    )
+    :client(at) => text_at(values, at)
+    :address(at) => {
+      host = try text_at(values, at)
+      if addr.parse_spec(host) is none { none } else { host }
+    }
+    :coarser(source) => decimal(try source.quotient(values))
+    :clock(source, format) => format.spelled(try instants.in_utc(try source.quotient(values)))
+    :seconds(at, format) => decimal(try instants.since_1970(try format.time_in(try values.get(at))))
+  }
+}
+
+spec fn text_at(values: [[u8]], at: Size) -> [u8]? {
+  text = unescaped(try values.get(at))
+  if text == "-".bytes { none } else { text }
+}
+
+spec fn Count.quotient(self, values: [[u8]]) -> Int? {
+  digits = try values.get(@at)
+  if digits == "-".bytes { none } else { value_of_digits(digits, 10) / @ratio.divisor }
+}
+
+// What's worked out is a value that its field could have held.
+pub proof fn value_has_its_shape(rule: Rule, layout: Layout, values: [[u8]], field: Field) {
+  require rule.suits(layout, field)
+  claim if rule.value(values) is some(value) {
+    match field.shape {
+      :word | :text => true
+      :query => value.size == 0 or value[0] == '?'
+      :number | :status | :time(_) =>
+        value.size > 0 and has_shape(value, field.shape) and is_one_line(value)
+    }
+  }
+
+  if rule is :clock(source, format)
+      and source.quotient(values) is some(seconds)
+      and instants.in_utc(seconds) is some(stamp) {
+    format.spelling_is_clear(stamp)
+  }
+}
+
+// A request that's worked out splits back into the four values that its line logged.
+pub proof fn request_agrees_with_its_line(
+  rule: Rule,
+  layout: Layout,
+  values: [[u8]],
+  field: Field,
+) {
+  require rule.suits(layout, field), have_shapes(layout, values)
+  claim if rule is :join(method, path, query, protocol) and rule.value(values) is some(request) {
+    requests.part_of(request, :method) == some(unescaped(values[method]))
+      and requests.part_of(request, :path) == some(unescaped(values[path]))
+      and requests.part_of(request, :query) == some(unescaped(values[query]))
+      and requests.part_of(request, :protocol) == some(unescaped(values[protocol]))
+  }
+
+  if rule is :join(method, path, query, protocol) and rule.value(values) is not none {
+    requests.joined_request_splits_back(
+      unescaped(values[method]),
+      unescaped(values[path]),
+      unescaped(values[query]),
+      unescaped(values[protocol]),
+    )
+  }
+}
+
 // Returns none if the layout can't give this field, or logs it itself.
 pub fn rule_for(layout: Layout, field: Field) -> Rule? {
+  claim never panics
+  claim terminates
+  claim if result is some(rule) {
+    rule.suits(layout, field) and every slot in layout.slots { slot.field.key != field.key }
+  }
+
   if layout.find(field) is not none { return none }
 
   match field.key {
@@ -89,8 +195,23 @@ fn place(layout: Layout, key: Str) -> Size? {
   layout.slots.find_where(slot => slot.field.key == key)
 }
 
+// True if each number that the rule divides is one, or is missing.
+pub spec fn Rule.can_read(self, values: [[u8]]) -> Bool {
+  match self {
+    :coarser(source) | :clock(source, _) => source.can_read(values)
+    else => true
+  }
+}
+
+spec fn Count.can_read(self, values: [[u8]]) -> Bool {
+  values.get(@at) is some(value) and has_shape(value, :number)
+}
+
 // `values` are what the old layout read. The result isn't escaped, and is none if it's missing.
 pub fn Rule.apply(self, values: [[u8]]) -> List<u8>? {
+  proved require @can_read(values)
+  claim result == @value(values)
+
   match self {
     :split(at, part) => requests.split(try text_of(values[at]), part)
     :join(method, path, query, protocol) => requests.join(
@@ -107,6 +228,7 @@ pub fn Rule.apply(self, values: [[u8]]) -> List<u8>? {
     :coarser(source) => source.divide(values)
     :clock(source, format) => {
       var written = List<u8>()
+      proof decimal_back(source.quotient(values) else 0)
       format.write(try instants.stamp_at(try source.divide(values)), edit written)
       written
     }
@@ -118,6 +240,13 @@ pub fn Rule.apply(self, values: [[u8]]) -> List<u8>? {
 }
 
 fn Count.divide(self, values: [[u8]]) -> List<u8>? {
+  proved require @can_read(values)
+  claim if @quotient(values) is some(number) {
+    result == some(decimal(number))
+  } else {
+    result is none
+  }
+
   if values[@at] == "-" { none } else { units.divide(values[@at], @ratio) }
 }
 

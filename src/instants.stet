@@ -1,13 +1,52 @@
 // Converts between a time on a clock and the seconds since 1970.
 import time
 import ./stamps { Stamp, Zone }
+import ./units { are_digits }
 
 const utc: Zone = ['+', '0', '0', '0', '0']
 const seconds_per_day = 86_400
 const end_of_9999 = 253_402_300_799
 
+// The seconds from the start of 1970 in UTC to this time.
+pub spec fn instant(stamp: Stamp) -> Int {
+  ahead = (digit_of(stamp.zone[1]) * 10 + digit_of(stamp.zone[2])) * 3600
+    + (digit_of(stamp.zone[3]) * 10 + digit_of(stamp.zone[4])) * 60
+  clock = ((time.epoch_day(stamp.date) * 24 + stamp.hour) * 60 + stamp.minute) * 60 + stamp.second
+  if stamp.zone[0] == '+' { clock - ahead } else { clock + ahead }
+}
+
+pub spec fn in_utc(seconds: Int) -> Stamp? {
+  // It's the same instant, and there's one for every second from 1970 to the end of 9999.
+  claim if result is some(stamp) {
+    instant(stamp) == seconds and stamp.zone[..] == "+0000".bytes
+  }
+
+  claim every date: time.Date {
+    if 0 <= seconds < (time.epoch_day(date) + 1) * 86_400 { result is not none }
+  } by {
+    time.epoch_day_round_trip(date)
+  }
+
+  if not 0 <= seconds <= end_of_9999 { return none }
+  proof time.date_round_trip_from_day(seconds / 86_400)
+  Stamp {
+    date: time.date_of_epoch_day(seconds / 86_400),
+    hour: seconds / 3600 % 24,
+    minute: seconds / 60 % 60,
+    second: seconds % 60,
+    zone: utc,
+  }
+}
+
+pub spec fn since_1970(stamp: Stamp) -> Int? {
+  if stamp.zone[..] == "-0000".bytes or instant(stamp) < 0 { none } else { instant(stamp) }
+}
+
 // Returns the time in UTC, or none if that's after the year 9999.
 pub fn stamp_at(digits: [u8]) -> Stamp? {
+  proved require digits.size > 0, are_digits(digits)
+  claim result == in_utc(value_of_digits(digits, 10))
+
   seconds = try digits.parse_digits(10)
   if seconds > end_of_9999 { return none }
   Stamp {
@@ -21,6 +60,8 @@ pub fn stamp_at(digits: [u8]) -> Stamp? {
 
 // Returns none if the zone is unknown, or the instant is before 1970.
 pub fn seconds_at(stamp: Stamp) -> Int? {
+  claim result == since_1970(stamp)
+
   if stamp.zone == stamps.unknown_zone { return none }
   minutes = stamp.hour * 60 + stamp.minute - minutes_ahead(stamp.zone)
   seconds = stamp.date.day_number() * seconds_per_day + minutes * 60 + stamp.second

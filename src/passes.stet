@@ -51,7 +51,7 @@ pub type Rewriter {
   tally: Tally = Tally {},
 }
   claim @translations.size == @declared.size
-  claim every each in @translations { identical(each.target, @target) }
+  claim every each in @translations { identical(each.target, @target) and each.derives == @derives }
   claim every index in 0..@declared.size {
     identical(@translations[index].source, @declared[index])
   }
@@ -79,6 +79,7 @@ pub data LogChanged {}
 
 pub fn Rewriter.new(survey: Survey, target: Layout, derives: Bool = false) -> Rewriter {
   claim identical(result.declared, survey.declared), identical(result.target, target)
+  claim result.derives == derives
   claim result.line_count == 0, result.reject_count == 0, result.eras == survey.search.eras()
 
   Rewriter {
@@ -99,6 +100,7 @@ pub fn Rewriter.add(edit self, line: [u8], edit outputs: Outputs) {
   spec number = old @line_count + 1
   claim @line_count == number, @reject_count == old @reject_count + if is_readable { 0 } else { 1 }
   claim identical(@declared, old @declared), identical(@target, old @target), @eras == old @eras
+  claim @derives == old @derives
 
   // A line that fits no layout goes to the rejects alone, once and byte for byte.
   claim if not is_readable {
@@ -122,7 +124,7 @@ pub fn Rewriter.add(edit self, line: [u8], edit outputs: Outputs) {
       and is_one_line(added)
       and all_readings[chosen] is :fits(values)
       and reader.read_line(@target, added) is :fits(new_values)
-      and new_values == translation.rewritten(@declared[chosen], values, @target)
+      and new_values == translation.rewritten(@declared[chosen], values, @target, @derives)
   }
 
   // It only fails if the history has the line in a layout that it doesn't fit, and adds nothing.

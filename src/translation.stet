@@ -17,6 +17,7 @@ const missing: [u8] = "-"
 pub type Translation {
   pub readonly source: Layout,
   pub readonly target: Layout,
+  pub readonly derives: Bool,
   sources: List<Int?>,
   rules: List<Rule?>,
 }
@@ -25,13 +26,19 @@ pub type Translation {
     @sources[index]
       == @source.slots.find_where(slot => slot.field.key == @target.slots[index].field.key)
   }
+  claim @rules.size == @target.slots.size
+  claim every index in 0..@rules.size {
+    @rules[index] == rule_of(@source, @target.slots[index], @derives)
+  }
 
 pub fn Translation.new(source: Layout, target: Layout, derives: Bool = false) -> Translation {
   claim identical(result.source, source) and identical(result.target, target)
+  claim result.derives == derives
 
   Translation {
     source,
     target,
+    derives,
     sources: target.slots.map(slot => source.find(slot.field)),
     rules: target.slots.map(slot => if derives {
       derivation.rule_for(source, slot.field)
@@ -42,20 +49,30 @@ pub fn Translation.new(source: Layout, target: Layout, derives: Bool = false) ->
 }
 
 // The values that a line has once it's in the target layout.
-pub spec fn rewritten(source: Layout, values: [[u8]], target: Layout) -> [[u8]] {
-  target.slots.map(slot => rewritten_value(source, values, slot))
+pub spec fn rewritten(source: Layout, values: [[u8]], target: Layout, derives: Bool) -> [[u8]] {
+  target.slots.map(slot => rewritten_value(source, values, slot, derives))
 }
 
-pub spec fn rewritten_value(source: Layout, values: [[u8]], slot: Slot) -> [u8] {
+pub spec fn rewritten_value(source: Layout, values: [[u8]], slot: Slot, derives: Bool) -> [u8] {
   if source.slots.find_where(old_slot => old_slot.field.key == slot.field.key) is some(at)
       and values.get(at) is some(value)
       and value != "-".bytes {
     converted(source.slots[at], value, slot)
+  } else if worked_out(source, values, slot, derives) is some(value) {
+    if slot.field.shape is :word | :text | :query { spelled(value, slot) } else { value }
   } else if slot.is_attached {
     []
   } else {
     "-".bytes
   }
+}
+
+pub spec fn rule_of(source: Layout, slot: Slot, derives: Bool) -> Rule? {
+  if derives { derivation.rule_for(source, slot.field) } else { none }
+}
+
+pub spec fn worked_out(source: Layout, values: [[u8]], slot: Slot, derives: Bool) -> [u8]? {
+  (try rule_of(source, slot, derives)).value(values)
 }
 
 pub spec fn converted(old_slot: Slot, value: [u8], slot: Slot) -> [u8] {
@@ -76,10 +93,12 @@ pub spec fn spelled(text: [u8], slot: Slot) -> [u8] {
 }
 
 // A field that both layouts have keeps its value, wherever it moves to and however it's spelled.
+// That's so with or without --derive.
 pub proof fn field_keeps_its_value(
   source: Layout,
   values: [[u8]],
   target: Layout,
+  derives: Bool,
   from: Size,
   to: Size,
 ) {
@@ -88,7 +107,7 @@ pub proof fn field_keeps_its_value(
   spec old_field = source.slots[from].field
   spec new_field = target.slots[to].field
   spec value = values[from]
-  spec new_value = rewritten(source, values, target)[to]
+  spec new_value = rewritten(source, values, target, derives)[to]
 
   require old_field.key == new_field.key
 
@@ -109,18 +128,32 @@ pub proof fn field_keeps_its_value(
   spelled_text_reads_back(unescaped(value), target.slots[to])
 }
 
+// A value that's worked out reaches its own field unchanged.
+pub proof fn worked_out_value_is_kept(source: Layout, values: [[u8]], target: Layout, to: Size) {
+  require to < target.slots.size
+
+  spec slot = target.slots[to]
+  spec new_value = rewritten(source, values, target, true)[to]
+  claim if worked_out(source, values, slot, true) is some(value) {
+    value
+      == if slot.field.shape is :word | :text | :query { unescaped(new_value) } else { new_value }
+  }
+
+  if worked_out(source, values, slot, true) is some(value) { spelled_text_reads_back(value, slot) }
+}
+
 // Adds the line to `out`, without a line ending. `values` are what the old layout read.
 pub fn Translation.write(self, values: [[u8]], edit out: List<u8>) -> Tally {
   require values.size == @source.slots.size
   proved require have_shapes(@source, values)
-  spec new_values = rewritten(@source, values, @target)
+  spec new_values = rewritten(@source, values, @target, @derives)
   claim out == old out + line_of(@target, new_values, :neither)
 
   // What's written is one line, and it reads back with the same values.
   claim is_one_line(out[old out.size..])
   claim reader.read_line(@target, out[old out.size..]) is :fits(found) and found == new_values
 
-  proof rewritten_line_is_well_logged(@source, values, @target)
+  proof rewritten_line_is_well_logged(@source, values, @target, @derives)
   var tally = Tally {}
   out.extend(@target.lead)
   for index, slot in @target.slots {
@@ -144,10 +177,12 @@ fn Translation.write_field(
   require index < @target.slots.size, values.size == @source.slots.size
   proved require have_shapes(@source, values)
   spec wanted = @target.slots[index]
-  claim out == old out + logged(wanted, rewritten_value(@source, values, wanted), :neither)
+  claim out
+    == old out + logged(wanted, rewritten_value(@source, values, wanted, @derives), :neither)
 
-  // A field that the old layout lacked is written as missing.
-  claim if @source.slots.all(old_slot => old_slot.field.key != wanted.field.key) {
+  // A field that the old layout lacked is written as missing, unless it's worked out.
+  claim if @source.slots.all(old_slot => old_slot.field.key != wanted.field.key)
+      and (not @derives or worked_out(@source, values, wanted, true) is none) {
     out == if wanted.is_attached { old out } else { old out + "-".bytes }
   }
 

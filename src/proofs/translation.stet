@@ -1,16 +1,27 @@
 // Why a rewritten line is one that a server could have logged in the target layout.
 part of translation
 
-proof fn rewritten_line_is_well_logged(source: Layout, values: [[u8]], target: Layout) {
+proof fn rewritten_line_is_well_logged(
+  source: Layout,
+  values: [[u8]],
+  target: Layout,
+  derives: Bool,
+) {
   require have_shapes(source, values), every value in values { value.size <= 1 << 48 }
 
-  spec new_values = rewritten(source, values, target)
+  spec new_values = rewritten(source, values, target, derives)
   claim are_well_logged(target, new_values), is_one_line(line_of(target, new_values, :neither))
 
   prove every index in 0..target.slots.size {
     is_writable(target.slots[index], new_values[index])
   } by {
-    rewritten_value_is_writable(source, values, target.slots[index], target.slots.get(index + 1))
+    rewritten_value_is_writable(
+      source,
+      values,
+      target.slots[index],
+      target.slots.get(index + 1),
+      derives,
+    )
   }
 
   line_is_one_line(target, new_values)
@@ -22,31 +33,39 @@ spec fn is_writable(slot: Slot, value: [u8]) -> Bool {
     and is_well_escaped(slot, value, ["-".bytes])  // It needs nothing of the values after it.
 }
 
-proof fn rewritten_value_is_writable(source: Layout, values: [[u8]], slot: Slot, next: Slot?) {
+proof fn rewritten_value_is_writable(
+  source: Layout,
+  values: [[u8]],
+  slot: Slot,
+  next: Slot?,
+  derives: Bool,
+) {
   require have_shapes(source, values),
     every value in values { value.size <= 1 << 48 },
     slot.ends_clearly(next)
-  claim is_writable(slot, rewritten_value(source, values, slot))
+  claim is_writable(slot, rewritten_value(source, values, slot, derives))
 
   if source.slots.find_where(old_slot => old_slot.field.key == slot.field.key) is some(at)
       and values[at] != "-".bytes {
     spec old_slot = source.slots[at]
     match slot.field.shape {
-      :word | :text | :query => text_is_writable(values[at], slot, next)
+      :word | :text | :query => text_is_writable(unescaped(values[at]), slot, next)
       :number | :status => {}
       :time(_) => time_is_writable(old_slot, values[at], slot)
     }
+  } else if rule_of(source, slot, derives) is some(rule) and rule.value(values) is some(value) {
+    derivation.value_has_its_shape(rule, source, values, slot.field)
+    if slot.field.shape is :word | :text | :query { text_is_writable(value, slot, next) }
   }
 }
 
-proof fn text_is_writable(value: [u8], slot: Slot, next: Slot?) {
+proof fn text_is_writable(plain: [u8], slot: Slot, next: Slot?) {
   require slot.ends_clearly(next), slot.field.shape is :word | :text | :query
-  require slot.field.shape is not :query or value.size == 0 or value[0] == '?'
-  claim is_writable(slot, spelled(unescaped(value), slot))
+  require slot.field.shape is not :query or plain.size == 0 or plain[0] == '?'
+  claim is_writable(slot, spelled(plain, slot))
 
-  spec plain = unescaped(value)
   escapes.written_value_is_escaped(plain, slot.stops)
-  if slot.field.shape is :query and value.size > 0 {
+  if slot.field.shape is :query and plain.size > 0 {
     escapes.question_mark_is_kept(plain, slot.stops)
   }
 }
