@@ -51,8 +51,6 @@ pub proof fn joined_request_splits_back(method: [u8], path: [u8], query: [u8], p
   spec encoded = path.percent_encoded(plain_in_path, false)
   lenient_decoding_agrees(encoded)
   prove not encoded.has('?')
-  prove ((encoded + query).find('?') else (encoded + query).size) == encoded.size
-  spaces_are_found(method, encoded + query, protocol)
 }
 
 data Words { method: [u8], target: [u8], protocol: [u8] }
@@ -80,7 +78,6 @@ pub fn split(request: [u8], part: Part) -> List<u8>? {
   claim result == part_of(request, part)
 
   words = try words_of(request)
-  proof spaces_are_found(words.method, words.target, words.protocol)
   query_start = words.target.find_or_end('?')
   match part {
     :method => words.method
@@ -96,7 +93,6 @@ pub fn join(method: [u8], path: [u8], query: [u8], protocol: [u8]) -> List<u8>? 
 
   target = concat([path.percent_encode(plain_in_path), query])
   request = concat([method, " ", target, " ", protocol])
-  proof spaces_are_found(method, target, protocol)
   proof only_proper_words_split(method, target, protocol)
   if words_of(request) is none { none } else { request }
 }

@@ -1,19 +1,10 @@
 // Why a request is split where it was joined.
 part of requests
 
-proof fn spaces_are_found(method: [u8], target: [u8], protocol: [u8]) {
-  spec request = method + " ".bytes + target + " ".bytes + protocol
-  claim if is_proper(method, target, protocol) {
-    request.find(' ') == method.size and request[method.size + 1..].find(' ') == target.size
-  }
-}
-
 // A space in any word would be a third one in the request.
 proof fn only_proper_words_split(method: [u8], target: [u8], protocol: [u8]) {
   spec request = method + " ".bytes + target + " ".bytes + protocol
   claim if part_of(request, :method) is not none { is_proper(method, target, protocol) }
-
-  prove request[method.size] == ' ' and request[method.size + 1 + target.size] == ' '
 }
 
 proof fn lenient_decoding_agrees(text: [u8]) {

@@ -54,6 +54,7 @@ proof fn rewritten_value_is_writable(
       :time(_) => time_is_writable(old_slot, values[at], slot)
     }
   } else if rule_of(source, slot, derives) is some(rule) and rule.value(values) is some(value) {
+    // A value that's worked out has the shape of a logged one, so the same reasons apply.
     derivation.value_has_its_shape(rule, source, values, slot.field)
     if slot.field.shape is :word | :text | :query { text_is_writable(value, slot, next) }
   }

@@ -5,28 +5,13 @@ spec fn without_last(digits: [u8], count: Size) -> Int {
   value_of_digits(digits[..max(digits.size - count, 0)], 10)
 }
 
-proof fn last_digit_is_the_remainder(digits: [u8], count: Size) {
-  require are_digits(digits), count < 6
-  claim without_last(digits, count + 1) == without_last(digits, count) / 10
-}
-
 proof fn last_digits_are_the_remainder(digits: [u8], ratio: Ratio) {
   require are_digits(digits)
   claim without_last(digits, ratio.zeros) == value_of_digits(digits, 10) / ratio.divisor
 
   prove every count in 0..6 {
     without_last(digits, count + 1) == without_last(digits, count) / 10
-  } by {
-    last_digit_is_the_remainder(digits, count)
   }
-
-  prove without_last(digits, 0) == value_of_digits(digits, 10)
-  prove without_last(digits, 1) == without_last(digits, 0) / 10
-  prove without_last(digits, 2) == without_last(digits, 1) / 10
-  prove without_last(digits, 3) == without_last(digits, 0) / 1000
-  prove without_last(digits, 4) == without_last(digits, 3) / 10
-  prove without_last(digits, 5) == without_last(digits, 4) / 10
-  prove without_last(digits, 6) == without_last(digits, 3) / 1000
 }
 
 proof fn leading_zeros_add_nothing(digits: [u8], count: Int) {
