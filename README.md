@@ -6,7 +6,7 @@ changed.
     stet build
     tmp/main demo/layouts.conf demo/access.log tmp/result
 
-The command is `relayout LAYOUTS LOG OUT [--to LAYOUT]`.
+The command is `relayout LAYOUTS LOG OUT [--to LAYOUT] [--derive]`.
 
 - **LAYOUTS** has a `LogFormat "…" name` line, as in Apache's configuration, for each layout that
   the log may be in. See [demo/layouts.conf](demo/layouts.conf).
@@ -17,6 +17,7 @@ The command is `relayout LAYOUTS LOG OUT [--to LAYOUT]`.
     expected, a tab, and the line itself. `cut -f3-` gives the lines back.
   - `history.txt` has each stretch of lines, with its layout, its times and what changed.
 - **`--to`** is a layout's name or a layout string. The default is the last layout in LAYOUTS.
+- **`--derive`** works out some of the fields that a line's layout lacked from those that it logged.
 
 For example:
 
@@ -24,6 +25,34 @@ For example:
 
 It exits with 0 if every line was translated, 1 if some were rejected (as one in the demo is), and 2
 if it failed. It translates about 45 MB a second, in a few MB of memory for a typical log.
+
+## Working out missing fields
+With `--derive`, a field that a line's layout lacks is worked out by these rules alone. A logged
+field is never replaced, even if it's `-`, and a source that's `-` gives `-`.
+
+| Field | Comes from the first of these that the layout has | Unless |
+|-|-|-|
+| `%m`, `%U`, `%q`, `%H` | `%r` | the request isn't proper |
+| `%r` | all four of `%m`, `%U`, `%q` and `%H` | the result isn't proper |
+| `%{msec}t` | `%{usec}t` | |
+| `%{sec}t` | `%{usec}t`, `%{msec}t`, or a `%t` whose format has a zone | that `%t` is before 1970, or its zone is `-0000` |
+| `%t`, in any format | `%{usec}t`, `%{msec}t` or `%{sec}t` | it's after the year 9999 |
+| `%{ms}T` | `%D` | |
+| `%T` | `%D` or `%{ms}T` | |
+| `%h` | `%a` | |
+| `%a` | `%h` | it's not an IPv6 address, or four dotted numbers from 0 to 255 with no leading zeros |
+
+- A *proper* request is three parts with single spaces between them, and no other space: a method
+  that begins with a letter, a target that begins with `/` or is `*`, and a protocol that begins with
+  `HTTP/`. The query runs from the target's first `?`, unchanged, or is empty.
+- Apache decodes `%U`, so a split path has each `%` and two hex digits turned into its byte, once. A
+  joined path has each byte encoded, apart from ASCII letters, digits and `/-._~!$&'()*+,;=:@`.
+  **The client may have spelled it otherwise,** as with `/%7eann` for `/~ann`, or `%2F` for a slash.
+- Numbers may be of any length, and are rounded down. A `%t` that's worked out is in the zone `+0000`,
+  and a second of 60 counts as the next minute's first. `end:` times do the same among themselves.
+
+`history.txt` lists each stretch's fields as `worked out: %h %t %r`, and counts the values that came
+out missing as `could not be worked out: 3`. The summary has the totals.
 
 ## Raw spaces
 Apache doesn't escape spaces. Where a space would end a field, it's only read as a part of it here:
@@ -71,9 +100,8 @@ the one with fewer translated lines, or else the later.
 - **A torn line that fits a shorter layout is translated,** and is a stretch of its own. A combined
   line that's cut off at `200 51` is read as common, with 51 bytes for 512.
 - **An empty header outside quotes is rejected** where a space would end it, unless it's `""`.
-- **No field is worked out from another.** `%r` isn't split into `%m %U%q %H` or joined from them,
-  and nor does `%D` give `%T`, `%{sec}t` give `%t` or `%<s` give `%s`. A `-` in `%b` stays `-` in
-  `%B`. Only a time is converted, from one format to another.
+- **No field is worked out from another, except by `--derive`'s rules.** Even then, `%O` gives no `%b`,
+  `%<s` gives no `%s`, and a coarser unit gives no finer one. A `-` in `%b` stays `-` in `%B`.
 
 ## What's proved, and what's tested
 Proved, for every layout that's accepted and every line. A proof says nothing of a run that panics.
@@ -96,9 +124,15 @@ change in `history.txt` is one that happened.
   Each number, status and time that was read is one, or is `-`.
 - **Fields don't shift as they're written.** A written line has no line break in it, fits the output
   layout, and gives back the values that were written.
-- **Values are kept.** A field that the old layout lacked, or that was `-`, is written as `-`, or as
-  nothing for the query in `%U%q`. Otherwise a number is unchanged, a text unescapes to the same
-  bytes, and a time has the same date and clock, and the same zone if both formats have one.
+- **Values are kept.** A field that was `-`, or that the old layout lacked and that isn't worked out,
+  is written as `-`, or as nothing for the query in `%U%q`. Otherwise a logged number is unchanged, a
+  text unescapes to the same bytes, and a time has the same date and clock, and the same zone if both
+  formats have one. All of this list holds with or without `--derive`.
+- **A worked-out value agrees with the values that it came from.** A time is the same instant, rounded
+  down, and a number is divided exactly and rounded down, however long it is. A joined request
+  splits back into the same four values. A request is split or joined just when it's proper, and a
+  time is converted just when the table above says. Choosing a field's source, and what to divide
+  it by, is only tested.
 - **The history is a best one.** It gives each line a layout that the line fits, and no other that
   does so costs fewer points, or as many with fewer changes. A change costs points, and so does a
   fit that's *odd* (the values look better in another layout) or *loose* (a stricter one fits too).
@@ -112,6 +146,9 @@ The proofs begin with a compiled layout and a single line. These are only tested
   addresses before a port. Also just which other lines fit, such as one whose words don't make a
   name. Drawn layouts and lines are compared with a separate model, which tries every way to cut a
   line.
+- Which fields `--derive` works out and from which, the bytes that a joined path leaves unencoded, and
+  the counts of values. Drawn layouts are compared with a table of the rules, and drawn logs with the
+  same run without the option.
 - That Apache's line with an empty user isn't also a line with other values.
 - What each escape and each month's name stands for.
 - That the file is cut into lines, that both readings get each once and in order, and that what
