@@ -1,9 +1,11 @@
 # Notes
 
 ## Open questions about the spec
-- With `--derive`, "`%{sec}t` comes before `%t`" never decides anything, since no field can be worked
-  out from both. Was `%{sec}t` meant to supply the zone of a `%t` that was logged without one? It
-  doesn't, because a logged field is never replaced.
+- `--zone` is to move every time, but one that was logged without a zone, or with `-0000`, has none to
+  be moved from. A guess could make it another instant, against rule 3, so it's left as it is and
+  isn't counted. Do you want a way to say which zone such times are in?
+- A time that `--zone` would move out of the years 0000 to 9999 couldn't be read back, against rule 7.
+  It's left in its own zone and isn't counted. Is that right?
 
 ## Rules that must always hold
 1. Every line of my log lands in the output or in the rejects, exactly once, and in order.
@@ -13,7 +15,7 @@
    `[` doesn't always end a name, and an unquoted list can't end in a comma or have `, ` after it.
    Nor do the colons of an IPv6 address before a port, or the spaces of a path before `%H"`.
 3. A field that the old layout lacked is written as missing, unless `--derive` works it out, and
-   every other keeps its value.
+   every other keeps its value. A time that `--zone` moves stays the same instant.
 4. A line is only read in a layout that it fits, and is only rejected if it fits none.
 5. The history has no change that the lines don't call for, and never passes off a toss-up as
    certain. Within README.md's limits, a torn line that fits a shorter layout calls for a change, and
@@ -24,6 +26,7 @@
 8. A worked-out value agrees with its own line: a time is the same instant, rounded down, and a
    joined request splits back into the same four values.
 9. `--derive` changes no logged value, no reject and no choice of layout.
+10. `--zone` changes no reject, no choice of layout, and no field that isn't a time.
 
 ## Other rules
 Layouts
@@ -83,9 +86,10 @@ Writing
 - A value that's just an escaped dash, `\x2d`, is written as `-`, and so can't be told from a
   missing one, just as in Apache's own logs.
 - An empty value that a space would end is written as `""` outside quotes, apart from a query.
-- A time keeps its clock and its zone. If the zone wasn't logged, it's written as `-0000`. If the
-  output's format has no `%z`, the zone is dropped, and the stretch's entry in the history ends with
-  `zone left out of the output`. That goes by the layouts, even if every time there is missing.
+- A time keeps its clock and its zone, unless `--zone` moves it. If the zone wasn't logged, it's
+  written as `-0000`. If the output's format has no `%z`, the zone is dropped, and the stretch's entry
+  in the history ends with `zone left out of the output`. That goes by the layouts, even if every
+  time there is missing.
 - A field that the output layout doesn't have is left out, and the history says so.
 - A run that's killed leaves `.partial-tree-of-OUT` beside OUT, until the next run removes it.
 
@@ -98,3 +102,11 @@ Working out fields
 - A query that can't be worked out is written as nothing in `%U%q`, and is counted as missing.
 - A source that the output doesn't have is still listed as `left out of the output`, and the
   history's `time:` line only gives logged times.
+- `%{sec}t` supplies no zone to a `%t` that was logged without one.
+
+Moving times
+- Only `%z` logs a zone. A `Z` or a `+0000` in a format's own text doesn't, so that time isn't moved.
+- A time counts as moved if its zone is spelled differently afterward, so one in `+0090` is moved to
+  `+0130`, though its clock stays.
+- A time is worked out in `+0000` and then moved. So one that's after the year 9999 there is missing,
+  even if it's still 9999 in the zone that's asked for.
