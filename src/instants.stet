@@ -1,9 +1,10 @@
-// Converts between a time on a clock and the seconds since 1970.
+// Converts between a time on a clock and the seconds since 1970, and from one zone to another.
 import time
 import ./stamps { Stamp, Zone }
 import ./units { are_digits }
 
 const utc: Zone = ['+', '0', '0', '0', '0']
+const minutes_per_day = 1440
 const seconds_per_day = 86_400
 const end_of_9999 = 253_402_300_799
 
@@ -66,6 +67,18 @@ pub fn seconds_at(stamp: Stamp) -> Int? {
   minutes = stamp.hour * 60 + stamp.minute - minutes_ahead(stamp.zone)
   seconds = stamp.date.day_number() * seconds_per_day + minutes * 60 + stamp.second
   if seconds < 0 { none } else { seconds }
+}
+
+// Returns the same instant on the clock of `zone`. The time stays as it is if there's no `zone`, if
+// its own is unknown, or if it would leave the years that can be written.
+pub fn in_zone(stamp: Stamp, zone: Zone?) -> Stamp {
+  wanted = zone else return stamp
+  if stamp.zone == stamps.unknown_zone { return stamp }
+
+  minutes = stamp.hour * 60 + stamp.minute - minutes_ahead(stamp.zone) + minutes_ahead(wanted)
+  date = stamp.date.plus_days(minutes.floor_div(minutes_per_day)) else return stamp
+  clock = minutes.floor_mod(minutes_per_day)
+  Stamp { date, hour: clock / 60, minute: clock % 60, second: stamp.second, zone: wanted }
 }
 
 fn minutes_ahead(zone: Zone) -> Int {

@@ -8,7 +8,7 @@ type Second = Int where 0 <= it <= 60  // It may be a leap second.
 
 pub type Zone = [u8; 5] where it[0] is '+' | '-' and it[1..].all(byte => byte.is_digit())
 
-// A time as the server's clock showed it. It's never moved to another zone.
+// A time as a clock in its zone shows it.
 pub data Stamp {
   date: time.Date,
   hour: time.Hour,
@@ -262,6 +262,14 @@ fn read_zone(text: [u8]) -> Zone? {
   } else {
     none
   }
+}
+
+// Reads a zone that times can be moved to. That's stricter than what a log may have.
+pub fn parse_zone(text: [u8]) -> Zone? {
+  zone = try read_zone(text)
+  hours = try read_two_digits(text[1..3])
+  minutes = try read_two_digits(text[3..])
+  if hours <= 23 and minutes <= 59 and zone != unknown_zone { zone } else { none }
 }
 
 pub fn Format.write(self, stamp: Stamp, edit out: List<u8>) {

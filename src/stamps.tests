@@ -63,3 +63,16 @@ test "a written time reads back the same" (day: time.DayNumber, clock: time.Time
   common_log_format.write(stamp, edit out)
   expect common_log_format.read(out) == (stamp, 26)
 }
+
+test "a zone to move to is a sign, hours up to 23 and minutes up to 59" {
+  text = each("+0000", "-0001", "-0700", "+0545", "+2359", "-2359")
+  expect (try parse_zone(text))[..] == text.bytes
+}
+
+test "nothing else is a zone to move to" {
+  out_of_range = ["-0000", "+2400", "-2400", "+0060", "+0160", "+9999"]
+  misspelled = [
+    "", "Z", "UTC", "0700", "00700", "+07", "+700", "+07:00", "+07000", "+0100 ", "+-100",
+  ]
+  for text in out_of_range[..] + misspelled { expect parse_zone(text) is none }
+}
