@@ -7,7 +7,7 @@ import ./instants
 import ./layouts { Layout }
 import ./lines { has_shape, have_shapes }
 import ./requests { Part }
-import ./stamps { Format }
+import ./stamps { Format, Stamp }
 import ./units { Ratio }
 
 // How to work out one field. Each number is a source's place in the old layout.
@@ -17,8 +17,11 @@ pub type Rule =
   | client(at: Size)  // %h from %a
   | address(at: Size)  // %a from %h
   | coarser(Count)  // a duration or a time from one in a finer unit
-  | clock(Count, Format)  // %t, in the new layout's format, from a number
+  | clock(Count)  // %t from a number
   | seconds(at: Size, Format)  // %{sec}t from %t, which is in this format
+
+// What a rule gives. It's for the new layout to escape the bytes, or to spell the time.
+pub type Value = bytes(List<u8>) | time(Stamp)
 
 // A logged number, and what to divide it by.
 pub data Count { at: Size, ratio: Ratio }
@@ -50,7 +53,7 @@ pub spec fn Rule.suits(self, layout: Layout, field: Field) -> Bool {
       and holds(layout, protocol, :text)
     :client(at) | :address(at) => kind is :text and holds(layout, at, :text)
     :coarser(source) => kind is :number and holds(layout, source.at, :number)
-    :clock(source, format) => field.shape == :time(format) and holds(layout, source.at, :number)
+    :clock(source) => kind is :time and holds(layout, source.at, :number)
     :seconds(at, format) =>
       kind is :number and at < layout.slots.size and layout.slots[at].field.shape == :time(format)
   }
@@ -60,7 +63,7 @@ spec fn holds(layout: Layout, at: Size, kind: Kind) -> Bool {
   at < layout.slots.size and layout.slots[at].field.shape.kind() == kind
 }
 
-// What the rule gives for a line's values, before it's escaped.
+// The text or the number that the rule gives for a line's values, before it's escaped.
 pub spec fn Rule.value(self, values: [[u8]]) -> [u8]? {
   match self {
     :split(at, part) => requests.part_of(try text_at(values, at), part)
@@ -76,9 +79,15 @@ pub spec fn Rule.value(self, values: [[u8]]) -> [u8]? {
       if addr.parse_spec(host) is none { none } else { host }
     }
     :coarser(source) => decimal(try source.quotient(values))
-    :clock(source, format) => format.spelled(try instants.in_utc(try source.quotient(values)))
+    :clock(_) => none
     :seconds(at, format) => decimal(try instants.since_1970(try format.time_in(try values.get(at))))
   }
+}
+
+// The time that the rule gives for a line's values.
+pub spec fn Rule.time(self, values: [[u8]]) -> Stamp? {
+  :clock(source) = self else return none
+  instants.in_utc(try source.quotient(values))
 }
 
 spec fn text_at(values: [[u8]], at: Size) -> [u8]? {
@@ -101,12 +110,6 @@ pub proof fn value_has_its_shape(rule: Rule, layout: Layout, values: [[u8]], fie
       :number | :status | :time(_) =>
         value.size > 0 and has_shape(value, field.shape) and is_one_line(value)
     }
-  }
-
-  if rule is :clock(source, format)
-      and source.quotient(values) is some(seconds)
-      and instants.in_utc(seconds) is some(stamp) {
-    format.spelling_is_clear(stamp)
   }
 }
 
@@ -168,8 +171,8 @@ fn time_rule(layout: Layout, field: Field, event: Event) -> Rule? {
   if field.key == event.msec { return :coarser(try count(layout, event.usec, :thousand)) }
 
   finer = finest(layout, micros: event.usec, millis: event.msec)
-  if field.key == event.time and field.shape is :time(format) {
-    return :clock(try (finer else count(layout, event.sec, :one)), format)
+  if field.key == event.time {
+    return :clock(try (finer else count(layout, event.sec, :one)))
   }
 
   if field.key != event.sec { return none }
@@ -198,7 +201,7 @@ fn place(layout: Layout, key: Str) -> Size? {
 // True if each number that the rule divides is one, or is missing.
 pub spec fn Rule.can_read(self, values: [[u8]]) -> Bool {
   match self {
-    :coarser(source) | :clock(source, _) => source.can_read(values)
+    :coarser(source) | :clock(source) => source.can_read(values)
     else => true
   }
 }
@@ -207,34 +210,38 @@ spec fn Count.can_read(self, values: [[u8]]) -> Bool {
   values.get(@at) is some(value) and has_shape(value, :number)
 }
 
-// `values` are what the old layout read. The result isn't escaped, and is none if it's missing.
-pub fn Rule.apply(self, values: [[u8]]) -> List<u8>? {
+// `values` are what the old layout read. The result is none if it's missing.
+pub fn Rule.apply(self, values: [[u8]]) -> Value? {
   proved require @can_read(values)
-  claim result == @value(values)
+  claim match result {
+    some(:bytes(bytes)) => @value(values) == some(bytes[..])
+    some(:time(stamp)) => @time(values) == some(stamp)
+    none => @value(values) is none and @time(values) is none
+  }
 
   match self {
-    :split(at, part) => requests.split(try text_of(values[at]), part)
-    :join(method, path, query, protocol) => requests.join(
-      try text_of(values[method]),
-      try text_of(values[path]),
-      try text_of(values[query]),
-      try text_of(values[protocol]),
+    :split(at, part) => :bytes(try requests.split(try text_of(values[at]), part))
+    :join(method, path, query, protocol) => :bytes(
+      try requests.join(
+        try text_of(values[method]),
+        try text_of(values[path]),
+        try text_of(values[query]),
+        try text_of(values[protocol]),
+      )
     )
-    :client(at) => text_of(values[at])
+    :client(at) => :bytes(try text_of(values[at]))
     :address(at) => {
       host = try text_of(values[at])
-      if addresses.is_valid(host) { host } else { none }
+      if addresses.is_valid(host) { :bytes(host) } else { none }
     }
-    :coarser(source) => source.divide(values)
-    :clock(source, format) => {
-      var written = List<u8>()
+    :coarser(source) => :bytes(try source.divide(values))
+    :clock(source) => {
       proof decimal_back(source.quotient(values) else 0)
-      format.write(try instants.stamp_at(try source.divide(values)), edit written)
-      written
+      :time(try instants.stamp_at(try source.divide(values)))
     }
     :seconds(at, format) => {
       (stamp, _) = try format.read(values[at])  // A dash isn't a time.
-      "{try instants.seconds_at(stamp)}".into_bytes()
+      :bytes("{try instants.seconds_at(stamp)}".into_bytes())
     }
   }
 }

@@ -5,8 +5,18 @@ import ./reader
 fn outcome(source: Str, line: Str, spelling: Str) -> Text {
   layout = layouts.compile("old", source)
   :fits(values) = reader.read_line(layout, line) else panic("the line should fit")
-  rule = rule_for(layout, fields.parse(spelling)) else return "no rule"
-  rule.apply(values).map(value => value.utf8_lossy()) else "missing"
+  field = fields.parse(spelling)
+  rule = rule_for(layout, field) else return "no rule"
+  value = rule.apply(values) else return "missing"
+  match value {
+    :bytes(bytes) => bytes.utf8_lossy()
+    :time(stamp) => {
+      :time(format) = field.shape else panic("only a time's field should be given one")
+      var written = List<u8>()
+      format.write(stamp, edit written)
+      written.utf8_lossy()
+    }
+  }
 }
 
 test "a logged field is never replaced, even if it's missing" {

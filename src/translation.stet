@@ -2,7 +2,7 @@
 part proofs/translation
 
 import ./addresses { is_ipv6 }
-import ./derivation { Rule, Tally }
+import ./derivation { Rule, Tally, Value }
 import ./escapes { escaped, is_one_line, unescaped }
 import ./layouts { Layout, Slot }
 import ./lines { are_well_logged, has_shape, have_shapes, is_well_escaped, line_of, logged }
@@ -72,7 +72,9 @@ pub spec fn rule_of(source: Layout, slot: Slot, derives: Bool) -> Rule? {
 }
 
 pub spec fn worked_out(source: Layout, values: [[u8]], slot: Slot, derives: Bool) -> [u8]? {
-  (try rule_of(source, slot, derives)).value(values)
+  rule = try rule_of(source, slot, derives)
+  :time(format) = slot.field.shape else return rule.value(values)
+  format.spelled(try rule.time(values))
 }
 
 pub spec fn converted(old_slot: Slot, value: [u8], slot: Slot) -> [u8] {
@@ -209,16 +211,18 @@ fn Translation.write_field(
   }
 }
 
-fn write_worked_out(found: [u8]?, slot: Slot, edit out: List<u8>, edit tally: Tally) {
+fn write_worked_out(found: Value?, slot: Slot, edit out: List<u8>, edit tally: Tally) {
   value = found else {
     tally.missing += 1
     return write_missing(slot, edit out)
   }
 
   tally.worked_out += 1
-  match slot.field.shape {
-    :word | :text | :query => add_text(value, slot, edit out)
-    :number | :status | :time(_) => out.extend(value)
+  match (value, slot.field.shape) {
+    (:bytes(text), :word | :text | :query) => add_text(text, slot, edit out)
+    (:bytes(number), :number | :status) => out.extend(number)
+    (:time(stamp), :time(format)) => format.write(stamp, edit out)
+    else => panic("a rule suits its field")
   }
 }
 
