@@ -6,6 +6,7 @@ import system
 import ./declarations { Declared }
 import ./layouts { Layout }
 import ./passes { LogChanged, Outputs, Rewriter, Survey, Totals }
+import ./stamps { Zone }
 
 // Anything larger waits in a temporary file.
 const max_spooled_in_memory = 1 << 24
@@ -17,6 +18,7 @@ pub fn translate(
   declared: Declared,
   target: Layout,
   derives: Bool,
+  zone: Zone?,
   log_path: Path?,
   out: Path,
 ) -> Totals {
@@ -26,7 +28,7 @@ pub fn translate(
     var survey = Survey(declared)
     for_each_line(log, line => survey.add(line))
 
-    totals = add_results(edit folder, log, Rewriter(survey, target, derives))
+    totals = add_results(edit folder, log, Rewriter(survey, target, derives, zone))
   }))
 
   totals

@@ -1,10 +1,11 @@
-// relayout LAYOUTS LOG OUT [--to LAYOUT] [--derive]
+// relayout LAYOUTS LOG OUT [--to LAYOUT] [--derive] [--zone ZONE]
 import cli
 import error
 import io
 import system
 import ./declarations
 import ./files
+import ./stamps
 
 // Rewrites an access log whose layout has changed over time in one layout. LAYOUTS has a LogFormat
 // line for each layout that LOG may be in, and the results go in the new folder OUT.
@@ -14,10 +15,16 @@ data Options {
   out: cli.File,
   to: Text?,     // the layout to write, as a name or a layout string (default: the last in LAYOUTS)
   derive: Bool,  // work out the fields that a line's layout lacks from those that it has
+  zone: Text?,   // move every time to this zone, such as +0000 or -0700
 }
 
 Options is cli.Cli {
-  layouts as "LAYOUTS", log as "LOG", out as "OUT", to as "--to LAYOUT", derive as "--derive"
+  layouts as "LAYOUTS",
+  log as "LOG",
+  out as "OUT",
+  to as "--to LAYOUT",
+  derive as "--derive",
+  zone as "--zone ZONE"
 }
 
 const some_rejected: u8 = 1
@@ -29,6 +36,11 @@ fn report(exit_code: u8, message: Str) -> u8 {
 
 fn main() -> u8 {
   options = cli.read<Options>("relayout") catch e { return cli.report(e) }
+  zone = if options.zone is some(given) { stamps.parse_zone(given) } else { none }
+  if options.zone is not none and zone is none {
+    return report(failed, "--zone: expected +HHMM or -HHMM, up to 2359, and not -0000")
+  }
+
   text = io.read_text(options.layouts.path()) catch e { return report(failed, e.unquoted()) }
   declared = declarations.parse(text) catch e {
     return report(failed, "{options.layouts.text()}: {e.message}")
@@ -39,7 +51,7 @@ fn main() -> u8 {
   }
 
   (log, out) = (options.log.path(), options.out.path())
-  totals = files.translate(declared, target, options.derive, log, out) catch e {
+  totals = files.translate(declared, target, options.derive, zone, log, out) catch e {
     return report(failed, match e {
       io.Error(problem) => problem.unquoted()
       error.Error(problem) => "{options.out.text()}: {problem}"

@@ -227,11 +227,13 @@ const rest = ` [10/Oct/2020:13:55:36 -0700] "GET / HTTP/1.1" 200 512`
 
 fn log_of(starts: [Str], end: Str = rest) -> Text { starts.map(start => "{start}{end}\n").join("") }
 
-fn translate(formats: [Str], lines: Str) -> CommandResult {
+fn run_with(options: Str, formats: [Str], lines: Str) -> CommandResult {
   write_file("layouts", formats.join("\n"))
   write_file("log", lines)
-  run_command("layouts log out")
+  run_command("layouts log out {options}")
 }
+
+fn translate(formats: [Str], lines: Str) -> CommandResult { run_with("", formats, lines) }
 
 fn summary(exit_code: u8, message: Str) -> CommandResult {
   CommandResult { exit_code, stderr: "relayout: {message}\n" }
@@ -527,9 +529,7 @@ test "the history says when a zone is left out of the output" with scenarios {
 }
 
 fn derive(formats: [Str], lines: Str, to: Str) -> CommandResult {
-  write_file("layouts", formats.join("\n"))
-  write_file("log", lines)
-  run_command("layouts log out --to '{to}' --derive")
+  run_with("--to '{to}' --derive", formats, lines)
 }
 
 test "--derive works out a field that the line's layout lacks" with scenarios {
@@ -759,5 +759,132 @@ test "a request that's read in parts is joined again" with scenarios {
       192.0.2.1 "GET /a?b HTTP/1.1" 200
 
       `
+  })
+}
+
+test "--zone moves each logged time, and counts those that were in another zone" with scenarios {
+  with_tool(() => {
+    formats = [`LogFormat "%h %l %u %t \"%r\" %>s %b" common`]
+    lines = `
+      192.0.2.1 - - [10/Oct/2020:18:55:36 -0700] "GET / HTTP/1.1" 200 512
+      192.0.2.2 - ann [31/Dec/2020:16:00:00 -0800] "GET /a HTTP/1.1" 304 -
+      a torn line
+      192.0.2.3 - - [02/Jan/2021:09:00:00 +0000] "GET /b HTTP/1.1" 200 7
+      192.0.2.4 - - [01/Mar/2021:00:59:59 +0100] "GET /c HTTP/1.1" 404 9
+
+      `
+    expect run_with("--zone +0000", formats, lines)
+      == summary(1, "4 lines translated, 1 rejected, 0 changes of layout, 3 times moved")
+    expect read_file("out/uniform.log") == `
+      192.0.2.1 - - [11/Oct/2020:01:55:36 +0000] "GET / HTTP/1.1" 200 512
+      192.0.2.2 - ann [01/Jan/2021:00:00:00 +0000] "GET /a HTTP/1.1" 304 -
+      192.0.2.3 - - [02/Jan/2021:09:00:00 +0000] "GET /b HTTP/1.1" 200 7
+      192.0.2.4 - - [28/Feb/2021:23:59:59 +0000] "GET /c HTTP/1.1" 404 9
+
+      `
+  })
+}
+
+test "--zone moves a time that's worked out, and a missing one stays missing" with scenarios {
+  with_tool(() => {
+    formats = [`LogFormat "%{sec}t %a %m %U%q %H" split`, `LogFormat "%h %t \"%r\"" whole`]
+    lines = `
+      1602378000 192.0.2.1 GET /a?b HTTP/1.1
+      951886800 192.0.2.2 GET / HTTP/1.1
+      - 192.0.2.3 GET / HTTP/1.1
+      192.0.2.4 [11/Oct/2020:09:00:00 -0700] "GET / HTTP/1.1"
+
+      `
+    expect run_with("--derive --zone -0700", formats, lines) == summary(
+      0,
+      "4 lines translated, 0 rejected, 1 change of layout, 8 values worked out, 1 could not be, 2 times moved",
+    )
+    expect read_file("out/uniform.log") == `
+      192.0.2.1 [10/Oct/2020:18:00:00 -0700] "GET /a?b HTTP/1.1"
+      192.0.2.2 [29/Feb/2000:22:00:00 -0700] "GET / HTTP/1.1"
+      192.0.2.3 [-] "GET / HTTP/1.1"
+      192.0.2.4 [11/Oct/2020:09:00:00 -0700] "GET / HTTP/1.1"
+
+      `
+  })
+}
+
+test "--zone moves an end time, and leaves a leap second and a number as they are" with scenarios {
+  with_tool(() => {
+    formats = [`LogFormat "%t %{end:%FT%T%z}t %{msec}t" both`]
+    lines = `
+      [31/Dec/2016:23:59:60 +0000] 2016-12-31T20:30:01-0330 1483228800000
+      [-] 2020-10-10T13:55:36+0545 -
+
+      `
+    expect run_with("--zone +0545", formats, lines)
+      == summary(0, "2 lines translated, 0 rejected, 0 changes of layout, 2 times moved")
+    expect read_file("out/uniform.log") == `
+      [01/Jan/2017:05:44:60 +0545] 2017-01-01T05:45:01+0545 1483228800000
+      [-] 2020-10-10T13:55:36+0545 -
+
+      `
+  })
+}
+
+test "--zone moves the clock though the output has no zone" with scenarios {
+  with_tool(() => {
+    formats = [`LogFormat "%t %h" timed`]
+    lines = `
+      [10/Oct/2020:13:55:36 -0700] 192.0.2.1
+
+      `
+    expect run_with(`--to '%{%FT%TZ}t %{sec}t %h' --zone +0000 --derive`, formats, lines)
+      == summary(
+        0,
+        "1 line translated, 0 rejected, 0 changes of layout, 1 value worked out, 1 time moved",
+      )
+    expect read_file("out/uniform.log") == `
+      2020-10-10T20:55:36Z 1602363336 192.0.2.1
+
+      `
+  })
+}
+
+test "--zone may move a time by two days, or to before 1970" with scenarios {
+  with_tool(() => {
+    formats = [`LogFormat "%t %h" timed`]
+    lines = `
+      [01/Mar/2100:00:00:00 +1400] a
+      [01/Jan/1970:00:00:00 +0000] b
+
+      `
+    expect run_with("--zone -2359", formats, lines)
+      == summary(0, "2 lines translated, 0 rejected, 0 changes of layout, 2 times moved")
+    expect read_file("out/uniform.log") == `
+      [27/Feb/2100:10:01:00 -2359] a
+      [31/Dec/1969:00:01:00 -2359] b
+
+      `
+  })
+}
+
+test "--zone doesn't count a time that the output lacks" with scenarios {
+  with_tool(() => {
+    formats = [`LogFormat "%t %h" timed`]
+    lines = `
+      [10/Oct/2020:13:55:36 -0700] 192.0.2.1
+
+      `
+    expect run_with(`--to '%h %{sec}t' --zone +0100`, formats, lines)
+      == summary(0, "1 line translated, 0 rejected, 0 changes of layout, 0 times moved")
+    expect read_file("out/uniform.log") == `
+      192.0.2.1 -
+
+      `
+  })
+}
+
+test "nothing is written if the zone isn't one" with scenarios {
+  with_tool(() => {
+    zone = each("+0160", "-0000", "+2400", "0700", "-07:00", "UTC", "''")
+    expect run_command("layouts log out --zone {zone}")
+      == failure("--zone: expected +HHMM or -HHMM, up to 2359, and not -0000")
+    expect results_in("out") == [none, none, none]
   })
 }

@@ -8,8 +8,9 @@ import ./guesses { Finder }
 import ./history { Entry, History }
 import ./layouts { Layout }
 import ./reader
+import ./stamps { Zone }
 import ./timeline { Era, Search }
-import ./translation { Translation }
+import ./translation { Counts, Translation }
 
 pub type Survey { declared: Declared, search: Search, line_count: Int = 0 }
   claim @line_count >= 0 and every number in @search.numbers { number <= @line_count }
@@ -42,16 +43,19 @@ pub type Rewriter {
   declared: Declared,
   target: ProofOnly<Layout>,
   derives: Bool,
+  zone: Zone?,
   translations: List<Translation>,
   eras: List<Era>,
   history: History,
   finder: Finder,
   line_count: Int = 0,
   reject_count: Int = 0,
-  tally: Tally = Tally {},
+  counts: Counts = Counts {},
 }
   claim @translations.size == @declared.size
-  claim every each in @translations { identical(each.target, @target) and each.derives == @derives }
+  claim every each in @translations {
+    identical(each.target, @target) and each.derives == @derives and each.zone == @zone
+  }
   claim every index in 0..@declared.size {
     identical(@translations[index].source, @declared[index])
   }
@@ -63,6 +67,7 @@ pub data Totals {
   unforced: Int = 0,
   guesses: Int = 0,
   derived: Tally? = none,  // This is none without --derive.
+  moved: Int? = none,      // This is none without --zone.
 }
 
 // What has been made and not yet saved.
@@ -77,16 +82,22 @@ pub fn Outputs.clear(edit self) {
 // The second pass was given a line that the first can't have seen.
 pub data LogChanged {}
 
-pub fn Rewriter.new(survey: Survey, target: Layout, derives: Bool = false) -> Rewriter {
+pub fn Rewriter.new(
+  survey: Survey,
+  target: Layout,
+  derives: Bool = false,
+  zone: Zone? = none,
+) -> Rewriter {
   claim identical(result.declared, survey.declared), identical(result.target, target)
-  claim result.derives == derives
+  claim result.derives == derives, result.zone == zone
   claim result.line_count == 0, result.reject_count == 0, result.eras == survey.search.eras()
 
   Rewriter {
     declared: survey.declared,
     target: proof_only(target),
     derives,
-    translations: survey.declared.map(layout => Translation(layout, target, derives)),
+    zone,
+    translations: survey.declared.map(layout => Translation(layout, target, derives, zone)),
     eras: survey.search.eras(),
     history: History(survey.declared, target, derives),
     finder: Finder(survey.declared.size),
@@ -100,7 +111,7 @@ pub fn Rewriter.add(edit self, line: [u8], edit outputs: Outputs) {
   spec number = old @line_count + 1
   claim @line_count == number, @reject_count == old @reject_count + if is_readable { 0 } else { 1 }
   claim identical(@declared, old @declared), identical(@target, old @target), @eras == old @eras
-  claim @derives == old @derives
+  claim @derives == old @derives, @zone == old @zone
 
   // A line that fits no layout goes to the rejects alone, once and byte for byte.
   claim if not is_readable {
@@ -124,7 +135,7 @@ pub fn Rewriter.add(edit self, line: [u8], edit outputs: Outputs) {
       and is_one_line(added)
       and all_readings[chosen] is :fits(values)
       and reader.read_line(@target, added) is :fits(new_values)
-      and new_values == translation.rewritten(@declared[chosen], values, @target, @derives)
+      and new_values == translation.rewritten(@declared[chosen], values, @target, @derives, @zone)
   }
 
   // It only fails if the history has the line in a layout that it doesn't fit, and adds nothing.
@@ -144,13 +155,14 @@ pub fn Rewriter.add(edit self, line: [u8], edit outputs: Outputs) {
 
   layout = timeline.layout_at(@eras, @line_count)
   :fits(values) = readings[layout] else fail LogChanged {}
-  tally = @translations[layout].write(values, edit outputs.uniform)
+  counts = @translations[layout].write(values, edit outputs.uniform)
   outputs.uniform.push('\n')
-  @tally.add(tally)
+  @counts.add(counts)
 
   time = reader.time_of(@declared[layout], values)
   fits = evidence.weigh(@declared, readings)
-  entry = Entry { line_number: @line_count, layout, time, fits, not_worked_out: tally.missing }
+  not_worked_out = counts.derived.missing
+  entry = Entry { line_number: @line_count, layout, time, fits, not_worked_out }
   @history.add(entry, edit outputs.history)
   @finder.add(@line_count, fits, layout)
 }
@@ -165,7 +177,8 @@ pub fn Rewriter.finish(edit self, edit outputs: Outputs) -> Totals {
     changes: @history.change_count,
     unforced: @history.unforced_count,
     guesses: found.size,
-    derived: if @derives { @tally } else { none },
+    derived: if @derives { @counts.derived } else { none },
+    moved: if @zone is none { none } else { @counts.moved },
   }
 
   @history.add_guesses(found, edit outputs.history)
@@ -179,6 +192,7 @@ pub fn Totals.summary(self) -> Text {
     + (if @unforced > 0 { ", {@unforced.with_commas()} unforced" } else { "" })
     + (if @guesses > 0 { ", {@guesses.with_noun("guess", "guesses")}" } else { "" })
     + (@derived.map(tally => tally_summary(tally)) else "")
+    + (@moved.map(count => ", {count.with_noun("time", "times")} moved") else "")
 }
 
 fn tally_summary(tally: Tally) -> Text {

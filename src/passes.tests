@@ -72,6 +72,13 @@ test "the summary ends with the values that were worked out, and then any that c
     == "9 lines translated, 0 rejected, 0 changes of layout, 1 guess, {ending}"
 }
 
+test "the summary ends with the times that were moved" {
+  (moved, ending) = each((0, "0 times"), (1, "1 time"), (5715, "5,715 times"))
+  expect Totals { translated: 9, guesses: 1, derived: Tally { missing: 2 }, moved }.summary()
+    == "9 lines translated, 0 rejected, 0 changes of layout, 1 guess, 0 values worked out, "
+      + "2 could not be, {ending} moved"
+}
+
 test "a reject has its number, what was wrong and the line itself" {
   expect rewritten(["a 7", "b ann x\r", ""])
     == ("a - 7\n", "2\tboth expects %b at byte 7\tb ann x\r\n3\tsize expects %h at byte 1\t\n")

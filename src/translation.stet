@@ -4,20 +4,30 @@ part proofs/translation
 import ./addresses { is_ipv6 }
 import ./derivation { Rule, Tally, Value }
 import ./escapes { escaped, is_one_line, unescaped }
+import ./instants { in_zone }
 import ./layouts { Layout, Slot }
 import ./lines { are_well_logged, has_shape, have_shapes, is_well_escaped, line_of, logged }
 import ./reader
 import ./spaces
-import ./stamps { Stamp }
+import ./stamps { Format, Stamp, Zone }
 
 const missing: [u8] = "-"
 
+// What --derive and --zone did to the values that were written.
+pub data Counts { derived: Tally = Tally {}, moved: Int = 0 }
+
+pub fn Counts.add(edit self, other: Counts) {
+  @derived.add(other.derived)
+  @moved += other.moved
+}
+
 // `sources` says where each of the target's fields is in the old layout, if it's there at all, and
-// `rules` says how to work out those that aren't.
+// `rules` says how to work out those that aren't. Times are moved to `zone`, if there is one.
 pub type Translation {
   pub readonly source: Layout,
   pub readonly target: Layout,
   pub readonly derives: Bool,
+  pub readonly zone: Zone?,
   sources: List<Int?>,
   rules: List<Rule?>,
 }
@@ -31,14 +41,20 @@ pub type Translation {
     @rules[index] == rule_of(@source, @target.slots[index], @derives)
   }
 
-pub fn Translation.new(source: Layout, target: Layout, derives: Bool = false) -> Translation {
+pub fn Translation.new(
+  source: Layout,
+  target: Layout,
+  derives: Bool = false,
+  zone: Zone? = none,
+) -> Translation {
   claim identical(result.source, source) and identical(result.target, target)
-  claim result.derives == derives
+  claim result.derives == derives, result.zone == zone
 
   Translation {
     source,
     target,
     derives,
+    zone,
     sources: target.slots.map(slot => source.find(slot.field)),
     rules: target.slots.map(slot => if derives {
       derivation.rule_for(source, slot.field)
@@ -49,16 +65,28 @@ pub fn Translation.new(source: Layout, target: Layout, derives: Bool = false) ->
 }
 
 // The values that a line has once it's in the target layout.
-pub spec fn rewritten(source: Layout, values: [[u8]], target: Layout, derives: Bool) -> [[u8]] {
-  target.slots.map(slot => rewritten_value(source, values, slot, derives))
+pub spec fn rewritten(
+  source: Layout,
+  values: [[u8]],
+  target: Layout,
+  derives: Bool,
+  zone: Zone?,
+) -> [[u8]] {
+  target.slots.map(slot => rewritten_value(source, values, slot, derives, zone))
 }
 
-pub spec fn rewritten_value(source: Layout, values: [[u8]], slot: Slot, derives: Bool) -> [u8] {
+pub spec fn rewritten_value(
+  source: Layout,
+  values: [[u8]],
+  slot: Slot,
+  derives: Bool,
+  zone: Zone?,
+) -> [u8] {
   if source.slots.find_where(old_slot => old_slot.field.key == slot.field.key) is some(at)
       and values.get(at) is some(value)
       and value != "-".bytes {
-    converted(source.slots[at], value, slot)
-  } else if worked_out(source, values, slot, derives) is some(value) {
+    converted(source.slots[at], value, slot, zone)
+  } else if worked_out(source, values, slot, derives, zone) is some(value) {
     if slot.field.shape is :word | :text | :query { spelled(value, slot) } else { value }
   } else if slot.is_attached {
     []
@@ -71,20 +99,26 @@ pub spec fn rule_of(source: Layout, slot: Slot, derives: Bool) -> Rule? {
   if derives { derivation.rule_for(source, slot.field) } else { none }
 }
 
-pub spec fn worked_out(source: Layout, values: [[u8]], slot: Slot, derives: Bool) -> [u8]? {
+pub spec fn worked_out(
+  source: Layout,
+  values: [[u8]],
+  slot: Slot,
+  derives: Bool,
+  zone: Zone?,
+) -> [u8]? {
   rule = try rule_of(source, slot, derives)
   :time(format) = slot.field.shape else return rule.value(values)
-  format.spelled(try rule.time(values))
+  format.spelled(in_zone(try rule.time(values), zone))
 }
 
-pub spec fn converted(old_slot: Slot, value: [u8], slot: Slot) -> [u8] {
+pub spec fn converted(old_slot: Slot, value: [u8], slot: Slot, zone: Zone?) -> [u8] {
   match slot.field.shape {
     :word | :text | :query => spelled(unescaped(value), slot)
     :number | :status => value
     :time(format) => {
       :time(old_format) = old_slot.field.shape else return []
       stamp = old_format.time_in(value) else return []
-      format.spelled(stamp)
+      format.spelled(in_zone(stamp, zone))
     }
   }
 }
@@ -95,12 +129,13 @@ pub spec fn spelled(text: [u8], slot: Slot) -> [u8] {
 }
 
 // A field that both layouts have keeps its value, wherever it moves to and however it's spelled.
-// That's so with or without --derive.
+// That's so with or without --derive. A time is only changed by moving it to the zone.
 pub proof fn field_keeps_its_value(
   source: Layout,
   values: [[u8]],
   target: Layout,
   derives: Bool,
+  zone: Zone?,
   from: Size,
   to: Size,
 ) {
@@ -109,7 +144,7 @@ pub proof fn field_keeps_its_value(
   spec old_field = source.slots[from].field
   spec new_field = target.slots[to].field
   spec value = values[from]
-  spec new_value = rewritten(source, values, target, derives)[to]
+  spec new_value = rewritten(source, values, target, derives, zone)[to]
 
   require old_field.key == new_field.key
 
@@ -121,7 +156,7 @@ pub proof fn field_keeps_its_value(
       :number | :status => new_value == value
       :time(format) => old_field.shape is :time(old_format) and every stamp: Stamp {
         if value == old_format.spelled(stamp) {
-          new_value == format.spelled(old_format.kept(stamp))
+          new_value == format.spelled(in_zone(old_format.kept(stamp), zone))
         }
       }
     }
@@ -131,42 +166,50 @@ pub proof fn field_keeps_its_value(
 }
 
 // A value that's worked out reaches its own field unchanged.
-pub proof fn worked_out_value_is_kept(source: Layout, values: [[u8]], target: Layout, to: Size) {
+pub proof fn worked_out_value_is_kept(
+  source: Layout,
+  values: [[u8]],
+  target: Layout,
+  zone: Zone?,
+  to: Size,
+) {
   require to < target.slots.size
 
   spec slot = target.slots[to]
-  spec new_value = rewritten(source, values, target, true)[to]
-  claim if worked_out(source, values, slot, true) is some(value) {
+  spec new_value = rewritten(source, values, target, true, zone)[to]
+  claim if worked_out(source, values, slot, true, zone) is some(value) {
     value
       == if slot.field.shape is :word | :text | :query { unescaped(new_value) } else { new_value }
   }
 
-  if worked_out(source, values, slot, true) is some(value) { spelled_text_reads_back(value, slot) }
+  if worked_out(source, values, slot, true, zone) is some(value) {
+    spelled_text_reads_back(value, slot)
+  }
 }
 
 // Adds the line to `out`, without a line ending. `values` are what the old layout read.
-pub fn Translation.write(self, values: [[u8]], edit out: List<u8>) -> Tally {
+pub fn Translation.write(self, values: [[u8]], edit out: List<u8>) -> Counts {
   require values.size == @source.slots.size
   proved require have_shapes(@source, values)
-  spec new_values = rewritten(@source, values, @target, @derives)
+  spec new_values = rewritten(@source, values, @target, @derives, @zone)
   claim out == old out + line_of(@target, new_values, :neither)
 
   // What's written is one line, and it reads back with the same values.
   claim is_one_line(out[old out.size..])
   claim reader.read_line(@target, out[old out.size..]) is :fits(found) and found == new_values
 
-  proof rewritten_line_is_well_logged(@source, values, @target, @derives)
-  var tally = Tally {}
+  proof rewritten_line_is_well_logged(@source, values, @target, @derives, @zone)
+  var counts = Counts {}
   out.extend(@target.lead)
   for index, slot in @target.slots {
     invariant out == old out + line_of(@target, new_values[..index], :neither)
 
-    @write_field(index, values, edit out, edit tally)
+    @write_field(index, values, edit out, edit counts)
     out.extend(slot.after)
   }
 
   proof values_are_shorter_than_line(@target, new_values)
-  tally
+  counts
 }
 
 fn Translation.write_field(
@@ -174,17 +217,17 @@ fn Translation.write_field(
   index: Size,
   values: [[u8]],
   edit out: List<u8>,
-  edit tally: Tally,
+  edit counts: Counts,
 ) {
   require index < @target.slots.size, values.size == @source.slots.size
   proved require have_shapes(@source, values)
   spec wanted = @target.slots[index]
   claim out
-    == old out + logged(wanted, rewritten_value(@source, values, wanted, @derives), :neither)
+    == old out + logged(wanted, rewritten_value(@source, values, wanted, @derives, @zone), :neither)
 
   // A field that the old layout lacked is written as missing, unless it's worked out.
   claim if @source.slots.all(old_slot => old_slot.field.key != wanted.field.key)
-      and (not @derives or worked_out(@source, values, wanted, true) is none) {
+      and (not @derives or worked_out(@source, values, wanted, true, @zone) is none) {
     out == if wanted.is_attached { old out } else { old out + "-".bytes }
   }
 
@@ -203,25 +246,31 @@ fn Translation.write_field(
 
   slot = @target.slots[index]
   if @sources[index] is some(old_index) and values[old_index] != missing {
-    write_value(@source.slots[old_index], values[old_index], slot, edit out)
+    write_value(@source.slots[old_index], values[old_index], slot, @zone, edit out, edit counts)
   } else if @rules[index] is some(rule) {
-    write_worked_out(rule.apply(values), slot, edit out, edit tally)
+    write_worked_out(rule.apply(values), slot, @zone, edit out, edit counts)
   } else {
     write_missing(slot, edit out)
   }
 }
 
-fn write_worked_out(found: Value?, slot: Slot, edit out: List<u8>, edit tally: Tally) {
+fn write_worked_out(
+  found: Value?,
+  slot: Slot,
+  zone: Zone?,
+  edit out: List<u8>,
+  edit counts: Counts,
+) {
   value = found else {
-    tally.missing += 1
+    counts.derived.missing += 1
     return write_missing(slot, edit out)
   }
 
-  tally.worked_out += 1
+  counts.derived.worked_out += 1
   match (value, slot.field.shape) {
     (:bytes(text), :word | :text | :query) => add_text(text, slot, edit out)
     (:bytes(number), :number | :status) => out.extend(number)
-    (:time(stamp), :time(format)) => format.write(stamp, edit out)
+    (:time(stamp), :time(format)) => write_time(stamp, format, zone, edit out, edit counts)
     else => panic("a rule suits its field")
   }
 }
@@ -231,9 +280,16 @@ fn write_missing(slot: Slot, edit out: List<u8>) {
   if not slot.is_attached { out.extend(missing) }
 }
 
-fn write_value(old_slot: Slot, value: [u8], slot: Slot, edit out: List<u8>) {
+fn write_value(
+  old_slot: Slot,
+  value: [u8],
+  slot: Slot,
+  zone: Zone?,
+  edit out: List<u8>,
+  edit counts: Counts,
+) {
   proved require has_shape(value, old_slot.field.shape), old_slot.field.key == slot.field.key
-  claim out == old out + logged(slot, converted(old_slot, value, slot), :neither)
+  claim out == old out + logged(slot, converted(old_slot, value, slot, zone), :neither)
 
   match slot.field.shape {
     :word | :text | :query => write_text(value, slot, edit out)
@@ -241,9 +297,15 @@ fn write_value(old_slot: Slot, value: [u8], slot: Slot, edit out: List<u8>) {
     :time(format) => {
       :time(old_format) = old_slot.field.shape else panic("a time's key is only given to times")
       (stamp, _) = old_format.read(value) else panic("the old layout has read this time")
-      format.write(stamp, edit out)
+      write_time(stamp, format, zone, edit out, edit counts)
     }
   }
+}
+
+fn write_time(stamp: Stamp, format: Format, zone: Zone?, edit out: List<u8>, edit counts: Counts) {
+  written = in_zone(stamp, zone)
+  if written.zone != stamp.zone { counts.moved += 1 }
+  format.write(written, edit out)
 }
 
 // The value is escaped afresh, since what ends it here may not be what ended it there.

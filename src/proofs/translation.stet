@@ -6,10 +6,11 @@ proof fn rewritten_line_is_well_logged(
   values: [[u8]],
   target: Layout,
   derives: Bool,
+  zone: Zone?,
 ) {
   require have_shapes(source, values), every value in values { value.size <= 1 << 48 }
 
-  spec new_values = rewritten(source, values, target, derives)
+  spec new_values = rewritten(source, values, target, derives, zone)
   claim are_well_logged(target, new_values), is_one_line(line_of(target, new_values, :neither))
 
   prove every index in 0..target.slots.size {
@@ -21,6 +22,7 @@ proof fn rewritten_line_is_well_logged(
       target.slots[index],
       target.slots.get(index + 1),
       derives,
+      zone,
     )
   }
 
@@ -39,11 +41,12 @@ proof fn rewritten_value_is_writable(
   slot: Slot,
   next: Slot?,
   derives: Bool,
+  zone: Zone?,
 ) {
   require have_shapes(source, values),
     every value in values { value.size <= 1 << 48 },
     slot.ends_clearly(next)
-  claim is_writable(slot, rewritten_value(source, values, slot, derives))
+  claim is_writable(slot, rewritten_value(source, values, slot, derives, zone))
 
   if source.slots.find_where(old_slot => old_slot.field.key == slot.field.key) is some(at)
       and values[at] != "-".bytes {
@@ -51,7 +54,7 @@ proof fn rewritten_value_is_writable(
     match slot.field.shape {
       :word | :text | :query => text_is_writable(unescaped(values[at]), slot, next)
       :number | :status => {}
-      :time(_) => time_is_writable(old_slot, values[at], slot)
+      :time(_) => time_is_writable(old_slot, values[at], slot, zone)
     }
   } else if rule_of(source, slot, derives) is some(rule) and rule.value(values) is some(value) {
     // A value that's worked out has the shape of a logged one, so the same reasons apply.
@@ -71,13 +74,13 @@ proof fn text_is_writable(plain: [u8], slot: Slot, next: Slot?) {
   }
 }
 
-proof fn time_is_writable(old_slot: Slot, value: [u8], slot: Slot) {
+proof fn time_is_writable(old_slot: Slot, value: [u8], slot: Slot, zone: Zone?) {
   require has_shape(value, old_slot.field.shape), value != "-".bytes, value.size <= 1 << 48
   require old_slot.field.shape is :time(_), slot.field.shape is :time(_)
-  claim is_writable(slot, converted(old_slot, value, slot))
+  claim is_writable(slot, converted(old_slot, value, slot, zone))
 
   if old_slot.field.shape is :time(old_format) and slot.field.shape is :time(format) {
-    if old_format.time_in(value) is some(stamp) { format.spelling_is_clear(stamp) }
+    if old_format.time_in(value) is some(stamp) { format.spelling_is_clear(in_zone(stamp, zone)) }
   }
 }
 
