@@ -1,8 +1,11 @@
 import random
+import zone as zones
 import ./declarations
 import ./escapes
+import ./instants
 import ./layouts
 import ./slow_reader { Plan }
+import ./stamps
 
 const declared = declarations.parse(`
   LogFormat "%h %b" size
@@ -450,10 +453,15 @@ fn line_with(columns: [Column], dashes: [Column]) -> Text {
     .join("")
 }
 
-fn rewrite_in_full(sources: [List<Column>], lines: [Text], derives: Bool) -> (Outputs, Totals) {
+fn rewrite_in_full(
+  sources: [List<Column>],
+  lines: [Text],
+  derives: Bool,
+  zone: Zone? = none,
+) -> (Outputs, Totals) {
   var survey = Survey(sources.map(columns => layout_of(columns))), outputs = Outputs {}
   for line in lines { survey.add(line) }
-  var rewriter = Rewriter(survey, layout_of(Column.all), derives)
+  var rewriter = Rewriter(survey, layout_of(Column.all), derives, zone)
   for line in lines { rewriter.add(line, edit outputs) }
   totals = rewriter.finish(edit outputs)
   (outputs, totals)
@@ -499,7 +507,8 @@ fn values_in(outputs: Outputs) -> List<[u8]> {
   outputs.uniform.split_where(byte => byte is '|' | '\n')
 }
 
-test "--derive changes no logged value, no reject and no choice of layout" (seed: u64) {
+// Returns three layouts, and a log that also has lines of a fourth, which may be rejected.
+fn draw_log(seed: u64) -> (List<List<Column>>, List<Text>) {
   var rng = random.new(seed), sources = List<List<Column>>(), lines = List<Text>()
 
   // Short ones fit each other's lines.
@@ -508,9 +517,13 @@ test "--derive changes no logged value, no reject and no choice of layout" (seed
     lines.push(line_with(sources[rng.below(4)], dashes: draw_columns(edit rng, most: 9)))
   }
 
-  // The last layout isn't declared, so its lines may be rejected.
-  (plain, plain_totals) = rewrite_in_full(sources[..3], lines, derives: false)
-  (derived, totals) = rewrite_in_full(sources[..3], lines, derives: true)
+  (sources[..3], lines)
+}
+
+test "--derive changes no logged value, no reject and no choice of layout" (seed: u64) {
+  (sources, lines) = draw_log(seed)
+  (plain, plain_totals) = rewrite_in_full(sources, lines, derives: false)
+  (derived, totals) = rewrite_in_full(sources, lines, derives: true)
   expect derived.rejects == plain.rejects
   expect layouts_in(derived.history) == layouts_in(plain.history)
   expect Totals { ..totals, derived: none } == plain_totals
@@ -525,4 +538,53 @@ test "--derive changes no logged value, no reject and no choice of layout" (seed
   }
 
   expect totals.derived?.worked_out == changed
+}
+
+table Place | zone: Str | minutes_ahead: Int {
+  london    | "+0000"   | 0
+  paris     | "+0100"   | 60
+  azores    | "-0100"   | -60
+  kathmandu | "+0545"   | 345
+  furthest  | "-2359"   | -1439
+}
+
+// The same instant as `value`, as the library writes it for that place.
+fn shown_in(place: Place, value: Str, format: Str) -> Text {
+  if value is "-" | "[-]" { return value }
+  parsed = stamps.Format.parse(format) else panic("the format is valid")
+  (stamp, _) = parsed.read(value) else panic("the time should be in its format")
+  seconds = instants.seconds_at(stamp) else panic("no drawn time is before 1970")
+  clock = Moment.from_seconds(seconds + place.minutes_ahead * 60)
+  zones.format(format.replace("%z", place.zone), clock)
+}
+
+test "--zone moves and counts every time, and changes nothing else" (
+  seed: u64,
+  derives: Bool,
+  place: Place,
+) {
+  (sources, lines) = draw_log(seed)
+  (plain, plain_totals) = rewrite_in_full(sources, lines, derives)
+  (zoned, totals) = rewrite_in_full(sources, lines, derives, try stamps.parse_zone(place.zone))
+
+  var wanted = "", moved = 0
+  for line in plain.uniform.utf8_lossy().lines() {
+    for index, value in line[1..].split('|').list() {
+      written = match Column.all[index] {
+        :time => shown_in(place, value, "[%d/%b/%Y:%T %z]")
+        :end_time => shown_in(place, value, "%T %F%z")
+        else => value
+      }
+
+      wanted.add("|{written}")
+      if written != value { moved += 1 }
+    }
+
+    wanted.add("\n")
+  }
+
+  expect zoned.uniform.utf8_lossy() == wanted
+  expect zoned.rejects == plain.rejects
+  expect totals == Totals { ..plain_totals, moved }
+  expect zoned.history == plain.history.replace(plain_totals.summary(), totals.summary())
 }

@@ -64,6 +64,20 @@ grep '^  unforced' years/history.txt | diff marks -
 expect_exit 0 layouts years/uniform.log again --to combined
 cmp uniform again/uniform.log
 
+# Every time is moved back eight hours, and moving them forward again gives the same log.
+expect_exit 1 layouts log zoned --to combined --zone -0700
+awk '{
+  hour = substr($4, 14, 2) - 8
+  day = hour < 0 ? 4 : 5
+  $4 = sprintf("[%02d%s%02d%s", day, substr($4, 4, 10), (hour + 24) % 24, substr($4, 16))
+  $5 = "-0700]"
+  print
+}' uniform | cmp - zoned/uniform.log
+cmp years/rejects.log zoned/rejects.log
+sed '$s/, [0-9,]* times moved$//' zoned/history.txt | cmp - years/history.txt
+expect_exit 0 layouts zoned/uniform.log unzoned --to combined --zone +0100
+cmp uniform unzoned/uniform.log
+
 # The layout changes on every line, so the history is too long to wait in memory.
 printf '%s\n' 'LogFormat "%h" one' 'LogFormat "%h %b" two' > short_layouts
 awk 'BEGIN { for (n = 0; n < 150000; n++) print "a\nb 1" }' > mixed_log
