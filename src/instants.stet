@@ -72,11 +72,31 @@ pub fn seconds_at(stamp: Stamp) -> Int? {
 // Returns the same instant on the clock of `zone`. The time stays as it is if there's no `zone`, if
 // its own is unknown, or if it would leave the years that can be written.
 pub fn in_zone(stamp: Stamp, zone: Zone?) -> Stamp {
+  // No time is made earlier or later, and none is given a zone that was never logged.
+  claim instant(result) == instant(stamp), result.second == stamp.second
+  claim if zone is none or stamp.zone[..] == "-0000".bytes { result == stamp }
+  claim result == stamp or zone == some(result.zone)
+
+  // Any other is moved, if that zone's clock can show it.
+  claim every other: Stamp {
+    if stamp.zone[..] != "-0000".bytes
+        and zone == some(other.zone)
+        and instant(other) == instant(stamp)
+        and other.second == stamp.second {
+      result == other
+    }
+  } by {
+    time.epoch_day_round_trip(other.date)
+  }
+
   wanted = zone else return stamp
   if stamp.zone == stamps.unknown_zone { return stamp }
 
   minutes = stamp.hour * 60 + stamp.minute - minutes_ahead(stamp.zone) + minutes_ahead(wanted)
   date = stamp.date.plus_days(minutes.floor_div(minutes_per_day)) else return stamp
+  proof time.date_round_trip_from_day(
+    time.epoch_day(stamp.date) + minutes.floor_div(minutes_per_day)
+  )
   clock = minutes.floor_mod(minutes_per_day)
   Stamp { date, hour: clock / 60, minute: clock % 60, second: stamp.second, zone: wanted }
 }

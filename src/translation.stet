@@ -165,6 +165,28 @@ pub proof fn field_keeps_its_value(
   spelled_text_reads_back(unescaped(value), target.slots[to])
 }
 
+// --zone changes no field that isn't a time, and a missing time stays missing.
+pub proof fn zone_changes_only_times(
+  source: Layout,
+  values: [[u8]],
+  slot: Slot,
+  derives: Bool,
+  zone: Zone,
+) {
+  require have_shapes(source, values), every value in values { value.size <= 1 << 48 }
+
+  spec plain = rewritten_value(source, values, slot, derives, none)
+  claim if slot.field.shape is not :time(_) or plain == "-".bytes {
+    rewritten_value(source, values, slot, derives, zone) == plain
+  }
+
+  if slot.field.shape is :time(format) {
+    prove every stamp: Stamp { format.spelled(stamp).size >= 2 } by {
+      format.spelling_is_clear(stamp)
+    }
+  }
+}
+
 // A value that's worked out reaches its own field unchanged.
 pub proof fn worked_out_value_is_kept(
   source: Layout,

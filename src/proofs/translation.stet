@@ -56,10 +56,14 @@ proof fn rewritten_value_is_writable(
       :number | :status => {}
       :time(_) => time_is_writable(old_slot, values[at], slot, zone)
     }
-  } else if rule_of(source, slot, derives) is some(rule) and rule.value(values) is some(value) {
+  } else if rule_of(source, slot, derives) is some(rule) {
     // A value that's worked out has the shape of a logged one, so the same reasons apply.
     derivation.value_has_its_shape(rule, source, values, slot.field)
-    if slot.field.shape is :word | :text | :query { text_is_writable(value, slot, next) }
+    if slot.field.shape is :word | :text | :query and rule.value(values) is some(value) {
+      text_is_writable(value, slot, next)
+    } else if slot.field.shape is :time(format) and rule.time(values) is some(stamp) {
+      format.spelling_is_clear(in_zone(stamp, zone))
+    }
   }
 }
 
