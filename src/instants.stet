@@ -85,8 +85,6 @@ pub fn in_zone(stamp: Stamp, zone: Zone?) -> Stamp {
         and other.second == stamp.second {
       result == other
     }
-  } by {
-    time.epoch_day_round_trip(other.date)
   }
 
   wanted = zone else return stamp
@@ -94,9 +92,6 @@ pub fn in_zone(stamp: Stamp, zone: Zone?) -> Stamp {
 
   minutes = stamp.hour * 60 + stamp.minute - minutes_ahead(stamp.zone) + minutes_ahead(wanted)
   date = stamp.date.plus_days(minutes.floor_div(minutes_per_day)) else return stamp
-  proof time.date_round_trip_from_day(
-    time.epoch_day(stamp.date) + minutes.floor_div(minutes_per_day)
-  )
   clock = minutes.floor_mod(minutes_per_day)
   Stamp { date, hour: clock / 60, minute: clock % 60, second: stamp.second, zone: wanted }
 }

@@ -182,7 +182,7 @@ pub proof fn zone_changes_only_times(
 
   if slot.field.shape is :time(format) {
     prove every stamp: Stamp { format.spelled(stamp).size >= 2 } by {
-      format.spelling_is_clear(stamp)
+      format.spelling_is_clear(stamp)  // So only a missing time is a dash.
     }
   }
 }

@@ -60,7 +60,7 @@ proof fn rewritten_value_is_writable(
     // A value that's worked out has the shape of a logged one, so the same reasons apply.
     derivation.value_has_its_shape(rule, source, values, slot.field)
     if slot.field.shape is :word | :text | :query and rule.value(values) is some(value) {
-      text_is_writable(value, slot, next)
+      text_is_writable(value, slot, next)  // It's escaped as a logged text is.
     } else if slot.field.shape is :time(format) and rule.time(values) is some(stamp) {
       format.spelling_is_clear(in_zone(stamp, zone))
     }
