@@ -6,7 +6,7 @@ changed.
     stet build
     tmp/main demo/layouts.conf demo/access.log tmp/result
 
-The command is `relayout LAYOUTS LOG OUT [--to LAYOUT] [--derive]`.
+The command is `relayout LAYOUTS LOG OUT [--to LAYOUT] [--derive] [--zone ZONE]`.
 
 - **LAYOUTS** has a `LogFormat "…" name` line, as in Apache's configuration, for each layout that
   the log may be in. See [demo/layouts.conf](demo/layouts.conf).
@@ -18,6 +18,7 @@ The command is `relayout LAYOUTS LOG OUT [--to LAYOUT] [--derive]`.
   - `history.txt` has each stretch of lines, with its layout, its times and what changed.
 - **`--to`** is a layout's name or a layout string. The default is the last layout in LAYOUTS.
 - **`--derive`** works out some of the fields that a line's layout lacked from those that it logged.
+- **`--zone`** moves every time to one zone, such as `+0000` or `-0700`.
 
 For example:
 
@@ -48,11 +49,23 @@ field is never replaced, even if it's `-`, and a source that's `-` gives `-`.
 - Apache decodes `%U`, so a split path has each `%` and two hex digits turned into its byte, once. A
   joined path has each byte encoded, apart from ASCII letters, digits and `/-._~!$&'()*+,;=:@`.
   **The client may have spelled it otherwise,** as with `/%7eann` for `/~ann`, or `%2F` for a slash.
-- Numbers may be of any length, and are rounded down. A `%t` that's worked out is in the zone `+0000`,
-  and a second of 60 counts as the next minute's first. `end:` times do the same among themselves.
+- Numbers may be of any length, and are rounded down. A `%t` that's worked out is in the zone `+0000`
+  until `--zone` moves it, and a second of 60 counts as the next minute's first. `end:` times do the
+  same among themselves.
 
 `history.txt` lists each stretch's fields as `worked out: %h %t %r`, and counts the values that came
 out missing as `could not be worked out: 3`. The summary has the totals.
+
+## Writing every time in one zone
+With `--zone +0000`, `[10/Oct/2020:18:55:36 -0700]` is written as `[11/Oct/2020:01:55:36 +0000]`. ZONE
+is `+` or `-`, two digits of hours up to 23 and two of minutes up to 59, and can't be `-0000`.
+- Logged, worked-out and `end:` times all move, even if the output's format has no `%z`. The seconds
+  stay, even if they're 60. A missing time stays missing, and numbers such as `%{sec}t` don't change.
+- **A time that was logged without a zone, or with `-0000`, isn't moved,** since nothing says which
+  instant it was. Nor is one that would leave the years 0000 to 9999. If the output's format has no
+  `%z`, these can't be told from the moved ones.
+- The summary ends with the number of times whose zone changed, as in `3 times moved`. The rest of
+  `history.txt` is the same as without the option, so it gives times as they were logged.
 
 ## Raw spaces
 Apache doesn't escape spaces. Where a space would end a field, it's only read as a part of it here:
@@ -127,7 +140,10 @@ change in `history.txt` is one that happened.
 - **Values are kept.** A field that was `-`, or that the old layout lacked and that isn't worked out,
   is written as `-`, or as nothing for the query in `%U%q`. Otherwise a logged number is unchanged, a
   text unescapes to the same bytes, and a time has the same date and clock, and the same zone if both
-  formats have one. All of this list holds with or without `--derive`.
+  formats have one, unless `--zone` moves it. All of this list holds with or without either option.
+- **A moved time is the same instant,** with the same seconds. Each time that's written is in the zone
+  that was asked for, unless its own is unknown or it would leave the years 0000 to 9999, and then
+  it's unchanged. A missing time and every other field are the same as without `--zone`.
 - **A worked-out value agrees with the values that it came from.** A time is the same instant, rounded
   down, and a number is divided exactly and rounded down, however long it is. A joined request
   splits back into the same four values. A request is split or joined just when it's proper, and a
@@ -149,6 +165,8 @@ The proofs begin with a compiled layout and a single line. These are only tested
 - Which fields `--derive` works out and from which, the bytes that a joined path leaves unencoded, and
   the counts of values. Drawn layouts are compared with a table of the rules, and drawn logs with the
   same run without the option.
+- Which zones `--zone` accepts, the count of moved times, and that the history is otherwise the same.
+  Drawn logs are compared with the same run without the option.
 - That Apache's line with an empty user isn't also a line with other values.
 - What each escape and each month's name stands for.
 - That the file is cut into lines, that both readings get each once and in order, and that what
