@@ -117,44 +117,52 @@ the one with fewer translated lines, or else the later.
   `%<s` gives no `%s`, and a coarser unit gives no finer one. A `-` in `%b` stays `-` in `%B`.
 
 ## What's proved, and what's tested
-Proved, for every layout that's accepted and every line. A proof says nothing of a run that panics.
-
 Nothing proves that a line is read in the layout that the server really used. If it fits several
-and the wrong one is chosen, its values can land in other fields or be left out. So check that each
-change in `history.txt` is one that happened.
+and the wrong one is chosen, its values can land in other fields, be left out, or give wrong
+worked-out values. That can happen to a whole log, with no change and no guess in the summary. So
+check the layout of each stretch in `history.txt` that has `lines that also fit another layout`, and
+that each change is one that happened.
+
+These are proved for every layout that's accepted and every line, with or without `--derive` and
+`--zone`. A proof says nothing of a run that panics.
 - **Each line goes to one place.** A line that fits no layout is added to the rejects once, byte for
   byte, and adds nothing to the output. Any other adds exactly one line to the output and nothing to
   the rejects, unless the run fails.
 - **Fields don't shift as they're read.** A line fits its layout and gives back just the values that
-  were logged, if its numbers and times are valid and any byte that would end a text is escaped.
-  Apache escapes quotes, but not a separator such as `|` or `:`. The raw spaces of a name, a list or
-  a path are covered too, and so are the colons of an IPv6 address before a port. It leaves out a
-  list that ends in a raw comma, a name of several words whose `[` belongs to a time that's missing,
-  and a `-` for the query in `%U%q`. A line with `""` for an empty user between tabs or inside quotes
-  fits too, and gives back its values unless it's also, byte for byte, a line with other values.
-- **Nothing is dropped or made up.** A line that fits is its layout's literal text and the values
-  that were read, apart from a byte-order mark, a carriage return and the `""` of an empty value.
-  Each number, status and time that was read is one, or is `-`.
-- **Fields don't shift as they're written.** A written line has no line break in it, fits the output
-  layout, and gives back the values that were written.
-- **Values are kept.** A field that was `-`, or that the old layout lacked and that isn't worked out,
-  is written as `-`, or as nothing for the query in `%U%q`. Otherwise a logged number is unchanged, a
-  text unescapes to the same bytes, and a time has the same date and clock, and the same zone if both
-  formats have one, unless `--zone` moves it. All of this list holds with or without either option.
-- **A moved time is the same instant,** with the same seconds. Each time that's written is in the zone
-  that was asked for, unless its own is unknown or it would leave the years 0000 to 9999, and then
-  it's unchanged. A missing time and every other field are the same as without `--zone`.
+  were logged, if its numbers and times are valid and any byte that would end a text is escaped. The
+  raw spaces and IPv6 colons that are described above need no escape. These cases aren't covered:
+  - A separator inside a value, such as `|`, `:`, or a `?` in the path of `%U%q`. Apache escapes
+    quotes, but not these.
+  - A list that ends in a raw comma, a name of several words whose `[` belongs to a time that's
+    missing, and a `-` for the query in `%U%q`.
+  - A line with `""` for an empty user between tabs or inside quotes, if the same bytes could also be
+    a line with other values. It's only proved to fit.
+- **Reading drops nothing and makes nothing up.** A line that fits is its layout's literal text and
+  the values that were read, apart from a byte-order mark, a carriage return and the `""` of an empty
+  value. What's read as a number, a status or a time is a valid one, or is `-`.
+- **Fields don't shift as they're written.** A written line has no line break in it. Read in the
+  output layout, it gives back the values that were written.
+- **A field that both layouts have keeps its value.** A number is unchanged, and a text unescapes to
+  the same bytes. Unless `--zone` moves it, a time has the same date and clock, and the same zone if
+  both formats have `%z`. A field that the output layout doesn't have is left out.
+- **A missing field stays missing.** A field that was `-`, or that the old layout lacked and that isn't
+  worked out, is written as `-`, or as nothing for the query in `%U%q`.
+- **A moved time is the same instant,** with the same seconds. Each time is written on the clock of the
+  zone that was asked for, unless its own zone is unknown or it would leave the years 0000 to 9999,
+  and then it's unchanged. Only `%z` writes the new zone: a `Z` in the output's format stays a `Z`.
+  A missing time and every other field are the same as without `--zone`.
 - **A worked-out value agrees with the values that it came from.** A time is the same instant, rounded
   down, and a number is divided exactly and rounded down, however long it is. A joined request
-  splits back into the same four values. A request is split or joined just when it's proper, and a
-  time is converted just when the table above says. Choosing a field's source, and what to divide
-  it by, is only tested.
-- **The history is a best one.** It gives each line a layout that the line fits, and no other that
-  does so costs fewer points, or as many with fewer changes. A change costs points, and so does a
-  fit that's *odd* (the values look better in another layout) or *loose* (a stricter one fits too).
-- **Unforced changes are told from forced ones.** Given how each line of two stretches fits, the
-  change between them is found unforced just when one's lines all fit the other's layout, and the
-  right one is named. Handing it the lines, and writing the mark and the count, are only tested.
+  splits back into the same four values. Requests and times come out missing only where `--derive`'s
+  rules say so. All this takes it that the right source and the right unit were picked for the
+  field, which is only tested.
+- **The choice of layouts is a best one, by the program's own points.** Each translated line gets a
+  layout that it fits, and no other such choice costs fewer points, or as many with fewer changes. A
+  change costs points, and so does a fit that's *odd* (the values look better in another layout) or
+  *loose* (a stricter one fits too).
+- **Unforced changes are told from forced ones.** A change is found unforced just when all the lines
+  of one of its two stretches fit the other's layout, and the right stretch is named. Gathering the
+  lines into those stretches is only tested.
 
 The proofs begin with a compiled layout and a single line. These are only tested:
 - That a layout string is compiled as its author meant: its literal text, which placeholders are the
@@ -172,7 +180,9 @@ The proofs begin with a compiled layout and a single line. These are only tested
 - That the file is cut into lines, that both readings get each once and in order, and that what
   they make is saved. Also that a written line doesn't begin with a byte-order mark, and that the
   reason for a reject has no tab or line break.
-- Which fits are odd or loose, and the words and counts in `history.txt`, such as a zone left out.
+- Which fits are odd or loose.
+- That `history.txt` and the summary tell what was done: each stretch's lines and layout, the counts,
+  and marks such as an unforced change or a zone left out.
 - Which of two equally good histories is chosen, and that the guesses are exactly the toss-ups. Both
   are compared with a model that tries every history, for three layouts and a few runs of up to 101
   lines each.
