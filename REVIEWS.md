@@ -54,3 +54,57 @@ Each follows README.md and NOTES.md, was seen in the program as it is, and exits
    `%h|%{Referer}i|%{User-Agent}i` declared, and the same with a cookie before the agent, the referer
    `http://x/?a|b` is cut to `http://x/?a`. The history has two changes, and neither is unforced.
    Any client can send such a referer.
+
+## 2027-01-07: a second look, where the last review didn't
+Read the code, and ran the built program on what the review above doesn't list:
+- 870 pairs of layouts that differ in one field, including headers that the program doesn't know.
+- 3,000 layouts whose lines have raw spaces in any field, as Apache would write them. Every shift that
+  turned up was bug 1.
+- About 35 odd ways to name the files and options, such as closed streams, names that aren't UTF-8,
+  a bad `TMPDIR`, and a log inside `.partial-tree-of-OUT`.
+- Two million changes of layout (5 s), ten million rejects (2 s), 200 MB of NULs, and 4 GB of output.
+
+No line was lost, and nothing panicked. The control character's bug above is still there. There was no
+Apache to run. Below, `[T]` stands for `[10/Oct/2020:18:55:36 -0700]`.
+
+### Three bugs, worst first
+1. **A raw space in a field before `%u %t` shifts the fields after it.**
+   - Input: `LogFormat "%{X-Forwarded-For}i %h %u %t %>s" x` alone, and the line
+     `x 198.51.100.6 192.0.2.1 ann [T] 401`. The client is `192.0.2.1`, and sent `x 198.51.100.6`.
+   - Right: a reject. README.md says that any other raw space ends its field, and "such a line is
+     rejected, unless it fits another layout". SPEC.md says that spaces never shift a field.
+   - Seen: exit 0 and no mark, with the client `198.51.100.6` and the user `192.0.2.1\x20ann`. So a
+     visitor who sends a name can choose the address that's reported. Ordinary lines shift too: in
+     `%h %{Cookie}i %u %t %>s`, the line `192.0.2.1 a=b; sid=7 ann [T] 200` gets the user `sid=7\x20ann`.
+   - The line is rejected if its user is `-`, or if a `-` for `%l` comes between. The same bytes could
+     be a name of two words, so the owner's rules for names and for other spaces conflict here, and
+     the owner may have to choose. Neither Limits nor rule 2 names this case.
+2. **A toss-up with a header that the program doesn't know is passed off as certain.**
+   - Input: common, and then the same with `%{CF-Connecting-IP}i` for `%h`, as a site behind a CDN
+     logs it. The log is any number of `203.0.113.9 - - [T] "GET / HTTP/1.1" 200 512`.
+   - Right: a listed guess, by rule 5, with the tie going to the layout that's declared first. The
+     layouts are equally strict, and an address is just as typical of that header. That's what
+     happens with `%{X-Real-IP}i` in its place.
+   - Seen: every line is read as common, even if that's declared second, so every client is written
+     as `-`. It exits with 0, and says `20,000 lines translated, 0 rejected, 0 changes of layout`. The
+     history has no guess, only `lines that also fit another layout`.
+   - Likewise `%{True-Client-IP}i` loses to `%h`, and `%f` to `%U`. A made-up `%{upstream}n` loses to
+     `%{X-Forwarded-For}i`, so a backend's address is written as the visitor's. The harm is that of the
+     last review's first question, but here no layout is stricter.
+3. **A `%t` that's a bare `-` is rejected.** This one is small.
+   - Input: `LogFormat "%h %!200t %>s" x`, and the line `a - 200`.
+   - Right: it's translated, with a missing time. NOTES.md allows status conditions, and says that any
+     field may be `-`, which is what Apache logs when a condition isn't met.
+   - Seen: exit 1, with `x expects ' [' at byte 2`. Only `a [-] 200` is read.
+
+### For the owner to decide
+1. **Should a last line with no line feed be reported?** Apache ends every line, so that one was
+   probably cut, as it can be in a copy of a live log. In `%h %>s %b`, `b 200 2326` cut to `b 200 23` is
+   translated with 23 bytes. Unlike the torn line under Limits, it leaves no trace in the history.
+2. **Should a time in several placeholders be read?** `%{%d/%b/%Y %T}t.%{msec_frac}t %{%z}t`, the usual
+   way to log milliseconds with a zone, is refused for its `%{%z}t`. So is `%{end}t`.
+3. **Should `%U%200q` be refused?** If the condition isn't met, the query is `-`, and the path `/x` is
+   read as `/x-`, with exit 0. README.md only says that this case isn't proved.
+4. **Are the size and the modification time enough to tell that the log changed?** A log that was
+   overwritten in place during a run, with both kept, gave 529,408 old lines and then the new ones,
+   with exit 0. When the time wasn't put back, the run failed, as it should.
