@@ -920,3 +920,70 @@ test "--zone loses no time at the end of the year 9999, and works out no more" w
     expect read_file("out/uniform.log") == "{times}\n[-] [-]\n"
   })
 }
+
+const logged_time = "[10/Oct/2020:18:55:36 -0700]"
+
+test "a whole log that also fits another layout is uncertain" with scenarios {
+  with_tool(() => {
+    formats = [`LogFormat "%h %t \"%m %U%q %H\"" split`, `LogFormat "%h %t \"%r\"" whole`]
+    lines = `
+      192.0.2.1 [10/Oct/2020:18:55:36 -0700] "GET /a%20b HTTP/1.1"
+      192.0.2.2 [10/Oct/2020:18:55:36 -0700] "GET /?q HTTP/1.1"
+
+      `
+    expect translate(formats, lines)
+      == summary(0, "2 lines translated, 0 rejected, 0 changes of layout, 1 uncertain stretch")
+    expect read_file("out/uniform.log")
+      == log_of(["192.0.2.1", "192.0.2.2"], " {logged_time} \"-\"")
+  })
+}
+
+test "the history names each layout that an uncertain stretch also fits" with scenarios {
+  with_tool(() => {
+    formats = [
+      `LogFormat "%{CF-Connecting-IP}i %t" cdn`,
+      `LogFormat "%h %t" plain`,
+      `LogFormat "%{X-Real-IP}i %t" real`,
+      `LogFormat "%h %t %>s" status`,
+      `LogFormat "%{CF-Connecting-IP}i %t %>s" cdn_status`,
+    ]
+    lines = `
+      203.0.113.9 [10/Oct/2020:18:55:36 -0700]
+      a torn line
+      203.0.113.8 [10/Oct/2020:18:55:36 -0700]
+      203.0.113.7 [10/Oct/2020:18:55:36 -0700] 200
+
+      `
+    expect run_with("--to status", formats, lines) == summary(
+      1,
+      "3 lines translated, 1 rejected, 1 change of layout, 2 uncertain stretches, 1 guess",
+    )
+    expect read_file("out/uniform.log") == `
+      203.0.113.9 [10/Oct/2020:18:55:36 -0700] -
+      203.0.113.8 [10/Oct/2020:18:55:36 -0700] -
+      203.0.113.7 [10/Oct/2020:18:55:36 -0700] 200
+
+      `
+    expect (try read_file("out/history.txt")).starts_with(`
+      lines 1-3: plain
+        time: 2020-10-10 18:55:36 -0700 to 2020-10-10 18:55:36 -0700
+        lines translated: 2
+        lines that also fit another layout: 2
+        uncertain: every line also fits cdn real
+        written as missing: %>s
+      `)
+  })
+}
+
+test "a stretch isn't uncertain if no one other layout fits all its lines" with scenarios {
+  with_tool(() => {
+    formats = [
+      `LogFormat "%h %D" timed`,
+      `LogFormat "%h k=%{k}C" keyed`,
+      `LogFormat "%h %{id}C" any`,
+    ]
+    expect translate(formats, "a 7\nb k=1\n")
+      == summary(0, "2 lines translated, 0 rejected, 0 changes of layout")
+    expect read_file("out/uniform.log") == "a 7\nb k=1\n"
+  })
+}
