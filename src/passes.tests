@@ -312,16 +312,21 @@ fn wanted_mark(earlier: Listed, later: Listed, log: [Request]) -> Text? {
   "  unforced: {side.range} would also fit {other.layout}"
 }
 
-test "every unforced change is marked and counted, and no other" (runs: Runs) {
-  log = runs.flat_map(((request, repeats)) => List.filled(repeats, request))
+fn history_and_summary(log: [Request]) -> (Text, Text) {
   var survey = Survey(overlapping), outputs = Outputs {}
   for request in log { survey.add(request.line) }
   var rewriter = Rewriter(survey, overlapping[0])
   for request in log { rewriter.add(request.line, edit outputs) }
   summary = rewriter.finish(edit outputs).summary()
+  (outputs.history, summary)
+}
+
+test "every unforced change is marked and counted, and no other" (runs: Runs) {
+  log = runs.flat_map(((request, repeats)) => List.filled(repeats, request))
+  (history, summary) = history_and_summary(log)
 
   var wanted = List<Text>(), stretches = List<Listed>(), count = 0
-  for line in outputs.history.lines() {
+  for line in history.lines() {
     if line.starts_with("line") { stretches.push(listed(line, log)) }
     if not line.starts_with("  unforced") { wanted.push(line) }
     if line.starts_with("  changed from:")
@@ -332,9 +337,37 @@ test "every unforced change is marked and counted, and no other" (runs: Runs) {
     }
   }
 
-  expect outputs.history == wanted.join("\n") + "\n"
+  expect history == wanted.join("\n") + "\n"
   expect summary.contains(" of layout, {count} unforced") == (count > 0)
   expect summary.count("unforced") == min(count, 1)
+}
+
+test "every uncertain stretch is marked and counted, and no other" (runs: Runs) {
+  log = runs.flat_map(((request, repeats)) => List.filled(repeats, request))
+  (history, summary) = history_and_summary(log)
+
+  var wanted = List<Text>(), others = List<Text>(), count = 0
+  for line in history.lines() {
+    if line.starts_with("line") {
+      stretch = listed(line, log)
+      others = overlapping
+        .map(layout => layout.name)
+        .filter(
+          name => name != stretch.layout
+            and stretch.numbers.all(number => log[number - 1].fits.contains(name))
+        )
+      if not others.is_empty() { count += 1 }
+    }
+
+    if not line.starts_with("  uncertain") { wanted.push(line) }
+    if line.starts_with("  lines that also fit another layout") and not others.is_empty() {
+      wanted.push("  uncertain: every line also fits {others.join(" ")}")
+    }
+  }
+
+  expect history == wanted.join("\n") + "\n"
+  expect summary.contains(", {count} uncertain stretch") == (count > 0)
+  expect summary.count("uncertain") == min(count, 1)
 }
 
 // The zone is the only part of these lines that has a plus sign.
