@@ -20,7 +20,7 @@
 5. The history has no change that the lines don't call for, and never passes off a toss-up as
    certain. Within README.md's limits, a torn line that fits a shorter layout calls for a change, and
    so do a few lines whose values look better in another layout, even if a name's spaces are cut.
-   Every unforced change is marked, and no other.
+   Every unforced change and every uncertain stretch is marked and counted, and no other.
 6. My own files are never changed, and I get the whole result or none of it.
 7. Whatever the program writes, it reads back in that layout with the same values.
 8. A worked-out value agrees with its own line: a time is the same instant, rounded down, and a

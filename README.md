@@ -101,6 +101,11 @@ on the other side, so it may never have happened. The summary counts these, and 
 each with a line like `unforced: lines 7-11 would also fit host`. If both stretches qualify, it names
 the one with fewer translated lines, or else the later.
 
+A stretch is *uncertain* if some other declared layout fits all its translated lines, whatever other
+marks it has. The lines can't settle which one the server used, and the wrong one can turn every
+request or client into `-`. The summary counts these, and `history.txt` names the other layouts in
+declared order, as in `uncertain: every line also fits cdn real`. The exit code stays the same.
+
 ## Limits
 - **A name's spaces don't outweigh how the other values look.** Five lines in a row that begin
   `hidden - John Smith [`, logged as `%{X-Forwarded-For}i %l %u %t`, are read as `%v %h %l %u %t` if
@@ -119,9 +124,9 @@ the one with fewer translated lines, or else the later.
 ## What's proved, and what's tested
 Nothing proves that a line is read in the layout that the server really used. If it fits several
 and the wrong one is chosen, its values can land in other fields, be left out, or give wrong
-worked-out values. That can happen to a whole log, with no change and no guess in the summary. So
-check the layout of each stretch in `history.txt` that has `lines that also fit another layout`, and
-that each change is one that happened.
+worked-out values. If that happens to a whole stretch, it's marked as uncertain, but a part of one
+may only show as `lines that also fit another layout`. So check the layout of each stretch in
+`history.txt` that has either, and that each change is one that happened.
 
 These are proved for every layout that's accepted and every line, with or without `--derive` and
 `--zone`. A proof says nothing of a run that panics.
@@ -163,6 +168,8 @@ These are proved for every layout that's accepted and every line, with or withou
 - **Unforced changes are told from forced ones.** A change is found unforced just when all the lines
   of one of its two stretches fit the other's layout, and the right stretch is named. Gathering the
   lines into those stretches is only tested.
+- **An uncertain stretch's other layouts are all found,** and each fits all its lines. Naming them in
+  order and counting the stretches are only tested.
 
 The proofs begin with a compiled layout and a single line. These are only tested:
 - That a layout string is compiled as its author meant: its literal text, which placeholders are the

@@ -50,6 +50,19 @@ fn Stretch.add(edit self, entry: Entry) {
   @log = proof_only(@log + [entry.fits])
 }
 
+// Returns the other layouts that all its lines fit, in declared order. If there are any, the
+// stretch is uncertain.
+fn Stretch.rivals(self) -> List<Int> {
+  claim every layout: Int {
+    result.has(layout)
+      == (0 <= layout < @all_fit.size and layout != @layout and every_line_fits(@log, layout))
+  }
+
+  List
+    .filled_by(@all_fit.size, layout => Int(layout))
+    .filter(layout => layout != @layout and @all_fit[layout])
+}
+
 type Side = earlier | later
 
 // Returns the side of a change whose lines would all fit the layout on the other, if there is one.
@@ -79,6 +92,7 @@ pub type History {
   current: Stretch? = none,
   pub readonly change_count: Int = 0,
   pub readonly unforced_count: Int = 0,
+  pub readonly uncertain_count: Int = 0,
 }
 
 pub fn History.new(declared: [Layout], target: Layout, derives: Bool = false) -> History {
@@ -132,6 +146,12 @@ pub fn History.end_stretch(edit self, edit out: Text) {
   out.add("  lines translated: {stretch.line_count.with_commas()}\n")
   if stretch.ambiguous_count > 0 {
     out.add("  lines that also fit another layout: {stretch.ambiguous_count.with_commas()}\n")
+  }
+
+  rivals = stretch.rivals().map(rival => @declared[rival].name)
+  if not rivals.is_empty() {
+    @uncertain_count += 1
+    out.add("  uncertain: every line also fits {rivals.join(" ")}\n")
   }
 
   lacked = fields_of(@target, lacked_by: layout)

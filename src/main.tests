@@ -353,7 +353,7 @@ test "visitors who come from an app keep their referer" with scenarios {
     other = "::1 \"https://a.example/\"\n".repeat(9)
     lines = other + "::2 \"android-app://com.google.android.gm/\"\n".repeat(5) + other
     expect translate(formats, lines)
-      == summary(0, "23 lines translated, 0 rejected, 0 changes of layout")
+      == summary(0, "23 lines translated, 0 rejected, 0 changes of layout, 1 uncertain stretch")
     expect read_file("out/uniform.log") == lines
   })
 }
@@ -367,8 +367,10 @@ test "the requests from before a site stopped logging queries are kept" with sce
     earlier = (plain.repeat(3) + "::1 \"GET /a?b HTTP/1.1\"\n").repeat(10)
     write_file("layouts", "{whole_request}\n{split_request}")
     write_file("log", earlier + plain.repeat(60))
-    expect run_command("layouts log out --to whole")
-      == summary(0, "100 lines translated, 0 rejected, 1 change of layout, 1 unforced")
+    expect run_command("layouts log out --to whole") == summary(
+      0,
+      "100 lines translated, 0 rejected, 1 change of layout, 1 unforced, 2 uncertain stretches",
+    )
     expect read_file("out/uniform.log") == earlier + "::1 \"-\"\n".repeat(60)
   })
 }
@@ -404,7 +406,7 @@ test "an IPv6 address before a port isn't a change of layout" with scenarios {
       + log_of(["192.0.2.2:51236"], after_client).repeat(5)
       + log_of(["::1:80", "::ffff:192.0.2.3:51237", "2001:db8:1:2:3:4:5:6:443"], after_client)
     expect translate([no_port, with_port], lines)
-      == summary(0, "14 lines translated, 0 rejected, 0 changes of layout")
+      == summary(0, "14 lines translated, 0 rejected, 0 changes of layout, 1 uncertain stretch")
     expect read_file("out/uniform.log") == lines
   })
 }
@@ -480,8 +482,10 @@ test "a change that no line forces is marked" with scenarios {
     ]
     start = "192.0.2.1 [10/Oct/2020:13:55:36 -0700]"
     by_name = "{start} \"a.example\"\n".repeat(6)
-    expect translate(formats, by_name + "{start} \"203.0.113.9\"\n".repeat(5) + by_name)
-      == summary(0, "17 lines translated, 0 rejected, 2 changes of layout, 2 unforced")
+    expect translate(formats, by_name + "{start} \"203.0.113.9\"\n".repeat(5) + by_name) == summary(
+      0,
+      "17 lines translated, 0 rejected, 2 changes of layout, 2 unforced, 3 uncertain stretches",
+    )
     expect changes_in_history() == [
       "lines 7-11: proxy\n  changed from: host\n  unforced: lines 7-11 would also fit host",
       "lines 12-17: host\n  changed from: proxy\n  unforced: lines 7-11 would also fit host",
@@ -494,8 +498,10 @@ test "a change that a line on each side forces isn't marked" with scenarios {
     lines = "192.0.2.1 [10/Oct/2020:13:55:36 -0700]\n"
       + log_of(["192.0.2.1"], after_client)
       + log_of(["192.0.2.1:51234"], after_client).repeat(4)
-    expect translate([`LogFormat "%h %t" short`, no_port, with_port], lines)
-      == summary(0, "6 lines translated, 0 rejected, 2 changes of layout, 1 unforced")
+    expect translate([`LogFormat "%h %t" short`, no_port, with_port], lines) == summary(
+      0,
+      "6 lines translated, 0 rejected, 2 changes of layout, 1 unforced, 1 uncertain stretch",
+    )
     expect changes_in_history() == [
       "line 2: plain\n  changed from: short\n  fields added: %u %>s",
       "lines 3-6: port\n  changed from: plain\n  unforced: lines 3-6 would also fit plain",
@@ -751,8 +757,10 @@ test "a request that's read in parts is joined again" with scenarios {
       192.0.2.1 "GET /a?b HTTP/1.1" 200
 
       `
-    expect derive(formats, lines, to: `whole`)
-      == summary(0, "3 lines translated, 0 rejected, 0 changes of layout, 3 values worked out")
+    expect derive(formats, lines, to: `whole`) == summary(
+      0,
+      "3 lines translated, 0 rejected, 0 changes of layout, 1 uncertain stretch, 3 values worked out",
+    )
     expect read_file("out/uniform.log") == `
       192.0.2.1 "GET /a?b HTTP/1.1" 200
       192.0.2.1 "GET /a?b HTTP/1.1" 200

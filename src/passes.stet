@@ -65,6 +65,7 @@ pub data Totals {
   rejected: Int = 0,
   changes: Int = 0,
   unforced: Int = 0,
+  uncertain: Int = 0,
   guesses: Int = 0,
   derived: Tally? = none,  // This is none without --derive.
   moved: Int? = none,      // This is none without --zone.
@@ -176,6 +177,7 @@ pub fn Rewriter.finish(edit self, edit outputs: Outputs) -> Totals {
     rejected: @reject_count,
     changes: @history.change_count,
     unforced: @history.unforced_count,
+    uncertain: @history.uncertain_count,
     guesses: found.size,
     derived: if @derives { @counts.derived } else { none },
     moved: if @zone is none { none } else { @counts.moved },
@@ -190,9 +192,14 @@ pub fn Totals.summary(self) -> Text {
   "{@translated.with_noun("line", "lines")} translated, {@rejected.with_commas()} rejected, "
     + @changes.with_noun("change of layout", "changes of layout")
     + (if @unforced > 0 { ", {@unforced.with_commas()} unforced" } else { "" })
-    + (if @guesses > 0 { ", {@guesses.with_noun("guess", "guesses")}" } else { "" })
+    + unless_zero(@uncertain, "uncertain stretch", "uncertain stretches")
+    + unless_zero(@guesses, "guess", "guesses")
     + (@derived.map(tally => tally_summary(tally)) else "")
     + (@moved.map(count => ", {count.with_noun("time", "times")} moved") else "")
+}
+
+fn unless_zero(count: Int, one: Str, many: Str) -> Text {
+  if count > 0 { ", {count.with_noun(one, many)}" } else { "" }
 }
 
 fn tally_summary(tally: Tally) -> Text {

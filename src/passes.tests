@@ -55,7 +55,7 @@ test "the history owns up to a guess" {
     guesses, where another history explains the log just as well
       lines 2-3: it has line 3 in user
 
-    3 lines translated, 0 rejected, 1 change of layout, 1 guess
+    3 lines translated, 0 rejected, 1 change of layout, 1 uncertain stretch, 1 guess
 
     `)
 }
