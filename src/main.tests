@@ -995,3 +995,50 @@ test "a stretch isn't uncertain if no one other layout fits all its lines" with 
     expect read_file("out/uniform.log") == "a 7\nb k=1\n"
   })
 }
+
+test "a name that may have taken a part of an earlier field is doubtful" with scenarios {
+  with_tool(() => {
+    formats = [
+      `LogFormat "%{X-Forwarded-For}i %h %u %t %>s" balanced`,
+      `LogFormat "%h %{Cookie}i %u %t" cookie`,
+    ]
+    lines = `
+      198.51.100.1, 198.51.100.2 192.0.2.1 ann [10/Oct/2020:18:55:36 -0700] 200
+      x 198.51.100.6 192.0.2.1 ann [10/Oct/2020:18:55:36 -0700] 401
+      198.51.100.1 192.0.2.1 John\x20Smith [10/Oct/2020:18:55:36 -0700] 200
+      198.51.100.1 192.0.2.1 John Smith [10/Oct/2020:18:55:36 -0700] 200
+      192.0.2.1 a=b; sid=7 ann [10/Oct/2020:18:55:36 -0700]
+
+      `
+    expect run_with(`--to '%h "%u"'`, formats, lines)
+      == summary(0, "5 lines translated, 0 rejected, 1 change of layout, 3 doubtful names")
+    expect read_file("out/uniform.log") == `
+      192.0.2.1 "ann"
+      198.51.100.6 "192.0.2.1 ann"
+      192.0.2.1 "John Smith"
+      192.0.2.1 "John Smith"
+      192.0.2.1 "sid=7 ann"
+
+      `
+    history = read_file("out/history.txt") else panic("the folder should be whole")
+    expect history.contains("\n  lines translated: 4\n  doubtful names: 2, first on line 2\n")
+    expect history.contains("\n  lines translated: 1\n  doubtful names: 1, first on line 5\n")
+  })
+}
+
+test "a name isn't doubtful after %l, or if the texts before it are quoted" with scenarios {
+  with_tool(() => {
+    formats = [
+      `LogFormat "%{X-Forwarded-For}i %h %l %u %t %>s" balanced`,
+      `LogFormat "%h \"%{Cookie}i\" %u %t" cookie`,
+    ]
+    lines = `
+      198.51.100.1 192.0.2.1 - John Smith [10/Oct/2020:18:55:36 -0700] 200
+      192.0.2.1 "a=b; sid=7" John Smith [10/Oct/2020:18:55:36 -0700]
+
+      `
+    expect run_with(`--to '%h "%u"'`, formats, lines)
+      == summary(0, "2 lines translated, 0 rejected, 1 change of layout")
+    expect read_file("out/uniform.log") == "192.0.2.1 \"John Smith\"\n".repeat(2)
+  })
+}
