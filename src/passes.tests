@@ -370,6 +370,110 @@ test "every uncertain stretch is marked and counted, and no other" (runs: Runs) 
   expect summary.count("uncertain") == min(count, 1)
 }
 
+// A field that may come before a name. `is_text` is as the ticket has it.
+table Earlier | spelling: Str         | logged: Str | is_text: Bool {
+  list        | `%{X-Forwarded-For}i` | "::2"       | true
+  header      | `%{Server}o`          | "a"         | true
+  cookie      | `%{id}C`              | "b"         | true
+  note        | `%{step}n`            | "c"         | true
+  variable    | `%{HOME}e`            | "d"         | true
+  path        | "%U"                  | "/e"        | true
+  file        | "%f"                  | "/f"        | true
+  request     | "%r"                  | "g"         | true
+  host        | "%h"                  | "::1"       | false
+  method      | "%m"                  | "GET"       | false
+  ident       | "%l"                  | "-"         | false
+  query       | "%q"                  | "?h"        | false
+  size        | "%b"                  | "7"         | false
+  first_user  | "%<u"                 | "al"        | false
+}
+
+// The literal text around a field.
+table Frame | before: Str | after: Str {
+  spaced    | ""          | " "
+  quoted    | `"`         | `" `
+  barred    | ""          | "|"
+}
+
+table Name | logged: Str     | has_raw_space: Bool {
+  missing  | "-"             | false
+  one_word | "ann"           | false
+  raw      | "Mary Ann Lee"  | true
+  in_hex   | `John\x20Smith` | false
+  slashed  | `John\ Smith`   | false
+  torn     | `John "Smith`   | false
+}
+
+type Framed = List<(Earlier, Frame)> where it.size <= 4
+
+// Each field is kept the first time that it's drawn.
+fn without_repeats(drawn: Framed) -> List<(Earlier, Frame)> {
+  var kept = List<(Earlier, Frame)>()
+  for (field, frame) in drawn {
+    if kept.all(other => other.0 != field) { kept.push((field, frame)) }
+  }
+
+  kept
+}
+
+fn Frame.around(self, text: Str) -> Text { "{@before}{text}{@after}" }
+
+// Rewrites the lines with a bar before each field, so that a shift shows.
+fn rewrite_with_bars(source: Str, lines: [Text]) -> (Outputs, Text) {
+  layout = layouts.compile("old", source)
+  target = layouts.compile("new", layout.slots.map(slot => "|{slot.field.spelling}").join(""))
+  var survey = Survey([layout]), outputs = Outputs {}
+  for line in lines { survey.add(line) }
+  var rewriter = Rewriter(survey, target)
+  for line in lines { rewriter.add(line, edit outputs) }
+  summary = rewriter.finish(edit outputs).summary()
+  (outputs, summary)
+}
+
+test "every doubtful name is counted, and no other" (drawn: Framed, names: List<Name>) {
+  (earlier, frame) = (without_repeats(drawn), each(Frame.all))
+  source = earlier.map(((field, its)) => its.around(field.spelling)).join("") + frame.around("%u")
+  start = earlier.map(((field, its)) => its.around(field.logged)).join("")
+  lines = names.map(name => start + frame.around(name.logged) + "[-]")
+  (outputs, summary) = rewrite_with_bars(source + "%t", lines)
+
+  is_exposed = frame != :quoted
+    and earlier.last()?.0 != :ident
+    and earlier.any(((field, its)) => field.is_text and its == :spaced)
+  count = if is_exposed { names.count(name => name.has_raw_space) } else { 0 }
+  marks = outputs.history.lines().filter(line => line.starts_with("  doubtful"))
+  if count > 0 and names.find(:raw) is some(first) {
+    expect marks == ["  doubtful names: {count}, first on line {first + 1}"]
+    expect summary.ends_with(", {count} doubtful name" + if count > 1 { "s" } else { "" })
+  } else {
+    expect marks == [] and not summary.contains("doubtful")
+  }
+}
+
+// This asks nothing of the rule. It only knows what was logged.
+test "no space that a visitor sends shifts a field without a warning" (
+  drawn: Framed,
+  sent: List<Word>,
+  name: Name,
+) {
+  earlier = without_repeats(drawn)
+  victim = each(0..=earlier.size)
+  var source = "", line = "", wanted = ""
+  for index, (field, frame) in earlier {
+    var value: Text = field.logged
+    if index == victim and field.is_text { value.add(sent.map(word => " {word.logged}").join("")) }
+    if value.ends_with(",") and field == :list { return }  // README.md gives this limit.
+    source.add(frame.around(field.spelling))
+    line.add(frame.around(value))
+    wanted.add("|{value}")
+  }
+
+  (outputs, summary) = rewrite_with_bars(source + "%u %t", ["{line}{name.logged} [-]"])
+  expect escapes.unescape(outputs.uniform) == escapes.unescape("{wanted}|{name.logged}|[-]\n")
+    or summary.contains("1 rejected")
+    or summary.contains("1 doubtful name")
+}
+
 // The zone is the only part of these lines that has a plus sign.
 table TimeForm | format: Str | logged: Str {
   plain        | ""          | "[10/Oct/2020:13:55:36 +0530]"
