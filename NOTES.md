@@ -6,6 +6,14 @@
   isn't counted. Do you want a way to say which zone such times are in?
 - A time that `--zone` would move out of the years 0000 to 9999 couldn't be read back, against rule 7.
   It's left in its own zone and isn't counted. Is that right?
+- Is a name in quotes, as in `"%u"`, ever doubtful? Its quotes show where it begins, so its spaces
+  don't count as raw, unless one would end it. They do outside quotes, even in `%u|%t`, which can
+  shift just as `%u %t` can.
+- Should an unquoted `%<u` count as a text that makes a later name doubtful? Users aren't among the
+  texts that you listed, so it doesn't, though a raw space in it shifts `%<u %u %t`.
+- Do you want a warning wherever a field that may have spaces takes an earlier text's extra words? It
+  can in `%U %f|%b`, `%f %{X-Forwarded-For}i` and `%{Cookie}i %l %u|%t`. None of these has a doubtful
+  name by your rule, so there's no warning.
 
 ## Rules that must always hold
 1. Every line of my log lands in the output or in the rejects, exactly once, and in order.
@@ -14,6 +22,9 @@
    within README.md's limits: a name's spaces don't outweigh how the other values look, a time's own
    `[` doesn't always end a name, and an unquoted list can't end in a comma or have `, ` after it.
    Nor do the colons of an IPv6 address before a port, or the spaces of a path before `%H"`.
+   A raw space in an unquoted text before a name can shift them, since the same bytes could be a name
+   of several words, and so can one before another text that may have spaces. Every doubtful name
+   is counted, and no other.
 3. A field that the old layout lacked is written as missing, unless `--derive` works it out, and
    every other keeps its value. A time that `--zone` moves stays the same instant.
 4. A line is only read in a layout that it fits, and is only rejected if it fits none.
@@ -50,6 +61,8 @@ Reading
 - The last field of a line ends at the first of tab, space, `|`, `;` and `,` that's in the literal
   before it, or else at a space.
 - `%<u` and `%>u` may have raw spaces just as `%u` may, and `%<U` and `%>U` just as `%U` may.
+- A `%l` in any form, such as `%<l`, keeps the name after it from being doubtful. A doubtful name is
+  counted even if the output leaves it out.
 - The port after an IPv6 address is a `%p` in any form, and not digits in the layout's own text. An
   address with an interface, as in `fe80::1%eth0`, isn't read past its colons.
 - An empty user may be `""` anywhere. If a line also fits with those quotes as something else, as it

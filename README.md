@@ -76,8 +76,14 @@ Apache doesn't escape spaces. Where a space would end a field, it's only read as
   `HTTP/` follows that space. An attached query's `?` ends it sooner, and a query has no raw spaces.
 
 Any other raw space ends the field, as in an unquoted `%{User-Agent}i`. Such a line is rejected,
-unless it fits another layout, and then it's read in that one. In the output, a space that would end
-its field is written as `\x20`, as in `John\x20Smith`.
+unless it fits another layout or a later field takes the extra words. In the output, a space that
+would end its field is written as `\x20`, as in `John\x20Smith`.
+
+A name is *doubtful* if it's read with a raw space, `%l` isn't the field just before it, and some
+earlier field is an unquoted text that a space ends. Texts are headers, cookies, notes, variables,
+paths, files and requests. The line is translated, but its fields may have shifted, as Limits shows.
+The summary counts these names, and `history.txt` has `doubtful names: 2, first on line 2` for each
+stretch with any. The exit code stays the same.
 
 A line with such a name, list or path may also fit a layout with more fields. It's then settled like
 any other line, so it can be a guess, or be misread if its other values look wrong for their fields.
@@ -107,6 +113,13 @@ request or client into `-`. The summary counts these, and `history.txt` names th
 declared order, as in `uncertain: every line also fits cdn real`. The exit code stays the same.
 
 ## Limits
+- **A raw space in an unquoted text before a user's name can shift the fields between them.** In
+  `%{X-Forwarded-For}i %h %u %t`, a visitor who sends `x 198.51.100.6` as the header, and a name, gets
+  the client `198.51.100.6`. The same bytes could be a name of two words, so that name is only counted
+  as doubtful. **Quote such fields** in the server's layout, as in `\"%{X-Forwarded-For}i\"`.
+- **So can one before another unquoted text that may have spaces,** such as a list, or one that `|`
+  ends. In `%U %f|%b`, the line `/a b /www/c|7` gets the path `/a` and the file `b /www/c`. There's no
+  warning for that.
 - **A name's spaces don't outweigh how the other values look.** Five lines in a row that begin
   `hidden - John Smith [`, logged as `%{X-Forwarded-For}i %l %u %t`, are read as `%v %h %l %u %t` if
   that's declared.
@@ -188,6 +201,8 @@ The proofs begin with a compiled layout and a single line. These are only tested
   they make is saved. Also that a written line doesn't begin with a byte-order mark, and that the
   reason for a reject has no tab or line break.
 - Which fits are odd or loose.
+- Which names are doubtful. Drawn layouts are compared with a table of the rule, and drawn spaces
+  before `%u %t` have to give the true values, a reject or a doubtful name, within Limits.
 - That `history.txt` and the summary tell what was done: each stretch's lines and layout, the counts,
   and marks such as an unforced change or a zone left out.
 - Which of two equally good histories is chosen, and that the guesses are exactly the toss-ups. Both

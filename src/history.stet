@@ -14,6 +14,7 @@ type Stretch {
   last_line: Int = 0,
   line_count: Int = 0,
   ambiguous_count: Int = 0,
+  doubts: Doubts? = none,
   not_worked_out: Int = 0,
   times: (Stamp, Stamp)? = none,
   all_fit: List<Bool>,  // For each layout, whether every line fits it.
@@ -21,6 +22,8 @@ type Stretch {
 }
   claim @line_count == @log.size
   claim every layout in 0..@all_fit.size { @all_fit[layout] == every_line_fits(@log, layout) }
+
+data Doubts { count: Int, first_line: Int }
 
 spec fn every_line_fits(log: [[Fit]], layout: Int) -> Bool {
   every fits in log { (fits.get(layout) else :no) is not :no }
@@ -31,6 +34,7 @@ pub data Entry {
   layout: Size,
   time: Stamp?,
   fits: [Fit],
+  doubtful_names: Int = 0,
   not_worked_out: Int = 0,
 }
 
@@ -42,6 +46,11 @@ fn Stretch.add(edit self, entry: Entry) {
   @line_count += 1
   @not_worked_out += entry.not_worked_out
   if entry.fits.count(fit => fit is not :no) > 1 { @ambiguous_count += 1 }
+  if entry.doubtful_names > 0 {
+    so_far = @doubts else Doubts { count: 0, first_line: entry.line_number }
+    @doubts = Doubts { ..so_far, count: so_far.count + entry.doubtful_names }
+  }
+
   if entry.time is some(time) { @times = (@times.map(times => times.0) else time, time) }
   for layout, fit in entry.fits {
     if fit is :no { @all_fit[layout] = false }
@@ -93,6 +102,7 @@ pub type History {
   pub readonly change_count: Int = 0,
   pub readonly unforced_count: Int = 0,
   pub readonly uncertain_count: Int = 0,
+  pub readonly doubtful_count: Int = 0,
 }
 
 pub fn History.new(declared: [Layout], target: Layout, derives: Bool = false) -> History {
@@ -152,6 +162,11 @@ pub fn History.end_stretch(edit self, edit out: Text) {
   if not rivals.is_empty() {
     @uncertain_count += 1
     out.add("  uncertain: every line also fits {rivals.join(" ")}\n")
+  }
+
+  if stretch.doubts is some(doubts) {
+    @doubtful_count += doubts.count
+    out.add("  doubtful names: {doubts.count.with_commas()}, first on line {doubts.first_line}\n")
   }
 
   lacked = fields_of(@target, lacked_by: layout)

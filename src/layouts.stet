@@ -13,6 +13,7 @@ pub data Slot {
   look: Look,
   stops: Stops,          // What ends it, if it's text.
   spacing: Spacing,      // The spaces that don't end it after all.
+  is_quoted: Bool,       // The literal text before it has an odd number of quotes.
   can_be_empty: Bool,    // If not, an empty value is always two quotes.
   is_attached: Bool,     // It's a query that comes straight after a path, as in %U%q.
   is_before_port: Bool,  // It may be an IPv6 address with raw colons, as in %h:%p.
@@ -238,6 +239,7 @@ fn Pieces.slot(self, index: Int, is_quoted: Bool) -> Slot {
       hides_last_comma: spacing is :list and not ends_line,
     },
     spacing,
+    is_quoted,
     can_be_empty: is_quoted or not at_blank or field.shape is :query,
     is_attached: @is_attached(index),
     is_before_port: @is_before_port(index),

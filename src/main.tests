@@ -1042,3 +1042,23 @@ test "a name isn't doubtful after %l, or if the texts before it are quoted" with
     expect read_file("out/uniform.log") == "192.0.2.1 \"John Smith\"\n".repeat(2)
   })
 }
+
+test "a stretch's doubtful names come after its other layouts, and a line may have two"
+    with scenarios {
+  with_tool(() => {
+    formats = [`LogFormat "%{a}C %<u [%b] %u %t" first`, `LogFormat "%{b}C %<u [%b] %u %t" second`]
+    expect derive(formats, "x al [7] bo [-]\nx Jo Li [7] Ann Lee [-]\n", to: "%b %h") == summary(
+      0,
+      "2 lines translated, 0 rejected, 0 changes of layout, 1 uncertain stretch, 1 guess, "
+        + "2 doubtful names, 0 values worked out",
+    )
+    expect (try read_file("out/history.txt")).starts_with(`
+      lines 1-2: first
+        lines translated: 2
+        lines that also fit another layout: 2
+        uncertain: every line also fits second
+        doubtful names: 2, first on line 2
+        written as missing: %h
+      `)
+  })
+}

@@ -2,6 +2,7 @@
 // pass settles the history, and only the second writes anything.
 import ./declarations { Declared }
 import ./derivation { Tally }
+import ./doubts
 import ./escapes { is_one_line }
 import ./evidence
 import ./guesses { Finder }
@@ -67,6 +68,7 @@ pub data Totals {
   unforced: Int = 0,
   uncertain: Int = 0,
   guesses: Int = 0,
+  doubtful: Int = 0,
   derived: Tally? = none,  // This is none without --derive.
   moved: Int? = none,      // This is none without --zone.
 }
@@ -162,8 +164,9 @@ pub fn Rewriter.add(edit self, line: [u8], edit outputs: Outputs) {
 
   time = reader.time_of(@declared[layout], values)
   fits = evidence.weigh(@declared, readings)
+  doubtful_names = doubts.count(@declared[layout], values)
   not_worked_out = counts.derived.missing
-  entry = Entry { line_number: @line_count, layout, time, fits, not_worked_out }
+  entry = Entry { line_number: @line_count, layout, time, fits, doubtful_names, not_worked_out }
   @history.add(entry, edit outputs.history)
   @finder.add(@line_count, fits, layout)
 }
@@ -179,6 +182,7 @@ pub fn Rewriter.finish(edit self, edit outputs: Outputs) -> Totals {
     unforced: @history.unforced_count,
     uncertain: @history.uncertain_count,
     guesses: found.size,
+    doubtful: @history.doubtful_count,
     derived: if @derives { @counts.derived } else { none },
     moved: if @zone is none { none } else { @counts.moved },
   }
@@ -194,6 +198,7 @@ pub fn Totals.summary(self) -> Text {
     + (if @unforced > 0 { ", {@unforced.with_commas()} unforced" } else { "" })
     + unless_zero(@uncertain, "uncertain stretch", "uncertain stretches")
     + unless_zero(@guesses, "guess", "guesses")
+    + unless_zero(@doubtful, "doubtful name", "doubtful names")
     + (@derived.map(tally => tally_summary(tally)) else "")
     + (@moved.map(count => ", {count.with_noun("time", "times")} moved") else "")
 }

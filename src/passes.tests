@@ -462,7 +462,13 @@ test "no space that a visitor sends shifts a field without a warning" (
   for index, (field, frame) in earlier {
     var value: Text = field.logged
     if index == victim and field.is_text { value.add(sent.map(word => " {word.logged}").join("")) }
-    if value.ends_with(",") and field == :list { return }  // README.md gives this limit.
+
+    // README.md gives these two limits.
+    if value.ends_with(",") and field == :list { return }
+    takes_spaces = (frame == :barred and (field.is_text or field == :first_user))
+      or (frame == :spaced and field == :list and sent.has(:comma))
+    if takes_spaces and index > victim and earlier[victim].1 == :spaced { return }
+
     source.add(frame.around(field.spelling))
     line.add(frame.around(value))
     wanted.add("|{value}")
@@ -472,6 +478,16 @@ test "no space that a visitor sends shifts a field without a warning" (
   expect escapes.unescape(outputs.uniform) == escapes.unescape("{wanted}|{name.logged}|[-]\n")
     or summary.contains("1 rejected")
     or summary.contains("1 doubtful name")
+}
+
+test "a later text that may have spaces takes the extra words, and isn't a doubtful name" {
+  (source, line, written) = each(
+    ("%U %f|%u %t", "/e Ann /f|ann [-]", "|/e|Ann /f|ann|[-]\n"),
+    (`%f %{X-Forwarded-For}i %u %t`, "/f Smith, ::2 ann [-]", "|/f|Smith, ::2|ann|[-]\n"),
+  )
+  (outputs, summary) = rewrite_with_bars(source, [line])
+  expect outputs.uniform.utf8_lossy() == written
+  expect summary == "1 line translated, 0 rejected, 0 changes of layout"
 }
 
 // The zone is the only part of these lines that has a plus sign.
