@@ -1062,3 +1062,31 @@ test "a stretch's doubtful names come after its other layouts, and a line may ha
       `)
   })
 }
+
+test "--zone counts the times that it left behind" with scenarios {
+  with_tool(() => {
+    formats = [`LogFormat "%h %t" zoned`, `LogFormat "%h %{%FT%TZ}t" bare`]
+    lines = `
+      a [10/Oct/2020:18:55:36 -0700]
+      b [11/Oct/2020:01:55:36 +0000]
+      c [-]
+      d [11/Oct/2020:01:55:36 -0000]
+      e [01/Jan/0000:00:00:00 +0000]
+      f 2020-10-11T01:55:36Z
+
+      `
+    expect run_with(`--to '%h %{%F %T}t' --zone -0700`, formats, lines) == summary(
+      0,
+      "6 lines translated, 0 rejected, 1 change of layout, 1 time moved, 3 could not be moved",
+    )
+    expect read_file("out/uniform.log") == `
+      a 2020-10-10 18:55:36
+      b 2020-10-10 18:55:36
+      c -
+      d 2020-10-11 01:55:36
+      e 0000-01-01 00:00:00
+      f 2020-10-11 01:55:36
+
+      `
+  })
+}
