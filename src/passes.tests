@@ -741,3 +741,48 @@ test "--zone moves and counts every time, and changes nothing else" (
   expect totals == Totals { ..plain_totals, moved }
   expect zoned.history == plain.history.replace(plain_totals.summary(), totals.summary())
 }
+
+// The first logs no zone, and its end time has to be worked out.
+const clocks = declarations.parse(`
+  LogFormat "%{%F %T}t|%{end:sec}t" local
+  LogFormat "%{%F %T %z}t;%{end:%F %T %z}t" zoned
+  `) catch _ {
+  panic("the layouts are valid")
+}
+
+table Timed   | line: Str {
+  no_zone     | "2020-10-10 13:55:36|1602363336"
+  unknown     | "2020-10-10 13:55:36 -0000;2020-10-10 13:55:37 -0000"
+  known       | "2020-10-10 13:55:36 +0000;2020-10-10 13:55:37 +0545"
+  first_hour  | "0000-01-01 00:59:59 +0000;0000-01-01 01:00:00 +0000"
+  last_hour   | "9999-12-31 23:00:00 +0000;9999-12-31 22:59:59 +0000"
+  last_second | "-|253402300799"
+  too_late    | "-|253402300800"
+  missing     | "-;-"
+  torn        | "2020-10-10 13:55:36 -0000"
+}
+
+fn rewrite_clocks(log: [Timed], target: Str, derives: Bool, zone: Zone?) -> (Text, Text) {
+  var survey = Survey(clocks), outputs = Outputs {}
+  for clock in log { survey.add(clock.line) }
+  var rewriter = Rewriter(survey, layouts.compile("new", target), derives, zone)
+  for clock in log { rewriter.add(clock.line, edit outputs) }
+  (outputs.uniform.utf8_lossy(), rewriter.finish(edit outputs).summary())
+}
+
+test "every time in the output that isn't in the zone is counted, and no other" (
+  log: List<Timed>,
+  derives: Bool,
+  place: Place,
+) {
+  target = each(`%{%FT%T%z}t %{end:%FT%T%z}t`, `%{end:%FT%T%z}t`, "%h")
+  zone = try stamps.parse_zone(place.zone)
+  (uniform, summary) = rewrite_clocks(log, target, derives, zone)
+  count = uniform.words().list().count(time => time != "-" and not time.ends_with(place.zone))
+  expect summary.ends_with(" moved, {count.with_commas()} could not be moved") == (count > 0)
+  expect summary.count("moved") == 1 + min(count, 1)
+
+  // The count is the same where the output doesn't show the zones, and there's none without --zone.
+  expect rewrite_clocks(log, target.replace("%z", ""), derives, zone).1 == summary
+  expect not rewrite_clocks(log, target, derives, none).1.contains("moved")
+}
