@@ -1,11 +1,6 @@
 # Notes
 
 ## Open questions about the spec
-- `--zone` is to move every time, but one that was logged without a zone, or with `-0000`, has none to
-  be moved from. A guess could make it another instant, against rule 3, so it's left as it is and
-  isn't counted. Do you want a way to say which zone such times are in?
-- A time that `--zone` would move out of the years 0000 to 9999 couldn't be read back, against rule 7.
-  It's left in its own zone and isn't counted. Is that right?
 - Is a name in quotes, as in `"%u"`, ever doubtful? Its quotes show where it begins, so its spaces
   don't count as raw, unless one would end it. They do outside quotes, even in `%u|%t`, which can
   shift just as `%u %t` can.
@@ -38,6 +33,8 @@
    joined request splits back into the same four values.
 9. `--derive` changes no logged value, no reject and no choice of layout.
 10. `--zone` changes no reject, no choice of layout, and no field that isn't a time.
+11. Every time that `--zone` leaves behind is counted, and no other.
+12. No warning changes a translated line, a reject, a choice of layout or the exit code.
 
 ## Other rules
 Layouts

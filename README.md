@@ -63,9 +63,11 @@ is `+` or `-`, two digits of hours up to 23 and two of minutes up to 59, and can
   stay, even if they're 60. A missing time stays missing, and numbers such as `%{sec}t` don't change.
 - **A time that was logged without a zone, or with `-0000`, isn't moved,** since nothing says which
   instant it was. Nor is one that would leave the years 0000 to 9999. If the output's format has no
-  `%z`, these can't be told from the moved ones.
-- The summary ends with the number of times whose zone changed, as in `3 times moved`. The rest of
-  `history.txt` is the same as without the option, so it gives times as they were logged.
+  `%z`, these look just like the moved ones.
+- The summary ends with the number of times in `uniform.log` whose zone changed, and then any that
+  were left behind, as in `1 time moved, 3 could not be moved`. A missing time, or one that's already
+  in ZONE, is neither. The exit code stays the same.
+- The rest of `history.txt` is the same as without the option, so it gives times as they were logged.
 
 ## Raw spaces
 Apache doesn't escape spaces. Where a space would end a field, it's only read as a part of it here:
@@ -131,6 +133,7 @@ declared order, as in `uncertain: every line also fits cdn real`. The exit code 
 - **A torn line that fits a shorter layout is translated,** and is a stretch of its own. A combined
   line that's cut off at `200 51` is read as common, with 51 bytes for 512.
 - **An empty header outside quotes is rejected** where a space would end it, unless it's `""`.
+- **A time that can't be moved stays as it is.** There's no option to name the zone that it's in.
 - **No field is worked out from another, except by `--derive`'s rules.** Even then, `%O` gives no `%b`,
   `%<s` gives no `%s`, and a coarser unit gives no finer one. A `-` in `%b` stays `-` in `%B`.
 
@@ -193,7 +196,7 @@ The proofs begin with a compiled layout and a single line. These are only tested
 - Which fields `--derive` works out and from which, the bytes that a joined path leaves unencoded, and
   the counts of values. Drawn layouts are compared with a table of the rules, and drawn logs with the
   same run without the option.
-- Which zones `--zone` accepts, the count of moved times, and that the history is otherwise the same.
+- Which zones `--zone` accepts, the counts of times, and that the history is otherwise the same.
   Drawn logs are compared with the same run without the option.
 - That Apache's line with an empty user isn't also a line with other values.
 - What each escape and each month's name stands for.

@@ -897,12 +897,14 @@ test "nothing is written if the zone isn't one" with scenarios {
   })
 }
 
-test "--zone neither moves nor counts a time whose zone wasn't logged" with scenarios {
+test "--zone doesn't move a time whose zone wasn't logged" with scenarios {
   with_tool(() => {
     formats = [`LogFormat "%{%FT%TZ}t" local`, `LogFormat "%t" timed`]
     lines = "2020-10-10T13:55:36Z\n[10/Oct/2020:13:55:36 -0000]\n[10/Oct/2020:13:55:36 +0000]\n"
-    expect run_with("--zone +0100", formats, lines)
-      == summary(0, "3 lines translated, 0 rejected, 1 change of layout, 1 time moved")
+    expect run_with("--zone +0100", formats, lines) == summary(
+      0,
+      "3 lines translated, 0 rejected, 1 change of layout, 1 time moved, 2 could not be moved",
+    )
     expect read_file("out/uniform.log") == `
       [10/Oct/2020:13:55:36 -0000]
       [10/Oct/2020:13:55:36 -0000]
@@ -917,13 +919,17 @@ test "--zone loses no time at the end of the year 9999, and works out no more" w
     formats = [`LogFormat "%t %{end:sec}t" late`]
     lines = "[31/Dec/9999:23:59:59 -0100] 253402300799\n[-] 253402300800\n"
     (zone, times, moved) = each(
-      ("+0100", "[31/Dec/9999:23:59:59 -0100] [31/Dec/9999:23:59:59 +0000]", 0),
-      ("-0200", "[31/Dec/9999:22:59:59 -0200] [31/Dec/9999:21:59:59 -0200]", 2),
+      (
+        "+0100",
+        "[31/Dec/9999:23:59:59 -0100] [31/Dec/9999:23:59:59 +0000]",
+        "0 times moved, 2 could not be moved",
+      ),
+      ("-0200", "[31/Dec/9999:22:59:59 -0200] [31/Dec/9999:21:59:59 -0200]", "2 times moved"),
     )
     expect run_with(`--to '%t %{end:}t' --derive --zone ` + zone, formats, lines) == summary(
       0,
       "2 lines translated, 0 rejected, 0 changes of layout, 1 value worked out, 1 could not be, "
-        + "{moved} times moved",
+        + moved,
     )
     expect read_file("out/uniform.log") == "{times}\n[-] [-]\n"
   })

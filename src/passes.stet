@@ -71,6 +71,7 @@ pub data Totals {
   doubtful: Int = 0,
   derived: Tally? = none,  // This is none without --derive.
   moved: Int? = none,      // This is none without --zone.
+  left_behind: Int = 0,
 }
 
 // What has been made and not yet saved.
@@ -185,6 +186,7 @@ pub fn Rewriter.finish(edit self, edit outputs: Outputs) -> Totals {
     doubtful: @history.doubtful_count,
     derived: if @derives { @counts.derived } else { none },
     moved: if @zone is none { none } else { @counts.moved },
+    left_behind: @counts.left_behind,
   }
 
   @history.add_guesses(found, edit outputs.history)
@@ -201,6 +203,7 @@ pub fn Totals.summary(self) -> Text {
     + unless_zero(@doubtful, "doubtful name", "doubtful names")
     + (@derived.map(tally => tally_summary(tally)) else "")
     + (@moved.map(count => ", {count.with_noun("time", "times")} moved") else "")
+    + (if @left_behind > 0 { ", {@left_behind.with_commas()} could not be moved" } else { "" })
 }
 
 fn unless_zero(count: Int, one: Str, many: Str) -> Text {

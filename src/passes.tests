@@ -82,6 +82,23 @@ test "the summary ends with the times that were moved" {
       + "2 could not be, {ending} moved"
 }
 
+test "the summary has every count in its place" {
+  totals = Totals {
+    changes: 2,
+    unforced: 1,
+    uncertain: 2000,
+    guesses: 1,
+    doubtful: 3000,
+    derived: Tally { worked_out: 8 },
+    moved: 1,
+    left_behind: 4000,
+  }
+
+  expect totals.summary()
+    == "0 lines translated, 0 rejected, 2 changes of layout, 1 unforced, 2,000 uncertain stretches, "
+      + "1 guess, 3,000 doubtful names, 8 values worked out, 1 time moved, 4,000 could not be moved"
+}
+
 test "a reject has its number, what was wrong and the line itself" {
   expect rewritten(["a 7", "b ann x\r", ""])
     == ("a - 7\n", "2\tboth expects %b at byte 7\tb ann x\r\n3\tsize expects %h at byte 1\t\n")

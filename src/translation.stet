@@ -14,11 +14,12 @@ import ./stamps { Format, Stamp, Zone }
 const missing: [u8] = "-"
 
 // What --derive and --zone did to the values that were written.
-pub data Counts { derived: Tally = Tally {}, moved: Int = 0 }
+pub data Counts { derived: Tally = Tally {}, moved: Int = 0, left_behind: Int = 0 }
 
 pub fn Counts.add(edit self, other: Counts) {
   @derived.add(other.derived)
   @moved += other.moved
+  @left_behind += other.left_behind
 }
 
 // `sources` says where each of the target's fields is in the old layout, if it's there at all, and
@@ -327,6 +328,7 @@ fn write_value(
 fn write_time(stamp: Stamp, format: Format, zone: Zone?, edit out: List<u8>, edit counts: Counts) {
   written = in_zone(stamp, zone)
   if written.zone != stamp.zone { counts.moved += 1 }
+  if zone is some(wanted) and written.zone != wanted { counts.left_behind += 1 }
   format.write(written, edit out)
 }
 
