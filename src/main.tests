@@ -1096,3 +1096,16 @@ test "--zone counts the times that it left behind" with scenarios {
       `
   })
 }
+
+test "a layout with a control character can be declared" with scenarios {
+  with_tool(() => {
+    formats = [
+      "LogFormat \"%h\u{1}%\{User-Agent}i\u{1}%>s\" hive",
+      "LogFormat \"%h\u{1f}%>s\" unit",
+    ]
+    first = "a\u{1}curl/8 x\\x01y\u{1}200\n"
+    expect run_with("--to hive", formats, first + "b\u{1f}404\n")
+      == summary(0, "2 lines translated, 0 rejected, 1 change of layout")
+    expect read_file("out/uniform.log") == first + "b\u{1}-\u{1}404\n"
+  })
+}
