@@ -62,3 +62,19 @@ test "a directive's quoting is undone wherever in the layout it is" (
   expect reader.read_line(declared[0], "{literal}2020-10-10{between}13:55:36 b") is :fits(_)
   expect declared[0].slots[1].field.key == "n {name}"
 }
+
+test "LAYOUTS and --to accept the same characters anywhere in a layout, with the same meaning" {
+  template = each("#%h", "%h#%u", "%b#", `%h\#`, `%h \"#\\`, `%{%F#%T}t`, `%{a#}n`, `%{a\#}n`)
+  char = Char(u8(each(0..=0xff)))
+  if char is '"' | '\\' { return }  // These are the directive's own quoting.
+
+  source = template.replace("#", "{char}")
+  directive = "LogFormat \"{source}\" x"
+  wanted = choose_target(parse(two_layouts), source) catch _ {
+    expect parse(directive) fails BadLayout { .. }
+    return
+  }
+
+  found = parse(directive)[0]
+  expect (found.lead, found.slots) == (wanted.lead, wanted.slots)
+}
