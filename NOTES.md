@@ -39,6 +39,8 @@
 ## Other rules
 Layouts
 - The layouts file may have blank lines and `#` comments. Their order needn't be that of the log.
+- A layout may have any control character but a line feed or a carriage return, in the file or in
+  `--to`. It stands there as itself, since `\t` is the only escape for one.
 - A layout is refused if it has a field twice, or if nothing shows where a field ends, as in `%h%u`.
   `%U%q` is allowed. For a value that has no placeholder, make up a name, as in `%{upstream}n`.
 - It's also refused if its lines wouldn't read back: if it has a byte-order mark, or if a missing

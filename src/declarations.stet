@@ -1,6 +1,5 @@
 // Reads the layouts file, whose lines are LogFormat directives as they stood in the server's
 // configuration.
-import ./escapes
 import ./layouts { BadLayout, Layout }
 
 pub type Declared = List<Layout> where it.size > 0
@@ -42,9 +41,20 @@ fn split_directive(line: Str) -> (Str, Str)? {
   if not directive.trim().equals_no_case_ascii("LogFormat") { return none }
 
   rest = try quoted
-  size = escapes.field_size(rest, escapes.Stops { separator: '"' })
-  [name] = (try rest[size..].strip_prefix("\"")).words().list() else return none
-  (name, rest[..size])
+  end = try closing_quote(rest)
+  [name] = rest[end + 1..].words().list() else return none
+  (name, rest[..end])
+}
+
+// Finds the first quote that a backslash doesn't protect. Any other byte may be a part of a layout.
+fn closing_quote(text: [u8]) -> Size? {
+  var at = 0
+  while at < text.size {
+    if text[at] == '"' { return at }
+    at += if text[at] == '\\' { 2 } else { 1 }
+  }
+
+  none
 }
 
 // `wanted` is a declared layout's name, or else a layout string, which is only used for writing.
