@@ -1109,3 +1109,23 @@ test "a layout with a control character can be declared" with scenarios {
     expect read_file("out/uniform.log") == first + "b\u{1}-\u{1}404\n"
   })
 }
+
+test "a time whose condition wasn't met is a bare dash" with scenarios {
+  with_tool(() => {
+    lines = `
+      a - - 200
+      b John Smith [10/Oct/2020:18:55:36 -0700] 404
+      c ann - 200
+      d - [-] 200
+
+      `
+    expect translate([`LogFormat "%h %u %!200t %>s" errors`], lines)
+      == summary(1, "3 lines translated, 1 rejected, 0 changes of layout")
+    expect read_file("out/uniform.log") == `
+      a - - 200
+      b John\x20Smith [10/Oct/2020:18:55:36 -0700] 404
+      c ann - 200
+
+      `
+  })
+}
