@@ -17,6 +17,19 @@ test "a layout is literal text and fields in turn" {
     == ["%h< [>", "%t<] \">", "%r<\"\t>", "%D<us>"]
 }
 
+test "a default time with a condition is read as if its brackets were in its format" {
+  (argument, prefix) = each(("", ""), (`{}`, ""), (`{begin:}`, ""), (`{end:}`, "end:"))
+  condition = each("200", "!200,304", ">!404")
+  [found] = compile("x", "%{condition}{argument}t").slots else panic("it has one field")
+  wanted = fields.parse("%\{{prefix}[%d/%b/%Y:%H:%M:%S %z]}t")
+  expect (found.field.key, found.field.shape, found.after) == (wanted.key, wanted.shape, "")
+}
+
+test "a default time with no status in its modifiers has literal brackets" {
+  layout = compile("x", each("%t", "%>t", "%!t", `%{end:}t`))
+  expect (layout.lead, layout.slots[0].after) == ("[", "]")
+}
+
 test "a text field ends at the first byte of what follows it" {
   expect separators(`%v:%h "%r" [%u]`) == ": \"]".bytes
 }

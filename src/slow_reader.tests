@@ -19,6 +19,7 @@ pub table Placeholder | spelling: Str         | key: Str   | kind: Kind | sample
   status              | "%>s"                 | "status"   | :status    | "200"
   time                | "%t"                  | "time"     | :time      | "10/Oct/2020:13:55:36 -0000"
   own_time            | `%{[%F %T]}t`         | "time"     | :time      | "[2020-10-10 13:55:36]"
+  error_time          | "%!200t"              | "time"     | :time      | "[10/Oct/2020:13:55:36 -0000]"
 }
 
 pub data Part { placeholder: Placeholder, after: Text }
@@ -92,7 +93,7 @@ fn Plan.may_have_name(self, index: Int) -> Bool {
   if not @is_user(index) { return false }
   if @literal(index + 1).starts_with(" [") { return true }
   @literal(index + 1) == " "
-    and @parts.get(index + 1)?.placeholder == :own_time
+    and @parts.get(index + 1)?.placeholder is some(:own_time | :error_time)
     and (@literal(index + 2).get(0) else ' ') is ' ' | '\t'
 }
 

@@ -16,6 +16,14 @@ test "a field that the old layout lacked is written as missing" {
   expect translated("%h", `%t %>s %b %q %h`, "h") == "[-] - - - h"
 }
 
+test "any field with a condition is read and written as a bare dash when it's missing" {
+  letters = "a A b B D f h H I k l L m O p P q r R s S t T u U v V X ^FB"
+  named = `{a}C {a}e {a}i {a}n {a}o {}t {begin:}t {end:}t {%FT%T}t {sec}t`
+  field = "%" + each("200", "!200", "400,501", "<!304") + each("{letters} {named}".words().list())
+  expect translated("|{field}|", "({field})", "|-|") == "(-)"
+  expect translated(`%{other}n`, "({field})", "a") == "(-)"
+}
+
 test "a missing query isn't attached to the path" {
   expect translated("%U", "%U%q", "/a") == "/a"
   expect translated("%U %q", "%U%q", "/a -") == "/a"
