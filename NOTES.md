@@ -46,7 +46,10 @@ Layouts
 - It's also refused if its lines wouldn't read back: if it has a byte-order mark, or if a missing
   time and the byte after it could begin a real time, as in `%{- %F %T}t %h`.
 - `%s` and `%>s` are one field, and so are `%b` and `%B`, and `%D` and `%{us}T`. Header names ignore
-  case, and status conditions such as `%!200` are ignored.
+  case, and status conditions such as `%!200` are ignored, except on a time in the default format.
+- Such a time, as in `%!200t` or `%404{end:}t`, is read and written just as
+  `%{[%d/%b/%Y:%H:%M:%S %z]}t` is. So a missing one is `-`, and `[-]` doesn't fit. A plain `%t` that's
+  missing is `[-]`. A `!` with no status isn't a condition.
 - `<` and `>` make no difference to `%r`, `%D` and `%T`. `%U` is `%<U`, and `%>U` is another field.
   For the rest it's `<` that makes another field, apart from `%t`.
 - `%{sec}t` and its kin are just numbers, and an `end:` time is another field than `%t`.

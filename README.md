@@ -126,7 +126,9 @@ declared order, as in `uncertain: every line also fits cdn real`. The exit code 
   `hidden - John Smith [`, logged as `%{X-Forwarded-For}i %l %u %t`, are read as `%v %h %l %u %t` if
   that's declared.
 - **A `[` that begins a time's own format** only ends a name of several words if a blank or the line's
-  end follows that time. So it does in `%u %{[%F %T]}t %b`, but not in `%u %{[%F %T]}t|%b`.
+  end follows that time. So it does in `%u %{[%F %T]}t %b`, but not in `%u %{[%F %T]}t|%b`. The same
+  goes for a time with a status condition, such as `%!200t`. Either is a bare `-` when it's missing, and
+  then a name of several words before it doesn't fit.
 - **An unquoted list that ends in a comma takes the next field.** In `%{X-Forwarded-For}i %h %l %u %t`,
   `1.1.1.1, 192.0.2.1 - John Smith [` gets the client `-` and the user `Smith`. A list whose own
   separator is `, `, as in `%{X-Forwarded-For}i, %h %u %t`, ends at its first entry.

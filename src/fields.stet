@@ -58,7 +58,11 @@ pub fn parse(text: Str) -> Field {
 
   code = rest.first_bytes(if rest.starts_with("^") { 3 } else { 1 })
   spelling = text[..text.size - rest.size + code.size]
-  if code == "t" { return time_field(spelling, argument) }
+  if code == "t" {
+    has_condition = text.bytes[..after_modifiers].any(byte => byte.is_digit())
+    return time_field(spelling, argument, has_condition)
+  }
+
   shape = shape_of(code, argument) else fail bad(spelling, "isn't a known placeholder")
   mark = telling_mark(code)
   is_marked = spelling.cut('{').0.contains(mark) or spelling.ends_with("{mark}{code}")
@@ -105,10 +109,12 @@ fn key_of(code: Str, argument: Str) -> Text {
   }
 }
 
-fn time_field(spelling: Str, argument: Str) -> Field {
+fn time_field(spelling: Str, argument: Str, has_condition: Bool) -> Field {
   key = if argument.starts_with("end:") { "t end" } else { "t" }
   format = argument.strip_prefix("end:") else argument.trim_prefix("begin:")
   match format {
+    // If the condition isn't met, Apache logs a dash in place of the time and its brackets.
+    "" if has_condition => Field { key, spelling, shape: :time(stamps.bracketed_format) }
     "" => Field { key, spelling, shape: :time(stamps.common_log_format) }
     "sec" | "msec" | "usec" | "msec_frac" | "usec_frac" => Field {
       key: "{key} {format}",
@@ -125,8 +131,10 @@ fn time_field(spelling: Str, argument: Str) -> Field {
   }
 }
 
-// A time with no format of its own is logged in square brackets.
-pub fn Field.is_bracketed(self) -> Bool { @shape is :time(_) and not @spelling[1..].has('%') }
+// A time with no format of its own and no condition is in square brackets, even when it's missing.
+pub fn Field.is_bracketed(self) -> Bool {
+  @shape == :time(stamps.common_log_format) and not @spelling[1..].has('%')
+}
 
 // What names the placeholder, whatever its modifiers and its argument.
 pub fn Field.code(self) -> Str { @key.trim_start_chars(ascii_set("<>")).cut(' ').0 }

@@ -40,6 +40,7 @@ spec fn has_each_part_once(parts: [Part]) -> Bool {
 }
 
 pub const common_log_format = Format.parse("%d/%b/%Y:%T %z") else panic("the format is valid")
+pub const bracketed_format = Format.parse("[%d/%b/%Y:%T %z]") else panic("the format is valid")
 const readable_format = Format.parse("%F %T %z") else panic("the format is valid")
 
 fn conversion(letter: u8) -> List<Part>? {
