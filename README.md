@@ -174,6 +174,8 @@ These are proved for every layout that's accepted and every line, with or withou
   zone that was asked for, unless its own zone is unknown or it would leave the years 0000 to 9999,
   and then it's unchanged. Only `%z` writes the new zone: a `Z` in the output's format stays a `Z`.
   A missing time and every other field are the same as without `--zone`.
+- **A line's count of times left behind is exact.** It has each logged or worked-out time that's
+  written outside the zone that was asked for, and no other. Adding up the lines is only tested.
 - **A worked-out value agrees with the values that it came from.** A time is the same instant, rounded
   down, and a number is divided exactly and rounded down, however long it is. A joined request
   splits back into the same four values. Requests and times come out missing only where `--derive`'s
@@ -198,7 +200,7 @@ The proofs begin with a compiled layout and a single line. These are only tested
 - Which fields `--derive` works out and from which, the bytes that a joined path leaves unencoded, and
   the counts of values. Drawn layouts are compared with a table of the rules, and drawn logs with the
   same run without the option.
-- Which zones `--zone` accepts, the counts of times, and that the history is otherwise the same.
+- Which zones `--zone` accepts, the count of moved times, and that the history is otherwise the same.
   Drawn logs are compared with the same run without the option.
 - That Apache's line with an empty user isn't also a line with other values.
 - What each escape and each month's name stands for.

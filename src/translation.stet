@@ -129,6 +129,21 @@ pub spec fn spelled(text: [u8], slot: Slot) -> [u8] {
   if slot.is_before_port and is_ipv6(text) { text } else { escaped(text, slot.stops) }
 }
 
+// The time that a line has for this slot before it's moved, whether it's logged or worked out.
+spec fn time_for(source: Layout, values: [[u8]], slot: Slot, derives: Bool) -> Stamp? {
+  if slot.field.shape is not :time(_) { return none }
+  at = source.slots.find_where(old_slot => old_slot.field.key == slot.field.key)
+    else return (try rule_of(source, slot, derives)).time(values)
+  :time(format) = source.slots[at].field.shape else return none
+  value = try values.get(at)
+  if value == "-".bytes { none } else { format.time_in(value) }
+}
+
+// True if there's a time, and it's written outside the zone that was asked for.
+spec fn is_left_behind(time: Stamp?, zone: Zone?) -> Bool {
+  time is some(stamp) and zone is some(wanted) and in_zone(stamp, zone).zone != wanted
+}
+
 // A field that both layouts have keeps its value, wherever it moves to and however it's spelled.
 // That's so with or without --derive. A time is only changed by moving it to the zone.
 pub proof fn field_keeps_its_value(
@@ -221,11 +236,18 @@ pub fn Translation.write(self, values: [[u8]], edit out: List<u8>) -> Counts {
   claim is_one_line(out[old out.size..])
   claim reader.read_line(@target, out[old out.size..]) is :fits(found) and found == new_values
 
+  // Every time that's left behind is counted, and no other.
+  claim result.left_behind
+    == @target.slots.count(slot => is_left_behind(time_for(@source, values, slot, @derives), @zone))
+
   proof rewritten_line_is_well_logged(@source, values, @target, @derives, @zone)
   var counts = Counts {}
   out.extend(@target.lead)
   for index, slot in @target.slots {
     invariant out == old out + line_of(@target, new_values[..index], :neither)
+    invariant counts.left_behind == @target.slots[..index].count(
+      done => is_left_behind(time_for(@source, values, done, @derives), @zone)
+    )
 
     @write_field(index, values, edit out, edit counts)
     out.extend(slot.after)
@@ -266,6 +288,9 @@ fn Translation.write_field(
       }
     }
   }
+
+  spec is_behind = is_left_behind(time_for(@source, values, wanted, @derives), @zone)
+  claim counts.left_behind == old counts.left_behind + if is_behind { 1 } else { 0 }
 
   slot = @target.slots[index]
   if @sources[index] is some(old_index) and values[old_index] != missing {
@@ -313,6 +338,10 @@ fn write_value(
 ) {
   proved require has_shape(value, old_slot.field.shape), old_slot.field.key == slot.field.key
   claim out == old out + logged(slot, converted(old_slot, value, slot, zone), :neither)
+
+  spec is_behind =
+    old_slot.field.shape is :time(format) and is_left_behind(format.time_in(value), zone)
+  claim counts.left_behind == old counts.left_behind + if is_behind { 1 } else { 0 }
 
   match slot.field.shape {
     :word | :text | :query => write_text(value, slot, edit out)
