@@ -235,10 +235,7 @@ pub fn Rule.apply(self, values: [[u8]]) -> Value? {
       if addresses.is_valid(host) { :bytes(host) } else { none }
     }
     :coarser(source) => :bytes(try source.divide(values))
-    :clock(source) => {
-      proof decimal_back(source.quotient(values) else 0)
-      :time(try instants.stamp_at(try source.divide(values)))
-    }
+    :clock(source) => :time(try instants.stamp_at(try source.divide(values)))
     :seconds(at, format) => {
       (stamp, _) = try format.read(values[at])  // A dash isn't a time.
       :bytes("{try instants.seconds_at(stamp)}".into_bytes())

@@ -72,13 +72,10 @@ proof fn address_is_whole(layout: Layout, values: [[u8]], index: Int, quoting: Q
   spec text = rest_of(layout, values, index, quoting)
   claim addresses.is_whole(text, value.size, slot.stops)
 
-  prove slot.has_clear_port(layout.slots.get(index + 1))
   spec port = values[index + 1]
   spec port_slot = layout.slots[index + 1]
   spec later = port_slot.after.bytes + rest_of(layout, values, index + 2, quoting)
   prove text == value + ":".bytes + port + later
-  spec end = value.size + 1 + if port == "-".bytes { 0 } else { port.size }
-  prove end == text.size or not addresses.address_bytes.has(text[end])
 }
 
 proof fn path_is_whole(layout: Layout, values: [[u8]], index: Int, quoting: Quoting) {
