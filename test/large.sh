@@ -59,6 +59,8 @@ grep '^line' years/history.txt | diff stretches -
 # Only swapped and combined fit each other's lines.
 echo "  unforced: lines $((2 * era + 1))-$((3 * era)) would also fit swapped" > marks
 grep '^  unforced' years/history.txt | diff marks -
+printf '  uncertain: every line also fits %s\n' combined swapped > marks
+grep '^  uncertain' years/history.txt | diff marks -
 
 # What the program writes, it reads back unchanged.
 expect_exit 0 layouts years/uniform.log again --to combined
@@ -100,6 +102,7 @@ expect_exit 1 spaced_layouts spaced_log spaced --to '%{X-Forwarded-For}i|%u|%t'
 { echo '::1|-|[-]'; words '::1, '; printf '::1|'; words 'Jo '; echo 'Li|[-]'; } |
   cmp - spaced/uniform.log
 [ "$(cut -f1 spaced/rejects.log)" = 3 ]
+grep -qx '  doubtful names: 1, first on line 2' spaced/history.txt
 
 # A path of two million words, four million bytes that turn out not to be an address, and a long
 # line that has to be read again for its empty user.
