@@ -73,8 +73,8 @@ Reading
   has to exist. Any field may be `-`, which is missing.
 - A carriage return at a line's end and a byte-order mark at its start are dropped, except from a
   reject. A blank line is a reject, unless a layout is just `%q`. The last line needs no line feed.
-- If the log changes while it's being read, the run fails. Copy a live log first, or pipe it in.
-  One that shrinks may be reported as busy.
+- If the log's size or modification time changes while it's being read, the run fails. Copy a live log
+  first, or pipe it in. One that shrinks may be reported as busy.
 
 Choosing a layout
 - The history with the fewest points wins, and then the one with the fewest changes. A change costs

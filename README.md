@@ -134,8 +134,18 @@ declared order, as in `uncertain: every line also fits cdn real`. The exit code 
   separator is `, `, as in `%{X-Forwarded-For}i, %h %u %t`, ends at its first entry.
 - **A torn line that fits a shorter layout is translated,** and is a stretch of its own. A combined
   line that's cut off at `200 51` is read as common, with 51 bytes for 512.
+- **A cut last line isn't reported.** In `%h %>s %b`, a last line of `b 200 2326` that's cut off at
+  `b 200 23` is read with 23 bytes.
+- **A raw separator such as `|` ends its field,** since Apache doesn't escape it. The line is rejected,
+  or is read in a layout that has one more field, with no mark.
+- **A time in several placeholders is refused,** as in `%{%d/%b/%Y %T}t %{%z}t`. So is `%{end}t`.
+- **`%U%200q` reads an unmet condition's `-` into the path,** so `/x` is read as `/x-`.
 - **An empty header outside quotes is rejected** where a space would end it, unless it's `""`.
 - **A time that can't be moved stays as it is.** There's no option to name the zone that it's in.
+- **A `Z` in the output's format is only text.** With `--zone +0200 --to '%{%FT%TZ}t'`, the instant
+  `01:55:36` UTC is written as `03:55:36Z`.
+- **An overwrite that keeps the log's size and modification time goes unnoticed.** If that happens
+  during a run, the result can mix the old lines with the new.
 - **No field is worked out from another, except by `--derive`'s rules.** Even then, `%O` gives no `%b`,
   `%<s` gives no `%s`, and a coarser unit gives no finer one. A `-` in `%b` stays `-` in `%B`.
 
@@ -216,7 +226,8 @@ The proofs begin with a compiled layout and a single line. These are only tested
   are compared with a model that tries every history, for three layouts and a few runs of up to 101
   lines each.
 - That the folder is whole or absent after a kill, a power cut or a disk failure, that two runs
-  don't mix their results, and that a log which changes during a run gives no mixed result.
+  don't mix their results, and that a log which changes during a run gives no mixed result, within
+  Limits.
 
 Checked as it runs: that the log's size and modification time didn't change while it was read, and
 that no file is used but the three that are named and temporary ones.

@@ -24,6 +24,9 @@ and 11,000 logs in up to six layouts, for the history, its guesses and its unfor
 once, links, a log that's rotated or added to, a line of 2.5 GB, and 300 layouts that all fit. No line
 was lost, nothing panicked, and the models agreed. There was no Apache to run.
 
+The bug has since been fixed, and the owner has answered the questions. The first two got warnings,
+and what stays as it was is under Limits in README.md.
+
 ### One small bug
 **A layout with a control character can be written, but can't be declared.** Below, `^A` is the byte
 0x01, which Hive's tables have between their fields. 0x0b and 0x1f are refused too.
@@ -66,6 +69,9 @@ Read the code, and ran the built program on what the review above doesn't list:
 
 No line was lost, and nothing panicked. The control character's bug above is still there. There was no
 Apache to run. Below, `[T]` stands for `[10/Oct/2020:18:55:36 -0700]`.
+
+The owner has since settled all of this. The first two bugs got warnings, and the third and the control
+character's are fixed. What stays as it was is under Limits in README.md.
 
 ### Three bugs, worst first
 1. **A raw space in a field before `%u %t` shifts the fields after it.**
