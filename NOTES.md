@@ -1,15 +1,5 @@
 # Notes
 
-## Open questions about the spec
-- Is a name in quotes, as in `"%u"`, ever doubtful? Its quotes show where it begins, so its spaces
-  don't count as raw, unless one would end it. They do outside quotes, even in `%u|%t`, which can
-  shift just as `%u %t` can.
-- Should an unquoted `%<u` count as a text that makes a later name doubtful? Users aren't among the
-  texts that you listed, so it doesn't, though a raw space in it shifts `%<u %u %t`.
-- Do you want a warning wherever a field that may have spaces takes an earlier text's extra words? It
-  can in `%U %f|%b`, `%f %{X-Forwarded-For}i` and `%{Cookie}i %l %u|%t`. None of these has a doubtful
-  name by your rule, so there's no warning.
-
 ## Rules that must always hold
 1. Every line of my log lands in the output or in the rejects, exactly once, and in order.
 2. Quotes and spaces inside an escaped field never shift the fields after it, either as the line

@@ -83,7 +83,9 @@ would end its field is written as `\x20`, as in `John\x20Smith`.
 
 A name is *doubtful* if it's read with a raw space, `%l` isn't the field just before it, and some
 earlier field is an unquoted text that a space ends. Texts are headers, cookies, notes, variables,
-paths, files and requests. The line is translated, but its fields may have shifted, as Limits shows.
+paths, files and requests, but not users, so an earlier `%<u` doesn't count. The spaces of a name in
+quotes aren't raw, unless one would end it. So the name in `"%u"` isn't doubtful, but the one in
+`%u|%t` may be. The line is translated, but its fields may have shifted, as Limits shows.
 The summary counts these names, and `history.txt` has `doubtful names: 2, first on line 2` for each
 stretch with any. The exit code stays the same.
 
@@ -121,7 +123,7 @@ declared order, as in `uncertain: every line also fits cdn real`. The exit code 
   as doubtful. **Quote such fields** in the server's layout, as in `\"%{X-Forwarded-For}i\"`.
 - **So can one before another unquoted text that may have spaces,** such as a list, or one that `|`
   ends. In `%U %f|%b`, the line `/a b /www/c|7` gets the path `/a` and the file `b /www/c`. There's no
-  warning for that.
+  warning for that, nor in `%f %{X-Forwarded-For}i` or `%{Cookie}i %l %u|%t`.
 - **A name's spaces don't outweigh how the other values look.** Five lines in a row that begin
   `hidden - John Smith [`, logged as `%{X-Forwarded-For}i %l %u %t`, are read as `%v %h %l %u %t` if
   that's declared.
