@@ -1,30 +1,23 @@
 # Notes
 
 ## Rules that must always hold
-1. Every line of my log lands in the output or in the rejects, exactly once, and in order.
-2. Quotes and spaces inside an escaped field never shift the fields after it, either as the line
-   is read or as it's written. Nor does a raw space in a user's name or an X-Forwarded-For list,
-   within README.md's limits: a name's spaces don't outweigh how the other values look, a time's own
-   `[` doesn't always end a name, and an unquoted list can't end in a comma or have `, ` after it.
-   Nor do the colons of an IPv6 address before a port, or the spaces of a path before `%H"`.
-   A raw space in an unquoted text before a name can shift them, since the same bytes could be a name
-   of several words, and so can one before another text that may have spaces. Every doubtful name
-   is counted, and no other.
-3. A field that the old layout lacked is written as missing, unless `--derive` works it out, and
+1. Every line of my log lands in the output or in the rejects, exactly once, and in order. It's only
+   read in a layout that it fits, and is only rejected if it fits none.
+2. Quotes and spaces inside an escaped field never shift the fields after it. Within README.md's
+   limits, nor do the raw spaces of a user's name, an X-Forwarded-For list or a path before `%H"`, or
+   the colons of an IPv6 address before a port.
+3. Whatever the program writes, it reads back in that layout with the same values.
+4. A field that the old layout lacked is written as missing, unless `--derive` works it out, and
    every other keeps its value. A time that `--zone` moves stays the same instant.
-4. A line is only read in a layout that it fits, and is only rejected if it fits none.
-5. The history has no change that the lines don't call for, and never passes off a toss-up as
-   certain. Within README.md's limits, a torn line that fits a shorter layout calls for a change, and
-   so do a few lines whose values look better in another layout, even if a name's spaces are cut.
-   Every unforced change and every uncertain stretch is marked and counted, and no other.
-6. My own files are never changed, and I get the whole result or none of it.
-7. Whatever the program writes, it reads back in that layout with the same values.
-8. A worked-out value agrees with its own line: a time is the same instant, rounded down, and a
+5. A worked-out value agrees with its own line: a time is the same instant, rounded down, and a
    joined request splits back into the same four values.
-9. `--derive` changes no logged value, no reject and no choice of layout.
-10. `--zone` changes no reject, no choice of layout, and no field that isn't a time.
-11. Every time that `--zone` leaves behind is counted, and no other.
-12. No warning changes a translated line, a reject, a choice of layout or the exit code.
+6. Within README.md's limits, the history has no change that the lines don't call for. It never
+   passes off a toss-up as certain.
+7. Every unforced change, uncertain stretch and doubtful name is marked and counted, every time that
+   `--zone` leaves behind is counted, and no other is.
+8. Neither `--derive`, `--zone` nor a warning changes a reject, a choice of layout or the exit code.
+   `--derive` changes no logged value, `--zone` changes only times, and a warning changes no line.
+9. My own files are never changed, and I get the whole result or none of it.
 
 ## Other rules
 Layouts
