@@ -3,6 +3,10 @@ import server/scenarios {
   CommandResult, check_all_or_nothing, check_concurrent, read_file, run_command, write_file,
 }
 import sim
+import ./samples {
+  after_client, balanced_format, combined_format, common_format, log_of, logged_time,
+  no_port_format, port_format, proxy_format, request_format, timed_format, vhost_format,
+}
 
 const layouts_file = `
   LogFormat "%h %t %>s" short
@@ -19,17 +23,31 @@ fn with_tool(scene: fn()) {
   scenarios.run(main, autostart: false, files: [("layouts", layouts_file), ("log", log)], scene)
 }
 
-fn failure(message: Str) -> CommandResult {
-  CommandResult { exit_code: 2, stderr: "relayout: {message}\n" }
+fn run_with(options: Str, formats: [Str], lines: Str) -> CommandResult {
+  write_file("layouts", formats.join("\n"))
+  write_file("log", lines)
+  run_command("layouts log out {options}")
+}
+
+fn translate(formats: [Str], lines: Str) -> CommandResult { run_with("", formats, lines) }
+
+// A run that ended with this summary, or this complaint.
+fn exited(exit_code: u8, message: Str) -> CommandResult {
+  CommandResult { exit_code, stderr: "relayout: {message}\n" }
+}
+
+fn results_in(folder: Str) -> List<Text?> {
+  ["uniform.log", "rejects.log", "history.txt"].map(name => read_file("{folder}/{name}"))
+}
+
+fn history_text() -> Text {
+  read_file("out/history.txt") else panic("the folder should be whole")
 }
 
 test "a log is rewritten in the last layout, and its rejects are set aside" with scenarios {
   with_tool(() => {
-    expect run_command("layouts log out") == CommandResult {
-      exit_code: 1,
-      stderr: "relayout: 2 lines translated, 1 rejected, 1 change of layout\n",
-    }
-
+    expect run_command("layouts log out")
+      == exited(1, "2 lines translated, 1 rejected, 1 change of layout")
     expect read_file("out/uniform.log") == `
       a [01/Jan/2001:00:00:01 +0100] "-" 200
       b [02/Feb/2002:00:00:02 +0100] "GET /\" 500" 404
@@ -47,7 +65,7 @@ test "the history says where the layout changed, and how" with scenarios {
       log + "\nc [-] \"\" 200\nd [03/Mar/2003:00:00:03 +0200] \"\" 200\ne [-] 200\n",
     )
     _ = run_command("layouts log out --to '%h %r'")
-    expect read_file("out/history.txt") == `
+    expect history_text() == `
       line 1: short
         time: 2001-01-01 00:00:01 +0100 to 2001-01-01 00:00:01 +0100
         lines translated: 1
@@ -128,18 +146,18 @@ test "an empty log is translated with no rejects" with scenarios {
   with_tool(() => {
     write_file("empty", "")
     expect run_command("layouts empty out")
-      == CommandResult { stderr: "relayout: 0 lines translated, 0 rejected, 0 changes of layout\n" }
+      == exited(0, "0 lines translated, 0 rejected, 0 changes of layout")
     expect read_file("out/uniform.log") == "" and read_file("out/rejects.log") == ""
   })
 }
 
 test "nothing is written after a mistake" with scenarios {
   with_tool(() => {
-    expect run_command("x log out") == failure("x: no such file or folder")
-    expect run_command("layouts x out") == failure("x: no such file or folder")
+    expect run_command("x log out") == exited(2, "x: no such file or folder")
+    expect run_command("layouts x out") == exited(2, "x: no such file or folder")
     expect run_command("log layouts out")
-      == failure(`log: line 1: expected LogFormat "LAYOUT" NAME`)
-    expect run_command("layouts log out --to x") == failure("--to: no layout is named x")
+      == exited(2, `log: line 1: expected LogFormat "LAYOUT" NAME`)
+    expect run_command("layouts log out --to x") == exited(2, "--to: no layout is named x")
     expect run_command("layouts log").exit_code == 2
     expect read_file("out/uniform.log") is none
   })
@@ -147,12 +165,12 @@ test "nothing is written after a mistake" with scenarios {
 
 test "nothing that exists is replaced" with scenarios {
   with_tool(() => {
-    expect run_command("layouts log log") == failure("log: it already exists")
+    expect run_command("layouts log log") == exited(2, "log: it already exists")
     expect read_file("log") == log
 
     _ = run_command("layouts log out")
     first = read_file("out/uniform.log")
-    expect run_command("layouts log out --to short") == failure("out: it already exists")
+    expect run_command("layouts log out --to short") == exited(2, "out: it already exists")
     expect read_file("out/uniform.log") == first
   })
 }
@@ -168,10 +186,6 @@ test "two runs into one folder don't mix their results" with scenarios {
   with_tool(() => {
     check_concurrent("layouts log out", "layouts log out --to short", busy: ["busy"])
   })
-}
-
-fn results_in(folder: Str) -> List<Text?> {
-  ["uniform.log", "rejects.log", "history.txt"].map(name => read_file("{folder}/{name}"))
 }
 
 test "a log that changes as it's read gives no result, and never a mixed one" with scenarios {
@@ -207,8 +221,8 @@ test "a log that changes as it's read gives no result, and never a mixed one" wi
           "the old log's"
         } else {
           // std's reader is the first to notice a file that shrinks under it, and calls that busy.
-          expect run == failure("log: it has changed since it was read")
-            or (changed_log.is_empty() and run == failure("log: it's busy"))
+          expect run == exited(2, "log: it has changed since it was read")
+            or (changed_log.is_empty() and run == exited(2, "log: it's busy"))
           expect results == [none, none, none]
           "none"
         }
@@ -220,30 +234,11 @@ test "a log that changes as it's read gives no result, and never a mixed one" wi
   })
 }
 
-// `rest` is what follows the name of the user, in a line of any of these layouts.
-const common = `LogFormat "%h %l %u %t \"%r\" %>s %b" common`
-const balanced = `LogFormat "%{X-Forwarded-For}i %h %l %u %t \"%r\" %>s %b" balanced`
-const rest = ` [10/Oct/2020:13:55:36 -0700] "GET / HTTP/1.1" 200 512`
-
-fn log_of(starts: [Str], end: Str = rest) -> Text { starts.map(start => "{start}{end}\n").join("") }
-
-fn run_with(options: Str, formats: [Str], lines: Str) -> CommandResult {
-  write_file("layouts", formats.join("\n"))
-  write_file("log", lines)
-  run_command("layouts log out {options}")
-}
-
-fn translate(formats: [Str], lines: Str) -> CommandResult { run_with("", formats, lines) }
-
-fn summary(exit_code: u8, message: Str) -> CommandResult {
-  CommandResult { exit_code, stderr: "relayout: {message}\n" }
-}
-
 test "a space in a user's name doesn't shift the fields" with scenarios {
   with_tool(() => {
     lines = log_of(["192.0.2.1 - ann", "192.0.2.2 - John Smith", "192.0.2.3 - -"])
-    expect translate([balanced, common], lines)
-      == summary(0, "3 lines translated, 0 rejected, 0 changes of layout")
+    expect translate([balanced_format, common_format], lines)
+      == exited(0, "3 lines translated, 0 rejected, 0 changes of layout")
     expect read_file("out/uniform.log")
       == log_of(["192.0.2.1 - ann", `192.0.2.2 - John\x20Smith`, "192.0.2.3 - -"])
   })
@@ -257,8 +252,8 @@ test "a name has no lone dash or double space, so it can't swallow a field" with
       "192.0.2.1 - John  Smith",
       "192.0.2.1 - John Smith",
     ])
-    expect translate([common], lines)
-      == summary(1, "1 line translated, 3 rejected, 0 changes of layout")
+    expect translate([common_format], lines)
+      == exited(1, "1 line translated, 3 rejected, 0 changes of layout")
     expect read_file("out/uniform.log") == log_of([`192.0.2.1 - John\x20Smith`])
   })
 }
@@ -269,10 +264,10 @@ test "a long run of names with spaces isn't a change of layout" with scenarios {
       `LogFormat "%{X-Forwarded-For}i %h %l %u %t" balanced`,
       `LogFormat "%h %l %u %t" plain`,
     ]
-    time = " [10/Oct/2020:13:55:36 -0700]"
+    time = " {logged_time}"
     first = log_of(["192.0.2.1 - ann"], time)
     expect translate(formats, first + log_of(["192.0.2.2 - Jo Li"], time).repeat(60))
-      == summary(0, "61 lines translated, 0 rejected, 0 changes of layout")
+      == exited(0, "61 lines translated, 0 rejected, 0 changes of layout")
     expect read_file("out/uniform.log") == first + log_of([`192.0.2.2 - Jo\x20Li`], time).repeat(60)
   })
 }
@@ -281,20 +276,16 @@ test "a raw space in any other field is still a reject" with scenarios {
   with_tool(() => {
     lines = "192.0.2.1 curl/8.1 200\n192.0.2.2 Mozilla/5.0 (KHTML, like Gecko) 200\n"
     expect translate([`LogFormat "%h %{User-Agent}i %>s" agent`], lines)
-      == summary(1, "1 line translated, 1 rejected, 0 changes of layout")
+      == exited(1, "1 line translated, 1 rejected, 0 changes of layout")
     expect read_file("out/uniform.log") == "192.0.2.1 curl/8.1 200\n"
   })
 }
 
 test "a space in a list of addresses doesn't shift the fields" with scenarios {
   with_tool(() => {
-    formats = [
-      `LogFormat "%v %h %l %u %t \"%r\" %>s %b" vhost`,
-      `LogFormat "%{X-Forwarded-For}i %l %u %t \"%r\" %>s %b" proxy`,
-    ]
     lines = log_of(["192.0.2.1 - -", "192.0.2.2, 10.0.0.1 - -", "192.0.2.3 - ann"])
-    expect translate(formats, lines)
-      == summary(0, "3 lines translated, 0 rejected, 0 changes of layout")
+    expect translate([vhost_format, proxy_format], lines)
+      == exited(0, "3 lines translated, 0 rejected, 0 changes of layout")
     expect read_file("out/uniform.log")
       == log_of(["192.0.2.1 - -", `192.0.2.2,\x2010.0.0.1 - -`, "192.0.2.3 - ann"])
   })
@@ -303,8 +294,8 @@ test "a space in a list of addresses doesn't shift the fields" with scenarios {
 test "a line may have spaces in both its list and its name" with scenarios {
   with_tool(() => {
     lines = log_of(["192.0.2.2, 2001:db8::1, unknown 10.0.0.1 - Mary Ann Lee"])
-    expect translate([balanced], lines)
-      == summary(0, "1 line translated, 0 rejected, 0 changes of layout")
+    expect translate([balanced_format], lines)
+      == exited(0, "1 line translated, 0 rejected, 0 changes of layout")
     expect read_file("out/uniform.log")
       == log_of([`192.0.2.2,\x202001:db8::1,\x20unknown 10.0.0.1 - Mary\x20Ann\x20Lee`])
   })
@@ -319,9 +310,9 @@ test "a real change of layout is found among lines with spaces" with scenarios {
       "192.0.2.4 10.0.0.1 - -",
       "192.0.2.5, 192.0.2.6 10.0.0.1 - John Smith",
     ])
-    expect translate([common, balanced], lines)
-      == summary(0, "5 lines translated, 0 rejected, 1 change of layout")
-    expect (try read_file("out/history.txt")).contains("\nlines 4-5: balanced\n")
+    expect translate([common_format, balanced_format], lines)
+      == exited(0, "5 lines translated, 0 rejected, 1 change of layout")
+    expect history_text().contains("\nlines 4-5: balanced\n")
     expect read_file("out/uniform.log") == log_of([
       "- 192.0.2.1 - ann",
       `- 192.0.2.2 - John\x20Smith`,
@@ -334,14 +325,11 @@ test "a real change of layout is found among lines with spaces" with scenarios {
 
 test "a name isn't shifted because a proxy gave a port, or no address" with scenarios {
   with_tool(() => {
-    formats = [
-      `LogFormat "%v %h %l %u %t \"%r\" %>s %b" vhost`,
-      `LogFormat "%{X-Forwarded-For}i %l %u %t \"%r\" %>s %b" proxy`,
-    ]
     client = each("unknown", "192.0.2.2:4711")
     other = log_of(["192.0.2.1 - -"])
-    expect translate(formats, other + log_of(["{client} - John Smith"]).repeat(5) + other)
-      == summary(0, "7 lines translated, 0 rejected, 0 changes of layout")
+    lines = other + log_of(["{client} - John Smith"]).repeat(5) + other
+    expect translate([vhost_format, proxy_format], lines)
+      == exited(0, "7 lines translated, 0 rejected, 0 changes of layout")
     expect read_file("out/uniform.log")
       == other + log_of(["{client} - John\\x20Smith"]).repeat(5) + other
   })
@@ -353,21 +341,19 @@ test "visitors who come from an app keep their referer" with scenarios {
     other = "::1 \"https://a.example/\"\n".repeat(9)
     lines = other + "::2 \"android-app://com.google.android.gm/\"\n".repeat(5) + other
     expect translate(formats, lines)
-      == summary(0, "23 lines translated, 0 rejected, 0 changes of layout, 1 uncertain stretch")
+      == exited(0, "23 lines translated, 0 rejected, 0 changes of layout, 1 uncertain stretch")
     expect read_file("out/uniform.log") == lines
   })
 }
 
-const whole_request = `LogFormat "%h \"%r\"" whole`
-const split_request = `LogFormat "%h \"%m %U %H\"" split`
+const split_format = `LogFormat "%h \"%m %U %H\"" split`
 
 test "the requests from before a site stopped logging queries are kept" with scenarios {
   with_tool(() => {
     plain = "::1 \"GET /a HTTP/1.1\"\n"
     earlier = (plain.repeat(3) + "::1 \"GET /a?b HTTP/1.1\"\n").repeat(10)
-    write_file("layouts", "{whole_request}\n{split_request}")
-    write_file("log", earlier + plain.repeat(60))
-    expect run_command("layouts log out --to whole") == summary(
+    lines = earlier + plain.repeat(60)
+    expect run_with("--to whole", [request_format, split_format], lines) == exited(
       0,
       "100 lines translated, 0 rejected, 1 change of layout, 1 unforced, 2 uncertain stretches",
     )
@@ -379,25 +365,21 @@ test "a request that could be cut in three is settled by its neighbors" with sce
   with_tool(() => {
     timeout = "::1 \"-\"\n"
     lines = timeout + "::1 \"GET /a HTTP/1.1\"\n".repeat(9) + timeout
-    expect translate([split_request, whole_request], lines)
-      == summary(0, "11 lines translated, 0 rejected, 0 changes of layout")
+    expect translate([split_format, request_format], lines)
+      == exited(0, "11 lines translated, 0 rejected, 0 changes of layout")
     expect read_file("out/uniform.log") == lines
   })
 }
 
 test "a time's format may have quotes in it" with scenarios {
   with_tool(() => {
-    formats = [common, `LogFormat "\"%h\",\"%{%F\",\"%T}t\"" csv`]
+    formats = [common_format, `LogFormat "\"%h\",\"%{%F\",\"%T}t\"" csv`]
     row = `"192.0.2.1","2020-10-10","13:55:36"` + "\n"
     expect translate(formats, log_of(["192.0.2.1 - -"]) + row)
-      == summary(0, "2 lines translated, 0 rejected, 1 change of layout")
+      == exited(0, "2 lines translated, 0 rejected, 1 change of layout")
     expect read_file("out/uniform.log") == row + row
   })
 }
-
-const no_port = `LogFormat "%h %u %t %>s" plain`
-const with_port = `LogFormat "%h:%{remote}p %u %t %>s" port`
-const after_client = " - [10/Oct/2020:13:55:36 -0700] 200"
 
 test "an IPv6 address before a port isn't a change of layout" with scenarios {
   with_tool(() => {
@@ -405,8 +387,8 @@ test "an IPv6 address before a port isn't a change of layout" with scenarios {
       + log_of(["2001:db8::7:51235"], after_client)
       + log_of(["192.0.2.2:51236"], after_client).repeat(5)
       + log_of(["::1:80", "::ffff:192.0.2.3:51237", "2001:db8:1:2:3:4:5:6:443"], after_client)
-    expect translate([no_port, with_port], lines)
-      == summary(0, "14 lines translated, 0 rejected, 0 changes of layout, 1 uncertain stretch")
+    expect translate([no_port_format, port_format], lines)
+      == exited(0, "14 lines translated, 0 rejected, 0 changes of layout, 1 uncertain stretch")
     expect read_file("out/uniform.log") == lines
   })
 }
@@ -414,17 +396,17 @@ test "an IPv6 address before a port isn't a change of layout" with scenarios {
 test "only a whole IPv6 address is read past its colons" with scenarios {
   with_tool(() => {
     clients = ["2001:db8::7:-", "2001:db8::7", "::1", "1:2:3:80", `2001\x3adb8\x3a\x3a7:80`]
-    expect translate([with_port], log_of(clients, after_client))
-      == summary(1, "2 lines translated, 3 rejected, 0 changes of layout")
+    expect translate([port_format], log_of(clients, after_client))
+      == exited(1, "2 lines translated, 3 rejected, 0 changes of layout")
     expect read_file("out/uniform.log") == log_of(["2001:db8::7:-", "2001:db8::7:80"], after_client)
   })
 }
 
-const timed_split = `LogFormat "%h %t \"%m %U%q %H\" %>s" split`
-const timed_whole = `LogFormat "%h %t \"%r\" %>s" whole`
+const timed_split_format = `LogFormat "%h %t \"%m %U%q %H\" %>s" split`
+const timed_whole_format = `LogFormat "%h %t \"%r\" %>s" whole`
 
 fn request_line(request: Str, status: Int = 200) -> Text {
-  "192.0.2.1 [10/Oct/2020:13:55:36 -0700] \"{request}\" {status}\n"
+  "192.0.2.1 {logged_time} \"{request}\" {status}\n"
 }
 
 test "a path may have raw spaces, if it begins with a slash and a protocol follows" with scenarios {
@@ -436,8 +418,8 @@ test "a path may have raw spaces, if it begins with a slash and a protocol follo
       "GET a b HTTP/1.1",
       "GET /a b c",
     ]
-    expect translate([timed_split], requests.map(request => request_line(request)).join(""))
-      == summary(1, "2 lines translated, 3 rejected, 0 changes of layout")
+    expect translate([timed_split_format], requests.map(request => request_line(request)).join(""))
+      == exited(1, "2 lines translated, 3 rejected, 0 changes of layout")
     expect read_file("out/uniform.log")
       == request_line(`GET /my\x20file.pdf HTTP/1.1`)
         + request_line(`GET /a\x20\x20b\x20c?x=1 HTTP/1.1`)
@@ -448,8 +430,8 @@ test "a request with a space in its path is settled by its neighbors" with scena
   with_tool(() => {
     timeout = request_line("-", 408)
     lines = timeout + request_line("GET /my file.pdf HTTP/1.1", 206).repeat(6) + timeout
-    expect translate([timed_split, timed_whole], lines)
-      == summary(0, "8 lines translated, 0 rejected, 0 changes of layout")
+    expect translate([timed_split_format, timed_whole_format], lines)
+      == exited(0, "8 lines translated, 0 rejected, 0 changes of layout")
     expect read_file("out/uniform.log") == lines
   })
 }
@@ -457,18 +439,16 @@ test "a request with a space in its path is settled by its neighbors" with scena
 test "an empty user is read between tabs and inside quotes" with scenarios {
   with_tool(() => {
     formats = [`LogFormat "%h\t%u\t%t\t%>s" tabs`, `LogFormat "%h \"%u\" %t %>s" quoted`]
-    time = "[10/Oct/2020:13:55:36 -0700]"
-    lines = log_of(["192.0.2.1\t\"\"", "192.0.2.1\t"], "\t{time}\t401")
-      + log_of([`192.0.2.1 """"`, `192.0.2.1 ""`], " {time} 401")
+    lines = log_of(["192.0.2.1\t\"\"", "192.0.2.1\t"], "\t{logged_time}\t401")
+      + log_of([`192.0.2.1 """"`, `192.0.2.1 ""`], " {logged_time} 401")
     expect translate(formats, lines)
-      == summary(0, "4 lines translated, 0 rejected, 1 change of layout")
-    expect read_file("out/uniform.log") == "192.0.2.1 \"\" {time} 401\n".repeat(4)
+      == exited(0, "4 lines translated, 0 rejected, 1 change of layout")
+    expect read_file("out/uniform.log") == "192.0.2.1 \"\" {logged_time} 401\n".repeat(4)
   })
 }
 
 fn changes_in_history() -> List<Text> {
-  history = read_file("out/history.txt") else panic("the folder should be whole")
-  history.split_text("\n\n").filter_map(entry => {
+  history_text().split_text("\n\n").filter_map(entry => {
     lines = entry.lines()
     if lines.get(1)?.starts_with("  changed from:") == true { lines[..3].join("\n") } else { none }
   })
@@ -480,9 +460,9 @@ test "a change that no line forces is marked" with scenarios {
       `LogFormat "%h %t \"%{X-Forwarded-For}i\"" proxy`,
       `LogFormat "%h %t \"%{Host}i\"" host`,
     ]
-    start = "192.0.2.1 [10/Oct/2020:13:55:36 -0700]"
+    start = "192.0.2.1 {logged_time}"
     by_name = "{start} \"a.example\"\n".repeat(6)
-    expect translate(formats, by_name + "{start} \"203.0.113.9\"\n".repeat(5) + by_name) == summary(
+    expect translate(formats, by_name + "{start} \"203.0.113.9\"\n".repeat(5) + by_name) == exited(
       0,
       "17 lines translated, 0 rejected, 2 changes of layout, 2 unforced, 3 uncertain stretches",
     )
@@ -495,15 +475,15 @@ test "a change that no line forces is marked" with scenarios {
 
 test "a change that a line on each side forces isn't marked" with scenarios {
   with_tool(() => {
-    lines = "192.0.2.1 [10/Oct/2020:13:55:36 -0700]\n"
+    lines = "192.0.2.1 {logged_time}\n"
       + log_of(["192.0.2.1"], after_client)
       + log_of(["192.0.2.1:51234"], after_client).repeat(4)
-    expect translate([`LogFormat "%h %t" short`, no_port, with_port], lines) == summary(
+    expect translate([timed_format, no_port_format, port_format], lines) == exited(
       0,
       "6 lines translated, 0 rejected, 2 changes of layout, 1 unforced, 1 uncertain stretch",
     )
     expect changes_in_history() == [
-      "line 2: plain\n  changed from: short\n  fields added: %u %>s",
+      "line 2: plain\n  changed from: timed\n  fields added: %u %>s",
       "lines 3-6: port\n  changed from: plain\n  unforced: lines 3-6 would also fit plain",
     ]
   })
@@ -511,18 +491,18 @@ test "a change that a line on each side forces isn't marked" with scenarios {
 
 test "the history says when a zone is left out of the output" with scenarios {
   with_tool(() => {
-    write_file("layouts", `LogFormat "%h %{%F %T}t" local` + "\n" + `LogFormat "%h %t" short`)
-    write_file("log", "192.0.2.1 2020-10-09 08:00:00\n192.0.2.1 [10/Oct/2020:13:55:36 -0700]\n")
-    expect run_command(`layouts log out --to '%h %{%FT%TZ}t'`)
-      == summary(0, "2 lines translated, 0 rejected, 1 change of layout")
+    formats = [`LogFormat "%h %{%F %T}t" local`, timed_format]
+    lines = "192.0.2.1 2020-10-09 08:00:00\n192.0.2.1 {logged_time}\n"
+    expect run_with(`--to '%h %{%FT%TZ}t'`, formats, lines)
+      == exited(0, "2 lines translated, 0 rejected, 1 change of layout")
     expect read_file("out/uniform.log")
       == "192.0.2.1 2020-10-09T08:00:00Z\n192.0.2.1 2020-10-10T13:55:36Z\n"
-    expect read_file("out/history.txt") == `
+    expect history_text() == `
       line 1: local
         time: 2020-10-09 08:00:00 -0000 to 2020-10-09 08:00:00 -0000
         lines translated: 1
 
-      line 2: short
+      line 2: timed
         changed from: local
         time: 2020-10-10 13:55:36 -0700 to 2020-10-10 13:55:36 -0700
         lines translated: 1
@@ -540,7 +520,7 @@ fn derive(formats: [Str], lines: Str, to: Str) -> CommandResult {
 
 test "--derive works out a field that the line's layout lacks" with scenarios {
   with_tool(() => {
-    expect derive([`LogFormat "%h" client`], "192.0.2.1\na.example\n::1\n", to: "%a %h") == summary(
+    expect derive([`LogFormat "%h" client`], "192.0.2.1\na.example\n::1\n", to: "%a %h") == exited(
       0,
       "3 lines translated, 0 rejected, 0 changes of layout, 2 values worked out, 1 could not be",
     )
@@ -553,7 +533,7 @@ test "the history says what each stretch worked out, and how many values it coul
   with_tool(() => {
     formats = [`LogFormat "%h %>s" client`, `LogFormat "%a|%b" address`, `LogFormat "%b" size`]
     _ = derive(formats, "a.example 200\n".repeat(1000) + "::1 200\n::1|5\n5\n", to: "%b %h %a")
-    expect read_file("out/history.txt") == `
+    expect history_text() == `
       lines 1-1001: client
         lines translated: 1,001
         worked out: %a
@@ -580,10 +560,7 @@ test "the history says what each stretch worked out, and how many values it coul
   })
 }
 
-const counted_and_combined = [
-  `LogFormat "%{sec}t\t%a\t%m\t%U\t%q\t%H\t%>s" split`,
-  `LogFormat "%h %l %u %t \"%r\" %>s %b \"%{Referer}i\" \"%{User-Agent}i\"" combined`,
-]
+const counted_and_combined = [`LogFormat "%{sec}t\t%a\t%m\t%U\t%q\t%H\t%>s" split`, combined_format]
 
 // Each bar stands for a tab.
 const counted_log = `
@@ -599,7 +576,7 @@ const counted_log = `
 
 test "a stretch with no client, time or request gets them with --derive" with scenarios {
   with_tool(() => {
-    expect derive(counted_and_combined, counted_log, to: "combined") == summary(
+    expect derive(counted_and_combined, counted_log, to: "combined") == exited(
       1,
       "6 lines translated, 1 rejected, 1 change of layout, 12 values worked out, 3 could not be",
     )
@@ -612,7 +589,7 @@ test "a stretch with no client, time or request gets them with --derive" with sc
       192.0.2.3 - ann [11/Oct/2020:09:00:00 -0700] "GET / HTTP/1.1" 200 512 "-" "curl/8.1"
 
       `
-    expect (try read_file("out/history.txt")).starts_with(`
+    expect history_text().starts_with(`
       lines 1-5: split
         lines translated: 5
         worked out: %h %t %r
@@ -628,15 +605,14 @@ test "a stretch with no client, time or request gets them with --derive" with sc
 test "nothing is worked out without --derive" with scenarios {
   with_tool(() => {
     expect translate(counted_and_combined, counted_log)
-      == summary(1, "6 lines translated, 1 rejected, 1 change of layout")
+      == exited(1, "6 lines translated, 1 rejected, 1 change of layout")
     expect (try read_file("out/uniform.log")).starts_with(`- - - [-] "-" 200 - "-" "-"`)
-    expect not (try read_file("out/history.txt")).contains("worked out")
+    expect not history_text().contains("worked out")
   })
 }
 
 test "only a proper request is split, and only an address is one" with scenarios {
   with_tool(() => {
-    formats = [`LogFormat "%h \"%r\"" whole`]
     lines = `
       192.0.2.1 "GET /a?x=%20&y=? HTTP/1.1"
       2001:db8::7 "GET /my%20file%3f%22%0A%2541%4?z HTTP/1.1"
@@ -647,7 +623,7 @@ test "only a proper request is split, and only an address is one" with scenarios
       192.0.2.5 "-"
 
       `
-    expect derive(formats, lines, to: `%a \"%m %U%q %H\"`) == summary(
+    expect derive([request_format], lines, to: `%a \"%m %U%q %H\"`) == exited(
       0,
       "7 lines translated, 0 rejected, 0 changes of layout, 16 values worked out, 19 could not be",
     )
@@ -672,7 +648,7 @@ test "nothing is worked out from a coarser unit, or from a part of what it needs
 
       `
     expect derive(formats, lines, to: `\"%r\" %D %{ms}T %{msec}t %b %{end:sec}t %T`)
-      == summary(0, "1 line translated, 0 rejected, 0 changes of layout, 0 values worked out")
+      == exited(0, "1 line translated, 0 rejected, 0 changes of layout, 0 values worked out")
     expect read_file("out/uniform.log") == `
       "-" - - - - - 2
 
@@ -692,7 +668,7 @@ test "a clock gives seconds, and a duration of any length gives coarser ones" wi
       [10/Oct/2020:13:55:36 -0000] 0
 
       `
-    expect derive(formats, lines, to: `%{sec}t %{ms}T %T`) == summary(
+    expect derive(formats, lines, to: `%{sec}t %{ms}T %T`) == exited(
       0,
       "6 lines translated, 0 rejected, 0 changes of layout, 14 values worked out, 4 could not be",
     )
@@ -716,7 +692,7 @@ test "a field that was logged is kept, though another disagrees with it" with sc
 
       `
     expect derive(formats, lines, to: `%h \"%r\" %m %U%q`)
-      == summary(0, "1 line translated, 0 rejected, 0 changes of layout, 1 value worked out")
+      == exited(0, "1 line translated, 0 rejected, 0 changes of layout, 1 value worked out")
     expect read_file("out/uniform.log") == `
       - "GET /a HTTP/1.1" - /b
 
@@ -734,7 +710,7 @@ test "the finest count since 1970 gives the time" with scenarios {
       5 - 4107542400000
 
       `
-    expect derive(formats, lines, to: `%t %{msec}t %{end:%FT%TZ}t`) == summary(
+    expect derive(formats, lines, to: `%t %{msec}t %{end:%FT%TZ}t`) == exited(
       0,
       "4 lines translated, 0 rejected, 0 changes of layout, 9 values worked out, 3 could not be",
     )
@@ -751,28 +727,17 @@ test "the finest count since 1970 gives the time" with scenarios {
 test "a request that's read in parts is joined again" with scenarios {
   with_tool(() => {
     formats = [`LogFormat "%h \"%m %U%q %H\" %>s" request`, `LogFormat "%h \"%r\" %>s" whole`]
-    lines = `
-      192.0.2.1 "GET /a?b HTTP/1.1" 200
-      192.0.2.1 "GET /a?b HTTP/1.1" 200
-      192.0.2.1 "GET /a?b HTTP/1.1" 200
-
-      `
-    expect derive(formats, lines, to: `whole`) == summary(
+    lines = "192.0.2.1 \"GET /a?b HTTP/1.1\" 200\n".repeat(3)
+    expect derive(formats, lines, to: `whole`) == exited(
       0,
       "3 lines translated, 0 rejected, 0 changes of layout, 1 uncertain stretch, 3 values worked out",
     )
-    expect read_file("out/uniform.log") == `
-      192.0.2.1 "GET /a?b HTTP/1.1" 200
-      192.0.2.1 "GET /a?b HTTP/1.1" 200
-      192.0.2.1 "GET /a?b HTTP/1.1" 200
-
-      `
+    expect read_file("out/uniform.log") == lines
   })
 }
 
 test "--zone moves each logged time, and counts those that were in another zone" with scenarios {
   with_tool(() => {
-    formats = [`LogFormat "%h %l %u %t \"%r\" %>s %b" common`]
     lines = `
       192.0.2.1 - - [10/Oct/2020:18:55:36 -0700] "GET / HTTP/1.1" 200 512
       192.0.2.2 - ann [31/Dec/2020:16:00:00 -0800] "GET /a HTTP/1.1" 304 -
@@ -781,8 +746,8 @@ test "--zone moves each logged time, and counts those that were in another zone"
       192.0.2.4 - - [01/Mar/2021:00:59:59 +0100] "GET /c HTTP/1.1" 404 9
 
       `
-    expect run_with("--zone +0000", formats, lines)
-      == summary(1, "4 lines translated, 1 rejected, 0 changes of layout, 3 times moved")
+    expect run_with("--zone +0000", [common_format], lines)
+      == exited(1, "4 lines translated, 1 rejected, 0 changes of layout, 3 times moved")
     expect read_file("out/uniform.log") == `
       192.0.2.1 - - [11/Oct/2020:01:55:36 +0000] "GET / HTTP/1.1" 200 512
       192.0.2.2 - ann [01/Jan/2021:00:00:00 +0000] "GET /a HTTP/1.1" 304 -
@@ -803,7 +768,7 @@ test "--zone moves a time that's worked out, and a missing one stays missing" wi
       192.0.2.4 [11/Oct/2020:09:00:00 -0700] "GET / HTTP/1.1"
 
       `
-    expect run_with("--derive --zone -0700", formats, lines) == summary(
+    expect run_with("--derive --zone -0700", formats, lines) == exited(
       0,
       "4 lines translated, 0 rejected, 1 change of layout, 8 values worked out, 1 could not be, 2 times moved",
     )
@@ -826,7 +791,7 @@ test "--zone moves an end time, and leaves a leap second and a number as they ar
 
       `
     expect run_with("--zone +0545", formats, lines)
-      == summary(0, "2 lines translated, 0 rejected, 0 changes of layout, 2 times moved")
+      == exited(0, "2 lines translated, 0 rejected, 0 changes of layout, 2 times moved")
     expect read_file("out/uniform.log") == `
       [01/Jan/2017:05:44:60 +0545] 2017-01-01T05:45:01+0545 1483228800000
       [-] 2020-10-10T13:55:36+0545 -
@@ -835,18 +800,16 @@ test "--zone moves an end time, and leaves a leap second and a number as they ar
   })
 }
 
+const time_first_format = `LogFormat "%t %h" timed`
+
 test "--zone moves the clock though the output has no zone" with scenarios {
   with_tool(() => {
-    formats = [`LogFormat "%t %h" timed`]
-    lines = `
-      [10/Oct/2020:13:55:36 -0700] 192.0.2.1
-
-      `
-    expect run_with(`--to '%{%FT%TZ}t %{sec}t %h' --zone +0000 --derive`, formats, lines)
-      == summary(
-        0,
-        "1 line translated, 0 rejected, 0 changes of layout, 1 value worked out, 1 time moved",
-      )
+    lines = "{logged_time} 192.0.2.1\n"
+    options = `--to '%{%FT%TZ}t %{sec}t %h' --zone +0000 --derive`
+    expect run_with(options, [time_first_format], lines) == exited(
+      0,
+      "1 line translated, 0 rejected, 0 changes of layout, 1 value worked out, 1 time moved",
+    )
     expect read_file("out/uniform.log") == `
       2020-10-10T20:55:36Z 1602363336 192.0.2.1
 
@@ -856,14 +819,13 @@ test "--zone moves the clock though the output has no zone" with scenarios {
 
 test "--zone may move a time by two days, or to before 1970" with scenarios {
   with_tool(() => {
-    formats = [`LogFormat "%t %h" timed`]
     lines = `
       [01/Mar/2100:00:00:00 +1400] a
       [01/Jan/1970:00:00:00 +0000] b
 
       `
-    expect run_with("--zone -2359", formats, lines)
-      == summary(0, "2 lines translated, 0 rejected, 0 changes of layout, 2 times moved")
+    expect run_with("--zone -2359", [time_first_format], lines)
+      == exited(0, "2 lines translated, 0 rejected, 0 changes of layout, 2 times moved")
     expect read_file("out/uniform.log") == `
       [27/Feb/2100:10:01:00 -2359] a
       [31/Dec/1969:00:01:00 -2359] b
@@ -874,13 +836,9 @@ test "--zone may move a time by two days, or to before 1970" with scenarios {
 
 test "--zone doesn't count a time that the output lacks" with scenarios {
   with_tool(() => {
-    formats = [`LogFormat "%t %h" timed`]
-    lines = `
-      [10/Oct/2020:13:55:36 -0700] 192.0.2.1
-
-      `
-    expect run_with(`--to '%h %{sec}t' --zone +0100`, formats, lines)
-      == summary(0, "1 line translated, 0 rejected, 0 changes of layout, 0 times moved")
+    lines = "{logged_time} 192.0.2.1\n"
+    expect run_with(`--to '%h %{sec}t' --zone +0100`, [time_first_format], lines)
+      == exited(0, "1 line translated, 0 rejected, 0 changes of layout, 0 times moved")
     expect read_file("out/uniform.log") == `
       192.0.2.1 -
 
@@ -892,7 +850,7 @@ test "nothing is written if the zone isn't one" with scenarios {
   with_tool(() => {
     zone = each("+0160", "-0000", "+2400", "0700", "-07:00", "UTC", "''")
     expect run_command("layouts log out --zone {zone}")
-      == failure("--zone: expected +HHMM or -HHMM, up to 2359, and not -0000")
+      == exited(2, "--zone: expected +HHMM or -HHMM, up to 2359, and not -0000")
     expect results_in("out") == [none, none, none]
   })
 }
@@ -901,7 +859,7 @@ test "--zone doesn't move a time whose zone wasn't logged" with scenarios {
   with_tool(() => {
     formats = [`LogFormat "%{%FT%TZ}t" local`, `LogFormat "%t" timed`]
     lines = "2020-10-10T13:55:36Z\n[10/Oct/2020:13:55:36 -0000]\n[10/Oct/2020:13:55:36 +0000]\n"
-    expect run_with("--zone +0100", formats, lines) == summary(
+    expect run_with("--zone +0100", formats, lines) == exited(
       0,
       "3 lines translated, 0 rejected, 1 change of layout, 1 time moved, 2 could not be moved",
     )
@@ -926,7 +884,7 @@ test "--zone loses no time at the end of the year 9999, and works out no more" w
       ),
       ("-0200", "[31/Dec/9999:22:59:59 -0200] [31/Dec/9999:21:59:59 -0200]", "2 times moved"),
     )
-    expect run_with(`--to '%t %{end:}t' --derive --zone ` + zone, formats, lines) == summary(
+    expect run_with(`--to '%t %{end:}t' --derive --zone ` + zone, formats, lines) == exited(
       0,
       "2 lines translated, 0 rejected, 0 changes of layout, 1 value worked out, 1 could not be, "
         + moved,
@@ -935,18 +893,16 @@ test "--zone loses no time at the end of the year 9999, and works out no more" w
   })
 }
 
-const logged_time = "[10/Oct/2020:18:55:36 -0700]"
-
 test "a whole log that also fits another layout is uncertain" with scenarios {
   with_tool(() => {
     formats = [`LogFormat "%h %t \"%m %U%q %H\"" split`, `LogFormat "%h %t \"%r\"" whole`]
-    lines = `
-      192.0.2.1 [10/Oct/2020:18:55:36 -0700] "GET /a%20b HTTP/1.1"
-      192.0.2.2 [10/Oct/2020:18:55:36 -0700] "GET /?q HTTP/1.1"
+    lines = """
+      192.0.2.1 {logged_time} "GET /a%20b HTTP/1.1"
+      192.0.2.2 {logged_time} "GET /?q HTTP/1.1"
 
-      `
+      """
     expect translate(formats, lines)
-      == summary(0, "2 lines translated, 0 rejected, 0 changes of layout, 1 uncertain stretch")
+      == exited(0, "2 lines translated, 0 rejected, 0 changes of layout, 1 uncertain stretch")
     expect read_file("out/uniform.log")
       == log_of(["192.0.2.1", "192.0.2.2"], " {logged_time} \"-\"")
   })
@@ -956,31 +912,31 @@ test "the history names each layout that an uncertain stretch also fits" with sc
   with_tool(() => {
     formats = [
       `LogFormat "%{CF-Connecting-IP}i %t" cdn`,
-      `LogFormat "%h %t" plain`,
+      timed_format,
       `LogFormat "%{X-Real-IP}i %t" real`,
       `LogFormat "%h %t %>s" status`,
       `LogFormat "%{CF-Connecting-IP}i %t %>s" cdn_status`,
     ]
-    lines = `
-      203.0.113.9 [10/Oct/2020:18:55:36 -0700]
+    lines = """
+      203.0.113.9 {logged_time}
       a torn line
-      203.0.113.8 [10/Oct/2020:18:55:36 -0700]
-      203.0.113.7 [10/Oct/2020:18:55:36 -0700] 200
+      203.0.113.8 {logged_time}
+      203.0.113.7 {logged_time} 200
 
-      `
-    expect run_with("--to status", formats, lines) == summary(
+      """
+    expect run_with("--to status", formats, lines) == exited(
       1,
       "3 lines translated, 1 rejected, 1 change of layout, 2 uncertain stretches, 1 guess",
     )
-    expect read_file("out/uniform.log") == `
-      203.0.113.9 [10/Oct/2020:18:55:36 -0700] -
-      203.0.113.8 [10/Oct/2020:18:55:36 -0700] -
-      203.0.113.7 [10/Oct/2020:18:55:36 -0700] 200
+    expect read_file("out/uniform.log") == """
+      203.0.113.9 {logged_time} -
+      203.0.113.8 {logged_time} -
+      203.0.113.7 {logged_time} 200
 
-      `
-    expect (try read_file("out/history.txt")).starts_with(`
-      lines 1-3: plain
-        time: 2020-10-10 18:55:36 -0700 to 2020-10-10 18:55:36 -0700
+      """
+    expect history_text().starts_with(`
+      lines 1-3: timed
+        time: 2020-10-10 13:55:36 -0700 to 2020-10-10 13:55:36 -0700
         lines translated: 2
         lines that also fit another layout: 2
         uncertain: every line also fits cdn real
@@ -997,7 +953,7 @@ test "a stretch isn't uncertain if no one other layout fits all its lines" with 
       `LogFormat "%h %{id}C" any`,
     ]
     expect translate(formats, "a 7\nb k=1\n")
-      == summary(0, "2 lines translated, 0 rejected, 0 changes of layout")
+      == exited(0, "2 lines translated, 0 rejected, 0 changes of layout")
     expect read_file("out/uniform.log") == "a 7\nb k=1\n"
   })
 }
@@ -1008,16 +964,16 @@ test "a name that may have taken a part of an earlier field is doubtful" with sc
       `LogFormat "%{X-Forwarded-For}i %h %u %t %>s" balanced`,
       `LogFormat "%h %{Cookie}i %u %t" cookie`,
     ]
-    lines = `
-      198.51.100.1, 198.51.100.2 192.0.2.1 ann [10/Oct/2020:18:55:36 -0700] 200
-      x 198.51.100.6 192.0.2.1 ann [10/Oct/2020:18:55:36 -0700] 401
-      198.51.100.1 192.0.2.1 John\x20Smith [10/Oct/2020:18:55:36 -0700] 200
-      198.51.100.1 192.0.2.1 John Smith [10/Oct/2020:18:55:36 -0700] 200
-      192.0.2.1 a=b; sid=7 ann [10/Oct/2020:18:55:36 -0700]
+    lines = """
+      198.51.100.1, 198.51.100.2 192.0.2.1 ann {logged_time} 200
+      x 198.51.100.6 192.0.2.1 ann {logged_time} 401
+      198.51.100.1 192.0.2.1 John\\x20Smith {logged_time} 200
+      198.51.100.1 192.0.2.1 John Smith {logged_time} 200
+      192.0.2.1 a=b; sid=7 ann {logged_time}
 
-      `
+      """
     expect run_with(`--to '%h "%u"'`, formats, lines)
-      == summary(0, "5 lines translated, 0 rejected, 1 change of layout, 3 doubtful names")
+      == exited(0, "5 lines translated, 0 rejected, 1 change of layout, 3 doubtful names")
     expect read_file("out/uniform.log") == `
       192.0.2.1 "ann"
       198.51.100.6 "192.0.2.1 ann"
@@ -1026,7 +982,7 @@ test "a name that may have taken a part of an earlier field is doubtful" with sc
       192.0.2.1 "sid=7 ann"
 
       `
-    history = read_file("out/history.txt") else panic("the folder should be whole")
+    history = history_text()
     expect history.contains("\n  lines translated: 4\n  doubtful names: 2, first on line 2\n")
     expect history.contains("\n  lines translated: 1\n  doubtful names: 1, first on line 5\n")
   })
@@ -1038,13 +994,13 @@ test "a name isn't doubtful after %l, or if the texts before it are quoted" with
       `LogFormat "%{X-Forwarded-For}i %h %l %u %t %>s" balanced`,
       `LogFormat "%h \"%{Cookie}i\" %u %t" cookie`,
     ]
-    lines = `
-      198.51.100.1 192.0.2.1 - John Smith [10/Oct/2020:18:55:36 -0700] 200
-      192.0.2.1 "a=b; sid=7" John Smith [10/Oct/2020:18:55:36 -0700]
+    lines = """
+      198.51.100.1 192.0.2.1 - John Smith {logged_time} 200
+      192.0.2.1 "a=b; sid=7" John Smith {logged_time}
 
-      `
+      """
     expect run_with(`--to '%h "%u"'`, formats, lines)
-      == summary(0, "2 lines translated, 0 rejected, 1 change of layout")
+      == exited(0, "2 lines translated, 0 rejected, 1 change of layout")
     expect read_file("out/uniform.log") == "192.0.2.1 \"John Smith\"\n".repeat(2)
   })
 }
@@ -1053,12 +1009,12 @@ test "a stretch's doubtful names come after its other layouts, and a line may ha
     with scenarios {
   with_tool(() => {
     formats = [`LogFormat "%{a}C %<u [%b] %u %t" first`, `LogFormat "%{b}C %<u [%b] %u %t" second`]
-    expect derive(formats, "x al [7] bo [-]\nx Jo Li [7] Ann Lee [-]\n", to: "%b %h") == summary(
+    expect derive(formats, "x al [7] bo [-]\nx Jo Li [7] Ann Lee [-]\n", to: "%b %h") == exited(
       0,
       "2 lines translated, 0 rejected, 0 changes of layout, 1 uncertain stretch, 1 guess, "
         + "2 doubtful names, 0 values worked out",
     )
-    expect (try read_file("out/history.txt")).starts_with(`
+    expect history_text().starts_with(`
       lines 1-2: first
         lines translated: 2
         lines that also fit another layout: 2
@@ -1071,7 +1027,7 @@ test "a stretch's doubtful names come after its other layouts, and a line may ha
 
 test "--zone counts the times that it left behind" with scenarios {
   with_tool(() => {
-    formats = [`LogFormat "%h %t" zoned`, `LogFormat "%h %{%FT%TZ}t" bare`]
+    formats = [timed_format, `LogFormat "%h %{%FT%TZ}t" bare`]
     lines = `
       a [10/Oct/2020:18:55:36 -0700]
       b [11/Oct/2020:01:55:36 +0000]
@@ -1081,7 +1037,7 @@ test "--zone counts the times that it left behind" with scenarios {
       f 2020-10-11T01:55:36Z
 
       `
-    expect run_with(`--to '%h %{%F %T}t' --zone -0700`, formats, lines) == summary(
+    expect run_with(`--to '%h %{%F %T}t' --zone -0700`, formats, lines) == exited(
       0,
       "6 lines translated, 0 rejected, 1 change of layout, 1 time moved, 3 could not be moved",
     )
@@ -1105,27 +1061,27 @@ test "a layout with a control character can be declared" with scenarios {
     ]
     first = "a\u{1}curl/8 x\\x01y\u{1}200\n"
     expect run_with("--to hive", formats, first + "b\u{1f}404\n")
-      == summary(0, "2 lines translated, 0 rejected, 1 change of layout")
+      == exited(0, "2 lines translated, 0 rejected, 1 change of layout")
     expect read_file("out/uniform.log") == first + "b\u{1}-\u{1}404\n"
   })
 }
 
 test "a time whose condition wasn't met is a bare dash" with scenarios {
   with_tool(() => {
-    lines = `
+    lines = """
       a - - 200
-      b John Smith [10/Oct/2020:18:55:36 -0700] 404
+      b John Smith {logged_time} 404
       c ann - 200
       d - [-] 200
 
-      `
+      """
     expect translate([`LogFormat "%h %u %!200t %>s" errors`], lines)
-      == summary(1, "3 lines translated, 1 rejected, 0 changes of layout")
-    expect read_file("out/uniform.log") == `
+      == exited(1, "3 lines translated, 1 rejected, 0 changes of layout")
+    expect read_file("out/uniform.log") == """
       a - - 200
-      b John\x20Smith [10/Oct/2020:18:55:36 -0700] 404
+      b John\\x20Smith {logged_time} 404
       c ann - 200
 
-      `
+      """
   })
 }
