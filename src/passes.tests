@@ -4,8 +4,44 @@ import ./declarations
 import ./escapes
 import ./instants
 import ./layouts
+import ./samples { logged_time }
 import ./slow_reader { Plan }
 import ./stamps
+
+// Makes the first pass over a log, and returns what makes the second.
+fn after_survey(
+  sources: Declared,
+  lines: [Text],
+  target: Layout,
+  derives: Bool = false,
+  zone: Zone? = none,
+) -> Rewriter {
+  var survey = Survey(sources)
+  for line in lines { survey.add(line) }
+  Rewriter(survey, target, derives, zone)
+}
+
+data Run { uniform: Text, rejects: Text, history: Text, totals: Totals, summary: Text }
+
+// Makes both passes over a log.
+fn rewrite(
+  sources: Declared,
+  lines: [Text],
+  target: Layout,
+  derives: Bool = false,
+  zone: Zone? = none,
+) -> Run {
+  var rewriter = after_survey(sources, lines, target, derives, zone), outputs = Outputs {}
+  for line in lines { rewriter.add(line, edit outputs) }
+  totals = rewriter.finish(edit outputs)
+  Run {
+    uniform: outputs.uniform.utf8_lossy(),
+    rejects: outputs.rejects.utf8_lossy(),
+    history: outputs.history,
+    totals,
+    summary: totals.summary(),
+  }
+}
 
 const declared = declarations.parse(`
   LogFormat "%h %b" size
@@ -15,22 +51,9 @@ const declared = declarations.parse(`
   panic("the layouts are valid")
 }
 
-fn rewriter_for(lines: [Text]) -> Rewriter {
-  var survey = Survey(declared)
-  for line in lines { survey.add(line) }
-  Rewriter(survey, declared[2])
-}
-
-fn outputs_for(lines: [Text]) -> Outputs {
-  var rewriter = rewriter_for(lines), outputs = Outputs {}
-  for line in lines { rewriter.add(line, edit outputs) }
-  _ = rewriter.finish(edit outputs)
-  outputs
-}
-
 fn rewritten(lines: [Text]) -> (Text, Text) {
-  outputs = outputs_for(lines)
-  (outputs.uniform.utf8_lossy(), outputs.rejects.utf8_lossy())
+  run = rewrite(declared, lines, declared[2])
+  (run.uniform, run.rejects)
 }
 
 test "a line that fits two layouts is translated as its neighbors are" {
@@ -39,7 +62,7 @@ test "a line that fits two layouts is translated as its neighbors are" {
 }
 
 test "the history counts the lines that fit several layouts" {
-  expect outputs_for(["a 7", "b ann", "c 8"]).history == `
+  expect rewrite(declared, ["a 7", "b ann", "c 8"], declared[2]).history == `
     lines 1-3: user
       lines translated: 3
       lines that also fit another layout: 2
@@ -51,7 +74,7 @@ test "the history counts the lines that fit several layouts" {
 }
 
 test "the history owns up to a guess" {
-  expect outputs_for(["a ann 7", "b -", "c -"]).history.ends_with(`
+  expect rewrite(declared, ["a ann 7", "b -", "c -"], declared[2]).history.ends_with(`
     guesses, where another history explains the log just as well
       lines 2-3: it has line 3 in user
 
@@ -111,9 +134,7 @@ test "what was wrong has no tab, so the line is always a reject's third column" 
     ("%\{%F\t%T}t", `%{%F\t%T}t at byte 1`),
   )
   layout = layouts.compile("tabs", source)
-  var rewriter = Rewriter(Survey([layout]), layout), outputs = Outputs {}
-  rewriter.add("1x", edit outputs)
-  expect outputs.rejects.utf8_lossy() == "1\ttabs expects {explanation}\t1x\n"
+  expect rewrite([layout], ["1x"], layout).rejects == "1\ttabs expects {explanation}\t1x\n"
 }
 
 test "a byte-order mark and a carriage return aren't part of a field" {
@@ -121,7 +142,7 @@ test "a byte-order mark and a carriage return aren't part of a field" {
 }
 
 test "a line that the survey didn't see isn't read in the wrong layout" {
-  var rewriter = rewriter_for(["a ann 7"]), outputs = Outputs {}
+  var rewriter = after_survey(declared, ["a ann 7"], declared[2]), outputs = Outputs {}
   expect rewriter.add("a ann", edit outputs) fails LogChanged {}
 }
 
@@ -194,7 +215,7 @@ fn logged(source: Str, visit: Visit) -> Text {
       visit.list.map(hops => hops.map(hop => hop.logged).join(", ")) else "192.0.2.9",
     ),
     ("%u", visit.name.map(words => words.map(word => word.logged).join(" ")) else "-"),
-    ("%t", "[10/Oct/2020:13:55:36 -0700]"),
+    ("%t", logged_time),
     (`%{%F %T}t`, "2020-10-10 13:55:36"),
     (`%{[%F %T]}t`, "[2020-10-10 13:55:36]"),
     ("%>s", "200"),
@@ -224,12 +245,9 @@ test "every value that a site logged reaches its own field, with no change of la
     }
   }
 
-  var survey = Survey(site_layouts), outputs = Outputs {}
-  for line in lines { survey.add(line) }
-  var rewriter = Rewriter(survey, layouts.compile("target", target))
-  for line in lines { rewriter.add(line, edit outputs) }
-  expect outputs.uniform.utf8_lossy() == wanted
-  expect rewriter.finish(edit outputs) == Totals { translated: lines.size }
+  run = rewrite(site_layouts, lines, layouts.compile("target", target))
+  expect run.uniform == wanted
+  expect run.totals == Totals { translated: lines.size }
 }
 
 // What a line in `source` should mean once it's in `target`, field by field.
@@ -258,9 +276,8 @@ test "a drawn log is rejected and rewritten as the slow reader says" (seed: u64)
   for _ in 0..40 { lines.push(plans[rng.below(3)].draw_line(edit rng)) }
   target = slow_reader.draw_allowed_plan(edit rng)
 
-  var survey = Survey(plans.map(plan => layouts.compile("old", plan.source())))
-  for line in lines { survey.add(line) }
-  var rewriter = Rewriter(survey, layouts.compile("new", target.source()))
+  sources = plans.map(plan => layouts.compile("old", plan.source()))
+  var rewriter = after_survey(sources, lines, layouts.compile("new", target.source()))
   for index, line in lines {
     var outputs = Outputs {}
     rewriter.add(line, edit outputs)
@@ -330,12 +347,8 @@ fn wanted_mark(earlier: Listed, later: Listed, log: [Request]) -> Text? {
 }
 
 fn history_and_summary(log: [Request]) -> (Text, Text) {
-  var survey = Survey(overlapping), outputs = Outputs {}
-  for request in log { survey.add(request.line) }
-  var rewriter = Rewriter(survey, overlapping[0])
-  for request in log { rewriter.add(request.line, edit outputs) }
-  summary = rewriter.finish(edit outputs).summary()
-  (outputs.history, summary)
+  run = rewrite(overlapping, log.map(request => request.line), overlapping[0])
+  (run.history, run.summary)
 }
 
 test "every unforced change is marked and counted, and no other" (runs: Runs) {
@@ -436,15 +449,10 @@ fn without_repeats(drawn: Framed) -> List<(Earlier, Frame)> {
 fn Frame.around(self, text: Str) -> Text { "{@before}{text}{@after}" }
 
 // Rewrites the lines with a bar before each field, so that a shift shows.
-fn rewrite_with_bars(source: Str, lines: [Text]) -> (Outputs, Text) {
+fn rewrite_with_bars(source: Str, lines: [Text]) -> Run {
   layout = layouts.compile("old", source)
   target = layouts.compile("new", layout.slots.map(slot => "|{slot.field.spelling}").join(""))
-  var survey = Survey([layout]), outputs = Outputs {}
-  for line in lines { survey.add(line) }
-  var rewriter = Rewriter(survey, target)
-  for line in lines { rewriter.add(line, edit outputs) }
-  summary = rewriter.finish(edit outputs).summary()
-  (outputs, summary)
+  rewrite([layout], lines, target)
 }
 
 test "every doubtful name is counted, and no other" (drawn: Framed, names: List<Name>) {
@@ -452,18 +460,18 @@ test "every doubtful name is counted, and no other" (drawn: Framed, names: List<
   source = earlier.map(((field, its)) => its.around(field.spelling)).join("") + frame.around("%u")
   start = earlier.map(((field, its)) => its.around(field.logged)).join("")
   lines = names.map(name => start + frame.around(name.logged) + "[-]")
-  (outputs, summary) = rewrite_with_bars(source + "%t", lines)
+  run = rewrite_with_bars(source + "%t", lines)
 
   is_exposed = frame != :quoted
     and earlier.last()?.0 != :ident
     and earlier.any(((field, its)) => field.is_text and its == :spaced)
   count = if is_exposed { names.count(name => name.has_raw_space) } else { 0 }
-  marks = outputs.history.lines().filter(line => line.starts_with("  doubtful"))
+  marks = run.history.lines().filter(line => line.starts_with("  doubtful"))
   if count > 0 and names.find(:raw) is some(first) {
     expect marks == ["  doubtful names: {count}, first on line {first + 1}"]
-    expect summary.ends_with(", {count} doubtful name" + if count > 1 { "s" } else { "" })
+    expect run.summary.ends_with(", {count} doubtful name" + if count > 1 { "s" } else { "" })
   } else {
-    expect marks == [] and not summary.contains("doubtful")
+    expect marks == [] and not run.summary.contains("doubtful")
   }
 }
 
@@ -491,10 +499,10 @@ test "no space that a visitor sends shifts a field without a warning" (
     wanted.add("|{value}")
   }
 
-  (outputs, summary) = rewrite_with_bars(source + "%u %t", ["{line}{name.logged} [-]"])
-  expect escapes.unescape(outputs.uniform) == escapes.unescape("{wanted}|{name.logged}|[-]\n")
-    or summary.contains("1 rejected")
-    or summary.contains("1 doubtful name")
+  run = rewrite_with_bars(source + "%u %t", ["{line}{name.logged} [-]"])
+  expect escapes.unescape(run.uniform) == escapes.unescape("{wanted}|{name.logged}|[-]\n")
+    or run.summary.contains("1 rejected")
+    or run.summary.contains("1 doubtful name")
 }
 
 test "a later text that may have spaces takes the extra words, and isn't a doubtful name" {
@@ -502,9 +510,9 @@ test "a later text that may have spaces takes the extra words, and isn't a doubt
     ("%U %f|%u %t", "/e Ann /f|ann [-]", "|/e|Ann /f|ann|[-]\n"),
     (`%f %{X-Forwarded-For}i %u %t`, "/f Smith, ::2 ann [-]", "|/f|Smith, ::2|ann|[-]\n"),
   )
-  (outputs, summary) = rewrite_with_bars(source, [line])
-  expect outputs.uniform.utf8_lossy() == written
-  expect summary == "1 line translated, 0 rejected, 0 changes of layout"
+  run = rewrite_with_bars(source, [line])
+  expect run.uniform == written
+  expect run.summary == "1 line translated, 0 rejected, 0 changes of layout"
 }
 
 // The zone is the only part of these lines that has a plus sign.
@@ -534,12 +542,10 @@ test "no time loses its zone unless the entry's last line says so, once" {
   (old_times, new_times) = (any_times(), any_times())
   line = "a" + old_times.filter_map(form => form).map(form => "|{form.logged}").join("")
   derives = each(false, true)
-  var rewriter = Rewriter(Survey([timed_layout(old_times)]), timed_layout(new_times), derives)
-  var outputs = Outputs {}
-  rewriter.add(line, edit outputs)
-  expect rewriter.finish(edit outputs).translated == 1
+  run = rewrite([timed_layout(old_times)], [line], timed_layout(new_times), derives)
+  expect run.totals.translated == 1
 
-  written = outputs.uniform.split('|').list()
+  written = run.uniform.split('|').list()
   loses_zone = [0, 1].any(index => {
     (some(old_form), some(_)) = (old_times[index], new_times[index]) else return false
     time = written[new_times[..=index].count(form => form is not none)]
@@ -547,8 +553,8 @@ test "no time loses its zone unless the entry's last line says so, once" {
     has_zone and time.has(':') and not time.has('+')
   })
 
-  expect outputs.history.contains("\n  zone left out of the output\n\n") == loses_zone
-  expect outputs.history.count("zone") == if loses_zone { 1 } else { 0 }
+  expect run.history.contains("\n  zone left out of the output\n\n") == loses_zone
+  expect run.history.count("zone") == if loses_zone { 1 } else { 0 }
 }
 
 // No two of these agree, so a result shows which one it came from.
@@ -628,13 +634,8 @@ fn rewrite_in_full(
   lines: [Text],
   derives: Bool,
   zone: Zone? = none,
-) -> (Outputs, Totals) {
-  var survey = Survey(sources.map(columns => layout_of(columns))), outputs = Outputs {}
-  for line in lines { survey.add(line) }
-  var rewriter = Rewriter(survey, layout_of(Column.all), derives, zone)
-  for line in lines { rewriter.add(line, edit outputs) }
-  totals = rewriter.finish(edit outputs)
-  (outputs, totals)
+) -> Run {
+  rewrite(sources.map(columns => layout_of(columns)), lines, layout_of(Column.all), derives, zone)
 }
 
 test "any layout gives just what the ticket's rules do, and each value is counted once" (
@@ -658,10 +659,10 @@ test "any layout gives just what the ticket's rules do, and each value is counte
   }
 
   line = line_with(columns, dashes)
-  (outputs, totals) = rewrite_in_full([columns], [line, line], derives: true)
-  expect outputs.uniform.utf8_lossy() == "{wanted.join("")}\n".repeat(2)
-  expect totals.derived == tally
-  expect outputs.history.contains("\n  worked out:{listed}\n") == not listed.is_empty()
+  run = rewrite_in_full([columns], [line, line], derives: true)
+  expect run.uniform == "{wanted.join("")}\n".repeat(2)
+  expect run.totals.derived == tally
+  expect run.history.contains("\n  worked out:{listed}\n") == not listed.is_empty()
 }
 
 // Leaves out the lines that --derive adds or changes.
@@ -673,9 +674,7 @@ fn layouts_in(history: Str) -> List<Str> {
   )
 }
 
-fn values_in(outputs: Outputs) -> List<[u8]> {
-  outputs.uniform.split_where(byte => byte is '|' | '\n')
-}
+fn values_in(run: Run) -> List<[u8]> { run.uniform.bytes.split_where(byte => byte is '|' | '\n') }
 
 // Returns three layouts, and a log that also has lines of a fourth, which may be rejected.
 fn draw_log(seed: u64) -> (List<List<Column>>, List<Text>) {
@@ -692,11 +691,11 @@ fn draw_log(seed: u64) -> (List<List<Column>>, List<Text>) {
 
 test "--derive changes no logged value, no reject and no choice of layout" (seed: u64) {
   (sources, lines) = draw_log(seed)
-  (plain, plain_totals) = rewrite_in_full(sources, lines, derives: false)
-  (derived, totals) = rewrite_in_full(sources, lines, derives: true)
+  plain = rewrite_in_full(sources, lines, derives: false)
+  derived = rewrite_in_full(sources, lines, derives: true)
   expect derived.rejects == plain.rejects
   expect layouts_in(derived.history) == layouts_in(plain.history)
-  expect Totals { ..totals, derived: none } == plain_totals
+  expect Totals { ..derived.totals, derived: none } == plain.totals
 
   (before, after) = (values_in(plain), values_in(derived))
   expect after.size == before.size
@@ -707,7 +706,7 @@ test "--derive changes no logged value, no reject and no choice of layout" (seed
     changed += 1
   }
 
-  expect totals.derived?.worked_out == changed
+  expect derived.totals.derived?.worked_out == changed
 }
 
 table Place | zone: Str | minutes_ahead: Int {
@@ -734,11 +733,11 @@ test "--zone moves and counts every time, and changes nothing else" (
   place: Place,
 ) {
   (sources, lines) = draw_log(seed)
-  (plain, plain_totals) = rewrite_in_full(sources, lines, derives)
-  (zoned, totals) = rewrite_in_full(sources, lines, derives, try stamps.parse_zone(place.zone))
+  plain = rewrite_in_full(sources, lines, derives)
+  zoned = rewrite_in_full(sources, lines, derives, try stamps.parse_zone(place.zone))
 
   var wanted = "", moved = 0
-  for line in plain.uniform.utf8_lossy().lines() {
+  for line in plain.uniform.lines() {
     for index, value in line[1..].split('|').list() {
       written = match Column.all[index] {
         :time => shown_in(place, value, "[%d/%b/%Y:%T %z]")
@@ -753,10 +752,10 @@ test "--zone moves and counts every time, and changes nothing else" (
     wanted.add("\n")
   }
 
-  expect zoned.uniform.utf8_lossy() == wanted
+  expect zoned.uniform == wanted
   expect zoned.rejects == plain.rejects
-  expect totals == Totals { ..plain_totals, moved }
-  expect zoned.history == plain.history.replace(plain_totals.summary(), totals.summary())
+  expect zoned.totals == Totals { ..plain.totals, moved }
+  expect zoned.history == plain.history.replace(plain.summary, zoned.summary)
 }
 
 // The first logs no zone, and its end time has to be worked out.
@@ -779,12 +778,8 @@ table Timed   | line: Str {
   torn        | "2020-10-10 13:55:36 -0000"
 }
 
-fn rewrite_clocks(log: [Timed], target: Str, derives: Bool, zone: Zone?) -> (Text, Text) {
-  var survey = Survey(clocks), outputs = Outputs {}
-  for clock in log { survey.add(clock.line) }
-  var rewriter = Rewriter(survey, layouts.compile("new", target), derives, zone)
-  for clock in log { rewriter.add(clock.line, edit outputs) }
-  (outputs.uniform.utf8_lossy(), rewriter.finish(edit outputs).summary())
+fn rewrite_clocks(log: [Timed], target: Str, derives: Bool, zone: Zone?) -> Run {
+  rewrite(clocks, log.map(clock => clock.line), layouts.compile("new", target), derives, zone)
 }
 
 test "every time in the output that isn't in the zone is counted, and no other" (
@@ -794,12 +789,12 @@ test "every time in the output that isn't in the zone is counted, and no other" 
 ) {
   target = each(`%{%FT%T%z}t %{end:%FT%T%z}t`, `%{end:%FT%T%z}t`, "%h")
   zone = try stamps.parse_zone(place.zone)
-  (uniform, summary) = rewrite_clocks(log, target, derives, zone)
-  count = uniform.words().list().count(time => time != "-" and not time.ends_with(place.zone))
-  expect summary.ends_with(" moved, {count.with_commas()} could not be moved") == (count > 0)
-  expect summary.count("moved") == 1 + min(count, 1)
+  run = rewrite_clocks(log, target, derives, zone)
+  count = run.uniform.words().list().count(time => time != "-" and not time.ends_with(place.zone))
+  expect run.summary.ends_with(" moved, {count.with_commas()} could not be moved") == (count > 0)
+  expect run.summary.count("moved") == 1 + min(count, 1)
 
   // The count is the same where the output doesn't show the zones, and there's none without --zone.
-  expect rewrite_clocks(log, target.replace("%z", ""), derives, zone).1 == summary
-  expect not rewrite_clocks(log, target, derives, none).1.contains("moved")
+  expect rewrite_clocks(log, target.replace("%z", ""), derives, zone).summary == run.summary
+  expect not rewrite_clocks(log, target, derives, none).summary.contains("moved")
 }
