@@ -88,7 +88,7 @@ test "the summary counts unforced changes before guesses" {
     == "9 lines translated, 0 rejected, 2 changes of layout, 1 unforced, 3 guesses"
 }
 
-test "the summary ends with the values that were worked out, and then any that couldn't be" {
+test "the summary has the values that were worked out, and then any that couldn't be" {
   (tally, ending) = each(
     (Tally {}, "0 values worked out"),
     (Tally { worked_out: 1 }, "1 value worked out"),
@@ -98,7 +98,7 @@ test "the summary ends with the values that were worked out, and then any that c
     == "9 lines translated, 0 rejected, 0 changes of layout, 1 guess, {ending}"
 }
 
-test "the summary ends with the times that were moved" {
+test "the summary has the times that were moved, after the values that were worked out" {
   (moved, ending) = each((0, "0 times"), (1, "1 time"), (5715, "5,715 times"))
   expect Totals { translated: 9, guesses: 1, derived: Tally { missing: 2 }, moved }.summary()
     == "9 lines translated, 0 rejected, 0 changes of layout, 1 guess, 0 values worked out, "
@@ -336,7 +336,7 @@ fn listed(heading: Str, log: [Request]) -> Listed {
   Listed { range, layout, numbers }
 }
 
-// What the ticket asks for after the change from `earlier` to `later`.
+// The mark that README.md calls for after the change from `earlier` to `later`.
 fn wanted_mark(earlier: Listed, later: Listed, log: [Request]) -> Text? {
   (side, other) = try [(later, earlier), (earlier, later)]
     .filter(
@@ -400,7 +400,7 @@ test "every uncertain stretch is marked and counted, and no other" (runs: Runs) 
   expect summary.count("uncertain") == min(count, 1)
 }
 
-// A field that may come before a name. `is_text` is as the ticket has it.
+// A field that may come before a name. `is_text` is as README.md has it.
 table Earlier | spelling: Str         | logged: Str | is_text: Bool {
   list        | `%{X-Forwarded-For}i` | "::2"       | true
   header      | `%{Server}o`          | "a"         | true
@@ -579,7 +579,7 @@ table Column | spelling: Str     | logged: Str {
   end_time   | `%{end:%T %F%z}t` | "23:00:24 1969-12-31-0100"
 }
 
-// The ticket's rules, with each field's best source first.
+// README.md's rules for --derive, with each field's best source first.
 const gifts: List<(Column, List<Column>, Text)> = [
   (:method, [:request], "GET"),
   (:path, [:request], "/a b"),
@@ -638,9 +638,7 @@ fn rewrite_in_full(
   rewrite(sources.map(columns => layout_of(columns)), lines, layout_of(Column.all), derives, zone)
 }
 
-test "any layout gives just what the ticket's rules do, and each value is counted once" (
-  seed: u64,
-) {
+test "any layout gives just what --derive's rules do, and each value is counted once" (seed: u64) {
   var rng = random.new(seed), wanted = List<Text>(), tally = Tally {}, listed = ""
   columns = draw_columns(edit rng, most: Column.all.size)
   dashes = draw_columns(edit rng, most: 6)
