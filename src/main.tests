@@ -1,11 +1,12 @@
-// These tests run the real main on a simulated machine.
+// These tests run the real main on a simulated machine, and are about its arguments and its files.
+// Those about what it does with a log's lines are in features/, and use the helpers here.
+import sim
 import server/scenarios {
   CommandResult, check_all_or_nothing, check_concurrent, read_file, run_command, write_file,
 }
-import sim
 import ./samples {
-  after_client, balanced_format, combined_format, common_format, log_of, logged_time,
-  no_port_format, port_format, proxy_format, request_format, timed_format, vhost_format,
+  after_client, combined_format, common_format, log_of, logged_time, no_port_format, port_format,
+  request_format, timed_format,
 }
 
 const layouts_file = `
@@ -19,28 +20,28 @@ const log = `
   b [02/Feb/2002:00:00:02 +0100] "GET /\" 500" 404
   `
 
-fn with_tool(scene: fn()) {
+pub fn with_tool(scene: fn()) {
   scenarios.run(main, autostart: false, files: [("layouts", layouts_file), ("log", log)], scene)
 }
 
-fn run_with(options: Str, formats: [Str], lines: Str) -> CommandResult {
+pub fn run_with(options: Str, formats: [Str], lines: Str) -> CommandResult {
   write_file("layouts", formats.join("\n"))
   write_file("log", lines)
   run_command("layouts log out {options}")
 }
 
-fn translate(formats: [Str], lines: Str) -> CommandResult { run_with("", formats, lines) }
+pub fn translate(formats: [Str], lines: Str) -> CommandResult { run_with("", formats, lines) }
 
 // A run that ended with this summary, or this complaint.
-fn exited(exit_code: u8, message: Str) -> CommandResult {
+pub fn exited(exit_code: u8, message: Str) -> CommandResult {
   CommandResult { exit_code, stderr: "relayout: {message}\n" }
 }
 
-fn results_in(folder: Str) -> List<Text?> {
+pub fn results_in(folder: Str) -> List<Text?> {
   ["uniform.log", "rejects.log", "history.txt"].map(name => read_file("{folder}/{name}"))
 }
 
-fn history_text() -> Text {
+pub fn history_text() -> Text {
   read_file("out/history.txt") else panic("the folder should be whole")
 }
 
@@ -234,107 +235,6 @@ test "a log that changes as it's read gives no result, and never a mixed one" wi
   })
 }
 
-test "a space in a user's name doesn't shift the fields" with scenarios {
-  with_tool(() => {
-    lines = log_of(["192.0.2.1 - ann", "192.0.2.2 - John Smith", "192.0.2.3 - -"])
-    expect translate([balanced_format, common_format], lines)
-      == exited(0, "3 lines translated, 0 rejected, 0 changes of layout")
-    expect read_file("out/uniform.log")
-      == log_of(["192.0.2.1 - ann", `192.0.2.2 - John\x20Smith`, "192.0.2.3 - -"])
-  })
-}
-
-test "a name has no lone dash or double space, so it can't swallow a field" with scenarios {
-  with_tool(() => {
-    lines = log_of([
-      "www.example.org 192.0.2.1 - ann",
-      "www.example.org 192.0.2.1 - -",
-      "192.0.2.1 - John  Smith",
-      "192.0.2.1 - John Smith",
-    ])
-    expect translate([common_format], lines)
-      == exited(1, "1 line translated, 3 rejected, 0 changes of layout")
-    expect read_file("out/uniform.log") == log_of([`192.0.2.1 - John\x20Smith`])
-  })
-}
-
-test "a long run of names with spaces isn't a change of layout" with scenarios {
-  with_tool(() => {
-    formats = [
-      `LogFormat "%{X-Forwarded-For}i %h %l %u %t" balanced`,
-      `LogFormat "%h %l %u %t" plain`,
-    ]
-    time = " {logged_time}"
-    first = log_of(["192.0.2.1 - ann"], time)
-    expect translate(formats, first + log_of(["192.0.2.2 - Jo Li"], time).repeat(60))
-      == exited(0, "61 lines translated, 0 rejected, 0 changes of layout")
-    expect read_file("out/uniform.log") == first + log_of([`192.0.2.2 - Jo\x20Li`], time).repeat(60)
-  })
-}
-
-test "a raw space in any other field is still a reject" with scenarios {
-  with_tool(() => {
-    lines = "192.0.2.1 curl/8.1 200\n192.0.2.2 Mozilla/5.0 (KHTML, like Gecko) 200\n"
-    expect translate([`LogFormat "%h %{User-Agent}i %>s" agent`], lines)
-      == exited(1, "1 line translated, 1 rejected, 0 changes of layout")
-    expect read_file("out/uniform.log") == "192.0.2.1 curl/8.1 200\n"
-  })
-}
-
-test "a space in a list of addresses doesn't shift the fields" with scenarios {
-  with_tool(() => {
-    lines = log_of(["192.0.2.1 - -", "192.0.2.2, 10.0.0.1 - -", "192.0.2.3 - ann"])
-    expect translate([vhost_format, proxy_format], lines)
-      == exited(0, "3 lines translated, 0 rejected, 0 changes of layout")
-    expect read_file("out/uniform.log")
-      == log_of(["192.0.2.1 - -", `192.0.2.2,\x2010.0.0.1 - -`, "192.0.2.3 - ann"])
-  })
-}
-
-test "a line may have spaces in both its list and its name" with scenarios {
-  with_tool(() => {
-    lines = log_of(["192.0.2.2, 2001:db8::1, unknown 10.0.0.1 - Mary Ann Lee"])
-    expect translate([balanced_format], lines)
-      == exited(0, "1 line translated, 0 rejected, 0 changes of layout")
-    expect read_file("out/uniform.log")
-      == log_of([`192.0.2.2,\x202001:db8::1,\x20unknown 10.0.0.1 - Mary\x20Ann\x20Lee`])
-  })
-}
-
-test "a real change of layout is found among lines with spaces" with scenarios {
-  with_tool(() => {
-    lines = log_of([
-      "192.0.2.1 - ann",
-      "192.0.2.2 - John Smith",
-      "192.0.2.3 - -",
-      "192.0.2.4 10.0.0.1 - -",
-      "192.0.2.5, 192.0.2.6 10.0.0.1 - John Smith",
-    ])
-    expect translate([common_format, balanced_format], lines)
-      == exited(0, "5 lines translated, 0 rejected, 1 change of layout")
-    expect history_text().contains("\nlines 4-5: balanced\n")
-    expect read_file("out/uniform.log") == log_of([
-      "- 192.0.2.1 - ann",
-      `- 192.0.2.2 - John\x20Smith`,
-      "- 192.0.2.3 - -",
-      "192.0.2.4 10.0.0.1 - -",
-      `192.0.2.5,\x20192.0.2.6 10.0.0.1 - John\x20Smith`,
-    ])
-  })
-}
-
-test "a name isn't shifted because a proxy gave a port, or no address" with scenarios {
-  with_tool(() => {
-    client = each("unknown", "192.0.2.2:4711")
-    other = log_of(["192.0.2.1 - -"])
-    lines = other + log_of(["{client} - John Smith"]).repeat(5) + other
-    expect translate([vhost_format, proxy_format], lines)
-      == exited(0, "7 lines translated, 0 rejected, 0 changes of layout")
-    expect read_file("out/uniform.log")
-      == other + log_of(["{client} - John\\x20Smith"]).repeat(5) + other
-  })
-}
-
 test "visitors who come from an app keep their referer" with scenarios {
   with_tool(() => {
     formats = [`LogFormat "%h \"%{Host}i\"" host`, `LogFormat "%h \"%{Referer}i\"" referer`]
@@ -399,40 +299,6 @@ test "only a whole IPv6 address is read past its colons" with scenarios {
     expect translate([port_format], log_of(clients, after_client))
       == exited(1, "2 lines translated, 3 rejected, 0 changes of layout")
     expect read_file("out/uniform.log") == log_of(["2001:db8::7:-", "2001:db8::7:80"], after_client)
-  })
-}
-
-const timed_split_format = `LogFormat "%h %t \"%m %U%q %H\" %>s" split`
-const timed_whole_format = `LogFormat "%h %t \"%r\" %>s" whole`
-
-fn request_line(request: Str, status: Int = 200) -> Text {
-  "192.0.2.1 {logged_time} \"{request}\" {status}\n"
-}
-
-test "a path may have raw spaces, if it begins with a slash and a protocol follows" with scenarios {
-  with_tool(() => {
-    requests = [
-      "GET /my file.pdf HTTP/1.1",
-      "GET /a  b c?x=1 HTTP/1.1",
-      "GET /a?x=1 2 HTTP/1.1",
-      "GET a b HTTP/1.1",
-      "GET /a b c",
-    ]
-    expect translate([timed_split_format], requests.map(request => request_line(request)).join(""))
-      == exited(1, "2 lines translated, 3 rejected, 0 changes of layout")
-    expect read_file("out/uniform.log")
-      == request_line(`GET /my\x20file.pdf HTTP/1.1`)
-        + request_line(`GET /a\x20\x20b\x20c?x=1 HTTP/1.1`)
-  })
-}
-
-test "a request with a space in its path is settled by its neighbors" with scenarios {
-  with_tool(() => {
-    timeout = request_line("-", 408)
-    lines = timeout + request_line("GET /my file.pdf HTTP/1.1", 206).repeat(6) + timeout
-    expect translate([timed_split_format, timed_whole_format], lines)
-      == exited(0, "8 lines translated, 0 rejected, 0 changes of layout")
-    expect read_file("out/uniform.log") == lines
   })
 }
 

@@ -1,10 +1,11 @@
+// That each line lands in one place. The tests in features/ make the two passes by `rewrite` too.
 import random
 import zone as zones
 import ./declarations
 import ./escapes
 import ./instants
 import ./layouts
-import ./samples { logged_time }
+import ./features/raw_spaces { Word }
 import ./slow_reader { Plan }
 import ./stamps
 
@@ -21,10 +22,10 @@ fn after_survey(
   Rewriter(survey, target, derives, zone)
 }
 
-data Run { uniform: Text, rejects: Text, history: Text, totals: Totals, summary: Text }
+pub data Run { uniform: Text, rejects: Text, history: Text, totals: Totals, summary: Text }
 
 // Makes both passes over a log.
-fn rewrite(
+pub fn rewrite(
   sources: Declared,
   lines: [Text],
   target: Layout,
@@ -169,85 +170,6 @@ test "every line lands in one place, in order" (endings: List<Ending>) {
   expect uniform.lines().map(line => "{line.cut(' ').0}") == hosts
   expect rejected.lines().map(line => ("{line.cut('\t').0}", "{line.cut_last('\t').1 else ""}"))
     == rejects
-}
-
-// A site that only ever logged in `used`. Its lines fit `rival` too, if a value is cut at a space.
-table Site | used: Str                             | rival: Str {
-  common   | `%h %l %u %t %>s`                     | `%{X-Forwarded-For}i %h %l %u %t %>s`
-  no_vhost | `%h %l %u %t %>s`                     | `%v %{Host}i %h %l %u %t %>s`
-  original | `%h %<u [%{%F %T}t] %>s`              | `%h %l %<u [%{%F %T}t] %>s`
-  own_time | `%h %u %{[%F %T]}t %>s`               | `%h %l %u %{[%F %T]}t %>s`
-  proxy    | `%{X-Forwarded-For}i %l %u %t %>s`    | `%v %h %l %u %t %>s`
-  no_peer  | `%{X-Forwarded-For}i %l %u %t %>s`    | `%a %h %l %u %t %>s`
-  balanced | `%{X-Forwarded-For}i %h %l %u %t %>s` | `%h %l %u %t %>s`
-  appended | `%h %u %t %>s %{X-Forwarded-For}i`    | `%h %u %t %>s %{X-Real-IP}i %a`
-}
-
-table Word  | logged: Str {
-  plain     | "Ann"
-  dashed    | "-Lee-"
-  comma     | "Smith,"
-  bracket   | "a[1]"
-  quote     | `O\"Neil`
-  backslash | `CORP\\`
-}
-
-table Hop | logged: Str {
-  ipv4    | "192.0.2.7"
-  ipv6    | "2001:db8::1"
-  unknown | "unknown"
-}
-
-type Words = List<Word> where 1 <= it.size <= 4
-type Hops = List<Hop> where 2 <= it.size <= 3
-
-// A run of lines from one visitor, which may be long enough to pay for a change of layout.
-data Visit { name: Words?, list: Hops?, is_long: Bool }
-type Visits = List<Visit> where it.size <= 3
-
-// Logs a request as Apache does, which escapes no spaces.
-fn logged(source: Str, visit: Visit) -> Text {
-  values: List<(Text, Text)> = [
-    ("%h", "192.0.2.1"),
-    ("%l", "-"),
-    (
-      `%{X-Forwarded-For}i`,
-      visit.list.map(hops => hops.map(hop => hop.logged).join(", ")) else "192.0.2.9",
-    ),
-    ("%u", visit.name.map(words => words.map(word => word.logged).join(" ")) else "-"),
-    ("%t", logged_time),
-    (`%{%F %T}t`, "2020-10-10 13:55:36"),
-    (`%{[%F %T]}t`, "[2020-10-10 13:55:36]"),
-    ("%>s", "200"),
-  ]
-
-  var line = source.replace("%<u", "%u")
-  for (placeholder, value) in values { line = line.replace(placeholder, value) }
-  line
-}
-
-test "every value that a site logged reaches its own field, with no change of layout" (
-  site: Site,
-  is_rival_first: Bool,
-  visits: Visits,
-) {
-  var site_layouts = [site.used, site.rival].map(source => layouts.compile(source, source))
-  if is_rival_first { site_layouts.reverse() }
-  target = ["%h", `%{X-Forwarded-For}i`, "%l", "%u", "%<u", "%>s"]
-    .filter(field => site.used.contains(field))
-    .join("|")
-
-  var lines = List<Text>(), wanted = ""
-  for visit in [Visit { name: none, list: none, is_long: false }] + visits {
-    for _ in 0..(if visit.is_long { 120 } else { 1 }) {
-      lines.push(logged(site.used, visit))
-      wanted.add(logged(target, visit) + "\n")
-    }
-  }
-
-  run = rewrite(site_layouts, lines, layouts.compile("target", target))
-  expect run.uniform == wanted
-  expect run.totals == Totals { translated: lines.size }
 }
 
 // What a line in `source` should mean once it's in `target`, field by field.
