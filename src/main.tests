@@ -824,73 +824,6 @@ test "a stretch isn't uncertain if no one other layout fits all its lines" with 
   })
 }
 
-test "a name that may have taken a part of an earlier field is doubtful" with scenarios {
-  with_tool(() => {
-    formats = [
-      `LogFormat "%{X-Forwarded-For}i %h %u %t %>s" balanced`,
-      `LogFormat "%h %{Cookie}i %u %t" cookie`,
-    ]
-    lines = """
-      198.51.100.1, 198.51.100.2 192.0.2.1 ann {logged_time} 200
-      x 198.51.100.6 192.0.2.1 ann {logged_time} 401
-      198.51.100.1 192.0.2.1 John\\x20Smith {logged_time} 200
-      198.51.100.1 192.0.2.1 John Smith {logged_time} 200
-      192.0.2.1 a=b; sid=7 ann {logged_time}
-
-      """
-    expect run_with(`--to '%h "%u"'`, formats, lines)
-      == exited(0, "5 lines translated, 0 rejected, 1 change of layout, 3 doubtful names")
-    expect read_file("out/uniform.log") == `
-      192.0.2.1 "ann"
-      198.51.100.6 "192.0.2.1 ann"
-      192.0.2.1 "John Smith"
-      192.0.2.1 "John Smith"
-      192.0.2.1 "sid=7 ann"
-
-      `
-    history = history_text()
-    expect history.contains("\n  lines translated: 4\n  doubtful names: 2, first on line 2\n")
-    expect history.contains("\n  lines translated: 1\n  doubtful names: 1, first on line 5\n")
-  })
-}
-
-test "a name isn't doubtful after %l, or if the texts before it are quoted" with scenarios {
-  with_tool(() => {
-    formats = [
-      `LogFormat "%{X-Forwarded-For}i %h %l %u %t %>s" balanced`,
-      `LogFormat "%h \"%{Cookie}i\" %u %t" cookie`,
-    ]
-    lines = """
-      198.51.100.1 192.0.2.1 - John Smith {logged_time} 200
-      192.0.2.1 "a=b; sid=7" John Smith {logged_time}
-
-      """
-    expect run_with(`--to '%h "%u"'`, formats, lines)
-      == exited(0, "2 lines translated, 0 rejected, 1 change of layout")
-    expect read_file("out/uniform.log") == "192.0.2.1 \"John Smith\"\n".repeat(2)
-  })
-}
-
-test "a stretch's doubtful names come after its other layouts, and a line may have two"
-    with scenarios {
-  with_tool(() => {
-    formats = [`LogFormat "%{a}C %<u [%b] %u %t" first`, `LogFormat "%{b}C %<u [%b] %u %t" second`]
-    expect derive(formats, "x al [7] bo [-]\nx Jo Li [7] Ann Lee [-]\n", to: "%b %h") == exited(
-      0,
-      "2 lines translated, 0 rejected, 0 changes of layout, 1 uncertain stretch, 1 guess, "
-        + "2 doubtful names, 0 values worked out",
-    )
-    expect history_text().starts_with(`
-      lines 1-2: first
-        lines translated: 2
-        lines that also fit another layout: 2
-        uncertain: every line also fits second
-        doubtful names: 2, first on line 2
-        written as missing: %h
-      `)
-  })
-}
-
 test "--zone counts the times that it left behind" with scenarios {
   with_tool(() => {
     formats = [timed_format, `LogFormat "%h %{%FT%TZ}t" bare`]

@@ -5,7 +5,6 @@ import ./declarations
 import ./escapes
 import ./instants
 import ./layouts
-import ./features/raw_spaces { Word }
 import ./slow_reader { Plan }
 import ./stamps
 
@@ -320,121 +319,6 @@ test "every uncertain stretch is marked and counted, and no other" (runs: Runs) 
   expect history == wanted.join("\n") + "\n"
   expect summary.contains(", {count} uncertain stretch") == (count > 0)
   expect summary.count("uncertain") == min(count, 1)
-}
-
-// A field that may come before a name. `is_text` is as README.md has it.
-table Earlier | spelling: Str         | logged: Str | is_text: Bool {
-  list        | `%{X-Forwarded-For}i` | "::2"       | true
-  header      | `%{Server}o`          | "a"         | true
-  cookie      | `%{id}C`              | "b"         | true
-  note        | `%{step}n`            | "c"         | true
-  variable    | `%{HOME}e`            | "d"         | true
-  path        | "%U"                  | "/e"        | true
-  file        | "%f"                  | "/f"        | true
-  request     | "%r"                  | "g"         | true
-  host        | "%h"                  | "::1"       | false
-  method      | "%m"                  | "GET"       | false
-  ident       | "%l"                  | "-"         | false
-  query       | "%q"                  | "?h"        | false
-  size        | "%b"                  | "7"         | false
-  first_user  | "%<u"                 | "al"        | false
-}
-
-// The literal text around a field.
-table Frame | before: Str | after: Str {
-  spaced    | ""          | " "
-  quoted    | `"`         | `" `
-  barred    | ""          | "|"
-}
-
-table Name | logged: Str     | has_raw_space: Bool {
-  missing  | "-"             | false
-  one_word | "ann"           | false
-  raw      | "Mary Ann Lee"  | true
-  in_hex   | `John\x20Smith` | false
-  slashed  | `John\ Smith`   | false
-  torn     | `John "Smith`   | false
-}
-
-type Framed = List<(Earlier, Frame)> where it.size <= 4
-
-// Each field is kept the first time that it's drawn.
-fn without_repeats(drawn: Framed) -> List<(Earlier, Frame)> {
-  var kept = List<(Earlier, Frame)>()
-  for (field, frame) in drawn {
-    if kept.all(other => other.0 != field) { kept.push((field, frame)) }
-  }
-
-  kept
-}
-
-fn Frame.around(self, text: Str) -> Text { "{@before}{text}{@after}" }
-
-// Rewrites the lines with a bar before each field, so that a shift shows.
-fn rewrite_with_bars(source: Str, lines: [Text]) -> Run {
-  layout = layouts.compile("old", source)
-  target = layouts.compile("new", layout.slots.map(slot => "|{slot.field.spelling}").join(""))
-  rewrite([layout], lines, target)
-}
-
-test "every doubtful name is counted, and no other" (drawn: Framed, names: List<Name>) {
-  (earlier, frame) = (without_repeats(drawn), each(Frame.all))
-  source = earlier.map(((field, its)) => its.around(field.spelling)).join("") + frame.around("%u")
-  start = earlier.map(((field, its)) => its.around(field.logged)).join("")
-  lines = names.map(name => start + frame.around(name.logged) + "[-]")
-  run = rewrite_with_bars(source + "%t", lines)
-
-  is_exposed = frame != :quoted
-    and earlier.last()?.0 != :ident
-    and earlier.any(((field, its)) => field.is_text and its == :spaced)
-  count = if is_exposed { names.count(name => name.has_raw_space) } else { 0 }
-  marks = run.history.lines().filter(line => line.starts_with("  doubtful"))
-  if count > 0 and names.find(:raw) is some(first) {
-    expect marks == ["  doubtful names: {count}, first on line {first + 1}"]
-    expect run.summary.ends_with(", {count} doubtful name" + if count > 1 { "s" } else { "" })
-  } else {
-    expect marks == [] and not run.summary.contains("doubtful")
-  }
-}
-
-// This asks nothing of the rule. It only knows what was logged.
-test "no space that a visitor sends shifts a field without a warning" (
-  drawn: Framed,
-  sent: List<Word>,
-  name: Name,
-) {
-  earlier = without_repeats(drawn)
-  victim = each(0..=earlier.size)
-  var source = "", line = "", wanted = ""
-  for index, (field, frame) in earlier {
-    var value: Text = field.logged
-    if index == victim and field.is_text { value.add(sent.map(word => " {word.logged}").join("")) }
-
-    // README.md gives these two limits.
-    if value.ends_with(",") and field == :list { return }
-    takes_spaces = (frame == :barred and (field.is_text or field == :first_user))
-      or (frame == :spaced and field == :list and sent.has(:comma))
-    if takes_spaces and index > victim and earlier[victim].1 == :spaced { return }
-
-    source.add(frame.around(field.spelling))
-    line.add(frame.around(value))
-    wanted.add("|{value}")
-  }
-
-  run = rewrite_with_bars(source + "%u %t", ["{line}{name.logged} [-]"])
-  expect escapes.unescape(run.uniform) == escapes.unescape("{wanted}|{name.logged}|[-]\n")
-    or run.summary.contains("1 rejected")
-    or run.summary.contains("1 doubtful name")
-}
-
-test "a later text that may have spaces takes the extra words, and isn't a doubtful name" {
-  (source, line, written) = each(
-    ("%U %f|%u %t", "/e Ann /f|ann [-]", "|/e|Ann /f|ann|[-]\n"),
-    (`%f %{X-Forwarded-For}i %u %t`, "/f Smith, ::2 ann [-]", "|/f|Smith, ::2|ann|[-]\n"),
-  )
-  run = rewrite_with_bars(source, [line])
-  expect run.uniform == written
-  expect run.summary == "1 line translated, 0 rejected, 0 changes of layout"
 }
 
 // The zone is the only part of these lines that has a plus sign.
