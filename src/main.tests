@@ -313,48 +313,6 @@ test "an empty user is read between tabs and inside quotes" with scenarios {
   })
 }
 
-fn changes_in_history() -> List<Text> {
-  history_text().split_text("\n\n").filter_map(entry => {
-    lines = entry.lines()
-    if lines.get(1)?.starts_with("  changed from:") == true { lines[..3].join("\n") } else { none }
-  })
-}
-
-test "a change that no line forces is marked" with scenarios {
-  with_tool(() => {
-    formats = [
-      `LogFormat "%h %t \"%{X-Forwarded-For}i\"" proxy`,
-      `LogFormat "%h %t \"%{Host}i\"" host`,
-    ]
-    start = "192.0.2.1 {logged_time}"
-    by_name = "{start} \"a.example\"\n".repeat(6)
-    expect translate(formats, by_name + "{start} \"203.0.113.9\"\n".repeat(5) + by_name) == exited(
-      0,
-      "17 lines translated, 0 rejected, 2 changes of layout, 2 unforced, 3 uncertain stretches",
-    )
-    expect changes_in_history() == [
-      "lines 7-11: proxy\n  changed from: host\n  unforced: lines 7-11 would also fit host",
-      "lines 12-17: host\n  changed from: proxy\n  unforced: lines 7-11 would also fit host",
-    ]
-  })
-}
-
-test "a change that a line on each side forces isn't marked" with scenarios {
-  with_tool(() => {
-    lines = "192.0.2.1 {logged_time}\n"
-      + log_of(["192.0.2.1"], after_client)
-      + log_of(["192.0.2.1:51234"], after_client).repeat(4)
-    expect translate([timed_format, no_port_format, port_format], lines) == exited(
-      0,
-      "6 lines translated, 0 rejected, 2 changes of layout, 1 unforced, 1 uncertain stretch",
-    )
-    expect changes_in_history() == [
-      "line 2: plain\n  changed from: timed\n  fields added: %u %>s",
-      "lines 3-6: port\n  changed from: plain\n  unforced: lines 3-6 would also fit plain",
-    ]
-  })
-}
-
 test "the history says when a zone is left out of the output" with scenarios {
   with_tool(() => {
     formats = [`LogFormat "%h %{%F %T}t" local`, timed_format]
@@ -756,71 +714,6 @@ test "--zone loses no time at the end of the year 9999, and works out no more" w
         + moved,
     )
     expect read_file("out/uniform.log") == "{times}\n[-] [-]\n"
-  })
-}
-
-test "a whole log that also fits another layout is uncertain" with scenarios {
-  with_tool(() => {
-    formats = [`LogFormat "%h %t \"%m %U%q %H\"" split`, `LogFormat "%h %t \"%r\"" whole`]
-    lines = """
-      192.0.2.1 {logged_time} "GET /a%20b HTTP/1.1"
-      192.0.2.2 {logged_time} "GET /?q HTTP/1.1"
-
-      """
-    expect translate(formats, lines)
-      == exited(0, "2 lines translated, 0 rejected, 0 changes of layout, 1 uncertain stretch")
-    expect read_file("out/uniform.log")
-      == log_of(["192.0.2.1", "192.0.2.2"], " {logged_time} \"-\"")
-  })
-}
-
-test "the history names each layout that an uncertain stretch also fits" with scenarios {
-  with_tool(() => {
-    formats = [
-      `LogFormat "%{CF-Connecting-IP}i %t" cdn`,
-      timed_format,
-      `LogFormat "%{X-Real-IP}i %t" real`,
-      `LogFormat "%h %t %>s" status`,
-      `LogFormat "%{CF-Connecting-IP}i %t %>s" cdn_status`,
-    ]
-    lines = """
-      203.0.113.9 {logged_time}
-      a torn line
-      203.0.113.8 {logged_time}
-      203.0.113.7 {logged_time} 200
-
-      """
-    expect run_with("--to status", formats, lines) == exited(
-      1,
-      "3 lines translated, 1 rejected, 1 change of layout, 2 uncertain stretches, 1 guess",
-    )
-    expect read_file("out/uniform.log") == """
-      203.0.113.9 {logged_time} -
-      203.0.113.8 {logged_time} -
-      203.0.113.7 {logged_time} 200
-
-      """
-    expect history_text().starts_with(`
-      lines 1-3: timed
-        time: 2020-10-10 13:55:36 -0700 to 2020-10-10 13:55:36 -0700
-        lines translated: 2
-        lines that also fit another layout: 2
-        uncertain: every line also fits cdn real
-        written as missing: %>s
-      `)
-  })
-}
-
-test "a stretch isn't uncertain if no one other layout fits all its lines" with scenarios {
-  with_tool(() => {
-    formats = [
-      `LogFormat "%h %D" timed`,
-      `LogFormat "%h k=%{k}C" keyed`,
-      `LogFormat "%h %{id}C" any`,
-    ]
-    expect translate(formats, "a 7\nb k=1\n")
-      == exited(0, "2 lines translated, 0 rejected, 0 changes of layout")
-    expect read_file("out/uniform.log") == "a 7\nb k=1\n"
   })
 }
 

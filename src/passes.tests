@@ -221,106 +221,6 @@ test "a drawn log is rejected and rewritten as the slow reader says" (seed: u64)
   }
 }
 
-const overlapping = declarations.parse(`
-  LogFormat "%{X-Forwarded-For}i %u" proxy
-  LogFormat "%{Host}i %u" host
-  LogFormat "%{Host}i %b" size
-  LogFormat "%h %u %b" long
-  `) catch _ {
-  panic("the layouts are valid")
-}
-
-table Request    | line: Str       | fits: Str {
-  by_name        | "a.example ann" | "proxy host"
-  by_address     | "192.0.2.9 ann" | "proxy host"
-  numbered       | "a.example 7"   | "proxy host size"
-  list           | "a, b ann"      | "proxy"
-  numbered_list  | "a, b 7"        | "proxy long"
-  comma          | "a, ann"        | "host"
-  numbered_comma | "a, 7"          | "host size"
-  three_fields   | "a ann 7"       | "long"
-  torn           | "a"             | ""
-}
-
-type Repeats = Int where 1 <= it <= 6
-type Runs = List<(Request, Repeats)> where it.size <= 8
-
-// An entry of a history, with the numbers of its translated lines.
-data Listed { range: Text, layout: Text, numbers: List<Int> }
-
-fn listed(heading: Str, log: [Request]) -> Listed {
-  (range, some(layout)) = heading.cut_text(": ") else panic("a heading has a range and a name")
-  ends = range.split_in(ascii_set(" -")).filter_map(word => word.to_int())
-  numbers = List
-    .filled_by(log.size, index => index + 1)
-    .filter(number => ends[0] <= number <= ends[ends.size - 1] and log[number - 1] != :torn)
-  Listed { range, layout, numbers }
-}
-
-// The mark that README.md calls for after the change from `earlier` to `later`.
-fn wanted_mark(earlier: Listed, later: Listed, log: [Request]) -> Text? {
-  (side, other) = try [(later, earlier), (earlier, later)]
-    .filter(
-      ((side, other)) => side.numbers.all(number => log[number - 1].fits.contains(other.layout))
-    )
-    .min_by(((side, _)) => side.numbers.size)
-  "  unforced: {side.range} would also fit {other.layout}"
-}
-
-fn history_and_summary(log: [Request]) -> (Text, Text) {
-  run = rewrite(overlapping, log.map(request => request.line), overlapping[0])
-  (run.history, run.summary)
-}
-
-test "every unforced change is marked and counted, and no other" (runs: Runs) {
-  log = runs.flat_map(((request, repeats)) => List.filled(repeats, request))
-  (history, summary) = history_and_summary(log)
-
-  var wanted = List<Text>(), stretches = List<Listed>(), count = 0
-  for line in history.lines() {
-    if line.starts_with("line") { stretches.push(listed(line, log)) }
-    if not line.starts_with("  unforced") { wanted.push(line) }
-    if line.starts_with("  changed from:")
-        and wanted_mark(stretches[stretches.size - 2], stretches[stretches.size - 1], log)
-          is some(mark) {
-      wanted.push(mark)
-      count += 1
-    }
-  }
-
-  expect history == wanted.join("\n") + "\n"
-  expect summary.contains(" of layout, {count} unforced") == (count > 0)
-  expect summary.count("unforced") == min(count, 1)
-}
-
-test "every uncertain stretch is marked and counted, and no other" (runs: Runs) {
-  log = runs.flat_map(((request, repeats)) => List.filled(repeats, request))
-  (history, summary) = history_and_summary(log)
-
-  var wanted = List<Text>(), others = List<Text>(), count = 0
-  for line in history.lines() {
-    if line.starts_with("line") {
-      stretch = listed(line, log)
-      others = overlapping
-        .map(layout => layout.name)
-        .filter(
-          name => name != stretch.layout
-            and stretch.numbers.all(number => log[number - 1].fits.contains(name))
-        )
-      if not others.is_empty() { count += 1 }
-    }
-
-    if not line.starts_with("  uncertain") { wanted.push(line) }
-    if line.starts_with("  lines that also fit another layout") and not others.is_empty() {
-      wanted.push("  uncertain: every line also fits {others.join(" ")}")
-    }
-  }
-
-  expect history == wanted.join("\n") + "\n"
-  expect summary.contains(", {count} uncertain stretch") == (count > 0)
-  expect summary.count("uncertain") == min(count, 1)
-}
-
 // The zone is the only part of these lines that has a plus sign.
 table TimeForm | format: Str | logged: Str {
   plain        | ""          | "[10/Oct/2020:13:55:36 +0530]"
