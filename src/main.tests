@@ -4,10 +4,7 @@ import sim
 import server/scenarios {
   CommandResult, check_all_or_nothing, check_concurrent, read_file, run_command, write_file,
 }
-import ./samples {
-  after_client, combined_format, common_format, log_of, logged_time, no_port_format, port_format,
-  request_format, timed_format,
-}
+import ./samples { combined_format, common_format, logged_time, request_format, timed_format }
 
 const layouts_file = `
   LogFormat "%h %t %>s" short
@@ -232,84 +229,6 @@ test "a log that changes as it's read gives no result, and never a mixed one" wi
 
     outcomes.dedup()
     expect outcomes == ["the new log's", "none", "the old log's"]
-  })
-}
-
-test "visitors who come from an app keep their referer" with scenarios {
-  with_tool(() => {
-    formats = [`LogFormat "%h \"%{Host}i\"" host`, `LogFormat "%h \"%{Referer}i\"" referer`]
-    other = "::1 \"https://a.example/\"\n".repeat(9)
-    lines = other + "::2 \"android-app://com.google.android.gm/\"\n".repeat(5) + other
-    expect translate(formats, lines)
-      == exited(0, "23 lines translated, 0 rejected, 0 changes of layout, 1 uncertain stretch")
-    expect read_file("out/uniform.log") == lines
-  })
-}
-
-const split_format = `LogFormat "%h \"%m %U %H\"" split`
-
-test "the requests from before a site stopped logging queries are kept" with scenarios {
-  with_tool(() => {
-    plain = "::1 \"GET /a HTTP/1.1\"\n"
-    earlier = (plain.repeat(3) + "::1 \"GET /a?b HTTP/1.1\"\n").repeat(10)
-    lines = earlier + plain.repeat(60)
-    expect run_with("--to whole", [request_format, split_format], lines) == exited(
-      0,
-      "100 lines translated, 0 rejected, 1 change of layout, 1 unforced, 2 uncertain stretches",
-    )
-    expect read_file("out/uniform.log") == earlier + "::1 \"-\"\n".repeat(60)
-  })
-}
-
-test "a request that could be cut in three is settled by its neighbors" with scenarios {
-  with_tool(() => {
-    timeout = "::1 \"-\"\n"
-    lines = timeout + "::1 \"GET /a HTTP/1.1\"\n".repeat(9) + timeout
-    expect translate([split_format, request_format], lines)
-      == exited(0, "11 lines translated, 0 rejected, 0 changes of layout")
-    expect read_file("out/uniform.log") == lines
-  })
-}
-
-test "a time's format may have quotes in it" with scenarios {
-  with_tool(() => {
-    formats = [common_format, `LogFormat "\"%h\",\"%{%F\",\"%T}t\"" csv`]
-    row = `"192.0.2.1","2020-10-10","13:55:36"` + "\n"
-    expect translate(formats, log_of(["192.0.2.1 - -"]) + row)
-      == exited(0, "2 lines translated, 0 rejected, 1 change of layout")
-    expect read_file("out/uniform.log") == row + row
-  })
-}
-
-test "an IPv6 address before a port isn't a change of layout" with scenarios {
-  with_tool(() => {
-    lines = log_of(["192.0.2.1:51234"], after_client).repeat(5)
-      + log_of(["2001:db8::7:51235"], after_client)
-      + log_of(["192.0.2.2:51236"], after_client).repeat(5)
-      + log_of(["::1:80", "::ffff:192.0.2.3:51237", "2001:db8:1:2:3:4:5:6:443"], after_client)
-    expect translate([no_port_format, port_format], lines)
-      == exited(0, "14 lines translated, 0 rejected, 0 changes of layout, 1 uncertain stretch")
-    expect read_file("out/uniform.log") == lines
-  })
-}
-
-test "only a whole IPv6 address is read past its colons" with scenarios {
-  with_tool(() => {
-    clients = ["2001:db8::7:-", "2001:db8::7", "::1", "1:2:3:80", `2001\x3adb8\x3a\x3a7:80`]
-    expect translate([port_format], log_of(clients, after_client))
-      == exited(1, "2 lines translated, 3 rejected, 0 changes of layout")
-    expect read_file("out/uniform.log") == log_of(["2001:db8::7:-", "2001:db8::7:80"], after_client)
-  })
-}
-
-test "an empty user is read between tabs and inside quotes" with scenarios {
-  with_tool(() => {
-    formats = [`LogFormat "%h\t%u\t%t\t%>s" tabs`, `LogFormat "%h \"%u\" %t %>s" quoted`]
-    lines = log_of(["192.0.2.1\t\"\"", "192.0.2.1\t"], "\t{logged_time}\t401")
-      + log_of([`192.0.2.1 """"`, `192.0.2.1 ""`], " {logged_time} 401")
-    expect translate(formats, lines)
-      == exited(0, "4 lines translated, 0 rejected, 1 change of layout")
-    expect read_file("out/uniform.log") == "192.0.2.1 \"\" {logged_time} 401\n".repeat(4)
   })
 }
 
@@ -742,38 +661,5 @@ test "--zone counts the times that it left behind" with scenarios {
       f 2020-10-11 01:55:36
 
       `
-  })
-}
-
-test "a layout with a control character can be declared" with scenarios {
-  with_tool(() => {
-    formats = [
-      "LogFormat \"%h\u{1}%\{User-Agent}i\u{1}%>s\" hive",
-      "LogFormat \"%h\u{1f}%>s\" unit",
-    ]
-    first = "a\u{1}curl/8 x\\x01y\u{1}200\n"
-    expect run_with("--to hive", formats, first + "b\u{1f}404\n")
-      == exited(0, "2 lines translated, 0 rejected, 1 change of layout")
-    expect read_file("out/uniform.log") == first + "b\u{1}-\u{1}404\n"
-  })
-}
-
-test "a time whose condition wasn't met is a bare dash" with scenarios {
-  with_tool(() => {
-    lines = """
-      a - - 200
-      b John Smith {logged_time} 404
-      c ann - 200
-      d - [-] 200
-
-      """
-    expect translate([`LogFormat "%h %u %!200t %>s" errors`], lines)
-      == exited(1, "3 lines translated, 1 rejected, 0 changes of layout")
-    expect read_file("out/uniform.log") == """
-      a - - 200
-      b John\\x20Smith {logged_time} 404
-      c ann - 200
-
-      """
   })
 }

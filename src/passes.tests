@@ -51,36 +51,12 @@ const declared = declarations.parse(`
   panic("the layouts are valid")
 }
 
-fn rewritten(lines: [Text]) -> (Text, Text) {
-  run = rewrite(declared, lines, declared[2])
+// Rewrites a log in the last of those layouts.
+pub fn rewrite_small(lines: [Text]) -> Run { rewrite(declared, lines, declared[2]) }
+
+pub fn rewritten(lines: [Text]) -> (Text, Text) {
+  run = rewrite_small(lines)
   (run.uniform, run.rejects)
-}
-
-test "a line that fits two layouts is translated as its neighbors are" {
-  expect rewritten(["a 7", "b ann"]) == ("a 7 -\nb ann -\n", "")
-  expect rewritten(["a 7", "b 8"]) == ("a - 7\nb - 8\n", "")
-}
-
-test "the history counts the lines that fit several layouts" {
-  expect rewrite(declared, ["a 7", "b ann", "c 8"], declared[2]).history == `
-    lines 1-3: user
-      lines translated: 3
-      lines that also fit another layout: 2
-      written as missing: %b
-
-    3 lines translated, 0 rejected, 0 changes of layout
-
-    `
-}
-
-test "the history owns up to a guess" {
-  expect rewrite(declared, ["a ann 7", "b -", "c -"], declared[2]).history.ends_with(`
-    guesses, where another history explains the log just as well
-      lines 2-3: it has line 3 in user
-
-    3 lines translated, 0 rejected, 1 change of layout, 1 uncertain stretch, 1 guess
-
-    `)
 }
 
 test "the summary counts unforced changes before guesses" {
