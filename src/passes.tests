@@ -5,6 +5,7 @@ import ./declarations
 import ./escapes
 import ./instants
 import ./layouts
+import ./features/columns { Column, draw_log, rewrite_in_full }
 import ./slow_reader { Plan }
 import ./stamps
 
@@ -237,156 +238,6 @@ test "no time loses its zone unless the entry's last line says so, once" {
 
   expect run.history.contains("\n  zone left out of the output\n\n") == loses_zone
   expect run.history.count("zone") == if loses_zone { 1 } else { 0 }
-}
-
-// No two of these agree, so a result shows which one it came from.
-table Column | spelling: Str     | logged: Str {
-  request    | "%r"              | "GET /a%20b?c HTTP/1.0"
-  method     | "%m"              | "PUT"
-  path       | "%U"              | "/d e"
-  query      | "%q"              | "?f"
-  protocol   | "%H"              | "HTTP/2"
-  client     | "%h"              | "192.0.2.1"
-  address    | "%a"              | "::1"
-  micros     | "%D"              | "1999999"
-  millis     | `%{ms}T`          | "2999"
-  seconds    | "%T"              | "3"
-  usec       | `%{usec}t`        | "11999999"
-  msec       | `%{msec}t`        | "12999"
-  sec        | `%{sec}t`         | "13"
-  time       | "%t"              | "[01/Jan/1970:01:00:14 +0100]"
-  end_usec   | `%{end:usec}t`    | "21999999"
-  end_msec   | `%{end:msec}t`    | "22999"
-  end_sec    | `%{end:sec}t`     | "23"
-  end_time   | `%{end:%T %F%z}t` | "23:00:24 1969-12-31-0100"
-}
-
-// README.md's rules for --derive, with each field's best source first.
-const gifts: List<(Column, List<Column>, Text)> = [
-  (:method, [:request], "GET"),
-  (:path, [:request], "/a b"),
-  (:query, [:request], "?c"),
-  (:protocol, [:request], "HTTP/1.0"),
-  (:request, [:method, :path, :query, :protocol], "PUT /d%20e?f HTTP/2"),
-  (:client, [:address], "::1"),
-  (:address, [:client], "192.0.2.1"),
-  (:millis, [:micros], "1999"),
-  (:seconds, [:micros], "1"),
-  (:seconds, [:millis], "2"),
-  (:msec, [:usec], "11999"),
-  (:sec, [:usec], "11"),
-  (:sec, [:msec], "12"),
-  (:sec, [:time], "14"),
-  (:time, [:usec], "[01/Jan/1970:00:00:11 +0000]"),
-  (:time, [:msec], "[01/Jan/1970:00:00:12 +0000]"),
-  (:time, [:sec], "[01/Jan/1970:00:00:13 +0000]"),
-  (:end_msec, [:end_usec], "21999"),
-  (:end_sec, [:end_usec], "21"),
-  (:end_sec, [:end_msec], "22"),
-  (:end_sec, [:end_time], "24"),
-  (:end_time, [:end_usec], "00:00:21 1970-01-01+0000"),
-  (:end_time, [:end_msec], "00:00:22 1970-01-01+0000"),
-  (:end_time, [:end_sec], "00:00:23 1970-01-01+0000"),
-]
-
-fn draw_columns(edit rng: random.Rng, most: Size) -> List<Column> {
-  var columns: List<Column> = Column.all
-  rng.shuffle(edit columns)
-  columns.first_items(1 + rng.below(most))
-}
-
-// Each field has a bar before it, so that even a lone one doesn't end at a space.
-fn layout_of(columns: [Column]) -> Layout {
-  source = columns.map(column => "|{column.spelling}").join("")
-  layouts.compile(source, source)
-}
-
-fn Column.dash(self) -> Text {
-  if self == :time { "|[-]" } else { "|-" }
-}
-
-fn line_with(columns: [Column], dashes: [Column]) -> Text {
-  columns
-    .map(column => if dashes.has(column) { column.dash() } else { "|{column.logged}" })
-    .join("")
-}
-
-fn rewrite_in_full(
-  sources: [List<Column>],
-  lines: [Text],
-  derives: Bool,
-  zone: Zone? = none,
-) -> Run {
-  rewrite(sources.map(columns => layout_of(columns)), lines, layout_of(Column.all), derives, zone)
-}
-
-test "any layout gives just what --derive's rules do, and each value is counted once" (seed: u64) {
-  var rng = random.new(seed), wanted = List<Text>(), tally = Tally {}, listed = ""
-  columns = draw_columns(edit rng, most: Column.all.size)
-  dashes = draw_columns(edit rng, most: 6)
-  for column in Column.all {
-    if columns.has(column) {
-      wanted.push(line_with([column], dashes))
-    } else if gifts.first_where(gift => gift.0 == column and gift.1.all(need => columns.has(need)))
-        is some((_, needs, value)) {
-      listed.add(" {column.spelling}")
-      is_missing = needs.any(need => dashes.has(need))
-      if is_missing { tally.missing += 2 } else { tally.worked_out += 2 }
-      wanted.push(if is_missing { column.dash() } else { "|{value}" })
-    } else {
-      wanted.push(column.dash())
-    }
-  }
-
-  line = line_with(columns, dashes)
-  run = rewrite_in_full([columns], [line, line], derives: true)
-  expect run.uniform == "{wanted.join("")}\n".repeat(2)
-  expect run.totals.derived == tally
-  expect run.history.contains("\n  worked out:{listed}\n") == not listed.is_empty()
-}
-
-// Leaves out the lines that --derive adds or changes.
-fn layouts_in(history: Str) -> List<Str> {
-  history.lines().filter(
-    line => not ["worked out", "written as missing", " translated, "].any(
-      words => line.contains(words)
-    )
-  )
-}
-
-fn values_in(run: Run) -> List<[u8]> { run.uniform.bytes.split_where(byte => byte is '|' | '\n') }
-
-// Returns three layouts, and a log that also has lines of a fourth, which may be rejected.
-fn draw_log(seed: u64) -> (List<List<Column>>, List<Text>) {
-  var rng = random.new(seed), sources = List<List<Column>>(), lines = List<Text>()
-
-  // Short ones fit each other's lines.
-  for _ in 0..4 { sources.push(draw_columns(edit rng, most: 3)) }
-  for _ in 0..30 {
-    lines.push(line_with(sources[rng.below(4)], dashes: draw_columns(edit rng, most: 9)))
-  }
-
-  (sources[..3], lines)
-}
-
-test "--derive changes no logged value, no reject and no choice of layout" (seed: u64) {
-  (sources, lines) = draw_log(seed)
-  plain = rewrite_in_full(sources, lines, derives: false)
-  derived = rewrite_in_full(sources, lines, derives: true)
-  expect derived.rejects == plain.rejects
-  expect layouts_in(derived.history) == layouts_in(plain.history)
-  expect Totals { ..derived.totals, derived: none } == plain.totals
-
-  (before, after) = (values_in(plain), values_in(derived))
-  expect after.size == before.size
-  var changed = 0
-  for index, value in before {
-    if after[index] == value { continue }
-    expect value == "-" or value == "[-]"
-    changed += 1
-  }
-
-  expect derived.totals.derived?.worked_out == changed
 }
 
 table Place | zone: Str | minutes_ahead: Int {
