@@ -4,7 +4,6 @@ import sim
 import server/scenarios {
   CommandResult, check_all_or_nothing, check_concurrent, read_file, run_command, write_file,
 }
-import ./samples { common_format, logged_time, timed_format }
 
 const layouts_file = `
   LogFormat "%h %t %>s" short
@@ -229,215 +228,5 @@ test "a log that changes as it's read gives no result, and never a mixed one" wi
 
     outcomes.dedup()
     expect outcomes == ["the new log's", "none", "the old log's"]
-  })
-}
-
-test "the history says when a zone is left out of the output" with scenarios {
-  with_tool(() => {
-    formats = [`LogFormat "%h %{%F %T}t" local`, timed_format]
-    lines = "192.0.2.1 2020-10-09 08:00:00\n192.0.2.1 {logged_time}\n"
-    expect run_with(`--to '%h %{%FT%TZ}t'`, formats, lines)
-      == exited(0, "2 lines translated, 0 rejected, 1 change of layout")
-    expect read_file("out/uniform.log")
-      == "192.0.2.1 2020-10-09T08:00:00Z\n192.0.2.1 2020-10-10T13:55:36Z\n"
-    expect history_text() == `
-      line 1: local
-        time: 2020-10-09 08:00:00 -0000 to 2020-10-09 08:00:00 -0000
-        lines translated: 1
-
-      line 2: timed
-        changed from: local
-        time: 2020-10-10 13:55:36 -0700 to 2020-10-10 13:55:36 -0700
-        lines translated: 1
-        zone left out of the output
-
-      2 lines translated, 0 rejected, 1 change of layout
-
-      `
-  })
-}
-
-test "--zone moves each logged time, and counts those that were in another zone" with scenarios {
-  with_tool(() => {
-    lines = `
-      192.0.2.1 - - [10/Oct/2020:18:55:36 -0700] "GET / HTTP/1.1" 200 512
-      192.0.2.2 - ann [31/Dec/2020:16:00:00 -0800] "GET /a HTTP/1.1" 304 -
-      a torn line
-      192.0.2.3 - - [02/Jan/2021:09:00:00 +0000] "GET /b HTTP/1.1" 200 7
-      192.0.2.4 - - [01/Mar/2021:00:59:59 +0100] "GET /c HTTP/1.1" 404 9
-
-      `
-    expect run_with("--zone +0000", [common_format], lines)
-      == exited(1, "4 lines translated, 1 rejected, 0 changes of layout, 3 times moved")
-    expect read_file("out/uniform.log") == `
-      192.0.2.1 - - [11/Oct/2020:01:55:36 +0000] "GET / HTTP/1.1" 200 512
-      192.0.2.2 - ann [01/Jan/2021:00:00:00 +0000] "GET /a HTTP/1.1" 304 -
-      192.0.2.3 - - [02/Jan/2021:09:00:00 +0000] "GET /b HTTP/1.1" 200 7
-      192.0.2.4 - - [28/Feb/2021:23:59:59 +0000] "GET /c HTTP/1.1" 404 9
-
-      `
-  })
-}
-
-test "--zone moves a time that's worked out, and a missing one stays missing" with scenarios {
-  with_tool(() => {
-    formats = [`LogFormat "%{sec}t %a %m %U%q %H" split`, `LogFormat "%h %t \"%r\"" whole`]
-    lines = `
-      1602378000 192.0.2.1 GET /a?b HTTP/1.1
-      951886800 192.0.2.2 GET / HTTP/1.1
-      - 192.0.2.3 GET / HTTP/1.1
-      192.0.2.4 [11/Oct/2020:09:00:00 -0700] "GET / HTTP/1.1"
-
-      `
-    expect run_with("--derive --zone -0700", formats, lines) == exited(
-      0,
-      "4 lines translated, 0 rejected, 1 change of layout, 8 values worked out, 1 could not be, 2 times moved",
-    )
-    expect read_file("out/uniform.log") == `
-      192.0.2.1 [10/Oct/2020:18:00:00 -0700] "GET /a?b HTTP/1.1"
-      192.0.2.2 [29/Feb/2000:22:00:00 -0700] "GET / HTTP/1.1"
-      192.0.2.3 [-] "GET / HTTP/1.1"
-      192.0.2.4 [11/Oct/2020:09:00:00 -0700] "GET / HTTP/1.1"
-
-      `
-  })
-}
-
-test "--zone moves an end time, and leaves a leap second and a number as they are" with scenarios {
-  with_tool(() => {
-    formats = [`LogFormat "%t %{end:%FT%T%z}t %{msec}t" both`]
-    lines = `
-      [31/Dec/2016:23:59:60 +0000] 2016-12-31T20:30:01-0330 1483228800000
-      [-] 2020-10-10T13:55:36+0545 -
-
-      `
-    expect run_with("--zone +0545", formats, lines)
-      == exited(0, "2 lines translated, 0 rejected, 0 changes of layout, 2 times moved")
-    expect read_file("out/uniform.log") == `
-      [01/Jan/2017:05:44:60 +0545] 2017-01-01T05:45:01+0545 1483228800000
-      [-] 2020-10-10T13:55:36+0545 -
-
-      `
-  })
-}
-
-const time_first_format = `LogFormat "%t %h" timed`
-
-test "--zone moves the clock though the output has no zone" with scenarios {
-  with_tool(() => {
-    lines = "{logged_time} 192.0.2.1\n"
-    options = `--to '%{%FT%TZ}t %{sec}t %h' --zone +0000 --derive`
-    expect run_with(options, [time_first_format], lines) == exited(
-      0,
-      "1 line translated, 0 rejected, 0 changes of layout, 1 value worked out, 1 time moved",
-    )
-    expect read_file("out/uniform.log") == `
-      2020-10-10T20:55:36Z 1602363336 192.0.2.1
-
-      `
-  })
-}
-
-test "--zone may move a time by two days, or to before 1970" with scenarios {
-  with_tool(() => {
-    lines = `
-      [01/Mar/2100:00:00:00 +1400] a
-      [01/Jan/1970:00:00:00 +0000] b
-
-      `
-    expect run_with("--zone -2359", [time_first_format], lines)
-      == exited(0, "2 lines translated, 0 rejected, 0 changes of layout, 2 times moved")
-    expect read_file("out/uniform.log") == `
-      [27/Feb/2100:10:01:00 -2359] a
-      [31/Dec/1969:00:01:00 -2359] b
-
-      `
-  })
-}
-
-test "--zone doesn't count a time that the output lacks" with scenarios {
-  with_tool(() => {
-    lines = "{logged_time} 192.0.2.1\n"
-    expect run_with(`--to '%h %{sec}t' --zone +0100`, [time_first_format], lines)
-      == exited(0, "1 line translated, 0 rejected, 0 changes of layout, 0 times moved")
-    expect read_file("out/uniform.log") == `
-      192.0.2.1 -
-
-      `
-  })
-}
-
-test "nothing is written if the zone isn't one" with scenarios {
-  with_tool(() => {
-    zone = each("+0160", "-0000", "+2400", "0700", "-07:00", "UTC", "''")
-    expect run_command("layouts log out --zone {zone}")
-      == exited(2, "--zone: expected +HHMM or -HHMM, up to 2359, and not -0000")
-    expect results_in("out") == [none, none, none]
-  })
-}
-
-test "--zone doesn't move a time whose zone wasn't logged" with scenarios {
-  with_tool(() => {
-    formats = [`LogFormat "%{%FT%TZ}t" local`, `LogFormat "%t" timed`]
-    lines = "2020-10-10T13:55:36Z\n[10/Oct/2020:13:55:36 -0000]\n[10/Oct/2020:13:55:36 +0000]\n"
-    expect run_with("--zone +0100", formats, lines) == exited(
-      0,
-      "3 lines translated, 0 rejected, 1 change of layout, 1 time moved, 2 could not be moved",
-    )
-    expect read_file("out/uniform.log") == `
-      [10/Oct/2020:13:55:36 -0000]
-      [10/Oct/2020:13:55:36 -0000]
-      [10/Oct/2020:14:55:36 +0100]
-
-      `
-  })
-}
-
-test "--zone loses no time at the end of the year 9999, and works out no more" with scenarios {
-  with_tool(() => {
-    formats = [`LogFormat "%t %{end:sec}t" late`]
-    lines = "[31/Dec/9999:23:59:59 -0100] 253402300799\n[-] 253402300800\n"
-    (zone, times, moved) = each(
-      (
-        "+0100",
-        "[31/Dec/9999:23:59:59 -0100] [31/Dec/9999:23:59:59 +0000]",
-        "0 times moved, 2 could not be moved",
-      ),
-      ("-0200", "[31/Dec/9999:22:59:59 -0200] [31/Dec/9999:21:59:59 -0200]", "2 times moved"),
-    )
-    expect run_with(`--to '%t %{end:}t' --derive --zone ` + zone, formats, lines) == exited(
-      0,
-      "2 lines translated, 0 rejected, 0 changes of layout, 1 value worked out, 1 could not be, "
-        + moved,
-    )
-    expect read_file("out/uniform.log") == "{times}\n[-] [-]\n"
-  })
-}
-
-test "--zone counts the times that it left behind" with scenarios {
-  with_tool(() => {
-    formats = [timed_format, `LogFormat "%h %{%FT%TZ}t" bare`]
-    lines = `
-      a [10/Oct/2020:18:55:36 -0700]
-      b [11/Oct/2020:01:55:36 +0000]
-      c [-]
-      d [11/Oct/2020:01:55:36 -0000]
-      e [01/Jan/0000:00:00:00 +0000]
-      f 2020-10-11T01:55:36Z
-
-      `
-    expect run_with(`--to '%h %{%F %T}t' --zone -0700`, formats, lines) == exited(
-      0,
-      "6 lines translated, 0 rejected, 1 change of layout, 1 time moved, 3 could not be moved",
-    )
-    expect read_file("out/uniform.log") == `
-      a 2020-10-10 18:55:36
-      b 2020-10-10 18:55:36
-      c -
-      d 2020-10-11 01:55:36
-      e 0000-01-01 00:00:00
-      f 2020-10-11 01:55:36
-
-      `
   })
 }

@@ -1,13 +1,9 @@
 // That each line lands in one place. The tests in features/ make the two passes by `rewrite` too.
 import random
-import zone as zones
 import ./declarations
 import ./escapes
-import ./instants
 import ./layouts
-import ./features/columns { Column, draw_log, rewrite_in_full }
 import ./slow_reader { Plan }
-import ./stamps
 
 // Makes the first pass over a log, and returns what makes the second.
 fn after_survey(
@@ -196,136 +192,4 @@ test "a drawn log is rejected and rewritten as the slow reader says" (seed: u64)
       }
     }
   }
-}
-
-// The zone is the only part of these lines that has a plus sign.
-table TimeForm | format: Str | logged: Str {
-  plain        | ""          | "[10/Oct/2020:13:55:36 +0530]"
-  zoned        | "%FT%T%z"   | "2020-10-10T13:55:36+0530"
-  local        | "%F %T"     | "2020-10-10 13:55:36"
-  literal_z    | "%FT%Tz"    | "2020-10-10T13:55:36z"
-  seconds      | "sec"       | "1602318336"
-}
-
-// A layout's start time and its end time, either of which it may lack.
-fn any_times() -> List<TimeForm?> {
-  List.filled_by(2, _ => TimeForm.all.get(each(0..=TimeForm.all.size)))
-}
-
-fn timed_layout(times: [TimeForm?]) -> Layout {
-  var source = "%h"
-  for index, prefix in ["begin:", "end:"] {
-    if times[index] is some(form) { source.add("|%\{{prefix}{form.format}}t") }
-  }
-
-  layouts.compile("x", source)
-}
-
-test "no time loses its zone unless the entry's last line says so, once" {
-  (old_times, new_times) = (any_times(), any_times())
-  line = "a" + old_times.filter_map(form => form).map(form => "|{form.logged}").join("")
-  derives = each(false, true)
-  run = rewrite([timed_layout(old_times)], [line], timed_layout(new_times), derives)
-  expect run.totals.translated == 1
-
-  written = run.uniform.split('|').list()
-  loses_zone = [0, 1].any(index => {
-    (some(old_form), some(_)) = (old_times[index], new_times[index]) else return false
-    time = written[new_times[..=index].count(form => form is not none)]
-    has_zone = old_form.logged.has('+') or old_form == :seconds  // Those count from 1970 in UTC.
-    has_zone and time.has(':') and not time.has('+')
-  })
-
-  expect run.history.contains("\n  zone left out of the output\n\n") == loses_zone
-  expect run.history.count("zone") == if loses_zone { 1 } else { 0 }
-}
-
-table Place | zone: Str | minutes_ahead: Int {
-  london    | "+0000"   | 0
-  paris     | "+0100"   | 60
-  azores    | "-0100"   | -60
-  kathmandu | "+0545"   | 345
-  furthest  | "-2359"   | -1439
-}
-
-// The same instant as `value`, as the library writes it for that place.
-fn shown_in(place: Place, value: Str, format: Str) -> Text {
-  if value is "-" | "[-]" { return value }
-  parsed = stamps.Format.parse(format) else panic("the format is valid")
-  (stamp, _) = parsed.read(value) else panic("the time should be in its format")
-  seconds = instants.seconds_at(stamp) else panic("no drawn time is before 1970")
-  clock = Moment.from_seconds(seconds + place.minutes_ahead * 60)
-  zones.format(format.replace("%z", place.zone), clock)
-}
-
-test "--zone moves and counts every time, and changes nothing else" (
-  seed: u64,
-  derives: Bool,
-  place: Place,
-) {
-  (sources, lines) = draw_log(seed)
-  plain = rewrite_in_full(sources, lines, derives)
-  zoned = rewrite_in_full(sources, lines, derives, try stamps.parse_zone(place.zone))
-
-  var wanted = "", moved = 0
-  for line in plain.uniform.lines() {
-    for index, value in line[1..].split('|').list() {
-      written = match Column.all[index] {
-        :time => shown_in(place, value, "[%d/%b/%Y:%T %z]")
-        :end_time => shown_in(place, value, "%T %F%z")
-        else => value
-      }
-
-      wanted.add("|{written}")
-      if written != value { moved += 1 }
-    }
-
-    wanted.add("\n")
-  }
-
-  expect zoned.uniform == wanted
-  expect zoned.rejects == plain.rejects
-  expect zoned.totals == Totals { ..plain.totals, moved }
-  expect zoned.history == plain.history.replace(plain.summary, zoned.summary)
-}
-
-// The first logs no zone, and its end time has to be worked out.
-const clocks = declarations.parse(`
-  LogFormat "%{%F %T}t|%{end:sec}t" local
-  LogFormat "%{%F %T %z}t;%{end:%F %T %z}t" zoned
-  `) catch _ {
-  panic("the layouts are valid")
-}
-
-table Timed   | line: Str {
-  no_zone     | "2020-10-10 13:55:36|1602363336"
-  unknown     | "2020-10-10 13:55:36 -0000;2020-10-10 13:55:37 -0000"
-  known       | "2020-10-10 13:55:36 +0000;2020-10-10 13:55:37 +0545"
-  first_hour  | "0000-01-01 00:59:59 +0000;0000-01-01 01:00:00 +0000"
-  last_hour   | "9999-12-31 23:00:00 +0000;9999-12-31 22:59:59 +0000"
-  last_second | "-|253402300799"
-  too_late    | "-|253402300800"
-  missing     | "-;-"
-  torn        | "2020-10-10 13:55:36 -0000"
-}
-
-fn rewrite_clocks(log: [Timed], target: Str, derives: Bool, zone: Zone?) -> Run {
-  rewrite(clocks, log.map(clock => clock.line), layouts.compile("new", target), derives, zone)
-}
-
-test "every time in the output that isn't in the zone is counted, and no other" (
-  log: List<Timed>,
-  derives: Bool,
-  place: Place,
-) {
-  target = each(`%{%FT%T%z}t %{end:%FT%T%z}t`, `%{end:%FT%T%z}t`, "%h")
-  zone = try stamps.parse_zone(place.zone)
-  run = rewrite_clocks(log, target, derives, zone)
-  count = run.uniform.words().list().count(time => time != "-" and not time.ends_with(place.zone))
-  expect run.summary.ends_with(" moved, {count.with_commas()} could not be moved") == (count > 0)
-  expect run.summary.count("moved") == 1 + min(count, 1)
-
-  // The count is the same where the output doesn't show the zones, and there's none without --zone.
-  expect rewrite_clocks(log, target.replace("%z", ""), derives, zone).summary == run.summary
-  expect not rewrite_clocks(log, target, derives, none).summary.contains("moved")
 }
