@@ -4,6 +4,7 @@ import sim
 import server/scenarios {
   CommandResult, check_all_or_nothing, check_concurrent, read_file, run_command, write_file,
 }
+import ./samples { logged_time }
 
 const layouts_file = `
   LogFormat "%h %t %>s" short
@@ -97,12 +98,76 @@ test "--to chooses another layout" with scenarios {
   })
 }
 
+test "one run may have every option and every warning" with scenarios {
+  with_tool(() => {
+    formats = [
+      `LogFormat "%h %{a}C %u %t" first`,
+      `LogFormat "%h %{b}C %u %t" twin`,
+      `LogFormat "%h:%p %{a}C %u %t" port`,
+    ]
+    lines = `
+      192.0.2.1 x Jo Li [10/Oct/2020:18:55:36 -0700]
+      a.example x ann [10/Oct/2020:18:55:36 -0700]
+      a torn line
+      192.0.2.2:80 x - [10/Oct/2020:18:55:36 -0000]
+      192.0.2.3:80 x - [11/Oct/2020:02:00:00 +0000]
+      192.0.2.4:80 x - [11/Oct/2020:02:00:00 +0000]
+      192.0.2.5:80 x - [11/Oct/2020:02:00:00 +0000]
+
+      `
+    expect run_with(`--to '%a "%u" %t' --derive --zone +0000`, formats, lines) == exited(
+      1,
+      "6 lines translated, 1 rejected, 1 change of layout, 1 unforced, 2 uncertain stretches, "
+        + "1 guess, 1 doubtful name, 5 values worked out, 1 could not be, 2 times moved, "
+        + "1 could not be moved",
+    )
+    expect read_file("out/uniform.log") == `
+      192.0.2.1 "Jo Li" [11/Oct/2020:01:55:36 +0000]
+      - "ann" [11/Oct/2020:01:55:36 +0000]
+      192.0.2.2 "-" [10/Oct/2020:18:55:36 -0000]
+      192.0.2.3 "-" [11/Oct/2020:02:00:00 +0000]
+      192.0.2.4 "-" [11/Oct/2020:02:00:00 +0000]
+      192.0.2.5 "-" [11/Oct/2020:02:00:00 +0000]
+
+      `
+  })
+}
+
 test "a dash reads the log from standard input" with scenarios {
   with_tool(() => {
     expect run_command("layouts - piped", input: log) == run_command("layouts log named")
     for name in ["uniform.log", "rejects.log", "history.txt"] {
       expect read_file("piped/{name}") == (try read_file("named/{name}"))
     }
+  })
+}
+
+test "a piped log with odd bytes is translated, and a second run leaves the result alone"
+    with scenarios {
+  with_tool(() => {
+    write_file(
+      "layouts",
+      `
+        # Both eras
+
+        LogFormat "%h %l %u %t \"%r\" %>s %b" common
+        LogFormat "%h %l %u %t \"%r\" %>s %b \"%{Referer}i\"" referer
+
+        `,
+    )
+    first = "192.0.2.1 - - {logged_time} " + `"GET /a\" 500 1 \"b HTTP/1.1" 404 7`
+    torn = "192.0.2.9 - - {logged_time} " + `"GET /"x HTTP/1.1" 200 7`
+    start = "192.0.2.2 - - {logged_time} "
+    input =
+      "\u{feff}{first}\r\n\r\n{torn}\r\n{start}" + `"GET /\x22c\\" 200 - "https://a.example/é"`
+    expect run_command("layouts - out", input)
+      == exited(1, "2 lines translated, 2 rejected, 1 change of layout")
+    expect read_file("out/uniform.log")
+      == "{first} \"-\"\n{start}" + `"GET /\"c\\" 200 - "https://a.example/\xc3\xa9"` + "\n"
+
+    results = results_in("out")
+    expect run_command("layouts - out") == exited(2, "out: it already exists")
+    expect results_in("out") == results
   })
 }
 
@@ -157,6 +222,14 @@ test "nothing is written after a mistake" with scenarios {
     expect run_command("layouts log out --to x") == exited(2, "--to: no layout is named x")
     expect run_command("layouts log").exit_code == 2
     expect read_file("out/uniform.log") is none
+  })
+}
+
+test "nothing is written if a layout has a field twice" with scenarios {
+  with_tool(() => {
+    expect translate([`LogFormat "%h %b" size`, `LogFormat "%h %b %B" twice`], "a 7\n")
+      == exited(2, "layouts: line 2: %B repeats a field that the layout already has")
+    expect results_in("out") == [none, none, none]
   })
 }
 

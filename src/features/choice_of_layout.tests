@@ -9,6 +9,22 @@ test "a line that fits two layouts is translated as its neighbors are" {
   expect rewritten(["a 7", "b 8"]) == ("a - 7\nb - 8\n", "")
 }
 
+test "two fields that swapped places are put back" with scenarios {
+  with_tool(() => {
+    formats = [
+      `LogFormat "%h \"%{User-Agent}i\" \"%{Referer}i\"" swapped`,
+      `LogFormat "%h \"%{Referer}i\" \"%{User-Agent}i\"" usual`,
+    ]
+    swapped = [1, 2, 3].map(n => "192.0.2.{n} \"Mozilla/5.0\" \"https://a.example/{n}\"\n")
+    usual = [1, 2, 3, 4, 5, 6].map(n => "192.0.2.{n} \"https://a.example/{n}\" \"Mozilla/5.0\"\n")
+    expect translate(formats, swapped.join("") + usual[3..].join("")) == exited(
+      0,
+      "6 lines translated, 0 rejected, 1 change of layout, 1 unforced, 2 uncertain stretches",
+    )
+    expect read_file("out/uniform.log") == usual.join("")
+  })
+}
+
 test "visitors who come from an app keep their referer" with scenarios {
   with_tool(() => {
     formats = [`LogFormat "%h \"%{Host}i\"" host`, `LogFormat "%h \"%{Referer}i\"" referer`]

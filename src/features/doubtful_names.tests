@@ -54,6 +54,35 @@ test "a name isn't doubtful after %l, or if the texts before it are quoted" with
   })
 }
 
+test "a name may be doubtful before a bar, but not in quotes or for an earlier user"
+    with scenarios {
+  with_tool(() => {
+    formats = [
+      `LogFormat "a %{id}C \"%u\" %t" quoted`,
+      `LogFormat "b %{id}C %u|%t" barred`,
+      `LogFormat "c %<u %u %t" users`,
+      `LogFormat "d %U %f|%b" file`,
+    ]
+    lines = """
+      a x "Jo Li" {logged_time}
+      b x Jo Li|{logged_time}
+      c al Jo Li {logged_time}
+      d /a b /www/c|7
+
+      """
+    expect run_with(`--to '"%u" "%<u" "%U" "%f"'`, formats, lines)
+      == exited(0, "4 lines translated, 0 rejected, 3 changes of layout, 1 doubtful name")
+    expect history_text().contains("\n  doubtful names: 1, first on line 2\n")
+    expect read_file("out/uniform.log") == `
+      "Jo Li" "-" "-" "-"
+      "Jo Li" "-" "-" "-"
+      "Jo Li" "al" "-" "-"
+      "-" "-" "/a" "b /www/c"
+
+      `
+  })
+}
+
 test "a stretch's doubtful names come after its other layouts, and a line may have two"
     with scenarios {
   with_tool(() => {

@@ -1,8 +1,18 @@
-// Fields that are read in a way of their own: addresses before a port, empty users, times and
-// fields between control characters.
+// Fields that are read in a way of their own, such as an address before a port or an empty user.
 import server/scenarios { read_file }
 import ../main { exited, run_with, translate, with_tool }
 import ../samples { after_client, common_format, log_of, logged_time, no_port_format, port_format }
+
+test "a field keeps its value in another spelling, and gives none to another field" with scenarios {
+  with_tool(() => {
+    formats = [`LogFormat "%B %s %{us}T \"%{referer}i\" \"%<r\" %U %>u" old`]
+    start = `0 200 1500 "/from" "GET /a HTTP/1.1" /a`
+    options = `--to '%b %>s %D "%{Referer}i" "%r" %<U %>U %<s %u %<u'`
+    expect run_with(options, formats, "{start} ann\n")
+      == exited(0, "1 line translated, 0 rejected, 0 changes of layout")
+    expect read_file("out/uniform.log") == "{start} - - ann -\n"
+  })
+}
 
 test "an IPv6 address before a port isn't a change of layout" with scenarios {
   with_tool(() => {
@@ -63,6 +73,23 @@ test "a time whose condition wasn't met is a bare dash" with scenarios {
       c ann - 200
 
       """
+  })
+}
+
+test "a time only has brackets around it if it has no format and no condition" with scenarios {
+  with_tool(() => {
+    formats = [`LogFormat "%h %{%d/%b/%Y:%T %z}t %{end:}t" both`]
+    bare = logged_time.trim_chars(ascii_set("[]"))
+    lines = """
+      a {bare} {logged_time}
+      b - [-]
+      c {logged_time} {logged_time}
+      d - -
+
+      """
+    expect run_with(`--to '%{%d/%b/%Y:%T %z}t|%!200{end:}t|%h'`, formats, lines)
+      == exited(1, "2 lines translated, 2 rejected, 0 changes of layout")
+    expect read_file("out/uniform.log") == "{bare}|{logged_time}|a\n-|-|b\n"
   })
 }
 
