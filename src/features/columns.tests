@@ -1,10 +1,10 @@
 // Draws layouts and logs from the fields that --derive and --zone act on.
-// No two of these agree, so a result shows which one it came from.
 import random
 import ../layouts { Layout }
 import ../passes { Run, rewrite }
 import ../stamps { Zone }
 
+// No two of these agree, so a result shows which one it came from.
 pub table Column | spelling: Str     | logged: Str {
   request        | "%r"              | "GET /a%20b?c HTTP/1.0"
   method         | "%m"              | "PUT"
