@@ -5,8 +5,8 @@ import io
 import system
 import ./declarations { Declared }
 import ./layouts { Layout }
+import ./options { Options }
 import ./passes { LogChanged, Outputs, Rewriter, Survey, Totals }
-import ./stamps { Zone }
 
 // Anything larger waits in a temporary file.
 const max_spooled_in_memory = 1 << 24
@@ -17,8 +17,7 @@ const folder_options = system.TreeOptions { max_total_bytes: Size.largest(), mod
 pub fn translate(
   declared: Declared,
   target: Layout,
-  derives: Bool,
-  zone: Zone?,
+  options: Options,
   log_path: Path?,
   out: Path,
 ) -> Totals {
@@ -28,7 +27,7 @@ pub fn translate(
     var survey = Survey(declared)
     for_each_line(log, line => survey.add(line))
 
-    totals = add_results(edit folder, log, Rewriter(survey, target, derives, zone))
+    totals = add_results(edit folder, log, Rewriter(survey, target, options))
   }))
 
   totals

@@ -5,11 +5,12 @@ import io
 import system
 import ./declarations
 import ./files
+import ./options { Options }
 import ./stamps
 
 // Rewrites an access log whose layout has changed over time in one layout. LAYOUTS has a LogFormat
 // line for each layout that LOG may be in, and the results go in the new folder OUT.
-data Options {
+data Arguments {
   layouts: cli.File,
   log: cli.FileOrDash,
   out: cli.File,
@@ -18,7 +19,7 @@ data Options {
   zone: Text?,   // move every time to this zone, such as +0000 or -0700
 }
 
-Options is cli.Cli {
+Arguments is cli.Cli {
   layouts as "LAYOUTS",
   log as "LOG",
   out as "OUT",
@@ -35,26 +36,27 @@ fn report(exit_code: u8, message: Str) -> u8 {
 }
 
 fn main() -> u8 {
-  options = cli.read<Options>("relayout") catch e { return cli.report(e) }
-  zone = if options.zone is some(given) { stamps.parse_zone(given) } else { none }
-  if options.zone is not none and zone is none {
+  arguments = cli.read<Arguments>("relayout") catch e { return cli.report(e) }
+  zone = if arguments.zone is some(given) { stamps.parse_zone(given) } else { none }
+  if arguments.zone is not none and zone is none {
     return report(failed, "--zone: expected +HHMM or -HHMM, up to 2359, and not -0000")
   }
 
-  text = io.read_text(options.layouts.path()) catch e { return report(failed, e.unquoted()) }
+  text = io.read_text(arguments.layouts.path()) catch e { return report(failed, e.unquoted()) }
   declared = declarations.parse(text) catch e {
-    return report(failed, "{options.layouts.text()}: {e.message}")
+    return report(failed, "{arguments.layouts.text()}: {e.message}")
   }
 
-  target = declarations.choose_target(declared, options.to) catch e {
+  target = declarations.choose_target(declared, arguments.to) catch e {
     return report(failed, "--to: {e.message}")
   }
 
-  (log, out) = (options.log.path(), options.out.path())
-  totals = files.translate(declared, target, options.derive, zone, log, out) catch e {
+  (log, out) = (arguments.log.path(), arguments.out.path())
+  options = Options { derives: arguments.derive, zone }
+  totals = files.translate(declared, target, options, log, out) catch e {
     return report(failed, match e {
       io.Error(problem) => problem.unquoted()
-      error.Error(problem) => "{options.out.text()}: {problem}"
+      error.Error(problem) => "{arguments.out.text()}: {problem}"
     })
   }
 

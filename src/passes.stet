@@ -8,8 +8,8 @@ import ./evidence
 import ./guesses { Finder }
 import ./history { Entry, History }
 import ./layouts { Layout }
+import ./options { Options }
 import ./reader
-import ./stamps { Zone }
 import ./timeline { Era, Search }
 import ./translation { Counts, Translation }
 
@@ -43,8 +43,7 @@ pub fn Survey.add(edit self, line: [u8]) {
 pub type Rewriter {
   declared: Declared,
   target: ProofOnly<Layout>,
-  derives: Bool,
-  zone: Zone?,
+  options: Options,
   translations: List<Translation>,
   eras: List<Era>,
   history: History,
@@ -54,9 +53,7 @@ pub type Rewriter {
   counts: Counts = Counts {},
 }
   claim @translations.size == @declared.size
-  claim every each in @translations {
-    identical(each.target, @target) and each.derives == @derives and each.zone == @zone
-  }
+  claim every each in @translations { identical(each.target, @target) and each.options == @options }
   claim every index in 0..@declared.size {
     identical(@translations[index].source, @declared[index])
   }
@@ -86,24 +83,18 @@ pub fn Outputs.clear(edit self) {
 // The second pass was given a line that the first can't have seen.
 pub data LogChanged {}
 
-pub fn Rewriter.new(
-  survey: Survey,
-  target: Layout,
-  derives: Bool = false,
-  zone: Zone? = none,
-) -> Rewriter {
+pub fn Rewriter.new(survey: Survey, target: Layout, options: Options = Options {}) -> Rewriter {
   claim identical(result.declared, survey.declared), identical(result.target, target)
-  claim result.derives == derives, result.zone == zone
+  claim result.options == options
   claim result.line_count == 0, result.reject_count == 0, result.eras == survey.search.eras()
 
   Rewriter {
     declared: survey.declared,
     target: proof_only(target),
-    derives,
-    zone,
-    translations: survey.declared.map(layout => Translation(layout, target, derives, zone)),
+    options,
+    translations: survey.declared.map(layout => Translation(layout, target, options)),
     eras: survey.search.eras(),
-    history: History(survey.declared, target, derives),
+    history: History(survey.declared, target, options.derives),
     finder: Finder(survey.declared.size),
   }
 }
@@ -115,7 +106,7 @@ pub fn Rewriter.add(edit self, line: [u8], edit outputs: Outputs) {
   spec number = old @line_count + 1
   claim @line_count == number, @reject_count == old @reject_count + if is_readable { 0 } else { 1 }
   claim identical(@declared, old @declared), identical(@target, old @target), @eras == old @eras
-  claim @derives == old @derives, @zone == old @zone
+  claim @options == old @options
 
   // A line that fits no layout goes to the rejects alone, once and byte for byte.
   claim if not is_readable {
@@ -139,7 +130,7 @@ pub fn Rewriter.add(edit self, line: [u8], edit outputs: Outputs) {
       and is_one_line(added)
       and all_readings[chosen] is :fits(values)
       and reader.read_line(@target, added) is :fits(new_values)
-      and new_values == translation.rewritten(@declared[chosen], values, @target, @derives, @zone)
+      and new_values == translation.rewritten(@declared[chosen], values, @target, @options)
   }
 
   // It only fails if the history has the line in a layout that it doesn't fit, and adds nothing.
@@ -184,8 +175,8 @@ pub fn Rewriter.finish(edit self, edit outputs: Outputs) -> Totals {
     uncertain: @history.uncertain_count,
     guesses: found.size,
     doubtful: @history.doubtful_count,
-    derived: if @derives { @counts.derived } else { none },
-    moved: if @zone is none { none } else { @counts.moved },
+    derived: if @options.derives { @counts.derived } else { none },
+    moved: if @options.zone is none { none } else { @counts.moved },
     left_behind: @counts.left_behind,
   }
 

@@ -10,12 +10,11 @@ fn after_survey(
   sources: Declared,
   lines: [Text],
   target: Layout,
-  derives: Bool = false,
-  zone: Zone? = none,
+  options: Options = Options {},
 ) -> Rewriter {
   var survey = Survey(sources)
   for line in lines { survey.add(line) }
-  Rewriter(survey, target, derives, zone)
+  Rewriter(survey, target, options)
 }
 
 pub data Run { uniform: Text, rejects: Text, history: Text, totals: Totals, summary: Text }
@@ -25,10 +24,9 @@ pub fn rewrite(
   sources: Declared,
   lines: [Text],
   target: Layout,
-  derives: Bool = false,
-  zone: Zone? = none,
+  options: Options = Options {},
 ) -> Run {
-  var rewriter = after_survey(sources, lines, target, derives, zone), outputs = Outputs {}
+  var rewriter = after_survey(sources, lines, target, options), outputs = Outputs {}
   for line in lines { rewriter.add(line, edit outputs) }
   totals = rewriter.finish(edit outputs)
   Run {

@@ -7,6 +7,7 @@ import ./escapes { escaped, is_one_line, unescaped }
 import ./instants { in_zone }
 import ./layouts { Layout, Slot }
 import ./lines { are_well_logged, has_shape, have_shapes, is_well_escaped, line_of, logged }
+import ./options { Options }
 import ./reader
 import ./spaces
 import ./stamps { Format, Stamp, Zone }
@@ -23,12 +24,11 @@ pub fn Counts.add(edit self, other: Counts) {
 }
 
 // `sources` says where each of the target's fields is in the old layout, if it's there at all, and
-// `rules` says how to work out those that aren't. Times are moved to `zone`, if there is one.
+// `rules` says how to work out those that aren't.
 pub type Translation {
   pub readonly source: Layout,
   pub readonly target: Layout,
-  pub readonly derives: Bool,
-  pub readonly zone: Zone?,
+  pub readonly options: Options,
   sources: List<Int?>,
   rules: List<Rule?>,
 }
@@ -39,25 +39,23 @@ pub type Translation {
   }
   claim @rules.size == @target.slots.size
   claim every index in 0..@rules.size {
-    @rules[index] == rule_of(@source, @target.slots[index], @derives)
+    @rules[index] == rule_of(@source, @target.slots[index], @options)
   }
 
 pub fn Translation.new(
   source: Layout,
   target: Layout,
-  derives: Bool = false,
-  zone: Zone? = none,
+  options: Options = Options {},
 ) -> Translation {
   claim identical(result.source, source) and identical(result.target, target)
-  claim result.derives == derives, result.zone == zone
+  claim result.options == options
 
   Translation {
     source,
     target,
-    derives,
-    zone,
+    options,
     sources: target.slots.map(slot => source.find(slot.field)),
-    rules: target.slots.map(slot => if derives {
+    rules: target.slots.map(slot => if options.derives {
       derivation.rule_for(source, slot.field)
     } else {
       none
@@ -66,28 +64,16 @@ pub fn Translation.new(
 }
 
 // The values that a line has once it's in the target layout.
-pub spec fn rewritten(
-  source: Layout,
-  values: [[u8]],
-  target: Layout,
-  derives: Bool,
-  zone: Zone?,
-) -> [[u8]] {
-  target.slots.map(slot => rewritten_value(source, values, slot, derives, zone))
+pub spec fn rewritten(source: Layout, values: [[u8]], target: Layout, options: Options) -> [[u8]] {
+  target.slots.map(slot => rewritten_value(source, values, slot, options))
 }
 
-pub spec fn rewritten_value(
-  source: Layout,
-  values: [[u8]],
-  slot: Slot,
-  derives: Bool,
-  zone: Zone?,
-) -> [u8] {
+pub spec fn rewritten_value(source: Layout, values: [[u8]], slot: Slot, options: Options) -> [u8] {
   if source.slots.find_where(old_slot => old_slot.field.key == slot.field.key) is some(at)
       and values.get(at) is some(value)
       and value != "-".bytes {
-    converted(source.slots[at], value, slot, zone)
-  } else if worked_out(source, values, slot, derives, zone) is some(value) {
+    converted(source.slots[at], value, slot, options.zone)
+  } else if worked_out(source, values, slot, options) is some(value) {
     if slot.field.shape is :word | :text | :query { spelled(value, slot) } else { value }
   } else if slot.is_attached {
     []
@@ -96,20 +82,14 @@ pub spec fn rewritten_value(
   }
 }
 
-pub spec fn rule_of(source: Layout, slot: Slot, derives: Bool) -> Rule? {
-  if derives { derivation.rule_for(source, slot.field) } else { none }
+pub spec fn rule_of(source: Layout, slot: Slot, options: Options) -> Rule? {
+  if options.derives { derivation.rule_for(source, slot.field) } else { none }
 }
 
-pub spec fn worked_out(
-  source: Layout,
-  values: [[u8]],
-  slot: Slot,
-  derives: Bool,
-  zone: Zone?,
-) -> [u8]? {
-  rule = try rule_of(source, slot, derives)
+pub spec fn worked_out(source: Layout, values: [[u8]], slot: Slot, options: Options) -> [u8]? {
+  rule = try rule_of(source, slot, options)
   :time(format) = slot.field.shape else return rule.value(values)
-  format.spelled(in_zone(try rule.time(values), zone))
+  format.spelled(in_zone(try rule.time(values), options.zone))
 }
 
 pub spec fn converted(old_slot: Slot, value: [u8], slot: Slot, zone: Zone?) -> [u8] {
@@ -130,10 +110,10 @@ pub spec fn spelled(text: [u8], slot: Slot) -> [u8] {
 }
 
 // The time that a line has for this slot before it's moved, whether it's logged or worked out.
-spec fn time_for(source: Layout, values: [[u8]], slot: Slot, derives: Bool) -> Stamp? {
+spec fn time_for(source: Layout, values: [[u8]], slot: Slot, options: Options) -> Stamp? {
   if slot.field.shape is not :time(_) { return none }
   at = source.slots.find_where(old_slot => old_slot.field.key == slot.field.key)
-    else return (try rule_of(source, slot, derives)).time(values)
+    else return (try rule_of(source, slot, options)).time(values)
   :time(format) = source.slots[at].field.shape else return none
   value = try values.get(at)
   if value == "-".bytes { none } else { format.time_in(value) }
@@ -150,8 +130,7 @@ pub proof fn field_keeps_its_value(
   source: Layout,
   values: [[u8]],
   target: Layout,
-  derives: Bool,
-  zone: Zone?,
+  options: Options,
   from: Size,
   to: Size,
 ) {
@@ -160,7 +139,7 @@ pub proof fn field_keeps_its_value(
   spec old_field = source.slots[from].field
   spec new_field = target.slots[to].field
   spec value = values[from]
-  spec new_value = rewritten(source, values, target, derives, zone)[to]
+  spec new_value = rewritten(source, values, target, options)[to]
 
   require old_field.key == new_field.key
 
@@ -172,7 +151,7 @@ pub proof fn field_keeps_its_value(
       :number | :status => new_value == value
       :time(format) => old_field.shape is :time(old_format) and every stamp: Stamp {
         if value == old_format.spelled(stamp) {
-          new_value == format.spelled(in_zone(old_format.kept(stamp), zone))
+          new_value == format.spelled(in_zone(old_format.kept(stamp), options.zone))
         }
       }
     }
@@ -182,18 +161,12 @@ pub proof fn field_keeps_its_value(
 }
 
 // --zone changes no field that isn't a time, and a missing time stays missing.
-pub proof fn zone_changes_only_times(
-  source: Layout,
-  values: [[u8]],
-  slot: Slot,
-  derives: Bool,
-  zone: Zone,
-) {
+pub proof fn zone_changes_only_times(source: Layout, values: [[u8]], slot: Slot, options: Options) {
   require have_shapes(source, values), every value in values { value.size <= 1 << 48 }
 
-  spec plain = rewritten_value(source, values, slot, derives, none)
+  spec plain = rewritten_value(source, values, slot, Options { ..options, zone: none })
   claim if slot.field.shape is not :time(_) or plain == "-".bytes {
-    rewritten_value(source, values, slot, derives, zone) == plain
+    rewritten_value(source, values, slot, options) == plain
   }
 
   if slot.field.shape is :time(format) {
@@ -208,19 +181,19 @@ pub proof fn worked_out_value_is_kept(
   source: Layout,
   values: [[u8]],
   target: Layout,
-  zone: Zone?,
+  options: Options,
   to: Size,
 ) {
   require to < target.slots.size
 
   spec slot = target.slots[to]
-  spec new_value = rewritten(source, values, target, true, zone)[to]
-  claim if worked_out(source, values, slot, true, zone) is some(value) {
+  spec new_value = rewritten(source, values, target, options)[to]
+  claim if worked_out(source, values, slot, options) is some(value) {
     value
       == if slot.field.shape is :word | :text | :query { unescaped(new_value) } else { new_value }
   }
 
-  if worked_out(source, values, slot, true, zone) is some(value) {
+  if worked_out(source, values, slot, options) is some(value) {
     spelled_text_reads_back(value, slot)
   }
 }
@@ -229,7 +202,7 @@ pub proof fn worked_out_value_is_kept(
 pub fn Translation.write(self, values: [[u8]], edit out: List<u8>) -> Counts {
   require values.size == @source.slots.size
   proved require have_shapes(@source, values)
-  spec new_values = rewritten(@source, values, @target, @derives, @zone)
+  spec new_values = rewritten(@source, values, @target, @options)
   claim out == old out + line_of(@target, new_values, :neither)
 
   // What's written is one line, and it reads back with the same values.
@@ -237,16 +210,17 @@ pub fn Translation.write(self, values: [[u8]], edit out: List<u8>) -> Counts {
   claim reader.read_line(@target, out[old out.size..]) is :fits(found) and found == new_values
 
   // Every time that's left behind is counted, and no other.
-  claim result.left_behind
-    == @target.slots.count(slot => is_left_behind(time_for(@source, values, slot, @derives), @zone))
+  claim result.left_behind == @target.slots.count(
+    slot => is_left_behind(time_for(@source, values, slot, @options), @options.zone)
+  )
 
-  proof rewritten_line_is_well_logged(@source, values, @target, @derives, @zone)
+  proof rewritten_line_is_well_logged(@source, values, @target, @options)
   var counts = Counts {}
   out.extend(@target.lead)
   for index, slot in @target.slots {
     invariant out == old out + line_of(@target, new_values[..index], :neither)
     invariant counts.left_behind == @target.slots[..index].count(
-      done => is_left_behind(time_for(@source, values, done, @derives), @zone)
+      done => is_left_behind(time_for(@source, values, done, @options), @options.zone)
     )
 
     @write_field(index, values, edit out, edit counts)
@@ -268,11 +242,11 @@ fn Translation.write_field(
   proved require have_shapes(@source, values)
   spec wanted = @target.slots[index]
   claim out
-    == old out + logged(wanted, rewritten_value(@source, values, wanted, @derives, @zone), :neither)
+    == old out + logged(wanted, rewritten_value(@source, values, wanted, @options), :neither)
 
   // A field that the old layout lacked is written as missing, unless it's worked out.
   claim if @source.slots.all(old_slot => old_slot.field.key != wanted.field.key)
-      and (not @derives or worked_out(@source, values, wanted, true, @zone) is none) {
+      and (not @options.derives or worked_out(@source, values, wanted, @options) is none) {
     out == if wanted.is_attached { old out } else { old out + "-".bytes }
   }
 
@@ -289,14 +263,21 @@ fn Translation.write_field(
     }
   }
 
-  spec is_behind = is_left_behind(time_for(@source, values, wanted, @derives), @zone)
+  spec is_behind = is_left_behind(time_for(@source, values, wanted, @options), @options.zone)
   claim counts.left_behind == old counts.left_behind + if is_behind { 1 } else { 0 }
 
   slot = @target.slots[index]
   if @sources[index] is some(old_index) and values[old_index] != missing {
-    write_value(@source.slots[old_index], values[old_index], slot, @zone, edit out, edit counts)
+    write_value(
+      @source.slots[old_index],
+      values[old_index],
+      slot,
+      @options.zone,
+      edit out,
+      edit counts,
+    )
   } else if @rules[index] is some(rule) {
-    write_worked_out(rule.apply(values), slot, @zone, edit out, edit counts)
+    write_worked_out(rule.apply(values), slot, @options.zone, edit out, edit counts)
   } else {
     write_missing(slot, edit out)
   }

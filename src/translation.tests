@@ -7,7 +7,8 @@ fn translated(source: Str, target: Str, line: [u8], derives: Bool = false) -> Te
   old_layout = layouts.compile("old", source)
   :fits(values) = reader.read_line(old_layout, line) else panic("the line should fit")
   var out = List<u8>()
-  _ = Translation(old_layout, layouts.compile("new", target), derives).write(values, edit out)
+  translation = Translation(old_layout, layouts.compile("new", target), Options { derives })
+  _ = translation.write(values, edit out)
   out.utf8_lossy()
 }
 

@@ -1,8 +1,8 @@
 // Draws layouts and logs from the fields that --derive and --zone act on.
 import random
 import ../layouts { Layout }
+import ../options { Options }
 import ../passes { Run, rewrite }
-import ../stamps { Zone }
 
 // No two of these agree, so a result shows which one it came from.
 pub table Column | spelling: Str     | logged: Str {
@@ -48,13 +48,8 @@ pub fn line_with(columns: [Column], dashes: [Column]) -> Text {
     .join("")
 }
 
-pub fn rewrite_in_full(
-  sources: [List<Column>],
-  lines: [Text],
-  derives: Bool,
-  zone: Zone? = none,
-) -> Run {
-  rewrite(sources.map(columns => layout_of(columns)), lines, layout_of(Column.all), derives, zone)
+pub fn rewrite_in_full(sources: [List<Column>], lines: [Text], options: Options) -> Run {
+  rewrite(sources.map(columns => layout_of(columns)), lines, layout_of(Column.all), options)
 }
 
 // Returns three layouts, and a log that also has lines of a fourth, which may be rejected.

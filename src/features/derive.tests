@@ -3,6 +3,7 @@ import random
 import server/scenarios { CommandResult, read_file }
 import ../derivation { Tally }
 import ../main { exited, history_text, run_with, translate, with_tool }
+import ../options { Options }
 import ../passes { Run, Totals }
 import ../samples { combined_format, request_format }
 import ./columns { Column, draw_columns, draw_log, line_with, rewrite_in_full }
@@ -276,7 +277,7 @@ test "any layout gives just what --derive's rules do, and each value is counted 
   }
 
   line = line_with(columns, dashes)
-  run = rewrite_in_full([columns], [line, line], derives: true)
+  run = rewrite_in_full([columns], [line, line], Options { derives: true })
   expect run.uniform == "{wanted.join("")}\n".repeat(2)
   expect run.totals.derived == tally
   expect run.history.contains("\n  worked out:{listed}\n") == not listed.is_empty()
@@ -295,8 +296,8 @@ fn values_in(run: Run) -> List<[u8]> { run.uniform.bytes.split_where(byte => byt
 
 test "--derive changes no logged value, no reject and no choice of layout" (seed: u64) {
   (sources, lines) = draw_log(seed)
-  plain = rewrite_in_full(sources, lines, derives: false)
-  derived = rewrite_in_full(sources, lines, derives: true)
+  plain = rewrite_in_full(sources, lines, Options {})
+  derived = rewrite_in_full(sources, lines, Options { derives: true })
   expect derived.rejects == plain.rejects
   expect layouts_in(derived.history) == layouts_in(plain.history)
   expect Totals { ..derived.totals, derived: none } == plain.totals

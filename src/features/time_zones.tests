@@ -5,9 +5,10 @@ import ../declarations
 import ../instants
 import ../layouts { Layout }
 import ../main { exited, history_text, results_in, run_with, with_tool }
+import ../options { Options }
 import ../passes { Run, Totals, rewrite }
 import ../samples { common_format, logged_time, timed_format }
-import ../stamps { Zone }
+import ../stamps
 import ./columns { Column, draw_log, rewrite_in_full }
 
 test "--zone moves each logged time, and counts those that were in another zone" with scenarios {
@@ -203,6 +204,11 @@ table Place | zone: Str | minutes_ahead: Int {
   furthest  | "-2359"   | -1439
 }
 
+fn Place.options(self, derives: Bool) -> Options {
+  zone = stamps.parse_zone(@zone) else panic("each place's zone is valid")
+  Options { derives, zone }
+}
+
 // The same instant as `value`, as the library writes it for that place.
 fn shown_in(place: Place, value: Str, format: Str) -> Text {
   if value is "-" | "[-]" { return value }
@@ -219,8 +225,8 @@ test "--zone moves and counts every time, and changes nothing else" (
   place: Place,
 ) {
   (sources, lines) = draw_log(seed)
-  plain = rewrite_in_full(sources, lines, derives)
-  zoned = rewrite_in_full(sources, lines, derives, try stamps.parse_zone(place.zone))
+  plain = rewrite_in_full(sources, lines, Options { derives })
+  zoned = rewrite_in_full(sources, lines, place.options(derives))
 
   var wanted = "", moved = 0
   for line in plain.uniform.lines() {
@@ -264,8 +270,8 @@ table Timed   | line: Str {
   torn        | "2020-10-10 13:55:36 -0000"
 }
 
-fn rewrite_clocks(log: [Timed], target: Str, derives: Bool, zone: Zone?) -> Run {
-  rewrite(clocks, log.map(clock => clock.line), layouts.compile("new", target), derives, zone)
+fn rewrite_clocks(log: [Timed], target: Str, options: Options) -> Run {
+  rewrite(clocks, log.map(clock => clock.line), layouts.compile("new", target), options)
 }
 
 test "every time in the output that isn't in the zone is counted, and no other" (
@@ -274,15 +280,15 @@ test "every time in the output that isn't in the zone is counted, and no other" 
   place: Place,
 ) {
   target = each(`%{%FT%T%z}t %{end:%FT%T%z}t`, `%{end:%FT%T%z}t`, "%h")
-  zone = try stamps.parse_zone(place.zone)
-  run = rewrite_clocks(log, target, derives, zone)
+  options = place.options(derives)
+  run = rewrite_clocks(log, target, options)
   count = run.uniform.words().list().count(time => time != "-" and not time.ends_with(place.zone))
   expect run.summary.ends_with(" moved, {count.with_commas()} could not be moved") == (count > 0)
   expect run.summary.count("moved") == 1 + min(count, 1)
 
   // The count is the same where the output doesn't show the zones, and there's none without --zone.
-  expect rewrite_clocks(log, target.replace("%z", ""), derives, zone).summary == run.summary
-  expect not rewrite_clocks(log, target, derives, none).summary.contains("moved")
+  expect rewrite_clocks(log, target.replace("%z", ""), options).summary == run.summary
+  expect not rewrite_clocks(log, target, Options { derives }).summary.contains("moved")
 }
 
 test "the history says when a zone is left out of the output" with scenarios {
@@ -337,7 +343,7 @@ test "no time loses its zone unless the entry's last line says so, once" {
   (old_times, new_times) = (any_times(), any_times())
   line = "a" + old_times.filter_map(form => form).map(form => "|{form.logged}").join("")
   derives = each(false, true)
-  run = rewrite([timed_layout(old_times)], [line], timed_layout(new_times), derives)
+  run = rewrite([timed_layout(old_times)], [line], timed_layout(new_times), Options { derives })
   expect run.totals.translated == 1
 
   written = run.uniform.split('|').list()

@@ -5,12 +5,11 @@ proof fn rewritten_line_is_well_logged(
   source: Layout,
   values: [[u8]],
   target: Layout,
-  derives: Bool,
-  zone: Zone?,
+  options: Options,
 ) {
   require have_shapes(source, values), every value in values { value.size <= 1 << 48 }
 
-  spec new_values = rewritten(source, values, target, derives, zone)
+  spec new_values = rewritten(source, values, target, options)
   claim are_well_logged(target, new_values), is_one_line(line_of(target, new_values, :neither))
 
   prove every index in 0..target.slots.size {
@@ -21,8 +20,7 @@ proof fn rewritten_line_is_well_logged(
       values,
       target.slots[index],
       target.slots.get(index + 1),
-      derives,
-      zone,
+      options,
     )
   }
 
@@ -40,13 +38,12 @@ proof fn rewritten_value_is_writable(
   values: [[u8]],
   slot: Slot,
   next: Slot?,
-  derives: Bool,
-  zone: Zone?,
+  options: Options,
 ) {
   require have_shapes(source, values),
     every value in values { value.size <= 1 << 48 },
     slot.ends_clearly(next)
-  claim is_writable(slot, rewritten_value(source, values, slot, derives, zone))
+  claim is_writable(slot, rewritten_value(source, values, slot, options))
 
   if source.slots.find_where(old_slot => old_slot.field.key == slot.field.key) is some(at)
       and values[at] != "-".bytes {
@@ -54,15 +51,15 @@ proof fn rewritten_value_is_writable(
     match slot.field.shape {
       :word | :text | :query => text_is_writable(unescaped(values[at]), slot, next)
       :number | :status => {}
-      :time(_) => time_is_writable(old_slot, values[at], slot, zone)
+      :time(_) => time_is_writable(old_slot, values[at], slot, options.zone)
     }
-  } else if rule_of(source, slot, derives) is some(rule) {
+  } else if rule_of(source, slot, options) is some(rule) {
     // A value that's worked out has the shape of a logged one, so the same reasons apply.
     derivation.value_has_its_shape(rule, source, values, slot.field)
     if slot.field.shape is :word | :text | :query and rule.value(values) is some(value) {
       text_is_writable(value, slot, next)  // It's escaped as a logged text is.
     } else if slot.field.shape is :time(format) and rule.time(values) is some(stamp) {
-      format.spelling_is_clear(in_zone(stamp, zone))
+      format.spelling_is_clear(in_zone(stamp, options.zone))
     }
   }
 }
