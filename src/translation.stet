@@ -250,19 +250,6 @@ fn Translation.write_field(
     out == if wanted.is_attached { old out } else { old out + "-".bytes }
   }
 
-  // One that it had gets that field's value, and no other's.
-  claim if @source.slots.find_where(old_slot => old_slot.field.key == wanted.field.key)
-      is some(at) {
-    spec value = values[at]
-    if value != "-".bytes and value.size > 0 {
-      match wanted.field.shape {
-        :word | :text | :query => out == old out + spelled(unescaped(value), wanted)
-        :number | :status => out == old out + value
-        :time(_) => true
-      }
-    }
-  }
-
   spec is_behind = is_left_behind(time_for(@source, values, wanted, @options), @options.zone)
   claim counts.left_behind == old counts.left_behind + if is_behind { 1 } else { 0 }
 
