@@ -34,8 +34,7 @@ pub type Translation {
 }
   claim @sources.size == @target.slots.size
   claim every index in 0..@sources.size {
-    @sources[index]
-      == @source.slots.find_where(slot => slot.field.key == @target.slots[index].field.key)
+    @sources[index] == old_place(@source, @target.slots[index])
   }
   claim @rules.size == @target.slots.size
   claim every index in 0..@rules.size {
@@ -63,15 +62,19 @@ pub fn Translation.new(
   }
 }
 
+// Where the old layout has this slot's field. The code finds that by `Layout.find`, which the
+// claims don't call, so that a slip there can't change them too.
+spec fn old_place(source: Layout, slot: Slot) -> Int? {
+  source.slots.find_where(old_slot => old_slot.field.key == slot.field.key)
+}
+
 // The values that a line has once it's in the target layout.
 pub spec fn rewritten(source: Layout, values: [[u8]], target: Layout, options: Options) -> [[u8]] {
   target.slots.map(slot => rewritten_value(source, values, slot, options))
 }
 
 pub spec fn rewritten_value(source: Layout, values: [[u8]], slot: Slot, options: Options) -> [u8] {
-  if source.slots.find_where(old_slot => old_slot.field.key == slot.field.key) is some(at)
-      and values.get(at) is some(value)
-      and value != "-".bytes {
+  if old_place(source, slot) is some(at) and values.get(at) is some(value) and value != "-".bytes {
     converted(source.slots[at], value, slot, options.zone)
   } else if worked_out(source, values, slot, options) is some(value) {
     if slot.field.shape is :word | :text | :query { spelled(value, slot) } else { value }
@@ -112,8 +115,7 @@ pub spec fn spelled(text: [u8], slot: Slot) -> [u8] {
 // The time that a line has for this slot before it's moved, whether it's logged or worked out.
 spec fn time_for(source: Layout, values: [[u8]], slot: Slot, options: Options) -> Stamp? {
   if slot.field.shape is not :time(_) { return none }
-  at = source.slots.find_where(old_slot => old_slot.field.key == slot.field.key)
-    else return (try rule_of(source, slot, options)).time(values)
+  at = old_place(source, slot) else return (try rule_of(source, slot, options)).time(values)
   :time(format) = source.slots[at].field.shape else return none
   value = try values.get(at)
   if value == "-".bytes { none } else { format.time_in(value) }

@@ -45,8 +45,7 @@ proof fn rewritten_value_is_writable(
     slot.ends_clearly(next)
   claim is_writable(slot, rewritten_value(source, values, slot, options))
 
-  if source.slots.find_where(old_slot => old_slot.field.key == slot.field.key) is some(at)
-      and values[at] != "-".bytes {
+  if old_place(source, slot) is some(at) and values[at] != "-".bytes {
     spec old_slot = source.slots[at]
     match slot.field.shape {
       :word | :text | :query => text_is_writable(unescaped(values[at]), slot, next)
