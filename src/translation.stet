@@ -256,17 +256,11 @@ fn Translation.write_field(
   claim counts.left_behind == old counts.left_behind + if is_behind { 1 } else { 0 }
 
   slot = @target.slots[index]
+  zone = @options.zone
   if @sources[index] is some(old_index) and values[old_index] != missing {
-    write_value(
-      @source.slots[old_index],
-      values[old_index],
-      slot,
-      @options.zone,
-      edit out,
-      edit counts,
-    )
+    write_value(@source.slots[old_index], values[old_index], slot, zone, edit out, edit counts)
   } else if @rules[index] is some(rule) {
-    write_worked_out(rule.apply(values), slot, @options.zone, edit out, edit counts)
+    write_worked_out(rule.apply(values), slot, zone, edit out, edit counts)
   } else {
     write_missing(slot, edit out)
   }
@@ -286,7 +280,7 @@ fn write_worked_out(
 
   counts.derived.worked_out += 1
   match (value, slot.field.shape) {
-    (:bytes(text), :word | :text | :query) => add_text(text, slot, edit out)
+    (:bytes(text), :word | :text | :query) => write_plain_text(text, slot, edit out)
     (:bytes(number), :number | :status) => out.extend(number)
     (:time(stamp), :time(format)) => write_time(stamp, format, zone, edit out, edit counts)
     else => panic("a rule suits its field")
@@ -314,7 +308,7 @@ fn write_value(
   claim counts.left_behind == old counts.left_behind + if is_behind { 1 } else { 0 }
 
   match slot.field.shape {
-    :word | :text | :query => write_text(value, slot, edit out)
+    :word | :text | :query => unescape_and_write_text(value, slot, edit out)
     :number | :status => out.extend(value)
     :time(format) => {
       :time(old_format) = old_slot.field.shape else panic("a time's key is only given to times")
@@ -332,18 +326,19 @@ fn write_time(stamp: Stamp, format: Format, zone: Zone?, edit out: List<u8>, edi
 }
 
 // The value is escaped afresh, since what ends it here may not be what ended it there.
-fn write_text(value: [u8], slot: Slot, edit out: List<u8>) {
+fn unescape_and_write_text(value: [u8], slot: Slot, edit out: List<u8>) {
   claim out == old out + logged(slot, spelled(unescaped(value), slot), :neither)
 
   if value.has('\\') {
-    add_text(escapes.unescape(value), slot, edit out)
+    write_plain_text(escapes.unescape(value), slot, edit out)
   } else {
     proof escapes.plain_field_is_its_value(value)
-    add_text(value, slot, edit out)
+    write_plain_text(value, slot, edit out)
   }
 }
 
-fn add_text(text: [u8], slot: Slot, edit out: List<u8>) {
+// `text` has no escapes, so a backslash in it stands for itself.
+fn write_plain_text(text: [u8], slot: Slot, edit out: List<u8>) {
   claim out == old out + logged(slot, spelled(text, slot), :neither)
 
   if text.is_empty() and not slot.can_be_empty {
