@@ -32,14 +32,6 @@ table Event | time: Str | sec: Str    | msec: Str    | usec: Str {
   end       | "t end"   | "t end sec" | "t end msec" | "t end usec"
 }
 
-// How many values were worked out, and how many that had a rule came out missing.
-pub data Tally { worked_out: Int = 0, missing: Int = 0 }
-
-pub fn Tally.add(edit self, other: Tally) {
-  @worked_out += other.worked_out
-  @missing += other.missing
-}
-
 // True if the rule's sources in this layout, and the field that it gives, are of the right kinds.
 pub spec fn Rule.suits(self, layout: Layout, field: Field) -> Bool {
   kind = field.shape.kind()

@@ -3,10 +3,11 @@ import file_changes { Spool }
 import file_trees { TreeWriter }
 import io
 import system
+import ./counts { Counts }
 import ./declarations { Declared }
 import ./layouts { Layout }
 import ./options { Options }
-import ./passes { LogChanged, Outputs, Rewriter, Survey, Totals }
+import ./passes { LogChanged, Outputs, Rewriter, Survey }
 
 // Anything larger waits in a temporary file.
 const max_spooled_in_memory = 1 << 24
@@ -20,9 +21,9 @@ pub fn translate(
   options: Options,
   log_path: Path?,
   out: Path,
-) -> Totals {
+) -> Counts {
   log = open_to_read_twice(log_path)
-  var totals = Totals {}
+  var totals = Counts {}
   file_trees.save_tree_with(out, folder_options, (edit folder) => log.fail_if_changed(() => {
     var survey = Survey(declared)
     for_each_line(log, line => survey.add(line))
@@ -50,7 +51,7 @@ fn for_each_line<E>(log: io.File, handle: fn([u8]) fails E) {
 }
 
 // The folder takes one file at a time, so the other two wait until the uniform log is done.
-fn add_results(edit folder: TreeWriter, log: io.File, take rewriter: Rewriter) -> Totals {
+fn add_results(edit folder: TreeWriter, log: io.File, take rewriter: Rewriter) -> Counts {
   with_spool((edit rejects) => with_spool((edit history) => {
     var outputs = Outputs {}
     folder.add_file("uniform.log", add => for_each_line(log, line => {

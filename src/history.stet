@@ -1,4 +1,5 @@
 // Writes the history of a log's layouts, one stretch of lines at a time.
+import ./counts { Counts }
 import ./derivation
 import ./fields { Field }
 import ./guesses { Guess }
@@ -12,43 +13,32 @@ type Stretch {
   layout: Size,
   first_line: Int,
   last_line: Int = 0,
-  line_count: Int = 0,
+  counts: Counts = Counts {},  // The sum of its lines' counts.
   ambiguous_count: Int = 0,
-  doubts: Doubts? = none,
-  not_worked_out: Int = 0,
+  first_doubtful_line: Int? = none,
   times: (Stamp, Stamp)? = none,
   all_fit: List<Bool>,  // For each layout, whether every line fits it.
   log: ProofOnly<List<List<Fit>>> = proof_only([]),
 }
-  claim @line_count == @log.size
+  claim @counts.translated == @log.size
   claim every layout in 0..@all_fit.size { @all_fit[layout] == every_line_fits(@log, layout) }
-
-data Doubts { count: Int, first_line: Int }
 
 spec fn every_line_fits(log: [[Fit]], layout: Int) -> Bool {
   every fits in log { (fits.get(layout) else :no) is not :no }
 }
 
-pub data Entry {
-  line_number: Int,
-  layout: Size,
-  time: Stamp?,
-  fits: [Fit],
-  doubtful_names: Int = 0,
-  not_worked_out: Int = 0,
-}
+// A translated line.
+pub data Entry { line_number: Int, layout: Size, time: Stamp?, fits: [Fit], counts: Counts }
 
 fn Stretch.add(edit self, entry: Entry) {
-  require entry.fits.size == @all_fit.size
+  require entry.fits.size == @all_fit.size, entry.counts.translated == 1
   claim @log == old @log + [entry.fits]
 
   @last_line = entry.line_number
-  @line_count += 1
-  @not_worked_out += entry.not_worked_out
+  @counts.add(entry.counts)
   if entry.fits.count(fit => fit is not :no) > 1 { @ambiguous_count += 1 }
-  if entry.doubtful_names > 0 {
-    so_far = @doubts else Doubts { count: 0, first_line: entry.line_number }
-    @doubts = Doubts { ..so_far, count: so_far.count + entry.doubtful_names }
+  if entry.counts.doubtful > 0 and @first_doubtful_line is none {
+    @first_doubtful_line = entry.line_number
   }
 
   if entry.time is some(time) { @times = (@times.map(times => times.0) else time, time) }
@@ -86,7 +76,11 @@ fn unforced_side(earlier: Stretch, later: Stretch) -> Side? {
   }
 
   match (earlier.all_fit[later.layout], later.all_fit[earlier.layout]) {
-    (true, true) => if earlier.line_count < later.line_count { :earlier } else { :later }
+    (true, true) => if earlier.counts.translated < later.counts.translated {
+      :earlier
+    } else {
+      :later
+    }
     (true, false) => :earlier
     (false, true) => :later
     (false, false) => none
@@ -99,10 +93,6 @@ pub type History {
   derives: Bool,
   previous: Stretch? = none,
   current: Stretch? = none,
-  pub readonly change_count: Int = 0,
-  pub readonly unforced_count: Int = 0,
-  pub readonly uncertain_count: Int = 0,
-  pub readonly doubtful_count: Int = 0,
 }
 
 pub fn History.new(declared: [Layout], target: Layout, derives: Bool = false) -> History {
@@ -110,10 +100,10 @@ pub fn History.new(declared: [Layout], target: Layout, derives: Bool = false) ->
 }
 
 // Notes a translated line. If it begins a stretch, the one before is described in `out`.
-pub fn History.add(edit self, entry: Entry, edit out: Text) {
+pub fn History.add(edit self, entry: Entry, edit totals: Counts, edit out: Text) {
   if @current is some(stretch) and stretch.layout != entry.layout {
-    @end_stretch(edit out)
-    @change_count += 1
+    @end_stretch(edit totals, edit out)
+    totals.changes += 1
   }
 
   var stretch = @current.take() else Stretch {
@@ -127,7 +117,7 @@ pub fn History.add(edit self, entry: Entry, edit out: Text) {
 }
 
 // Describes the stretch that's in progress, if there is one.
-pub fn History.end_stretch(edit self, edit out: Text) {
+pub fn History.end_stretch(edit self, edit totals: Counts, edit out: Text) {
   stretch = @current.take() else return
   layout = @declared[stretch.layout]
   out.add("{line_range(stretch.first_line, stretch.last_line)}: {layout.name}\n")
@@ -135,7 +125,7 @@ pub fn History.end_stretch(edit self, edit out: Text) {
     previous = @declared[earlier.layout]
     out.add("  changed from: {previous.name}\n")
     if unforced_side(earlier, stretch) is some(side) {
-      @unforced_count += 1
+      totals.unforced += 1
       match side {
         :earlier => add_unforced(edit out, earlier, would_fit: layout)
         :later => add_unforced(edit out, stretch, would_fit: previous)
@@ -153,27 +143,26 @@ pub fn History.end_stretch(edit self, edit out: Text) {
     out.add("  time: {stamps.readable(first)} to {stamps.readable(last)}\n")
   }
 
-  out.add("  lines translated: {stretch.line_count.with_commas()}\n")
+  out.add("  lines translated: {stretch.counts.translated.with_commas()}\n")
   if stretch.ambiguous_count > 0 {
     out.add("  lines that also fit another layout: {stretch.ambiguous_count.with_commas()}\n")
   }
 
   rivals = stretch.rivals().map(rival => @declared[rival].name)
   if not rivals.is_empty() {
-    @uncertain_count += 1
+    totals.uncertain += 1
     out.add("  uncertain: every line also fits {rivals.join(" ")}\n")
   }
 
-  if stretch.doubts is some(doubts) {
-    @doubtful_count += doubts.count
-    out.add("  doubtful names: {doubts.count.with_commas()}, first on line {doubts.first_line}\n")
+  if stretch.first_doubtful_line is some(line) {
+    out.add("  doubtful names: {stretch.counts.doubtful.with_commas()}, first on line {line}\n")
   }
 
   lacked = fields_of(@target, lacked_by: layout)
   worked_out = lacked.filter(field => @works_out(layout, field))
   add_fields(edit out, "worked out", worked_out)
-  if stretch.not_worked_out > 0 {
-    out.add("  could not be worked out: {stretch.not_worked_out.with_commas()}\n")
+  if stretch.counts.not_worked_out > 0 {
+    out.add("  could not be worked out: {stretch.counts.not_worked_out.with_commas()}\n")
   }
 
   add_fields(edit out, "written as missing", lacked.filter(field => not @works_out(layout, field)))

@@ -2,11 +2,23 @@ import ./layouts
 
 fn change_between(first: Str, second: Str) -> Text {
   declared = [layouts.compile("first", first), layouts.compile("second", second)]
-  var history = History(declared, declared[1]), out = ""
-  history.add(Entry { line_number: 1, layout: 0, time: none, fits: [:usual, :no] }, edit out)
-  history.add(Entry { line_number: 2, layout: 1, time: none, fits: [:no, :usual] }, edit out)
+  var history = History(declared, declared[1]), totals = Counts {}, out = ""
+  entry = Entry {
+    line_number: 1,
+    layout: 0,
+    time: none,
+    fits: [:usual, :no],
+    counts: Counts { translated: 1 },
+  }
+
+  history.add(entry, edit totals, edit out)
+  history.add(
+    Entry { ..entry, line_number: 2, layout: 1, fits: [:no, :usual] },
+    edit totals,
+    edit out,
+  )
   out.clear()
-  history.end_stretch(edit out)
+  history.end_stretch(edit totals, edit out)
   out
 }
 

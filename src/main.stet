@@ -60,5 +60,5 @@ fn main() -> u8 {
     })
   }
 
-  report(if totals.rejected > 0 { some_rejected } else { 0 }, totals.summary())
+  report(if totals.rejected > 0 { some_rejected } else { 0 }, totals.summary(options))
 }

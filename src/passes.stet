@@ -1,7 +1,7 @@
 // The two passes over a log. A line's layout can depend on one that's far below it, so the first
 // pass settles the history, and only the second writes anything.
+import ./counts { Counts }
 import ./declarations { Declared }
-import ./derivation { Tally }
 import ./doubts
 import ./escapes { is_one_line }
 import ./evidence
@@ -11,7 +11,7 @@ import ./layouts { Layout }
 import ./options { Options }
 import ./reader
 import ./timeline { Era, Search }
-import ./translation { Counts, Translation }
+import ./translation { Translation }
 
 pub type Survey { declared: Declared, search: Search, line_count: Int = 0 }
   claim @line_count >= 0 and every number in @search.numbers { number <= @line_count }
@@ -49,27 +49,13 @@ pub type Rewriter {
   history: History,
   finder: Finder,
   line_count: Int = 0,
-  reject_count: Int = 0,
-  counts: Counts = Counts {},
+  totals: Counts = Counts {},
 }
   claim @translations.size == @declared.size
   claim every each in @translations { identical(each.target, @target) and each.options == @options }
   claim every index in 0..@declared.size {
     identical(@translations[index].source, @declared[index])
   }
-
-pub data Totals {
-  translated: Int = 0,
-  rejected: Int = 0,
-  changes: Int = 0,
-  unforced: Int = 0,
-  uncertain: Int = 0,
-  guesses: Int = 0,
-  doubtful: Int = 0,
-  derived: Tally? = none,  // This is none without --derive.
-  moved: Int? = none,      // This is none without --zone.
-  left_behind: Int = 0,
-}
 
 // What has been made and not yet saved.
 pub data Outputs { uniform: List<u8> = [], rejects: List<u8> = [], history: Text = "" }
@@ -86,7 +72,7 @@ pub data LogChanged {}
 pub fn Rewriter.new(survey: Survey, target: Layout, options: Options = Options {}) -> Rewriter {
   claim identical(result.declared, survey.declared), identical(result.target, target)
   claim result.options == options
-  claim result.line_count == 0, result.reject_count == 0, result.eras == survey.search.eras()
+  claim result.line_count == 0, result.totals == Counts {}, result.eras == survey.search.eras()
 
   Rewriter {
     declared: survey.declared,
@@ -104,7 +90,8 @@ pub fn Rewriter.add(edit self, line: [u8], edit outputs: Outputs) {
   spec all_readings = evidence.read_all(old @declared, line)
   spec is_readable = all_readings.any(reading => reading is :fits(_))
   spec number = old @line_count + 1
-  claim @line_count == number, @reject_count == old @reject_count + if is_readable { 0 } else { 1 }
+  claim @line_count == number
+  claim @totals.rejected == old @totals.rejected + if is_readable { 0 } else { 1 }
   claim identical(@declared, old @declared), identical(@target, old @target), @eras == old @eras
   claim @options == old @options
 
@@ -141,7 +128,7 @@ pub fn Rewriter.add(edit self, line: [u8], edit outputs: Outputs) {
   @line_count += 1
   readings = evidence.read_all(@declared, line)
   if not readings.any(reading => reading is :fits(_)) {
-    @reject_count += 1
+    @totals.rejected += 1
     outputs.rejects.extend("{@line_count}\t{evidence.explain_reject(@declared, readings)}\t")
     outputs.rejects.extend(line)
     outputs.rejects.push('\n')
@@ -150,58 +137,24 @@ pub fn Rewriter.add(edit self, line: [u8], edit outputs: Outputs) {
 
   layout = timeline.layout_at(@eras, @line_count)
   :fits(values) = readings[layout] else fail LogChanged {}
-  counts = @translations[layout].write(values, edit outputs.uniform)
+  var counts = @translations[layout].write(values, edit outputs.uniform)
   outputs.uniform.push('\n')
-  @counts.add(counts)
+  counts.doubtful = doubts.count(@declared[layout], values)
+  @totals.add(counts)
 
   time = reader.time_of(@declared[layout], values)
   fits = evidence.weigh(@declared, readings)
-  doubtful_names = doubts.count(@declared[layout], values)
-  not_worked_out = counts.derived.missing
-  entry = Entry { line_number: @line_count, layout, time, fits, doubtful_names, not_worked_out }
-  @history.add(entry, edit outputs.history)
+  entry = Entry { line_number: @line_count, layout, time, fits, counts }
+  @history.add(entry, edit @totals, edit outputs.history)
   @finder.add(@line_count, fits, layout)
 }
 
 // Ends the history, after the last line.
-pub fn Rewriter.finish(edit self, edit outputs: Outputs) -> Totals {
-  @history.end_stretch(edit outputs.history)
+pub fn Rewriter.finish(edit self, edit outputs: Outputs) -> Counts {
+  @history.end_stretch(edit @totals, edit outputs.history)
   found = @finder.guesses()
-  totals = Totals {
-    translated: @line_count - @reject_count,
-    rejected: @reject_count,
-    changes: @history.change_count,
-    unforced: @history.unforced_count,
-    uncertain: @history.uncertain_count,
-    guesses: found.size,
-    doubtful: @history.doubtful_count,
-    derived: if @options.derives { @counts.derived } else { none },
-    moved: if @options.zone is none { none } else { @counts.moved },
-    left_behind: @counts.left_behind,
-  }
-
+  @totals.guesses = found.size
   @history.add_guesses(found, edit outputs.history)
-  outputs.history.add("{totals.summary()}\n")
-  totals
-}
-
-pub fn Totals.summary(self) -> Text {
-  "{@translated.with_noun("line", "lines")} translated, {@rejected.with_commas()} rejected, "
-    + @changes.with_noun("change of layout", "changes of layout")
-    + (if @unforced > 0 { ", {@unforced.with_commas()} unforced" } else { "" })
-    + unless_zero(@uncertain, "uncertain stretch", "uncertain stretches")
-    + unless_zero(@guesses, "guess", "guesses")
-    + unless_zero(@doubtful, "doubtful name", "doubtful names")
-    + (@derived.map(tally => tally_summary(tally)) else "")
-    + (@moved.map(count => ", {count.with_noun("time", "times")} moved") else "")
-    + (if @left_behind > 0 { ", {@left_behind.with_commas()} could not be moved" } else { "" })
-}
-
-fn unless_zero(count: Int, one: Str, many: Str) -> Text {
-  if count > 0 { ", {count.with_noun(one, many)}" } else { "" }
-}
-
-fn tally_summary(tally: Tally) -> Text {
-  ", {tally.worked_out.with_noun("value", "values")} worked out"
-    + if tally.missing > 0 { ", {tally.missing.with_commas()} could not be" } else { "" }
+  outputs.history.add("{@totals.summary(@options)}\n")
+  @totals
 }

@@ -17,7 +17,7 @@ fn after_survey(
   Rewriter(survey, target, options)
 }
 
-pub data Run { uniform: Text, rejects: Text, history: Text, totals: Totals, summary: Text }
+pub data Run { uniform: Text, rejects: Text, history: Text, totals: Counts, summary: Text }
 
 // Makes both passes over a log.
 pub fn rewrite(
@@ -34,7 +34,7 @@ pub fn rewrite(
     rejects: outputs.rejects.utf8_lossy(),
     history: outputs.history,
     totals,
-    summary: totals.summary(),
+    summary: totals.summary(options),
   }
 }
 
@@ -52,45 +52,6 @@ pub fn rewrite_small(lines: [Text]) -> Run { rewrite(declared, lines, declared[2
 pub fn rewritten(lines: [Text]) -> (Text, Text) {
   run = rewrite_small(lines)
   (run.uniform, run.rejects)
-}
-
-test "the summary counts unforced changes before guesses" {
-  expect Totals { translated: 9, changes: 2, unforced: 1, guesses: 3 }.summary()
-    == "9 lines translated, 0 rejected, 2 changes of layout, 1 unforced, 3 guesses"
-}
-
-test "the summary has the values that were worked out, and then any that couldn't be" {
-  (tally, ending) = each(
-    (Tally {}, "0 values worked out"),
-    (Tally { worked_out: 1 }, "1 value worked out"),
-    (Tally { worked_out: 1200, missing: 3400 }, "1,200 values worked out, 3,400 could not be"),
-  )
-  expect Totals { translated: 9, guesses: 1, derived: tally }.summary()
-    == "9 lines translated, 0 rejected, 0 changes of layout, 1 guess, {ending}"
-}
-
-test "the summary has the times that were moved, after the values that were worked out" {
-  (moved, ending) = each((0, "0 times"), (1, "1 time"), (5715, "5,715 times"))
-  expect Totals { translated: 9, guesses: 1, derived: Tally { missing: 2 }, moved }.summary()
-    == "9 lines translated, 0 rejected, 0 changes of layout, 1 guess, 0 values worked out, "
-      + "2 could not be, {ending} moved"
-}
-
-test "the summary has every count in its place" {
-  totals = Totals {
-    changes: 2,
-    unforced: 1,
-    uncertain: 2000,
-    guesses: 1,
-    doubtful: 3000,
-    derived: Tally { worked_out: 8 },
-    moved: 1,
-    left_behind: 4000,
-  }
-
-  expect totals.summary()
-    == "0 lines translated, 0 rejected, 2 changes of layout, 1 unforced, 2,000 uncertain stretches, "
-      + "1 guess, 3,000 doubtful names, 8 values worked out, 1 time moved, 4,000 could not be moved"
 }
 
 test "a reject has its number, what was wrong and the line itself" {

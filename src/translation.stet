@@ -2,7 +2,8 @@
 part proofs/translation
 
 import ./addresses { is_ipv6 }
-import ./derivation { Rule, Tally, Value }
+import ./counts { Counts }
+import ./derivation { Rule, Value }
 import ./escapes { escaped, is_one_line, unescaped }
 import ./instants { in_zone }
 import ./layouts { Layout, Slot }
@@ -13,15 +14,6 @@ import ./spaces
 import ./stamps { Format, Stamp, Zone }
 
 const missing: [u8] = "-"
-
-// What --derive and --zone did to the values that were written.
-pub data Counts { derived: Tally = Tally {}, moved: Int = 0, left_behind: Int = 0 }
-
-pub fn Counts.add(edit self, other: Counts) {
-  @derived.add(other.derived)
-  @moved += other.moved
-  @left_behind += other.left_behind
-}
 
 // `sources` says where each of the target's fields is in the old layout, if it's there at all, and
 // `rules` says how to work out those that aren't.
@@ -200,7 +192,8 @@ pub proof fn worked_out_value_is_kept(
   }
 }
 
-// Adds the line to `out`, without a line ending. `values` are what the old layout read.
+// Adds the line to `out`, without a line ending, and returns its counts. `values` are what the old
+// layout read.
 pub fn Translation.write(self, values: [[u8]], edit out: List<u8>) -> Counts {
   require values.size == @source.slots.size
   proved require have_shapes(@source, values)
@@ -217,7 +210,7 @@ pub fn Translation.write(self, values: [[u8]], edit out: List<u8>) -> Counts {
   )
 
   proof rewritten_line_is_well_logged(@source, values, @target, @options)
-  var counts = Counts {}
+  var counts = Counts { translated: 1 }
   out.extend(@target.lead)
   for index, slot in @target.slots {
     invariant out == old out + line_of(@target, new_values[..index], :neither)
@@ -274,11 +267,11 @@ fn write_worked_out(
   edit counts: Counts,
 ) {
   value = found else {
-    counts.derived.missing += 1
+    counts.not_worked_out += 1
     return write_missing(slot, edit out)
   }
 
-  counts.derived.worked_out += 1
+  counts.worked_out += 1
   match (value, slot.field.shape) {
     (:bytes(text), :word | :text | :query) => write_plain_text(text, slot, edit out)
     (:bytes(number), :number | :status) => out.extend(number)

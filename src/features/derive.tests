@@ -1,10 +1,10 @@
 // Working out missing fields, with --derive.
 import random
 import server/scenarios { CommandResult, read_file }
-import ../derivation { Tally }
+import ../counts { Counts }
 import ../main { exited, history_text, run_with, translate, with_tool }
 import ../options { Options }
-import ../passes { Run, Totals }
+import ../passes { Run }
 import ../samples { combined_format, request_format }
 import ./columns { Column, draw_columns, draw_log, line_with, rewrite_in_full }
 
@@ -259,7 +259,7 @@ const gifts: List<(Column, List<Column>, Text)> = [
 ]
 
 test "any layout gives just what --derive's rules do, and each value is counted once" (seed: u64) {
-  var rng = random.new(seed), wanted = List<Text>(), tally = Tally {}, listed = ""
+  var rng = random.new(seed), wanted = List<Text>(), counts = Counts { translated: 2 }, listed = ""
   columns = draw_columns(edit rng, most: Column.all.size)
   dashes = draw_columns(edit rng, most: 6)
   for column in Column.all {
@@ -269,7 +269,7 @@ test "any layout gives just what --derive's rules do, and each value is counted 
         is some((_, needs, value)) {
       listed.add(" {column.spelling}")
       is_missing = needs.any(need => dashes.has(need))
-      if is_missing { tally.missing += 2 } else { tally.worked_out += 2 }
+      if is_missing { counts.not_worked_out += 2 } else { counts.worked_out += 2 }
       wanted.push(if is_missing { column.dash() } else { "|{value}" })
     } else {
       wanted.push(column.dash())
@@ -279,7 +279,7 @@ test "any layout gives just what --derive's rules do, and each value is counted 
   line = line_with(columns, dashes)
   run = rewrite_in_full([columns], [line, line], Options { derives: true })
   expect run.uniform == "{wanted.join("")}\n".repeat(2)
-  expect run.totals.derived == tally
+  expect run.totals == counts
   expect run.history.contains("\n  worked out:{listed}\n") == not listed.is_empty()
 }
 
@@ -300,7 +300,7 @@ test "--derive changes no logged value, no reject and no choice of layout" (seed
   derived = rewrite_in_full(sources, lines, Options { derives: true })
   expect derived.rejects == plain.rejects
   expect layouts_in(derived.history) == layouts_in(plain.history)
-  expect Totals { ..derived.totals, derived: none } == plain.totals
+  expect Counts { ..derived.totals, worked_out: 0, not_worked_out: 0 } == plain.totals
 
   (before, after) = (values_in(plain), values_in(derived))
   expect after.size == before.size
@@ -311,5 +311,5 @@ test "--derive changes no logged value, no reject and no choice of layout" (seed
     changed += 1
   }
 
-  expect derived.totals.derived?.worked_out == changed
+  expect derived.totals.worked_out == changed
 }

@@ -1,8 +1,9 @@
 // Names, lists and paths whose spaces Apache didn't escape.
 import server/scenarios { read_file }
+import ../counts { Counts }
 import ../layouts
 import ../main { exited, history_text, translate, with_tool }
-import ../passes { Totals, rewrite }
+import ../passes { rewrite }
 import ../samples {
   balanced_format, common_format, log_of, logged_time, proxy_format, vhost_format,
 }
@@ -219,5 +220,5 @@ test "every value that a site logged reaches its own field, with no change of la
 
   run = rewrite(site_layouts, lines, layouts.compile("target", target))
   expect run.uniform == wanted
-  expect run.totals == Totals { translated: lines.size }
+  expect run.totals == Counts { translated: lines.size }
 }

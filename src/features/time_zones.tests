@@ -1,12 +1,13 @@
 // Moving every time to one zone, with --zone, and the history's note of a zone that's left out.
 import zone as zones
 import server/scenarios { read_file, run_command }
+import ../counts { Counts }
 import ../declarations
 import ../instants
 import ../layouts { Layout }
 import ../main { exited, history_text, results_in, run_with, with_tool }
 import ../options { Options }
-import ../passes { Run, Totals, rewrite }
+import ../passes { Run, rewrite }
 import ../samples { common_format, logged_time, timed_format }
 import ../stamps
 import ./columns { Column, draw_log, rewrite_in_full }
@@ -246,7 +247,7 @@ test "--zone moves and counts every time, and changes nothing else" (
 
   expect zoned.uniform == wanted
   expect zoned.rejects == plain.rejects
-  expect zoned.totals == Totals { ..plain.totals, moved }
+  expect zoned.totals == Counts { ..plain.totals, moved }
   expect zoned.history == plain.history.replace(plain.summary, zoned.summary)
 }
 
