@@ -1,11 +1,11 @@
 // Writes the history of a log's layouts, one stretch of lines at a time.
 import ./counts { Counts }
-import ./derivation
 import ./fields { Field }
 import ./guesses { Guess }
 import ./layouts { Layout }
 import ./scores { Fit }
 import ./stamps { Stamp }
+import ./translation { Translation }
 
 // The translated lines between two changes of layout. There may be rejects among them. `log` has
 // how each one fits each layout.
@@ -88,16 +88,14 @@ fn unforced_side(earlier: Stretch, later: Stretch) -> Side? {
 }
 
 pub type History {
-  declared: List<Layout>,
-  target: Layout,
-  derives: Bool,
+  translations: List<Translation>,  // One for each declared layout.
   previous: Stretch? = none,
   current: Stretch? = none,
 }
 
-pub fn History.new(declared: [Layout], target: Layout, derives: Bool = false) -> History {
-  History { declared, target, derives }
-}
+pub fn History.new(translations: [Translation]) -> History { History { translations } }
+
+fn History.layout(self, index: Int) -> read Layout { @translations[index].source }
 
 // Notes a translated line. If it begins a stretch, the one before is described in `out`.
 pub fn History.add(edit self, entry: Entry, edit totals: Counts, edit out: Text) {
@@ -109,7 +107,7 @@ pub fn History.add(edit self, entry: Entry, edit totals: Counts, edit out: Text)
   var stretch = @current.take() else Stretch {
     layout: entry.layout,
     first_line: entry.line_number,
-    all_fit: List.filled(@declared.size, true),
+    all_fit: List.filled(@translations.size, true),
   }
 
   stretch.add(entry)
@@ -119,10 +117,10 @@ pub fn History.add(edit self, entry: Entry, edit totals: Counts, edit out: Text)
 // Describes the stretch that's in progress, if there is one.
 pub fn History.end_stretch(edit self, edit totals: Counts, edit out: Text) {
   stretch = @current.take() else return
-  layout = @declared[stretch.layout]
+  layout = @layout(stretch.layout)
   out.add("{line_range(stretch.first_line, stretch.last_line)}: {layout.name}\n")
   if @previous is some(earlier) {
-    previous = @declared[earlier.layout]
+    previous = @layout(earlier.layout)
     out.add("  changed from: {previous.name}\n")
     if unforced_side(earlier, stretch) is some(side) {
       totals.unforced += 1
@@ -148,7 +146,7 @@ pub fn History.end_stretch(edit self, edit totals: Counts, edit out: Text) {
     out.add("  lines that also fit another layout: {stretch.ambiguous_count.with_commas()}\n")
   }
 
-  rivals = stretch.rivals().map(rival => @declared[rival].name)
+  rivals = stretch.rivals().map(rival => @layout(rival).name)
   if not rivals.is_empty() {
     totals.uncertain += 1
     out.add("  uncertain: every line also fits {rivals.join(" ")}\n")
@@ -158,27 +156,23 @@ pub fn History.end_stretch(edit self, edit totals: Counts, edit out: Text) {
     out.add("  doubtful names: {stretch.counts.doubtful.with_commas()}, first on line {line}\n")
   }
 
-  lacked = fields_of(@target, lacked_by: layout)
-  worked_out = lacked.filter(field => @works_out(layout, field))
+  translation = @translations[stretch.layout]
+  (worked_out, missing) = translation.lacked_fields()
   add_fields(edit out, "worked out", worked_out)
   if stretch.counts.not_worked_out > 0 {
     out.add("  could not be worked out: {stretch.counts.not_worked_out.with_commas()}\n")
   }
 
-  add_fields(edit out, "written as missing", lacked.filter(field => not @works_out(layout, field)))
-  add_fields(edit out, "left out of the output", fields_of(layout, lacked_by: @target))
+  add_fields(edit out, "written as missing", missing)
+  add_fields(edit out, "left out of the output", fields_of(layout, lacked_by: translation.target))
 
   // A time that's worked out is in UTC, so it always has a zone to lose.
-  if loses_zone(layout, @target) or worked_out.any(field => lacks_zone(field)) {
+  if loses_zone(layout, translation.target) or worked_out.any(field => lacks_zone(field)) {
     out.add("  zone left out of the output\n")
   }
 
   out.add("\n")
   @previous = stretch
-}
-
-fn History.works_out(self, layout: Layout, field: Field) -> Bool {
-  @derives and derivation.rule_for(layout, field) is not none
 }
 
 pub fn History.add_guesses(self, guesses: [Guess], edit out: Text) {
@@ -187,7 +181,7 @@ pub fn History.add_guesses(self, guesses: [Guess], edit out: Text) {
   out.add("guesses, where another history explains the log just as well\n")
   for guess in guesses {
     out.add("  {line_range(guess.first_line, guess.last_line)}: ")
-    out.add("it has line {guess.last_line} in {@declared[guess.rival].name}\n")
+    out.add("it has line {guess.last_line} in {@layout(guess.rival).name}\n")
   }
 
   out.add("\n")

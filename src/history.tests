@@ -1,22 +1,15 @@
 import ./layouts
 
+fn entry_of(line_number: Int, layout: Size, fits: [Fit]) -> Entry {
+  Entry { line_number, layout, time: none, fits, counts: Counts { translated: 1 } }
+}
+
 fn change_between(first: Str, second: Str) -> Text {
   declared = [layouts.compile("first", first), layouts.compile("second", second)]
-  var history = History(declared, declared[1]), totals = Counts {}, out = ""
-  entry = Entry {
-    line_number: 1,
-    layout: 0,
-    time: none,
-    fits: [:usual, :no],
-    counts: Counts { translated: 1 },
-  }
-
-  history.add(entry, edit totals, edit out)
-  history.add(
-    Entry { ..entry, line_number: 2, layout: 1, fits: [:no, :usual] },
-    edit totals,
-    edit out,
-  )
+  var history = History(declared.map(layout => Translation(layout, declared[1])))
+  var totals = Counts {}, out = ""
+  history.add(entry_of(1, layout: 0, fits: [:usual, :no]), edit totals, edit out)
+  history.add(entry_of(2, layout: 1, fits: [:no, :usual]), edit totals, edit out)
   out.clear()
   history.end_stretch(edit totals, edit out)
   out

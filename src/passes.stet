@@ -74,13 +74,14 @@ pub fn Rewriter.new(survey: Survey, target: Layout, options: Options = Options {
   claim result.options == options
   claim result.line_count == 0, result.totals == Counts {}, result.eras == survey.search.eras()
 
+  translations = survey.declared.map(layout => Translation(layout, target, options))
   Rewriter {
     declared: survey.declared,
     target: proof_only(target),
     options,
-    translations: survey.declared.map(layout => Translation(layout, target, options)),
+    translations,
     eras: survey.search.eras(),
-    history: History(survey.declared, target, options.derives),
+    history: History(translations),
     finder: Finder(survey.declared.size),
   }
 }

@@ -5,6 +5,7 @@ import ./addresses { is_ipv6 }
 import ./counts { Counts }
 import ./derivation { Rule, Value }
 import ./escapes { escaped, is_one_line, unescaped }
+import ./fields { Field }
 import ./instants { in_zone }
 import ./layouts { Layout, Slot }
 import ./lines { are_well_logged, has_shape, have_shapes, is_well_escaped, line_of, logged }
@@ -52,6 +53,21 @@ pub fn Translation.new(
       none
     }),
   }
+}
+
+// Returns the target's fields that the old layout lacks: those that are worked out, and then those
+// that are written as missing.
+pub fn Translation.lacked_fields(self) -> (List<Field>, List<Field>) {
+  var with_rule = List<Field>(), without_rule = List<Field>()
+  for index, slot in @target.slots {
+    if @rules[index] is not none {
+      with_rule.push(slot.field)
+    } else if @sources[index] is none {
+      without_rule.push(slot.field)
+    }
+  }
+
+  (with_rule, without_rule)
 }
 
 // Where the old layout has this slot's field. The code finds that by `Layout.find`, which the
