@@ -114,29 +114,47 @@ pub fn History.add(edit self, entry: Entry, edit totals: Counts, edit out: Text)
   @current = stretch
 }
 
-// Describes the stretch that's in progress, if there is one.
+// Describes the stretch that's in progress, if there is one, and counts its warnings.
 pub fn History.end_stretch(edit self, edit totals: Counts, edit out: Text) {
   stretch = @current.take() else return
-  layout = @layout(stretch.layout)
-  out.add("{line_range(stretch.first_line, stretch.last_line)}: {layout.name}\n")
-  if @previous is some(earlier) {
-    previous = @layout(earlier.layout)
-    out.add("  changed from: {previous.name}\n")
-    if unforced_side(earlier, stretch) is some(side) {
-      totals.unforced += 1
-      match side {
-        :earlier => add_unforced(edit out, earlier, would_fit: layout)
-        :later => add_unforced(edit out, stretch, would_fit: previous)
-      }
-    }
+  unforced = if @previous is some(earlier) { unforced_side(earlier, stretch) } else { none }
+  rivals = stretch.rivals()
+  if unforced is not none { totals.unforced += 1 }
+  if not rivals.is_empty() { totals.uncertain += 1 }
 
-    add_fields(edit out, "fields added", fields_of(layout, lacked_by: previous))
-    add_fields(edit out, "fields removed", fields_of(previous, lacked_by: layout))
-    if not layout.slots.filter_map(slot => previous.find(slot.field)).is_sorted() {
-      out.add("  fields reordered\n")
-    }
+  out.add("{line_range(stretch.first_line, stretch.last_line)}: {@layout(stretch.layout).name}\n")
+  if @previous is some(earlier) { @describe_change(earlier, stretch, unforced, edit out) }
+  describe_lines(stretch, edit out)
+  @describe_doubts(stretch, rivals, edit out)
+  describe_output(@translations[stretch.layout], stretch.counts, edit out)
+  out.add("\n")
+  @previous = stretch
+}
+
+fn History.describe_change(
+  self,
+  earlier: Stretch,
+  later: Stretch,
+  unforced: Side?,
+  edit out: Text,
+) {
+  before = @layout(earlier.layout)
+  after = @layout(later.layout)
+  out.add("  changed from: {before.name}\n")
+  match unforced {
+    some(:earlier) => add_unforced(edit out, earlier, would_fit: after)
+    some(:later) => add_unforced(edit out, later, would_fit: before)
+    none => {}
   }
 
+  add_fields(edit out, "fields added", fields_of(after, lacked_by: before))
+  add_fields(edit out, "fields removed", fields_of(before, lacked_by: after))
+  if not after.slots.filter_map(slot => before.find(slot.field)).is_sorted() {
+    out.add("  fields reordered\n")
+  }
+}
+
+fn describe_lines(stretch: Stretch, edit out: Text) {
   if stretch.times is some((first, last)) {
     out.add("  time: {stamps.readable(first)} to {stamps.readable(last)}\n")
   }
@@ -145,34 +163,37 @@ pub fn History.end_stretch(edit self, edit totals: Counts, edit out: Text) {
   if stretch.ambiguous_count > 0 {
     out.add("  lines that also fit another layout: {stretch.ambiguous_count.with_commas()}\n")
   }
+}
 
-  rivals = stretch.rivals().map(rival => @layout(rival).name)
+// Warns that the lines may have been read in the wrong layout, or with their fields shifted.
+fn History.describe_doubts(self, stretch: Stretch, rivals: [Int], edit out: Text) {
   if not rivals.is_empty() {
-    totals.uncertain += 1
-    out.add("  uncertain: every line also fits {rivals.join(" ")}\n")
+    names = rivals.map(rival => @layout(rival).name)
+    out.add("  uncertain: every line also fits {names.join(" ")}\n")
   }
 
   if stretch.first_doubtful_line is some(line) {
     out.add("  doubtful names: {stretch.counts.doubtful.with_commas()}, first on line {line}\n")
   }
+}
 
-  translation = @translations[stretch.layout]
+// Lists what a stretch's lines gained and lost as they were rewritten.
+fn describe_output(translation: Translation, counts: Counts, edit out: Text) {
+  source = translation.source
+  target = translation.target
   (worked_out, missing) = translation.lacked_fields()
   add_fields(edit out, "worked out", worked_out)
-  if stretch.counts.not_worked_out > 0 {
-    out.add("  could not be worked out: {stretch.counts.not_worked_out.with_commas()}\n")
+  if counts.not_worked_out > 0 {
+    out.add("  could not be worked out: {counts.not_worked_out.with_commas()}\n")
   }
 
   add_fields(edit out, "written as missing", missing)
-  add_fields(edit out, "left out of the output", fields_of(layout, lacked_by: translation.target))
+  add_fields(edit out, "left out of the output", fields_of(source, lacked_by: target))
 
   // A time that's worked out is in UTC, so it always has a zone to lose.
-  if loses_zone(layout, translation.target) or worked_out.any(field => lacks_zone(field)) {
+  if loses_zone(source, target) or worked_out.any(field => lacks_zone(field)) {
     out.add("  zone left out of the output\n")
   }
-
-  out.add("\n")
-  @previous = stretch
 }
 
 pub fn History.add_guesses(self, guesses: [Guess], edit out: Text) {
