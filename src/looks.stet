@@ -1,5 +1,6 @@
 // What some fields' values usually look like. A client can send anything, so a look never decides
 // whether a line fits. It only helps to choose among the layouts that do.
+import ./addresses { address_bytes }
 import ./spaces
 
 pub type Look =
@@ -32,7 +33,6 @@ pub table look_of(key: Str) -> Look {
 
 const digits = ascii_set("0123456789")
 const dotted_digits = ascii_set("0123456789.")
-const ipv6_bytes = ascii_set("0123456789abcdefABCDEF:.")
 const brackets = ascii_set("[]")
 const capitals = ascii_set_where(c => c is 'A'..='Z')
 const method_bytes = ascii_set_where(c => c is 'A'..='Z' | '-' | '_')
@@ -45,10 +45,10 @@ pub fn Look.vote(self, value: [u8]) -> Int {
 
   match self {
     :anything => 0
-    :address => judge(is_address(value.cut(',').0))
-    :forwarded => judge(is_address(value.cut(',').0), is_possible: is_hop(value.cut(',').0))
+    :address => judge(resembles_address(value.cut(',').0))
+    :forwarded => judge(resembles_address(value.cut(',').0), is_possible: is_hop(value.cut(',').0))
     // A client may be logged by its name, and a server may be asked for by its address.
-    :client => if is_address(value) { 1 } else if is_all(value, digits) { -1 } else { 0 }
+    :client => if resembles_address(value) { 1 } else if is_all(value, digits) { -1 } else { 0 }
     :server => if is_all(value, digits) { -1 } else { 0 }
     :url => judge(
       value.starts_with("http://") or value.starts_with("https://"),
@@ -86,7 +86,7 @@ fn vote_on_path(value: [u8]) -> Int {
 
 // For a list with raw spaces. A proxy may give any entry as "unknown", so one address is enough.
 pub fn vote_on_list(list: [u8]) -> Int {
-  if list.split(',').any(entry => is_address(entry.trim())) { 1 } else { 0 }
+  if list.split(',').any(entry => resembles_address(entry.trim())) { 1 } else { 0 }
 }
 
 fn judge(is_typical: Bool, is_possible: Bool = false) -> Int {
@@ -95,16 +95,18 @@ fn judge(is_typical: Bool, is_possible: Bool = false) -> Int {
 
 fn is_all(value: [u8], set: AsciiSet) -> Bool { value.skip(0, set) == value.size }
 
-fn is_address(value: [u8]) -> Bool {
+// This is looser than `addresses.is_valid`, since it only asks which field a value belongs in. One
+// with an interface, as in fe80::1%eth0, or a slip, as in 192.0.02.1, still belongs with addresses.
+fn resembles_address(value: [u8]) -> Bool {
   if is_all(value, dotted_digits) { return value.count(byte => byte == '.') == 3 }
   (address, _interface) = value.cut('%')
-  is_all(address, ipv6_bytes) and address.count(byte => byte == ':') >= 2
+  is_all(address, address_bytes) and address.count(byte => byte == ':') >= 2
 }
 
 // A proxy may add its client's port, or say that it doesn't know the address.
 fn is_hop(entry: [u8]) -> Bool {
   host = strip_port(entry) else entry
-  host == "unknown" or is_address(host.trim_chars(brackets))
+  host == "unknown" or resembles_address(host.trim_chars(brackets))
 }
 
 fn strip_port(value: [u8]) -> [u8]? {

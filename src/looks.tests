@@ -36,6 +36,11 @@ test "no address speaks against its own field" {
   expect vote_of(field, any_address()) >= 0
 }
 
+test "a value needn't be a valid address to speak for an address's field" {
+  value = each("fe80::1%eth0", "192.0.02.1", "192.0.2.256", "1:2:3")
+  expect vote_of("%a", value) == 1 and not addresses.is_valid(value)
+}
+
 test "nothing that a proxy forwards speaks against its own field" {
   list = any_hop() + each("", ",10.0.0.1", ", unknown")
   expect vote_of(each(`%{X-Forwarded-For}i`, `%{X-Real-IP}i`), list) >= 0
