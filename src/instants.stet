@@ -97,8 +97,8 @@ pub fn in_zone(stamp: Stamp, zone: Zone?) -> Stamp {
 }
 
 fn minutes_ahead(zone: Zone) -> Int {
-  minutes = two_digits(zone[1], zone[2]) * 60 + two_digits(zone[3], zone[4])
+  minutes = two_digit_value(zone[1], zone[2]) * 60 + two_digit_value(zone[3], zone[4])
   if zone[0] == '-' { -minutes } else { minutes }
 }
 
-fn two_digits(tens: u8, ones: u8) -> Int { Int(tens - '0') * 10 + Int(ones - '0') }
+fn two_digit_value(tens: u8, ones: u8) -> Int { Int(tens - '0') * 10 + Int(ones - '0') }

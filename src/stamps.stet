@@ -105,19 +105,21 @@ table width(part: Part) -> Size {
   :zone                                         => 5
 }
 
-spec fn two_digits(number: Int) -> [u8] { [u8('0' + number / 10 % 10), u8('0' + number % 10)] }
+spec fn spelled_two_digits(number: Int) -> [u8] {
+  [u8('0' + number / 10 % 10), u8('0' + number % 10)]
+}
 
 spec fn spelled_part(part: Part, stamp: Stamp) -> [u8] {
   claim result.size == width(part)
 
   match part {
-    :year => two_digits(stamp.date.year / 100) + two_digits(stamp.date.year % 100)
-    :month => two_digits(stamp.date.month)
+    :year => spelled_two_digits(stamp.date.year / 100) + spelled_two_digits(stamp.date.year % 100)
+    :month => spelled_two_digits(stamp.date.month)
     :month_name => month_names[stamp.date.month * 3 - 3..stamp.date.month * 3]
-    :day => two_digits(stamp.date.day)
-    :hour => two_digits(stamp.hour)
-    :minute => two_digits(stamp.minute)
-    :second => two_digits(stamp.second)
+    :day => spelled_two_digits(stamp.date.day)
+    :hour => spelled_two_digits(stamp.hour)
+    :minute => spelled_two_digits(stamp.minute)
+    :second => spelled_two_digits(stamp.second)
     :zone => stamp.zone[..]
     :literal(byte) => [byte]
   }
@@ -238,7 +240,7 @@ fn Dial.with_part(self, part: Part, piece: [u8]) -> Dial? {
 fn read_two_digits(text: [u8]) -> Int? {
   require text.size == 2
   claim if result is some(number) { 0 <= number <= 99 }
-  claim every number in 0..=99 { (result == number) == (text == two_digits(number)) }
+  claim every number in 0..=99 { (result == number) == (text == spelled_two_digits(number)) }
 
   Int(try text[0].to_digit(10)) * 10 + (try text[1].to_digit(10))
 }
