@@ -11,7 +11,13 @@ pub type Shape =
   | time(stamps.Format)
 
 // Placeholders with the same `key` are the same field, however they're spelled.
-pub type Field { pub readonly key: Text, pub readonly spelling: Text, pub readonly shape: Shape }
+pub type Field {
+  pub readonly key: Text,
+  pub readonly spelling: Text,
+  pub readonly shape: Shape,
+  // It has square brackets around it even when it's missing, so they aren't a part of its value.
+  pub readonly has_literal_brackets: Bool = false,
+}
   // So a field has the same kind of value in every layout.
   claim @shape.kind() == kind_of_key(@key)
 
@@ -113,9 +119,15 @@ fn time_field(spelling: Str, argument: Str, has_condition: Bool) -> Field {
   key = if argument.starts_with("end:") { "t end" } else { "t" }
   format = argument.strip_prefix("end:") else argument.trim_prefix("begin:")
   match format {
-    // If the condition isn't met, Apache logs a dash in place of the time and its brackets.
+    // If the condition isn't met, Apache logs a dash in place of the time and its brackets. So here
+    // they're a part of the format, and not literal text.
     "" if has_condition => Field { key, spelling, shape: :time(stamps.bracketed_format) }
-    "" => Field { key, spelling, shape: :time(stamps.common_log_format) }
+    "" => Field {
+      key,
+      spelling,
+      shape: :time(stamps.common_log_format),
+      has_literal_brackets: true,
+    }
     "sec" | "msec" | "usec" | "msec_frac" | "usec_frac" => Field {
       key: "{key} {format}",
       spelling,
@@ -129,11 +141,6 @@ fn time_field(spelling: Str, argument: Str, has_condition: Bool) -> Field {
       Field { key, spelling, shape: :time(parsed) }
     }
   }
-}
-
-// A time with no format of its own and no condition is in square brackets, even when it's missing.
-pub fn Field.is_bracketed(self) -> Bool {
-  @shape == :time(stamps.common_log_format) and not @spelling[1..].has('%')
 }
 
 // What names the placeholder, whatever its modifiers and its argument.

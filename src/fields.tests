@@ -66,9 +66,10 @@ test "a backslash and a t between braces aren't a tab" {
   expect parse(each(`%{a\tb}n`, `%{a\\tb}n`)).key == `n a\tb`
 }
 
-test "only a plain time has brackets" {
-  expect parse("%t").is_bracketed()
-  expect not parse(each(`%{%F %T}t`, `%{sec}t`, "%h")).is_bracketed()
+test "only a plain time has literal brackets" {
+  expect parse("%t").has_literal_brackets
+  expect not parse(each(`%{%F %T}t`, `%{sec}t`, "%h")).has_literal_brackets
+  expect not parse(each("%!200t", `%{%d/%b/%Y:%T %z}t`)).has_literal_brackets
 }
 
 test "a bad placeholder is named" {

@@ -205,10 +205,10 @@ fn Pieces.add_literal(edit self, text: Str) {
 }
 
 fn Pieces.add_field(edit self, take field: Field) {
-  is_bracketed = field.is_bracketed()
-  if is_bracketed { @add_literal("[") }
+  has_brackets = field.has_literal_brackets
+  if has_brackets { @add_literal("[") }
   @fields.push(field)
-  @literals.push(if is_bracketed { "]" } else { "" })
+  @literals.push(if has_brackets { "]" } else { "" })
 }
 
 fn Pieces.is_attached(self, index: Int) -> Bool {
