@@ -7,15 +7,15 @@ import ./layouts { Layout, Slot }
 pub fn count(layout: Layout, values: [[u8]]) -> Int {
   var found = 0
   for index, slot in layout.slots {
-    if is_user(slot) and has_raw_space(slot, values[index]) and may_shift(layout.slots[..index]) {
+    if slot.field.is_user()
+        and has_raw_space(slot, values[index])
+        and may_shift(layout.slots[..index]) {
       found += 1
     }
   }
 
   found
 }
-
-fn is_user(slot: Slot) -> Bool { slot.field.key is "u" | "<u" }
 
 // A space isn't raw if it's in quotes and wouldn't end its field.
 fn has_raw_space(slot: Slot, value: [u8]) -> Bool {
@@ -26,9 +26,12 @@ fn has_raw_space(slot: Slot, value: [u8]) -> Bool {
 // `earlier` has the fields before a name. A shift would bring the dash of a %l into the name, and a
 // name of several words can't have one.
 fn may_shift(earlier: [Slot]) -> Bool {
-  earlier.last()?.field.code() != "l" and earlier.any(slot => is_open_text(slot))
+  earlier.last()?.field.family() != :ident and earlier.any(slot => is_open_text(slot))
 }
 
 fn is_open_text(slot: Slot) -> Bool {
-  slot.field.shape is :text and not is_user(slot) and slot.stops.at_blank and not slot.is_quoted
+  slot.field.shape is :text
+    and not slot.field.is_user()
+    and slot.stops.at_blank
+    and not slot.is_quoted
 }

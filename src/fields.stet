@@ -10,7 +10,16 @@ pub type Shape =
   | status  // three digits
   | time(stamps.Format)
 
-// Placeholders with the same `key` are the same field, however they're spelled.
+// Placeholders with the same `key` are the same field, however they're spelled. A key has, in
+// order:
+// - a < or a >, if the placeholder has the one that changes what's logged
+// - the placeholder's code, such as h or ^ti, or else that of the same field's usual spelling
+// - a space and its argument, unless that's the default. A header's name is in lower case. A time
+//   has `end` if it's an end time and its unit if it's a number, and never its format.
+//
+// So %<{X-Forwarded-For}i is "<i x-forwarded-for", and %{end:sec}t is "t end sec". Other modules
+// only compare one key with another. To know which field they have, they ask for its role or its
+// family.
 pub type Field {
   pub readonly key: Text,
   pub readonly spelling: Text,
@@ -20,6 +29,76 @@ pub type Field {
 }
   // So a field has the same kind of value in every layout.
   claim @shape.kind() == kind_of_key(@key)
+
+// The fields that some rule names. Each is exactly one field, so %>U isn't the `path` that %U is.
+pub table Role           | key: Str {
+  client                 | "h"
+  peer                   | "h c"
+  client_address         | "a"
+  peer_address           | "a c"
+  local_address          | "A"
+  server_name            | "v"
+  requested_name         | "V"
+  last_user              | "u"
+  original_user          | "<u"
+  request                | "r"
+  method                 | "m"
+  path                   | "U"
+  last_path              | ">U"
+  query                  | "q"
+  protocol               | "H"
+  micros_taken           | "D"
+  millis_taken           | "T ms"
+  seconds_taken          | "T"
+  begin_time             | "t"
+  begin_sec              | "t sec"
+  begin_msec             | "t msec"
+  begin_usec             | "t usec"
+  end_time               | "t end"
+  end_sec                | "t end sec"
+  end_msec               | "t end msec"
+  end_usec               | "t end usec"
+  forwarded_for          | "i x-forwarded-for"
+  original_forwarded_for | "<i x-forwarded-for"
+  real_ip                | "i x-real-ip"
+  host_header            | "i host"
+  referer                | "i referer"
+  origin                 | "i origin"
+  user_agent             | "i user-agent"
+  location               | "o location"
+}
+
+pub fn Field.role(self) -> Role? {
+  claim if result is some(role) { role.key == @key }
+
+  for role in Role.all {
+    if @has_role(role) { return role }
+  }
+
+  none
+}
+
+pub fn Field.has_role(self, role: Role) -> Bool { @key == role.key }
+
+pub fn Field.is_user(self) -> Bool { @has_role(:last_user) or @has_role(:original_user) }
+
+pub fn Field.is_forwarded_list(self) -> Bool {
+  @has_role(:forwarded_for) or @has_role(:original_forwarded_for)
+}
+
+// The fields that some rule names in any form, whatever their modifiers and their argument.
+pub type Family = address | port | ident | path | protocol
+
+pub fn Field.family(self) -> Family? {
+  match @key.trim_start_chars(ascii_set("<>")).cut(' ').0 {
+    "h" | "a" | "A" => :address
+    "p" => :port
+    "l" => :ident
+    "U" => :path
+    "H" => :protocol
+    else => none
+  }
+}
 
 pub type Kind = text | query | number | status | time
 
@@ -142,6 +221,3 @@ fn time_field(spelling: Str, argument: Str, has_condition: Bool) -> Field {
     }
   }
 }
-
-// What names the placeholder, whatever its modifiers and its argument.
-pub fn Field.code(self) -> Str { @key.trim_start_chars(ascii_set("<>")).cut(' ').0 }

@@ -72,6 +72,33 @@ test "only a plain time has literal brackets" {
   expect not parse(each("%!200t", `%{%d/%b/%Y:%T %z}t`)).has_literal_brackets
 }
 
+// A placeholder for each role, in the order of the table.
+const spellings_of_roles = `
+  %h %{c}h %a %{c}a %A %v %V %>u %<u %<r %m %<U %>U %q %H %{us}T %{ms}T %{s}T
+  %{%F,%T}t %{sec}t %{begin:msec}t %{usec}t %{end:}t %{end:sec}t %{end:msec}t %{end:usec}t
+  %{X-Forwarded-For}i %<{X-Forwarded-For}i %{X-Real-IP}i %{Host}i %{Referer}i %{Origin}i
+  %{User-Agent}i %{Location}o
+  `
+
+test "each role is that of some placeholder, and another form of it has none" {
+  expect spellings_of_roles.words().filter_map(spelling => parse(spelling).role()) == Role.all
+  expect parse(each("%<h", "%<q", `%{a}u`, `%{Referer}o`, `%{msec_frac}t`)).role() is none
+}
+
+test "a family has its placeholders in any form" {
+  (code, family) = each(
+    ("h", Family.address),
+    ("a", Family.address),
+    ("A", Family.address),
+    ("p", Family.port),
+    ("l", Family.ident),
+    ("U", Family.path),
+    ("H", Family.protocol),
+  )
+  expect parse(each("%", "%<", "%>", "%!200", `%{c}`) + code).family() == family
+  expect parse("%\{{code}}i").family() is none
+}
+
 test "a bad placeholder is named" {
   expect parse("%Z %h") fails BadPlaceholder { message: "%Z isn't a known placeholder" }
   expect parse(`%{Host`) fails BadPlaceholder { message: `%{Host has no closing brace` }

@@ -28,9 +28,9 @@ pub type Quoting = neither | both | last_user | original_user
 pub fn Slot.quotes_empty_value(self, quoting: Quoting) -> Bool {
   not @can_be_empty or match quoting {
     :neither => false
-    :both => @field.key is "u" | "<u"
-    :last_user => @field.key == "u"
-    :original_user => @field.key == "<u"
+    :both => @field.is_user()
+    :last_user => @field.has_role(:last_user)
+    :original_user => @field.has_role(:original_user)
   }
 }
 
@@ -231,7 +231,7 @@ fn Pieces.slot(self, index: Int, is_quoted: Bool) -> Slot {
   ends_line = index == @fields.size - 1 and @literals[index + 1].is_empty()
   Slot {
     field,
-    look: looks.look_of(field.key),
+    look: looks.look_of(field),
     stops: Stops {
       separator,
       at_blank,
@@ -248,22 +248,21 @@ fn Pieces.slot(self, index: Int, is_quoted: Bool) -> Slot {
 }
 
 fn Pieces.spacing(self, index: Int, at_blank: Bool) -> Spacing {
-  if @fields[index].shape is not :text { return :unspaced }
-  match @fields[index].key {
-    "u" | "<u" if @is_before_bracket(index) => :name
-    "i x-forwarded-for" | "<i x-forwarded-for" if at_blank => :list
-    else => if @is_path_before_protocol(index) { :path } else { :unspaced }
-  }
+  field = @fields[index]
+  if field.shape is not :text { return :unspaced }
+  if field.is_user() and @is_before_bracket(index) { return :name }
+  if field.is_forwarded_list() and at_blank { return :list }
+  if @is_path_before_protocol(index) { :path } else { :unspaced }
 }
 
 // True for the %U in %U %H" and in %U%q %H".
 fn Pieces.is_path_before_protocol(self, index: Int) -> Bool {
   next = if @is_attached(index + 1) { index + 2 } else { index + 1 }
   protocol = @fields.get(next) else return false
-  @fields[index].code() == "U"
+  @fields[index].family() == :path
     and @literals[next] == " "
     and protocol.shape is :word
-    and protocol.code() == "H"
+    and protocol.family() == :protocol
     and @literals[next + 1].starts_with("\"")
 }
 
@@ -284,7 +283,7 @@ fn Pieces.is_before_port(self, index: Int) -> Bool {
     return false
   }
 
-  if address.code() is not "h" | "a" | "A" or port.code() != "p" { return false }
+  if address.family() != :address or port.family() != :port { return false }
   next = @literals[index + 2].get(0) else return true
   not (next is ':' | '.' or next.is_letter() or next.is_digit())
 }

@@ -1,6 +1,7 @@
 // What some fields' values usually look like. A client can send anything, so a look never decides
 // whether a line fits. It only helps to choose among the layouts that do.
 import ./addresses { address_bytes }
+import ./fields { Field }
 import ./spaces
 
 pub type Look =
@@ -16,19 +17,21 @@ pub type Look =
   | path
   | agent
 
-// `key` is a field's.
-pub table look_of(key: Str) -> Look {
-  "a" or "a c" or "A"                       => :address
-  "i x-forwarded-for" or "i x-real-ip"      => :forwarded
-  "h" or "h c"                              => :client
-  "v" or "V" or "i host"                    => :server
-  "i referer" or "i origin" or "o location" => :url
-  "r"                                       => :request
-  "m"                                       => :method
-  "H"                                       => :protocol
-  "U" or ">U"                               => :path
-  "i user-agent"                            => :agent
-  else                                      => :anything
+pub fn look_of(field: Field) -> Look {
+  role = field.role() else return :anything
+  match role {
+    :client_address | :peer_address | :local_address => :address
+    :forwarded_for | :real_ip => :forwarded
+    :client | :peer => :client
+    :server_name | :requested_name | :host_header => :server
+    :referer | :origin | :location => :url
+    :request => :request
+    :method => :method
+    :protocol => :protocol
+    :path | :last_path => :path
+    :user_agent => :agent
+    else => :anything
+  }
 }
 
 const digits = ascii_set("0123456789")

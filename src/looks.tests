@@ -27,9 +27,7 @@ fn any_target() -> Text {
   each("/", "/a/b.c", "*", "http://a.example/", "a.example:443")
 }
 
-fn vote_of(placeholder: Str, value: Str) -> Int {
-  look_of(fields.parse(placeholder).key).vote(value)
-}
+fn vote_of(placeholder: Str, value: Str) -> Int { look_of(fields.parse(placeholder)).vote(value) }
 
 test "no address speaks against its own field" {
   field = each("%a", "%A", "%h", `%{X-Forwarded-For}i`, `%{X-Real-IP}i`)
