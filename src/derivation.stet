@@ -2,7 +2,7 @@
 import addr
 import ./addresses
 import ./escapes { is_one_line, unescaped }
-import ./fields { Field, Kind }
+import ./fields { Field, Kind, Role }
 import ./instants
 import ./layouts { Layout }
 import ./lines { has_shape, have_shapes }
@@ -26,10 +26,10 @@ pub type Value = bytes(List<u8>) | time(Stamp)
 // A logged number, and what to divide it by.
 pub data Count { at: Size, ratio: Ratio }
 
-// The keys of the times at which a request began and ended. Neither gives the other.
-table Event | time: Str | sec: Str    | msec: Str    | usec: Str {
-  begin     | "t"       | "t sec"     | "t msec"     | "t usec"
-  end       | "t end"   | "t end sec" | "t end msec" | "t end usec"
+// The times at which a request began and ended. Neither gives the other.
+table Event | time: Role  | sec: Role  | msec: Role  | usec: Role {
+  begin     | :begin_time | :begin_sec | :begin_msec | :begin_usec
+  end       | :end_time   | :end_sec   | :end_msec   | :end_usec
 }
 
 // True if the rule's sources in this layout, and the field that it gives, are of the right kinds.
@@ -138,38 +138,39 @@ pub fn rule_for(layout: Layout, field: Field) -> Rule? {
     rule.suits(layout, field) and every slot in layout.slots { slot.field.key != field.key }
   }
 
-  if layout.find(field) is not none { return none }
+  if layout.find(field.key) is not none { return none }
 
-  match field.key {
-    "m" => :split(try place(layout, "r"), :method)
-    "U" => :split(try place(layout, "r"), :path)
-    "q" => :split(try place(layout, "r"), :query)
-    "H" => :split(try place(layout, "r"), :protocol)
-    "r" => :join(
-      try place(layout, "m"),
-      try place(layout, "U"),
-      try place(layout, "q"),
-      try place(layout, "H"),
+  role = try field.role()
+  match role {
+    :method => :split(try layout.find_role(:request), :method)
+    :path => :split(try layout.find_role(:request), :path)
+    :query => :split(try layout.find_role(:request), :query)
+    :protocol => :split(try layout.find_role(:request), :protocol)
+    :request => :join(
+      try layout.find_role(:method),
+      try layout.find_role(:path),
+      try layout.find_role(:query),
+      try layout.find_role(:protocol),
     )
-    "h" => :client(try place(layout, "a"))
-    "a" => :address(try place(layout, "h"))
-    "T ms" => :coarser(try count(layout, "D", :thousand))
-    "T" => :coarser(try finest(layout, micros: "D", millis: "T ms"))
-    else => time_rule(layout, field, :begin) else time_rule(layout, field, :end)
+    :client => :client(try layout.find_role(:client_address))
+    :client_address => :address(try layout.find_role(:client))
+    :millis_taken => :coarser(try count(layout, :micros_taken, :thousand))
+    :seconds_taken => :coarser(try finest(layout, micros: :micros_taken, millis: :millis_taken))
+    else => time_rule(layout, role, :begin) else time_rule(layout, role, :end)
   }
 }
 
-fn time_rule(layout: Layout, field: Field, event: Event) -> Rule? {
-  if field.key == event.msec { return :coarser(try count(layout, event.usec, :thousand)) }
+fn time_rule(layout: Layout, role: Role, event: Event) -> Rule? {
+  if role == event.msec { return :coarser(try count(layout, event.usec, :thousand)) }
 
   finer = finest(layout, micros: event.usec, millis: event.msec)
-  if field.key == event.time {
+  if role == event.time {
     return :clock(try (finer else count(layout, event.sec, :one)))
   }
 
-  if field.key != event.sec { return none }
+  if role != event.sec { return none }
   if finer is some(source) { return :coarser(source) }
-  at = try place(layout, event.time)
+  at = try layout.find_role(event.time)
   if layout.slots[at].field.shape is :time(format) and format.has_zone() {
     :seconds(at, format)
   } else {
@@ -178,16 +179,12 @@ fn time_rule(layout: Layout, field: Field, event: Event) -> Rule? {
 }
 
 // Finds the finer source for a number of seconds.
-fn finest(layout: Layout, micros: Str, millis: Str) -> Count? {
+fn finest(layout: Layout, micros: Role, millis: Role) -> Count? {
   count(layout, micros, :million) else count(layout, millis, :thousand)
 }
 
-fn count(layout: Layout, key: Str, ratio: Ratio) -> Count? {
-  Count { at: try place(layout, key), ratio }
-}
-
-fn place(layout: Layout, key: Str) -> Size? {
-  layout.slots.find_where(slot => slot.field.key == key)
+fn count(layout: Layout, role: Role, ratio: Ratio) -> Count? {
+  Count { at: try layout.find_role(role), ratio }
 }
 
 // True if each number that the rule divides is one, or is missing.

@@ -149,7 +149,7 @@ fn History.describe_change(
 
   add_fields(edit out, "fields added", fields_of(after, lacked_by: before))
   add_fields(edit out, "fields removed", fields_of(before, lacked_by: after))
-  if not after.slots.filter_map(slot => before.find(slot.field)).is_sorted() {
+  if not after.slots.filter_map(slot => before.find(slot.field.key)).is_sorted() {
     out.add("  fields reordered\n")
   }
 }
@@ -218,7 +218,7 @@ fn add_unforced(edit out: Text, stretch: Stretch, would_fit: Layout) {
 }
 
 fn fields_of(layout: Layout, lacked_by: Layout) -> List<Field> {
-  layout.slots.filter(slot => lacked_by.find(slot.field) is none).map(slot => slot.field)
+  layout.slots.filter(slot => lacked_by.find(slot.field.key) is none).map(slot => slot.field)
 }
 
 fn add_fields(edit out: Text, label: Str, listed: [Field]) {
@@ -231,7 +231,7 @@ fn loses_zone(source: Layout, target: Layout) -> Bool {
   source.slots.any(
     slot => slot.field.shape is :time(format)
       and format.has_zone()
-      and target.find(slot.field) is some(at)
+      and target.find(slot.field.key) is some(at)
       and lacks_zone(target.slots[at].field)
   )
 }

@@ -3,7 +3,7 @@ part proofs/layouts
 
 import ./addresses { address_bytes }
 import ./escapes { Separator, Stops, is_one_line }
-import ./fields { Field }
+import ./fields { Field, Role }
 import ./looks { Look }
 import ./spaces { Spacing }
 
@@ -154,10 +154,10 @@ pub fn compile(name: Str, source: Str) -> Layout {
   Layout { name, lead: pieces.literals[0], slots }
 }
 
-// Returns the position of the slot that holds this field.
-pub fn Layout.find(self, field: Field) -> Int? {
-  @slots.find_where(slot => slot.field.key == field.key)
-}
+// Returns the position of the slot that holds the field with this key.
+pub fn Layout.find(self, key: Str) -> Size? { @slots.find_where(slot => slot.field.key == key) }
+
+pub fn Layout.find_role(self, role: Role) -> Size? { @find(role.key) }
 
 const special = ascii_set("%\\")
 

@@ -22,7 +22,7 @@ pub type Translation {
   pub readonly source: Layout,
   pub readonly target: Layout,
   pub readonly options: Options,
-  sources: List<Int?>,
+  sources: List<Size?>,
   rules: List<Rule?>,
 }
   claim @sources.size == @target.slots.size
@@ -46,7 +46,7 @@ pub fn Translation.new(
     source,
     target,
     options,
-    sources: target.slots.map(slot => source.find(slot.field)),
+    sources: target.slots.map(slot => source.find(slot.field.key)),
     rules: target.slots.map(slot => if options.derives {
       derivation.rule_for(source, slot.field)
     } else {

@@ -123,7 +123,7 @@ test "every value survives in any target, whatever it holds" (
   expect not written.has('\n')
   :fits(values) = reader.read_line(layout, written) else panic("the output should fit its layout")
   for index, slot in layouts.compile("old", source).slots {
-    expect escapes.unescape(values[try layout.find(slot.field)]) == wanted[index]
+    expect escapes.unescape(values[try layout.find(slot.field.key)]) == wanted[index]
   }
 }
 
