@@ -104,14 +104,12 @@ pub fn History.add(edit self, entry: Entry, edit totals: Counts, edit out: Text)
     totals.changes += 1
   }
 
-  var stretch = @current.take() else Stretch {
-    layout: entry.layout,
-    first_line: entry.line_number,
-    all_fit: List.filled(@translations.size, true),
-  }
+  if edit @current is some(stretch) { return stretch.add(entry) }
 
-  stretch.add(entry)
-  @current = stretch
+  all_fit = List.filled(@translations.size, true)
+  var first = Stretch { layout: entry.layout, first_line: entry.line_number, all_fit }
+  first.add(entry)
+  @current = first
 }
 
 // Describes the stretch that's in progress, if there is one, and counts its warnings.
