@@ -140,7 +140,7 @@ pub fn rule_for(layout: Layout, field: Field) -> Rule? {
 
   if layout.find(field.key) is not none { return none }
 
-  role = try field.role()
+  role = try field.role
   match role {
     :method => :split(try layout.find_role(:request), :method)
     :path => :split(try layout.find_role(:request), :path)

@@ -22,13 +22,15 @@ pub type Shape =
 // family.
 pub type Field {
   pub readonly key: Text,
+  pub readonly role: Role?,
   pub readonly spelling: Text,
   pub readonly shape: Shape,
   // It has square brackets around it even when it's missing, so they aren't a part of its value.
-  pub readonly has_literal_brackets: Bool = false,
+  pub readonly has_literal_brackets: Bool,
 }
   // So a field has the same kind of value in every layout.
   claim @shape.kind() == kind_of_key(@key)
+  claim if @role is some(role) { role.key == @key }
 
 // The fields that some rule names. Each is exactly one field, so %>U isn't the `path` that %U is.
 pub table Role           | key: Str {
@@ -68,22 +70,17 @@ pub table Role           | key: Str {
   location               | "o location"
 }
 
-pub fn Field.role(self) -> Role? {
-  claim if result is some(role) { role.key == @key }
+fn Field.new(key: Str, spelling: Str, shape: Shape, has_literal_brackets: Bool = false) -> Field {
+  proved require shape.kind() == kind_of_key(key)
 
-  for role in Role.all {
-    if @has_role(role) { return role }
-  }
-
-  none
+  role: Role? = Role.all.first_where(role => role.key == key)
+  Field { key, role, spelling, shape, has_literal_brackets }
 }
 
-pub fn Field.has_role(self, role: Role) -> Bool { @key == role.key }
-
-pub fn Field.is_user(self) -> Bool { @has_role(:last_user) or @has_role(:original_user) }
+pub fn Field.is_user(self) -> Bool { @role is some(:last_user | :original_user) }
 
 pub fn Field.is_forwarded_list(self) -> Bool {
-  @has_role(:forwarded_for) or @has_role(:original_forwarded_for)
+  @role is some(:forwarded_for | :original_forwarded_for)
 }
 
 // The fields that some rule names in any form, whatever their modifiers and their argument.
@@ -151,7 +148,7 @@ pub fn parse(text: Str) -> Field {
   shape = shape_of(code, argument) else fail bad(spelling, "isn't a known placeholder")
   mark = telling_mark(code)
   is_marked = spelling.cut('{').0.contains(mark) or spelling.ends_with("{mark}{code}")
-  Field { key: (if is_marked { mark } else { "" }) + key_of(code, argument), spelling, shape }
+  Field((if is_marked { mark } else { "" }) + key_of(code, argument), spelling, shape)
 }
 
 // After an internal redirect, < asks for the original request and > for the last. This is the one
@@ -200,24 +197,16 @@ fn time_field(spelling: Str, argument: Str, has_condition: Bool) -> Field {
   match format {
     // If the condition isn't met, Apache logs a dash in place of the time and its brackets. So here
     // they're a part of the format, and not literal text.
-    "" if has_condition => Field { key, spelling, shape: :time(stamps.bracketed_format) }
-    "" => Field {
-      key,
-      spelling,
-      shape: :time(stamps.common_log_format),
-      has_literal_brackets: true,
-    }
-    "sec" | "msec" | "usec" | "msec_frac" | "usec_frac" => Field {
-      key: "{key} {format}",
-      spelling,
-      shape: :number,
-    }
+    "" if has_condition => Field(key, spelling, :time(stamps.bracketed_format))
+    "" => Field(key, spelling, :time(stamps.common_log_format), has_literal_brackets: true)
+    "sec" | "msec" | "usec" | "msec_frac" | "usec_frac" =>
+      Field("{key} {format}", spelling, :number)
     else => {
       parsed = stamps.Format.parse(format) else fail bad(
         spelling,
         "needs one date and one time of day, made of %Y %m %b %d %F %H %M %S %T and %z",
       )
-      Field { key, spelling, shape: :time(parsed) }
+      Field(key, spelling, :time(parsed))
     }
   }
 }

@@ -4,7 +4,13 @@ test "a placeholder takes its modifiers and argument, and no more" {
   expect parse("%>s %b").spelling == "%>s"
   expect parse(`%!200,304{Referer}i"`).spelling == `%!200,304{Referer}i`
   expect parse(`%{Expires}^to.`).spelling == `%{Expires}^to`
-  expect parse("%Dus") == Field { key: "D", spelling: "%D", shape: :number }
+  expect parse("%Dus") == Field {
+    key: "D",
+    role: :micros_taken,
+    spelling: "%D",
+    shape: :number,
+    has_literal_brackets: false,
+  }
 }
 
 fn all_have_shape(spellings: Str, shape: Shape) -> Bool {
@@ -81,8 +87,8 @@ const spellings_of_roles = `
   `
 
 test "each role is that of some placeholder, and another form of it has none" {
-  expect spellings_of_roles.words().filter_map(spelling => parse(spelling).role()) == Role.all
-  expect parse(each("%<h", "%<q", `%{a}u`, `%{Referer}o`, `%{msec_frac}t`)).role() is none
+  expect spellings_of_roles.words().filter_map(spelling => parse(spelling).role) == Role.all
+  expect parse(each("%<h", "%<q", `%{a}u`, `%{Referer}o`, `%{msec_frac}t`)).role is none
 }
 
 test "a family has its placeholders in any form" {

@@ -29,8 +29,8 @@ pub fn Slot.quotes_empty_value(self, quoting: Quoting) -> Bool {
   not @can_be_empty or match quoting {
     :neither => false
     :both => @field.is_user()
-    :last_user => @field.has_role(:last_user)
-    :original_user => @field.has_role(:original_user)
+    :last_user => @field.role == :last_user
+    :original_user => @field.role == :original_user
   }
 }
 

@@ -18,7 +18,7 @@ pub type Look =
   | agent
 
 pub fn look_of(field: Field) -> Look {
-  role = field.role() else return :anything
+  role = field.role else return :anything
   match role {
     :client_address | :peer_address | :local_address => :address
     :forwarded_for | :real_ip => :forwarded
