@@ -93,6 +93,10 @@ pub fn Rewriter.add(edit self, line: [u8], edit outputs: Outputs) {
   spec number = old @line_count + 1
   claim @line_count == number
   claim @totals.rejected == old @totals.rejected + if is_readable { 0 } else { 1 }
+  claim if succeeds {
+    @totals.translated == old @totals.translated + if is_readable { 1 } else { 0 }
+  }
+
   claim identical(@declared, old @declared), identical(@target, old @target), @eras == old @eras
   claim @options == old @options
 

@@ -70,8 +70,7 @@ pub fn Translation.lacked_fields(self) -> (List<Field>, List<Field>) {
   (with_rule, without_rule)
 }
 
-// Where the old layout has this slot's field. The code finds that by `Layout.find`, which the
-// claims don't call, so that a slip there can't change them too.
+// Where the old layout has this slot's field. It checks `Layout.find`, and so mustn't call it.
 spec fn old_place(source: Layout, slot: Slot) -> Int? {
   source.slots.find_where(old_slot => old_slot.field.key == slot.field.key)
 }
