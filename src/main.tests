@@ -56,6 +56,27 @@ test "a log is rewritten in the last layout, and its rejects are set aside" with
   })
 }
 
+const readme: [u8] = embed "../README.md"
+const demo_layouts: [u8] = embed "../demo/layouts.conf"
+const demo_log: [u8] = embed "../demo/access.log"
+
+// True if README.md has these lines as a block of their own.
+fn is_in_readme(lines: [Str]) -> Bool {
+  readme.contains("\n\n" + lines.map(line => "    {line}\n").join("") + "\n")
+}
+
+test "README.md's example runs as it's shown" with scenarios {
+  with_tool(() => {
+    write_file("layouts", demo_layouts)
+    write_file("log", demo_log)
+    expect is_in_readme(run_command("layouts log out").stderr.lines())
+
+    uniform = read_file("out/uniform.log") else panic("the folder should be whole")
+    expect is_in_readme([demo_log.utf8_lossy().lines()[5], uniform.lines()[4]])
+    expect is_in_readme(history_text().split_text("\n\n").list()[1].lines())
+  })
+}
+
 test "the history says where the layout changed, and how" with scenarios {
   with_tool(() => {
     write_file(
