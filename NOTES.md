@@ -31,8 +31,8 @@ Layouts
 - `%s` and `%>s` are one field, and so are `%b` and `%B`, and `%D` and `%{us}T`. Header names ignore
   case, and status conditions such as `%!200` are ignored, except on a time in the default format.
 - Such a time, as in `%!200t` or `%404{end:}t`, is read and written just as
-  `%{[%d/%b/%Y:%H:%M:%S %z]}t` is. So a missing one is `-`, and `[-]` doesn't fit. A plain `%t` that's
-  missing is `[-]`. A `!` with no status isn't a condition.
+  `%{[%d/%b/%Y:%H:%M:%S %z]}t` is, so `[-]` doesn't fit it. A plain `%t` that's missing is `[-]`. A `!`
+  with no status isn't a condition.
 - `<` and `>` make no difference to `%r`, `%D` and `%T`. `%U` is `%<U`, and `%>U` is another field.
   For the rest it's `<` that makes another field, apart from `%t`.
 - `%{sec}t` and its kin are just numbers, and an `end:` time is another field than `%t`.
@@ -45,19 +45,18 @@ Reading
   after it. A tab only ends it where a space would, or if that literal begins with one.
 - The last field of a line ends at the first of tab, space, `|`, `;` and `,` that's in the literal
   before it, or else at a space.
-- `%<u` and `%>u` may have raw spaces just as `%u` may, and `%<U` and `%>U` just as `%U` may.
-- A `%l` in any form, such as `%<l`, keeps the name after it from being doubtful. A doubtful name is
-  counted even if the output leaves it out.
+- README.md's rules for the raw spaces of `%u` and `%U` hold with `<` or `>` too, and its rule for
+  doubtful names holds for a `%l` in any form.
+- A doubtful name is counted even if the output leaves it out.
 - The port after an IPv6 address is a `%p` in any form, and not digits in the layout's own text. An
   address with an interface, as in `fe80::1%eth0`, isn't read past its colons.
 - An empty user may be `""` anywhere. If a line also fits with those quotes as something else, as it
   can where more quotes follow the user, it's read that way, so that what's written reads back.
 - A host, a method and the like have no blanks. A number is digits, a status is three, and a time
   has to exist. Any field may be `-`, which is missing.
-- A carriage return at a line's end and a byte-order mark at its start are dropped, except from a
-  reject. A blank line is a reject, unless a layout is just `%q`. The last line needs no line feed.
-- If the log's size or modification time changes while it's being read, the run fails. Copy a live log
-  first, or pipe it in. One that shrinks may be reported as busy.
+- A carriage return is only dropped from a line's end, and a byte-order mark from its start.
+- A blank line is a reject, unless a layout is just `%q`. The last line needs no line feed.
+- A log that shrinks while it's being read may be reported as busy, and not as changed.
 
 Choosing a layout
 - The history with the fewest points wins, and then the one with the fewest changes. A change costs
@@ -73,7 +72,6 @@ Choosing a layout
   that logs it.
 - In a toss-up, the change is put as late as it can be, and the layout that's declared first wins.
   That's settled from the last stretch back to the first, and for each one its layout comes first.
-- A line that fits only some other layout is a stretch of its own, and not a reject.
 
 Writing
 - Text is escaped as Apache does it, so `\x22` becomes `\"` and bytes outside ASCII become `\xhh`. So
@@ -82,25 +80,18 @@ Writing
 - A comma that ends an X-Forwarded-For list is written as `\x2c` if a space would end the list,
   unless the line ends there.
 - A value that's just an escaped dash, `\x2d`, is written as `-`, and so can't be told from a
-  missing one, just as in Apache's own logs.
+  missing one, just as in Apache's own logs. As a source for `--derive`, it's missing too.
 - An empty value that a space would end is written as `""` outside quotes, apart from a query.
-- A time keeps its clock and its zone, unless `--zone` moves it. If the zone wasn't logged, it's
-  written as `-0000`. If the output's format has no `%z`, the zone is dropped, and the stretch's entry
-  in the history ends with `zone left out of the output`. That goes by the layouts, even if every
-  time there is missing.
-- A field that the output layout doesn't have is left out, and the history says so.
+- A zone that wasn't logged in the time itself is written as `-0000`. If the output's format has no
+  `%z`, the zone is dropped, and the stretch's entry in the history ends with `zone left out of the
+  output`. That goes by the layouts, even if every time there is missing.
 - A run that's killed leaves `.partial-tree-of-OUT` beside OUT, until the next run removes it.
 
 Working out fields
 - Only the fields that the rules name take part, however they're spelled. `%<m`, `%<q`, `%<H`, `%>U`,
   `%{c}a`, `%{c}h` and `%{msec_frac}t` are other fields, which give nothing and aren't worked out.
-- The layout decides which source is used. If that's `-`, a coarser one isn't tried. A source that's
-  an escaped dash, `\x2d`, is missing too.
 - A zone is hours and minutes, whatever its digits, so `+0090` is an hour and a half ahead.
-- A query that can't be worked out is written as nothing in `%U%q`, and is counted as missing.
-- A source that the output doesn't have is still listed as `left out of the output`, and the
-  history's `time:` line only gives logged times.
-- `%{sec}t` supplies no zone to a `%t` that was logged without one.
+- A query that can't be worked out is counted as that, even where it's written as nothing.
 
 Moving times
 - Only `%z` logs a zone. A `Z` or a `+0000` in a format's own text doesn't, so that time isn't moved.

@@ -59,10 +59,11 @@ with a list that leaves out the wrong one.
 The command is `relayout LAYOUTS LOG OUT [--to LAYOUT] [--derive] [--zone ZONE]`.
 
 - **LAYOUTS** is the list of layouts.
-- **LOG** is a file, a pipe, or `-` for standard input.
+- **LOG** is a file, a pipe, or `-` for standard input. The run fails if a file changes while it's
+  read, so copy a live log first, or pipe it in.
 - **OUT** is a folder that doesn't exist yet. It appears whole or not at all.
 - **`--to`** names the layout to write, or gives it as a string. The default is the last in LAYOUTS. A
-  field that this layout doesn't have is left out, and the history says so.
+  logged field that this layout doesn't have is left out, and the history says so.
 - **`--derive`** works out some of the fields that a line's layout lacked from those that it logged.
 - **`--zone`** moves every time to one zone, such as `+0000` or `-0700`.
 
@@ -180,7 +181,7 @@ is `+` or `-`, two digits of hours up to 23 and two of minutes up to 59, and can
   `%z`, these look just like the moved ones.
 - The summary counts the times in `uniform.log` whose zone changed, and then any that were left behind,
   as in `1 time moved, 3 could not be moved`. A missing time, or one that's already in ZONE, is neither.
-- `history.txt` gives times as they were logged, and only its summary changes.
+- Only the summary changes in `history.txt`, whose times are always the logged ones.
 
 ## Limits
 - **A raw space in an unquoted text before a user's name can shift the fields between them.** In
